@@ -1,0 +1,3 @@
+# Production Change Calendar
+
+An HTTP service that books software releases, so that related systems never change together.

@@ -1,0 +1,35 @@
+// The stored data, and the rules that every change to it has to pass.
+import server/saved_state { Tx }
+import server/store
+
+pub type SystemName = Text
+  where is_system_name(it), "must be 1 to 64 lower-case letters, digits, hyphens or underscores"
+
+// Names are lower case, so that "API" can't be booked as a system that's unrelated to "api".
+fn is_system_name(name: Str) -> Bool {
+  1 <= name.size <= 64 and name.bytes.all(c => c is 'a'..='z' | '0'..='9' | '-' | '_')
+}
+
+pub data System { depends_on: List<SystemName> }
+
+pub type State { pub systems: store.Table<Text, System> = store.Table() }
+pub State is store.Tables
+
+pub const database = saved_state.Database<State>.new()
+
+pub State is saved_state.Stored {
+  keeps_members = true
+
+  fn rules(before: State, after: State, edit tx: Tx) {
+    // A new table won't compile until it's listed here.
+    State { systems } = after
+
+    dependencies_exist = systems.all_new_values(
+      before.systems,
+      system => system.depends_on,
+      names => names.all(name => systems.has(name)),
+    )
+
+    tx.guard_rule("a system depends only on recorded systems", dependencies_exist)
+  }
+}

@@ -1,0 +1,39 @@
+// The routes that record which systems depend on which.
+import error
+import json { Json }
+import server/http { Request, Response, Staff }
+import server/verbs { Verbs }
+import ./state { database, System, SystemName }
+
+const max_systems = 1_000
+
+pub fn add_routes(edit router: http.Router<Text>) { router.write("PUT /systems/:name", record) }
+
+type Dependencies = List<SystemName> where it.size <= 100, "can have at most 100 systems"
+
+// The list has no default, so that a body which leaves it out can't erase the dependencies.
+data NewSystem is Json { depends_on: Dependencies }
+data SystemView is Json { name: Text, depends_on: List<SystemName> }
+
+fn record(admin: Staff<Text>, request: Request, name: Str, new: NewSystem) -> Response {
+  if SystemName.of(name) is none {
+    fail error.bad_request(
+      "a system's name is 1 to 64 lower-case letters, digits, hyphens or underscores"
+    )
+  }
+
+  var depends_on = new.depends_on.sorted()
+  depends_on.dedup()
+  database.write(request, admin, (state, _) => {
+    if new.depends_on.find_where(other => not state.systems.has(other)) is some(at) {
+      fail error.with_field(error.bad_request("no such system is recorded"), "depends_on[{at}]")
+    }
+
+    state.systems.put(name, System { depends_on })
+    if state.systems.size() > max_systems {
+      fail error.conflict("there can be at most {max_systems} systems", code: "over_quota")
+    }
+
+    http.json_of(200, SystemView { name, depends_on })
+  })
+}
