@@ -12,6 +12,11 @@ fn log_in(name: Str) -> TestClient {
     .with_login(anonymous().post("/login", "name={name}&password={name}+password", :form))
 }
 
+fn add_person(by: TestClient, name: Str, admin: Bool = false) -> Reply {
+  person = json.object().put("name", name).put("password", "{name} password").put("admin", admin)
+  by.post("/people", person.finish())
+}
+
 fn record_system(by: TestClient, name: Str, depends_on: List<Text> = []) -> Reply {
   by.put("/systems/{name}", json.object().put("depends_on", depends_on).finish())
 }
@@ -27,5 +32,36 @@ test "a system depends on recorded systems, which survive a crash" with scenario
     expect record_system(ida, "API").status() == 400
     expect ida.put("/systems/api", `{}`).status() == 400
     expect record_system(anonymous(), "web").status() == 401
+  })
+}
+
+test "admins add and remove people, and nobody else does" with scenarios {
+  with_server(() => {
+    ida = log_in("ida")
+    expect add_person(ida, "ann").status() == 201
+    expect add_person(ida, "Ann").status() == 409
+    expect add_person(ida, "max", admin: true).status() == 201
+    (ann, deputy) = (log_in("ann"), log_in("max"))
+    expect ann.get("/people").json_at("people.2") == `{"name":"max","admin":true}`
+
+    expect add_person(ann, "eve").status() == 403
+    expect record_system(ann, "db").status() == 403
+    expect ann.delete("/people/max").status() == 403
+    expect deputy.delete("/people/ida").status() == 403
+    expect ida.delete("/people/ida").status() == 403
+
+    expect deputy.delete("/people/ann").status() == 204
+    expect ida.delete("/people/max").status() == 204
+    expect ann.get("/people").status() == 401
+  })
+}
+
+test "a person replaces the password that an admin gave them" with scenarios {
+  with_server(() => {
+    _ = add_person(log_in("ida"), "ann")
+    change = `{"old_password":"ann password","new_password":"known only to her"}`
+    expect log_in("ann").post("/password", change).status() == 200
+    expect anonymous().post("/login", "name=ann&password=ann+password", :form).status() == 401
+    expect anonymous().post("/login", "name=ann&password=known+only+to+her", :form).status() == 200
   })
 }

@@ -1,6 +1,10 @@
-// The company's people and their accounts.
-import server/http { Anyone, NoLimit, Request, Response }
-import server/members
+// The company's people and their accounts. Nobody joins by themselves, since everyone who has an
+// account can read the whole calendar and book any system.
+import error
+import json { Json }
+import server/account
+import server/http { Anyone, Created, NoLimit, Reply, Request, Response, SignedIn, Staff }
+import server/members { Member }
 import server/verbs { Verbs }
 import ./state { database }
 
@@ -10,11 +14,74 @@ pub const admin_role = 1
 pub const first_admin_role = 2
 
 pub fn add_routes(edit router: http.Router<Text>) {
+  router.write("POST /logout", log_out)
+  router.read("GET /people", list)
+  router.write("DELETE /people/:name", remove)
+
   // These hash a password, so they get a longer time limit.
-  router.with(members.slow, group => { group.write("POST /login", log_in) })
+  router.with(members.slow, group => {
+    group.write("POST /login", log_in)
+    group.write("POST /password", change_password)
+    group.write("POST /people", add)
+  })
 }
 
 // server/members limits this itself.
 fn log_in(_: Anyone<NoLimit>, request: Request) -> Response {
   members.log_in_by_name(request, database)
 }
+
+fn log_out(caller: SignedIn<Text>, request: Request) -> Response {
+  members.log_out(request, caller, database)
+}
+
+data NewPassword is Json { old_password: account.Password, new_password: account.Password }
+
+fn change_password(caller: SignedIn<Text>, request: Request, sent: NewPassword) -> Response {
+  members.new_password(
+    request,
+    caller,
+    sent.old_password,
+    sent.new_password,
+    database,
+    (_, member) => { member.to_response() },
+  )
+}
+
+data PersonView is Json { name: Text, admin: Bool }
+data PeopleView is Json { people: List<PersonView> }
+
+fn list(_: SignedIn<Text>) -> PeopleView {
+  everyone = database.members().list().items
+  PeopleView {
+    people: everyone.map(member => PersonView {
+      name: member.name,
+      admin: member.role >= admin_role,
+    }),
+  }
+}
+
+data NewPerson is Json { name: Text, password: Text, admin: Bool = false }
+
+fn add(admin: Staff<Text>, request: Request, new: NewPerson) -> Response {
+  password = members.hash_password(new.password, database)
+  database.write(request, admin, (_, tx) => {
+    member = members.add_account(edit tx, new.name, password, database)
+    if new.admin {
+      members.set_role(edit tx, member.id, admin_role, members.as_staff(admin), database)
+    }
+
+    Created(PersonView { name: member.name, admin: new.admin }).respond()
+  })
+}
+
+fn remove(admin: Staff<Text>, request: Request, name: Str) -> Response {
+  database.write(request, admin, (_, tx) => {
+    member = named(tx.members, name)
+    members.remove_account(edit tx, member.id, members.as_staff(admin), database)
+    http.empty(204)
+  })
+}
+
+// Only admins add people, so a name that's an email address needs no confirming.
+fn named(everyone: members.Members, name: Str) -> Member { error.found(everyone.any_by_name(name)) }
