@@ -65,3 +65,26 @@ test "a person replaces the password that an admin gave them" with scenarios {
     expect anonymous().post("/login", "name=ann&password=known+only+to+her", :form).status() == 200
   })
 }
+
+// web depends on api, which depends on db. So does reports, and blog stands alone.
+fn record_systems(ida: TestClient) {
+  expect record_system(ida, "db").status() == 200
+  expect record_system(ida, "api", ["db"]).status() == 200
+  expect record_system(ida, "web", ["api"]).status() == 200
+  expect record_system(ida, "reports", ["db"]).status() == 200
+  expect record_system(ida, "blog").status() == 200
+}
+
+test "a system shows what it's related to, even through a cycle" with scenarios {
+  with_server(() => {
+    ida = log_in("ida")
+    record_systems(ida)
+    expect ida.get("/systems").int_at("systems.size") == 5
+    expect ida.get("/systems/web").json_at("related") == `["api","db"]`
+    expect ida.get("/systems/db").json_at("related") == `["api","reports","web"]`
+    expect ida.get("/systems/mail").status() == 404
+
+    expect record_system(ida, "db", ["web"]).status() == 200
+    expect ida.get("/systems/web").json_at("related") == `["api","db","reports"]`
+  })
+}

@@ -1,13 +1,18 @@
 // The routes that record which systems depend on which.
 import error
 import json { Json }
-import server/http { Request, Response, Staff }
+import server/http { Request, Response, SignedIn, Staff }
 import server/verbs { Verbs }
 import ./state { database, System, SystemName }
+import ./system_map { SystemMap }
 
 const max_systems = 1_000
 
-pub fn add_routes(edit router: http.Router<Text>) { router.write("PUT /systems/:name", record) }
+pub fn add_routes(edit router: http.Router<Text>) {
+  router.read("GET /systems", list)
+  router.read("GET /systems/:name", show)
+  router.write("PUT /systems/:name", record)
+}
 
 type Dependencies = List<SystemName> where it.size <= 100, "can have at most 100 systems"
 
@@ -35,5 +40,26 @@ fn record(admin: Staff<Text>, request: Request, name: Str, new: NewSystem) -> Re
     }
 
     http.json_of(200, SystemView { name, depends_on })
+  })
+}
+
+data SystemsView is Json { systems: List<SystemView> }
+
+fn list(_: SignedIn<Text>, request: Request) -> SystemsView {
+  database.read(request, state => {
+    rows = state.systems.all().to_list()
+    SystemsView {
+      systems: rows.map(((name, system)) => SystemView { name, depends_on: system.depends_on }),
+    }
+  })
+}
+
+data SystemDetails is Json { name: Text, depends_on: List<SystemName>, related: List<Text> }
+
+fn show(_: SignedIn<Text>, request: Request, name: Str) -> SystemDetails {
+  database.read(request, state => {
+    system = error.found(state.systems.get(name))
+    related = SystemMap(state).related_to(name).filter(other => other != name)
+    SystemDetails { name, depends_on: system.depends_on, related }
   })
 }

@@ -1,0 +1,97 @@
+// Which systems are related, and so mustn't change together. Systems are numbered from 0 here.
+
+// `needs[a][b]` is true if a is b, or depends on it however indirectly.
+pub type Relations { needs: List<List<Bool>> }
+
+// `depends_on` has each system's direct dependencies. They may form cycles.
+pub fn Relations.new(depends_on: [List<Int>]) -> Relations {
+  claim result.follows(depends_on)
+
+  var needs = List<List<Bool>>()
+  for system in 0..depends_on.size {
+    invariant needs.size == system
+    invariant every done in 0..system { has_all_needs(needs[done], depends_on, done) }
+
+    needs.push(needs_of(depends_on, system))
+  }
+
+  Relations { needs }
+}
+
+// Two systems that only share a dependency aren't related.
+pub fn Relations.are_related(self, a: Int, b: Int) -> Bool { @needs[a][b] or @needs[b][a] }
+
+fn needs_of(depends_on: [List<Int>], system: Int) -> List<Bool> {
+  claim has_all_needs(result, depends_on, system)
+
+  var is_needed = List.filled(depends_on.size, false), unvisited: List<Int> = [system]
+  is_needed[system] = true
+  while unvisited.pop() is some(visited) {
+    invariant is_needed.size == depends_on.size and is_needed[system]
+    invariant every marked in 0..is_needed.size {
+      if is_needed[marked] {
+        unvisited.has(marked) or are_marked(is_needed, depends_on[marked])
+      }
+    }
+
+    for at, dependency in depends_on[visited] {
+      invariant is_needed.size == depends_on.size and is_needed[system]
+      invariant are_marked(is_needed, depends_on[visited][..at])
+      invariant every marked in 0..is_needed.size {
+        if is_needed[marked] and marked != visited {
+          unvisited.has(marked) or are_marked(is_needed, depends_on[marked])
+        }
+      }
+
+      if not is_needed[dependency] {
+        is_needed[dependency] = true
+        unvisited.push(dependency)
+      }
+    }
+  }
+
+  is_needed
+}
+
+spec fn Relations.follows(self, depends_on: [List<Int>]) -> Bool {
+  @needs.size == depends_on.size
+    and every system in 0..depends_on.size { has_all_needs(@needs[system], depends_on, system) }
+}
+
+// Whether `is_needed` marks the system, and every dependency of whatever it marks.
+spec fn has_all_needs(is_needed: [Bool], depends_on: [List<Int>], system: Int) -> Bool {
+  is_needed.size == depends_on.size
+    and 0 <= system < is_needed.size
+    and is_needed[system]
+    and every marked in 0..is_needed.size {
+      if is_needed[marked] { are_marked(is_needed, depends_on[marked]) }
+    }
+}
+
+spec fn are_marked(is_needed: [Bool], systems: [Int]) -> Bool {
+  every system in systems { 0 <= system < is_needed.size and is_needed[system] }
+}
+
+// Whether each system in `chain` depends directly on the next.
+spec fn is_chain(depends_on: [List<Int>], chain: [Int]) -> Bool {
+  chain.size > 0
+    and (every system in chain { 0 <= system < depends_on.size })
+    and every at in 1..chain.size { depends_on[chain[at - 1]].has(chain[at]) }
+}
+
+// The two ends of a chain of dependencies are related, however long it is.
+pub proof fn chains_are_related(relations: Relations, depends_on: [List<Int>], chain: [Int]) {
+  require relations.follows(depends_on), is_chain(depends_on, chain)
+  claim relations.are_related(chain[0], chain[chain.size - 1])
+  claim relations.are_related(chain[chain.size - 1], chain[0])
+
+  chain_is_marked(relations.needs[chain[0]], depends_on, chain, chain.size - 1)
+}
+
+proof fn chain_is_marked(is_needed: [Bool], depends_on: [List<Int>], chain: [Int], at: Int) {
+  require is_chain(depends_on, chain), has_all_needs(is_needed, depends_on, chain[0])
+  require 0 <= at < chain.size
+  claim is_needed[chain[at]]
+
+  if at > 0 { chain_is_marked(is_needed, depends_on, chain, at - 1) }
+}
