@@ -1,0 +1,37 @@
+// Stretches of time, and the search for an opening among them.
+
+// Minutes since 1970 began in UTC. The calendar has no finer unit.
+pub type Minute = Int
+
+// The minutes from `start` up to `end`, which isn't included.
+pub data Span { start: Minute, end: Minute }
+
+// Whether no minute from `start` up to `end` is in any of the `busy` spans.
+pub spec fn is_clear(start: Minute, end: Minute, busy: [Span]) -> Bool {
+  every span in busy { end <= span.start or span.end <= start }
+}
+
+// Returns the first start for `length` minutes that lie in `within` and touch nothing that's busy.
+// The busy spans may overlap, and come in any order.
+pub fn earliest_opening(within: Span, length: Int, busy: [Span]) -> Minute? {
+  claim if result is some(start) {
+    within.start <= start and start + length <= within.end and is_clear(start, start + length, busy)
+  }
+
+  claim every start in within.start..=within.end - length {
+    if is_clear(start, start + length, busy) { result is some(found) and found <= start }
+  }
+
+  var start = within.start
+  in_order = busy.sorted_by(span => span.start)
+  for at, span in in_order {
+    invariant within.start <= start
+    invariant every passed in in_order[..at] { passed.end <= start }
+    invariant every earlier in within.start..start { not is_clear(earlier, earlier + length, busy) }
+
+    if start + length <= span.start { break }
+    start = max(start, span.end)
+  }
+
+  if start + length <= within.end { start } else { none }
+}
