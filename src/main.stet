@@ -9,6 +9,7 @@ import server/config
 import server/http
 import server/members
 import server/saved_state
+import ./freezes
 import ./people
 import ./state { database }
 import ./systems
@@ -16,6 +17,7 @@ import ./systems
 fn add_routes(edit router: http.Router<Text>) {
   people.add_routes(edit router)
   systems.add_routes(edit router)
+  freezes.add_routes(edit router)
   router.health("/healthz", () => true)
 }
 

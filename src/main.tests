@@ -1,7 +1,7 @@
 // These tests run the real server on a simulated network, disk and clock. Each starts just after
 // 09:00 UTC on Monday 2027-03-01.
 import json
-import server/scenarios { Reply, TestClient, anonymous, as_user, kill, start }
+import server/scenarios { Reply, TestClient, anonymous, as_user, kill, start, wait }
 
 fn with_server(scene: fn()) {
   scenarios.run(main, settings: ["ADMIN_NAME=ida", "ADMIN_PASSWORD=ida password"], scene)
@@ -86,5 +86,43 @@ test "a system shows what it's related to, even through a cycle" with scenarios 
 
     expect record_system(ida, "db", ["web"]).status() == 200
     expect ida.get("/systems/web").json_at("related") == `["api","db","reports"]`
+  })
+}
+
+// A time in March 2027, such as "01T09:30".
+fn march(day_and_time: Str) -> Text { "2027-03-{day_and_time}:00Z" }
+
+fn freeze(by: TestClient, from: Str, until: Str) -> Reply {
+  by.post(
+    "/freezes",
+    json.object().put("from", from).put("until", until).put("reason", "launch").finish(),
+  )
+}
+
+test "a freeze covers whole minutes, and is listed until it ends or is lifted" with scenarios {
+  with_server(() => {
+    ida = log_in("ida")
+    later = freeze(ida, march("05T00:00"), march("08T00:00")).text_at("id")
+    expect freeze(ida, "2027-03-01T11:00:30+01:00", "2027-03-01T11:00:01Z").status() == 201
+    listed = ida.get("/freezes")
+    expect listed.text_at("freezes.0.from") == march("01T10:00")
+    expect listed.text_at("freezes.0.until") == march("01T11:01")
+
+    wait(3h)
+    expect ida.get("/freezes").int_at("freezes.size") == 1
+    expect ida.delete("/freezes/{later}").status() == 204
+    expect ida.delete("/freezes/{later}").status() == 404
+    expect ida.get("/freezes").int_at("freezes.size") == 0
+  })
+}
+
+test "a freeze has to end after it begins, in the future and in a year that can be written"
+    with scenarios {
+  with_server(() => {
+    ida = log_in("ida")
+    expect freeze(ida, march("05T00:00"), march("05T00:00")).status() == 400
+    expect freeze(ida, march("01T07:00"), march("01T08:00")).status() == 400
+    expect freeze(ida, march("05T00:00"), "9999-12-31T23:59:59Z").status() == 400
+    expect freeze(ida, "0000-01-01T00:00:00Z", "9999-12-31T23:59:00Z").status() == 201
   })
 }

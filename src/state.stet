@@ -1,6 +1,7 @@
 // The stored data, and the rules that every change to it has to pass.
 import server/saved_state { Tx }
 import server/store
+import ./spans { Minute, Span }
 
 pub type SystemName = Text
   where is_system_name(it), "must be 1 to 64 lower-case letters, digits, hyphens or underscores"
@@ -12,8 +13,26 @@ fn is_system_name(name: Str) -> Bool {
 
 pub data System { depends_on: List<SystemName> }
 
-pub type State { pub systems: store.Table<Text, System> = store.Table() }
+pub type Remark = Text where 1 <= it.char_count() <= 200, "must be 1 to 200 characters"
+
+pub data Freeze { span: Span, reason: Remark }
+pub data FreezeIndexes { end: store.Index<Minute> }
+
+pub FreezeIndexes is store.Indexes<Text, Freeze> {
+  fn add_keys(edit self, _id: Text, freeze: Freeze) { @end.add(freeze.span.end) }
+}
+
+pub type State {
+  pub systems: store.Table<Text, System> = store.Table(),  // by name
+  pub freezes: store.Table<Text, Freeze, store.InMemory, FreezeIndexes> = store.Table(),
+}
+
 pub State is store.Tables
+
+// The freezes that haven't ended, with their ids.
+pub fn State.freezes_after(self, now: Minute) -> List<(Text, Freeze)> {
+  @freezes.all_by(it => it.end).after(now).to_list()
+}
 
 pub const database = saved_state.Database<State>.new()
 
@@ -22,7 +41,7 @@ pub State is saved_state.Stored {
 
   fn rules(before: State, after: State, edit tx: Tx) {
     // A new table won't compile until it's listed here.
-    State { systems } = after
+    State { systems, freezes: _ } = after
 
     dependencies_exist = systems.all_new_values(
       before.systems,

@@ -1,0 +1,40 @@
+// Converts between the calendar's minutes and the times that the API reads and writes. A time with
+// seconds is rounded in whichever direction books less.
+import error
+import json { Json }
+import time { Timestamp }
+import ./spans { Minute, Span }
+
+const last_minute = time.max_millis / 60_000
+
+// The minute that has begun at this moment.
+pub fn minute_of(moment: Moment) -> Minute { moment.seconds().floor_div(60) }
+
+pub fn moment_of(minute: Minute) -> Moment { Moment.from_seconds(minute * 60) }
+
+pub fn timestamp_of(minute: Minute) -> Timestamp { Timestamp.of(moment_of(minute)) }
+
+// The first minute that begins at or after a time which was sent in `field`.
+pub fn minute_from(sent: Timestamp, field: Str) -> Minute {
+  minute = minute_of(sent.moment().round_up(1m))
+  if minute > last_minute {
+    fail error.with_field(error.bad_request("can't be after 9999-12-31T23:59:00Z"), field)
+  }
+
+  minute
+}
+
+pub data Period is Json { from: Timestamp, until: Timestamp }
+
+pub fn Period.new(span: Span) -> Period {
+  Period { from: timestamp_of(span.start), until: timestamp_of(span.end) }
+}
+
+// Every minute that the period touches. `field` is where its end was sent.
+pub fn Period.span(self, field: Str) -> Span {
+  if @until <= @from {
+    fail error.with_field(error.bad_request("must be after from"), field)
+  }
+
+  Span { start: minute_of(@from.moment()), end: minute_from(@until, field) }
+}
