@@ -35,3 +35,33 @@ pub fn earliest_opening(within: Span, length: Int, busy: [Span]) -> Minute? {
 
   if start + length <= within.end { start } else { none }
 }
+
+pub spec fn covers(spans: [Span], minute: Minute) -> Bool {
+  any span in spans { span.start <= minute < span.end }
+}
+
+// Returns the parts of `within` that none of the spans covers.
+pub fn gaps(within: Span, spans: [Span]) -> List<Span> {
+  claim every minute in within.start..within.end { covers(result, minute) != covers(spans, minute) }
+
+  var found = List<Span>(), reached = within.start
+  in_order = spans.sorted_by(span => span.start)
+  for at, span in in_order {
+    invariant within.start <= reached
+    invariant every passed in in_order[..at] { passed.end <= reached }
+    invariant every gap in found { gap.end <= reached }
+    invariant every minute in within.start..reached {
+      covers(found, minute) != covers(spans, minute)
+    }
+
+    if reached < span.start {
+      found.push(Span { start: reached, end: span.start })
+      reached = span.start
+    }
+
+    reached = max(reached, span.end)
+  }
+
+  if reached < within.end { found.push(Span { start: reached, end: within.end }) }
+  found
+}

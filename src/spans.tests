@@ -12,3 +12,6 @@ test "an opening may touch what's busy on either side" {
   expect earliest_opening(within, 40, busy) == 60
   expect earliest_opening(within, 41, busy) is none
 }
+
+expect gaps(Span { start: 15, end: 70 }, busy)
+  == [Span { start: 40, end: 50 }, Span { start: 60, end: 70 }]
