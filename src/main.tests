@@ -2,6 +2,8 @@
 // 09:00 UTC on Monday 2027-03-01.
 import json
 import server/scenarios { Reply, TestClient, anonymous, as_user, kill, start, wait }
+import ./hours { Shift }
+import ./times { Period }
 
 fn with_server(scene: fn()) {
   scenarios.run(main, settings: ["ADMIN_NAME=ida", "ADMIN_PASSWORD=ida password"], scene)
@@ -124,5 +126,38 @@ test "a freeze has to end after it begins, in the future and in a year that can 
     expect freeze(ida, march("01T07:00"), march("01T08:00")).status() == 400
     expect freeze(ida, march("05T00:00"), "9999-12-31T23:59:59Z").status() == 400
     expect freeze(ida, "0000-01-01T00:00:00Z", "9999-12-31T23:59:00Z").status() == 201
+  })
+}
+
+// Gives someone the same hours from Monday to Friday, in UTC.
+fn set_hours(by: TestClient, name: Str, from: Str, until: Str, away: List<Period> = []) -> Reply {
+  shifts: List<Shift> = [Shift { days: [:mon, :tue, :wed, :thu, :fri], from, until }]
+  by.put(
+    "/people/{name}/hours",
+    json.object().put("zone", "UTC").put("shifts", shifts).put("away", away).finish(),
+  )
+}
+
+test "an admin records a person's hours" with scenarios {
+  with_server(() => {
+    ida = log_in("ida")
+    _ = add_person(ida, "ann")
+    ann = log_in("ann")
+    expect ann.get("/people/ann/hours").status() == 404
+    expect set_hours(ann, "ann", "09:00", "17:00").status() == 403
+    expect set_hours(ida, "eve", "09:00", "17:00").status() == 404
+    expect set_hours(ida, "ann", "09:00", "17:00").status() == 200
+    expect ann.get("/people/ann/hours").text_at("shifts.0.until") == "17:00"
+
+    for (field, hours) in [
+      ("zone", `{"zone":"Mars/Olympus","shifts":[]}`),
+      ("shifts[0].from", `{"zone":"UTC","shifts":[{"days":["mon"],"from":"9am","until":"17:00"}]}`),
+      (
+        "away[0].until",
+        `{"zone":"UTC","shifts":[],"away":[{"from":"2027-04-02T00:00:00Z","until":"2027-04-01T00:00:00Z"}]}`,
+      ),
+    ] {
+      expect ida.put("/people/ann/hours", hours).text_at("field") == field
+    }
   })
 }

@@ -1,12 +1,15 @@
-// The company's people and their accounts. Nobody joins by themselves, since everyone who has an
-// account can read the whole calendar and book any system.
+// The company's people, their accounts and their hours. Nobody joins by themselves, since everyone
+// who has an account can read the whole calendar and book any system.
 import error
 import json { Json }
+import tzdata
 import server/account
 import server/http { Anyone, Created, NoLimit, Reply, Request, Response, SignedIn, Staff }
 import server/members { Member }
 import server/verbs { Verbs }
+import ./hours { Hours, Shift }
 import ./state { database }
+import ./times { Period }
 
 pub const admin_role = 1
 
@@ -17,6 +20,8 @@ pub fn add_routes(edit router: http.Router<Text>) {
   router.write("POST /logout", log_out)
   router.read("GET /people", list)
   router.write("DELETE /people/:name", remove)
+  router.read("GET /people/:name/hours", show_hours)
+  router.write("PUT /people/:name/hours", set_hours)
 
   // These hash a password, so they get a longer time limit.
   router.with(members.slow, group => {
@@ -76,10 +81,38 @@ fn add(admin: Staff<Text>, request: Request, new: NewPerson) -> Response {
 }
 
 fn remove(admin: Staff<Text>, request: Request, name: Str) -> Response {
-  database.write(request, admin, (_, tx) => {
+  database.write(request, admin, (state, tx) => {
     member = named(tx.members, name)
+    state.hours.remove(member.id)
     members.remove_account(edit tx, member.id, members.as_staff(admin), database)
     http.empty(204)
+  })
+}
+
+type Shifts = List<Shift> where it.size <= 14, "can have at most 14 shifts"
+type Absences = List<Period> where it.size <= 100, "can have at most 100 periods"
+
+data HoursBody is Json { zone: Text, shifts: Shifts, away: Absences = [] }
+
+fn HoursBody.new(hours: Hours) -> HoursBody {
+  HoursBody { zone: hours.zone, shifts: hours.shifts, away: hours.away.map(span => Period(span)) }
+}
+
+fn show_hours(_: SignedIn<Text>, name: Str) -> HoursBody {
+  member = named(database.members(), name)
+  HoursBody(error.found(database.state().hours.get(member.id)))
+}
+
+fn set_hours(admin: Staff<Text>, request: Request, name: Str, sent: HoursBody) -> Response {
+  if tzdata.load(sent.zone) is none {
+    fail error.with_field(error.bad_request("must be a time zone, such as Europe/Berlin"), "zone")
+  }
+
+  var hours = Hours { zone: sent.zone, shifts: sent.shifts, away: [] }
+  for at, period in sent.away { hours.away.push(period.span("away[{at}].until")) }
+  database.write(request, admin, (state, tx) => {
+    state.hours.put(named(tx.members, name).id, hours)
+    http.json_of(200, HoursBody(hours))
   })
 }
 

@@ -1,6 +1,7 @@
 // The stored data, and the rules that every change to it has to pass.
 import server/saved_state { Tx }
 import server/store
+import ./hours { Hours }
 import ./spans { Minute, Span }
 
 pub type SystemName = Text
@@ -25,6 +26,7 @@ pub FreezeIndexes is store.Indexes<Text, Freeze> {
 pub type State {
   pub systems: store.Table<Text, System> = store.Table(),  // by name
   pub freezes: store.Table<Text, Freeze, store.InMemory, FreezeIndexes> = store.Table(),
+  pub hours: store.Table<Text, Hours> = store.Table(),  // by member id
 }
 
 pub State is store.Tables
@@ -41,7 +43,7 @@ pub State is saved_state.Stored {
 
   fn rules(before: State, after: State, edit tx: Tx) {
     // A new table won't compile until it's listed here.
-    State { systems, freezes: _ } = after
+    State { systems, freezes: _, hours: _ } = after
 
     dependencies_exist = systems.all_new_values(
       before.systems,
