@@ -19,7 +19,15 @@ pub fn Relations.new(depends_on: [List<Int>]) -> Relations {
 }
 
 // Two systems that only share a dependency aren't related.
-pub fn Relations.are_related(self, a: Int, b: Int) -> Bool { @needs[a][b] or @needs[b][a] }
+pub fn Relations.are_related(self, a: Int, b: Int) -> Bool {
+  claim result == @relates(a, b)
+
+  @needs[a][b] or @needs[b][a]
+}
+
+pub spec fn Relations.relates(self, a: Int, b: Int) -> Bool {
+  @needs.get(a)?.get(b) == true or @needs.get(b)?.get(a) == true
+}
 
 fn needs_of(depends_on: [List<Int>], system: Int) -> List<Bool> {
   claim has_all_needs(result, depends_on, system)
@@ -82,8 +90,8 @@ spec fn is_chain(depends_on: [List<Int>], chain: [Int]) -> Bool {
 // The two ends of a chain of dependencies are related, however long it is.
 pub proof fn chains_are_related(relations: Relations, depends_on: [List<Int>], chain: [Int]) {
   require relations.follows(depends_on), is_chain(depends_on, chain)
-  claim relations.are_related(chain[0], chain[chain.size - 1])
-  claim relations.are_related(chain[chain.size - 1], chain[0])
+  claim relations.relates(chain[0], chain[chain.size - 1])
+  claim relations.relates(chain[chain.size - 1], chain[0])
 
   chain_is_marked(relations.needs[chain[0]], depends_on, chain, chain.size - 1)
 }
