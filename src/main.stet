@@ -11,6 +11,7 @@ import server/members
 import server/saved_state
 import ./freezes
 import ./people
+import ./releases
 import ./state { database }
 import ./systems
 
@@ -18,6 +19,7 @@ fn add_routes(edit router: http.Router<Text>) {
   people.add_routes(edit router)
   systems.add_routes(edit router)
   freezes.add_routes(edit router)
+  releases.add_routes(edit router)
   router.health("/healthz", () => true)
 }
 

@@ -1,6 +1,7 @@
 // These tests run the real server on a simulated network, disk and clock. Each starts just after
 // 09:00 UTC on Monday 2027-03-01.
 import json
+import tasks
 import server/scenarios { Reply, TestClient, anonymous, as_user, kill, start, wait }
 import ./hours { Shift }
 import ./times { Period }
@@ -159,5 +160,105 @@ test "an admin records a person's hours" with scenarios {
     ] {
       expect ida.put("/people/ann/hours", hours).text_at("field") == field
     }
+  })
+}
+
+// Ida is the admin. Ann and Bo are developers who work from 09:00 to 17:00.
+data Company { ida: TestClient, ann: TestClient, bo: TestClient }
+
+fn with_company(scene: fn(Company)) {
+  with_server(() => {
+    ida = log_in("ida")
+    record_systems(ida)
+    for name in ["ann", "bo"] {
+      expect add_person(ida, name).status() == 201
+      expect set_hours(ida, name, "09:00", "17:00").status() == 200
+    }
+
+    scene(Company { ida, ann: log_in("ann"), bo: log_in("bo") })
+  })
+}
+
+// A release that takes an hour: 10 minutes of rollout, 30 of observation and 20 for a rollback.
+fn release_body(system: Str, not_before: Str) -> Text {
+  json.object()
+    .put("system", system)
+    .put("summary", "a release of {system}")
+    .put("rollout_minutes", 10)
+    .put("observation_minutes", 30)
+    .put("rollback_minutes", 20)
+    .put("not_before", march(not_before))
+    .finish()
+}
+
+fn ask(by: TestClient, system: Str, not_before: Str = "01T10:00") -> Reply {
+  by.post("/releases", release_body(system, not_before))
+}
+
+// Asks for a release, expects it to start at the given time, and returns its id.
+fn book(by: TestClient, system: Str, start: Str, not_before: Str = "01T10:00") -> Text {
+  reply = ask(by, system, not_before)
+  expect reply.status() == 201 and reply.text_at("start") == march(start)
+  reply.text_at("id")
+}
+
+fn status_of(by: TestClient, id: Str) -> Text { by.get("/releases/{id}").text_at("status") }
+
+test "related systems take turns, and others don't have to" with scenarios {
+  with_company((Company { ann, bo, .. }) => {
+    _ = book(ann, "web", "01T10:00")
+    _ = book(bo, "db", "01T11:00")
+    _ = book(bo, "reports", "01T10:00")
+    _ = book(ann, "blog", "01T10:00")
+    _ = book(ann, "blog", "01T11:00")
+    _ = book(ann, "api", "01T14:00", not_before: "01T14:00")
+    _ = book(bo, "api", "01T12:00")
+  })
+}
+
+test "a rollback has to fit before the owner leaves or a freeze begins" with scenarios {
+  with_company((Company { ida, ann, .. }) => {
+    _ = book(ann, "api", "01T16:00", not_before: "01T16:00")
+    _ = book(ann, "blog", "02T09:00", not_before: "01T16:01")
+    _ = freeze(ida, march("03T12:00"), march("05T16:30"))
+    _ = book(ann, "api", "03T11:00", not_before: "03T11:00")
+    _ = book(ann, "blog", "08T09:00", not_before: "03T11:01")
+  })
+}
+
+test "a request that can't be met is refused" with scenarios {
+  with_company((Company { ida, ann, .. }) => {
+    expect ask(ida, "api").text_at("error") == "no_opening"  // She has no hours.
+    expect ask(ann, "mail").text_at("field") == "system"
+    body = release_body("api", "01T10:00")
+    expect ann.post("/releases", body.replace(":30", ":451")).text_at("error") == "no_opening"
+    expect ann.post("/releases", body.replace("2027", "9999")).text_at("error") == "no_opening"
+    expect ann.post("/releases", body.replace(":20", ":0")).text_at("field") == "rollback_minutes"
+    expect ann.get("/releases/none").status() == 404
+  })
+}
+
+test "a release begins no sooner than the next minute, and its status follows the clock"
+    with scenarios {
+  with_company((Company { ann, .. }) => {
+    id = book(ann, "api", "01T09:01", not_before: "01T00:00")
+    for (pause, status) in [
+      (0m, "booked"),
+      (1m, "rolling_out"),
+      (10m, "observing"),
+      (30m, "awaiting_report"),
+    ] {
+      wait(pause)
+      expect status_of(ann, id) == status
+    }
+  })
+}
+
+test "developers who ask at the same moment get different slots" with scenarios {
+  with_company((Company { ann, bo, .. }) => {
+    asks = [(ann, "web"), (bo, "db"), (bo, "api")]
+    starts =
+      simulate(only: [], () => tasks.map_index(3, i => ask(asks[i].0, asks[i].1).text_at("start")))
+    expect starts.sorted() == ["01T10:00", "01T11:00", "01T12:00"].map(start => march(start))
   })
 }

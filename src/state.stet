@@ -1,7 +1,9 @@
 // The stored data, and the rules that every change to it has to pass.
+import error
 import server/saved_state { Tx }
 import server/store
 import ./hours { Hours }
+import ./release { Release }
 import ./spans { Minute, Span }
 
 pub type SystemName = Text
@@ -23,10 +25,18 @@ pub FreezeIndexes is store.Indexes<Text, Freeze> {
   fn add_keys(edit self, _id: Text, freeze: Freeze) { @end.add(freeze.span.end) }
 }
 
+pub data ReleaseIndexes { open_until: store.Index<Minute> }
+
+pub ReleaseIndexes is store.Indexes<Text, Release> {
+  fn add_keys(edit self, _id: Text, release: Release) { @open_until.add(release.open_until()) }
+}
+
 pub type State {
   pub systems: store.Table<Text, System> = store.Table(),  // by name
   pub freezes: store.Table<Text, Freeze, store.InMemory, FreezeIndexes> = store.Table(),
   pub hours: store.Table<Text, Hours> = store.Table(),  // by member id
+  pub releases: store.Table<Text, Release, store.InMemory, ReleaseIndexes> = store.Table(),
+  last_turn: Int = 0,
 }
 
 pub State is store.Tables
@@ -36,6 +46,19 @@ pub fn State.freezes_after(self, now: Minute) -> List<(Text, Freeze)> {
   @freezes.all_by(it => it.end).after(now).to_list()
 }
 
+// The releases that still bear on others, with their ids. The rest are history.
+pub fn State.open_releases(self, now: Minute) -> List<(Text, Release)> {
+  @releases.all_by(it => it.open_until).after(now).to_list()
+}
+
+pub fn State.release(self, id: Str) -> Release { error.found(@releases.get(id)) }
+
+// Returns a number that's greater than every release's `turn`.
+pub fn State.take_turn(edit self) -> Int {
+  @last_turn += 1
+  @last_turn
+}
+
 pub const database = saved_state.Database<State>.new()
 
 pub State is saved_state.Stored {
@@ -43,7 +66,7 @@ pub State is saved_state.Stored {
 
   fn rules(before: State, after: State, edit tx: Tx) {
     // A new table won't compile until it's listed here.
-    State { systems, freezes: _, hours: _ } = after
+    State { systems, freezes: _, hours: _, releases: _, last_turn: _ } = after
 
     dependencies_exist = systems.all_new_values(
       before.systems,

@@ -1,0 +1,68 @@
+// The routes by which developers ask for releases.
+import error
+import json { Json }
+import time { Timestamp }
+import server/http { Created, Reply, Request, Response, SignedIn }
+import server/saved_state { Tx }
+import server/verbs { Verbs }
+import ./calendar
+import ./release { Minutes, Person, Release, SomeMinutes }
+import ./state { database, Remark, SystemName }
+import ./times
+import ./views { ReleaseView }
+
+const max_open_releases = 1_000
+
+pub fn add_routes(edit router: http.Router<Text>) {
+  router.write("POST /releases", request_release)
+  router.read("GET /releases/:id", show)
+}
+
+data NewRelease is Json {
+  system: SystemName,
+  summary: Remark,
+  rollout_minutes: SomeMinutes,
+  observation_minutes: Minutes,
+  rollback_minutes: SomeMinutes,
+  not_before: Timestamp? = none,
+}
+
+fn request_release(caller: SignedIn<Text>, request: Request, new: NewRelease) -> Response {
+  database.write(request, caller, (state, tx) => {
+    now = times.minute_of(tx.now)
+    if not state.systems.has(new.system) {
+      fail error.with_field(error.bad_request("no such system is recorded"), "system")
+    }
+
+    if state.open_releases(now).size >= max_open_releases {
+      fail error.conflict("too many releases are open", code: "over_quota")
+    }
+
+    id = tx.new_id()
+    release = Release {
+      system: new.system,
+      summary: new.summary,
+      owner: author(tx),
+      rollout: new.rollout_minutes,
+      observation: new.observation_minutes,
+      rollback: new.rollback_minutes,
+      not_before: if new.not_before is some(sent) {
+        times.minute_from(sent, "not_before")
+      } else {
+        now
+      },
+    }
+
+    calendar.book(edit state, id, release, now)
+    Created(ReleaseView(id, state.release(id), now)).respond()
+  })
+}
+
+fn author(tx: Tx) -> Person {
+  member = tx.members.get(tx.user_id) else panic("a removed member's writes are refused")
+  Person { id: member.id, name: member.name }
+}
+
+fn show(_: SignedIn<Text>, id: Str) -> ReleaseView {
+  ReleaseView(id, database.state().release(id), times.minute_of(Clock.now()))
+}
