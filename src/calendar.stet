@@ -35,6 +35,7 @@ fn Survey.job(self, release: Release, take off_duty: Frozen<List<Span>>) -> Job 
     length: release.length(),
     not_before: release.not_before,
     off_duty,
+    standing: :unplaced,
   }
 }
 

@@ -5,9 +5,35 @@ import ./spans { Minute, Span, is_clear }
 // What every booking has to respect. Bookings lie within `horizon`.
 pub data Facts { horizon: Span, relations: Relations, freezes: List<Span> }
 
+pub type Standing =
+  | unplaced                  // It has no time, and no place in line.
+  | displaced(place: Minute)  // It has lost its time, and waits in line for one from `place` on.
+  | booked(start: Minute)
+
+pub fn Standing.place(self) -> Minute? {
+  match self {
+    :unplaced => none
+    :displaced(place) | :booked(place) => place
+  }
+}
+
 // A release that hasn't begun. Its `length` is its rollout, observation and rollback together, and
 // `off_duty` is its owner's.
-pub data Job { system: Int, length: Int, not_before: Minute, off_duty: Frozen<List<Span>> }
+pub data Job {
+  system: Int,
+  length: Int,
+  not_before: Minute,
+  off_duty: Frozen<List<Span>>,
+  standing: Standing,
+}
+
+// The job's place in line, which it never moves ahead of.
+pub fn Job.place(self) -> Minute? { @standing.place() }
+
+// Whether the job had a place in line, and gets anything but the booking that it had.
+pub fn Job.is_displaced(self, now_stands: Standing) -> Bool {
+  @place() is not none and not (@standing is :booked(_) and now_stands == @standing)
+}
 
 // Time that a release has taken on a system.
 pub data Slot { system: Int, span: Span }
@@ -49,4 +75,156 @@ pub fn first_opening(facts: Facts, job: Job, taken: [Slot], from: Minute) -> Min
   busy.extend(job.off_duty)
   start = max(from, max(job.not_before, facts.horizon.start))
   spans.earliest_opening(Span { start, end: facts.horizon.end }, job.length, busy)
+}
+
+// Returns the new standing of each job in `line`, where earlier jobs have priority. `holds` is the
+// time that's taken by releases which have begun.
+pub fn plan(facts: Facts, holds: [Slot], line: [Job]) -> List<Standing> {
+  claim result.size == line.size
+  claim every at in 0..line.size { is_sound(facts, holds, line[at], result[at]) }
+  claim every later in 0..line.size {
+    every earlier in 0..later {
+      get_along(facts, line[earlier], result[earlier], line[later], result[later])
+    }
+  }
+
+  var standings = List<Standing>(), taken = copy holds, last_displaced = Int.min_value()
+  for at, job in line {
+    invariant standings.size == at
+    invariant every hold in holds { taken.has(hold) }
+    invariant every done in 0..at {
+      if standings[done] is :booked(start) { has_slot(taken, line[done], start) }
+    }
+
+    invariant every done in 0..at {
+      if line[done].is_displaced(standings[done]) {
+        standings[done].place() is some(place) and place <= last_displaced
+      }
+    }
+
+    invariant every done in 0..at { is_sound(facts, holds, line[done], standings[done]) }
+    invariant every later in 0..at {
+      every earlier in 0..later {
+        get_along(facts, line[earlier], standings[earlier], line[later], standings[later])
+      }
+    }
+
+    last_related = end_of_related(facts, job, line[..at], standings)
+    standing = next_standing(facts, job, taken, last_related, last_displaced)
+    if standing is :booked(start) {
+      taken.push(Slot { system: job.system, span: Span { start, end: start + job.length } })
+    }
+
+    if job.is_displaced(standing) and standing.place() is some(place) { last_displaced = place }
+    standings.push(standing)
+  }
+
+  standings
+}
+
+// A booking is allowed and clear of the holds, and a job never loses its place or moves ahead of
+// it.
+spec fn is_sound(facts: Facts, holds: [Slot], job: Job, standing: Standing) -> Bool {
+  (if standing is :booked(start) { may_start(facts, job, holds, start) })
+    and (if job.place() is some(was) { standing.place() is some(place) and was <= place })
+}
+
+// What holds between two jobs, of which the first is ahead in line.
+spec fn get_along(
+  facts: Facts,
+  first: Job,
+  first_stands: Standing,
+  second: Job,
+  second_stands: Standing,
+) -> Bool {
+  are_related = facts.relations.relates(second.system, first.system)
+  were_in_line = first.place() is not none and second.place() is not none
+
+  never_together = if are_related and first_stands is :booked(a) and second_stands is :booked(b) {
+    a + first.length <= b or b + second.length <= a
+  }
+
+  displaced_in_order = if first.is_displaced(first_stands) and second.is_displaced(second_stands) {
+    first_stands.place() is some(a) and second_stands.place() is some(b) and a <= b
+  }
+
+  related_in_order = if are_related and were_in_line and first_stands is :booked(a) {
+    second_stands.place() is some(b) and a + first.length <= b
+  }
+
+  never_together and displaced_in_order and related_in_order
+}
+
+spec fn has_slot(taken: [Slot], job: Job, start: Minute) -> Bool {
+  any slot in taken {
+    slot.system == job.system and slot.span.start == start and slot.span.end == start + job.length
+  }
+}
+
+// When the last related job ends, of those that are ahead in line and booked. One that's waiting
+// holds up nobody, since it might wait for good.
+fn end_of_related(facts: Facts, job: Job, ahead: [Job], standings: [Standing]) -> Minute {
+  require ahead.size == standings.size
+  claim every at in 0..ahead.size { is_over_by(facts, job, ahead[at], standings[at], result) }
+
+  var end = Int.min_value()
+  for at, other in ahead {
+    invariant every done in 0..at { is_over_by(facts, job, ahead[done], standings[done], end) }
+
+    :booked(start) = standings[at] else continue
+    if other.place() is not none and facts.relations.are_related(job.system, other.system) {
+      end = max(end, start + other.length)
+    }
+  }
+
+  end
+}
+
+spec fn is_over_by(facts: Facts, job: Job, other: Job, standing: Standing, end: Minute) -> Bool {
+  if standing is :booked(start)
+      and other.place() is not none
+      and facts.relations.relates(job.system, other.system) {
+    start + other.length <= end
+  }
+}
+
+// A job keeps its booking if it can. Otherwise it goes behind both the related jobs and the
+// displaced ones that are ahead of it.
+fn next_standing(
+  facts: Facts,
+  job: Job,
+  taken: [Slot],
+  last_related: Minute,
+  last_displaced: Minute,
+) -> Standing {
+  claim is_sound(facts, taken, job, result)
+  claim if job.place() is not none { result.place() is some(place) and last_related <= place }
+  claim if job.is_displaced(result) { result.place() is some(place) and last_displaced <= place }
+  claim if job.standing is :booked(start) and last_related <= start {
+    if may_start(facts, job, taken, start) { result == job.standing }
+  }
+
+  claim every start: Int {
+    is_in_turn = if job.place() is some(place) {
+      place <= start and last_related <= start and last_displaced <= start
+    }
+
+    if is_in_turn and may_start(facts, job, taken, start) {
+      result is :booked(found) and found <= start
+    }
+  }
+
+  place = job.place() else {
+    start = first_opening(facts, job, taken, job.not_before) else return :unplaced
+    return :booked(start)
+  }
+
+  from = max(place, last_related)
+  if job.standing is :booked(_) and first_opening(facts, job, taken, from) == place {
+    return job.standing
+  }
+
+  new_place = max(from, last_displaced)
+  start = first_opening(facts, job, taken, new_place) else return :displaced(new_place)
+  :booked(start)
 }

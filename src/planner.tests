@@ -8,7 +8,7 @@ fn facts_with(freezes: List<Span> = []) -> Facts {
 }
 
 fn job_on(system: Int, length: Int, off_duty: List<Span> = []) -> Job {
-  Job { system, length, not_before: 0, off_duty: Frozen.of(off_duty) }
+  Job { system, length, not_before: 0, off_duty: Frozen.of(off_duty), standing: :unplaced }
 }
 
 test "only a related release takes an opening" {
@@ -26,4 +26,36 @@ test "all of a release fits before a freeze, its owner's leaving and the horizon
   expect first_opening(facts, job_on(db, 40, night), [], 0) == 100
   expect first_opening(facts, job_on(db, 41, night), [], 0) == 900
   expect first_opening(facts, job_on(db, 101, night), [], 0) is none
+}
+
+fn booked(system: Int, start: Minute, length: Int, off_duty: List<Span> = []) -> Job {
+  Job { ..job_on(system, length, off_duty), standing: :booked(start) }
+}
+
+test "a displaced job pushes the related ones behind it, as far as it has to" {
+  line = [booked(api, 0, 20), booked(db, 20, 20), booked(api, 45, 10), booked(api, 90, 10)]
+  expect plan(facts_with(), [], line) == line.map(job => job.standing)
+  expect plan(facts_with([Span { start: 0, end: 10 }]), [], line)
+    == [:booked(10), :booked(30), :booked(50), :booked(90)]
+}
+
+test "a displaced job doesn't overtake another, even an unrelated one" {
+  late_riser = booked(api, 0, 10, off_duty: [Span { start: 10, end: 200 }])
+  line = [late_riser, booked(reports, 5, 10), booked(reports, 500, 10)]
+  expect plan(facts_with([Span { start: 0, end: 10 }]), [], line)
+    == [:booked(200), :booked(200), :booked(500)]
+}
+
+test "a job with no opening keeps its place, and holds up nobody" {
+  absent = booked(api, 0, 10, off_duty: [Span { start: 0, end: 1_000 }])
+  expect plan(facts_with(), [], [absent, booked(api, 10, 10)]) == [:displaced(0), :booked(10)]
+
+  returned = Job { ..job_on(api, 10), standing: :displaced(0) }
+  expect plan(facts_with(), [], [returned, booked(api, 5, 10)]) == [:booked(0), :booked(10)]
+}
+
+test "a job with no place in line fills the first gap" {
+  holds = [Slot { system: db, span: Span { start: -5, end: 10 } }]
+  expect plan(facts_with(), holds, [booked(api, 25, 10), job_on(api, 20), job_on(api, 15)])
+    == [:booked(25), :booked(35), :booked(10)]
 }
