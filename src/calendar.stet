@@ -1,7 +1,7 @@
 // Puts the stored releases to the planner, and saves what it decides.
 import error
-import ./planner { Facts, Job, Slot }
-import ./release { Release }
+import ./planner { Facts, Job, Slot, Standing }
+import ./release { Release, Stage }
 import ./spans { Minute, Span }
 import ./state { State }
 import ./system_map { SystemMap }
@@ -29,13 +29,18 @@ fn Survey.slot(self, release: Release) -> Slot? {
   Slot { system: @systems.number(release.system), span: try release.slot() }
 }
 
-fn Survey.job(self, release: Release, take off_duty: Frozen<List<Span>>) -> Job {
+fn Survey.job(
+  self,
+  release: Release,
+  standing: Standing,
+  take off_duty: Frozen<List<Span>>,
+) -> Job {
   Job {
     system: @systems.number(release.system),
     length: release.length(),
     not_before: release.not_before,
     off_duty,
-    standing: :unplaced,
+    standing,
   }
 }
 
@@ -48,7 +53,7 @@ fn off_duty(state: State, member_id: Str, within: Span) -> Frozen<List<Span>> {
 // Books a routine release in the earliest opening between the others, which all stay as they are.
 pub fn book(edit state: State, id: Str, take release: Release, now: Minute) {
   survey = Survey(state, now)
-  job = survey.job(release, off_duty(state, release.owner.id, horizon(now)))
+  job = survey.job(release, :unplaced, off_duty(state, release.owner.id, horizon(now)))
   taken = survey.open.filter_map(((_, other)) => survey.slot(other))
   start = planner.first_opening(survey.facts, job, taken, now) else fail error.conflict(
     "the owner's hours have no opening of {job.length} minutes in the next {horizon_days} days",
@@ -56,4 +61,101 @@ pub fn book(edit state: State, id: Str, take release: Release, now: Minute) {
   )
 
   state.releases.put(id, Release { ..release, turn: state.take_turn(), stage: :booked(start) })
+}
+
+// Returns none for a release that the planner may not move.
+fn standing_of(release: Release, now: Minute) -> Standing? {
+  claim if release.stage is :booked(start) { (result is none) == (start <= now) }
+
+  match release.stage {
+    :unplaced => :unplaced
+    :displaced(place) => :displaced(place)
+    :booked(start) => if start > now { :booked(start) } else { none }
+  }
+}
+
+fn stage_of(standing: Standing) -> Stage {
+  match standing {
+    :unplaced => :unplaced
+    :displaced(place) => :displaced(place)
+    :booked(start) => :booked(start)
+  }
+}
+
+data InLine { id: Text, release: Release, standing: Standing }
+
+// Releases that have a place in line go in that order, and then those that have never had one.
+fn InLine.priority(self) -> (Int, Minute, Int) {
+  place = @standing.place() else return (1, 0, @release.turn)
+  (0, place, @release.turn)
+}
+
+// A release whose booking has changed, and the start that it had.
+pub data Move { id: Text, was: Minute? }
+
+// Gives each release that hasn't begun the booking that the facts now allow. Returns the moves in
+// the order of the line.
+pub fn replan(edit state: State, now: Minute) -> List<Move> {
+  survey = Survey(state, now)
+  var line = List<InLine>(), holds = List<Slot>()
+  for (id, release) in survey.open {
+    if standing_of(release, now) is some(standing) {
+      line.push(InLine { id, release, standing })
+    } else if survey.slot(release) is some(slot) {
+      holds.push(slot)
+    }
+  }
+
+  line.sort_by(entry => entry.priority())
+  var off_duty_of = Map<Text, Frozen<List<Span>>>(), jobs = List<Job>()
+  for entry in line {
+    owner = entry.release.owner.id
+    spans = off_duty_of.get_or_insert_by(owner, () => off_duty(state, owner, horizon(now)))
+    jobs.push(survey.job(entry.release, entry.standing, spans))
+  }
+
+  var moves = List<Move>(), has_reordered = false
+  for at, standing in planner.plan(survey.facts, holds, jobs) {
+    entry = line[at]
+    var release = Release { ..entry.release, stage: stage_of(standing) }
+
+    // Displaced releases may end up at the same minute, and new turns keep them in order there.
+    has_reordered = has_reordered or standing != entry.standing
+    if has_reordered and jobs[at].is_displaced(standing) { release.turn = state.take_turn() }
+    if release.slot() != entry.release.slot() {
+      moves.push(Move { id: entry.id, was: entry.release.slot()?.start })
+    }
+
+    if release != entry.release { state.releases.put(entry.id, release) }
+  }
+
+  moves
+}
+
+fn under_way(state: State, now: Minute) -> List<(Text, Release)> {
+  state.open_releases(now).filter(((_, release)) => release.is_under_way(now))
+}
+
+// The releases that are under way, and now run into a freeze or out of their owner's hours.
+pub fn at_risk(state: State, now: Minute) -> List<(Text, Release)> {
+  freezes = state.freezes_after(now).map(((_, freeze)) => freeze.span)
+  under_way(state, now).filter(((_, release)) => {
+    rest = Span { start: now, end: release.open_until() }
+    freezes.any(freeze => freeze.overlaps(rest))
+      or off_duty(state, release.owner.id, rest).any(off => off.overlaps(rest))
+  })
+}
+
+// If related releases are under way together, returns when the first of them ends.
+pub fn clash_until(state: State, now: Minute) -> Minute? {
+  systems = SystemMap(state)
+  slots = under_way(state, now)
+    .map(((_, release)) => (systems.number(release.system), release.open_until()))
+  for at, (system, end) in slots {
+    if slots[at + 1..].any(((other, _)) => systems.relations.are_related(system, other)) {
+      return end
+    }
+  }
+
+  none
 }

@@ -2,8 +2,9 @@
 import error
 import json { Json }
 import time { Timestamp }
-import server/http { Created, Reply, Request, Response, SignedIn, Staff }
+import server/http { Request, Response, SignedIn, Staff }
 import server/verbs { Verbs }
+import ./effects
 import ./state { database, Freeze, Remark }
 import ./times { Period }
 
@@ -48,14 +49,14 @@ fn add(admin: Staff<Text>, request: Request, new: NewFreeze) -> Response {
 
     (id, freeze) = (tx.new_id(), Freeze { span, reason: new.reason })
     state.freezes.insert(id, freeze)
-    Created(view(id, freeze)).respond()
+    effects.settle(edit state, now).respond(201, view(id, freeze))
   })
 }
 
 fn lift(admin: Staff<Text>, request: Request, id: Str) -> Response {
-  database.write(request, admin, (state, _) => {
+  database.write(request, admin, (state, tx) => {
     _ = error.found(state.freezes.get(id))
     state.freezes.remove(id)
-    http.empty(204)
+    http.json_of(200, effects.settle(edit state, times.minute_of(tx.now)))
   })
 }

@@ -53,8 +53,8 @@ test "admins add and remove people, and nobody else does" with scenarios {
     expect deputy.delete("/people/ida").status() == 403
     expect ida.delete("/people/ida").status() == 403
 
-    expect deputy.delete("/people/ann").status() == 204
-    expect ida.delete("/people/max").status() == 204
+    expect deputy.delete("/people/ann").status() == 200
+    expect ida.delete("/people/max").status() == 200
     expect ann.get("/people").status() == 401
   })
 }
@@ -113,7 +113,7 @@ test "a freeze covers whole minutes, and is listed until it ends or is lifted" w
 
     wait(3h)
     expect ida.get("/freezes").int_at("freezes.size") == 1
-    expect ida.delete("/freezes/{later}").status() == 204
+    expect ida.delete("/freezes/{later}").status() == 200
     expect ida.delete("/freezes/{later}").status() == 404
     expect ida.get("/freezes").int_at("freezes.size") == 0
   })
@@ -260,5 +260,85 @@ test "developers who ask at the same moment get different slots" with scenarios 
     starts =
       simulate(only: [], () => tasks.map_index(3, i => ask(asks[i].0, asks[i].1).text_at("start")))
     expect starts.sorted() == ["01T10:00", "01T11:00", "01T12:00"].map(start => march(start))
+  })
+}
+
+// The id and the start of each release in one of a reply's lists. It's "waiting" if it has none.
+fn starts_in(reply: Reply, list: Str) -> List<(Text, Text)> {
+  List.filled_by(reply.int_at("{list}.size"), at => {
+    is_waiting = reply.text_at("{list}.{at}.status") == "waiting"
+    start: Text = if is_waiting { "waiting" } else { reply.text_at("{list}.{at}.start")[8..16] }
+    (reply.text_at("{list}.{at}.id"), start)
+  })
+}
+
+test "a freeze displaces releases in order, and lifting it moves none of them earlier"
+    with scenarios {
+  with_company((Company { ida, ann, bo }) => {
+    (api, db) = (book(ann, "api", "01T10:00"), book(bo, "db", "01T11:00"))
+    _ = book(bo, "web", "01T14:00", not_before: "01T14:00")
+    frozen = freeze(ida, march("01T10:59"), march("01T11:30"))
+    expect starts_in(frozen, "moved") == [(api, "01T11:30"), (db, "01T12:30")]
+    expect frozen.text_at("moved.0.was") == march("01T10:00")
+    expect starts_in(ida.delete("/freezes/{frozen.text_at("id")}"), "moved") == []
+  })
+}
+
+test "releases that are displaced to the same minute stay in order" with scenarios {
+  with_company((Company { ida, ann, bo }) => {
+    second = book(bo, "blog", "01T10:30", not_before: "01T10:30")
+    first = book(ann, "api", "01T10:00")
+    expect starts_in(freeze(ida, march("01T10:00"), march("01T12:00")), "moved")
+      == [(first, "01T12:00"), (second, "01T12:00")]
+
+    _ = set_hours(ida, "ann", "12:00", "13:00")
+    expect starts_in(freeze(ida, march("01T12:00"), march("01T13:00")), "moved")
+      == [(first, "02T12:00"), (second, "02T12:00")]
+  })
+}
+
+test "releases wait out an endless freeze, and then get their times back" with scenarios {
+  with_company((Company { ida, ann, bo }) => {
+    (api, db) = (book(ann, "api", "01T10:00"), book(bo, "db", "01T11:00"))
+    frozen = freeze(ida, march("01T09:30"), "9999-01-01T00:00:00Z")
+    expect starts_in(frozen, "moved") == [(api, "waiting"), (db, "waiting")]
+    expect starts_in(ida.delete("/freezes/{frozen.text_at("id")}"), "moved")
+      == [(api, "01T10:00"), (db, "01T11:00")]
+  })
+}
+
+test "a release moves when its owner will be away" with scenarios {
+  with_company((Company { ida, ann, .. }) => {
+    api = book(ann, "api", "01T10:00")
+    away = json.decode<Period>(`{"from":"2027-03-01T10:50:00Z","until":"2027-03-03T00:00:00Z"}`)
+    expect starts_in(set_hours(ida, "ann", "09:00", "17:00", [away]), "moved")
+      == [(api, "03T09:00")]
+  })
+}
+
+test "a new dependency separates releases, unless both are under way" with scenarios {
+  with_company((Company { ida, ann, bo }) => {
+    _ = book(ann, "db", "01T10:00")
+    blog = book(bo, "blog", "01T10:00")
+    expect starts_in(record_system(ida, "blog", ["web"]), "moved") == [(blog, "01T11:00")]
+
+    _ = book(ann, "reports", "01T11:00")
+    wait(2h)
+    expect record_system(ida, "reports", ["blog"]).text_at("error") == "under_way"
+    wait(1h)
+    expect record_system(ida, "reports", ["blog"]).status() == 200
+  })
+}
+
+test "a release that has begun stays, and is reported if a freeze or new hours cut into it"
+    with scenarios {
+  with_company((Company { ida, ann, .. }) => {
+    api = book(ann, "api", "01T10:00")
+    wait(1h)
+    expect starts_in(freeze(ida, march("01T11:00"), march("01T12:00")), "at_risk") == []
+    expect starts_in(set_hours(ida, "ann", "09:00", "10:59"), "at_risk") == [(api, "01T10:00")]
+    expect starts_in(set_hours(ida, "ann", "09:00", "11:00"), "at_risk") == []
+    frozen = freeze(ida, march("01T10:59"), march("01T12:00"))
+    expect starts_in(frozen, "at_risk") == [(api, "01T10:00")] and starts_in(frozen, "moved") == []
   })
 }

@@ -7,6 +7,7 @@ import server/account
 import server/http { Anyone, Created, NoLimit, Reply, Request, Response, SignedIn, Staff }
 import server/members { Member }
 import server/verbs { Verbs }
+import ./effects
 import ./hours { Hours, Shift }
 import ./state { database }
 import ./times { Period }
@@ -85,7 +86,7 @@ fn remove(admin: Staff<Text>, request: Request, name: Str) -> Response {
     member = named(tx.members, name)
     state.hours.remove(member.id)
     members.remove_account(edit tx, member.id, members.as_staff(admin), database)
-    http.empty(204)
+    http.json_of(200, effects.settle(edit state, times.minute_of(tx.now)))
   })
 }
 
@@ -112,7 +113,7 @@ fn set_hours(admin: Staff<Text>, request: Request, name: Str, sent: HoursBody) -
   for at, period in sent.away { hours.away.push(period.span("away[{at}].until")) }
   database.write(request, admin, (state, tx) => {
     state.hours.put(named(tx.members, name).id, hours)
-    http.json_of(200, HoursBody(hours))
+    effects.settle(edit state, times.minute_of(tx.now)).respond(200, HoursBody(hours))
   })
 }
 

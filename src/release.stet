@@ -10,7 +10,8 @@ pub type Minutes = Int where 0 <= it <= 10_080
 pub type SomeMinutes = Int where 1 <= it <= 10_080
 
 pub type Stage =
-  | unplaced  // It hasn't been given a time yet.
+  | unplaced                  // It hasn't been given a time yet.
+  | displaced(place: Minute)  // It has lost its time, and waits in line for one from `place` on.
   | booked(start: Minute)
 
 pub data Release {
@@ -31,7 +32,7 @@ pub fn Release.length(self) -> Int { @rollout + @observation + @rollback }
 // The time for which it keeps related systems from changing.
 pub fn Release.slot(self) -> Span? {
   match @stage {
-    :unplaced => none
+    :unplaced | :displaced(_) => none
     :booked(start) => Span { start, end: start + @length() }
   }
 }
@@ -39,7 +40,12 @@ pub fn Release.slot(self) -> Span? {
 // From this minute on, it has no bearing on other releases.
 pub fn Release.open_until(self) -> Minute {
   match @stage {
-    :unplaced => Int.max_value()
+    :unplaced | :displaced(_) => Int.max_value()
     :booked(start) => start + @length()
   }
+}
+
+// Whether it has begun, and its slot has yet to end.
+pub fn Release.is_under_way(self, now: Minute) -> Bool {
+  @stage is :booked(start) and start <= now < start + @length()
 }

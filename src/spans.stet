@@ -6,6 +6,8 @@ pub type Minute = Int
 // The minutes from `start` up to `end`, which isn't included.
 pub data Span { start: Minute, end: Minute }
 
+pub fn Span.overlaps(self, other: Span) -> Bool { @start < other.end and other.start < @end }
+
 // Whether no minute from `start` up to `end` is in any of the `busy` spans.
 pub spec fn is_clear(start: Minute, end: Minute, busy: [Span]) -> Bool {
   every span in busy { end <= span.start or span.end <= start }

@@ -3,8 +3,11 @@ import error
 import json { Json }
 import server/http { Request, Response, SignedIn, Staff }
 import server/verbs { Verbs }
+import ./calendar
+import ./effects
 import ./state { database, System, SystemName }
 import ./system_map { SystemMap }
+import ./times
 
 const max_systems = 1_000
 
@@ -29,7 +32,7 @@ fn record(admin: Staff<Text>, request: Request, name: Str, new: NewSystem) -> Re
 
   var depends_on = new.depends_on.sorted()
   depends_on.dedup()
-  database.write(request, admin, (state, _) => {
+  database.write(request, admin, (state, tx) => {
     if new.depends_on.find_where(other => not state.systems.has(other)) is some(at) {
       fail error.with_field(error.bad_request("no such system is recorded"), "depends_on[{at}]")
     }
@@ -39,7 +42,15 @@ fn record(admin: Staff<Text>, request: Request, name: Str, new: NewSystem) -> Re
       fail error.conflict("there can be at most {max_systems} systems", code: "over_quota")
     }
 
-    http.json_of(200, SystemView { name, depends_on })
+    now = times.minute_of(tx.now)
+    if calendar.clash_until(state, now) is some(end) {
+      fail error.conflict(
+        "that would relate releases which are under way together until {times.moment_of(end)}",
+        code: "under_way",
+      )
+    }
+
+    effects.settle(edit state, now).respond(200, SystemView { name, depends_on })
   })
 }
 

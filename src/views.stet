@@ -9,7 +9,7 @@ type Status = waiting | booked | rolling_out | observing | awaiting_report
 
 fn status(release: Release, now: Minute) -> Status {
   match release.stage {
-    :unplaced => :waiting
+    :unplaced | :displaced(_) => :waiting
     :booked(start) if now < start => :booked
     :booked(start) if now < start + release.rollout => :rolling_out
     :booked(start) if now < start + release.rollout + release.observation => :observing
