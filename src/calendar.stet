@@ -71,6 +71,7 @@ fn standing_of(release: Release, now: Minute) -> Standing? {
     :unplaced => :unplaced
     :displaced(place) => :displaced(place)
     :booked(start) => if start > now { :booked(start) } else { none }
+    :succeeded(_) | :canceled(_) => none
   }
 }
 

@@ -12,6 +12,7 @@ import server/saved_state
 import ./freezes
 import ./people
 import ./releases
+import ./reports
 import ./state { database }
 import ./systems
 
@@ -20,6 +21,7 @@ fn add_routes(edit router: http.Router<Text>) {
   systems.add_routes(edit router)
   freezes.add_routes(edit router)
   releases.add_routes(edit router)
+  reports.add_routes(edit router)
   router.health("/healthz", () => true)
 }
 

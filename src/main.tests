@@ -342,3 +342,49 @@ test "a release that has begun stays, and is reported if a freeze or new hours c
     expect starts_in(frozen, "at_risk") == [(api, "01T10:00")] and starts_in(frozen, "moved") == []
   })
 }
+
+fn act(by: TestClient, id: Str, action: Str) -> Reply { by.post("/releases/{id}/{action}", "") }
+
+test "an owner cancels a release until it begins, and then only an admin can" with scenarios {
+  with_company((Company { ida, ann, bo }) => {
+    (first, second) = (book(ann, "api", "01T10:00"), book(ann, "api", "01T11:00"))
+    expect act(bo, first, "cancel").status() == 403
+    expect starts_in(act(ann, first, "cancel"), "moved") == []
+    expect act(ann, first, "cancel").text_at("error") == "wrong_stage"
+    _ = book(bo, "db", "01T10:00")
+
+    wait(125m)
+    expect act(ann, second, "cancel").status() == 403
+    canceled = act(ida, second, "cancel")
+    expect canceled.text_at("end") == march("01T11:05")
+      and canceled.text_at("history.0.by") == "ida"
+    _ = book(bo, "db", "01T11:06")
+  })
+}
+
+test "success is reported after the observation, and gives back the rollback time" with scenarios {
+  with_company((Company { ann, bo, .. }) => {
+    id = book(ann, "api", "01T10:00")
+    wait(99m)
+    expect act(ann, id, "succeed").text_at("error") == "wrong_stage"
+    wait(1m)
+    expect act(bo, id, "succeed").status() == 403
+    expect act(ann, id, "succeed").text_at("status") == "succeeded"
+    expect act(ann, id, "succeed").text_at("error") == "wrong_stage"
+    _ = book(bo, "db", "01T10:41")
+  })
+}
+
+test "when someone leaves, their releases that haven't begun are canceled" with scenarios {
+  with_company((Company { ida, ann, .. }) => {
+    (begun, later) = (book(ann, "api", "01T10:00"), book(ann, "api", "01T11:00"))
+    wait(1h)
+    expect starts_in(ida.delete("/people/ann"), "at_risk") == [(begun, "01T10:00")]
+    expect status_of(ida, later) == "canceled"
+
+    // A newcomer with the same name doesn't inherit them.
+    _ = add_person(ida, "ann")
+    wait(1h)
+    expect act(log_in("ann"), begun, "succeed").status() == 403
+  })
+}

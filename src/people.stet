@@ -6,9 +6,11 @@ import tzdata
 import server/account
 import server/http { Anyone, Created, NoLimit, Reply, Request, Response, SignedIn, Staff }
 import server/members { Member }
+import server/saved_state { Tx }
 import server/verbs { Verbs }
 import ./effects
 import ./hours { Hours, Shift }
+import ./release { Person }
 import ./state { database }
 import ./times { Period }
 
@@ -16,6 +18,14 @@ pub const admin_role = 1
 
 // The admin who is named in the settings outranks the others, so that she can remove them.
 pub const first_admin_role = 2
+
+pub fn is_admin(tx: Tx) -> Bool { tx.role >= admin_role }
+
+// Who a change is made by.
+pub fn author(tx: Tx) -> Person {
+  member = tx.members.get(tx.user_id) else panic("a removed member's writes are refused")
+  Person { id: member.id, name: member.name }
+}
 
 pub fn add_routes(edit router: http.Router<Text>) {
   router.write("POST /logout", log_out)
@@ -81,12 +91,20 @@ fn add(admin: Staff<Text>, request: Request, new: NewPerson) -> Response {
   })
 }
 
+// Their releases that haven't begun are canceled.
 fn remove(admin: Staff<Text>, request: Request, name: Str) -> Response {
   database.write(request, admin, (state, tx) => {
+    now = times.minute_of(tx.now)
     member = named(tx.members, name)
-    state.hours.remove(member.id)
     members.remove_account(edit tx, member.id, members.as_staff(admin), database)
-    http.json_of(200, effects.settle(edit state, times.minute_of(tx.now)))
+    state.hours.remove(member.id)
+    for (id, release) in state.open_releases(now) {
+      if release.owner.id == member.id and not release.has_begun(now) {
+        _ = state.releases.update(id, each => each.apply(:canceled, author(tx), now))
+      }
+    }
+
+    http.json_of(200, effects.settle(edit state, now))
   })
 }
 

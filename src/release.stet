@@ -1,5 +1,6 @@
 // One release, and the stages that it goes through. A booked release is taken to begin at its
 // booked time, so nobody has to start it.
+import error
 import ./spans { Minute, Span }
 import ./state { Remark, SystemName }
 
@@ -13,6 +14,11 @@ pub type Stage =
   | unplaced                  // It hasn't been given a time yet.
   | displaced(place: Minute)  // It has lost its time, and waits in line for one from `place` on.
   | booked(start: Minute)
+  | succeeded(slot: Span)
+  | canceled(slot: Span?)  // It has a slot if it had begun.
+
+pub type Action = canceled | succeeded
+pub data Event { action: Action, by: Person, at: Minute }
 
 pub data Release {
   system: SystemName,
@@ -24,6 +30,7 @@ pub data Release {
   not_before: Minute,
   turn: Int = 0,  // Orders releases that their times don't.
   stage: Stage = :unplaced,
+  history: List<Event> = [],
 }
 
 // A rollback is a change too, so a release books the time for one after its observation.
@@ -34,6 +41,8 @@ pub fn Release.slot(self) -> Span? {
   match @stage {
     :unplaced | :displaced(_) => none
     :booked(start) => Span { start, end: start + @length() }
+    :succeeded(slot) => slot
+    :canceled(slot) => slot
   }
 }
 
@@ -42,10 +51,53 @@ pub fn Release.open_until(self) -> Minute {
   match @stage {
     :unplaced | :displaced(_) => Int.max_value()
     :booked(start) => start + @length()
+    :succeeded(_) | :canceled(_) => Int.min_value()
   }
 }
 
 // Whether it has begun, and its slot has yet to end.
 pub fn Release.is_under_way(self, now: Minute) -> Bool {
   @stage is :booked(start) and start <= now < start + @length()
+}
+
+pub fn Release.has_begun(self, now: Minute) -> Bool { @slot() is some(slot) and slot.start <= now }
+
+// Whether someone who isn't an admin may do this. Canceling a release that has begun cuts its
+// observation short, so that takes an admin.
+pub fn Release.owner_may(self, member_id: Str, action: Action, now: Minute) -> Bool {
+  @owner.id == member_id and match action {
+    :canceled => not @has_begun(now)
+    :succeeded => true
+  }
+}
+
+// Fails with 409 if the release isn't at a stage that allows the action.
+pub fn Release.apply(edit self, action: Action, take by: Person, now: Minute) {
+  @stage = @stage_after(action, now)
+  @history.push(Event { action, by, at: now })
+}
+
+fn Release.stage_after(self, action: Action, now: Minute) -> Stage {
+  // A report of success never cuts the observation short.
+  claim if succeeds and result is :succeeded(slot) {
+    slot.start + @rollout + @observation <= min(slot.end, now)
+  }
+
+  match (action, @stage) {
+    (:canceled, :booked(start)) if start <= now => :canceled(@slot_until(start, now))
+    (:canceled, :unplaced | :displaced(_) | :booked(_)) => :canceled(none)
+    (:canceled, _) => fail wrong_stage("only a release with no outcome can be canceled")
+    (:succeeded, :booked(start)) if start + @rollout + @observation <= now =>
+      :succeeded(@slot_until(start, now))
+    (:succeeded, _) => fail wrong_stage("a release succeeds once, after its observation")
+  }
+}
+
+// Gives back what's left of the slot.
+fn Release.slot_until(self, start: Minute, now: Minute) -> Span {
+  Span { start, end: min(start + @length(), now) }
+}
+
+fn wrong_stage(take reason: error.Sentence) -> error.Error {
+  error.conflict(reason, code: "wrong_stage")
 }

@@ -3,10 +3,10 @@ import error
 import json { Json }
 import time { Timestamp }
 import server/http { Created, Reply, Request, Response, SignedIn }
-import server/saved_state { Tx }
 import server/verbs { Verbs }
 import ./calendar
-import ./release { Minutes, Person, Release, SomeMinutes }
+import ./people
+import ./release { Minutes, Release, SomeMinutes }
 import ./state { database, Remark, SystemName }
 import ./times
 import ./views { ReleaseView }
@@ -42,7 +42,7 @@ fn request_release(caller: SignedIn<Text>, request: Request, new: NewRelease) ->
     release = Release {
       system: new.system,
       summary: new.summary,
-      owner: author(tx),
+      owner: people.author(tx),
       rollout: new.rollout_minutes,
       observation: new.observation_minutes,
       rollback: new.rollback_minutes,
@@ -56,11 +56,6 @@ fn request_release(caller: SignedIn<Text>, request: Request, new: NewRelease) ->
     calendar.book(edit state, id, release, now)
     Created(ReleaseView(id, state.release(id), now)).respond()
   })
-}
-
-fn author(tx: Tx) -> Person {
-  member = tx.members.get(tx.user_id) else panic("a removed member's writes are refused")
-  Person { id: member.id, name: member.name }
 }
 
 fn show(_: SignedIn<Text>, id: Str) -> ReleaseView {

@@ -1,11 +1,11 @@
 // How releases are shown to callers.
 import json { Json }
 import time { Timestamp }
-import ./release { Release }
+import ./release { Action, Release }
 import ./spans { Minute }
 import ./times { timestamp_of }
 
-type Status = waiting | booked | rolling_out | observing | awaiting_report
+type Status = waiting | booked | rolling_out | observing | awaiting_report | succeeded | canceled
 
 fn status(release: Release, now: Minute) -> Status {
   match release.stage {
@@ -14,8 +14,12 @@ fn status(release: Release, now: Minute) -> Status {
     :booked(start) if now < start + release.rollout => :rolling_out
     :booked(start) if now < start + release.rollout + release.observation => :observing
     :booked(_) => :awaiting_report
+    :succeeded(_) => :succeeded
+    :canceled(_) => :canceled
   }
 }
+
+data EventView is Json { action: Action, by: Text, at: Timestamp }
 
 pub data ReleaseView is Json {
   id: Text,
@@ -28,6 +32,7 @@ pub data ReleaseView is Json {
   rollback_minutes: Int,
   start: Timestamp?,
   end: Timestamp?,
+  history: List<EventView>,
 }
 
 pub fn ReleaseView.new(id: Str, release: Release, now: Minute) -> ReleaseView {
@@ -43,5 +48,8 @@ pub fn ReleaseView.new(id: Str, release: Release, now: Minute) -> ReleaseView {
     rollback_minutes: release.rollback,
     start: slot.map(span => timestamp_of(span.start)),
     end: slot.map(span => timestamp_of(span.end)),
+    history: release.history.map(event => {
+      EventView { action: event.action, by: event.by.name, at: timestamp_of(event.at) }
+    }),
   }
 }
