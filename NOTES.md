@@ -10,9 +10,9 @@ SPEC.md leaves these open. Each has the answer that the service gives today.
   releases to them, so its approver has to know that its owner is on hand. It still waits for a
   related release that has begun, and for related emergencies that were approved before it.
 - **May an admin approve her own emergency?** Yes, since a startup may have only one admin.
-- **What if new facts cut into a release that has begun?** It can't be moved. A freeze or a change of
-  hours is saved anyway, and the reply lists the release as `at_risk`. A dependency that would relate
-  two releases that are both under way is refused until one ends.
+- **What if new facts cut into a release that has begun?** It can't be moved. A freeze, a change of
+  hours or a failure is saved anyway, and the reply lists the release as `at_risk`. A dependency that
+  would relate two releases that are both under way is refused until one ends.
 - **May one person own two unrelated releases at the same time?** Yes.
 
 ## Rules that must always hold

@@ -12,18 +12,29 @@ pub const horizon_days = 366
 fn horizon(now: Minute) -> Span { Span { start: now + 1, end: now + 1 + horizon_days * 1_440 } }
 
 // What the planner has to know about the state, at one minute.
-type Survey { systems: SystemMap, facts: Facts, open: List<(Text, Release)> }
+type Survey {
+  now: Minute,
+  systems: SystemMap,
+  facts: Facts,
+  failures: List<Text>,  // the id of the release behind each of `facts.failed_systems`
+  open: List<(Text, Release)>,
+}
 
 fn Survey.new(state: State, now: Minute) -> Survey {
   systems = SystemMap(state)
+  open = state.open_releases(now)
+  failed = open.filter(((_, release)) => release.stage is :failed(_))
   facts = Facts {
     horizon: horizon(now),
     relations: systems.relations,
     freezes: state.freezes_after(now).map(((_, freeze)) => freeze.span),
+    failed_systems: failed.map(((_, release)) => systems.number(release.system)),
   }
 
-  Survey { systems, facts, open: state.open_releases(now) }
+  Survey { now, systems, facts, failures: failed.map(((id, _)) => id), open }
 }
+
+fn Survey.blocker(self, job: Job) -> Text? { @failures[try planner.blocking_failure(@facts, job)] }
 
 fn Survey.slot(self, release: Release) -> Slot? {
   Slot { system: @systems.number(release.system), span: try release.slot() }
@@ -51,16 +62,21 @@ fn off_duty(state: State, member_id: Str, within: Span) -> Frozen<List<Span>> {
 }
 
 // Books a routine release in the earliest opening between the others, which all stay as they are.
+// If a failure blocks it, it waits, but it's still refused if it would have no opening afterward.
 pub fn book(edit state: State, id: Str, take release: Release, now: Minute) {
-  survey = Survey(state, now)
+  var survey = Survey(state, now)
   job = survey.job(release, :unplaced, off_duty(state, release.owner.id, horizon(now)))
+  blocked_by = survey.blocker(job)
+  survey.facts.failed_systems.clear()
+
   taken = survey.open.filter_map(((_, other)) => survey.slot(other))
   start = planner.first_opening(survey.facts, job, taken, now) else fail error.conflict(
     "the owner's hours have no opening of {job.length} minutes in the next {horizon_days} days",
     code: "no_opening",
   )
 
-  state.releases.put(id, Release { ..release, turn: state.take_turn(), stage: :booked(start) })
+  stage: Stage = if blocked_by is none { :booked(start) } else { :unplaced }
+  state.releases.put(id, Release { ..release, turn: state.take_turn(), stage, blocked_by })
 }
 
 // Returns none for a release that the planner may not move.
@@ -71,7 +87,7 @@ fn standing_of(release: Release, now: Minute) -> Standing? {
     :unplaced => :unplaced
     :displaced(place) => :displaced(place)
     :booked(start) => if start > now { :booked(start) } else { none }
-    :succeeded(_) | :canceled(_) => none
+    :succeeded(_) | :failed(_) | :cleared(_) | :canceled(_) => none
   }
 }
 
@@ -94,9 +110,11 @@ fn InLine.priority(self) -> (Int, Minute, Int) {
 // A release whose booking has changed, and the start that it had.
 pub data Move { id: Text, was: Minute? }
 
-// Gives each release that hasn't begun the booking that the facts now allow. Returns the moves in
-// the order of the line.
-pub fn replan(edit state: State, now: Minute) -> List<Move> {
+// The moves are in the order of the line.
+pub data Replanned { moves: List<Move>, at_risk: List<Text> }
+
+// Gives each release that hasn't begun the booking that the facts now allow.
+pub fn replan(edit state: State, now: Minute) -> Replanned {
   survey = Survey(state, now)
   var line = List<InLine>(), holds = List<Slot>()
   for (id, release) in survey.open {
@@ -118,7 +136,11 @@ pub fn replan(edit state: State, now: Minute) -> List<Move> {
   var moves = List<Move>(), has_reordered = false
   for at, standing in planner.plan(survey.facts, holds, jobs) {
     entry = line[at]
-    var release = Release { ..entry.release, stage: stage_of(standing) }
+    var release = Release {
+      ..entry.release,
+      stage: stage_of(standing),
+      blocked_by: survey.blocker(jobs[at]),
+    }
 
     // Displaced releases may end up at the same minute, and new turns keep them in order there.
     has_reordered = has_reordered or standing != entry.standing
@@ -130,28 +152,27 @@ pub fn replan(edit state: State, now: Minute) -> List<Move> {
     if release != entry.release { state.releases.put(entry.id, release) }
   }
 
-  moves
+  Replanned { moves, at_risk: survey.at_risk(state) }
 }
 
-fn under_way(state: State, now: Minute) -> List<(Text, Release)> {
-  state.open_releases(now).filter(((_, release)) => release.is_under_way(now))
-}
+// The ids of the releases that are under way, and that the facts would no longer let finish.
+fn Survey.at_risk(self, state: State) -> List<Text> {
+  @open.filter_map(((id, release)) => {
+    if not release.is_under_way(@now) { return none }
+    rest = Span { start: @now, end: release.open_until() }
+    job = @job(release, :unplaced, off_duty(state, release.owner.id, rest))
+    is_cut_short = @facts.freezes.any(freeze => freeze.overlaps(rest))
+      or job.off_duty.any(off => off.overlaps(rest))
 
-// The releases that are under way, and now run into a freeze or out of their owner's hours.
-pub fn at_risk(state: State, now: Minute) -> List<(Text, Release)> {
-  freezes = state.freezes_after(now).map(((_, freeze)) => freeze.span)
-  under_way(state, now).filter(((_, release)) => {
-    rest = Span { start: now, end: release.open_until() }
-    freezes.any(freeze => freeze.overlaps(rest))
-      or off_duty(state, release.owner.id, rest).any(off => off.overlaps(rest))
+    if is_cut_short or @blocker(job) is not none { id } else { none }
   })
 }
 
 // If related releases are under way together, returns when the first of them ends.
 pub fn clash_until(state: State, now: Minute) -> Minute? {
   systems = SystemMap(state)
-  slots = under_way(state, now)
-    .map(((_, release)) => (systems.number(release.system), release.open_until()))
+  under_way = state.open_releases(now).filter(((_, release)) => release.is_under_way(now))
+  slots = under_way.map(((_, release)) => (systems.number(release.system), release.open_until()))
   for at, (system, end) in slots {
     if slots[at + 1..].any(((other, _)) => systems.relations.are_related(system, other)) {
       return end

@@ -16,13 +16,13 @@ pub data Effects is Json { moved: List<MoveView>, at_risk: List<ReleaseView> }
 
 // Every change to what a booking depends on has to end with this.
 pub fn settle(edit state: State, now: Minute) -> Effects {
-  moves = calendar.replan(edit state, now)
+  calendar.Replanned { moves, at_risk } = calendar.replan(edit state, now)
   Effects {
     moved: moves.map(move => MoveView {
       release: Flat(ReleaseView(move.id, state.release(move.id), now)),
       was: move.was.map(start => timestamp_of(start)),
     }),
-    at_risk: calendar.at_risk(state, now).map(((id, release)) => ReleaseView(id, release, now)),
+    at_risk: at_risk.map(id => ReleaseView(id, state.release(id), now)),
   }
 }
 

@@ -388,3 +388,57 @@ test "when someone leaves, their releases that haven't begun are canceled" with 
     expect act(log_in("ann"), begun, "succeed").status() == 403
   })
 }
+
+test "a failure blocks its neighbors until an admin clears it, and they resume in order"
+    with scenarios {
+  with_company((Company { ida, ann, bo }) => {
+    broken = book(ann, "web", "01T10:00")
+    (db, web) = (book(bo, "db", "01T11:00"), book(bo, "web", "01T12:00"))
+    _ = book(bo, "reports", "01T12:00", not_before: "01T12:00")
+    expect act(ann, broken, "fail").text_at("error") == "wrong_stage"
+
+    wait(65m)
+    expect act(bo, broken, "fail").status() == 403
+    failed = act(ann, broken, "fail")
+    expect starts_in(failed, "moved") == [(db, "waiting"), (web, "waiting")]
+    expect failed.text_at("moved.0.blocked_by") == broken
+    late = ask(ann, "api")
+    expect late.text_at("status") == "waiting" and late.text_at("blocked_by") == broken
+    expect ask(ida, "api").text_at("error") == "no_opening"
+    _ = book(ann, "reports", "01T10:06")
+
+    wait(24h)
+    expect status_of(bo, db) == "waiting"
+    expect act(ann, broken, "clear").status() == 403
+    cleared = act(ida, broken, "clear")
+    expect starts_in(cleared, "moved")
+      == [(db, "02T10:06"), (web, "02T11:06"), (late.text_at("id"), "02T12:06")]
+    expect not cleared.contains("blocked_by")
+    expect act(ida, broken, "clear").text_at("error") == "wrong_stage"
+  })
+}
+
+test "a release stays blocked until every failure around it is cleared" with scenarios {
+  with_company((Company { ida, ann, bo }) => {
+    (api, reports) = (book(ann, "api", "01T10:00"), book(bo, "reports", "01T10:00"))
+    db = book(bo, "db", "01T11:00")
+    wait(65m)
+    _ = act(ann, api, "fail")
+    _ = act(bo, reports, "fail")
+    expect starts_in(act(ida, api, "clear"), "moved") == []
+    expect bo.get("/releases/{db}").text_at("blocked_by") == reports
+    expect starts_in(act(ida, reports, "clear"), "moved") == [(db, "01T11:00")]
+  })
+}
+
+test "a release can be found to have failed after its success was reported" with scenarios {
+  with_company((Company { ann, bo, .. }) => {
+    api = book(ann, "api", "01T10:00")
+    (begun, next) = (book(bo, "db", "01T11:00"), book(bo, "db", "01T12:00"))
+    wait(2h)
+    _ = act(ann, api, "succeed")
+    failed = act(ann, api, "fail")
+    expect starts_in(failed, "moved") == [(next, "waiting")]
+    expect starts_in(failed, "at_risk") == [(begun, "01T11:00")]
+  })
+}

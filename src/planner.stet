@@ -3,7 +3,12 @@ import ./relations { Relations }
 import ./spans { Minute, Span, is_clear }
 
 // What every booking has to respect. Bookings lie within `horizon`.
-pub data Facts { horizon: Span, relations: Relations, freezes: List<Span> }
+pub data Facts {
+  horizon: Span,
+  relations: Relations,
+  freezes: List<Span>,
+  failed_systems: List<Int> = [],  // one for each failure that hasn't been cleared
+}
 
 pub type Standing =
   | unplaced                  // It has no time, and no place in line.
@@ -48,8 +53,13 @@ spec fn is_allowed(facts: Facts, job: Job, start: Minute) -> Bool {
   facts.horizon.start <= start
     and end <= facts.horizon.end
     and job.not_before <= start
+    and not is_blocked(facts, job)
     and is_clear(start, end, facts.freezes)
     and is_clear(start, end, job.off_duty)
+}
+
+spec fn is_blocked(facts: Facts, job: Job) -> Bool {
+  any failed in facts.failed_systems { facts.relations.relates(job.system, failed) }
 }
 
 spec fn is_apart(facts: Facts, job: Job, taken: [Slot], start: Minute) -> Bool {
@@ -58,6 +68,13 @@ spec fn is_apart(facts: Facts, job: Job, taken: [Slot], start: Minute) -> Bool {
       start + job.length <= slot.span.start or slot.span.end <= start
     }
   }
+}
+
+// Returns the position in `failed_systems` of the first failure that blocks the job.
+pub fn blocking_failure(facts: Facts, job: Job) -> Int? {
+  claim (result is not none) == is_blocked(facts, job)
+
+  facts.failed_systems.find_where(failed => facts.relations.are_related(job.system, failed))
 }
 
 // Returns the earliest time, from `from` on, at which the job may begin.
@@ -69,6 +86,7 @@ pub fn first_opening(facts: Facts, job: Job, taken: [Slot], from: Minute) -> Min
     }
   }
 
+  if blocking_failure(facts, job) is not none { return none }
   related = taken.filter(slot => facts.relations.are_related(job.system, slot.system))
   var busy = related.map(slot => slot.span)
   busy.extend(facts.freezes)

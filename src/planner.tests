@@ -59,3 +59,12 @@ test "a job with no place in line fills the first gap" {
   expect plan(facts_with(), holds, [booked(api, 25, 10), job_on(api, 20), job_on(api, 15)])
     == [:booked(25), :booked(35), :booked(10)]
 }
+
+test "a failure takes the bookings of related jobs only" {
+  facts = Facts { ..facts_with(), failed_systems: [api] }
+  expect plan(
+    facts,
+    [],
+    [booked(db, 0, 10), booked(reports, 10, 10), booked(api, 20, 10), job_on(db, 5)],
+  ) == [:displaced(0), :booked(10), :displaced(20), :unplaced]
+}

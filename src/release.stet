@@ -15,9 +15,11 @@ pub type Stage =
   | displaced(place: Minute)  // It has lost its time, and waits in line for one from `place` on.
   | booked(start: Minute)
   | succeeded(slot: Span)
+  | failed(slot: Span)  // The slot ends when the rollback should.
+  | cleared(slot: Span)
   | canceled(slot: Span?)  // It has a slot if it had begun.
 
-pub type Action = canceled | succeeded
+pub type Action = canceled | succeeded | failed | cleared
 pub data Event { action: Action, by: Person, at: Minute }
 
 pub data Release {
@@ -30,6 +32,7 @@ pub data Release {
   not_before: Minute,
   turn: Int = 0,  // Orders releases that their times don't.
   stage: Stage = :unplaced,
+  blocked_by: Text? = none,  // The id of a failed release that it's waiting for.
   history: List<Event> = [],
 }
 
@@ -41,7 +44,7 @@ pub fn Release.slot(self) -> Span? {
   match @stage {
     :unplaced | :displaced(_) => none
     :booked(start) => Span { start, end: start + @length() }
-    :succeeded(slot) => slot
+    :succeeded(slot) | :failed(slot) | :cleared(slot) => slot
     :canceled(slot) => slot
   }
 }
@@ -49,9 +52,9 @@ pub fn Release.slot(self) -> Span? {
 // From this minute on, it has no bearing on other releases.
 pub fn Release.open_until(self) -> Minute {
   match @stage {
-    :unplaced | :displaced(_) => Int.max_value()
+    :unplaced | :displaced(_) | :failed(_) => Int.max_value()
     :booked(start) => start + @length()
-    :succeeded(_) | :canceled(_) => Int.min_value()
+    :succeeded(_) | :cleared(_) | :canceled(_) => Int.min_value()
   }
 }
 
@@ -67,13 +70,15 @@ pub fn Release.has_begun(self, now: Minute) -> Bool { @slot() is some(slot) and 
 pub fn Release.owner_may(self, member_id: Str, action: Action, now: Minute) -> Bool {
   @owner.id == member_id and match action {
     :canceled => not @has_begun(now)
-    :succeeded => true
+    :succeeded | :failed => true
+    :cleared => false
   }
 }
 
 // Fails with 409 if the release isn't at a stage that allows the action.
 pub fn Release.apply(edit self, action: Action, take by: Person, now: Minute) {
   @stage = @stage_after(action, now)
+  @blocked_by = none
   @history.push(Event { action, by, at: now })
 }
 
@@ -90,12 +95,24 @@ fn Release.stage_after(self, action: Action, now: Minute) -> Stage {
     (:succeeded, :booked(start)) if start + @rollout + @observation <= now =>
       :succeeded(@slot_until(start, now))
     (:succeeded, _) => fail wrong_stage("a release succeeds once, after its observation")
+
+    // Trouble may only be traced to a release after it was thought to have succeeded.
+    (:failed, :booked(start)) if start <= now => :failed(@slot_with_rollback(start, now))
+    (:failed, :succeeded(slot)) => :failed(@slot_with_rollback(slot.start, now))
+    (:failed, _) => fail wrong_stage("a release fails once, after it has begun")
+    (:cleared, :failed(slot)) => :cleared(Span { start: slot.start, end: min(slot.end, now) })
+    (:cleared, _) => fail wrong_stage("only a failed release can be cleared")
   }
 }
 
 // Gives back what's left of the slot.
 fn Release.slot_until(self, start: Minute, now: Minute) -> Span {
   Span { start, end: min(start + @length(), now) }
+}
+
+// The rollback begins now, so it may end before or after the time that was booked for it.
+fn Release.slot_with_rollback(self, start: Minute, now: Minute) -> Span {
+  Span { start, end: now + 1 + @rollback }
 }
 
 fn wrong_stage(take reason: error.Sentence) -> error.Error {

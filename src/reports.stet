@@ -1,6 +1,6 @@
 // The routes by which a release's owner, or an admin, says what became of it.
 import error
-import server/http { Request, Response, SignedIn }
+import server/http { Request, Response, SignedIn, Staff }
 import server/saved_state { Tx }
 import server/verbs { Verbs }
 import ./effects
@@ -13,6 +13,8 @@ import ./views { ReleaseView }
 pub fn add_routes(edit router: http.Router<Text>) {
   router.write("POST /releases/:id/cancel", cancel)
   router.write("POST /releases/:id/succeed", succeed)
+  router.write("POST /releases/:id/fail", report_failure)
+  router.write("POST /releases/:id/clear", clear)
 }
 
 fn cancel(caller: SignedIn<Text>, request: Request, id: Str) -> Response {
@@ -21,6 +23,14 @@ fn cancel(caller: SignedIn<Text>, request: Request, id: Str) -> Response {
 
 fn succeed(caller: SignedIn<Text>, request: Request, id: Str) -> Response {
   database.write(request, caller, (state, tx) => act(edit state, tx, id, :succeeded))
+}
+
+fn report_failure(caller: SignedIn<Text>, request: Request, id: Str) -> Response {
+  database.write(request, caller, (state, tx) => act(edit state, tx, id, :failed))
+}
+
+fn clear(admin: Staff<Text>, request: Request, id: Str) -> Response {
+  database.write(request, admin, (state, tx) => act(edit state, tx, id, :cleared))
 }
 
 fn act(edit state: State, tx: Tx, id: Str, action: Action) -> Response {

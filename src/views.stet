@@ -5,7 +5,16 @@ import ./release { Action, Release }
 import ./spans { Minute }
 import ./times { timestamp_of }
 
-type Status = waiting | booked | rolling_out | observing | awaiting_report | succeeded | canceled
+type Status =
+  | waiting
+  | booked
+  | rolling_out
+  | observing
+  | awaiting_report
+  | succeeded
+  | failed
+  | cleared
+  | canceled
 
 fn status(release: Release, now: Minute) -> Status {
   match release.stage {
@@ -15,6 +24,8 @@ fn status(release: Release, now: Minute) -> Status {
     :booked(start) if now < start + release.rollout + release.observation => :observing
     :booked(_) => :awaiting_report
     :succeeded(_) => :succeeded
+    :failed(_) => :failed
+    :cleared(_) => :cleared
     :canceled(_) => :canceled
   }
 }
@@ -32,6 +43,7 @@ pub data ReleaseView is Json {
   rollback_minutes: Int,
   start: Timestamp?,
   end: Timestamp?,
+  blocked_by: Text?,
   history: List<EventView>,
 }
 
@@ -48,6 +60,7 @@ pub fn ReleaseView.new(id: Str, release: Release, now: Minute) -> ReleaseView {
     rollback_minutes: release.rollback,
     start: slot.map(span => timestamp_of(span.start)),
     end: slot.map(span => timestamp_of(span.end)),
+    blocked_by: release.blocked_by,
     history: release.history.map(event => {
       EventView { action: event.action, by: event.by.name, at: timestamp_of(event.at) }
     }),
