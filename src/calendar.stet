@@ -101,12 +101,6 @@ fn stage_of(standing: Standing) -> Stage {
 
 data InLine { id: Text, release: Release, standing: Standing }
 
-// Releases that have a place in line go in that order, and then those that have never had one.
-fn InLine.priority(self) -> (Int, Minute, Int) {
-  place = @standing.place() else return (1, 0, @release.turn)
-  (0, place, @release.turn)
-}
-
 // A release whose booking has changed, and the start that it had.
 pub data Move { id: Text, was: Minute? }
 
@@ -125,7 +119,7 @@ pub fn replan(edit state: State, now: Minute) -> Replanned {
     }
   }
 
-  line.sort_by(entry => entry.priority())
+  line.sort_by(entry => entry.release.priority())
   var off_duty_of = Map<Text, Frozen<List<Span>>>(), jobs = List<Job>()
   for entry in line {
     owner = entry.release.owner.id

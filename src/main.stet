@@ -10,6 +10,7 @@ import server/http
 import server/members
 import server/saved_state
 import ./freezes
+import ./history
 import ./people
 import ./releases
 import ./reports
@@ -22,6 +23,7 @@ fn add_routes(edit router: http.Router<Text>) {
   freezes.add_routes(edit router)
   releases.add_routes(edit router)
   reports.add_routes(edit router)
+  history.add_routes(edit router)
   router.health("/healthz", () => true)
 }
 

@@ -442,3 +442,41 @@ test "a release can be found to have failed after its success was reported" with
     expect starts_in(failed, "at_risk") == [(begun, "01T11:00")]
   })
 }
+
+test "the calendar shows what's booked in order, what waits and what failed" with scenarios {
+  with_company((Company { ann, bo, .. }) => {
+    later = book(bo, "blog", "01T14:00", not_before: "01T14:00")
+    (blog, api, db) =
+      (book(bo, "blog", "01T10:00"), book(ann, "api", "01T10:00"), book(ann, "db", "01T11:00"))
+    wait(65m)
+    _ = act(ann, api, "fail")
+    calendar = bo.get("/calendar")
+    expect starts_in(calendar, "order") == [(blog, "01T10:00"), (later, "01T14:00")]
+    expect starts_in(calendar, "waiting") == [(db, "waiting")]
+    expect starts_in(calendar, "failures") == [(api, "01T10:00")]
+
+    page = bo.get("/releases?limit=3")
+    expect starts_in(page, "releases").map(((id, _)) => id) == [db, api, blog]
+    expect starts_in(bo.get("/releases?cursor={page.text_at("next")}"), "releases")
+      == [(later, "01T14:00")]
+  })
+}
+
+test "the suspects are the related releases that had begun, with the latest first" with scenarios {
+  with_company((Company { ann, bo, .. }) => {
+    (db, web) = (book(ann, "db", "01T10:00"), book(bo, "web", "01T11:00"))
+    _ = book(ann, "reports", "01T11:00")
+    _ = act(ann, book(ann, "api", "01T12:00"), "cancel")
+    _ = book(ann, "api", "01T15:00", not_before: "01T15:00")
+    wait(4h)
+
+    both: List<(Text, Text)> = [(web, "01T11:00"), (db, "01T10:00")]
+    for (query, count) in [("", 2), ("?limit=1", 1), ("?at=2030-01-01T00:00:00Z", 2)] {
+      expect starts_in(bo.get("/systems/api/suspects{query}"), "suspects") == both[..count]
+    }
+
+    expect starts_in(bo.get("/systems/api/suspects?at=2027-03-01T10:59:59Z"), "suspects")
+      == both[1..]
+    expect bo.get("/systems/mail/suspects").status() == 404
+  })
+}

@@ -58,6 +58,12 @@ pub fn Release.open_until(self) -> Minute {
   }
 }
 
+// Releases that have a place in line go in that order, and then those that have never had one.
+pub fn Release.priority(self) -> (Int, Minute, Int) {
+  (:displaced(place) | :booked(place)) = @stage else return (1, 0, @turn)
+  (0, place, @turn)
+}
+
 // Whether it has begun, and its slot has yet to end.
 pub fn Release.is_under_way(self, now: Minute) -> Bool {
   @stage is :booked(start) and start <= now < start + @length()

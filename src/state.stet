@@ -25,10 +25,13 @@ pub FreezeIndexes is store.Indexes<Text, Freeze> {
   fn add_keys(edit self, _id: Text, freeze: Freeze) { @end.add(freeze.span.end) }
 }
 
-pub data ReleaseIndexes { open_until: store.Index<Minute> }
+pub data ReleaseIndexes { open_until: store.Index<Minute>, start: store.Index<(Text, Minute)> }
 
 pub ReleaseIndexes is store.Indexes<Text, Release> {
-  fn add_keys(edit self, _id: Text, release: Release) { @open_until.add(release.open_until()) }
+  fn add_keys(edit self, _id: Text, release: Release) {
+    @open_until.add(release.open_until())
+    if release.slot() is some(slot) { @start.add((release.system, slot.start)) }
+  }
 }
 
 pub type State {

@@ -3,6 +3,7 @@ import json { Json }
 import time { Timestamp }
 import ./release { Action, Release }
 import ./spans { Minute }
+import ./state { State }
 import ./times { timestamp_of }
 
 type Status =
@@ -65,4 +66,28 @@ pub fn ReleaseView.new(id: Str, release: Release, now: Minute) -> ReleaseView {
       EventView { action: event.action, by: event.by.name, at: timestamp_of(event.at) }
     }),
   }
+}
+
+// `order` has the releases that are booked or under way, by their starts.
+pub data CalendarView is Json {
+  order: List<ReleaseView> = [],
+  waiting: List<ReleaseView> = [],
+  failures: List<ReleaseView> = [],
+}
+
+pub fn CalendarView.new(state: State, now: Minute) -> CalendarView {
+  var calendar = CalendarView {}
+  open = state.open_releases(now)
+    .sorted_by(((_, release)) => (release.slot()?.start else 0, release.priority()))
+  for (id, release) in open {
+    view = ReleaseView(id, release, now)
+    match release.stage {
+      :booked(_) => calendar.order.push(view)
+      :unplaced | :displaced(_) => calendar.waiting.push(view)
+      :failed(_) => calendar.failures.push(view)
+      :succeeded(_) | :cleared(_) | :canceled(_) => panic("a release that's over isn't open")
+    }
+  }
+
+  calendar
 }
