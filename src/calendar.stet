@@ -52,6 +52,7 @@ fn Survey.job(
     not_before: release.not_before,
     off_duty,
     standing,
+    is_emergency: release.is_emergency,
   }
 }
 
@@ -81,13 +82,14 @@ pub fn book(edit state: State, id: Str, take release: Release, now: Minute) {
 
 // Returns none for a release that the planner may not move.
 fn standing_of(release: Release, now: Minute) -> Standing? {
+  claim if release.stage is :awaiting_approval { result is none }
   claim if release.stage is :booked(start) { (result is none) == (start <= now) }
 
   match release.stage {
     :unplaced => :unplaced
     :displaced(place) => :displaced(place)
     :booked(start) => if start > now { :booked(start) } else { none }
-    :succeeded(_) | :failed(_) | :cleared(_) | :canceled(_) => none
+    :awaiting_approval | :succeeded(_) | :failed(_) | :cleared(_) | :canceled(_) => none
   }
 }
 
@@ -158,7 +160,7 @@ fn Survey.at_risk(self, state: State) -> List<Text> {
     is_cut_short = @facts.freezes.any(freeze => freeze.overlaps(rest))
       or job.off_duty.any(off => off.overlaps(rest))
 
-    if is_cut_short or @blocker(job) is not none { id } else { none }
+    if (is_cut_short and not job.is_emergency) or @blocker(job) is not none { id } else { none }
   })
 }
 

@@ -180,7 +180,7 @@ fn with_company(scene: fn(Company)) {
 }
 
 // A release that takes an hour: 10 minutes of rollout, 30 of observation and 20 for a rollback.
-fn release_body(system: Str, not_before: Str) -> Text {
+fn release_body(system: Str, not_before: Str, emergency: Bool = false) -> Text {
   json.object()
     .put("system", system)
     .put("summary", "a release of {system}")
@@ -188,6 +188,7 @@ fn release_body(system: Str, not_before: Str) -> Text {
     .put("observation_minutes", 30)
     .put("rollback_minutes", 20)
     .put("not_before", march(not_before))
+    .put("emergency", emergency)
     .finish()
 }
 
@@ -478,5 +479,85 @@ test "the suspects are the related releases that had begun, with the latest firs
     expect starts_in(bo.get("/systems/api/suspects?at=2027-03-01T10:59:59Z"), "suspects")
       == both[1..]
     expect bo.get("/systems/mail/suspects").status() == 404
+  })
+}
+
+fn ask_emergency(by: TestClient, system: Str, not_before: Str = "01T10:00") -> Text {
+  reply = by.post("/releases", release_body(system, not_before, emergency: true))
+  expect reply.status() == 201 and reply.text_at("status") == "awaiting_approval"
+  reply.text_at("id")
+}
+
+test "an emergency displaces routine work once it's approved, and returns the new order"
+    with scenarios {
+  with_company((Company { ida, ann, bo }) => {
+    (web, api, blog) =
+      (book(ann, "web", "01T10:00"), book(bo, "api", "01T11:00"), book(bo, "blog", "01T10:00"))
+    last = book(ann, "web", "01T12:00")
+    fix = ask_emergency(bo, "db")
+    _ = freeze(ida, march("09T00:00"), march("10T00:00"))
+    expect ann.get("/releases/{web}").text_at("start") == march("01T10:00")
+    expect ann.get("/calendar").text_at("awaiting_approval.0.id") == fix
+    expect act(bo, fix, "approve").status() == 403
+    expect act(ida, web, "approve").text_at("error") == "wrong_stage"
+
+    approved = act(ida, fix, "approve")
+    expect approved.text_at("history.0.by") == "ida"
+    expect starts_in(approved, "order") == [
+      (fix, "01T10:00"),
+      (blog, "01T10:00"),
+      (web, "01T11:00"),
+      (api, "01T12:00"),
+      (last, "01T13:00"),
+    ]
+    expect act(ida, fix, "approve").text_at("error") == "wrong_stage"
+  })
+}
+
+test "displaced work still fits its owner's day, and isn't overtaken" with scenarios {
+  with_company((Company { ida, ann, bo }) => {
+    _ = set_hours(ida, "ann", "09:00", "11:00")
+    (api, reports) =
+      (book(ann, "api", "01T10:00"), book(bo, "reports", "01T10:30", not_before: "01T10:30"))
+    fix = ask_emergency(bo, "db")
+    expect starts_in(act(ida, fix, "approve"), "order")
+      == [(fix, "01T10:00"), (api, "02T09:00"), (reports, "02T09:00")]
+  })
+}
+
+test "an emergency goes in a freeze and at night, and behind those approved before it"
+    with scenarios {
+  with_company((Company { ida, ann, .. }) => {
+    _ = freeze(ida, march("01T09:00"), march("09T00:00"))
+    (second, first) = (ask_emergency(ann, "api", "01T23:00"), ask_emergency(ida, "db", "01T23:00"))
+    _ = act(ida, first, "approve")
+    expect starts_in(act(ida, second, "approve"), "order")
+      == [(first, "01T23:00"), (second, "02T00:00")]
+    expect starts_in(act(ida, first, "cancel"), "moved") == [(second, "01T23:00")]
+  })
+}
+
+test "an emergency waits for a release that has begun, and moves up if that ends early"
+    with scenarios {
+  with_company((Company { ida, ann, bo }) => {
+    begun = book(ann, "api", "01T10:00")
+    wait(100m)
+    fix = ask_emergency(bo, "db")
+    expect starts_in(act(ida, fix, "approve"), "order") == [(begun, "01T10:00"), (fix, "01T11:00")]
+    expect starts_in(act(ann, begun, "succeed"), "moved") == [(fix, "01T10:41")]
+  })
+}
+
+test "only an emergency on the failed system goes before the failure is cleared" with scenarios {
+  with_company((Company { ida, ann, bo }) => {
+    broken = book(ann, "api", "01T10:00")
+    wait(65m)
+    _ = act(ann, broken, "fail")
+    (neighbor, fix) = (ask_emergency(bo, "db"), ask_emergency(ann, "api"))
+    expect act(ida, neighbor, "approve").text_at("blocked_by") == broken
+    expect act(ida, fix, "approve").text_at("start") == march("01T10:26")  // after the rollback
+
+    wait(30m)
+    expect starts_in(act(ida, broken, "clear"), "moved") == [(neighbor, "01T11:26")]
   })
 }

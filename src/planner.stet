@@ -30,10 +30,14 @@ pub data Job {
   not_before: Minute,
   off_duty: Frozen<List<Span>>,
   standing: Standing,
+  is_emergency: Bool = false,
 }
 
-// The job's place in line, which it never moves ahead of.
-pub fn Job.place(self) -> Minute? { @standing.place() }
+// The job's place in line, which it never moves ahead of. An emergency has none, since it always
+// goes as early as it can.
+pub fn Job.place(self) -> Minute? {
+  if @is_emergency { none } else { @standing.place() }
+}
 
 // Whether the job had a place in line, and gets anything but the booking that it had.
 pub fn Job.is_displaced(self, now_stands: Standing) -> Bool {
@@ -54,12 +58,15 @@ spec fn is_allowed(facts: Facts, job: Job, start: Minute) -> Bool {
     and end <= facts.horizon.end
     and job.not_before <= start
     and not is_blocked(facts, job)
-    and is_clear(start, end, facts.freezes)
-    and is_clear(start, end, job.off_duty)
+    and (job.is_emergency or is_clear(start, end, facts.freezes))
+    and (job.is_emergency or is_clear(start, end, job.off_duty))
 }
 
+// An emergency on the failed system may be the fix, so that failure doesn't block it.
 spec fn is_blocked(facts: Facts, job: Job) -> Bool {
-  any failed in facts.failed_systems { facts.relations.relates(job.system, failed) }
+  any failed in facts.failed_systems {
+    facts.relations.relates(job.system, failed) and not (job.is_emergency and job.system == failed)
+  }
 }
 
 spec fn is_apart(facts: Facts, job: Job, taken: [Slot], start: Minute) -> Bool {
@@ -74,7 +81,10 @@ spec fn is_apart(facts: Facts, job: Job, taken: [Slot], start: Minute) -> Bool {
 pub fn blocking_failure(facts: Facts, job: Job) -> Int? {
   claim (result is not none) == is_blocked(facts, job)
 
-  facts.failed_systems.find_where(failed => facts.relations.are_related(job.system, failed))
+  facts.failed_systems.find_where(failed => {
+    may_be_the_fix = job.is_emergency and job.system == failed
+    facts.relations.are_related(job.system, failed) and not may_be_the_fix
+  })
 }
 
 // Returns the earliest time, from `from` on, at which the job may begin.
@@ -89,8 +99,11 @@ pub fn first_opening(facts: Facts, job: Job, taken: [Slot], from: Minute) -> Min
   if blocking_failure(facts, job) is not none { return none }
   related = taken.filter(slot => facts.relations.are_related(job.system, slot.system))
   var busy = related.map(slot => slot.span)
-  busy.extend(facts.freezes)
-  busy.extend(job.off_duty)
+  if not job.is_emergency {
+    busy.extend(facts.freezes)
+    busy.extend(job.off_duty)
+  }
+
   start = max(from, max(job.not_before, facts.horizon.start))
   spans.earliest_opening(Span { start, end: facts.horizon.end }, job.length, busy)
 }
@@ -179,8 +192,8 @@ spec fn has_slot(taken: [Slot], job: Job, start: Minute) -> Bool {
   }
 }
 
-// When the last related job ends, of those that are ahead in line and booked. One that's waiting
-// holds up nobody, since it might wait for good.
+// When the last related job ends, of those that are ahead in line, routine and booked. One that's
+// waiting holds up nobody, since it might wait for good.
 fn end_of_related(facts: Facts, job: Job, ahead: [Job], standings: [Standing]) -> Minute {
   require ahead.size == standings.size
   claim every at in 0..ahead.size { is_over_by(facts, job, ahead[at], standings[at], result) }
@@ -218,7 +231,7 @@ fn next_standing(
   claim is_sound(facts, taken, job, result)
   claim if job.place() is not none { result.place() is some(place) and last_related <= place }
   claim if job.is_displaced(result) { result.place() is some(place) and last_displaced <= place }
-  claim if job.standing is :booked(start) and last_related <= start {
+  claim if not job.is_emergency and job.standing is :booked(start) and last_related <= start {
     if may_start(facts, job, taken, start) { result == job.standing }
   }
 

@@ -68,3 +68,15 @@ test "a failure takes the bookings of related jobs only" {
     [booked(db, 0, 10), booked(reports, 10, 10), booked(api, 20, 10), job_on(db, 5)],
   ) == [:displaced(0), :booked(10), :displaced(20), :unplaced]
 }
+
+test "an emergency waits only for what has begun, and routine work goes around it" {
+  facts = facts_with([Span { start: 30, end: 40 }])
+  holds = [Slot { system: api, span: Span { start: -5, end: 20 } }]
+  emergency = Job { ..booked(db, 500, 15, off_duty: [facts.horizon]), is_emergency: true }
+  expect plan(facts, holds, [
+    emergency,
+    booked(reports, 0, 10),
+    booked(reports, 10, 20),
+    booked(db, 50, 5),
+  ]) == [:booked(20), :booked(0), :booked(40), :booked(60)]
+}

@@ -11,6 +11,7 @@ pub type Minutes = Int where 0 <= it <= 10_080
 pub type SomeMinutes = Int where 1 <= it <= 10_080
 
 pub type Stage =
+  | awaiting_approval         // It's an emergency, and so far has no effect on others.
   | unplaced                  // It hasn't been given a time yet.
   | displaced(place: Minute)  // It has lost its time, and waits in line for one from `place` on.
   | booked(start: Minute)
@@ -19,7 +20,7 @@ pub type Stage =
   | cleared(slot: Span)
   | canceled(slot: Span?)  // It has a slot if it had begun.
 
-pub type Action = canceled | succeeded | failed | cleared
+pub type Action = approved | canceled | succeeded | failed | cleared
 pub data Event { action: Action, by: Person, at: Minute }
 
 pub data Release {
@@ -30,6 +31,7 @@ pub data Release {
   observation: Minutes,
   rollback: SomeMinutes,
   not_before: Minute,
+  is_emergency: Bool,
   turn: Int = 0,  // Orders releases that their times don't.
   stage: Stage = :unplaced,
   blocked_by: Text? = none,  // The id of a failed release that it's waiting for.
@@ -42,7 +44,7 @@ pub fn Release.length(self) -> Int { @rollout + @observation + @rollback }
 // The time for which it keeps related systems from changing.
 pub fn Release.slot(self) -> Span? {
   match @stage {
-    :unplaced | :displaced(_) => none
+    :awaiting_approval | :unplaced | :displaced(_) => none
     :booked(start) => Span { start, end: start + @length() }
     :succeeded(slot) | :failed(slot) | :cleared(slot) => slot
     :canceled(slot) => slot
@@ -52,16 +54,18 @@ pub fn Release.slot(self) -> Span? {
 // From this minute on, it has no bearing on other releases.
 pub fn Release.open_until(self) -> Minute {
   match @stage {
-    :unplaced | :displaced(_) | :failed(_) => Int.max_value()
+    :awaiting_approval | :unplaced | :displaced(_) | :failed(_) => Int.max_value()
     :booked(start) => start + @length()
     :succeeded(_) | :cleared(_) | :canceled(_) => Int.min_value()
   }
 }
 
-// Releases that have a place in line go in that order, and then those that have never had one.
+// Emergencies go first, in the order of their approval. Then come the releases that have a place in
+// line, and then those that have never had one.
 pub fn Release.priority(self) -> (Int, Minute, Int) {
-  (:displaced(place) | :booked(place)) = @stage else return (1, 0, @turn)
-  (0, place, @turn)
+  if @is_emergency { return (0, 0, @turn) }
+  (:displaced(place) | :booked(place)) = @stage else return (2, 0, @turn)
+  (1, place, @turn)
 }
 
 // Whether it has begun, and its slot has yet to end.
@@ -77,7 +81,7 @@ pub fn Release.owner_may(self, member_id: Str, action: Action, now: Minute) -> B
   @owner.id == member_id and match action {
     :canceled => not @has_begun(now)
     :succeeded | :failed => true
-    :cleared => false
+    :approved | :cleared => false
   }
 }
 
@@ -95,8 +99,10 @@ fn Release.stage_after(self, action: Action, now: Minute) -> Stage {
   }
 
   match (action, @stage) {
+    (:approved, :awaiting_approval) => :unplaced
+    (:approved, _) => fail wrong_stage("only an emergency that awaits approval can be approved")
     (:canceled, :booked(start)) if start <= now => :canceled(@slot_until(start, now))
-    (:canceled, :unplaced | :displaced(_) | :booked(_)) => :canceled(none)
+    (:canceled, :awaiting_approval | :unplaced | :displaced(_) | :booked(_)) => :canceled(none)
     (:canceled, _) => fail wrong_stage("only a release with no outcome can be canceled")
     (:succeeded, :booked(start)) if start + @rollout + @observation <= now =>
       :succeeded(@slot_until(start, now))

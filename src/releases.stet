@@ -11,7 +11,10 @@ import ./state { database, Remark, SystemName }
 import ./times
 import ./views { ReleaseView }
 
-const max_open_releases = 1_000
+// Routine work can't use up the room that an emergency needs.
+fn max_open_releases(is_emergency: Bool) -> Int {
+  if is_emergency { 1_100 } else { 1_000 }
+}
 
 pub fn add_routes(edit router: http.Router<Text>) {
   router.write("POST /releases", request_release)
@@ -25,6 +28,7 @@ data NewRelease is Json {
   observation_minutes: Minutes,
   rollback_minutes: SomeMinutes,
   not_before: Timestamp? = none,
+  emergency: Bool = false,
 }
 
 fn request_release(caller: SignedIn<Text>, request: Request, new: NewRelease) -> Response {
@@ -34,7 +38,7 @@ fn request_release(caller: SignedIn<Text>, request: Request, new: NewRelease) ->
       fail error.with_field(error.bad_request("no such system is recorded"), "system")
     }
 
-    if state.open_releases(now).size >= max_open_releases {
+    if state.open_releases(now).size >= max_open_releases(new.emergency) {
       fail error.conflict("too many releases are open", code: "over_quota")
     }
 
@@ -46,6 +50,7 @@ fn request_release(caller: SignedIn<Text>, request: Request, new: NewRelease) ->
       rollout: new.rollout_minutes,
       observation: new.observation_minutes,
       rollback: new.rollback_minutes,
+      is_emergency: new.emergency,
       not_before: if new.not_before is some(sent) {
         times.minute_from(sent, "not_before")
       } else {
@@ -53,7 +58,12 @@ fn request_release(caller: SignedIn<Text>, request: Request, new: NewRelease) ->
       },
     }
 
-    calendar.book(edit state, id, release, now)
+    if new.emergency {
+      state.releases.insert(id, Release { ..release, stage: :awaiting_approval })
+    } else {
+      calendar.book(edit state, id, release, now)
+    }
+
     Created(ReleaseView(id, state.release(id), now)).respond()
   })
 }

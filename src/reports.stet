@@ -1,20 +1,38 @@
-// The routes by which a release's owner, or an admin, says what became of it.
+// The routes by which a release's owner, or an admin, says what becomes of it.
 import error
+import format { Flat }
+import json { Json }
 import server/http { Request, Response, SignedIn, Staff }
 import server/saved_state { Tx }
 import server/verbs { Verbs }
 import ./effects
 import ./people
-import ./release { Action, Release }
+import ./release { Action }
 import ./state { database, State }
 import ./times
-import ./views { ReleaseView }
+import ./views { CalendarView, ReleaseView }
 
 pub fn add_routes(edit router: http.Router<Text>) {
+  router.write("POST /releases/:id/approve", approve)
   router.write("POST /releases/:id/cancel", cancel)
   router.write("POST /releases/:id/succeed", succeed)
   router.write("POST /releases/:id/fail", report_failure)
   router.write("POST /releases/:id/clear", clear)
+}
+
+data Approval is Json { release: Flat<ReleaseView>, order: List<ReleaseView> }
+
+fn approve(admin: Staff<Text>, request: Request, id: Str) -> Response {
+  database.write(request, admin, (state, tx) => {
+    now = times.minute_of(tx.now)
+    apply(edit state, tx, id, :approved)
+    turn = state.take_turn()
+    _ = state.releases.update(id, release => { release.turn = turn })
+
+    settled = effects.settle(edit state, now)
+    release = Flat(ReleaseView(id, state.release(id), now))
+    settled.respond(200, Approval { release, order: CalendarView(state, now).order })
+  })
 }
 
 fn cancel(caller: SignedIn<Text>, request: Request, id: Str) -> Response {
@@ -35,6 +53,12 @@ fn clear(admin: Staff<Text>, request: Request, id: Str) -> Response {
 
 fn act(edit state: State, tx: Tx, id: Str, action: Action) -> Response {
   now = times.minute_of(tx.now)
+  apply(edit state, tx, id, action)
+  effects.settle(edit state, now).respond(200, ReleaseView(id, state.release(id), now))
+}
+
+fn apply(edit state: State, tx: Tx, id: Str, action: Action) {
+  now = times.minute_of(tx.now)
   var release = state.release(id)
   if not people.is_admin(tx) and not release.owner_may(tx.user_id, action, now) {
     fail error.forbidden("only an admin can do that to this release", code: "not_allowed")
@@ -42,5 +66,4 @@ fn act(edit state: State, tx: Tx, id: Str, action: Action) -> Response {
 
   release.apply(action, people.author(tx), now)
   state.releases.put(id, release)
-  effects.settle(edit state, now).respond(200, ReleaseView(id, state.release(id), now))
 }

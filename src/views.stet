@@ -7,6 +7,7 @@ import ./state { State }
 import ./times { timestamp_of }
 
 type Status =
+  | awaiting_approval
   | waiting
   | booked
   | rolling_out
@@ -19,6 +20,7 @@ type Status =
 
 fn status(release: Release, now: Minute) -> Status {
   match release.stage {
+    :awaiting_approval => :awaiting_approval
     :unplaced | :displaced(_) => :waiting
     :booked(start) if now < start => :booked
     :booked(start) if now < start + release.rollout => :rolling_out
@@ -38,6 +40,7 @@ pub data ReleaseView is Json {
   system: Text,
   summary: Text,
   owner: Text,
+  emergency: Bool,
   status: Status,
   rollout_minutes: Int,
   observation_minutes: Int,
@@ -55,6 +58,7 @@ pub fn ReleaseView.new(id: Str, release: Release, now: Minute) -> ReleaseView {
     system: release.system,
     summary: release.summary,
     owner: release.owner.name,
+    emergency: release.is_emergency,
     status: status(release, now),
     rollout_minutes: release.rollout,
     observation_minutes: release.observation,
@@ -72,6 +76,7 @@ pub fn ReleaseView.new(id: Str, release: Release, now: Minute) -> ReleaseView {
 pub data CalendarView is Json {
   order: List<ReleaseView> = [],
   waiting: List<ReleaseView> = [],
+  awaiting_approval: List<ReleaseView> = [],
   failures: List<ReleaseView> = [],
 }
 
@@ -84,6 +89,7 @@ pub fn CalendarView.new(state: State, now: Minute) -> CalendarView {
     match release.stage {
       :booked(_) => calendar.order.push(view)
       :unplaced | :displaced(_) => calendar.waiting.push(view)
+      :awaiting_approval => calendar.awaiting_approval.push(view)
       :failed(_) => calendar.failures.push(view)
       :succeeded(_) | :cleared(_) | :canceled(_) => panic("a release that's over isn't open")
     }
