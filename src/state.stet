@@ -2,9 +2,12 @@
 import error
 import server/saved_state { Tx }
 import server/store
+import ./audit
 import ./hours { Hours }
+import ./people
 import ./release { Release }
 import ./spans { Minute, Span }
+import ./times
 
 pub type SystemName = Text
   where is_system_name(it), "must be 1 to 64 lower-case letters, digits, hyphens or underscores"
@@ -62,6 +65,12 @@ pub fn State.take_turn(edit self) -> Int {
   @last_turn
 }
 
+pub fn State.has_facts_of(self, other: State) -> Bool {
+  @systems.all_changes(other.systems, (_, _, _) => false)
+    and @freezes.all_changes(other.freezes, (_, _, _) => false)
+    and @hours.all_changes(other.hours, (_, _, _) => false)
+}
+
 pub const database = saved_state.Database<State>.new()
 
 pub State is saved_state.Stored {
@@ -69,7 +78,7 @@ pub State is saved_state.Stored {
 
   fn rules(before: State, after: State, edit tx: Tx) {
     // A new table won't compile until it's listed here.
-    State { systems, freezes: _, hours: _, releases: _, last_turn: _ } = after
+    State { systems, freezes: _, hours: _, releases, last_turn: _ } = after
 
     dependencies_exist = systems.all_new_values(
       before.systems,
@@ -78,5 +87,42 @@ pub State is saved_state.Stored {
     )
 
     tx.guard_rule("a system depends only on recorded systems", dependencies_exist)
+    if not dependencies_exist { return }  // The audit couldn't follow them.
+
+    now = times.minute_of(tx.now)
+    is_admin = people.is_admin(tx)
+    tx.guard_rule(
+      "only an admin changes systems, freezes and hours",
+      is_admin or after.has_facts_of(before),
+    )
+
+    by_owners = releases.all_changes(before.releases, (_, old_row, new_row) => {
+      (some(was), some(release)) = (old_row, new_row) else return true
+      release.history[was.history.size..].all(event => was.owner_may(tx.user_id, event.action, now))
+    })
+
+    tx.guard_rule("only its owner or an admin acts on a release", is_admin or by_owners)
+
+    keeps_the_past = releases.all_changes(before.releases, (_, old_row, new_row) => {
+      was = old_row else return true
+      new_row is some(release)
+        and (not was.has_begun(now) or release.slot()?.start == was.slot()?.start)
+    })
+
+    tx.guard_rule("no release is lost, or moved once it has begun", keeps_the_past)
+
+    are_approved = releases.all_changes(before.releases, (_, _, new_row) => {
+      release = new_row else return true
+      not release.is_emergency
+        or release.slot() is none
+        or release.history.any(event => event.action is :approved)
+    })
+
+    tx.guard_rule("an emergency is booked only once it's approved", are_approved)
+
+    findings = audit.check_bookings(before, after, now)
+    tx.guard_rule("related systems never change together", findings.are_apart)
+    tx.guard_rule("a routine release leaves time for a rollback", findings.leave_time)
+    tx.guard_rule("a failure blocks its neighbors", findings.respect_failures)
   }
 }

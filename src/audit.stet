@@ -1,0 +1,55 @@
+// Tests a booking against the stored facts, without the planner. State.rules runs this on every
+// change, for the day that a route forgets to replan or gives the planner the wrong facts.
+import ./release { Release }
+import ./spans { Minute, Span }
+import ./state { State }
+import ./system_map { SystemMap }
+
+pub data Findings { are_apart: Bool = true, leave_time: Bool = true, respect_failures: Bool = true }
+
+// Looks at each booking that hasn't begun, if it or the facts around it have changed.
+pub fn check_bookings(before: State, after: State, now: Minute) -> Findings {
+  has_new_failure = not after.releases.all_new_values(
+    before.releases,
+    release => release.stage,
+    stage => stage is not :failed(_),
+  )
+
+  has_new_facts = has_new_failure or not after.has_facts_of(before)
+  open = after.open_releases(now)
+  to_check = open.filter(((id, release)) => {
+    release.stage is :booked(start)
+      and start > now
+      and (has_new_facts or before.releases.get(id)?.stage != release.stage)
+  })
+
+  var findings = Findings {}
+  if to_check.is_empty() { return findings }
+
+  systems = SystemMap(after)
+  numbers = open.map(((_, release)) => systems.number(release.system))
+  freezes = after.freezes_after(now).map(((_, freeze)) => freeze.span)
+  for (id, release) in to_check {
+    slot = release.slot() else panic("a booked release has a slot")
+    if not release.is_emergency and not leaves_time(after, freezes, release, slot) {
+      findings.leave_time = false
+    }
+
+    system = systems.number(release.system)
+    for at, (other_id, other) in open {
+      if other_id == id or not systems.relations.are_related(system, numbers[at]) { continue }
+      if other.slot() is some(taken) and taken.overlaps(slot) { findings.are_apart = false }
+      if other.stage is :failed(_) and not (release.is_emergency and numbers[at] == system) {
+        findings.respect_failures = false
+      }
+    }
+  }
+
+  findings
+}
+
+fn leaves_time(state: State, freezes: [Span], release: Release, slot: Span) -> Bool {
+  hours = state.hours.get(release.owner.id) else return false
+  not freezes.any(freeze => freeze.overlaps(slot))
+    and not hours.off_duty(slot).any(off => off.overlaps(slot))
+}

@@ -1,0 +1,110 @@
+// These tests break each rule in `State.rules` on purpose. The routes never do, so nothing else
+// would notice if a rule were weakened.
+import ./hours { Shift }
+import ./release { Person, Stage }
+
+const now = 100
+
+fn release_on(system: SystemName, stage: Stage) -> Release {
+  Release {
+    system,
+    summary: "a release",
+    owner: Person { id: "ann", name: "ann" },
+    rollout: 10,
+    observation: 30,
+    rollback: 20,
+    not_before: 0,
+    is_emergency: false,
+    stage,
+  }
+}
+
+// api depends on db. Ann works until minute 600, and has a release under way and two to come.
+fn starting_state() -> State {
+  var state = State {}
+  state.systems.put("db", System { depends_on: [] })
+  state.systems.put("api", System { depends_on: ["db"] })
+  state.systems.put("blog", System { depends_on: [] })
+  shift = Shift { days: [:thu], from: "00:00", until: "10:00" }
+  state.hours.put("ann", Hours { zone: "UTC", shifts: [shift], away: [] })
+  state.releases.put("begun", release_on("db", :booked(90)))
+  state.releases.put("api", release_on("api", :booked(200)))
+  state.releases.put("blog", release_on("blog", :booked(200)))
+  state
+}
+
+// Returns the name of the rule that the edit breaks, or "". Ida is an admin.
+fn broken_by(user_id: Str, make_edit: fn(edit State)) -> Text {
+  before = starting_state()
+  role = if user_id == "ida" { people.admin_role } else { 0 }
+  var after = copy before, tx = saved_state.fake_tx(user_id, times.moment_of(now), role: role)
+  make_edit(edit after)
+  saved_state.run_rules(before, after, edit tx)
+  if tx.broken_rule is some(rule) { "{rule.text()}" } else { "" }
+}
+
+fn restage(edit state: State, id: Str, stage: Stage) {
+  _ = state.releases.update(id, release => { release.stage = stage })
+}
+
+fn add_freeze(edit state: State, start: Minute) {
+  state.freezes.put("f", Freeze { span: Span { start, end: start + 10 }, reason: "launch" })
+}
+
+test "related releases can't be saved together" {
+  rule = "related systems never change together"
+  expect broken_by("ann", state => restage(edit state, "api", :booked(150))) == ""
+  expect broken_by("ann", state => restage(edit state, "api", :booked(149))) == rule
+  expect broken_by("ida", state => state.systems.put("blog", System { depends_on: ["api"] }))
+    == rule
+}
+
+test "a routine release can't be saved without time for its rollback" {
+  rule = "a routine release leaves time for a rollback"
+  expect broken_by("ann", state => restage(edit state, "api", :booked(540))) == ""
+  expect broken_by("ann", state => restage(edit state, "api", :booked(541))) == rule
+  expect broken_by("ida", state => add_freeze(edit state, 260)) == ""
+  expect broken_by("ida", state => add_freeze(edit state, 259)) == rule
+  expect broken_by("ida", state => state.hours.remove("ann")) == rule
+}
+
+test "a failure can't be saved with a neighbor still booked" {
+  expect broken_by("ann", state => restage(edit state, "begun", :failed(Span {
+    start: 90,
+    end: 121,
+  }))) == "a failure blocks its neighbors"
+}
+
+test "a release that has begun can't be moved, and none can be removed" {
+  rule = "no release is lost, or moved once it has begun"
+  expect broken_by("ida", state => restage(edit state, "begun", :booked(300))) == rule
+  expect broken_by("ida", state => restage(edit state, "begun", :canceled(none))) == rule
+  expect broken_by("ida", state => state.releases.remove("blog")) == rule
+}
+
+test "an emergency can't be booked without approval" {
+  emergency = Release { ..release_on("db", :booked(700)), is_emergency: true }
+  expect broken_by("ann", state => state.releases.put("fix", emergency))
+    == "an emergency is booked only once it's approved"
+}
+
+test "only an admin changes the facts, or acts on someone else's release" {
+  expect broken_by("ann", state => add_freeze(edit state, 900))
+    == "only an admin changes systems, freezes and hours"
+
+  for (user_id, is_allowed) in [("ann", true), ("ida", true), ("bo", false)] {
+    broken = broken_by(user_id, state => {
+      by = Person { id: user_id, name: user_id }
+      _ = state.releases.update("api", release => release.apply(:canceled, by, now) catch _ {
+        panic("refused")
+      })
+    })
+
+    expect (broken == "") == is_allowed
+  }
+}
+
+test "a system can't depend on one that isn't recorded" {
+  expect broken_by("ida", state => state.systems.put("web", System { depends_on: ["mail"] }))
+    == "a system depends only on recorded systems"
+}
