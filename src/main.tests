@@ -1,9 +1,11 @@
 // These tests run the real server on a simulated network, disk and clock. Each starts just after
 // 09:00 UTC on Monday 2027-03-01.
 import json
+import random
 import tasks
 import server/scenarios { Reply, TestClient, anonymous, as_user, kill, start, wait }
-import ./hours { Shift }
+import ./hours { Shift, Weekday }
+import ./referee { Calendar, Listed, Referee }
 import ./times { Period }
 
 fn with_server(scene: fn()) {
@@ -559,5 +561,112 @@ test "only an emergency on the failed system goes before the failure is cleared"
 
     wait(30m)
     expect starts_in(act(ida, broken, "clear"), "moved") == [(neighbor, "01T11:26")]
+  })
+}
+
+type Step = request | emergency | report | clear | freeze | lift | change_hours | change_dependency
+
+// Requests and reports come most often, so that the calendar fills up.
+const steps: List<Step> = Step.all + [:request, :request, :request, :request, :emergency, :report]
+
+fn read_calendar(by: TestClient) -> Calendar { json.decode<Calendar>(by.get("/calendar").body) }
+
+// Returns the id of the release that the step ended, if it ended one.
+fn take_step(
+  company: Company,
+  edit referee: Referee,
+  edit rng: random.Rng,
+  before: Calendar,
+  now: Moment,
+) -> Text {
+  ida = company.ida
+  systems = referee.depends_on.keys()
+  system = systems[rng.below(systems.size)]
+  (owner, client) = if rng.below(2) == 0 { ("ann", company.ann) } else { ("bo", company.bo) }
+  soon = now + 1m * rng.below(240)
+  step = steps[rng.below(steps.size)]
+  match step {
+    :request | :emergency => {
+      (observation, emergency) = (rng.below(100), step is :emergency)
+      body = json.object()
+        .put("system", system)
+        .put("summary", "a release")
+        .put("rollout_minutes", 5)
+        .put("observation_minutes", observation)
+        .put("rollback_minutes", 15)
+        .put("not_before", soon)
+        .put("emergency", emergency)
+
+      var reply = client.post("/releases", body.finish())
+      if emergency { reply = act(ida, reply.text_at("id"), "approve") }
+      release = json.decode<Listed>(reply.body)
+      expect release.start == referee.earliest(release, 1m * (observation + 20), soon, before, now)
+      expect emergency
+        or read_calendar(ida).order.filter(each => each.id != release.id) == before.order
+    }
+    :report => if not before.order.is_empty() {
+      id = before.order[rng.below(min(before.order.size, 3))].id
+      if act(ida, id, ["fail", "fail", "succeed", "cancel"][rng.below(4)]).status() == 200 {
+        return id
+      }
+    }
+    :clear => if before.failures.first() is some(failed) {
+      expect act(ida, failed.id, "clear").status() == 200
+    }
+    :freeze => {
+      until = soon + 1m * (1 + rng.below(180))
+      referee.freezes.push((freeze(ida, "{soon}", "{until}").text_at("id"), soon, until))
+    }
+    :lift => if referee.freezes.pop() is some((id, _, _)) {
+      expect ida.delete("/freezes/{id}").status() == 200
+    }
+    :change_hours => {
+      (from, until) = (6 + rng.below(6), 14 + rng.below(6))
+      expect set_daily_hours(ida, owner, from, until).status() == 200
+      referee.hours[owner] = (from, until)
+    }
+    :change_dependency => {
+      depends_on = systems.filter(_ => rng.below(5) == 0)
+      reply = record_system(ida, system, depends_on)
+      if reply.status() == 200 {
+        referee.depends_on[system] = depends_on
+      } else {
+        expect reply.text_at("error") == "under_way"
+      }
+    }
+  }
+
+  ""
+}
+
+fn set_daily_hours(by: TestClient, name: Str, from: Int, until: Int) -> Reply {
+  shifts: List<Shift> = [
+    Shift { days: Weekday.all, from: "{from.zero_pad(2)}:00", until: "{until.zero_pad(2)}:00" },
+  ]
+  by.put("/people/{name}/hours", json.object().put("zone", "UTC").put("shifts", shifts).finish())
+}
+
+test "a busy day or two passes the referee" with scenarios {
+  set_time_limit(5m)
+  var rng = random.new(each(0..8))
+  with_company(company => {
+    var referee = Referee {
+      depends_on: Map.of_pairs([
+        ("db", []),
+        ("api", ["db"]),
+        ("web", ["api"]),
+        ("reports", ["db"]),
+        ("blog", []),
+      ]),
+      hours: Map.of_pairs([("ann", (9, 17)), ("bo", (9, 17))]),
+    }
+
+    for name in ["ann", "bo"] { _ = set_daily_hours(company.ida, name, 9, 17) }
+    for _ in 0..100 {
+      wait(1m * rng.below(40))
+      (now, before) = (Clock.now().round_down(1m), read_calendar(company.ida))
+      closed = take_step(company, edit referee, edit rng, before, now)
+      referee.judge(before, read_calendar(company.ida), closed, now)
+    }
   })
 }
