@@ -3,6 +3,8 @@
 import json
 import random
 import tasks
+import server/access_test { Customer }
+import server/request_search
 import server/scenarios { Reply, TestClient, anonymous, as_user, kill, start, wait }
 import ./hours { Shift, Weekday }
 import ./referee { Calendar, Listed, Referee }
@@ -669,4 +671,75 @@ test "a busy day or two passes the referee" with scenarios {
       referee.judge(before, read_calendar(company.ida), closed, now)
     }
   })
+}
+
+// `simulate` tries a crash, a power loss, a full disk and a failed sync at each write in turn.
+test "whatever fails, an approval is saved together with what it displaces" with scenarios {
+  with_company((Company { ida, ann, bo }) => {
+    (api, fix) = (book(ann, "api", "01T10:00"), ask_emergency(bo, "db"))
+    approval = simulate(() => act(ida, fix, "approve"))
+    order = starts_in(ann.get("/calendar"), "order")
+    if order != [(fix, "01T10:00"), (api, "01T11:00")] {
+      expect order == [(api, "01T10:00")] and approval.end is not :status(200)
+    }
+  })
+}
+
+test "whatever fails, a retried request is booked once" with scenarios {
+  with_company((Company { ann, .. }) => {
+    with_key = ann.with_header("idempotency-key", "once")
+    _ = simulate(() => ask(with_key, "api"))
+    id = book(with_key, "api", "01T10:00")
+    expect starts_in(ann.get("/calendar"), "order") == [(id, "01T10:00")]
+  })
+}
+
+// One company shares everything, so each of these is a pair of colleagues. Their releases pass
+// through every stage.
+fn set_up_colleagues(name: Str) -> Customer {
+  ida = log_in("ida")
+  for person in ["{name}", "{name}2"] {
+    _ = add_person(ida, person)
+    _ = set_daily_hours(ida, person, 0, 0)
+  }
+
+  same_password =
+    json.object().put("old_password", "{name} password").put("new_password", "{name} password")
+  _ = log_in(name).post("/password", same_password.finish())
+
+  (developer, leaver) = (log_in(name), log_in("{name}2"))
+  (system, neighbor) = ("{name}-db", "{name}-api")
+  _ = record_system(ida, system)
+  _ = record_system(ida, neighbor, [system])
+  _ = freeze(ida, march("20T00:00"), march("21T00:00"))
+  broken = ask(developer, system, "01T00:00").text_at("id")
+  wait(41m)
+  for action in ["succeed", "fail", "clear"] { _ = act(ida, broken, action) }
+  _ = ask(developer, neighbor, "01T00:00")
+  _ = act(developer, ask(developer, system, "02T00:00").text_at("id"), "cancel")
+  _ = act(ida, ask_emergency(developer, system), "approve")
+  _ = ask_emergency(developer, neighbor)
+  _ = ida.delete("/people/{name}2")
+
+  Customer {
+    people: [ida, developer],
+    refused: [
+      (
+        developer,
+        "POST PUT DELETE /systems/* /freezes/* /people/* /releases/:id/approve /releases/:id/clear",
+      ),
+      (leaver, "/* except /login /healthz"),
+    ],
+  }
+}
+
+test "no route serves a stranger or a leaver, or lets a developer act as an admin" with scenarios {
+  set_time_limit(5m)
+  access_test.run(with_server, set_up_colleagues, [:shared("/*")])
+}
+
+test "no sequence of requests breaks a rule, panics or gets a 500" (seed: request_search.Seed)
+    with scenarios {
+  set_time_limit(5m)
+  request_search.run(with_server, seed, set_up_colleagues)
 }
