@@ -221,6 +221,17 @@ test "related systems take turns, and others don't have to" with scenarios {
   })
 }
 
+test "a system can be removed only while nothing names it" with scenarios {
+  with_company((Company { ida, ann, .. }) => {
+    _ = ask_emergency(ann, "blog")
+    expect ida.delete("/systems/blog").text_at("error") == "in_use"
+    expect ida.delete("/systems/api").text_at("error") == "in_use"
+    expect ida.delete("/systems/web").status() == 204
+    expect ida.delete("/systems/web").status() == 404
+    expect ida.delete("/systems/api").status() == 204
+  })
+}
+
 test "a rollback has to fit before the owner leaves or a freeze begins" with scenarios {
   with_company((Company { ida, ann, .. }) => {
     _ = book(ann, "api", "01T16:00", not_before: "01T16:00")
@@ -709,6 +720,8 @@ fn set_up_colleagues(name: Str) -> Customer {
 
   (developer, leaver) = (log_in(name), log_in("{name}2"))
   (system, neighbor) = ("{name}-db", "{name}-api")
+  _ = record_system(ida, "{name}-typo")
+  _ = ida.delete("/systems/{name}-typo")
   _ = record_system(ida, system)
   _ = record_system(ida, neighbor, [system])
   _ = freeze(ida, march("20T00:00"), march("21T00:00"))

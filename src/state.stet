@@ -28,10 +28,15 @@ pub FreezeIndexes is store.Indexes<Text, Freeze> {
   fn add_keys(edit self, _id: Text, freeze: Freeze) { @end.add(freeze.span.end) }
 }
 
-pub data ReleaseIndexes { open_until: store.Index<Minute>, start: store.Index<(Text, Minute)> }
+pub data ReleaseIndexes {
+  system: store.Index<Text>,
+  open_until: store.Index<Minute>,
+  start: store.Index<(Text, Minute)>,
+}
 
 pub ReleaseIndexes is store.Indexes<Text, Release> {
   fn add_keys(edit self, _id: Text, release: Release) {
+    @system.add(release.system)
     @open_until.add(release.open_until())
     if release.slot() is some(slot) { @start.add((release.system, slot.start)) }
   }
@@ -65,6 +70,12 @@ pub fn State.take_turn(edit self) -> Int {
   @last_turn
 }
 
+// Whether a release or a dependency names this system.
+pub fn State.mentions(self, name: Str) -> Bool {
+  @releases.count_by(it => it.system, name) > 0
+    or @systems.all().values().any(system => system.depends_on.any(other => other == name))
+}
+
 pub fn State.has_facts_of(self, other: State) -> Bool {
   @systems.all_changes(other.systems, (_, _, _) => false)
     and @freezes.all_changes(other.freezes, (_, _, _) => false)
@@ -87,7 +98,15 @@ pub State is saved_state.Stored {
     )
 
     tx.guard_rule("a system depends only on recorded systems", dependencies_exist)
-    if not dependencies_exist { return }  // The audit couldn't follow them.
+
+    used_systems_stay = systems.all_changes(
+      before.systems,
+      (name, _, _) => systems.has(name) or not after.mentions(name),
+    )
+    tx.guard_rule("a system that's in use isn't removed", used_systems_stay)
+
+    // The audit couldn't follow a name that leads nowhere.
+    if not (dependencies_exist and used_systems_stay) { return }
 
     now = times.minute_of(tx.now)
     is_admin = people.is_admin(tx)

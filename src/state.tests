@@ -108,3 +108,8 @@ test "a system can't depend on one that isn't recorded" {
   expect broken_by("ida", state => state.systems.put("web", System { depends_on: ["mail"] }))
     == "a system depends only on recorded systems"
 }
+
+test "a system that's in use can't be removed" {
+  expect broken_by("ida", state => state.systems.remove("blog"))
+    == "a system that's in use isn't removed"
+}

@@ -15,6 +15,7 @@ pub fn add_routes(edit router: http.Router<Text>) {
   router.read("GET /systems", list)
   router.read("GET /systems/:name", show)
   router.write("PUT /systems/:name", record)
+  router.write("DELETE /systems/:name", remove)
 }
 
 type Dependencies = List<SystemName> where it.size <= 100, "can have at most 100 systems"
@@ -51,6 +52,20 @@ fn record(admin: Staff<Text>, request: Request, name: Str, new: NewSystem) -> Re
     }
 
     effects.settle(edit state, now).respond(200, SystemView { name, depends_on })
+  })
+}
+
+// This is for a system that was recorded by mistake. One that has had a release stays, since the
+// release could still turn out to have failed.
+fn remove(admin: Staff<Text>, request: Request, name: Str) -> Response {
+  database.write(request, admin, (state, _) => {
+    _ = error.found(state.systems.get(name))
+    state.systems.remove(name)
+    if state.mentions(name) {
+      fail error.conflict("the system has releases, or another depends on it", code: "in_use")
+    }
+
+    http.empty(204)
   })
 }
 
