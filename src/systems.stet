@@ -9,7 +9,9 @@ import ./state { database, System, SystemName }
 import ./system_map { SystemMap }
 import ./times
 
+// Each change works out the relations afresh, in time that goes with the product of these two.
 const max_systems = 1_000
+const max_dependencies = 10_000
 
 pub fn add_routes(edit router: http.Router<Text>) {
   router.read("GET /systems", list)
@@ -41,6 +43,13 @@ fn record(admin: Staff<Text>, request: Request, name: Str, new: NewSystem) -> Re
     state.systems.put(name, System { depends_on })
     if state.systems.size() > max_systems {
       fail error.conflict("there can be at most {max_systems} systems", code: "over_quota")
+    }
+
+    if state.systems.all().values().sum(system => system.depends_on.size) > max_dependencies {
+      fail error.conflict(
+        "there can be at most {max_dependencies} dependencies",
+        code: "over_quota",
+      )
     }
 
     now = times.minute_of(tx.now)

@@ -1,0 +1,154 @@
+#!/usr/bin/env python3
+"""Loads the built server, displaces every release, and then kills and restarts it.
+
+With --full it reaches every quota, which takes minutes. Otherwise it uses a tenth of each.
+"""
+import datetime
+import http.client
+import json
+import os
+import subprocess
+import sys
+import time
+
+FULL = "--full" in sys.argv
+SYSTEMS, FREEZES, RELEASES, EMERGENCIES = (1000, 500, 1000, 100) if FULL else (100, 50, 100, 10)
+PASSWORD = "a long password"
+DAYS = ["mon", "tue", "wed", "thu", "fri", "sat", "sun"]
+TOMORROW = datetime.datetime.now(datetime.timezone.utc) + datetime.timedelta(days=1)
+slowest = {}
+
+
+def start_server():
+    settings = {**os.environ, "ADMIN_NAME": "ida", "ADMIN_PASSWORD": PASSWORD}
+    with open("server.log", "a") as log:
+        server = subprocess.Popen(
+            [os.environ["PROGRAM"]], env=settings, stdout=subprocess.PIPE, stderr=log
+        )
+    assert server.stdout.readline(), "the server didn't start"
+    return server
+
+
+def call(token, method, route, name="", body=None, status=200):
+    headers = {"content-type": "application/json"}
+    if token:
+        headers["authorization"] = f"Bearer {token}"
+    began = time.monotonic()
+    connection = http.client.HTTPConnection("127.0.0.1", int(os.environ["PORT"]), timeout=60)
+    connection.request(method, route.replace("*", name), body and json.dumps(body), headers)
+    response = connection.getresponse()
+    text = response.read()
+    connection.close()
+    label = f"{method} {route}"
+    slowest[label] = max(slowest.get(label, 0), time.monotonic() - began)
+    assert response.status == status, (label, name, response.status, text[:300])
+    return json.loads(text) if text else None
+
+
+def log_in(name):
+    return call(None, "POST", "/login", body={"name": name, "password": PASSWORD})["token"]
+
+
+def later(**offset):
+    return (TOMORROW + datetime.timedelta(**offset)).isoformat()
+
+
+def system(number):
+    return f"{number:04}".rjust(64, "s")
+
+
+def ask(token, number, emergency=False, status=201):
+    release = {
+        "system": system(number),
+        "summary": "\N{SNOWMAN}" * 200,
+        "rollout_minutes": 5,
+        "observation_minutes": 10,
+        "rollback_minutes": 5,
+        "not_before": later(),
+        "emergency": emergency,
+    }
+    return call(token, "POST", "/releases", body=release, status=status)
+
+
+def add_developer(ida, name):
+    call(ida, "POST", "/people", body={"name": name, "password": PASSWORD}, status=201)
+    hours = {
+        "zone": "Europe/Berlin",
+        "shifts": [{"days": DAYS, "from": f"{h:02}:00", "until": f"{h:02}:50"} for h in range(14)],
+        "away": [{"from": later(days=3 * n + 1), "until": later(days=3 * n + 1, hours=1)} for n in range(100)],
+    }
+    call(ida, "PUT", "/people/*/hours", name, hours)
+    return log_in(name)
+
+
+def record_system(ida, number, dependencies, status=200):
+    depends_on = [system((number - 1 - n) % SYSTEMS) for n in range(dependencies)]
+    return call(ida, "PUT", "/systems/*", system(number), {"depends_on": depends_on}, status)
+
+
+def fill(ida):
+    # Each system depends on the ten before it, in a ring, so that every two are related.
+    for dependencies in [0, 10]:
+        for number in range(SYSTEMS):
+            record_system(ida, number, dependencies)
+
+    for n in range(FREEZES):
+        freeze = {"from": later(hours=16 * n + 8), "until": later(hours=16 * n + 9), "reason": "sale"}
+        last = call(ida, "POST", "/freezes", body=freeze, status=201)
+
+    for n in range(RELEASES):
+        ask(add_developer(ida, f"developer{n}"), n)
+
+    if FULL:
+        for refusal in [
+            call(ida, "PUT", "/systems/*", "extra", {"depends_on": []}, 409),
+            record_system(ida, 0, 11, 409),
+            call(ida, "POST", "/freezes", body=freeze, status=409),
+            ask(ida, 0, status=409),
+        ]:
+            assert refusal["error"] == "over_quota"
+
+    call(ida, "DELETE", "/freezes/*", last["id"])
+
+
+def routine_ids(order):
+    assert all(a["end"] <= b["start"] for a, b in zip(order, order[1:])), "two releases overlap"
+    return [release["id"] for release in order if not release["emergency"]]
+
+
+def displace_everything(ida):
+    before = routine_ids(call(ida, "GET", "/calendar")["order"])
+    assert len(before) == RELEASES
+    month = {"from": later(hours=-1), "until": later(days=30), "reason": "audit"}
+    for n in range(EMERGENCIES):
+        approved = call(ida, "POST", "/releases/*/approve", ask(ida, n, emergency=True)["id"])
+        assert routine_ids(approved["order"]) == before
+    assert len(call(ida, "POST", "/freezes", body=month, status=201)["moved"]) == RELEASES
+    record_system(ida, 0, 9)
+    call(ida, "POST", "/releases/*/cancel", approved["id"])
+    assert routine_ids(call(ida, "GET", "/calendar")["order"]) == before
+
+
+def main():
+    server = start_server()
+    try:
+        ida = log_in("ida")
+        fill(ida)
+        displace_everything(ida)
+        for route in ["/systems", "/systems/*", "/systems/*/suspects", "/releases", "/freezes", "/people"]:
+            call(ida, "GET", route, system(0))
+
+        calendar = call(ida, "GET", "/calendar")
+        server.kill()
+        server.wait()
+        server = start_server()
+        assert call(ida, "GET", "/calendar") == calendar, "the calendar didn't survive a kill"
+        server.terminate()
+        assert server.wait(10) == 0, "the server didn't stop cleanly"
+    finally:
+        server.kill()
+        for label, seconds in slowest.items():
+            print(f"{seconds:6.3f} s  {label}")
+
+
+main()
