@@ -72,7 +72,7 @@ pub fn book(edit state: State, id: Str, take release: Release, now: Minute) {
 
   taken = survey.open.filter_map(((_, other)) => survey.slot(other))
   start = planner.first_opening(survey.facts, job, taken, now) else fail error.conflict(
-    "the owner's hours have no opening of {job.length} minutes in the next {horizon_days} days",
+    "the next {horizon_days} days have no {job.length} free minutes in a row within your hours",
     code: "no_opening",
   )
 

@@ -47,6 +47,9 @@ test "admins add and remove people, and nobody else does" with scenarios {
     ida = log_in("ida")
     expect add_person(ida, "ann").status() == 201
     expect add_person(ida, "Ann").status() == 409
+    expect add_person(ida, "a/b@example.com").text_at("field") == "name"
+    expect add_person(ida, "cy@example.com").status() == 201
+    expect ida.delete("/people/cy@example.com").status() == 200
     expect add_person(ida, "max", admin: true).status() == 201
     (ann, deputy) = (log_in("ann"), log_in("max"))
     expect ann.get("/people").json_at("people.2") == `{"name":"max","admin":true}`

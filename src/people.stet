@@ -77,7 +77,10 @@ fn list(_: SignedIn<Text>) -> PeopleView {
   }
 }
 
-data NewPerson is Json { name: Text, password: Text, admin: Bool = false }
+// server/members would allow a slash in an email address, but no path here could name its owner.
+type PersonName = Text where not it.contains("/"), "can't have a slash"
+
+data NewPerson is Json { name: PersonName, password: Text, admin: Bool = false }
 
 fn add(admin: Staff<Text>, request: Request, new: NewPerson) -> Response {
   password = members.hash_password(new.password, database)
