@@ -76,6 +76,19 @@ test "a person replaces the password that an admin gave them" with scenarios {
   })
 }
 
+test "an admin resets a forgotten password, but not another admin's" with scenarios {
+  with_server(() => {
+    ida = log_in("ida")
+    _ = add_person(ida, "ann")
+    _ = add_person(ida, "max", admin: true)
+    (ann, deputy, reset) = (log_in("ann"), log_in("max"), `{"password":"a fresh start"}`)
+    expect deputy.put("/people/ida/password", reset).status() == 403
+    expect deputy.put("/people/ann/password", reset).status() == 204
+    expect ann.get("/people").status() == 401
+    expect anonymous().post("/login", "name=ann&password=a+fresh+start", :form).status() == 200
+  })
+}
+
 // web depends on api, which depends on db. So does reports, and blog stands alone.
 fn record_systems(ida: TestClient) {
   expect record_system(ida, "db").status() == 200
@@ -717,6 +730,7 @@ fn set_up_colleagues(name: Str) -> Customer {
     _ = set_daily_hours(ida, person, 0, 0)
   }
 
+  _ = ida.put("/people/{name}/password", json.object().put("password", "{name} password").finish())
   same_password =
     json.object().put("old_password", "{name} password").put("new_password", "{name} password")
   _ = log_in(name).post("/password", same_password.finish())

@@ -39,6 +39,7 @@ pub fn add_routes(edit router: http.Router<Text>) {
     group.write("POST /login", log_in)
     group.write("POST /password", change_password)
     group.write("POST /people", add)
+    group.write("PUT /people/:name/password", reset_password)
   })
 }
 
@@ -91,6 +92,22 @@ fn add(admin: Staff<Text>, request: Request, new: NewPerson) -> Response {
     }
 
     Created(PersonView { name: member.name, admin: new.admin }).respond()
+  })
+}
+
+data ResetPassword is Json { password: Text }
+
+fn reset_password(
+  admin: Staff<Text>,
+  request: Request,
+  name: Str,
+  sent: ResetPassword,
+) -> Response {
+  password = members.hash_password(sent.password, database)
+  database.write(request, admin, (_, tx) => {
+    member = named(tx.members, name)
+    members.set_password(edit tx, member.id, password, members.as_staff(admin), database)
+    http.empty(204)
   })
 }
 
