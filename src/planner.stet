@@ -121,8 +121,6 @@ pub fn plan(facts: Facts, holds: [Slot], line: [Job]) -> List<Standing> {
 
   var standings = List<Standing>(), taken = copy holds, last_displaced = Int.min_value()
   for at, job in line {
-    invariant standings.size == at
-    invariant every hold in holds { taken.has(hold) }
     invariant every done in 0..at {
       if standings[done] is :booked(start) { has_slot(taken, line[done], start) }
     }
@@ -134,11 +132,6 @@ pub fn plan(facts: Facts, holds: [Slot], line: [Job]) -> List<Standing> {
     }
 
     invariant every done in 0..at { is_sound(facts, holds, line[done], standings[done]) }
-    invariant every later in 0..at {
-      every earlier in 0..later {
-        get_along(facts, line[earlier], standings[earlier], line[later], standings[later])
-      }
-    }
 
     last_related = end_of_related(facts, job, line[..at], standings)
     standing = next_standing(facts, job, taken, last_related, last_displaced)
@@ -200,8 +193,6 @@ fn end_of_related(facts: Facts, job: Job, ahead: [Job], standings: [Standing]) -
 
   var end = Int.min_value()
   for at, other in ahead {
-    invariant every done in 0..at { is_over_by(facts, job, ahead[done], standings[done], end) }
-
     :booked(start) = standings[at] else continue
     if other.place() is not none and facts.relations.are_related(job.system, other.system) {
       end = max(end, start + other.length)

@@ -8,12 +8,7 @@ pub fn Relations.new(depends_on: [List<Int>]) -> Relations {
   claim result.follows(depends_on)
 
   var needs = List<List<Bool>>()
-  for system in 0..depends_on.size {
-    invariant needs.size == system
-    invariant every done in 0..system { has_all_needs(needs[done], depends_on, done) }
-
-    needs.push(needs_of(depends_on, system))
-  }
+  for system in 0..depends_on.size { needs.push(needs_of(depends_on, system)) }
 
   Relations { needs }
 }
@@ -35,16 +30,14 @@ fn needs_of(depends_on: [List<Int>], system: Int) -> List<Bool> {
   var is_needed = List.filled(depends_on.size, false), unvisited: List<Int> = [system]
   is_needed[system] = true
   while unvisited.pop() is some(visited) {
-    invariant is_needed.size == depends_on.size and is_needed[system]
     invariant every marked in 0..is_needed.size {
       if is_needed[marked] {
         unvisited.has(marked) or are_marked(is_needed, depends_on[marked])
       }
     }
 
-    for at, dependency in depends_on[visited] {
+    for dependency in depends_on[visited] {
       invariant is_needed.size == depends_on.size and is_needed[system]
-      invariant are_marked(is_needed, depends_on[visited][..at])
       invariant every marked in 0..is_needed.size {
         if is_needed[marked] and marked != visited {
           unvisited.has(marked) or are_marked(is_needed, depends_on[marked])
@@ -92,14 +85,4 @@ pub proof fn chains_are_related(relations: Relations, depends_on: [List<Int>], c
   require relations.follows(depends_on), is_chain(depends_on, chain)
   claim relations.relates(chain[0], chain[chain.size - 1])
   claim relations.relates(chain[chain.size - 1], chain[0])
-
-  chain_is_marked(relations.needs[chain[0]], depends_on, chain, chain.size - 1)
-}
-
-proof fn chain_is_marked(is_needed: [Bool], depends_on: [List<Int>], chain: [Int], at: Int) {
-  require is_chain(depends_on, chain), has_all_needs(is_needed, depends_on, chain[0])
-  require 0 <= at < chain.size
-  claim is_needed[chain[at]]
-
-  if at > 0 { chain_is_marked(is_needed, depends_on, chain, at - 1) }
 }

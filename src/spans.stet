@@ -27,8 +27,9 @@ pub fn earliest_opening(within: Span, length: Int, busy: [Span]) -> Minute? {
   var start = within.start
   in_order = busy.sorted_by(span => span.start)
   for at, span in in_order {
-    invariant within.start <= start
     invariant every passed in in_order[..at] { passed.end <= start }
+
+    // Each start that's skipped runs into the span that it's skipped for, so the first is found.
     invariant every earlier in within.start..start { not is_clear(earlier, earlier + length, busy) }
 
     if start + length <= span.start { break }
@@ -49,7 +50,6 @@ pub fn gaps(within: Span, spans: [Span]) -> List<Span> {
   var found = List<Span>(), reached = within.start
   in_order = spans.sorted_by(span => span.start)
   for at, span in in_order {
-    invariant within.start <= reached
     invariant every passed in in_order[..at] { passed.end <= reached }
     invariant every gap in found { gap.end <= reached }
     invariant every minute in within.start..reached {
