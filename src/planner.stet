@@ -119,6 +119,16 @@ pub fn plan(facts: Facts, holds: [Slot], line: [Job]) -> List<Standing> {
     }
   }
 
+  // If your release and mine both move, yours doesn't overtake mine.
+  claim every yours in 0..line.size {
+    every mine in 0..yours {
+      if new_start(line[mine], result[mine]) is some(a)
+          and new_start(line[yours], result[yours]) is some(b) {
+        a <= b
+      }
+    }
+  }
+
   var standings = List<Standing>(), taken = copy holds, last_displaced = Int.min_value()
   for at, job in line {
     invariant every done in 0..at {
@@ -144,6 +154,12 @@ pub fn plan(facts: Facts, holds: [Slot], line: [Job]) -> List<Standing> {
   }
 
   standings
+}
+
+// Where a routine job's booking has moved to, if it has moved.
+spec fn new_start(job: Job, standing: Standing) -> Minute? {
+  (:booked(was), :booked(start)) = (job.standing, standing) else return none
+  if job.is_emergency or start == was { none } else { start }
 }
 
 // A booking is allowed and clear of the holds, and a job never loses its place or moves ahead of

@@ -98,6 +98,12 @@ fn Release.stage_after(self, action: Action, now: Minute) -> Stage {
     slot.start + @rollout + @observation <= min(slot.end, now)
   }
 
+  claim if action is :succeeded {
+    succeeds == (@stage is :booked(start) and start + @rollout + @observation <= now)
+  }
+
+  claim if succeeds { (result is :succeeded(_)) == (action is :succeeded) }
+
   match (action, @stage) {
     (:approved, :awaiting_approval) => :unplaced
     (:approved, _) => fail wrong_stage("only an emergency that awaits approval can be approved")
