@@ -13,6 +13,9 @@ SPEC.md leaves these open. Each has the answer that the service gives today.
 - **What if new facts cut into a release that has begun?** It can't be moved. A freeze, a change of
   hours or a failure is saved anyway, and the reply lists the release as `at_risk`. A dependency that
   would relate two releases that are both under way is refused until one ends.
+- **How long do displaced releases keep their order?** Among those that one change displaces. A later
+  change may move just one of them past an unrelated other, and one that's still blocked doesn't hold
+  back one that has been freed. Routine releases of one system are blocked and freed together.
 - **May one person own two unrelated releases at the same time?** Yes.
 
 ## Rules that must always hold
@@ -28,3 +31,41 @@ SPEC.md leaves these open. Each has the answer that the service gives today.
    begun.
 7. Only I or an admin can cancel or report on my release, and only an admin changes systems,
    freezes, hours and people.
+
+## Other rules
+Booking
+- A release books its rollout, observation and rollback as one slot. It's taken to begin at its booked
+  time, and nobody starts it.
+- Slots are whole minutes, from the next minute up to 366 days ahead. A freeze or an absence covers
+  each minute that it touches, and `not_before` is rounded up.
+- Two systems that only share a dependency aren't related. Dependencies may form cycles.
+- A freeze covers every system.
+- A routine request with no opening is refused, as it is from someone who has no hours. One that a
+  failure blocks is accepted, and waits behind the releases that had bookings.
+- Shifts are on the person's own clocks, and those that touch count as one. A shift whose `until`
+  isn't after its `from` ends on the next day.
+
+Displacement
+- An emergency, a freeze, a failure, new hours and a new dependency all displace in the same way.
+- A displaced release pushes the related routine releases behind it, so that none overtakes it. Of
+  the releases that one change displaces, related or not, none starts before one that was ahead of it.
+- A routine booking never moves earlier, even if what displaced it goes away, since its owner wouldn't
+  know. To get an earlier slot, cancel and ask again. An emergency does move up when it can.
+- A displaced release that's blocked or has no opening waits, and keeps its place in line. Meanwhile
+  it holds up no booking. It's tried again at each write whose reply has `moved`.
+
+Outcomes
+- Reporting success gives back the unused rollback time. A release that nobody reports on frees its
+  neighbors when its slot ends.
+- A release can be reported failed at any time after it has begun, even after its success.
+- Clearing a failure frees its neighbors at once, even if its rollback time hasn't passed.
+- Only an admin can cancel a release that has begun. It stays among the suspects.
+
+People and sizes
+- Nobody signs up. An admin can remove, or reset the password of, only a developer, but the admin who
+  is named in the settings can do so to the other admins too.
+- A system's name is up to 64 lower-case letters, digits, hyphens and underscores.
+- Rollout and rollback take 1 minute to a week each, and observation 0 minutes to a week. A summary
+  or a reason has up to 200 characters.
+- The quotas are 1,000 systems, 100 dependencies each and 10,000 in all, 500 freezes ahead, 14 shifts
+  and 100 absences a person, and 1,000 open releases, with room for 100 more emergencies.
