@@ -129,8 +129,34 @@ pub fn plan(facts: Facts, holds: [Slot], line: [Job]) -> List<Standing> {
     }
   }
 
+  // Nothing moves or waits for longer than it has to.
+  claim every at in 0..line.size {
+    is_prompt(facts, holds, line[..at], result[..at], line[at], result[at])
+  }
+
+  // So if nothing is wrong with the bookings, planning again doesn't disturb mine.
+  claim if is_settled(facts, holds, line) {
+    every at in 0..line.size { result[at] == line[at].standing }
+  }
+
   var standings = List<Standing>(), taken = copy holds, last_displaced = Int.min_value()
   for at, job in line {
+    invariant if is_settled(facts, holds, line) {
+      every done in 0..at { standings[done] == line[done].standing }
+    }
+
+    invariant every slot in taken {
+      holds.has(slot) or any done in 0..at { is_slot_of(slot, line[done], standings[done]) }
+    }
+
+    invariant last_displaced == Int.min_value() or any done in 0..at {
+      line[done].is_displaced(standings[done]) and standings[done].place() == last_displaced
+    }
+
+    invariant every done in 0..at {
+      is_prompt(facts, holds, line[..done], standings[..done], line[done], standings[done])
+    }
+
     invariant every done in 0..at {
       if standings[done] is :booked(start) { has_slot(taken, line[done], start) }
     }
@@ -145,6 +171,25 @@ pub fn plan(facts: Facts, holds: [Slot], line: [Job]) -> List<Standing> {
 
     last_related = end_of_related(facts, job, line[..at], standings)
     standing = next_standing(facts, job, taken, last_related, last_displaced)
+    prove every start: Int {
+      if is_behind_related(facts, line[..at], standings, job, start) and job.place() is not none {
+        last_related <= start
+      }
+    }
+
+    prove every start: Int {
+      if is_behind_displaced(line[..at], standings, job, start) and job.place() is not none {
+        last_displaced <= start
+      }
+    }
+
+    prove every start: Int {
+      if is_open(facts, holds, line[..at], standings, job, start) {
+        may_start(facts, job, taken, start)
+      }
+    }
+
+    prove is_prompt(facts, holds, line[..at], standings, job, standing)
     if standing is :booked(start) {
       taken.push(Slot { system: job.system, span: Span { start, end: start + job.length } })
     }
@@ -195,10 +240,95 @@ spec fn get_along(
   never_together and displaced_in_order and related_in_order
 }
 
-spec fn has_slot(taken: [Slot], job: Job, start: Minute) -> Bool {
-  any slot in taken {
-    slot.system == job.system and slot.span.start == start and slot.span.end == start + job.length
+// Whether the job gets the best that's left once those `ahead` of it in line have their
+// `standings`.
+spec fn is_prompt(
+  facts: Facts,
+  holds: [Slot],
+  ahead: [Job],
+  standings: [Standing],
+  job: Job,
+  standing: Standing,
+) -> Bool {
+  opaque
+  stays_if_it_can = if not job.is_emergency and job.standing is :booked(start) {
+    if is_open(facts, holds, ahead, standings, job, start)
+        and is_behind_related(facts, ahead, standings, job, start) {
+      standing == job.standing
+    }
   }
+
+  gets_the_earliest = every start: Int {
+    if is_behind_related(facts, ahead, standings, job, start)
+        and is_behind_displaced(ahead, standings, job, start) {
+      (if is_open(facts, holds, ahead, standings, job, start) {
+        standing is :booked(found) and found <= start
+      }) and (if standing is :displaced(place) { job.place() is not none and place <= start })
+    }
+  }
+
+  stays_if_it_can and gets_the_earliest
+}
+
+// Whether the job may begin at `start`, between the holds and the bookings of those ahead of it.
+spec fn is_open(
+  facts: Facts,
+  holds: [Slot],
+  ahead: [Job],
+  standings: [Standing],
+  job: Job,
+  start: Minute,
+) -> Bool {
+  may_start(facts, job, holds, start) and every at, other in ahead {
+    if standings.get(at) is some(:booked(booked))
+        and facts.relations.relates(job.system, other.system) {
+      start + job.length <= booked or booked + other.length <= start
+    }
+  }
+}
+
+// A job with a place in line goes no earlier than that, and after the related ones ahead of it.
+spec fn is_behind_related(
+  facts: Facts,
+  ahead: [Job],
+  standings: [Standing],
+  job: Job,
+  start: Minute,
+) -> Bool {
+  place = job.place() else return true
+  place <= start and every at, other in ahead {
+    if standings.get(at) is some(standing) { is_over_by(facts, job, other, standing, start) }
+  }
+}
+
+// If it has to move, it also goes no earlier than the displaced ones ahead of it.
+spec fn is_behind_displaced(ahead: [Job], standings: [Standing], job: Job, start: Minute) -> Bool {
+  job.place() is none or every at, other in ahead {
+    if standings.get(at) is some(standing) and other.is_displaced(standing) {
+      standing.place() is some(place) and place <= start
+    }
+  }
+}
+
+// Whether each job is routine, has a booking that's allowed, and follows the related ones ahead.
+spec fn is_settled(facts: Facts, holds: [Slot], line: [Job]) -> Bool {
+  every at, job in line {
+    not job.is_emergency
+      and job.standing is :booked(start)
+      and may_start(facts, job, holds, start)
+      and every other in line[..at] { is_over_by(facts, job, other, other.standing, start) }
+  }
+}
+
+spec fn is_slot_of(slot: Slot, job: Job, standing: Standing) -> Bool {
+  standing is :booked(start)
+    and slot.system == job.system
+    and slot.span.start == start
+    and slot.span.end == start + job.length
+}
+
+spec fn has_slot(taken: [Slot], job: Job, start: Minute) -> Bool {
+  any slot in taken { is_slot_of(slot, job, :booked(start)) }
 }
 
 // When the last related job ends, of those that are ahead in line, routine and booked. One that's
@@ -206,6 +336,11 @@ spec fn has_slot(taken: [Slot], job: Job, start: Minute) -> Bool {
 fn end_of_related(facts: Facts, job: Job, ahead: [Job], standings: [Standing]) -> Minute {
   require ahead.size == standings.size
   claim every at in 0..ahead.size { is_over_by(facts, job, ahead[at], standings[at], result) }
+  claim every minute: Int {
+    if every at in 0..ahead.size { is_over_by(facts, job, ahead[at], standings[at], minute) } {
+      result <= minute
+    }
+  }
 
   var end = Int.min_value()
   for at, other in ahead {
@@ -240,6 +375,10 @@ fn next_standing(
   claim if job.is_displaced(result) { result.place() is some(place) and last_displaced <= place }
   claim if not job.is_emergency and job.standing is :booked(start) and last_related <= start {
     if may_start(facts, job, taken, start) { result == job.standing }
+  }
+
+  claim if result is :displaced(waits_at) {
+    job.place() is some(place) and waits_at == max(place, max(last_related, last_displaced))
   }
 
   claim every start: Int {
