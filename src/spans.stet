@@ -43,15 +43,25 @@ pub spec fn covers(spans: [Span], minute: Minute) -> Bool {
   any span in spans { span.start <= minute < span.end }
 }
 
+pub proof fn clear_of_each_minute(start: Minute, end: Minute, busy: [Span]) {
+  require start < end, every span in busy { span.start < span.end }
+  claim is_clear(start, end, busy) == every minute in start..end { not covers(busy, minute) }
+
+  if busy.first_where(span => start < span.end and span.start < end) is some(span) {
+    prove covers(busy, max(start, span.start))
+  }
+}
+
 // Returns the parts of `within` that none of the spans covers.
 pub fn gaps(within: Span, spans: [Span]) -> List<Span> {
   claim every minute in within.start..within.end { covers(result, minute) != covers(spans, minute) }
+  claim every gap in result { gap.start < gap.end }
 
   var found = List<Span>(), reached = within.start
   in_order = spans.sorted_by(span => span.start)
   for at, span in in_order {
     invariant every passed in in_order[..at] { passed.end <= reached }
-    invariant every gap in found { gap.end <= reached }
+    invariant every gap in found { gap.start < gap.end <= reached }
     invariant every minute in within.start..reached {
       covers(found, minute) != covers(spans, minute)
     }
