@@ -18,6 +18,7 @@ fn is_system_name(name: Str) -> Bool {
 }
 
 pub data System { depends_on: List<SystemName> }
+pub type Systems = store.Table<Text, System>
 
 pub type Remark = Text where 1 <= it.char_count() <= 200, "must be 1 to 200 characters"
 

@@ -1,20 +1,129 @@
 // The stored systems, numbered so that their relations can be worked out.
-import ./relations { Relations }
-import ./state { State }
+import ./relations { Chain, Relations, leads_to }
+import ./state { State, Systems }
 
-pub type SystemMap { numbers: Map<Text, Int>, pub readonly relations: Relations }
+// Whether one of the two is the other, or depends on it however indirectly.
+pub spec fn are_related(systems: Systems, a: Str, b: Str) -> Bool {
+  depends_on(systems, a, b) or depends_on(systems, b, a)
+}
+
+spec fn depends_on(systems: Systems, from: Str, to: Str) -> Bool {
+  opaque
+  any trail: Trail { trail.joins(systems, from, to) }
+}
+
+// The names of systems, each of which is recorded as depending on the next.
+spec data Trail { names: List<Text> }
+
+spec fn Trail.joins(self, systems: Systems, from: Str, to: Str) -> Bool {
+  @names.size > 0
+    and @names[0] == from
+    and @names[@names.size - 1] == to
+    and every at in 1..@names.size { depends_directly(systems, @names[at - 1], @names[at]) }
+}
+
+spec fn depends_directly(systems: Systems, from: Str, to: Str) -> Bool {
+  systems.contents().get(from) is some(system) and any name in system.depends_on { name == to }
+}
+
+pub type SystemMap { pub readonly numbers: Map<Text, Int>, pub readonly relations: Relations }
+
+// Whether different names have different numbers, which are related just when the systems are.
+pub spec fn SystemMap.describes(self, systems: Systems) -> Bool {
+  every a: Text {
+    every b: Text {
+      if @numbers.get(a) is some(first) and @numbers.get(b) is some(second) {
+        (first == second) == (a == b)
+          and @relations.relates(first, second) == are_related(systems, a, b)
+      }
+    }
+  }
+}
 
 pub fn SystemMap.new(state: State) -> SystemMap {
+  claim result.describes(state.systems)
+
+  rows = state.systems.all().to_list()
   var numbers = Map<Text, Int>()
-  for number, name in state.systems.all().keys() { numbers[name] = number }
-  depends_on = state.systems.all().values().map(system => {
+  for number, (name, _) in rows {
+    invariant every known: Text {
+      if numbers.get(known) is some(at) { 0 <= at < number and rows[at].0 == known }
+    }
+
+    numbers[name] = number
+  }
+
+  direct = rows.map(((_, system)) => {
     system.depends_on.map(name => numbers.get(name) else panic("a dependency is recorded"))
   })
 
-  SystemMap { numbers, relations: Relations(depends_on) }
+  spec names = rows.map(row => row.0)
+  prove is_numbering(state.systems, names, numbers, direct)
+  prove every a: Text {
+    every b: Text {
+      if numbers.get(a) is some(first) and numbers.get(b) is some(second) {
+        leads_to(direct, first, second) == depends_on(state.systems, a, b)
+      }
+    }
+  } by {
+    chains_match_trails(state.systems, names, numbers, direct, a, b)
+  }
+
+  SystemMap { numbers, relations: Relations(direct) }
+}
+
+spec fn is_numbering(
+  systems: Systems,
+  names: [Text],
+  numbers: Map<Text, Int>,
+  direct: [List<Int>],
+) -> Bool {
+  direct.size == names.size
+    and (every name: Text {
+      if numbers.get(name) is some(at) { 0 <= at < names.size and names[at] == name }
+    })
+    and every at, name in names {
+      systems.row(name) is some(system)
+        and direct[at].size == system.depends_on.size
+        and every i in 0..direct[at].size { numbers.get(system.depends_on[i]) == direct[at][i] }
+    }
+}
+
+proof fn chains_match_trails(
+  systems: Systems,
+  names: [Text],
+  numbers: Map<Text, Int>,
+  direct: [List<Int>],
+  a: Str,
+  b: Str,
+) {
+  require is_numbering(systems, names, numbers, direct), numbers.has(a), numbers.has(b)
+  claim leads_to(direct, numbers[a], numbers[b]) == depends_on(systems, a, b)
+
+  prove every chain: Chain {
+    if chain.joins(direct, numbers[a], numbers[b]) { depends_on(systems, a, b) }
+  } by {
+    spec trail = Trail { names: chain.systems.map(at => names.get(at) else "") }
+    prove every at in 1..trail.names.size {
+      depends_directly(systems, trail.names[at - 1], trail.names[at])
+    }
+
+    prove trail.joins(systems, a, b)
+  }
+
+  prove every trail: Trail {
+    if trail.joins(systems, a, b) { leads_to(direct, numbers[a], numbers[b]) }
+  } by {
+    prove every at in 0..trail.names.size { numbers.has(trail.names[at]) }
+    spec chain = Chain { systems: trail.names.map(name => numbers.get(name) else 0) }
+    prove every at in 1..chain.systems.size { direct[chain.systems[at - 1]].has(chain.systems[at]) }
+    prove chain.joins(direct, numbers[a], numbers[b])
+  }
 }
 
 pub fn SystemMap.number(self, name: Str) -> Int {
+  claim @numbers.get(name) == result
+
   @numbers.get(name) else panic("the system is recorded")
 }
 
