@@ -41,8 +41,20 @@ pub data Release {
 // A rollback is a change too, so a release books the time for one after its observation.
 pub fn Release.length(self) -> Int { @rollout + @observation + @rollback }
 
+// When a rollback would be over, if it began at the very end of the observation. Claims use this,
+// and not `length`, so that they'd notice a slip there.
+pub spec fn Release.end_from(self, start: Minute) -> Minute {
+  start + @rollout + @observation + @rollback
+}
+
 // The time for which it keeps related systems from changing.
 pub fn Release.slot(self) -> Span? {
+  claim if @stage is :booked(start) {
+    result is some(slot) and slot.start == start and slot.end == @end_from(start)
+  }
+
+  claim if @stage is :failed(slot) { result == slot }
+
   match @stage {
     :awaiting_approval | :unplaced | :displaced(_) => none
     :booked(start) => Span { start, end: start + @length() }
@@ -103,6 +115,13 @@ fn Release.stage_after(self, action: Action, now: Minute) -> Stage {
   }
 
   claim if succeeds { (result is :succeeded(_)) == (action is :succeeded) }
+
+  // A release that has begun can always be reported failed, and then has time for all its rollback.
+  claim if action is :failed {
+    succeeds == ((@stage is :booked(start) and start <= now) or @stage is :succeeded(_))
+  }
+
+  claim if succeeds and action is :failed { result is :failed(slot) and now + @rollback < slot.end }
 
   match (action, @stage) {
     (:approved, :awaiting_approval) => :unplaced
