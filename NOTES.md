@@ -49,6 +49,8 @@ Displacement
 - An emergency, a freeze, a failure, new hours and a new dependency all displace in the same way.
 - A displaced release pushes the related routine releases behind it, so that none overtakes it. Of
   the releases that one change displaces, related or not, none starts before one that was ahead of it.
+- Routine releases that end up at the same minute stay in the order that they had, whichever of them
+  moved. A new request goes behind those that are at its minute already.
 - A routine booking never moves earlier, even if what displaced it goes away, since its owner wouldn't
   know. To get an earlier slot, cancel and ask again. An emergency does move up when it can.
 - A displaced release that's blocked or has no opening waits, and keeps its place in line. Meanwhile

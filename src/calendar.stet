@@ -129,7 +129,7 @@ pub fn replan(edit state: State, now: Minute) -> Replanned {
     jobs.push(survey.job(entry.release, entry.standing, spans))
   }
 
-  var moves = List<Move>(), has_reordered = false
+  var moves = List<Move>(), last_turn_at = Map<Minute, Int>()
   for at, standing in planner.plan(survey.facts, holds, jobs) {
     entry = line[at]
     var release = Release {
@@ -138,9 +138,15 @@ pub fn replan(edit state: State, now: Minute) -> Replanned {
       blocked_by: survey.blocker(jobs[at]),
     }
 
-    // Displaced releases may end up at the same minute, and new turns keep them in order there.
-    has_reordered = has_reordered or standing != entry.standing
-    if has_reordered and jobs[at].is_displaced(standing) { release.turn = state.take_turn() }
+    // Releases may end up at the same minute, where their turns have to keep the order of the line.
+    if not release.is_emergency and standing.place() is some(place) {
+      if last_turn_at.get(place) is some(ahead) and release.turn <= ahead {
+        release.turn = state.take_turn()
+      }
+
+      last_turn_at[place] = release.turn
+    }
+
     if release.slot() != entry.release.slot() {
       moves.push(Move { id: entry.id, was: entry.release.slot()?.start })
     }

@@ -593,6 +593,28 @@ test "only an emergency on the failed system goes before the failure is cleared"
   })
 }
 
+test "a waiting release keeps its place in line while unrelated work is booked" with scenarios {
+  with_company((Company { ida, ann, bo }) => {
+    first = book(ann, "api", "01T10:00")
+    expect starts_in(set_hours(ida, "ann", "09:00", "09:30"), "moved") == [(first, "waiting")]
+    second = book(bo, "api", "01T10:00")
+    expect act(ida, ask_emergency(bo, "blog", "01T15:00"), "approve").status() == 200
+    expect starts_in(set_hours(ida, "ann", "09:00", "17:00"), "moved")
+      == [(first, "01T10:00"), (second, "01T11:00")]
+  })
+}
+
+test "a release that's displaced to the start of one behind it stays ahead of that one"
+    with scenarios {
+  with_company((Company { ida, ann, bo }) => {
+    first = book(ann, "api", "01T10:00")
+    second = book(bo, "blog", "01T12:00", not_before: "01T12:00")
+    _ = freeze(ida, march("01T10:00"), march("01T12:00"))
+    expect starts_in(record_system(ida, "blog", ["api"]), "moved") == [(second, "01T13:00")]
+    expect starts_in(ann.get("/calendar"), "order") == [(first, "01T12:00"), (second, "01T13:00")]
+  })
+}
+
 type Step = request | emergency | report | clear | freeze | lift | change_hours | change_dependency
 
 // Requests and reports come most often, so that the calendar fills up.
