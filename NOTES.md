@@ -31,6 +31,8 @@ SPEC.md leaves these open. Each has the answer that the service gives today.
    begun.
 7. Only I or an admin can cancel or report on my release, and only an admin changes systems,
    freezes, hours and people.
+8. A release stays the request that its owner made, and its history has each action that was taken on
+   it, under the name of whoever took it.
 
 ## Other rules
 Booking

@@ -3,6 +3,7 @@ import error
 import server/saved_state { Tx }
 import server/store
 import ./audit
+import ./conduct
 import ./hours { Hours }
 import ./people
 import ./release { Release }
@@ -83,6 +84,14 @@ pub fn State.has_facts_of(self, other: State) -> Bool {
     and @hours.all_changes(other.hours, (_, _, _) => false)
 }
 
+// Whether `rule` is true of each release that was there before, and has changed.
+inline fn State.all_edits(self, before: State, rule: fn(Release, Release) -> Bool) -> Bool {
+  @releases.all_changes(before.releases, (_, old_row, new_row) => {
+    (some(was), some(release)) = (old_row, new_row) else return true
+    rule(was, release)
+  })
+}
+
 pub const database = saved_state.Database<State>.new()
 
 pub State is saved_state.Stored {
@@ -116,9 +125,8 @@ pub State is saved_state.Stored {
       is_admin or after.has_facts_of(before),
     )
 
-    by_owners = releases.all_changes(before.releases, (_, old_row, new_row) => {
-      (some(was), some(release)) = (old_row, new_row) else return true
-      release.history[was.history.size..].all(event => was.owner_may(tx.user_id, event.action, now))
+    by_owners = after.all_edits(before, (was, release) => {
+      conduct.developer_may(tx.user_id, was, release.stage, now)
     })
 
     tx.guard_rule("only its owner or an admin acts on a release", is_admin or by_owners)
@@ -139,6 +147,29 @@ pub State is saved_state.Stored {
     })
 
     tx.guard_rule("an emergency is booked only once it's approved", are_approved)
+
+    are_own_requests = releases.all_changes(before.releases, (_, old_row, new_row) => {
+      (none, some(release)) = (old_row, new_row) else return true
+      conduct.is_own_request(release, tx.user_id, now)
+    })
+
+    tx.guard_rule("a new release is the caller's own request", are_own_requests)
+
+    requests_stay =
+      after.all_edits(before, (was, release) => conduct.keeps_the_request(was, release))
+    tx.guard_rule("what was asked for never changes", requests_stay)
+
+    stages_follow =
+      after.all_edits(before, (was, release) => conduct.follows_its_stages(was, release.stage, now))
+    tx.guard_rule("a release goes through its stages in order", stages_follow)
+
+    are_recorded =
+      after.all_edits(before, (was, release) => conduct.is_recorded(was, release, tx.user_id, now))
+    tx.guard_rule("the history has each action, and who took it", are_recorded)
+
+    adds_none = releases.all_changes(before.releases, (_, old_row, _) => old_row is not none)
+    moves_none = after.all_edits(before, (_, _) => false)
+    tx.guard_rule("a request moves nobody else", adds_none or moves_none)
 
     findings = audit.check_bookings(before, after, now)
     tx.guard_rule("related systems never change together", findings.are_apart)

@@ -1,7 +1,7 @@
 // These tests break each rule in `State.rules` on purpose. The routes never do, so nothing else
 // would notice if a rule were weakened.
 import ./hours { Shift }
-import ./release { Person, Stage }
+import ./release { Action, Event, Person, Stage }
 
 const now = 100
 
@@ -19,7 +19,8 @@ fn release_on(system: SystemName, stage: Stage) -> Release {
   }
 }
 
-// api depends on db. Ann works until minute 600, and has a release under way and two to come.
+// api depends on db. Ann works until minute 600, and has a release under way, two to come
+// and an emergency that awaits approval.
 fn starting_state() -> State {
   var state = State {}
   state.systems.put("db", System { depends_on: [] })
@@ -30,6 +31,11 @@ fn starting_state() -> State {
   state.releases.put("begun", release_on("db", :booked(90)))
   state.releases.put("api", release_on("api", :booked(200)))
   state.releases.put("blog", release_on("blog", :booked(200)))
+  state.releases.put("patch", Release {
+    ..release_on("db", :awaiting_approval),
+    is_emergency: true,
+  })
+
   state
 }
 
@@ -45,6 +51,14 @@ fn broken_by(user_id: Str, make_edit: fn(edit State)) -> Text {
 
 fn restage(edit state: State, id: Str, stage: Stage) {
   _ = state.releases.update(id, release => { release.stage = stage })
+}
+
+// Gives a release a new stage, and says in its history that someone took an action.
+fn record(edit state: State, id: Str, stage: Stage, action: Action, by: Str) {
+  _ = state.releases.update(id, release => {
+    release.stage = stage
+    release.history.push(Event { action, by: Person { id: by, name: by }, at: now })
+  })
 }
 
 fn add_freeze(edit state: State, start: Minute) {
@@ -69,10 +83,9 @@ test "a routine release can't be saved without time for its rollback" {
 }
 
 test "a failure can't be saved with a neighbor still booked" {
-  expect broken_by("ann", state => restage(edit state, "begun", :failed(Span {
-    start: 90,
-    end: 121,
-  }))) == "a failure blocks its neighbors"
+  failed: Stage = :failed(Span { start: 90, end: 121 })
+  expect broken_by("ann", state => record(edit state, "begun", failed, :failed, "ann"))
+    == "a failure blocks its neighbors"
 }
 
 test "a release that has begun can't be moved, and none can be removed" {
@@ -102,6 +115,91 @@ test "only an admin changes the facts, or acts on someone else's release" {
 
     expect (broken == "") == is_allowed
   }
+}
+
+test "a developer can't act on someone else's release by leaving its history alone" {
+  rule = "only its owner or an admin acts on a release"
+  expect broken_by("bo", state => restage(edit state, "api", :canceled(none))) == rule
+  expect broken_by("bo", state => restage(edit state, "begun", :failed(Span {
+    start: 90,
+    end: 121,
+  }))) == rule
+}
+
+test "an owner can't cancel a release that has begun, or approve her own emergency" {
+  rule = "only its owner or an admin acts on a release"
+  canceled: Stage = :canceled(Span { start: 90, end: now })
+  for (user_id, broken) in [("ann", rule), ("ida", "")] {
+    expect broken_by(user_id, state => record(edit state, "begun", canceled, :canceled, user_id))
+      == broken
+    expect broken_by(
+      user_id,
+      state => record(edit state, "patch", :booked(700), :approved, user_id),
+    ) == broken
+  }
+}
+
+test "nobody changes a release's owner, system, times or urgency" {
+  api = release_on("api", :booked(200))
+  changed = each(
+    Release { ..api, owner: Person { id: "ida", name: "ida" } },
+    Release { ..api, system: "db" },
+    Release { ..api, observation: 0 },
+    Release { ..api, rollback: 1 },
+    Release { ..api, not_before: 1 },
+    Release { ..api, is_emergency: true, stage: :unplaced },
+  )
+
+  expect broken_by("ida", state => state.releases.put("api", changed))
+    == "what was asked for never changes"
+}
+
+test "a new release can't be someone else's, or begin in the past" {
+  rule = "a new release is the caller's own request"
+  expect broken_by("ann", state => state.releases.put("new", release_on("blog", :booked(101))))
+    == ""
+  expect broken_by("ida", state => state.releases.put("new", release_on("blog", :booked(101))))
+    == rule
+  expect broken_by("ann", state => state.releases.put("new", release_on("db", :booked(100))))
+    == rule
+
+  emergency = Release { ..release_on("db", :unplaced), is_emergency: true }
+  expect broken_by("ann", state => state.releases.put("new", emergency)) == rule
+}
+
+test "a release can't skip a stage, or cut its observation or its rollback short" {
+  slot = Span { start: 90, end: 120 }
+  (id, stage, action) = each(
+    ("begun", Stage.succeeded(slot), Action.succeeded),
+    ("begun", Stage.failed(slot), Action.failed),
+    ("begun", Stage.cleared(slot), Action.cleared),
+    ("blog", Stage.failed(Span { start: 200, end: 300 }), Action.failed),
+    ("blog", Stage.booked(now), Action.approved),
+    ("blog", Stage.awaiting_approval, Action.approved),
+  )
+
+  expect broken_by("ida", state => record(edit state, id, stage, action, "ida"))
+    == "a release goes through its stages in order"
+}
+
+test "the history can't leave an action out, misname it or make one up" {
+  rule = "the history has each action, and who took it"
+  expect broken_by("ida", state => record(edit state, "api", :canceled(none), :canceled, "ida"))
+    == ""
+  expect broken_by("ida", state => restage(edit state, "api", :canceled(none))) == rule
+  expect broken_by("ida", state => record(edit state, "api", :canceled(none), :canceled, "ann"))
+    == rule
+  expect broken_by("ida", state => record(edit state, "api", :canceled(none), :failed, "ida"))
+    == rule
+  expect broken_by("ann", state => record(edit state, "api", :booked(200), :approved, "ann"))
+    == rule
+}
+
+test "a request can't be saved together with a move" {
+  expect broken_by("ann", state => {
+    restage(edit state, "api", :booked(260))
+    state.releases.put("new", release_on("api", :booked(200)))
+  }) == "a request moves nobody else"
 }
 
 test "a system can't depend on one that isn't recorded" {

@@ -1,0 +1,79 @@
+// What one change may do to one release. State.rules asks this of each row that changes. It goes by
+// the row as it was and as it is, and uses none of Release's methods, so one slip can't fool both.
+import ./release { Action, Release, Stage }
+import ./spans { Minute }
+
+// A new release is the caller's own, and has been through nothing yet.
+pub fn is_own_request(release: Release, user_id: Str, now: Minute) -> Bool {
+  release.owner.id == user_id and release.history.is_empty() and match release.stage {
+    :awaiting_approval => release.is_emergency
+    :unplaced => not release.is_emergency
+    :booked(start) => not release.is_emergency and now < start
+    :displaced(_) | :succeeded(_) | :failed(_) | :cleared(_) | :canceled(_) => false
+  }
+}
+
+// Whether it's still the same owner's release of the same thing, with the same times.
+pub fn keeps_the_request(was: Release, release: Release) -> Bool {
+  Release { turn, stage, blocked_by, history, .. } = release
+  release == Release { ..was, turn, stage, blocked_by, history }
+}
+
+pub fn follows_its_stages(was: Release, stage: Stage, now: Minute) -> Bool {
+  stage == was.stage or match (was.stage, stage) {
+    (_, :unplaced | :displaced(_) | :canceled(none)) => is_to_come(was.stage, now)
+    (_, :booked(start)) => is_to_come(was.stage, now) and now < start
+    (:booked(start), :canceled(some(_))) => start <= now
+    (:booked(start), :succeeded(_)) => start + was.rollout + was.observation <= now
+    (:booked(start), :failed(slot)) => start <= now and now + was.rollback < slot.end
+    (:succeeded(_), :failed(slot)) => now + was.rollback < slot.end
+    (:failed(_), :cleared(_)) => true
+    else => false
+  }
+}
+
+fn is_to_come(stage: Stage, now: Minute) -> Bool {
+  match stage {
+    :awaiting_approval | :unplaced | :displaced(_) => true
+    :booked(start) => now < start
+    :succeeded(_) | :failed(_) | :cleared(_) | :canceled(_) => false
+  }
+}
+
+// What someone has to have done, for a release to get from one stage to the other. Moving a booking
+// is the planner's doing, and is nobody's action.
+fn action_between(was: Stage, stage: Stage) -> Action? {
+  if stage == was { return none }
+  match stage {
+    :awaiting_approval => none
+    :unplaced | :displaced(_) | :booked(_) => if was is :awaiting_approval {
+      :approved
+    } else {
+      none
+    }
+    :succeeded(_) => :succeeded
+    :failed(_) => :failed
+    :cleared(_) => :cleared
+    :canceled(_) => :canceled
+  }
+}
+
+// Whether someone who isn't an admin may take the release to this stage.
+pub fn developer_may(user_id: Str, was: Release, stage: Stage, now: Minute) -> Bool {
+  action = action_between(was.stage, stage) else return true
+  was.owner.id == user_id and match action {
+    :canceled => is_to_come(was.stage, now)
+    :succeeded | :failed => true
+    :approved | :cleared => false
+  }
+}
+
+// Whether the history has gained just what was done, in the name of the person who did it.
+pub fn is_recorded(was: Release, release: Release, user_id: Str, now: Minute) -> Bool {
+  action = action_between(was.stage, release.stage) else return release.history == was.history
+  event = release.history.last() else return false
+  release.history[..release.history.size - 1] == was.history
+    and event.action == action
+    and event.by.id == user_id
+    and event.at == now
+}
