@@ -1,5 +1,6 @@
 // Puts the stored releases to the planner, and saves what it decides.
 import error
+import ./line { InLine }
 import ./planner { Facts, Job, Slot, Standing }
 import ./release { Release, Stage }
 import ./spans { Minute, Span }
@@ -77,31 +78,8 @@ pub fn book(edit state: State, id: Str, take release: Release, now: Minute) {
   )
 
   stage: Stage = if blocked_by is none { :booked(start) } else { :unplaced }
-  state.releases.put(id, Release { ..release, turn: state.take_turn(), stage, blocked_by })
+  state.releases.insert(id, Release { ..release, turn: state.take_turn(), stage, blocked_by })
 }
-
-// Returns none for a release that the planner may not move.
-fn standing_of(release: Release, now: Minute) -> Standing? {
-  claim if release.stage is :awaiting_approval { result is none }
-  claim if release.stage is :booked(start) { (result is none) == (start <= now) }
-
-  match release.stage {
-    :unplaced => :unplaced
-    :displaced(place) => :displaced(place)
-    :booked(start) => if start > now { :booked(start) } else { none }
-    :awaiting_approval | :succeeded(_) | :failed(_) | :cleared(_) | :canceled(_) => none
-  }
-}
-
-fn stage_of(standing: Standing) -> Stage {
-  match standing {
-    :unplaced => :unplaced
-    :displaced(place) => :displaced(place)
-    :booked(start) => :booked(start)
-  }
-}
-
-data InLine { id: Text, release: Release, standing: Standing }
 
 // A release whose booking has changed, and the start that it had.
 pub data Move { id: Text, was: Minute? }
@@ -111,50 +89,55 @@ pub data Replanned { moves: List<Move>, at_risk: List<Text> }
 
 // Gives each release that hasn't begun the booking that the facts now allow.
 pub fn replan(edit state: State, now: Minute) -> Replanned {
+  claim every id: Text {
+    is_only_moved((old state).releases.row(id), state.releases.row(id), now)
+  }
+
   survey = Survey(state, now)
-  var line = List<InLine>(), holds = List<Slot>()
-  for (id, release) in survey.open {
-    if standing_of(release, now) is some(standing) {
-      line.push(InLine { id, release, standing })
-    } else if survey.slot(release) is some(slot) {
-      holds.push(slot)
-    }
-  }
+  in_line = line.line_up(state, now)
+  jobs = survey.jobs(state, in_line)
+  standings = planner.plan(survey.facts, survey.holds(), jobs)
+  line.save(edit state, in_line, standings, jobs.map(job => survey.blocker(job)), now)
 
-  line.sort_by(entry => entry.release.priority())
-  var off_duty_of = Map<Text, Frozen<List<Span>>>(), jobs = List<Job>()
-  for entry in line {
-    owner = entry.release.owner.id
-    spans = off_duty_of.get_or_insert_by(owner, () => off_duty(state, owner, horizon(now)))
-    jobs.push(survey.job(entry.release, entry.standing, spans))
-  }
-
-  var moves = List<Move>(), last_turn_at = Map<Minute, Int>()
-  for at, standing in planner.plan(survey.facts, holds, jobs) {
-    entry = line[at]
-    var release = Release {
-      ..entry.release,
-      stage: stage_of(standing),
-      blocked_by: survey.blocker(jobs[at]),
-    }
-
-    // Releases may end up at the same minute, where their turns have to keep the order of the line.
-    if not release.is_emergency and standing.place() is some(place) {
-      if last_turn_at.get(place) is some(ahead) and release.turn <= ahead {
-        release.turn = state.take_turn()
-      }
-
-      last_turn_at[place] = release.turn
-    }
-
-    if release.slot() != entry.release.slot() {
-      moves.push(Move { id: entry.id, was: entry.release.slot()?.start })
-    }
-
-    if release != entry.release { state.releases.put(entry.id, release) }
-  }
+  moves = in_line.filter_map(entry => {
+    was = entry.release.slot()
+    saved = state.releases.get(entry.id) else panic("it has just been saved")
+    if saved.slot() == was { none } else { Move { id: entry.id, was: was?.start } }
+  })
 
   Replanned { moves, at_risk: survey.at_risk(state) }
+}
+
+// A release in line may get another time, or none. Any other stays just as it is.
+pub spec fn is_only_moved(old_row: Release?, new_row: Release?, now: Minute) -> Bool {
+  if old_row is some(was) and was.is_in_line(now) {
+    new_row is some(release) and release.is_in_line(now) and identical(release, Release {
+      ..was,
+      stage: release.stage,
+      turn: release.turn,
+      blocked_by: release.blocked_by,
+    })
+  } else {
+    identical(new_row, old_row)
+  }
+}
+
+// The slots of the open releases that have begun.
+fn Survey.holds(self) -> List<Slot> {
+  @open.filter_map(((_, release)) => {
+    if line.standing_of(release, @now) is none { @slot(release) } else { none }
+  })
+}
+
+fn Survey.jobs(self, state: State, in_line: [InLine]) -> List<Job> {
+  var off_duty_of = Map<Text, Frozen<List<Span>>>(), jobs = List<Job>()
+  for entry in in_line {
+    owner = entry.release.owner.id
+    spans = off_duty_of.get_or_insert_by(owner, () => off_duty(state, owner, horizon(@now)))
+    jobs.push(@job(entry.release, entry.standing, spans))
+  }
+
+  jobs
 }
 
 // The ids of the releases that are under way, and that the facts would no longer let finish.

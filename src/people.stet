@@ -10,8 +10,9 @@ import server/saved_state { Tx }
 import server/verbs { Verbs }
 import ./effects
 import ./hours { Hours, Shift }
-import ./release { Person }
-import ./state { database }
+import ./release { Event, Person, Release }
+import ./spans { Minute }
+import ./state { database, State }
 import ./times { Period }
 
 pub const admin_role = 1
@@ -24,7 +25,7 @@ pub fn is_admin(tx: Tx) -> Bool { tx.role >= admin_role }
 // Who a change is made by.
 pub fn author(tx: Tx) -> Person {
   member = tx.members.get(tx.user_id) else panic("a removed member's writes are refused")
-  Person { id: member.id, name: member.name }
+  Person { id: tx.user_id, name: member.name }
 }
 
 pub fn add_routes(edit router: http.Router<Text>) {
@@ -118,14 +119,43 @@ fn remove(admin: Staff<Text>, request: Request, name: Str) -> Response {
     member = named(tx.members, name)
     members.remove_account(edit tx, member.id, members.as_staff(admin), database)
     state.hours.remove(member.id)
-    for (id, release) in state.open_releases(now) {
-      if release.owner.id == member.id and not release.has_begun(now) {
-        _ = state.releases.update(id, each => each.apply(:canceled, author(tx), now))
-      }
-    }
-
+    cancel_upcoming(edit state, member.id, author(tx), now)
     http.json_of(200, effects.settle(edit state, now))
   })
+}
+
+fn cancel_upcoming(edit state: State, owner_id: Str, by: Person, now: Minute) {
+  claim every id: Text {
+    is_kept_or_canceled((old state).releases.row(id), state.releases.row(id), by, now)
+  }
+
+  open = state.open_releases(now)
+  for at, (id, release) in open {
+    invariant every other: Text {
+      is_kept_or_canceled((old state).releases.row(other), state.releases.row(other), by, now)
+    }
+
+    invariant every later in at..open.size {
+      identical(state.releases.row(open[later].0), some(open[later].1))
+    }
+
+    if release.owner.id == owner_id and not release.has_begun(now) {
+      _ = state.releases.update(id, each => each.apply(:canceled, by, now))
+    }
+  }
+}
+
+spec fn is_kept_or_canceled(old_row: Release?, new_row: Release?, by: Person, now: Minute) -> Bool {
+  identical(new_row, old_row)
+    or ((old_row, new_row) is (some(was), some(release))
+      and (was.is_in_line(now) or was.stage is :awaiting_approval)
+      and release.history == was.history + [Event { action: :canceled, by, at: now }]
+      and identical(release, Release {
+        ..was,
+        stage: :canceled(none),
+        blocked_by: none,
+        history: release.history,
+      }))
 }
 
 type Shifts = List<Shift> where it.size <= 14, "can have at most 14 shifts"

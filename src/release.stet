@@ -72,12 +72,25 @@ pub fn Release.open_until(self) -> Minute {
   }
 }
 
+pub spec fn Release.is_open(self, now: Minute) -> Bool {
+  match @stage {
+    :awaiting_approval | :unplaced | :displaced(_) | :failed(_) => true
+    :booked(start) => now < @end_from(start)
+    :succeeded(_) | :cleared(_) | :canceled(_) => false
+  }
+}
+
 // Emergencies go first, in the order of their approval. Then come the releases that have a place in
 // line, and then those that have never had one.
 pub fn Release.priority(self) -> (Int, Minute, Int) {
   if @is_emergency { return (0, 0, @turn) }
   (:displaced(place) | :booked(place)) = @stage else return (2, 0, @turn)
   (1, place, @turn)
+}
+
+// Whether it's the planner's to move.
+pub spec fn Release.is_in_line(self, now: Minute) -> Bool {
+  @stage is :unplaced | :displaced(_) or (@stage is :booked(start) and now < start)
 }
 
 // Whether it has begun, and its slot has yet to end.

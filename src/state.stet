@@ -44,6 +44,8 @@ pub ReleaseIndexes is store.Indexes<Text, Release> {
   }
 }
 
+pub type Releases = store.Table<Text, Release, store.InMemory, ReleaseIndexes>
+
 pub type State {
   pub systems: store.Table<Text, System> = store.Table(),  // by name
   pub freezes: store.Table<Text, Freeze, store.InMemory, FreezeIndexes> = store.Table(),
@@ -61,7 +63,26 @@ pub fn State.freezes_after(self, now: Minute) -> List<(Text, Freeze)> {
 
 // The releases that still bear on others, with their ids. The rest are history.
 pub fn State.open_releases(self, now: Minute) -> List<(Text, Release)> {
-  @releases.all_by(it => it.open_until).after(now).to_list()
+  require now < Int.max_value()  // which stands for "never" in the index
+  claim lists_open(@releases, now, result)
+
+  // A proof can't tell that an index has each row just once, but it knows that a Map does.
+  @releases.all_by(it => it.open_until).after(now).to_map().map((id, release) => (id, release))
+}
+
+// Whether `open` has each stored release that's open, once, and nothing else.
+pub spec fn lists_open(releases: Releases, now: Minute, open: [(Text, Release)]) -> Bool {
+  (every (id, release) in open {
+    identical(releases.row(id), some(release)) and release.is_open(now)
+  })
+    and (every id: Text {
+      if releases.row(id) is some(release) and release.is_open(now) {
+        any row in open { row.0 == id }
+      }
+    })
+    and every later in 0..open.size {
+      every earlier in 0..later { open[earlier].0 != open[later].0 }
+    }
 }
 
 pub fn State.release(self, id: Str) -> Release { error.found(@releases.get(id)) }
@@ -107,29 +128,36 @@ pub State is saved_state.Stored {
       names => names.all(name => systems.has(name)),
     )
 
-    tx.guard_rule("a system depends only on recorded systems", dependencies_exist)
+    kept_dependencies_exist =
+      tx.keeps_rule("a system depends only on recorded systems", dependencies_exist)
+    proved require kept_dependencies_exist
 
     used_systems_stay = systems.all_changes(
       before.systems,
       (name, _, _) => systems.has(name) or not after.mentions(name),
     )
-    tx.guard_rule("a system that's in use isn't removed", used_systems_stay)
+    kept_used_systems_stay =
+      tx.keeps_rule("a system that's in use isn't removed", used_systems_stay)
+    proved require kept_used_systems_stay
 
     // The audit couldn't follow a name that leads nowhere.
     if not (dependencies_exist and used_systems_stay) { return }
 
     now = times.minute_of(tx.now)
     is_admin = people.is_admin(tx)
-    tx.guard_rule(
+    kept_by_admins = tx.keeps_rule(
       "only an admin changes systems, freezes and hours",
       is_admin or after.has_facts_of(before),
     )
+    proved require kept_by_admins
 
     by_owners = after.all_edits(before, (was, release) => {
       conduct.developer_may(tx.user_id, was, release.stage, now)
     })
 
-    tx.guard_rule("only its owner or an admin acts on a release", is_admin or by_owners)
+    kept_by_owners =
+      tx.keeps_rule("only its owner or an admin acts on a release", is_admin or by_owners)
+    proved require kept_by_owners
 
     keeps_the_past = releases.all_changes(before.releases, (_, old_row, new_row) => {
       was = old_row else return true
@@ -137,7 +165,8 @@ pub State is saved_state.Stored {
         and (not was.has_begun(now) or release.slot()?.start == was.slot()?.start)
     })
 
-    tx.guard_rule("no release is lost, or moved once it has begun", keeps_the_past)
+    kept_the_past = tx.keeps_rule("no release is lost, or moved once it has begun", keeps_the_past)
+    proved require kept_the_past
 
     are_approved = releases.all_changes(before.releases, (_, _, new_row) => {
       release = new_row else return true
@@ -153,23 +182,29 @@ pub State is saved_state.Stored {
       conduct.is_own_request(release, tx.user_id, now)
     })
 
-    tx.guard_rule("a new release is the caller's own request", are_own_requests)
+    kept_are_own_requests =
+      tx.keeps_rule("a new release is the caller's own request", are_own_requests)
+    proved require kept_are_own_requests
 
     requests_stay =
       after.all_edits(before, (was, release) => conduct.keeps_the_request(was, release))
-    tx.guard_rule("what was asked for never changes", requests_stay)
+    kept_requests_stay = tx.keeps_rule("what was asked for never changes", requests_stay)
+    proved require kept_requests_stay
 
     stages_follow =
       after.all_edits(before, (was, release) => conduct.follows_its_stages(was, release.stage, now))
-    tx.guard_rule("a release goes through its stages in order", stages_follow)
+    kept_stages_follow = tx.keeps_rule("a release goes through its stages in order", stages_follow)
+    proved require kept_stages_follow
 
     are_recorded =
       after.all_edits(before, (was, release) => conduct.is_recorded(was, release, tx.user_id, now))
-    tx.guard_rule("the history has each action, and who took it", are_recorded)
+    kept_are_recorded = tx.keeps_rule("the history has each action, and who took it", are_recorded)
+    proved require kept_are_recorded
 
     adds_none = releases.all_changes(before.releases, (_, old_row, _) => old_row is not none)
     moves_none = after.all_edits(before, (_, _) => false)
-    tx.guard_rule("a request moves nobody else", adds_none or moves_none)
+    kept_moves_none = tx.keeps_rule("a request moves nobody else", adds_none or moves_none)
+    proved require kept_moves_none
 
     findings = audit.check_bookings(before, after, now)
     tx.guard_rule("related systems never change together", findings.are_apart)

@@ -33,13 +33,13 @@ fn record(admin: Staff<Text>, request: Request, name: Str, new: NewSystem) -> Re
     )
   }
 
-  var depends_on = new.depends_on.sorted()
-  depends_on.dedup()
   database.write(request, admin, (state, tx) => {
     if new.depends_on.find_where(other => not state.systems.has(other)) is some(at) {
       fail error.with_field(error.bad_request("no such system is recorded"), "depends_on[{at}]")
     }
 
+    var depends_on = new.depends_on.sorted()
+    depends_on.dedup()
     state.systems.put(name, System { depends_on })
     if state.systems.size() > max_systems {
       fail error.conflict("there can be at most {max_systems} systems", code: "over_quota")
