@@ -34,9 +34,11 @@ pub data Hours { zone: Text, shifts: List<Shift>, away: List<Span> }
 // Whether the person is there for every minute from `start` up to `end`.
 pub spec fn Hours.is_on_duty(self, start: Minute, end: Minute) -> Bool {
   opaque
-  tzdata.load(@zone) is some(zone)
-    and is_clear(start, end, @away)
-    and every minute in start..end { is_in_a_shift(@shifts, clock_at(zone, minute)) }
+  is_clear(start, end, @away)
+    and if tzdata.load(@zone) returns loaded {
+      loaded is some(zone)
+        and every minute in start..end { is_in_a_shift(@shifts, clock_at(zone, minute)) }
+    }
 }
 
 // What a clock in the zone shows, as minutes since it showed the start of 1970.

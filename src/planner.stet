@@ -48,28 +48,27 @@ pub fn Job.is_displaced(self, now_stands: Standing) -> Bool {
 pub data Slot { system: Int, span: Span }
 
 // Whether the job may begin at `start`, given the slots that others have taken.
-spec fn may_start(facts: Facts, job: Job, taken: [Slot], start: Minute) -> Bool {
-  is_allowed(facts, job, start) and is_apart(facts, job, taken, start)
+pub spec fn may_start(facts: Facts, job: Job, taken: [Slot], start: Minute) -> Bool {
+  fits(facts, job, start) and not is_blocked(facts, job) and is_apart(facts, job, taken, start)
 }
 
-spec fn is_allowed(facts: Facts, job: Job, start: Minute) -> Bool {
+pub spec fn fits(facts: Facts, job: Job, start: Minute) -> Bool {
   end = start + job.length
   facts.horizon.start <= start
     and end <= facts.horizon.end
     and job.not_before <= start
-    and not is_blocked(facts, job)
     and (job.is_emergency or is_clear(start, end, facts.freezes))
     and (job.is_emergency or is_clear(start, end, job.off_duty))
 }
 
 // An emergency on the failed system may be the fix, so that failure doesn't block it.
-spec fn is_blocked(facts: Facts, job: Job) -> Bool {
+pub spec fn is_blocked(facts: Facts, job: Job) -> Bool {
   any failed in facts.failed_systems {
     facts.relations.relates(job.system, failed) and not (job.is_emergency and job.system == failed)
   }
 }
 
-spec fn is_apart(facts: Facts, job: Job, taken: [Slot], start: Minute) -> Bool {
+pub spec fn is_apart(facts: Facts, job: Job, taken: [Slot], start: Minute) -> Bool {
   every slot in taken {
     if facts.relations.relates(job.system, slot.system) {
       start + job.length <= slot.span.start or slot.span.end <= start
@@ -209,13 +208,13 @@ spec fn new_start(job: Job, standing: Standing) -> Minute? {
 
 // A booking is allowed and clear of the holds, and a job never loses its place or moves ahead of
 // it.
-spec fn is_sound(facts: Facts, holds: [Slot], job: Job, standing: Standing) -> Bool {
+pub spec fn is_sound(facts: Facts, holds: [Slot], job: Job, standing: Standing) -> Bool {
   (if standing is :booked(start) { may_start(facts, job, holds, start) })
     and (if job.place() is some(was) { standing.place() is some(place) and was <= place })
 }
 
 // What holds between two jobs, of which the first is ahead in line.
-spec fn get_along(
+pub spec fn get_along(
   facts: Facts,
   first: Job,
   first_stands: Standing,

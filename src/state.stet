@@ -6,6 +6,7 @@ import ./audit
 import ./conduct
 import ./hours { Hours }
 import ./people
+import ./promises
 import ./release { Release }
 import ./spans { Minute, Span }
 import ./times
@@ -58,6 +59,13 @@ pub State is store.Tables
 
 // The freezes that haven't ended, with their ids.
 pub fn State.freezes_after(self, now: Minute) -> List<(Text, Freeze)> {
+  claim every (id, freeze) in result { @freezes.row(id) == freeze }
+  claim every id: Text {
+    if @freezes.row(id) is some(freeze) and now < freeze.span.end {
+      any row in result { row.0 == id }
+    }
+  }
+
   @freezes.all_by(it => it.end).after(now).to_list()
 }
 
@@ -112,6 +120,8 @@ inline fn State.all_edits(self, before: State, rule: fn(Release, Release) -> Boo
     rule(was, release)
   })
 }
+
+pub proof fn a_new_calendar_is_sound(now: Minute) { claim promises.is_sound(State {}, now) }
 
 pub const database = saved_state.Database<State>.new()
 
@@ -210,5 +220,10 @@ pub State is saved_state.Stored {
     tx.guard_rule("related systems never change together", findings.are_apart)
     tx.guard_rule("a routine release leaves time for a rollback", findings.leave_time)
     tx.guard_rule("a failure blocks its neighbors", findings.respect_failures)
+
+    // The audit refuses a bad booking as the server runs, and this proves that no route makes one.
+    if not tx.skips_proof {
+      proved require if promises.is_sound(before, now) { promises.is_sound(after, now) }
+    }
   }
 }

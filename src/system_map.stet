@@ -1,29 +1,31 @@
 // The stored systems, numbered so that their relations can be worked out.
 import ./relations { Chain, Relations, leads_to }
-import ./state { State, Systems }
+import ./state { State, System, Systems }
 
 // Whether one of the two is the other, or depends on it however indirectly.
 pub spec fn are_related(systems: Systems, a: Str, b: Str) -> Bool {
-  depends_on(systems, a, b) or depends_on(systems, b, a)
+  depends_on(systems.contents(), a, b) or depends_on(systems.contents(), b, a)
 }
 
-spec fn depends_on(systems: Systems, from: Str, to: Str) -> Bool {
+spec fn depends_on(systems: Recorded, from: Str, to: Str) -> Bool {
   opaque
   any trail: Trail { trail.joins(systems, from, to) }
 }
 
+type Recorded = SpecMap<Text, System>
+
 // The names of systems, each of which is recorded as depending on the next.
 spec data Trail { names: List<Text> }
 
-spec fn Trail.joins(self, systems: Systems, from: Str, to: Str) -> Bool {
+spec fn Trail.joins(self, systems: Recorded, from: Str, to: Str) -> Bool {
   @names.size > 0
     and @names[0] == from
     and @names[@names.size - 1] == to
     and every at in 1..@names.size { depends_directly(systems, @names[at - 1], @names[at]) }
 }
 
-spec fn depends_directly(systems: Systems, from: Str, to: Str) -> Bool {
-  systems.contents().get(from) is some(system) and any name in system.depends_on { name == to }
+spec fn depends_directly(systems: Recorded, from: Str, to: Str) -> Bool {
+  systems.get(from) is some(system) and any name in system.depends_on { name == to }
 }
 
 pub type SystemMap { pub readonly numbers: Map<Text, Int>, pub readonly relations: Relations }
@@ -42,6 +44,9 @@ pub spec fn SystemMap.describes(self, systems: Systems) -> Bool {
 
 pub fn SystemMap.new(state: State) -> SystemMap {
   claim result.describes(state.systems)
+  claim every name: Text {
+    result.numbers.has(name) == (state.systems.row(name) is not none)
+  }
 
   rows = state.systems.all().to_list()
   var numbers = Map<Text, Int>()
@@ -49,6 +54,8 @@ pub fn SystemMap.new(state: State) -> SystemMap {
     invariant every known: Text {
       if numbers.get(known) is some(at) { 0 <= at < number and rows[at].0 == known }
     }
+
+    invariant every done in 0..number { numbers.has(rows[done].0) }
 
     numbers[name] = number
   }
@@ -58,22 +65,22 @@ pub fn SystemMap.new(state: State) -> SystemMap {
   })
 
   spec names = rows.map(row => row.0)
-  prove is_numbering(state.systems, names, numbers, direct)
+  prove is_numbering(state.systems.contents(), names, numbers, direct)
   prove every a: Text {
     every b: Text {
       if numbers.get(a) is some(first) and numbers.get(b) is some(second) {
-        leads_to(direct, first, second) == depends_on(state.systems, a, b)
+        leads_to(direct, first, second) == depends_on(state.systems.contents(), a, b)
       }
     }
   } by {
-    chains_match_trails(state.systems, names, numbers, direct, a, b)
+    chains_match_trails(state.systems.contents(), names, numbers, direct, a, b)
   }
 
   SystemMap { numbers, relations: Relations(direct) }
 }
 
 spec fn is_numbering(
-  systems: Systems,
+  systems: Recorded,
   names: [Text],
   numbers: Map<Text, Int>,
   direct: [List<Int>],
@@ -83,14 +90,14 @@ spec fn is_numbering(
       if numbers.get(name) is some(at) { 0 <= at < names.size and names[at] == name }
     })
     and every at, name in names {
-      systems.row(name) is some(system)
+      systems.get(name) is some(system)
         and direct[at].size == system.depends_on.size
         and every i in 0..direct[at].size { numbers.get(system.depends_on[i]) == direct[at][i] }
     }
 }
 
 proof fn chains_match_trails(
-  systems: Systems,
+  systems: Recorded,
   names: [Text],
   numbers: Map<Text, Int>,
   direct: [List<Int>],

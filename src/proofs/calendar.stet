@@ -1,0 +1,95 @@
+// Carries what's proved of the planner's answer over to the stored rows.
+part of calendar
+
+// One call of `replan`, with the values that it works out.
+spec data Replanning {
+  before: State,
+  after: State,
+  survey: Survey,
+  in_line: List<InLine>,
+  jobs: List<Job>,
+  holds: List<Slot>,
+  standings: List<Standing>,
+}
+
+spec fn Replanning.is_read(self) -> Bool {
+  @survey.describes(@before)
+    and @survey.has_slots(false, @holds)
+    and line.is_line_of(@before.releases, @survey.now, @in_line)
+    and @jobs.size == @in_line.size
+    and every at, entry in @in_line {
+      @survey.is_job_of(@before, @jobs[at], entry.release) and @jobs[at].standing == entry.standing
+    }
+}
+
+spec fn Replanning.is_planned(self) -> Bool {
+  @standings.size == @jobs.size
+    and (every at in 0..@jobs.size {
+      planner.is_sound(@survey.facts, @holds, @jobs[at], @standings[at])
+    })
+    and every later in 0..@jobs.size {
+      every earlier in 0..later {
+        planner.get_along(
+          @survey.facts,
+          @jobs[earlier],
+          @standings[earlier],
+          @jobs[later],
+          @standings[later],
+        )
+      }
+    }
+}
+
+spec fn Replanning.is_saved(self) -> Bool {
+  identical(@after.systems, @before.systems)
+    and identical(@after.freezes, @before.freezes)
+    and identical(@after.hours, @before.hours)
+    and @standings.size == @in_line.size
+    and (every at, entry in @in_line {
+      line.is_saved(entry, @standings[at], @after.releases.row(entry.id))
+    })
+    and every id: Text {
+      identical(@after.releases.row(id), @before.releases.row(id))
+        or any entry in @in_line { entry.id == id }
+    }
+}
+
+proof fn is_well_booked(run: Replanning) {
+  require run.is_read(), run.is_planned(), run.is_saved()
+  claim promises.are_well_booked(run.after, run.survey.now)
+
+  prove every at in 0..run.in_line.size {
+    if run.after.releases.row(run.in_line[at].id) is some(release)
+        and release.stage is :booked(start) {
+      fits(run.after, release, start, run.survey.now)
+        and not is_blocked(run.after, release)
+        and is_free(run.after, run.in_line[at].id, release, start)
+    }
+  } by {
+    booking_is_good(run, at)
+  }
+}
+
+proof fn booking_is_good(run: Replanning, at: Int) {
+  require run.is_read(), run.is_planned(), run.is_saved(), 0 <= at < run.in_line.size
+  claim if run.after.releases.row(run.in_line[at].id) is some(release)
+      and release.stage is :booked(start) {
+    fits(run.after, release, start, run.survey.now)
+      and not is_blocked(run.after, release)
+      and is_free(run.after, run.in_line[at].id, release, start)
+  }
+
+  (entry, job) = (run.in_line[at], run.jobs[at])
+  if run.after.releases.row(entry.id) is some(release) and release.stage is :booked(start) {
+    prove run.standings[at] == :booked(start)
+    run.survey.rules_agree(run.before, job, entry.release)
+    run.survey.slots_agree(run.before, false, run.holds, job, entry.release, start)
+    prove fits(run.after, release, start, run.survey.now)
+    prove not is_blocked(run.after, release)
+    prove every other_at in 0..run.in_line.size {
+      if other_at != at and run.after.releases.row(run.in_line[other_at].id) is some(other) {
+        not promises.collides(run.after, release, start, other)
+      }
+    }
+  }
+}
