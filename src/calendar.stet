@@ -3,6 +3,7 @@ part proofs/calendar
 
 import error
 import ./line { InLine }
+import ./order { are_turns_unique }
 import ./planner { Job, Slot, Standing }
 import ./promises { fits, is_blocked, is_free }
 import ./release { Release, Stage }
@@ -38,6 +39,10 @@ pub fn book(edit state: State, id: Str, take release: Release, now: Minute) {
   claim if succeeds {
     (old state).releases.row(id) is none
       and state.releases.differs_only_at((old state).releases, id)
+  }
+
+  claim if succeeds {
+    state.releases.row(id)?.turn == state.last_turn and (old state).last_turn < state.last_turn
   }
 
   claim if succeeds and promises.is_sound(old state, now) { promises.is_sound(state, now) }
@@ -91,6 +96,17 @@ pub fn replan(edit state: State, now: Minute) -> Replanned {
 
   claim promises.are_well_booked(state, now)
   claim if promises.have_no_clash(old state, now) { promises.have_no_clash(state, now) }
+  claim if are_turns_unique(old state) {
+    are_turns_unique(state) and order.is_kept(old state, state, now)
+  }
+
+  claim if are_turns_unique(old state) {
+    every id: Text {
+      if (old state).releases.row(id) is some(was) and state.releases.row(id) is some(release) {
+        was.turn <= release.turn
+      }
+    }
+  }
 
   survey = Survey(state, now)
   in_line = line.line_up(state, now)
@@ -99,7 +115,9 @@ pub fn replan(edit state: State, now: Minute) -> Replanned {
   standings = planner.plan(survey.facts, holds, jobs)
   spec before = state
   line.save(edit state, in_line, standings, jobs.map(job => survey.blocker(job)), now)
-  proof is_well_booked(Replanning { before, after: state, survey, in_line, jobs, holds, standings })
+  spec run = Replanning { before, after: state, survey, in_line, jobs, holds, standings }
+  proof is_well_booked(run)
+  prove if are_turns_unique(before) { order.is_kept(before, state, now) } by { keeps_order(run) }
 
   moves = in_line.filter_map(entry => {
     was = entry.release.slot()

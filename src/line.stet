@@ -1,5 +1,6 @@
 // The releases that haven't begun, in the order in which the planner takes them. The order isn't
 // stored as a list, but follows from each release's stage and turn.
+import ./order { are_turns_unique, is_ahead, place_of }
 import ./planner { Standing }
 import ./release { Release, Stage }
 import ./spans { Minute }
@@ -47,8 +48,15 @@ pub spec fn is_line_of(releases: Releases, now: Minute, line: [InLine]) -> Bool 
     }
 }
 
+pub spec fn is_in_order(line: [InLine]) -> Bool {
+  every later in 0..line.size {
+    every earlier in 0..later { not is_ahead(line[later].release, line[earlier].release) }
+  }
+}
+
 pub fn line_up(state: State, now: Minute) -> List<InLine> {
   claim is_line_of(state.releases, now, result)
+  claim is_in_order(result)
 
   var line = state.open_releases(now).filter_map(((id, release)) => {
     InLine { id, release, standing: try standing_of(release, now) }
@@ -68,6 +76,23 @@ pub spec fn is_saved(entry: InLine, standing: Standing, row: Release?) -> Bool {
   })
 }
 
+// Whether the saved turns of the first `count` releases in `line` keep any that tie in its order.
+pub spec fn keeps_ties(state: State, line: [InLine], count: Int) -> Bool {
+  every later, entry in line {
+    if later < count and state.releases.row(entry.id) is some(yours) {
+      entry.release.turn <= yours.turn
+        and (place_of(yours) is not none or yours.turn == entry.release.turn)
+        and every earlier in 0..later {
+          if state.releases.row(line[earlier].id) is some(mine)
+              and place_of(mine) is not none
+              and place_of(mine) == place_of(yours) {
+            mine.turn < yours.turn
+          }
+        }
+    }
+  }
+}
+
 pub fn save(
   edit state: State,
   line: [InLine],
@@ -83,6 +108,10 @@ pub fn save(
       or any entry in line { entry.id == id }
   }
 
+  claim if are_turns_unique(old state) {
+    are_turns_unique(state) and keeps_ties(state, line, line.size)
+  }
+
   var last_turn_at = Map<Minute, Int>()
   for at, entry in line {
     invariant every done in 0..at {
@@ -93,6 +122,25 @@ pub fn save(
       identical(state.releases.row(id), (old state).releases.row(id))
         or any done in 0..at { line[done].id == id }
     }
+
+    invariant every later in at..line.size {
+      identical(state.releases.row(line[later].id), some(line[later].release))
+    }
+
+    invariant if are_turns_unique(old state) { are_turns_unique(state) }
+    invariant if are_turns_unique(old state) {
+      every _, turn in last_turn_at { turn <= state.last_turn }
+    }
+
+    invariant if are_turns_unique(old state) {
+      every done in 0..at {
+        if state.releases.row(line[done].id) is some(saved) and place_of(saved) is some(place) {
+          last_turn_at.get(place) is some(turn) and saved.turn <= turn
+        }
+      }
+    }
+
+    invariant if are_turns_unique(old state) { keeps_ties(state, line, at) }
 
     standing = standings[at]
     var release = Release { ..entry.release, stage: stage_of(standing), blocked_by: blockers[at] }

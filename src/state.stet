@@ -5,6 +5,7 @@ import server/store
 import ./audit
 import ./conduct
 import ./hours { Hours }
+import ./order
 import ./people
 import ./promises
 import ./release { Release }
@@ -52,7 +53,7 @@ pub type State {
   pub freezes: store.Table<Text, Freeze, store.InMemory, FreezeIndexes> = store.Table(),
   pub hours: store.Table<Text, Hours> = store.Table(),  // by member id
   pub releases: store.Table<Text, Release, store.InMemory, ReleaseIndexes> = store.Table(),
-  last_turn: Int = 0,
+  pub readonly last_turn: Int = 0,
 }
 
 pub State is store.Tables
@@ -121,7 +122,9 @@ inline fn State.all_edits(self, before: State, rule: fn(Release, Release) -> Boo
   })
 }
 
-pub proof fn a_new_calendar_is_sound(now: Minute) { claim promises.is_sound(State {}, now) }
+pub proof fn a_new_calendar_is_sound(now: Minute) {
+  claim promises.is_sound(State {}, now) and order.are_turns_unique(State {})
+}
 
 pub const database = saved_state.Database<State>.new()
 
@@ -224,6 +227,9 @@ pub State is saved_state.Stored {
     // The audit refuses a bad booking as the server runs, and this proves that no route makes one.
     if not tx.skips_proof {
       proved require if promises.is_sound(before, now) { promises.is_sound(after, now) }
+      proved require if order.are_turns_unique(before) { order.are_turns_unique(after) }
+      proved require if order.are_turns_unique(before) { order.newcomers_go_last(before, after) }
+      proved require if order.are_turns_unique(before) { order.is_kept(before, after, now) }
     }
   }
 }

@@ -93,3 +93,47 @@ proof fn booking_is_good(run: Replanning, at: Int) {
     }
   }
 }
+
+proof fn keeps_order(run: Replanning) {
+  require run.is_read(), run.is_planned(), run.is_saved()
+  require line.is_in_order(run.in_line), line.keeps_ties(run.after, run.in_line, run.in_line.size)
+  claim order.is_kept(run.before, run.after, run.survey.now)
+
+  prove every entry in run.in_line {
+    if run.after.releases.row(entry.id) is some(release) {
+      order.keeps_its_place(entry.release, release)
+    }
+  }
+
+  prove every later in 0..run.in_line.size {
+    every earlier in 0..later {
+      if run.after.releases.row(run.in_line[earlier].id) is some(mine)
+          and run.after.releases.row(run.in_line[later].id) is some(yours) {
+        order.isnt_overtaken(
+          run.after,
+          run.in_line[earlier].release,
+          mine,
+          run.in_line[later].release,
+          yours,
+        )
+      }
+    }
+  } by {
+    pair_keeps_order(run, earlier, later)
+  }
+}
+
+proof fn pair_keeps_order(run: Replanning, earlier: Int, later: Int) {
+  require run.is_read(), run.is_planned(), run.is_saved(), 0 <= earlier < later < run.in_line.size
+  require line.keeps_ties(run.after, run.in_line, run.in_line.size)
+  claim if run.after.releases.row(run.in_line[earlier].id) is some(mine)
+      and run.after.releases.row(run.in_line[later].id) is some(yours) {
+    order.isnt_overtaken(
+      run.after,
+      run.in_line[earlier].release,
+      mine,
+      run.in_line[later].release,
+      yours,
+    )
+  }
+}

@@ -1,0 +1,106 @@
+// What the calendar promises about the order of the line, said of the stored rows before and after
+// a change. Like promises.stet, it never runs, and calls none of the code that it judges.
+import ./release { Release }
+import ./spans { Minute }
+import ./state { State }
+import ./system_map { are_related }
+
+// A routine release's booked time, or the time that it waits for. An emergency has no place.
+pub spec fn place_of(release: Release) -> Minute? {
+  (:displaced(place) | :booked(place)) = release.stage else return none
+  if release.is_emergency { none } else { place }
+}
+
+// Emergencies come first, then routine releases by their places, and then those that have none.
+// Turns settle the rest.
+pub spec fn is_ahead(mine: Release, yours: Release) -> Bool {
+  if mine.is_emergency != yours.is_emergency { return mine.is_emergency }
+  match (place_of(mine), place_of(yours)) {
+    (some(a), some(b)) => a < b or (a == b and mine.turn < yours.turn)
+    (some(_), none) => true
+    (none, some(_)) => false
+    (none, none) => mine.turn < yours.turn
+  }
+}
+
+// Whether it had a place, and now has anything but the booking that it had.
+pub spec fn is_displaced(was: Release, release: Release) -> Bool {
+  place_of(was) is not none and not (was.stage is :booked(_) and release.stage == was.stage)
+}
+
+pub spec fn has_turn(release: Release) -> Bool {
+  release.stage is :unplaced | :displaced(_) | :booked(_)
+}
+
+// No two releases have the same turn, so of any two in line, one is ahead.
+pub spec fn are_turns_unique(state: State) -> Bool {
+  every mine: Text {
+    if state.releases.row(mine) is some(a) and has_turn(a) {
+      a.turn <= state.last_turn and every yours: Text {
+        if yours != mine and state.releases.row(yours) is some(b) and has_turn(b) {
+          a.turn != b.turn
+        }
+      }
+    }
+  }
+}
+
+// A new request, or an emergency that has just been approved, gets a later turn than any so far.
+pub spec fn newcomers_go_last(before: State, after: State) -> Bool {
+  every id: Text {
+    if after.releases.row(id) is some(release) and has_turn(release) {
+      (before.releases.row(id) is some(was) and has_turn(was)) or before.last_turn < release.turn
+    }
+  }
+}
+
+// Rule 5 of NOTES.md, for the releases that are in line both before and after a change.
+pub spec fn is_kept(before: State, after: State, now: Minute) -> Bool {
+  every mine: Text {
+    if before.releases.row(mine) is some(was)
+        and after.releases.row(mine) is some(release)
+        and was.is_in_line(now)
+        and release.is_in_line(now) {
+      keeps_its_place(was, release) and every yours: Text {
+        if before.releases.row(yours) is some(other_was)
+            and after.releases.row(yours) is some(other)
+            and other_was.is_in_line(now)
+            and other.is_in_line(now)
+            and is_ahead(was, other_was) {
+          isnt_overtaken(after, was, release, other_was, other)
+        }
+      }
+    }
+  }
+}
+
+pub spec fn keeps_its_place(was: Release, release: Release) -> Bool {
+  (if place_of(was) is some(place) { place_of(release) is some(later) and place <= later })
+    and (if place_of(release) is none { release.turn == was.turn })
+}
+
+// What becomes of two releases, of which `mine` was ahead.
+pub spec fn isnt_overtaken(
+  after: State,
+  mine_was: Release,
+  mine: Release,
+  yours_was: Release,
+  yours: Release,
+) -> Bool {
+  if_both_displaced = if is_displaced(mine_was, mine) and is_displaced(yours_was, yours) {
+    is_ahead(mine, yours)
+  }
+
+  if_tied = if place_of(mine) is not none and place_of(mine) == place_of(yours) {
+    is_ahead(mine, yours)
+  }
+
+  if_related = if place_of(mine_was) is not none
+      and place_of(yours_was) is not none
+      and mine.stage is :booked(_)
+      and are_related(after.systems, mine.system, yours.system) {
+    is_ahead(mine, yours)
+  }
+
+  if_both_displaced and if_tied and if_related
+}
