@@ -94,6 +94,7 @@ pub fn replan(edit state: State, now: Minute) -> Replanned {
     is_only_moved((old state).releases.row(id), state.releases.row(id), now)
   }
 
+  claim order.bookings_stay(old state, state, now) and order.all_go_promptly(old state, state, now)
   claim promises.are_well_booked(state, now)
   claim if promises.have_no_clash(old state, now) { promises.have_no_clash(state, now) }
   claim if are_turns_unique(old state) {
@@ -117,6 +118,7 @@ pub fn replan(edit state: State, now: Minute) -> Replanned {
   line.save(edit state, in_line, standings, jobs.map(job => survey.blocker(job)), now)
   spec run = Replanning { before, after: state, survey, in_line, jobs, holds, standings }
   proof is_well_booked(run)
+  proof is_prompt(run)
   prove if are_turns_unique(before) { order.is_kept(before, state, now) } by { keeps_order(run) }
 
   moves = in_line.filter_map(entry => {

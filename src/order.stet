@@ -1,5 +1,6 @@
 // What the calendar promises about the order of the line, said of the stored rows before and after
 // a change. Like promises.stet, it never runs, and calls none of the code that it judges.
+import ./promises { collides, fits, is_blocked }
 import ./release { Release }
 import ./spans { Minute }
 import ./state { State }
@@ -103,4 +104,90 @@ pub spec fn isnt_overtaken(
   }
 
   if_both_displaced and if_tied and if_related
+}
+
+// Whether a change left `start` open to the release with this id, which was as `was` before it.
+// Releases that were behind it in line have to give way, so they don't count.
+pub spec fn is_open_to(
+  before: State,
+  after: State,
+  id: Str,
+  was: Release,
+  start: Minute,
+  now: Minute,
+) -> Bool {
+  fits(after, was, start, now) and not is_blocked(after, was) and every other_id: Text {
+    if other_id != id
+        and before.releases.row(other_id) is some(other_was)
+        and after.releases.row(other_id) is some(other)
+        and not (other_was.is_in_line(now) and is_ahead(was, other_was)) {
+      not collides(after, was, start, other)
+        and not (other_was.is_in_line(now) and would_overtake(after, was, start, other_was, other))
+    }
+  }
+}
+
+pub spec fn would_overtake(
+  after: State,
+  was: Release,
+  start: Minute,
+  other_was: Release,
+  other: Release,
+) -> Bool {
+  place_of(was) is not none
+    and place_of(other_was) is not none
+    and are_related(after.systems, was.system, other.system)
+    and other.stage is :booked(begins)
+    and start < other.end_from(begins)
+}
+
+// Whether `start` is no earlier than the release's place, or than a displaced one that was ahead.
+pub spec fn is_in_turn(
+  before: State,
+  after: State,
+  id: Str,
+  was: Release,
+  start: Minute,
+  now: Minute,
+) -> Bool {
+  place = place_of(was) else return true
+  place <= start and every other_id: Text {
+    if other_id != id
+        and before.releases.row(other_id) is some(other_was)
+        and after.releases.row(other_id) is some(other)
+        and other_was.is_in_line(now)
+        and not is_ahead(was, other_was)
+        and is_displaced(other_was, other) {
+      place_of(other) is some(ahead) and ahead <= start
+    }
+  }
+}
+
+// Nobody can move my routine booking unless something rules it out.
+pub spec fn bookings_stay(before: State, after: State, now: Minute) -> Bool {
+  every id: Text {
+    if before.releases.row(id) is some(was)
+        and after.releases.row(id) is some(release)
+        and release.is_in_line(now)
+        and not was.is_emergency
+        and was.stage is :booked(start) {
+      release.stage == was.stage or not is_open_to(before, after, id, was, start, now)
+    }
+  }
+}
+
+// Each release in line is booked no later than the first time that's open to it, and in its turn.
+pub spec fn all_go_promptly(before: State, after: State, now: Minute) -> Bool {
+  every id: Text {
+    if before.releases.row(id) is some(was)
+        and after.releases.row(id) is some(release)
+        and was.is_in_line(now) {
+      every start: Int {
+        if is_open_to(before, after, id, was, start, now)
+            and is_in_turn(before, after, id, was, start, now) {
+          release.stage is :booked(found) and found <= start
+        }
+      }
+    }
+  }
 }

@@ -241,7 +241,7 @@ pub spec fn get_along(
 
 // Whether the job gets the best that's left once those `ahead` of it in line have their
 // `standings`.
-spec fn is_prompt(
+pub spec fn is_prompt(
   facts: Facts,
   holds: [Slot],
   ahead: [Job],
@@ -270,7 +270,7 @@ spec fn is_prompt(
 }
 
 // Whether the job may begin at `start`, between the holds and the bookings of those ahead of it.
-spec fn is_open(
+pub spec fn is_open(
   facts: Facts,
   holds: [Slot],
   ahead: [Job],
@@ -287,7 +287,7 @@ spec fn is_open(
 }
 
 // A job with a place in line goes no earlier than that, and after the related ones ahead of it.
-spec fn is_behind_related(
+pub spec fn is_behind_related(
   facts: Facts,
   ahead: [Job],
   standings: [Standing],
@@ -301,7 +301,12 @@ spec fn is_behind_related(
 }
 
 // If it has to move, it also goes no earlier than the displaced ones ahead of it.
-spec fn is_behind_displaced(ahead: [Job], standings: [Standing], job: Job, start: Minute) -> Bool {
+pub spec fn is_behind_displaced(
+  ahead: [Job],
+  standings: [Standing],
+  job: Job,
+  start: Minute,
+) -> Bool {
   job.place() is none or every at, other in ahead {
     if standings.get(at) is some(standing) and other.is_displaced(standing) {
       standing.place() is some(place) and place <= start

@@ -230,6 +230,7 @@ pub State is saved_state.Stored {
       proved require if order.are_turns_unique(before) { order.are_turns_unique(after) }
       proved require if order.are_turns_unique(before) { order.newcomers_go_last(before, after) }
       proved require if order.are_turns_unique(before) { order.is_kept(before, after, now) }
+      proved require order.bookings_stay(before, after, now)
     }
   }
 }

@@ -137,3 +137,76 @@ proof fn pair_keeps_order(run: Replanning, earlier: Int, later: Int) {
     )
   }
 }
+
+spec fn Replanning.is_planned_promptly(self, at: Int) -> Bool {
+  0 <= at < @jobs.size
+    and @standings.size == @jobs.size
+    and planner.is_prompt(
+      @survey.facts,
+      @holds,
+      @jobs[..at],
+      @standings[..at],
+      @jobs[at],
+      @standings[at],
+    )
+}
+
+proof fn is_prompt(run: Replanning) {
+  require run.is_read(), run.is_planned(), run.is_saved(), line.is_in_order(run.in_line)
+  require every at in 0..run.jobs.size { run.is_planned_promptly(at) }
+  claim order.bookings_stay(run.before, run.after, run.survey.now)
+  claim order.all_go_promptly(run.before, run.after, run.survey.now)
+
+  prove every at, entry in run.in_line {
+    every start: Int { run.is_prompt_for(entry, start) }
+  } by {
+    one_is_prompt(run, at, start)
+  }
+}
+
+spec fn Replanning.is_prompt_for(self, entry: InLine, start: Minute) -> Bool {
+  (was, now) = (entry.release, @survey.now)
+  if @after.releases.row(entry.id) is some(release)
+      and order.is_open_to(@before, @after, entry.id, was, start, now) {
+    (if not was.is_emergency and was.stage == :booked(start) { release.stage == was.stage })
+      and if order.is_in_turn(@before, @after, entry.id, was, start, now) {
+        release.stage is :booked(found) and found <= start
+      }
+  }
+}
+
+proof fn one_is_prompt(run: Replanning, at: Int, start: Minute) {
+  require run.is_read(), run.is_planned(), run.is_saved(), line.is_in_order(run.in_line)
+  require run.is_planned_promptly(at)
+  claim run.is_prompt_for(run.in_line[at], start)
+
+  (entry, job, facts, now) = (run.in_line[at], run.jobs[at], run.survey.facts, run.survey.now)
+  (ahead, standings) = (run.jobs[..at], run.standings[..at])
+  if order.is_open_to(run.before, run.after, entry.id, entry.release, start, now) {
+    run.survey.rules_agree(run.before, job, entry.release)
+    run.survey.slots_agree(run.before, false, run.holds, job, entry.release, start)
+    prove fits(run.before, entry.release, start, now)
+    prove not is_blocked(run.before, entry.release)
+    prove planner.is_apart(facts, job, run.holds, start)
+    prove every earlier in 0..at {
+      run.after.releases.row(run.in_line[earlier].id) is some(other)
+        and not promises.collides(run.after, entry.release, start, other)
+        and not order.would_overtake(
+          run.after,
+          entry.release,
+          start,
+          run.in_line[earlier].release,
+          other,
+        )
+    }
+
+    prove planner.is_open(facts, run.holds, ahead, standings, job, start)
+    prove if job.place() is some(place) and place <= start {
+      planner.is_behind_related(facts, ahead, standings, job, start)
+    }
+
+    prove if order.is_in_turn(run.before, run.after, entry.id, entry.release, start, now) {
+      planner.is_behind_displaced(ahead, standings, job, start)
+    }
+  }
+}
