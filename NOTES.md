@@ -11,8 +11,9 @@ SPEC.md leaves these open. Each has the answer that the service gives today.
   related release that has begun, and for related emergencies that were approved before it.
 - **May an admin approve her own emergency?** Yes, since a startup may have only one admin.
 - **What if new facts cut into a release that has begun?** It can't be moved. A freeze, a change of
-  hours or a failure is saved anyway, and the reply lists the release as `at_risk`. A dependency that
-  would relate two releases that are both under way is refused until one ends.
+  hours or a failure is saved anyway, and the reply lists the release as `at_risk`. That includes an
+  emergency on the failed system, until the rollback time is over. A dependency that would relate two
+  releases that are both under way is refused until one ends.
 - **How long do displaced releases keep their order?** Among those that one change displaces. A later
   change may move just one of them past an unrelated other, and one that's still blocked doesn't hold
   back one that has been freed. Routine releases of one system are blocked and freed together.

@@ -153,11 +153,14 @@ fn at_risk(survey: Survey, state: State) -> List<Text> {
     is_cut_short = survey.facts.freezes.any(freeze => freeze.overlaps(rest))
       or job.off_duty.any(off => off.overlaps(rest))
 
-    if (is_cut_short and not job.is_emergency) or survey.blocker(job) is not none {
-      id
-    } else {
-      none
-    }
+    // A failure doesn't block an emergency on its own system, but its rollback is still a change.
+    meets_a_rollback = survey.open.any(((_, other)) => {
+      other.stage is :failed(slot) and other.system == release.system and slot.overlaps(rest)
+    })
+
+    is_at_risk =
+      (is_cut_short and not job.is_emergency) or meets_a_rollback or survey.blocker(job) is not none
+    if is_at_risk { id } else { none }
   })
 }
 

@@ -593,6 +593,20 @@ test "only an emergency on the failed system goes before the failure is cleared"
   })
 }
 
+test "an emergency that's under way is at risk while a failure on its system is rolled back"
+    with scenarios {
+  with_company((Company { ida, ann, .. }) => {
+    broken = book(ann, "api", "01T10:00")
+    fix = ask_emergency(ann, "api", "01T11:00")
+    _ = act(ida, fix, "approve")
+    wait(125m)
+    expect starts_in(act(ann, broken, "fail"), "at_risk") == [(fix, "01T11:00")]
+
+    wait(21m)
+    expect starts_in(set_hours(ida, "ann", "09:00", "17:00"), "at_risk") == []
+  })
+}
+
 test "a waiting release keeps its place in line while unrelated work is booked" with scenarios {
   with_company((Company { ida, ann, bo }) => {
     first = book(ann, "api", "01T10:00")
