@@ -58,6 +58,8 @@ pub type State {
 
 pub State is store.Tables
 
+pub fn State.new() -> State { State {} }
+
 // The freezes that haven't ended, with their ids.
 pub fn State.freezes_after(self, now: Minute) -> List<(Text, Freeze)> {
   claim every (id, freeze) in result { @freezes.row(id) == freeze }
