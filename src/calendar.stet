@@ -95,6 +95,13 @@ pub fn replan(edit state: State, now: Minute) -> Replanned {
   }
 
   claim order.bookings_stay(old state, state, now) and order.all_go_promptly(old state, state, now)
+  claim every id: Text {
+    if (old state).releases.row(id) is some(was) and state.releases.row(id) is some(release) {
+      (start_of(release) != start_of(was))
+        == any move in result.moves { move.id == id and move.was == start_of(was) }
+    }
+  }
+
   claim promises.are_well_booked(state, now)
   claim if promises.have_no_clash(old state, now) { promises.have_no_clash(state, now) }
   claim if are_turns_unique(old state) {
@@ -128,6 +135,10 @@ pub fn replan(edit state: State, now: Minute) -> Replanned {
   })
 
   Replanned { moves, at_risk: at_risk(survey, state) }
+}
+
+spec fn start_of(release: Release) -> Minute? {
+  if release.stage is :booked(start) { start } else { none }
 }
 
 // A release in line may get another time, or none. Any other stays just as it is.

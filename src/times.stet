@@ -8,7 +8,13 @@ import ./spans { Minute, Span }
 const last_minute = time.max_millis / 60_000
 
 // The minute that has begun at this moment.
-pub fn minute_of(moment: Moment) -> Minute { moment.seconds().floor_div(60) }
+pub fn minute_of(moment: Moment) -> Minute {
+  claim micros_at(result) <= moment.micros() < micros_at(result + 1)
+
+  moment.seconds().floor_div(60)
+}
+
+spec fn micros_at(minute: Minute) -> Int { minute * 60_000_000 }
 
 pub fn moment_of(minute: Minute) -> Moment { Moment.from_seconds(minute * 60) }
 
@@ -16,6 +22,10 @@ pub fn timestamp_of(minute: Minute) -> Timestamp { Timestamp.of(moment_of(minute
 
 // The first minute that begins at or after a time which was sent in `field`.
 pub fn minute_from(sent: Timestamp, field: Str) -> Minute {
+  claim if succeeds {
+    micros_at(result - 1) < sent.moment().micros() <= micros_at(result)
+  }
+
   minute = minute_of(sent.moment().round_up(1m))
   if minute > last_minute {
     fail error.with_field(error.bad_request("can't be after 9999-12-31T23:59:00Z"), field)
@@ -32,6 +42,11 @@ pub fn Period.new(span: Span) -> Period {
 
 // Every minute that the period touches. `field` is where its end was sent.
 pub fn Period.span(self, field: Str) -> Span {
+  claim if succeeds {
+    micros_at(result.start) <= @from.moment().micros() < micros_at(result.start + 1)
+      and micros_at(result.end - 1) < @until.moment().micros() <= micros_at(result.end)
+  }
+
   if @until <= @from {
     fail error.with_field(error.bad_request("must be after from"), field)
   }
