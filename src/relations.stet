@@ -51,7 +51,9 @@ fn needs_of(depends_on: [List<Int>], system: Int) -> List<Bool> {
       }
     }
 
-    for dependency in depends_on[visited] {
+    for at, dependency in depends_on[visited] {
+      // The prover doesn't always find this one by itself.
+      invariant are_marked(is_needed, depends_on[visited][..at])
       invariant is_needed.size == depends_on.size and is_needed[system] and is_needed[visited]
       invariant has_only_needs(is_needed, depends_on, system)
       invariant every marked in unvisited { 0 <= marked < is_needed.size and is_needed[marked] }

@@ -226,12 +226,22 @@ pub State is saved_state.Stored {
     tx.guard_rule("a routine release leaves time for a rollback", findings.leave_time)
     tx.guard_rule("a failure blocks its neighbors", findings.respect_failures)
 
-    // The audit refuses a bad booking as the server runs, and this proves that no route makes one.
+    // These never run, but every route has to prove them. `stet prove` counts them as steps, so
+    // each has a comment, which keeps `--prune` from removing it.
     if not tx.skips_proof {
+      // No route makes a booking that the audit should refuse.
       proved require if promises.is_sound(before, now) { promises.is_sound(after, now) }
+
+      // The line has no ties.
       proved require if order.are_turns_unique(before) { order.are_turns_unique(after) }
+
+      // Nobody jumps the line by joining it.
       proved require if order.are_turns_unique(before) { order.newcomers_go_last(before, after) }
+
+      // Displaced releases keep their order.
       proved require if order.are_turns_unique(before) { order.is_kept(before, after, now) }
+
+      // Nobody can put off someone's release for no reason.
       proved require order.bookings_stay(before, after, now)
     }
   }
