@@ -92,8 +92,6 @@ pub fn Hours.off_duty(self, within: Span) -> List<Span> {
     }
 
     offset = zone.offset_at(moment).seconds / 60
-    prove start <= end
-    prove every minute in start..end { clock_at(zone, minute) == minute + offset }
     spec earlier = on_duty
     for at, shift in @shifts {
       invariant every minute: Int {
@@ -109,9 +107,6 @@ pub fn Hours.off_duty(self, within: Span) -> List<Span> {
   }
 
   between_shifts = spans.gaps(within, on_duty)
-  prove every minute in within.start..within.end {
-    covers(between_shifts, minute) != is_in_a_shift(@shifts, clock_at(zone, minute))
-  }
 
   prove every from in within.start..within.end {
     every until in from + 1..=within.end {

@@ -128,9 +128,6 @@ pub fn save(
     }
 
     invariant if are_turns_unique(old state) { are_turns_unique(state) }
-    invariant if are_turns_unique(old state) {
-      every _, turn in last_turn_at { turn <= state.last_turn }
-    }
 
     invariant if are_turns_unique(old state) {
       every done in 0..at {

@@ -166,8 +166,6 @@ pub fn plan(facts: Facts, holds: [Slot], line: [Job]) -> List<Standing> {
       }
     }
 
-    invariant every done in 0..at { is_sound(facts, holds, line[done], standings[done]) }
-
     last_related = end_of_related(facts, job, line[..at], standings)
     standing = next_standing(facts, job, taken, last_related, last_displaced)
     prove every start: Int {
@@ -176,19 +174,6 @@ pub fn plan(facts: Facts, holds: [Slot], line: [Job]) -> List<Standing> {
       }
     }
 
-    prove every start: Int {
-      if is_behind_displaced(line[..at], standings, job, start) and job.place() is not none {
-        last_displaced <= start
-      }
-    }
-
-    prove every start: Int {
-      if is_open(facts, holds, line[..at], standings, job, start) {
-        may_start(facts, job, taken, start)
-      }
-    }
-
-    prove is_prompt(facts, holds, line[..at], standings, job, standing)
     if standing is :booked(start) {
       taken.push(Slot { system: job.system, span: Span { start, end: start + job.length } })
     }

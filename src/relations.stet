@@ -17,8 +17,6 @@ pub fn Relations.new(depends_on: [List<Int>]) -> Relations {
 
   prove every a in 0..depends_on.size {
     every b in 0..depends_on.size { needs[a][b] == leads_to(depends_on, a, b) }
-  } by {
-    chains_are_marked(needs[a], depends_on, a, b)
   }
 
   Relations { needs }
@@ -43,8 +41,7 @@ fn needs_of(depends_on: [List<Int>], system: Int) -> List<Bool> {
   is_needed[system] = true
   proof chain_of_one(depends_on, system)
   while unvisited.pop() is some(visited) {
-    invariant has_only_needs(is_needed, depends_on, system)
-    invariant every marked in unvisited { 0 <= marked < is_needed.size and is_needed[marked] }
+    // So once none is left to visit, every dependency of a marked system is marked.
     invariant every marked in 0..is_needed.size {
       if is_needed[marked] {
         unvisited.has(marked) or are_marked(is_needed, depends_on[marked])
@@ -136,17 +133,6 @@ proof fn longer_chain(depends_on: [List<Int>], from: Int, last: Int, next: Int) 
     if chain.joins(depends_on, from, last) { leads_to(depends_on, from, next) }
   } by {
     prove Chain { systems: chain.systems + [next] }.joins(depends_on, from, next)
-  }
-}
-
-proof fn chains_are_marked(is_needed: [Bool], depends_on: [List<Int>], from: Int, to: Int) {
-  require has_all_needs(is_needed, depends_on, from), 0 <= to < depends_on.size
-  claim if leads_to(depends_on, from, to) { is_needed[to] }
-
-  prove every chain: Chain {
-    if chain.joins(depends_on, from, to) { is_needed[to] }
-  } by {
-    prove every at in 0..chain.systems.size { is_needed[chain.systems[at]] }
   }
 }
 

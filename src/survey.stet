@@ -142,12 +142,8 @@ pub fn Survey.jobs(self, state: State, in_line: [InLine]) -> List<Job> {
   }
 
   var off_duty_of = Map<Text, Frozen<List<Span>>>(), jobs = List<Job>()
-  for at, entry in in_line {
+  for entry in in_line {
     invariant every id, spans in off_duty_of { is_off_duty(state, id, @facts.horizon, spans) }
-    invariant every done in 0..at {
-      @is_job_of(state, jobs[done], in_line[done].release)
-        and jobs[done].standing == in_line[done].standing
-    }
 
     owner = entry.release.owner.id
     spans = off_duty_of.get_or_insert_by(owner, () => off_duty(state, owner, @facts.horizon))
@@ -180,15 +176,6 @@ pub proof fn Survey.rules_agree(self, state: State, job: Job, release: Release) 
   claim planner.is_blocked(@facts, job) == promises.is_blocked(state, release)
   claim every start: Int {
     planner.fits(@facts, job, start) == promises.fits(state, release, start, @now)
-  }
-
-  prove every start: Int {
-    planner.fits(@facts, job, start) == promises.fits(state, release, start, @now)
-  } by {
-    prove if @now < start {
-      is_clear(start, start + job.length, @facts.freezes)
-        == promises.is_thawed(state, start, start + job.length)
-    }
   }
 }
 

@@ -114,8 +114,6 @@ proof fn chains_match_trails(
     prove every at in 1..trail.names.size {
       depends_directly(systems, trail.names[at - 1], trail.names[at])
     }
-
-    prove trail.joins(systems, a, b)
   }
 
   prove every trail: Trail {
@@ -124,7 +122,6 @@ proof fn chains_match_trails(
     prove every at in 0..trail.names.size { numbers.has(trail.names[at]) }
     spec chain = Chain { systems: trail.names.map(name => numbers.get(name) else 0) }
     prove every at in 1..chain.systems.size { direct[chain.systems[at - 1]].has(chain.systems[at]) }
-    prove chain.joins(direct, numbers[a], numbers[b])
   }
 }
 

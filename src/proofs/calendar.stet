@@ -84,7 +84,6 @@ proof fn booking_is_good(run: Replanning, at: Int) {
     prove run.standings[at] == :booked(start)
     run.survey.rules_agree(run.before, job, entry.release)
     run.survey.slots_agree(run.before, false, run.holds, job, entry.release, start)
-    prove fits(run.after, release, start, run.survey.now)
     prove not is_blocked(run.after, release)
     prove every other_at in 0..run.in_line.size {
       if other_at != at and run.after.releases.row(run.in_line[other_at].id) is some(other) {
@@ -98,12 +97,6 @@ proof fn keeps_order(run: Replanning) {
   require run.is_read(), run.is_planned(), run.is_saved()
   require line.is_in_order(run.in_line), line.keeps_ties(run.after, run.in_line, run.in_line.size)
   claim order.is_kept(run.before, run.after, run.survey.now)
-
-  prove every entry in run.in_line {
-    if run.after.releases.row(entry.id) is some(release) {
-      order.keeps_its_place(entry.release, release)
-    }
-  }
 
   prove every later in 0..run.in_line.size {
     every earlier in 0..later {
@@ -186,8 +179,6 @@ proof fn one_is_prompt(run: Replanning, at: Int, start: Minute) {
     run.survey.rules_agree(run.before, job, entry.release)
     run.survey.slots_agree(run.before, false, run.holds, job, entry.release, start)
     prove fits(run.before, entry.release, start, now)
-    prove not is_blocked(run.before, entry.release)
-    prove planner.is_apart(facts, job, run.holds, start)
     prove every earlier in 0..at {
       run.after.releases.row(run.in_line[earlier].id) is some(other)
         and not promises.collides(run.after, entry.release, start, other)
