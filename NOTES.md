@@ -57,7 +57,8 @@ Displacement
 - A routine booking never moves earlier, even if what displaced it goes away, since its owner wouldn't
   know. To get an earlier slot, cancel and ask again. An emergency does move up when it can.
 - A displaced release that's blocked or has no opening waits, and keeps its place in line. Meanwhile
-  it holds up no booking. It's tried again at each write whose reply has `moved`.
+  it holds up no booking, though one that's displaced behind it goes no earlier than its place. It's
+  tried again at each write whose reply has `moved`.
 
 Outcomes
 - Reporting success gives back the unused rollback time. A release that nobody reports on frees its

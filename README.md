@@ -67,24 +67,45 @@ A release's `status` is `awaiting_approval`, `waiting` (with `blocked_by` if a f
 that it `was` booked for, and with `at_risk`. Nobody is notified, so owners have to look.
 
 ## How sure it is
-**Proved,** of the planner, for any facts and any line of releases that it's given:
-- The two ends of a chain of dependencies count as related, however long the chain is.
-- It books no two related releases together, and none over a related one that has begun.
-- A routine booking lies wholly outside the freezes and its owner's time off duty.
-- It books nothing related to an uncleared failure, except an emergency on the failed system.
-- The opening that it finds for a new request is the earliest that those rules allow.
-- The releases that a change displaces keep their order and a place in line, and no routine booking
-  moves earlier.
+**Proved of the saved data, for every route,** including any that's added later:
+- No two releases are booked for the same minute if their systems are the same, or a chain of
+  dependencies of any length joins them. Rollout, observation and rollback all count.
+- A routine booking that's yet to begin lies wholly in its owner's shifts, on their own clocks, and
+  outside their absences and every freeze.
+- No booking that's yet to begin is related to an uncleared failure, except an emergency on the
+  failed system, which waits for the rollback.
+- The releases that a change displaces keep their order, even when they wait or land on the same
+  minute. A routine booking never moves earlier, and moves later only if something rules it out.
+- A request moves nobody else. No release is lost, none moves once it has begun, and what was asked
+  for never changes.
+- Only an admin approves an emergency, which can't be booked until then, clears a failure, or changes
+  systems, freezes and hours. Only its owner or an admin cancels or reports on a release, and the
+  history has each action under the right name.
 
-It's also proved that success can be reported just when a booked release's observation is over.
+**Proved of booking and replanning,** so that the rules above aren't met by booking nothing:
+- A routine request gets the earliest opening, or waits if a failure blocks it. `book` refuses it only
+  if the next 366 days have no opening.
+- Each replanning gives an emergency the earliest time that's left by what has begun, by failures and
+  by earlier emergencies. A displaced release gets the earliest that keeps it in order.
+- Systems with no chain between them never count as related, and each minute of a shift counts as on
+  duty. Each release whose start changes is among the moves that replanning returns.
+- Success can be reported just when a booked release's observation is over, and failure once it has
+  begun. Times with seconds are rounded as NOTES.md says.
 
-**Checked on every change,** which isn't saved if it fails: bookings that are yet to begin are apart,
-leave time for a rollback and respect failures; no release is lost, or moved once it has begun; an
-emergency is approved before it's booked; and only an admin changes systems, freezes and hours, or
-acts on someone else's release.
+**Where the proofs stop.** They take the word of Stet's store, its accounts and its time zone data.
+They show that a new calendar keeps the rules about bookings and order, and that each change and the
+passing of time keep them too. So they don't cover a clock that's set back, or rows that were already
+wrong. They don't see requests or replies. New facts can still cut into a release that has begun, as
+NOTES.md says, and so can the rollback of a failure that's reported late.
 
-**Only tested:** reading the planner's facts and line from the store and saving its answer, which
-includes putting emergencies first and ordering ties; turning weekly hours and time zones into time
-off duty; that systems with no chain between them aren't related; the suspects; accounts; and
-recovery from crashes. `test/load.py` loads the built server, and `slow/largest.sh` takes it to every
+**Checked on every change as well,** which isn't saved if it fails: that bookings which are yet to
+begin are apart, leave time for a rollback and respect failures, and the last two rules of the first
+list. The check of bookings shares the code for slots, hours and relations with the planner, and
+that code is proved against separate definitions. Order isn't checked as the server runs.
+
+**Only tested:** that a route passes on what was asked for, accepts a valid request within the
+quotas, and replans when it has freed some time; what replies show, including their order,
+`blocked_by`, `at_risk` and the suspects; accounts, and that only an admin manages people; and recovery
+from crashes. Random changes are compared with a plain model of the line, and random days of requests
+are judged by a referee. `test/load.py` loads the built server, and `slow/largest.sh` takes it to every
 quota at once, where the slowest request took half a second.
