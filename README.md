@@ -68,8 +68,8 @@ that it `was` booked for, and with `at_risk`. Nobody is notified, so owners have
 
 ## How sure it is
 **Proved of the saved data, for every route,** including any that's added later:
-- No two releases are booked for the same minute if their systems are the same, or a chain of
-  dependencies of any length joins them. Rollout, observation and rollback all count.
+- No two releases are booked for the same minute, now or later, if they're on one system or a chain
+  of dependencies of any length joins theirs. Rollout, observation and rollback all count.
 - A routine booking that's yet to begin lies wholly in its owner's shifts, on their own clocks, and
   outside their absences and every freeze.
 - No booking that's yet to begin is related to an uncleared failure, except an emergency on the
@@ -89,8 +89,8 @@ that it `was` booked for, and with `at_risk`. Nobody is notified, so owners have
   by earlier emergencies. A displaced release gets the earliest that keeps it in order.
 - Systems with no chain between them never count as related, and each minute of a shift counts as on
   duty. Each release whose start changes is among the moves that replanning returns.
-- Success can be reported just when a booked release's observation is over, and failure once it has
-  begun. Times with seconds are rounded as NOTES.md says.
+- Success can be reported just when a booked release's observation is over. Failure can be reported
+  once it has begun, or after its success. Times with seconds are rounded as NOTES.md says.
 
 **Where the proofs stop.** They take the word of Stet's store, its accounts and its time zone data.
 They show that a new calendar keeps the rules about bookings and order, and that each change and the

@@ -20,7 +20,13 @@ pub const admin_role = 1
 // The admin who is named in the settings outranks the others, so that she can remove them.
 pub const first_admin_role = 2
 
-pub fn is_admin(tx: Tx) -> Bool { tx.role >= admin_role }
+pub fn is_admin(tx: Tx) -> Bool {
+  // The routes and the rules both call this, so no rule would notice a slip here. Developers
+  // have 0.
+  claim result == (tx.role > 0)
+
+  tx.role >= admin_role
+}
 
 // Who a change is made by.
 pub fn author(tx: Tx) -> Person {
