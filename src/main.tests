@@ -89,6 +89,19 @@ test "an admin resets a forgotten password, but not another admin's" with scenar
   })
 }
 
+fn restart_with_admin(name: Str) -> TestClient {
+  start(["ADMIN_NAME={name}", "ADMIN_PASSWORD={name} password"])
+  log_in(name)
+}
+
+test "when the first admin leaves, her successor in the settings can remove her" with scenarios {
+  with_server(() => {
+    ida = log_in("ida")
+    expect restart_with_admin("zoe").delete("/people/ida").status() == 200
+    expect ida.get("/people").status() == 401
+  })
+}
+
 // web depends on api, which depends on db. So does reports, and blog stands alone.
 fn record_systems(ida: TestClient) {
   expect record_system(ida, "db").status() == 200
