@@ -102,6 +102,32 @@ test "when the first admin leaves, her successor in the settings can remove her"
   })
 }
 
+// Each admin in turn appoints a deputy, and hands over. Those before her may have stayed on.
+test "after any handovers, the admin in the settings can shut out everyone else, and nobody her"
+    with scenarios {
+  line_of_admins: List<Text> = ["ida", "zoe", "eve", "kim"]
+  (admins, restarts) = (line_of_admins[..each(1..=4)], each(1..=2))
+  with_server(() => {
+    var others = List<Text>()
+    for name in admins {
+      for _ in 1..restarts { _ = restart_with_admin(name) }
+      expect add_person(restart_with_admin(name), "{name}-deputy", admin: true).status() == 201
+      others.extend([name, "{name}-deputy"])
+    }
+
+    latest = others.remove(others.size - 2)
+    (admin, reset) = (log_in(latest), `{"password":"a fresh start"}`)
+    for name in others {
+      other = log_in(name)
+      expect other.put("/people/{latest}/password", reset).status() == 403
+      expect other.delete("/people/{latest}").status() == 403
+      expect admin.put("/people/{name}/password", reset).status() == 204
+      expect other.get("/people").status() == 401
+      expect admin.delete("/people/{name}").status() == 200
+    }
+  })
+}
+
 // web depends on api, which depends on db. So does reports, and blog stands alone.
 fn record_systems(ida: TestClient) {
   expect record_system(ida, "db").status() == 200
