@@ -68,8 +68,8 @@ Outcomes
 - Only an admin can cancel a release that has begun. It stays among the suspects.
 
 People and sizes
-- Nobody signs up. An admin can remove, or reset the password of, only a developer, but the admin who
-  is named in the settings can do so to the other admins too.
+- Nobody signs up. An admin can remove, or reset the password of, only a developer. But one who is
+  added through the settings can do so to any admin, except one who is added that way after her.
 - A system's name is up to 64 lower-case letters, digits, hyphens and underscores.
 - Rollout and rollback take 1 minute to a week each, and observation 0 minutes to a week. A summary
   or a reason has up to 200 characters.

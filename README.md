@@ -31,6 +31,9 @@ Then an emergency, which displaces them if they're in its way:
     api POST "/releases/$(echo "$fix" | cut -d '"' -f 4)/approve"
     api GET /calendar
 
+If the first admin leaves or loses her password, restart with an `ADMIN_NAME` that hasn't been used.
+The new admin can remove her, or reset her password.
+
 ## The API
 Bodies are JSON, and times are RFC 3339. Fields marked ? may be left out. Every route but /login and
 /healthz needs a token, and everyone who has one can use every `GET`. An error looks like

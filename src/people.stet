@@ -17,8 +17,12 @@ import ./times { Period }
 
 pub const admin_role = 1
 
-// The admin who is named in the settings outranks the others, so that she can remove them.
-pub const first_admin_role = 2
+// An admin who is added through the settings outranks everyone before her, so that she can remove
+// them, even if they were added that way too.
+pub fn role_above(everyone: members.Members) -> Int {
+  highest = everyone.list().items.map(member => member.role).max() else admin_role
+  highest + 1
+}
 
 pub fn is_admin(tx: Tx) -> Bool {
   // The routes and the rules both call this, so no rule would notice a slip here. Developers
