@@ -668,6 +668,28 @@ test "a release that's displaced to the start of one behind it stays ahead of th
   })
 }
 
+fn away_until(until: Str) -> List<Period> {
+  [json.decode<Period>(json.object().put("from", march("01T00:00")).put("until", until).finish())]
+}
+
+test "a release that waited out a year's leave doesn't take this month's bookings with it"
+    with scenarios {
+  with_company((Company { ida, ann, bo }) => {
+    api = book(ann, "api", "01T10:00")
+    leave = set_hours(ida, "ann", "09:00", "17:00", away_until("2028-03-03T00:00:00Z"))
+    expect starts_in(leave, "moved") == [(api, "waiting")]
+    db = book(bo, "db", "08T10:00", not_before: "08T10:00")
+    blog = book(bo, "blog", "08T10:00", not_before: "08T10:00")
+
+    // Her return is now within 366 days, so the next write books her release.
+    wait(72h)
+    canceled = act(bo, blog, "cancel")
+    expect starts_in(canceled, "moved") == [(api, "03T09:00")]
+    expect canceled.text_at("moved.0.start") == "2028-03-03T09:00:00Z"
+    expect bo.get("/releases/{db}").text_at("start") == march("08T10:00")
+  })
+}
+
 type Step = request | emergency | report | clear | freeze | lift | change_hours | change_dependency
 
 // Requests and reports come most often, so that the calendar fills up.
