@@ -127,6 +127,7 @@ pub spec fn is_open_to(
   }
 }
 
+// A release that was waiting held up nobody, so going before it isn't overtaking it.
 pub spec fn would_overtake(
   after: State,
   was: Release,
@@ -136,6 +137,7 @@ pub spec fn would_overtake(
 ) -> Bool {
   place_of(was) is not none
     and place_of(other_was) is not none
+    and other_was.stage is :booked(_)
     and are_related(after.systems, was.system, other.system)
     and other.stage is :booked(begins)
     and start < other.end_from(begins)
