@@ -58,7 +58,8 @@ Displacement
   know. To get an earlier slot, cancel and ask again. An emergency does move up when it can.
 - A displaced release that's blocked or has no opening waits, and keeps its place in line. Meanwhile
   it holds up no booking, though one that's displaced behind it goes no earlier than its place. It's
-  tried again at each write whose reply has `moved`.
+  tried again at each write whose reply has `moved`. When it gets a time, it displaces only the
+  bookings behind it that overlap that time.
 
 Outcomes
 - Reporting success gives back the unused rollback time. A release that nobody reports on frees its

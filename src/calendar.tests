@@ -78,7 +78,8 @@ fn PlainCalendar.replan(edit self) -> List<(Text, Int?)> {
     var release = was
     if was.place is some(place) {
       ends = done.filter_map(ahead => {
-        if ahead.is_emergency or not @are_related(was, ahead) {
+        was_waiting = @line.any(each => each.id == ahead.id and each.start is none)
+        if ahead.is_emergency or was_waiting or not @are_related(was, ahead) {
           none
         } else {
           (try ahead.start) + ahead.length

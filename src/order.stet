@@ -98,6 +98,7 @@ pub spec fn isnt_overtaken(
 
   if_related = if place_of(mine_was) is not none
       and place_of(yours_was) is not none
+      and mine_was.stage is :booked(_)
       and mine.stage is :booked(_)
       and are_related(after.systems, mine.system, yours.system) {
     is_ahead(mine, yours)

@@ -39,6 +39,10 @@ pub fn Job.place(self) -> Minute? {
   if @is_emergency { none } else { @standing.place() }
 }
 
+// Whether the job has a routine booking, which the related jobs behind it may not overtake. One
+// that was waiting held up nobody, so it doesn't push them if it comes back later than they go.
+pub fn Job.holds_up_others(self) -> Bool { not @is_emergency and @standing is :booked(_) }
+
 // Whether the job had a place in line, and gets anything but the booking that it had.
 pub fn Job.is_displaced(self, now_stands: Standing) -> Bool {
   @place() is not none and not (@standing is :booked(_) and now_stands == @standing)
@@ -207,7 +211,7 @@ pub spec fn get_along(
   second_stands: Standing,
 ) -> Bool {
   are_related = facts.relations.relates(second.system, first.system)
-  were_in_line = first.place() is not none and second.place() is not none
+  is_held_up = first.holds_up_others() and second.place() is not none
 
   never_together = if are_related and first_stands is :booked(a) and second_stands is :booked(b) {
     a + first.length <= b or b + second.length <= a
@@ -217,7 +221,7 @@ pub spec fn get_along(
     first_stands.place() is some(a) and second_stands.place() is some(b) and a <= b
   }
 
-  related_in_order = if are_related and were_in_line and first_stands is :booked(a) {
+  related_in_order = if are_related and is_held_up and first_stands is :booked(a) {
     second_stands.place() is some(b) and a + first.length <= b
   }
 
@@ -271,7 +275,7 @@ pub spec fn is_open(
   }
 }
 
-// A job with a place in line goes no earlier than that, and after the related ones ahead of it.
+// A job with a place in line goes no earlier than that, and after the related bookings ahead of it.
 pub spec fn is_behind_related(
   facts: Facts,
   ahead: [Job],
@@ -320,8 +324,8 @@ spec fn has_slot(taken: [Slot], job: Job, start: Minute) -> Bool {
   any slot in taken { is_slot_of(slot, job, :booked(start)) }
 }
 
-// When the last related job ends, of those that are ahead in line, routine and booked. One that's
-// waiting holds up nobody, since it might wait for good.
+// When the last related job ends, of those ahead in line that had a routine booking and still have
+// one. One that's waiting holds up nobody, since it might wait for good.
 fn end_of_related(facts: Facts, job: Job, ahead: [Job], standings: [Standing]) -> Minute {
   require ahead.size == standings.size
   claim every at in 0..ahead.size { is_over_by(facts, job, ahead[at], standings[at], result) }
@@ -334,7 +338,7 @@ fn end_of_related(facts: Facts, job: Job, ahead: [Job], standings: [Standing]) -
   var end = Int.min_value()
   for at, other in ahead {
     :booked(start) = standings[at] else continue
-    if other.place() is not none and facts.relations.are_related(job.system, other.system) {
+    if other.holds_up_others() and facts.relations.are_related(job.system, other.system) {
       end = max(end, start + other.length)
     }
   }
@@ -344,7 +348,7 @@ fn end_of_related(facts: Facts, job: Job, ahead: [Job], standings: [Standing]) -
 
 spec fn is_over_by(facts: Facts, job: Job, other: Job, standing: Standing, end: Minute) -> Bool {
   if standing is :booked(start)
-      and other.place() is not none
+      and other.holds_up_others()
       and facts.relations.relates(job.system, other.system) {
     start + other.length <= end
   }

@@ -52,6 +52,9 @@ test "a job with no opening keeps its place, and holds up nobody" {
 
   returned = Job { ..job_on(api, 10), standing: :displaced(0) }
   expect plan(facts_with(), [], [returned, booked(api, 5, 10)]) == [:booked(0), :booked(10)]
+
+  late = Job { ..job_on(api, 10, off_duty: [Span { start: 0, end: 900 }]), standing: :displaced(0) }
+  expect plan(facts_with(), [], [late, booked(api, 5, 10)]) == [:booked(900), :booked(5)]
 }
 
 test "a job with no place in line fills the first gap" {
