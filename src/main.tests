@@ -690,6 +690,33 @@ test "a release that waited out a year's leave doesn't take this month's booking
   })
 }
 
+test "a blocked release isn't put off by an unrelated booking that moves" with scenarios {
+  with_company((Company { ida, ann, bo }) => {
+    broken = book(bo, "blog", "01T10:00")
+    api = book(ann, "api", "01T12:00", not_before: "01T12:00")
+    blog = book(bo, "blog", "01T13:00", not_before: "01T13:00")
+    wait(65m)
+    _ = act(bo, broken, "fail")
+    leave = set_hours(ida, "ann", "09:00", "17:00", away_until(march("29T00:00")))
+    expect starts_in(leave, "moved") == [(api, "29T09:00")]
+    expect starts_in(act(ida, broken, "clear"), "moved") == [(blog, "01T13:00")]
+  })
+}
+
+test "a waiting release doesn't put off a booking that's displaced behind it" with scenarios {
+  with_company((Company { ida, ann, bo }) => {
+    api = book(ann, "api", "01T11:00", not_before: "01T11:00")
+    blog = book(bo, "blog", "01T11:30", not_before: "01T11:30")
+    expect starts_in(set_hours(ida, "ann", "09:00", "09:30"), "moved") == [(api, "waiting")]
+
+    // This runs until 16:30, over the place where Ann's waits.
+    all_day = release_body("db", "01T10:00").replace(":30", ":360")
+    expect bo.post("/releases", all_day).text_at("end") == march("01T16:30")
+    expect starts_in(act(ida, ask_emergency(bo, "blog", "01T11:00"), "approve"), "moved")[1..]
+      == [(blog, "01T12:00")]
+  })
+}
+
 type Step = request | emergency | report | clear | freeze | lift | change_hours | change_dependency
 
 // Requests and reports come most often, so that the calendar fills up.
