@@ -95,6 +95,7 @@ pub fn replan(edit state: State, now: Minute) -> Replanned {
   }
 
   claim order.bookings_stay(old state, state, now) and order.all_go_promptly(old state, state, now)
+  claim order.places_stay(old state, state, now)
   claim every id: Text {
     if (old state).releases.row(id) is some(was) and state.releases.row(id) is some(release) {
       (start_of(release) != start_of(was))

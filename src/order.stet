@@ -29,6 +29,17 @@ pub spec fn is_displaced(was: Release, release: Release) -> Bool {
   place_of(was) is not none and not (was.stage is :booked(_) and release.stage == was.stage)
 }
 
+// Whether a release that's displaced has to stay behind one that was ahead of it, and is displaced
+// too. A booking never waits for a release that had none. A release that was waiting has nothing to
+// do with an unrelated booking.
+pub spec fn has_to_follow(after: State, was: Release, other_was: Release) -> Bool {
+  if was.stage is :booked(_) {
+    other_was.stage is :booked(_)
+  } else {
+    other_was.stage is :displaced(_) or are_related(after.systems, was.system, other_was.system)
+  }
+}
+
 pub spec fn has_turn(release: Release) -> Bool {
   release.stage is :unplaced | :displaced(_) | :booked(_)
 }
@@ -144,7 +155,7 @@ pub spec fn would_overtake(
     and start < other.end_from(begins)
 }
 
-// Whether `start` is no earlier than the release's place, or than a displaced one that was ahead.
+// Whether `start` is no earlier than the release's place, or than a displaced one that it follows.
 pub spec fn is_in_turn(
   before: State,
   after: State,
@@ -160,8 +171,47 @@ pub spec fn is_in_turn(
         and after.releases.row(other_id) is some(other)
         and other_was.is_in_line(now)
         and not is_ahead(was, other_was)
-        and is_displaced(other_was, other) {
-      place_of(other) is some(ahead) and ahead <= start
+        and is_displaced(other_was, other)
+        and has_to_follow(after, was, other_was)
+        and place_of(other) is some(ahead) {
+      ahead <= start
+    }
+  }
+}
+
+pub spec fn overtakes_nobody(
+  before: State,
+  after: State,
+  id: Str,
+  was: Release,
+  start: Minute,
+  now: Minute,
+) -> Bool {
+  every other_id: Text {
+    if other_id != id
+        and before.releases.row(other_id) is some(other_was)
+        and after.releases.row(other_id) is some(other)
+        and other_was.is_in_line(now)
+        and not is_ahead(was, other_was) {
+      not would_overtake(after, was, start, other_was, other)
+    }
+  }
+}
+
+// My release waits no further back in line than its turn requires. Its place decides how soon it
+// can come back, and no reply shows that.
+pub spec fn places_stay(before: State, after: State, now: Minute) -> Bool {
+  every id: Text {
+    if before.releases.row(id) is some(was)
+        and after.releases.row(id) is some(release)
+        and place_of(was) is not none
+        and release.stage is :displaced(place) {
+      every start: Int {
+        if is_in_turn(before, after, id, was, start, now)
+            and overtakes_nobody(before, after, id, was, start, now) {
+          place <= start
+        }
+      }
     }
   }
 }

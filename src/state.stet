@@ -243,6 +243,9 @@ pub State is saved_state.Stored {
 
       // Nobody can put off someone's release for no reason.
       proved require order.bookings_stay(before, after, now)
+
+      // Nor can they put off one that's waiting.
+      proved require order.places_stay(before, after, now)
     }
   }
 }

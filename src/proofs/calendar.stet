@@ -149,11 +149,18 @@ proof fn is_prompt(run: Replanning) {
   require every at in 0..run.jobs.size { run.is_planned_promptly(at) }
   claim order.bookings_stay(run.before, run.after, run.survey.now)
   claim order.all_go_promptly(run.before, run.after, run.survey.now)
+  claim order.places_stay(run.before, run.after, run.survey.now)
 
   prove every at, entry in run.in_line {
     every start: Int { run.is_prompt_for(entry, start) }
   } by {
     one_is_prompt(run, at, start)
+  }
+
+  prove every at, entry in run.in_line {
+    every start: Int { run.keeps_place_for(entry, start) }
+  } by {
+    one_keeps_its_place(run, at, start)
   }
 }
 
@@ -199,5 +206,28 @@ proof fn one_is_prompt(run: Replanning, at: Int, start: Minute) {
     prove if order.is_in_turn(run.before, run.after, entry.id, entry.release, start, now) {
       planner.is_behind_displaced(ahead, standings, job, start)
     }
+  }
+}
+
+spec fn Replanning.keeps_place_for(self, entry: InLine, start: Minute) -> Bool {
+  if @after.releases.row(entry.id) is some(release)
+      and release.stage is :displaced(place)
+      and order.is_in_turn(@before, @after, entry.id, entry.release, start, @survey.now)
+      and order.overtakes_nobody(@before, @after, entry.id, entry.release, start, @survey.now) {
+    place <= start
+  }
+}
+
+proof fn one_keeps_its_place(run: Replanning, at: Int, start: Minute) {
+  require run.is_read(), run.is_planned(), run.is_saved(), line.is_in_order(run.in_line)
+  require run.is_planned_promptly(at)
+  claim run.keeps_place_for(run.in_line[at], start)
+
+  (entry, job, facts, now) = (run.in_line[at], run.jobs[at], run.survey.facts, run.survey.now)
+  (ahead, standings) = (run.jobs[..at], run.standings[..at])
+  if order.is_in_turn(run.before, run.after, entry.id, entry.release, start, now)
+      and order.overtakes_nobody(run.before, run.after, entry.id, entry.release, start, now) {
+    prove planner.is_behind_related(facts, ahead, standings, job, start)
+    prove planner.is_behind_displaced(ahead, standings, job, start)
   }
 }
