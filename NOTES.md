@@ -56,10 +56,11 @@ Displacement
   moved. A new request goes behind those that are at its minute already.
 - A routine booking never moves earlier, even if what displaced it goes away, since its owner wouldn't
   know. To get an earlier slot, cancel and ask again. An emergency does move up when it can.
-- A displaced release that's blocked or has no opening waits, and keeps its place in line. Meanwhile
-  it holds up no booking, though one that's displaced behind it goes no earlier than its place. It's
-  tried again at each write whose reply has `moved`. When it gets a time, it displaces only the
-  bookings behind it that overlap that time.
+- A displaced release that's blocked or has no opening waits, and keeps its place in line. It's tried
+  again at each write whose reply has `moved`. It holds up no booking, and when it gets a time, it
+  displaces only the bookings behind it that overlap that time.
+- A waiting release stays behind the related bookings and the waiting releases that are ahead of it,
+  and so goes back when they do. An unrelated booking that moves doesn't take it along.
 
 Outcomes
 - Reporting success gives back the unused rollback time. A release that nobody reports on frees its

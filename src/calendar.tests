@@ -73,7 +73,8 @@ fn PlainCalendar.sort_line(edit self) {
 
 // Returns the id of each release whose start has changed, with the start that it had.
 fn PlainCalendar.replan(edit self) -> List<(Text, Int?)> {
-  var done = List<Plain>(), displaced_places = List<Int>(), moves = List<(Text, Int?)>()
+  var done = List<Plain>(), moves = List<(Text, Int?)>()
+  var displaced = List<(Plain, Int)>()  // each as it was, with its new place
   for was in @line {
     var release = was
     if was.place is some(place) {
@@ -88,10 +89,16 @@ fn PlainCalendar.replan(edit self) -> List<(Text, Int?)> {
 
       from = max(place, ends.max() else place)
       if was.start is none or @opening(was, from, done) != was.start {
-        waits_from = max(from, displaced_places.max() else from)
+        followed = displaced.filter(((ahead, _)) => match (was.start, ahead.start) {
+          (some(_), some(_)) | (none, none) => true
+          (some(_), none) => false
+          (none, some(_)) => @are_related(was, ahead)
+        })
+
+        waits_from = max(from, followed.map(((_, new_place)) => new_place).max() else from)
         release.start = @opening(was, waits_from, done)
         release.place = release.start else waits_from
-        displaced_places.push(release.start else waits_from)
+        displaced.push((was, release.start else waits_from))
       }
     } else {
       release.start = @opening(was, 0, done)

@@ -99,7 +99,8 @@ pub spec fn isnt_overtaken(
   yours_was: Release,
   yours: Release,
 ) -> Bool {
-  if_both_displaced = if is_displaced(mine_was, mine) and is_displaced(yours_was, yours) {
+  are_displaced = is_displaced(mine_was, mine) and is_displaced(yours_was, yours)
+  if_both_displaced = if are_displaced and has_to_follow(after, yours_was, mine_was) {
     is_ahead(mine, yours)
   }
 

@@ -48,6 +48,13 @@ pub fn Job.is_displaced(self, now_stands: Standing) -> Bool {
   @place() is not none and not (@standing is :booked(_) and now_stands == @standing)
 }
 
+// Whether the job stays behind `other`, which is ahead of it in line, if both are displaced.
+// Bookings keep their order, and so do waiting jobs. A waiting job also follows a related booking.
+pub spec fn Job.follows(self, facts: Facts, other: Job) -> Bool {
+  if @standing is :booked(_) { return other.standing is :booked(_) }
+  other.standing is :displaced(_) or facts.relations.relates(@system, other.system)
+}
+
 // Time that a release has taken on a system.
 pub data Slot { system: Int, span: Span }
 
@@ -142,7 +149,7 @@ pub fn plan(facts: Facts, holds: [Slot], line: [Job]) -> List<Standing> {
     every at in 0..line.size { result[at] == line[at].standing }
   }
 
-  var standings = List<Standing>(), taken = copy holds, last_displaced = Int.min_value()
+  var standings = List<Standing>(), taken = copy holds
   for at, job in line {
     invariant if is_settled(facts, holds, line) {
       every done in 0..at { standings[done] == line[done].standing }
@@ -150,10 +157,6 @@ pub fn plan(facts: Facts, holds: [Slot], line: [Job]) -> List<Standing> {
 
     invariant every slot in taken {
       holds.has(slot) or any done in 0..at { is_slot_of(slot, line[done], standings[done]) }
-    }
-
-    invariant last_displaced == Int.min_value() or any done in 0..at {
-      line[done].is_displaced(standings[done]) and standings[done].place() == last_displaced
     }
 
     invariant every done in 0..at {
@@ -164,13 +167,8 @@ pub fn plan(facts: Facts, holds: [Slot], line: [Job]) -> List<Standing> {
       if standings[done] is :booked(start) { has_slot(taken, line[done], start) }
     }
 
-    invariant every done in 0..at {
-      if line[done].is_displaced(standings[done]) {
-        standings[done].place() is some(place) and place <= last_displaced
-      }
-    }
-
     last_related = end_of_related(facts, job, line[..at], standings)
+    last_displaced = place_of_displaced(facts, job, line[..at], standings)
     standing = next_standing(facts, job, taken, last_related, last_displaced)
     prove every start: Int {
       if is_behind_related(facts, line[..at], standings, job, start) and job.place() is not none {
@@ -182,7 +180,6 @@ pub fn plan(facts: Facts, holds: [Slot], line: [Job]) -> List<Standing> {
       taken.push(Slot { system: job.system, span: Span { start, end: start + job.length } })
     }
 
-    if job.is_displaced(standing) and standing.place() is some(place) { last_displaced = place }
     standings.push(standing)
   }
 
@@ -217,7 +214,8 @@ pub spec fn get_along(
     a + first.length <= b or b + second.length <= a
   }
 
-  displaced_in_order = if first.is_displaced(first_stands) and second.is_displaced(second_stands) {
+  are_displaced = first.is_displaced(first_stands) and second.is_displaced(second_stands)
+  displaced_in_order = if are_displaced and second.follows(facts, first) {
     first_stands.place() is some(a) and second_stands.place() is some(b) and a <= b
   }
 
@@ -248,7 +246,7 @@ pub spec fn is_prompt(
 
   gets_the_earliest = every start: Int {
     if is_behind_related(facts, ahead, standings, job, start)
-        and is_behind_displaced(ahead, standings, job, start) {
+        and is_behind_displaced(facts, ahead, standings, job, start) {
       (if is_open(facts, holds, ahead, standings, job, start) {
         standing is :booked(found) and found <= start
       }) and (if standing is :displaced(place) { job.place() is not none and place <= start })
@@ -289,17 +287,16 @@ pub spec fn is_behind_related(
   }
 }
 
-// If it has to move, it also goes no earlier than the displaced ones ahead of it.
+// If it has to move, it also goes no earlier than the displaced ones that it follows.
 pub spec fn is_behind_displaced(
+  facts: Facts,
   ahead: [Job],
   standings: [Standing],
   job: Job,
   start: Minute,
 ) -> Bool {
   job.place() is none or every at, other in ahead {
-    if standings.get(at) is some(standing) and other.is_displaced(standing) {
-      standing.place() is some(place) and place <= start
-    }
+    if standings.get(at) is some(standing) { is_placed_by(facts, job, other, standing, start) }
   }
 }
 
@@ -354,8 +351,40 @@ spec fn is_over_by(facts: Facts, job: Job, other: Job, standing: Standing, end: 
   }
 }
 
-// A job keeps its booking if it can. Otherwise it goes behind both the related jobs and the
-// displaced ones that are ahead of it.
+// The last place in line of the displaced jobs that this one follows.
+fn place_of_displaced(facts: Facts, job: Job, ahead: [Job], standings: [Standing]) -> Minute {
+  require ahead.size == standings.size
+  claim every at in 0..ahead.size { is_placed_by(facts, job, ahead[at], standings[at], result) }
+  claim every minute: Int {
+    if every at in 0..ahead.size { is_placed_by(facts, job, ahead[at], standings[at], minute) } {
+      result <= minute
+    }
+  }
+
+  var last = Int.min_value()
+  for at, other in ahead {
+    place = standings[at].place() else continue
+    if not other.is_displaced(standings[at]) { continue }
+    (was_waiting, other_was_waiting) = (job.standing is not :booked(_), not other.holds_up_others())
+    if was_waiting == other_was_waiting
+        or (was_waiting and facts.relations.are_related(job.system, other.system)) {
+      last = max(last, place)
+    }
+  }
+
+  last
+}
+
+spec fn is_placed_by(facts: Facts, job: Job, other: Job, standing: Standing, last: Minute) -> Bool {
+  if standing.place() is some(place)
+      and other.is_displaced(standing)
+      and job.follows(facts, other) {
+    place <= last
+  }
+}
+
+// A job keeps its booking if it can. Otherwise it goes behind both the related bookings and the
+// displaced jobs that it follows.
 fn next_standing(
   facts: Facts,
   job: Job,

@@ -204,7 +204,7 @@ proof fn one_is_prompt(run: Replanning, at: Int, start: Minute) {
     }
 
     prove if order.is_in_turn(run.before, run.after, entry.id, entry.release, start, now) {
-      planner.is_behind_displaced(ahead, standings, job, start)
+      planner.is_behind_displaced(facts, ahead, standings, job, start)
     }
   }
 }
@@ -228,6 +228,6 @@ proof fn one_keeps_its_place(run: Replanning, at: Int, start: Minute) {
   if order.is_in_turn(run.before, run.after, entry.id, entry.release, start, now)
       and order.overtakes_nobody(run.before, run.after, entry.id, entry.release, start, now) {
     prove planner.is_behind_related(facts, ahead, standings, job, start)
-    prove planner.is_behind_displaced(ahead, standings, job, start)
+    prove planner.is_behind_displaced(facts, ahead, standings, job, start)
   }
 }
