@@ -514,6 +514,24 @@ test "a release can be found to have failed after its success was reported" with
   })
 }
 
+test "a release that an admin stopped partway can be found to have failed" with scenarios {
+  with_company((Company { ida, ann, bo }) => {
+    (api, db) = (book(ann, "api", "01T10:00"), book(bo, "db", "01T11:00"))
+    never_began = book(ann, "api", "01T12:00")
+    _ = act(ann, never_began, "cancel")
+    wait(65m)
+    _ = act(ida, api, "cancel")
+    expect act(bo, api, "fail").status() == 403
+    failed = act(ann, api, "fail")
+    expect failed.status() == 200 and starts_in(failed, "moved") == [(db, "waiting")]
+    expect failed.text_at("start") == march("01T10:00")
+    expect starts_in(act(ida, api, "clear"), "moved") == [(db, "01T11:00")]
+
+    wait(3h)
+    expect act(ann, never_began, "fail").text_at("error") == "wrong_stage"
+  })
+}
+
 test "the calendar shows what's booked in order, what waits and what failed" with scenarios {
   with_company((Company { ann, bo, .. }) => {
     later = book(bo, "blog", "01T14:00", not_before: "01T14:00")
