@@ -129,11 +129,13 @@ fn Release.stage_after(self, action: Action, now: Minute) -> Stage {
 
   claim if succeeds { (result is :succeeded(_)) == (action is :succeeded) }
 
-  // A release that has begun can always be reported failed, and then has time for all its rollback.
+  // Whatever has begun could have broken something, so it can be reported failed, once.
   claim if action is :failed {
-    succeeds == ((@stage is :booked(start) and start <= now) or @stage is :succeeded(_))
+    has_run = if @stage is :booked(start) { start <= now } else { @slot() is not none }
+    succeeds == (has_run and @stage is not :failed(_) | :cleared(_))
   }
 
+  // It then has time for all its rollback.
   claim if succeeds and action is :failed { result is :failed(slot) and now + @rollback < slot.end }
 
   match (action, @stage) {
