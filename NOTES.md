@@ -65,7 +65,8 @@ Displacement
 Outcomes
 - Reporting success gives back the unused rollback time. A release that nobody reports on frees its
   neighbors when its slot ends.
-- A release can be reported failed at any time after it has begun, even after its success.
+- A release can be reported failed, once, at any time after it has begun, even after it has succeeded
+  or been canceled.
 - Clearing a failure frees its neighbors at once, even if its rollback time hasn't passed.
 - Only an admin can cancel a release that has begun. It stays among the suspects.
 

@@ -93,7 +93,7 @@ that it `was` booked for, and with `at_risk`. Nobody is notified, so owners have
 - Systems with no chain between them never count as related, and each minute of a shift counts as on
   duty. Each release whose start changes is among the moves that replanning returns.
 - Success can be reported just when a booked release's observation is over. Failure can be reported
-  once it has begun, or after its success. Times with seconds are rounded as NOTES.md says.
+  once, at any time after it has begun. Times with seconds are rounded as NOTES.md says.
 
 **Where the proofs stop.** They take the word of Stet's store, its accounts and its time zone data.
 They show that a new calendar keeps the rules about bookings and order, and that each change and the

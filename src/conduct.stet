@@ -26,7 +26,7 @@ pub fn follows_its_stages(was: Release, stage: Stage, now: Minute) -> Bool {
     (:booked(start), :canceled(some(_))) => start <= now
     (:booked(start), :succeeded(_)) => start + was.rollout + was.observation <= now
     (:booked(start), :failed(slot)) => start <= now and now + was.rollback < slot.end
-    (:succeeded(_), :failed(slot)) => now + was.rollback < slot.end
+    (:succeeded(_) | :canceled(some(_)), :failed(slot)) => now + was.rollback < slot.end
     (:failed(_), :cleared(_)) => true
     else => false
   }

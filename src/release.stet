@@ -148,9 +148,10 @@ fn Release.stage_after(self, action: Action, now: Minute) -> Stage {
       :succeeded(@slot_until(start, now))
     (:succeeded, _) => fail wrong_stage("a release succeeds once, after its observation")
 
-    // Trouble may only be traced to a release after it was thought to have succeeded.
+    // Trouble may only be traced to a release after it was stopped, or thought to have succeeded.
     (:failed, :booked(start)) if start <= now => :failed(@slot_with_rollback(start, now))
-    (:failed, :succeeded(slot)) => :failed(@slot_with_rollback(slot.start, now))
+    (:failed, :succeeded(slot) | :canceled(some(slot))) =>
+      :failed(@slot_with_rollback(slot.start, now))
     (:failed, _) => fail wrong_stage("a release fails once, after it has begun")
     (:cleared, :failed(slot)) => :cleared(Span { start: slot.start, end: min(slot.end, now) })
     (:cleared, _) => fail wrong_stage("only a failed release can be cleared")
