@@ -114,10 +114,12 @@ pub fn save(
 
   var last_turn_at = Map<Minute, Int>()
   for at, entry in line {
+    // Those that are done are saved as they were planned.
     invariant every done in 0..at {
       is_saved(line[done], standings[done], state.releases.row(line[done].id))
     }
 
+    // No other row has changed.
     invariant every id: Text {
       identical(state.releases.row(id), (old state).releases.row(id))
         or any done in 0..at { line[done].id == id }

@@ -170,12 +170,6 @@ pub fn plan(facts: Facts, holds: [Slot], line: [Job]) -> List<Standing> {
     last_related = end_of_related(facts, job, line[..at], standings)
     last_displaced = place_of_displaced(facts, job, line[..at], standings)
     standing = next_standing(facts, job, taken, last_related, last_displaced)
-    prove every start: Int {
-      if is_behind_related(facts, line[..at], standings, job, start) and job.place() is not none {
-        last_related <= start
-      }
-    }
-
     if standing is :booked(start) {
       taken.push(Slot { system: job.system, span: Span { start, end: start + job.length } })
     }
