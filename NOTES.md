@@ -2,10 +2,17 @@
 
 ## Open questions
 SPEC.md leaves these open. Each has the answer that the service gives today.
+- **Should one person's absence put off other people's bookings?** It does. If six months of leave
+  move Ann's release, each related booking behind it moves six months too, and stays there even if
+  the leave was a typo. Or they could stay and overtake hers, since SPEC.md orders only the displaced.
+  If hers was waiting, the waiting releases behind it go back instead, even unrelated ones.
 - **Who are a failed release's neighbors?** Every system that it depends on or that depends on it,
   however indirectly. Routine releases of the failed system itself are blocked too.
 - **Does a failure block an emergency?** Yes, except an emergency on the failed system, which may be
-  the fix. That one waits only for the failed release's rollback time.
+  the fix. That one waits only for the failed release's rollback time. So if two related systems have
+  both failed, neither fix can go until an admin clears one of the failures.
+- **Can a failure that was cleared be reported again?** No, since its owner could then undo an admin's
+  decision. So one that's cleared by mistake no longer blocks anything, and a freeze has to stand in.
 - **What may an emergency ignore?** Freezes and staff hours, since SPEC.md binds only routine
   releases to them, so its approver has to know that its owner is on hand. It still waits for a
   related release that has begun, and for related emergencies that were approved before it.
@@ -18,6 +25,11 @@ SPEC.md leaves these open. Each has the answer that the service gives today.
   change may move just one of them past an unrelated other, and one that's still blocked doesn't hold
   back one that has been freed. Routine releases of one system are blocked and freed together.
 - **May one person own two unrelated releases at the same time?** Yes.
+- **Should each person have a quota?** Nobody has one. One developer's requests, even emergencies that
+  await approval, can use up the open releases. Then even an admin's emergency is refused until some
+  are canceled, as they are if she removes that developer.
+- **Do suspects go by the dependencies at the time?** No, by today's. A release stops being a suspect
+  when the dependency that related it is removed.
 
 ## Rules that must always hold
 1. Two systems are never booked to change together if either depends on the other, however
@@ -47,11 +59,12 @@ Booking
   failure blocks is accepted, and waits behind the releases that had bookings.
 - Shifts are on the person's own clocks, and those that touch count as one. A shift whose `until`
   isn't after its `from` ends on the next day.
+- New hours replace the old ones whole, so leaving out `away` erases the person's absences.
 
 Displacement
 - An emergency, a freeze, a failure, new hours and a new dependency all displace in the same way.
-- A displaced release pushes the related routine releases behind it, so that none overtakes it. Of
-  the releases that one change displaces, related or not, none starts before one that was ahead of it.
+- A booking that moves pushes the related routine releases behind it, so that none overtakes it. Of
+  the bookings that one change moves, related or not, none starts before one that was ahead of it.
 - Routine releases that end up at the same minute stay in the order that they had, whichever of them
   moved. A new request goes behind those that are at its minute already.
 - A routine booking never moves earlier, even if what displaced it goes away, since its owner wouldn't

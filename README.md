@@ -77,8 +77,12 @@ that it `was` booked for, and with `at_risk`. Nobody is notified, so owners have
   outside their absences and every freeze.
 - No booking that's yet to begin is related to an uncleared failure, except an emergency on the
   failed system, which waits for the rollback.
-- The releases that a change displaces keep their order, even when they wait or land on the same
-  minute. A routine booking never moves earlier, and moves later only if something rules it out.
+- The bookings that one change displaces keep their order, even if they land on the same minute. One
+  that has to wait keeps only its place in line, so the others may run before it.
+- A routine booking never moves earlier. It moves later only if its time is taken or no longer
+  allowed, or to stay behind a related booking that was ahead of it.
+- Waiting releases keep their order too. One goes back in line only to stay behind another, or behind
+  a related booking.
 - A request moves nobody else. No release is lost, none moves once it has begun, and what was asked
   for never changes.
 - Only an admin approves an emergency, which can't be booked until then, clears a failure, or changes
@@ -93,13 +97,15 @@ that it `was` booked for, and with `at_risk`. Nobody is notified, so owners have
 - Systems with no chain between them never count as related, and each minute of a shift counts as on
   duty. Each release whose start changes is among the moves that replanning returns.
 - Success can be reported just when a booked release's observation is over. Failure can be reported
-  once, at any time after it has begun. Times with seconds are rounded as NOTES.md says.
+  at any time after it has begun, but only once. Times are rounded as NOTES.md says, once anything
+  finer than a microsecond has been dropped.
 
 **Where the proofs stop.** They take the word of Stet's store, its accounts and its time zone data.
 They show that a new calendar keeps the rules about bookings and order, and that each change and the
-passing of time keep them too. So they don't cover a clock that's set back, or rows that were already
-wrong. They don't see requests or replies. New facts can still cut into a release that has begun, as
-NOTES.md says, and so can the rollback of a failure that's reported late.
+passing of time keep them too. So they don't cover rows that were already wrong, or a clock that's set
+back past a release's start, which lets it be moved or canceled as if it hadn't begun. They don't see
+requests or replies. New facts can still cut into a release that has begun, as NOTES.md says, and so
+can the rollback of a failure that's reported late.
 
 **Checked on every change as well,** which isn't saved if it fails: that bookings which are yet to
 begin are apart, leave time for a rollback and respect failures, and the last two rules of the first
