@@ -238,13 +238,13 @@ fn with_company(scene: fn(Company)) {
   })
 }
 
-// A release that takes an hour: 10 minutes of rollout, 30 of observation and 20 for a rollback.
-fn release_body(system: Str, not_before: Str, emergency: Bool = false) -> Text {
+// A release with 10 minutes of rollout and 20 for a rollback. The rest is its observation.
+fn release_body(system: Str, not_before: Str, emergency: Bool = false, minutes: Int = 60) -> Text {
   json.object()
     .put("system", system)
     .put("summary", "a release of {system}")
     .put("rollout_minutes", 10)
-    .put("observation_minutes", 30)
+    .put("observation_minutes", minutes - 30)
     .put("rollback_minutes", 20)
     .put("not_before", march(not_before))
     .put("emergency", emergency)
@@ -732,6 +732,85 @@ test "a waiting release doesn't put off a booking that's displaced behind it" wi
     expect bo.post("/releases", all_day).text_at("end") == march("01T16:30")
     expect starts_in(act(ida, ask_emergency(bo, "blog", "01T11:00"), "approve"), "moved")[1..]
       == [(blog, "01T12:00")]
+  })
+}
+
+// Books a release for just the time that's asked for, and returns its id.
+fn book_at(by: TestClient, system: Str, start: Str, minutes: Int = 60) -> Text {
+  reply = by.post("/releases", release_body(system, start, minutes: minutes))
+  expect reply.status() == 201 and reply.text_at("start") == march(start)
+  reply.text_at("id")
+}
+
+fn leave_in_march(from: Str, until: Str) -> List<Period> {
+  period = json.object().put("from", march(from)).put("until", march(until))
+  [json.decode<Period>(period.finish())]
+}
+
+fn give_leave(ida: TestClient, name: Str, from: Str, until: Str) -> Reply {
+  set_hours(ida, name, "09:00", "17:00", leave_in_march(from, until))
+}
+
+test "one person's leave moves only the bookings of others that hers would overlap" with scenarios {
+  system = each("web", "api")
+  with_company((Company { ida, ann, bo }) => {
+    hers = book_at(ann, "api", "08T09:00")
+    starts: List<Text> = ["08T11:00", "09T11:00", "10T11:00", "11T11:00", "12T11:00"]
+    his = starts.map(start => (book_at(bo, system, start), start))
+    last = book_at(bo, system, "22T09:30")
+
+    moved: List<(Text, Text)> = [(hers, "22T09:00"), (last, "22T10:00")]
+    expect starts_in(give_leave(ida, "ann", "08T00:00", "22T00:00"), "moved") == moved
+    expect starts_in(bo.get("/calendar"), "order") == his + moved
+  })
+}
+
+test "a booking that moves takes along its owner's related bookings, and nobody else's"
+    with scenarios {
+  is_hers = each(true, false)
+  with_company((Company { ida, ann, bo }) => {
+    db = book_at(ann, "db", "08T13:00", minutes: 180)
+    api = book_at(if is_hers { ann } else { bo }, "api", "08T16:00")
+    _ = freeze(ida, march("08T13:00"), march("08T15:00"))
+    order = starts_in(ann.get("/calendar"), "order")
+    if is_hers {
+      expect order == [(db, "09T09:00"), (api, "09T12:00")]
+    } else {
+      expect order == [(api, "08T16:00"), (db, "09T09:00")]
+    }
+  })
+}
+
+test "a release that an emergency pushes into leave is followed only by what was displaced too"
+    with scenarios {
+  minutes = each(60, 120)
+  with_company((Company { ida, ann, bo }) => {
+    _ = give_leave(ida, "ann", "15T00:00", "29T00:00")
+    hers = book_at(ann, "api", "12T15:00", minutes: 90)
+    his = book_at(bo, "web", "12T16:30", minutes: 30)
+    fix = ida.post("/releases", release_body("db", "12T15:00", true, minutes)).text_at("id")
+    order = starts_in(act(ida, fix, "approve"), "order")
+    if minutes == 60 {
+      expect order == [(fix, "12T15:00"), (his, "12T16:30"), (hers, "29T09:00")]
+    } else {
+      expect order == [(fix, "12T15:00"), (hers, "29T09:00"), (his, "29T10:30")]
+    }
+  })
+}
+
+test "a waiting release goes back with its owner's related booking, and with nobody else's"
+    with scenarios {
+  is_hers = each(true, false)
+  with_company((Company { ida, ann, bo }) => {
+    broken = book_at(bo, "reports", "01T10:00")
+    api = book_at(ann, "api", "08T13:00", minutes: 180)
+    db = book_at(if is_hers { ann } else { bo }, "db", "08T16:00")
+    wait(65m)
+    expect starts_in(act(bo, broken, "fail"), "moved") == [(db, "waiting")]
+    expect starts_in(freeze(ida, march("08T13:00"), march("08T15:00")), "moved")
+      == [(api, "09T09:00")]
+    expect starts_in(act(ida, broken, "clear"), "moved")
+      == [(db, if is_hers { "09T12:00" } else { "08T16:00" })]
   })
 }
 
