@@ -48,6 +48,10 @@ fn PlainCalendar.are_related(self, a: Plain, b: Plain) -> Bool {
   @needs(a.system, b.system) or @needs(b.system, a.system)
 }
 
+fn PlainCalendar.takes_along(self, ahead: Plain, behind: Plain) -> Bool {
+  ahead.owner == behind.owner and @are_related(ahead, behind)
+}
+
 fn PlainCalendar.is_blocked(self, release: Plain) -> Bool {
   @failed.any(failed => {
     @are_related(release, failed) and not (release.is_emergency and release.system == failed.system)
@@ -80,7 +84,7 @@ fn PlainCalendar.replan(edit self) -> List<(Text, Int?)> {
     if was.place is some(place) {
       ends = done.filter_map(ahead => {
         was_waiting = @line.any(each => each.id == ahead.id and each.start is none)
-        if ahead.is_emergency or was_waiting or not @are_related(was, ahead) {
+        if ahead.is_emergency or was_waiting or not @takes_along(ahead, was) {
           none
         } else {
           (try ahead.start) + ahead.length
@@ -92,7 +96,7 @@ fn PlainCalendar.replan(edit self) -> List<(Text, Int?)> {
         followed = displaced.filter(((ahead, _)) => match (was.start, ahead.start) {
           (some(_), some(_)) | (none, none) => true
           (some(_), none) => false
-          (none, some(_)) => @are_related(was, ahead)
+          (none, some(_)) => @takes_along(ahead, was)
         })
 
         waits_from = max(from, followed.map(((_, new_place)) => new_place).max() else from)

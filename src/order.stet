@@ -29,14 +29,19 @@ pub spec fn is_displaced(was: Release, release: Release) -> Bool {
   place_of(was) is not none and not (was.stage is :booked(_) and release.stage == was.stage)
 }
 
+// Whether the two are one person's releases of related systems.
+pub spec fn go_together(state: State, a: Release, b: Release) -> Bool {
+  a.owner.id == b.owner.id and are_related(state.systems, a.system, b.system)
+}
+
 // Whether a release that's displaced has to stay behind one that was ahead of it, and is displaced
 // too. A booking never waits for a release that had none. A release that was waiting has nothing to
-// do with an unrelated booking.
+// do with an unrelated booking, or with someone else's.
 pub spec fn has_to_follow(after: State, was: Release, other_was: Release) -> Bool {
   if was.stage is :booked(_) {
     other_was.stage is :booked(_)
   } else {
-    other_was.stage is :displaced(_) or are_related(after.systems, was.system, other_was.system)
+    other_was.stage is :displaced(_) or go_together(after, was, other_was)
   }
 }
 
@@ -140,7 +145,8 @@ pub spec fn is_open_to(
   }
 }
 
-// A release that was waiting held up nobody, so going before it isn't overtaking it.
+// Only its owner's related bookings hold up a release. One that was waiting held up nobody, so
+// going before it isn't overtaking it.
 pub spec fn would_overtake(
   after: State,
   was: Release,
@@ -151,7 +157,7 @@ pub spec fn would_overtake(
   place_of(was) is not none
     and place_of(other_was) is not none
     and other_was.stage is :booked(_)
-    and are_related(after.systems, was.system, other.system)
+    and go_together(after, was, other)
     and other.stage is :booked(begins)
     and start < other.end_from(begins)
 }
@@ -217,7 +223,8 @@ pub spec fn places_stay(before: State, after: State, now: Minute) -> Bool {
   }
 }
 
-// Nobody can move my routine booking unless something rules it out.
+// My routine booking moves only if its time is taken or no longer allowed, or to stay behind a
+// related booking of my own.
 pub spec fn bookings_stay(before: State, after: State, now: Minute) -> Bool {
   every id: Text {
     if before.releases.row(id) is some(was)

@@ -129,9 +129,11 @@ fn Referee.judge_moves(self, before: Calendar, after: Calendar, closed: Str, now
     expect slot(release).0 > slot(was).0
     new_positions.push(at)
 
-    // It moved for a reason.
+    // Its time was taken or is no longer allowed, or it stays behind a booking of its owner's.
     is_pushed = (after.order[..at] + after.failures).any(other => {
-      @are_related(release, other) and slot(other).1 > slot(was).0
+      is_behind_own =
+        other.owner == release.owner and not other.emergency and slot(other).1 > slot(was).0
+      @are_related(release, other) and (overlap(slot(other), slot(was)) or is_behind_own)
     })
 
     expect is_pushed or not @leaves_time(release, slot(was))
