@@ -2,10 +2,6 @@
 
 ## Open questions
 SPEC.md leaves these open. Each has the answer that the service gives today.
-- **Should one person's absence put off other people's bookings?** It does. If six months of leave
-  move Ann's release, each related booking behind it moves six months too, and stays there even if
-  the leave was a typo. Or they could stay and overtake hers, since SPEC.md orders only the displaced.
-  If hers was waiting, the waiting releases behind it go back instead, even unrelated ones.
 - **Who are a failed release's neighbors?** Every system that it depends on or that depends on it,
   however indirectly. Routine releases of the failed system itself are blocked too.
 - **Does a failure block an emergency?** Yes, except an emergency on the failed system, which may be
@@ -46,6 +42,8 @@ SPEC.md leaves these open. Each has the answer that the service gives today.
    freezes, hours and people.
 8. A release stays the request that its owner made, and its history has each action that was taken on
    it, under the name of whoever took it.
+9. My routine booking moves only if its time is taken or no longer allowed, or to stay behind a
+   related booking of my own.
 
 ## Other rules
 Booking
@@ -63,8 +61,11 @@ Booking
 
 Displacement
 - An emergency, a freeze, a failure, new hours and a new dependency all displace in the same way.
-- A booking that moves pushes the related routine releases behind it, so that none overtakes it. Of
-  the bookings that one change moves, related or not, none starts before one that was ahead of it.
+- A routine booking that moves takes along its owner's related routine releases that are behind it.
+  Someone else's booking behind it is displaced only if the two would overlap. Otherwise it stays, even
+  on the same system, and runs first.
+- Of the bookings that one change moves, none starts before one that was ahead of it, whoever owns
+  them and whether or not they're related.
 - Routine releases that end up at the same minute stay in the order that they had, whichever of them
   moved. A new request goes behind those that are at its minute already.
 - A routine booking never moves earlier, even if what displaced it goes away, since its owner wouldn't
@@ -72,8 +73,10 @@ Displacement
 - A displaced release that's blocked or has no opening waits, and keeps its place in line. It's tried
   again at each write whose reply has `moved`. It holds up no booking, and when it gets a time, it
   displaces only the bookings behind it that overlap that time.
-- A waiting release stays behind the related bookings and the waiting releases that are ahead of it,
-  and so goes back when they do. An unrelated booking that moves doesn't take it along.
+- A waiting release stays behind its owner's related bookings that are ahead of it, and so goes back
+  when they do. No other booking that moves in a later change takes it along.
+- Waiting releases keep their order, whoever owns them and whether or not they're related. So when one
+  goes back, even with its owner's booking, or gets a later time, those behind it go back too.
 
 Outcomes
 - Reporting success gives back the unused rollback time. A release that nobody reports on frees its

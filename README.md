@@ -80,9 +80,10 @@ that it `was` booked for, and with `at_risk`. Nobody is notified, so owners have
 - The bookings that one change displaces keep their order, even if they land on the same minute. One
   that has to wait keeps only its place in line, so the others may run before it.
 - A routine booking never moves earlier. It moves later only if its time is taken or no longer
-  allowed, or to stay behind a related booking that was ahead of it.
+  allowed, or to stay behind a related booking of its owner's that was ahead of it. One person's
+  related routine bookings stay in order.
 - Waiting releases keep their order too. One goes back in line only to stay behind another, or behind
-  a related booking.
+  a related booking of its owner's.
 - A request moves nobody else. No release is lost, none moves once it has begun, and what was asked
   for never changes.
 - Only an admin approves an emergency, which can't be booked until then, clears a failure, or changes

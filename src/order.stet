@@ -113,15 +113,15 @@ pub spec fn isnt_overtaken(
     is_ahead(mine, yours)
   }
 
-  if_related = if place_of(mine_was) is not none
+  if_own = if place_of(mine_was) is not none
       and place_of(yours_was) is not none
       and mine_was.stage is :booked(_)
       and mine.stage is :booked(_)
-      and are_related(after.systems, mine.system, yours.system) {
+      and go_together(after, mine, yours) {
     is_ahead(mine, yours)
   }
 
-  if_both_displaced and if_tied and if_related
+  if_both_displaced and if_tied and if_own
 }
 
 // Whether a change left `start` open to the release with this id, which was as `was` before it.

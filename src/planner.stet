@@ -26,6 +26,7 @@ pub fn Standing.place(self) -> Minute? {
 // `off_duty` is its owner's.
 pub data Job {
   system: Int,
+  owner: Text,
   length: Int,
   not_before: Minute,
   off_duty: Frozen<List<Span>>,
@@ -39,9 +40,14 @@ pub fn Job.place(self) -> Minute? {
   if @is_emergency { none } else { @standing.place() }
 }
 
-// Whether the job has a routine booking, which the related jobs behind it may not overtake. One
-// that was waiting held up nobody, so it doesn't push them if it comes back later than they go.
+// Whether the job has a routine booking, which its owner's related jobs behind it may not overtake.
+// One that was waiting held up nobody, so it doesn't push them if it comes back later than they go.
 pub fn Job.holds_up_others(self) -> Bool { not @is_emergency and @standing is :booked(_) }
+
+// Whether the two are one owner's jobs on related systems. A booking takes only those along.
+pub spec fn Job.goes_with(self, facts: Facts, other: Job) -> Bool {
+  @owner == other.owner and facts.relations.relates(@system, other.system)
+}
 
 // Whether the job had a place in line, and gets anything but the booking that it had.
 pub fn Job.is_displaced(self, now_stands: Standing) -> Bool {
@@ -49,10 +55,11 @@ pub fn Job.is_displaced(self, now_stands: Standing) -> Bool {
 }
 
 // Whether the job stays behind `other`, which is ahead of it in line, if both are displaced.
-// Bookings keep their order, and so do waiting jobs. A waiting job also follows a related booking.
+// Bookings keep their order, and so do waiting jobs, whoever owns them. A waiting job also follows
+// a related booking of its owner's.
 pub spec fn Job.follows(self, facts: Facts, other: Job) -> Bool {
   if @standing is :booked(_) { return other.standing is :booked(_) }
-  other.standing is :displaced(_) or facts.relations.relates(@system, other.system)
+  other.standing is :displaced(_) or @goes_with(facts, other)
 }
 
 // Time that a release has taken on a system.
@@ -167,9 +174,14 @@ pub fn plan(facts: Facts, holds: [Slot], line: [Job]) -> List<Standing> {
       if standings[done] is :booked(start) { has_slot(taken, line[done], start) }
     }
 
-    last_related = end_of_related(facts, job, line[..at], standings)
+    last_own = end_of_own(facts, job, line[..at], standings)
+    prove if is_settled(facts, holds, line) and job.standing is :booked(start) {
+      every done in 0..at { is_over_by(facts, job, line[done], standings[done], start) }
+        and last_own <= start
+    }
+
     last_displaced = place_of_displaced(facts, job, line[..at], standings)
-    standing = next_standing(facts, job, taken, last_related, last_displaced)
+    standing = next_standing(facts, job, taken, last_own, last_displaced)
     if standing is :booked(start) {
       taken.push(Slot { system: job.system, span: Span { start, end: start + job.length } })
     }
@@ -202,7 +214,8 @@ pub spec fn get_along(
   second_stands: Standing,
 ) -> Bool {
   are_related = facts.relations.relates(second.system, first.system)
-  is_held_up = first.holds_up_others() and second.place() is not none
+  is_held_up =
+    first.holds_up_others() and second.place() is not none and second.goes_with(facts, first)
 
   never_together = if are_related and first_stands is :booked(a) and second_stands is :booked(b) {
     a + first.length <= b or b + second.length <= a
@@ -213,11 +226,11 @@ pub spec fn get_along(
     first_stands.place() is some(a) and second_stands.place() is some(b) and a <= b
   }
 
-  related_in_order = if are_related and is_held_up and first_stands is :booked(a) {
+  own_in_order = if is_held_up and first_stands is :booked(a) {
     second_stands.place() is some(b) and a + first.length <= b
   }
 
-  never_together and displaced_in_order and related_in_order
+  never_together and displaced_in_order and own_in_order
 }
 
 // Whether the job gets the best that's left once those `ahead` of it in line have their
@@ -233,13 +246,13 @@ pub spec fn is_prompt(
   opaque
   stays_if_it_can = if not job.is_emergency and job.standing is :booked(start) {
     if is_open(facts, holds, ahead, standings, job, start)
-        and is_behind_related(facts, ahead, standings, job, start) {
+        and is_behind_own(facts, ahead, standings, job, start) {
       standing == job.standing
     }
   }
 
   gets_the_earliest = every start: Int {
-    if is_behind_related(facts, ahead, standings, job, start)
+    if is_behind_own(facts, ahead, standings, job, start)
         and is_behind_displaced(facts, ahead, standings, job, start) {
       (if is_open(facts, holds, ahead, standings, job, start) {
         standing is :booked(found) and found <= start
@@ -267,8 +280,9 @@ pub spec fn is_open(
   }
 }
 
-// A job with a place in line goes no earlier than that, and after the related bookings ahead of it.
-pub spec fn is_behind_related(
+// A job with a place in line goes no earlier than that, and after its owner's related bookings that
+// are ahead of it.
+pub spec fn is_behind_own(
   facts: Facts,
   ahead: [Job],
   standings: [Standing],
@@ -300,7 +314,11 @@ spec fn is_settled(facts: Facts, holds: [Slot], line: [Job]) -> Bool {
     not job.is_emergency
       and job.standing is :booked(start)
       and may_start(facts, job, holds, start)
-      and every other in line[..at] { is_over_by(facts, job, other, other.standing, start) }
+      and every other in line[..at] {
+        if other.standing is :booked(begins) and facts.relations.relates(job.system, other.system) {
+          begins + other.length <= start
+        }
+      }
   }
 }
 
@@ -315,9 +333,9 @@ spec fn has_slot(taken: [Slot], job: Job, start: Minute) -> Bool {
   any slot in taken { is_slot_of(slot, job, :booked(start)) }
 }
 
-// When the last related job ends, of those ahead in line that had a routine booking and still have
-// one. One that's waiting holds up nobody, since it might wait for good.
-fn end_of_related(facts: Facts, job: Job, ahead: [Job], standings: [Standing]) -> Minute {
+// When the last of its owner's related jobs ends, of those ahead in line that had a routine booking
+// and still have one. One that's waiting holds up nobody, since it might wait for good.
+fn end_of_own(facts: Facts, job: Job, ahead: [Job], standings: [Standing]) -> Minute {
   require ahead.size == standings.size
   claim every at in 0..ahead.size { is_over_by(facts, job, ahead[at], standings[at], result) }
   claim every minute: Int {
@@ -329,7 +347,9 @@ fn end_of_related(facts: Facts, job: Job, ahead: [Job], standings: [Standing]) -
   var end = Int.min_value()
   for at, other in ahead {
     :booked(start) = standings[at] else continue
-    if other.holds_up_others() and facts.relations.are_related(job.system, other.system) {
+    if other.holds_up_others()
+        and other.owner == job.owner
+        and facts.relations.are_related(job.system, other.system) {
       end = max(end, start + other.length)
     }
   }
@@ -338,9 +358,7 @@ fn end_of_related(facts: Facts, job: Job, ahead: [Job], standings: [Standing]) -
 }
 
 spec fn is_over_by(facts: Facts, job: Job, other: Job, standing: Standing, end: Minute) -> Bool {
-  if standing is :booked(start)
-      and other.holds_up_others()
-      and facts.relations.relates(job.system, other.system) {
+  if standing is :booked(start) and other.holds_up_others() and job.goes_with(facts, other) {
     start + other.length <= end
   }
 }
@@ -361,7 +379,9 @@ fn place_of_displaced(facts: Facts, job: Job, ahead: [Job], standings: [Standing
     if not other.is_displaced(standings[at]) { continue }
     (was_waiting, other_was_waiting) = (job.standing is not :booked(_), not other.holds_up_others())
     if was_waiting == other_was_waiting
-        or (was_waiting and facts.relations.are_related(job.system, other.system)) {
+        or (was_waiting
+          and other.owner == job.owner
+          and facts.relations.are_related(job.system, other.system)) {
       last = max(last, place)
     }
   }
@@ -377,29 +397,29 @@ spec fn is_placed_by(facts: Facts, job: Job, other: Job, standing: Standing, las
   }
 }
 
-// A job keeps its booking if it can. Otherwise it goes behind both the related bookings and the
-// displaced jobs that it follows.
+// A job keeps its booking if it can. Otherwise it goes behind both its owner's related bookings and
+// the displaced jobs that it follows.
 fn next_standing(
   facts: Facts,
   job: Job,
   taken: [Slot],
-  last_related: Minute,
+  last_own: Minute,
   last_displaced: Minute,
 ) -> Standing {
   claim is_sound(facts, taken, job, result)
-  claim if job.place() is not none { result.place() is some(place) and last_related <= place }
+  claim if job.place() is not none { result.place() is some(place) and last_own <= place }
   claim if job.is_displaced(result) { result.place() is some(place) and last_displaced <= place }
-  claim if not job.is_emergency and job.standing is :booked(start) and last_related <= start {
+  claim if not job.is_emergency and job.standing is :booked(start) and last_own <= start {
     if may_start(facts, job, taken, start) { result == job.standing }
   }
 
   claim if result is :displaced(waits_at) {
-    job.place() is some(place) and waits_at == max(place, max(last_related, last_displaced))
+    job.place() is some(place) and waits_at == max(place, max(last_own, last_displaced))
   }
 
   claim every start: Int {
     is_in_turn = if job.place() is some(place) {
-      place <= start and last_related <= start and last_displaced <= start
+      place <= start and last_own <= start and last_displaced <= start
     }
 
     if is_in_turn and may_start(facts, job, taken, start) {
@@ -412,7 +432,7 @@ fn next_standing(
     return :booked(start)
   }
 
-  from = max(place, last_related)
+  from = max(place, last_own)
   if job.standing is :booked(_) and first_opening(facts, job, taken, from) == place {
     return job.standing
   }

@@ -8,7 +8,14 @@ fn facts_with(freezes: List<Span> = []) -> Facts {
 }
 
 fn job_on(system: Int, length: Int, off_duty: List<Span> = []) -> Job {
-  Job { system, length, not_before: 0, off_duty: Frozen.of(off_duty), standing: :unplaced }
+  Job {
+    system,
+    owner: "ann",
+    length,
+    not_before: 0,
+    off_duty: Frozen.of(off_duty),
+    standing: :unplaced,
+  }
 }
 
 test "only a related release takes an opening" {
@@ -32,11 +39,27 @@ fn booked(system: Int, start: Minute, length: Int, off_duty: List<Span> = []) ->
   Job { ..job_on(system, length, off_duty), standing: :booked(start) }
 }
 
-test "a displaced job pushes the related ones behind it, as far as it has to" {
+test "a displaced job pushes its owner's related ones behind it, as far as it has to" {
   line = [booked(api, 0, 20), booked(db, 20, 20), booked(api, 45, 10), booked(api, 90, 10)]
   expect plan(facts_with(), [], line) == line.map(job => job.standing)
   expect plan(facts_with([Span { start: 0, end: 10 }]), [], line)
     == [:booked(10), :booked(30), :booked(50), :booked(90)]
+}
+
+test "a displaced job pushes someone else's only if they would overlap" {
+  hers = booked(api, 0, 10, off_duty: [Span { start: 0, end: 200 }])
+  his = [10, 190, 209, 300].map(start => Job { ..booked(api, start, 10), owner: "bo" })
+  expect plan(facts_with(), [], [hers, his[0], his[1], his[2], his[3]])
+    == [:booked(200), :booked(10), :booked(190), :booked(210), :booked(300)]
+}
+
+test "waiting jobs keep their order, even if the first goes back with its owner's booking" {
+  facts = Facts { ..facts_with(), failed_systems: [reports] }
+  booking = booked(api, 0, 10, off_duty: [Span { start: 0, end: 200 }])
+  hers = Job { ..job_on(db, 10), standing: :displaced(10) }
+  his = Job { ..job_on(db, 10), owner: "bo", standing: :displaced(20) }
+  expect plan(facts, [], [booking, his]) == [:booked(200), :displaced(20)]
+  expect plan(facts, [], [booking, hers, his]) == [:booked(200), :displaced(210), :displaced(210)]
 }
 
 test "a displaced job doesn't overtake another, even an unrelated one" {

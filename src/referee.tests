@@ -93,10 +93,11 @@ fn Referee.judge_bookings(self, calendar: Calendar, now: Moment) {
     for earlier in calendar.order[..at] {
       expect not @are_related(release, earlier) or slot(earlier).1 <= slot(release).0
 
-      // Routine releases of one system stay in order, even through a failure.
+      // Routine releases of one system stay in order, even through a failure. But one that keeps
+      // its time may be left ahead of someone else's.
       if earlier.system == release.system and not earlier.emergency and not release.emergency {
         if (@last_starts.get(earlier.id), @last_starts.get(release.id)) is (some(a), some(b)) {
-          expect a < b
+          expect a < b or (earlier.owner != release.owner and slot(earlier).0 == a)
         }
       }
     }

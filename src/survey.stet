@@ -119,6 +119,7 @@ pub fn Survey.job(
 ) -> Job {
   Job {
     system: @systems.number(release.system),
+    owner: release.owner.id,
     length: release.length(),
     not_before: release.not_before,
     off_duty,
@@ -129,6 +130,7 @@ pub fn Survey.job(
 
 pub spec fn Survey.is_job_of(self, state: State, job: Job, release: Release) -> Bool {
   @systems.numbers.get(release.system) == job.system
+    and job.owner == release.owner.id
     and job.length == release.end_from(0)
     and job.not_before == release.not_before
     and job.is_emergency == release.is_emergency

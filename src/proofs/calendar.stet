@@ -200,7 +200,7 @@ proof fn one_is_prompt(run: Replanning, at: Int, start: Minute) {
 
     prove planner.is_open(facts, run.holds, ahead, standings, job, start)
     prove if job.place() is some(place) and place <= start {
-      planner.is_behind_related(facts, ahead, standings, job, start)
+      planner.is_behind_own(facts, ahead, standings, job, start)
     }
 
     prove if order.is_in_turn(run.before, run.after, entry.id, entry.release, start, now) {
@@ -227,7 +227,7 @@ proof fn one_keeps_its_place(run: Replanning, at: Int, start: Minute) {
   (ahead, standings) = (run.jobs[..at], run.standings[..at])
   if order.is_in_turn(run.before, run.after, entry.id, entry.release, start, now)
       and order.overtakes_nobody(run.before, run.after, entry.id, entry.release, start, now) {
-    prove planner.is_behind_related(facts, ahead, standings, job, start)
+    prove planner.is_behind_own(facts, ahead, standings, job, start)
     prove planner.is_behind_displaced(facts, ahead, standings, job, start)
   }
 }
