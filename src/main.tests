@@ -814,6 +814,23 @@ test "a waiting release goes back with its owner's related booking, and with nob
   })
 }
 
+test "new hours keep a person's absences, unless a list of them is sent" with scenarios {
+  with_company((Company { ida, ann, .. }) => {
+    leave = give_leave(ida, "ann", "08T00:00", "22T00:00").json_at("away")
+    shifts: List<Shift> = [
+      Shift { days: [:mon, :tue, :wed, :thu, :fri], from: "10:00", until: "18:00" },
+    ]
+    hours = json.object().put("zone", "UTC").put("shifts", shifts).finish()
+    expect ida.put("/people/ann/hours", hours).json_at("away") == leave
+    api = book(ann, "api", "22T10:00", not_before: "08T09:00")
+
+    erased = set_hours(ida, "ann", "10:00", "18:00", away: [])
+    expect erased.json_at("away") == "[]" and starts_in(erased, "moved") == []
+    expect ann.get("/releases/{api}").text_at("start") == march("22T10:00")
+    _ = book(ann, "blog", "08T10:00", not_before: "08T09:00")
+  })
+}
+
 type Step = request | emergency | report | clear | freeze | lift | change_hours | change_dependency
 
 // Requests and reports come most often, so that the calendar fills up.
