@@ -831,6 +831,27 @@ test "new hours keep a person's absences, unless a list of them is sent" with sc
   })
 }
 
+// It takes the fields from what's saved, so that it also covers any that are added later.
+test "a field that's left out of a PUT, or is null, never loses what was saved" with scenarios {
+  (path, is_null) = (each("/people/ann/hours", "/systems/api"), each(false, true))
+  with_company((Company { ida, .. }) => {
+    _ = give_leave(ida, "ann", "08T00:00", "22T00:00")
+    saved = ida.get(path)
+    names = json.decode<Map<Text, json.RawJson>>(saved.body).keys()
+    fields = names.filter(name => name != "name" and name != "related")
+    for left_out in [""] + fields {
+      members = fields.filter_map(name => {
+        if name != left_out { return "\"{name}\":{saved.json_at(name)}" }
+        if is_null { "\"{name}\":null" } else { none }
+      })
+
+      is_optional = left_out == "" or (left_out == "away" and not is_null)
+      expect ida.put(path, "\{{members.join(",")}}").status() == if is_optional { 200 } else { 400 }
+      expect ida.get(path).body == saved.body
+    }
+  })
+}
+
 type Step = request | emergency | report | clear | freeze | lift | change_hours | change_dependency
 
 // Requests and reports come most often, so that the calendar fills up.
