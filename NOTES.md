@@ -57,7 +57,8 @@ Booking
   failure blocks is accepted, and waits behind the releases that had bookings.
 - Shifts are on the person's own clocks, and those that touch count as one. A shift whose `until`
   isn't after its `from` ends on the next day.
-- New hours replace the old ones whole, so leaving out `away` erases the person's absences.
+- New hours replace the zone and the shifts. Leaving out `away` keeps the person's absences, and the
+  reply shows them. A list that's sent replaces them, so `[]` erases them. A null gets 400.
 
 Displacement
 - An emergency, a freeze, a failure, new hours and a new dependency all displace in the same way.

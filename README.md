@@ -56,7 +56,7 @@ Bodies are JSON, and times are RFC 3339. Fields marked ? may be left out. Every 
 | `POST /freezes` | admin | `from`, `until`, `reason` |
 | `DELETE /freezes/:id` | admin | Lifts it |
 | `GET /freezes` | | Those that haven't ended |
-| `PUT /people/:name/hours` | admin | `zone`, `shifts` (each has `days`, `from`, `until`), `away`? (each has `from`, `until`) |
+| `PUT /people/:name/hours` | admin | `zone`, `shifts` (each has `days`, `from`, `until`), `away`? (each has `from`, `until`; kept if left out) |
 | `POST /people` | admin | `name`, `password`, `admin`? |
 | `PUT /people/:name/password` | admin | `password` |
 | `DELETE /people/:name` | admin | Cancels their releases that haven't begun |

@@ -831,6 +831,21 @@ test "new hours keep a person's absences, unless a list of them is sent" with sc
   })
 }
 
+test "leave is kept even if someone changes the shifts at the same moment" with scenarios {
+  with_company((Company { ida, .. }) => {
+    statuses = simulate(only: [], () => tasks.map_index(2, i => {
+      if i == 0 {
+        return give_leave(ida, "ann", "08T00:00", "22T00:00").status()
+      }
+
+      set_daily_hours(ida, "ann", 10, 18).status()
+    }))
+
+    expect statuses == [200, 200]
+    expect ida.get("/people/ann/hours").text_at("away.0.until") == march("22T00:00")
+  })
+}
+
 // It takes the fields from what's saved, so that it also covers any that are added later.
 test "a field that's left out of a PUT, or is null, never loses what was saved" with scenarios {
   (path, is_null) = (each("/people/ann/hours", "/systems/api"), each(false, true))

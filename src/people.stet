@@ -171,7 +171,9 @@ spec fn is_kept_or_canceled(old_row: Release?, new_row: Release?, by: Person, no
 type Shifts = List<Shift> where it.size <= 14, "can have at most 14 shifts"
 type Absences = List<Period> where it.size <= 100, "can have at most 100 periods"
 
-data HoursBody is Json { zone: Text, shifts: Shifts, away: Absences = [] }
+// A request that leaves out `away` keeps the person's absences. A reply always has them.
+data HoursBody { zone: Text, shifts: Shifts, away: Absences? }
+HoursBody is Json { null_is_none = false }
 
 fn HoursBody.new(hours: Hours) -> HoursBody {
   HoursBody { zone: hours.zone, shifts: hours.shifts, away: hours.away.map(span => Period(span)) }
@@ -187,10 +189,15 @@ fn set_hours(admin: Staff<Text>, request: Request, name: Str, sent: HoursBody) -
     fail error.with_field(error.bad_request("must be a time zone, such as Europe/Berlin"), "zone")
   }
 
-  var hours = Hours { zone: sent.zone, shifts: sent.shifts, away: [] }
-  for at, period in sent.away { hours.away.push(period.span("away[{at}].until")) }
+  sent_away = sent.away.map(periods => {
+    List.filled_by(periods.size, at => periods[at].span("away[{at}].until"))
+  })
+
   database.write(request, admin, (state, tx) => {
-    state.hours.put(named(tx.members, name).id, hours)
+    id = named(tx.members, name).id
+    away = sent_away else state.hours.get(id)?.away else []
+    hours = Hours { zone: sent.zone, shifts: sent.shifts, away }
+    state.hours.put(id, hours)
     effects.settle(edit state, times.minute_of(tx.now)).respond(200, HoursBody(hours))
   })
 }
