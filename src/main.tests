@@ -867,6 +867,51 @@ test "a field that's left out of a PUT, or is null, never loses what was saved" 
   })
 }
 
+test "related systems that have both failed each get their fix, after both rollbacks"
+    with scenarios {
+  with_company((Company { ida, ann, bo }) => {
+    (db, api) = (book(ann, "db", "01T10:00"), book(ann, "api", "01T11:00"))
+    wait(3h)
+    _ = act(ann, db, "fail")
+    wait(5m)
+    expect act(ann, api, "fail").text_at("end") == march("01T12:26")
+
+    (db_fix, api_fix, web_fix) =
+      (ask_emergency(bo, "db"), ask_emergency(bo, "api"), ask_emergency(bo, "web"))
+    for fix in [db_fix, api_fix, web_fix] { expect act(ida, fix, "approve").status() == 200 }
+    calendar = ida.get("/calendar")
+    expect starts_in(calendar, "order") == [(db_fix, "01T12:26"), (api_fix, "01T13:26")]
+    expect starts_in(calendar, "waiting") == [(web_fix, "waiting")]
+
+    cleared = act(ida, db, "clear")
+    expect starts_in(cleared, "moved") == [(db_fix, "waiting"), (api_fix, "01T12:26")]
+    expect cleared.text_at("moved.0.blocked_by") == api
+  })
+}
+
+test "a fix that's under way is at risk just while a related failure is rolled back"
+    with scenarios {
+  with_company((Company { ida, ann, .. }) => {
+    (db, api) = (book(ann, "db", "01T10:00"), book(ann, "api", "01T11:00"))
+    blog = book(ann, "blog", "01T10:00")
+    wait(3h)
+    _ = act(ann, db, "fail")
+    fix = ask_emergency(ann, "db")
+    _ = act(ida, fix, "approve")
+    wait(30m)
+    expect starts_in(act(ann, blog, "fail"), "at_risk") == []
+    expect starts_in(act(ann, api, "fail"), "at_risk") == [(fix, "01T12:21")]
+
+    wait(20m)
+    expect starts_in(set_hours(ida, "ann", "09:00", "17:00"), "at_risk") == [(fix, "01T12:21")]
+    wait(1m)
+    expect starts_in(set_hours(ida, "ann", "09:00", "17:00"), "at_risk") == []
+
+    // Without a failure of its own, it's no longer a fix.
+    expect starts_in(act(ida, db, "clear"), "at_risk") == [(fix, "01T12:21")]
+  })
+}
+
 type Step = request | emergency | report | clear | freeze | lift | change_hours | change_dependency
 
 // Requests and reports come most often, so that the calendar fills up.
