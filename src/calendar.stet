@@ -96,6 +96,20 @@ pub fn replan(edit state: State, now: Minute) -> Replanned {
 
   claim order.bookings_stay(old state, state, now) and order.all_go_promptly(old state, state, now)
   claim order.places_stay(old state, state, now)
+
+  // Whatever else has failed, the fix for a broken system is booked if there's free time for it.
+  claim every id: Text {
+    if (old state).releases.row(id) is some(was)
+        and was.is_in_line(now)
+        and promises.is_a_fix(state, was) {
+      every start: Int {
+        if is_opening(state, id, was, start, now) {
+          state.releases.row(id)?.stage is some(:booked(found)) and found <= start
+        }
+      }
+    }
+  }
+
   claim every id: Text {
     if (old state).releases.row(id) is some(was) and state.releases.row(id) is some(release) {
       (start_of(release) != start_of(was))

@@ -33,6 +33,7 @@ data PlainCalendar {
   freezes: List<(Int, Int)> = [],
   line: List<Plain> = [],
   begun: List<Plain> = [],
+  over: List<Plain> = [],
   failed: List<Plain> = [],  // Their starts and lengths are those of their rollbacks.
 }
 
@@ -53,9 +54,11 @@ fn PlainCalendar.takes_along(self, ahead: Plain, behind: Plain) -> Bool {
 }
 
 fn PlainCalendar.is_blocked(self, release: Plain) -> Bool {
-  @failed.any(failed => {
-    @are_related(release, failed) and not (release.is_emergency and release.system == failed.system)
-  })
+  if release.is_emergency and @failed.any(failed => failed.system == release.system) {
+    return false
+  }
+
+  @failed.any(failed => @are_related(release, failed))
 }
 
 fn PlainCalendar.opening(self, release: Plain, from: Int, others: [Plain]) -> Int? {
@@ -120,6 +123,7 @@ fn PlainCalendar.replan(edit self) -> List<(Text, Int?)> {
 
 fn PlainCalendar.pass_a_minute(edit self) {
   @now += 1
+  @over.extend(@begun.filter(release => not release.overlaps(@now, @now + 1)))
   @begun.retain(release => release.overlaps(@now, @now + 1))
   @begun.extend(@line.filter(release => release.start == @now))
   @line.retain(release => release.start != @now)
@@ -205,11 +209,13 @@ fn take_step(
     :cancel => if not plain.line.is_empty() {
       act(edit state, plain.line.remove(rng.below(plain.line.size)).id, :canceled, now)
     }
-    :report_failure => if plain.begun.pop() is some(release) {
+    :report_failure => if (plain.begun.pop() else plain.over.pop()) is some(release) {
       act(edit state, release.id, :failed, now)
       plain.failed.push(Plain { ..release, start: now, length: 2 })
     }
-    :clear => if plain.failed.pop() is some(release) { act(edit state, release.id, :cleared, now) }
+    :clear => if not plain.failed.is_empty() {
+      act(edit state, plain.failed.remove(rng.below(plain.failed.size)).id, :cleared, now)
+    }
     :freeze => {
       span = Span { start: soon, end: soon + 1 + rng.below(6) }
       state.freezes.put("{plain.freezes.size}", Freeze { span, reason: "launch" })

@@ -29,11 +29,19 @@ pub spec fn is_on_duty(state: State, member_id: Str, start: Minute, end: Minute)
 }
 
 pub spec fn is_blocked(state: State, release: Release) -> Bool {
-  any id: Text {
+  not is_a_fix(state, release) and any id: Text {
     state.releases.row(id) is some(other)
       and other.stage is :failed(_)
       and are_related(state.systems, release.system, other.system)
-      and not (release.is_emergency and release.system == other.system)
+  }
+}
+
+// Whether it's an emergency on a system that has an uncleared failure of its own.
+pub spec fn is_a_fix(state: State, release: Release) -> Bool {
+  release.is_emergency and any id: Text {
+    state.releases.row(id) is some(other)
+      and other.stage is :failed(_)
+      and other.system == release.system
   }
 }
 

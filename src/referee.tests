@@ -52,9 +52,9 @@ fn Referee.leaves_time(self, release: Listed, time: (Moment, Moment)) -> Bool {
 }
 
 fn Referee.is_blocked(self, release: Listed, calendar: Calendar) -> Bool {
-  calendar.failures.any(failed => {
-    @are_related(release, failed) and not (release.emergency and release.system == failed.system)
-  })
+  has_failed = calendar.failures.any(failed => failed.system == release.system)
+  not (release.emergency and has_failed)
+    and calendar.failures.any(failed => @are_related(release, failed))
 }
 
 // Tries each minute in turn. An emergency gives way only to emergencies and to what has begun.
@@ -105,6 +105,9 @@ fn Referee.judge_bookings(self, calendar: Calendar, now: Moment) {
     if slot(release).0 > now {
       expect release.emergency or @leaves_time(release, slot(release))
       expect not @is_blocked(release, calendar)
+      for failed in calendar.failures {
+        expect not @are_related(release, failed) or slot(failed).1 <= slot(release).0
+      }
     }
   }
 
