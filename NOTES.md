@@ -4,9 +4,6 @@
 SPEC.md leaves these open. Each has the answer that the service gives today.
 - **Who are a failed release's neighbors?** Every system that it depends on or that depends on it,
   however indirectly. Routine releases of the failed system itself are blocked too.
-- **Does a failure block an emergency?** Yes, except an emergency on the failed system, which may be
-  the fix. That one waits only for the failed release's rollback time. So if two related systems have
-  both failed, neither fix can go until an admin clears one of the failures.
 - **Can a failure that was cleared be reported again?** No, since its owner could then undo an admin's
   decision. So one that's cleared by mistake no longer blocks anything, and a freeze has to stand in.
 - **What may an emergency ignore?** Freezes and staff hours, since SPEC.md binds only routine
@@ -15,7 +12,7 @@ SPEC.md leaves these open. Each has the answer that the service gives today.
 - **May an admin approve her own emergency?** Yes, since a startup may have only one admin.
 - **What if new facts cut into a release that has begun?** It can't be moved. A freeze, a change of
   hours or a failure is saved anyway, and the reply lists the release as `at_risk`. That includes an
-  emergency on the failed system, until the rollback time is over. A dependency that would relate two
+  emergency on a failed system, until each related rollback is over. A dependency that would relate two
   releases that are both under way is refused until one ends.
 - **How long do displaced releases keep their order?** Among those that one change displaces. A later
   change may move just one of them past an unrelated other, and one that's still blocked doesn't hold
@@ -34,7 +31,7 @@ SPEC.md leaves these open. Each has the answer that the service gives today.
    my hours, and outside every freeze.
 3. I get the earliest opening that there is, and my routine request moves nobody else.
 4. Nothing related to a failed release begins until the failure is cleared, apart from an approved
-   emergency on the failed system.
+   emergency on a system that has itself failed, and that waits for every related rollback.
 5. Displaced releases keep their relative order, and none is lost.
 6. An emergency displaces nothing until an admin approves it, and nothing moves a release that has
    begun.
@@ -84,7 +81,8 @@ Outcomes
   neighbors when its slot ends.
 - A release can be reported failed, once, at any time after it has begun, even after it has succeeded
   or been canceled.
-- Clearing a failure frees its neighbors at once, even if its rollback time hasn't passed.
+- Clearing a failure frees its neighbors at once, even if its rollback time hasn't passed. Once a
+  system has no failure of its own, a neighbor's failure blocks its emergencies again.
 - Only an admin can cancel a release that has begun. It stays among the suspects.
 
 People and sizes

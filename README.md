@@ -75,8 +75,8 @@ that it `was` booked for, and with `at_risk`. Nobody is notified, so owners have
   of dependencies of any length joins theirs. Rollout, observation and rollback all count.
 - A routine booking that's yet to begin lies wholly in its owner's shifts, on their own clocks, and
   outside their absences and every freeze.
-- No booking that's yet to begin is related to an uncleared failure, except an emergency on the
-  failed system, which waits for the rollback.
+- No booking that's yet to begin is related to an uncleared failure, except an emergency on a system
+  that has one of its own. That stays clear of each related failure's rollback time.
 - The bookings that one change displaces keep their order, even if they land on the same minute. One
   that has to wait keeps only its place in line, so the others may run before it.
 - A routine booking never moves earlier. It moves later only if its time is taken or no longer
@@ -94,7 +94,8 @@ that it `was` booked for, and with `at_risk`. Nobody is notified, so owners have
 - A routine request gets the earliest opening, or waits if a failure blocks it. `book` refuses it only
   if the next 366 days have no opening.
 - Each replanning gives an emergency the earliest time that's left by what has begun, by failures and
-  by earlier emergencies. A displaced release gets the earliest that keeps it in order.
+  by earlier emergencies. No failure blocks one on a failed system. A displaced release gets the
+  earliest time that keeps it in order.
 - Systems with no chain between them never count as related, and each minute of a shift counts as on
   duty. Each release whose start changes is among the moves that replanning returns.
 - Success can be reported just when a booked release's observation is over. Failure can be reported

@@ -9,13 +9,12 @@ pub data Findings { are_apart: Bool = true, leave_time: Bool = true, respect_fai
 
 // Looks at each booking that hasn't begun, if it or the facts around it have changed.
 pub fn check_bookings(before: State, after: State, now: Minute) -> Findings {
-  has_new_failure = not after.releases.all_new_values(
-    before.releases,
-    release => release.stage,
-    stage => stage is not :failed(_),
-  )
+  // Clearing a failure counts too, since another may then block its fix.
+  has_same_failures = after.releases.all_changes(before.releases, (_, old_row, new_row) => {
+    old_row?.stage is not some(:failed(_)) and new_row?.stage is not some(:failed(_))
+  })
 
-  has_new_facts = has_new_failure or not after.has_facts_of(before)
+  has_new_facts = not has_same_failures or not after.has_facts_of(before)
   open = after.open_releases(now)
   to_check = open.filter(((id, release)) => {
     release.stage is :booked(start)
@@ -36,12 +35,13 @@ pub fn check_bookings(before: State, after: State, now: Minute) -> Findings {
     }
 
     system = systems.number(release.system)
+    is_a_fix = release.is_emergency
+      and open.any(((_, other)) => { other.stage is :failed(_) and other.system == release.system })
+
     for at, (other_id, other) in open {
       if other_id == id or not systems.relations.are_related(system, numbers[at]) { continue }
       if other.slot() is some(taken) and taken.overlaps(slot) { findings.are_apart = false }
-      if other.stage is :failed(_) and not (release.is_emergency and numbers[at] == system) {
-        findings.respect_failures = false
-      }
+      if other.stage is :failed(_) and not is_a_fix { findings.respect_failures = false }
     }
   }
 

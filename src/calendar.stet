@@ -76,6 +76,9 @@ pub fn book(edit state: State, id: Str, take release: Release, now: Minute) {
 
   stage: Stage = if blocked_by is none { :booked(start) } else { :unplaced }
   state.releases.insert(id, Release { ..release, turn: state.take_turn(), stage, blocked_by })
+  prove every system: Text {
+    promises.has_failed(state.releases, system) == promises.has_failed((old state).releases, system)
+  }
 }
 
 spec fn is_opening(state: State, id: Str, release: Release, start: Minute, now: Minute) -> Bool {
@@ -179,9 +182,11 @@ fn at_risk(survey: Survey, state: State) -> List<Text> {
     is_cut_short = survey.facts.freezes.any(freeze => freeze.overlaps(rest))
       or job.off_duty.any(off => off.overlaps(rest))
 
-    // A failure doesn't block an emergency on its own system, but its rollback is still a change.
+    // No failure blocks an emergency on a failed system, but a related rollback is still a change.
     meets_a_rollback = survey.open.any(((_, other)) => {
-      other.stage is :failed(slot) and other.system == release.system and slot.overlaps(rest)
+      other.stage is :failed(slot)
+        and slot.overlaps(rest)
+        and survey.facts.relations.are_related(job.system, survey.systems.number(other.system))
     })
 
     is_at_risk =

@@ -79,11 +79,10 @@ pub spec fn fits(facts: Facts, job: Job, start: Minute) -> Bool {
     and (job.is_emergency or is_clear(start, end, job.off_duty))
 }
 
-// An emergency on the failed system may be the fix, so that failure doesn't block it.
+// An emergency on a failed system may be its fix, so no failure blocks it.
 pub spec fn is_blocked(facts: Facts, job: Job) -> Bool {
-  any failed in facts.failed_systems {
-    facts.relations.relates(job.system, failed) and not (job.is_emergency and job.system == failed)
-  }
+  not (job.is_emergency and facts.failed_systems.has(job.system))
+    and any failed in facts.failed_systems { facts.relations.relates(job.system, failed) }
 }
 
 pub spec fn is_apart(facts: Facts, job: Job, taken: [Slot], start: Minute) -> Bool {
@@ -98,10 +97,8 @@ pub spec fn is_apart(facts: Facts, job: Job, taken: [Slot], start: Minute) -> Bo
 pub fn blocking_failure(facts: Facts, job: Job) -> Int? {
   claim (result is not none) == is_blocked(facts, job)
 
-  facts.failed_systems.find_where(failed => {
-    may_be_the_fix = job.is_emergency and job.system == failed
-    facts.relations.are_related(job.system, failed) and not may_be_the_fix
-  })
+  if job.is_emergency and facts.failed_systems.has(job.system) { return none }
+  facts.failed_systems.find_where(failed => facts.relations.are_related(job.system, failed))
 }
 
 // Returns the earliest time, from `from` on, at which the job may begin.

@@ -2,7 +2,7 @@
 // the code that it judges. State.rules has each route prove these.
 import ./release { Release }
 import ./spans { Minute }
-import ./state { State }
+import ./state { Releases, State }
 import ./system_map { are_related }
 
 // Whether the release could be booked for `start`, if no other release were in its way. The 366
@@ -38,10 +38,13 @@ pub spec fn is_blocked(state: State, release: Release) -> Bool {
 
 // Whether it's an emergency on a system that has an uncleared failure of its own.
 pub spec fn is_a_fix(state: State, release: Release) -> Bool {
-  release.is_emergency and any id: Text {
-    state.releases.row(id) is some(other)
-      and other.stage is :failed(_)
-      and other.system == release.system
+  release.is_emergency and has_failed(state.releases, release.system)
+}
+
+pub spec fn has_failed(releases: Releases, system: Str) -> Bool {
+  opaque
+  any id: Text {
+    releases.row(id) is some(release) and release.stage is :failed(_) and release.system == system
   }
 }
 

@@ -41,7 +41,10 @@ fn starting_state() -> State {
 
 // Returns the name of the rule that the edit breaks, or "". Ida is an admin.
 fn broken_by(user_id: Str, make_edit: fn(edit State)) -> Text {
-  before = starting_state()
+  broken_from(starting_state(), user_id, make_edit)
+}
+
+fn broken_from(before: State, user_id: Str, make_edit: fn(edit State)) -> Text {
   role = if user_id == "ida" { people.admin_role } else { 0 }
   var after = copy before, tx = saved_state.fake_tx(user_id, times.moment_of(now), role: role)
   make_edit(edit after)
@@ -86,6 +89,30 @@ test "a failure can't be saved with a neighbor still booked" {
   failed: Stage = :failed(Span { start: 90, end: 121 })
   expect broken_by("ann", state => record(edit state, "begun", failed, :failed, "ann"))
     == "a failure blocks its neighbors"
+}
+
+test "a fix passes a neighbor's failure only after its rollback, and while its own is uncleared" {
+  var outage = starting_state()
+  slot = Span { start: 90, end: 121 }
+  restage(edit outage, "begun", :failed(slot))
+  restage(edit outage, "api", :failed(Span { start: 30, end: 130 }))
+  expect broken_from(
+    outage,
+    "ida",
+    state => record(edit state, "patch", :booked(130), :approved, "ida"),
+  ) == ""
+  expect broken_from(
+    outage,
+    "ida",
+    state => record(edit state, "patch", :booked(129), :approved, "ida"),
+  ) == "related systems never change together"
+
+  record(edit outage, "patch", :booked(130), :approved, "ida")
+  expect broken_from(
+    outage,
+    "ida",
+    state => record(edit state, "begun", :cleared(slot), :cleared, "ida"),
+  ) == "a failure blocks its neighbors"
 }
 
 test "a release that has begun can't be moved, and none can be removed" {

@@ -5,8 +5,9 @@ import server/http { Request, Response, SignedIn, Staff }
 import server/verbs { Verbs }
 import ./calendar
 import ./effects
-import ./state { database, System, SystemName }
-import ./system_map { SystemMap }
+import ./promises
+import ./state { database, State, System, SystemName }
+import ./system_map { SystemMap, are_related }
 import ./times
 
 // Each change works out the relations afresh, in time that goes with the product of these two.
@@ -69,13 +70,26 @@ fn record(admin: Staff<Text>, request: Request, name: Str, new: NewSystem) -> Re
 fn remove(admin: Staff<Text>, request: Request, name: Str) -> Response {
   database.write(request, admin, (state, _) => {
     _ = error.found(state.systems.get(name))
-    state.systems.remove(name)
+    forget(edit state, name)
     if state.mentions(name) {
       fail error.conflict("the system has releases, or another depends on it", code: "in_use")
     }
 
     http.empty(204)
   })
+}
+
+fn forget(edit state: State, name: Str) {
+  claim every now: Int {
+    if promises.is_sound(old state, now) { promises.is_sound(state, now) }
+  }
+
+  state.systems.remove(name)
+  prove every a: Text {
+    every b: Text {
+      if are_related(state.systems, a, b) { are_related((old state).systems, a, b) }
+    }
+  }
 }
 
 data SystemsView is Json { systems: List<SystemView> }

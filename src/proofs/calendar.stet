@@ -186,6 +186,9 @@ proof fn one_is_prompt(run: Replanning, at: Int, start: Minute) {
     run.survey.rules_agree(run.before, job, entry.release)
     run.survey.slots_agree(run.before, false, run.holds, job, entry.release, start)
     prove fits(run.before, entry.release, start, now)
+    prove promises.has_failed(run.before.releases, entry.release.system)
+      == promises.has_failed(run.after.releases, entry.release.system)
+    prove not is_blocked(run.before, entry.release)
     prove every earlier in 0..at {
       run.after.releases.row(run.in_line[earlier].id) is some(other)
         and not promises.collides(run.after, entry.release, start, other)
