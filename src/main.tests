@@ -912,6 +912,37 @@ test "a fix that's under way is at risk just while a related failure is rolled b
   })
 }
 
+fn try_emergency(by: TestClient) -> Reply {
+  by.post("/releases", release_body("db", "08T10:00", emergency: true))
+}
+
+fn is_over_quota(reply: Reply) -> Bool {
+  reply.status() == 409 and reply.text_at("error") == "over_quota"
+}
+
+test "each person may have 10 emergencies awaiting approval" with scenarios {
+  (is_admin, makes_room) = (each(false, true), each("approve", "cancel"))
+  with_company((Company { ida, bo, .. }) => {
+    (asker, other) = if is_admin { (ida, bo) } else { (bo, ida) }
+    _ = set_hours(ida, "ida", "09:00", "17:00")
+    asked = List.filled_by(10, _ => ask_emergency(asker, "db"))
+    expect is_over_quota(try_emergency(asker))
+    expect ask(asker, "api").status() == 201 and try_emergency(other).status() == 201
+
+    expect act(ida, asked[3], makes_room).status() == 200
+    expect try_emergency(asker).status() == 201
+    expect is_over_quota(try_emergency(asker))
+  })
+}
+
+test "emergencies that are asked for at the same moment don't get past the quota" with scenarios {
+  with_company((Company { bo, .. }) => {
+    for _ in 0..8 { _ = ask_emergency(bo, "db") }
+    statuses = simulate(only: [], () => tasks.map_index(3, _ => try_emergency(bo).status()))
+    expect statuses.sorted() == [201, 201, 409]
+  })
+}
+
 type Step = request | emergency | report | clear | freeze | lift | change_hours | change_dependency
 
 // Requests and reports come most often, so that the calendar fills up.
