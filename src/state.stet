@@ -98,6 +98,15 @@ pub spec fn lists_open(releases: Releases, now: Minute, open: [(Text, Release)])
 
 pub fn State.release(self, id: Str) -> Release { error.found(@releases.get(id)) }
 
+// So that no one person can use up the room that's kept for emergencies.
+pub const max_awaiting_approval = 10
+
+pub fn State.count_awaiting_approval(self, owner_id: Str, now: Minute) -> Int {
+  @open_releases(now).count(((_, release)) => {
+    release.stage is :awaiting_approval and release.owner.id == owner_id
+  })
+}
+
 // Returns a number that's greater than every release's `turn`.
 pub fn State.take_turn(edit self) -> Int {
   @last_turn += 1
@@ -200,6 +209,15 @@ pub State is saved_state.Stored {
     kept_are_own_requests =
       tx.keeps_rule("a new release is the caller's own request", are_own_requests)
     proved require kept_are_own_requests
+
+    // Someone who had more before there was a quota keeps them.
+    are_within_quota = releases.all_changes(before.releases, (_, old_row, new_row) => {
+      (none, some(release)) = (old_row, new_row) else return true
+      release.stage is not :awaiting_approval
+        or after.count_awaiting_approval(release.owner.id, now) <= max_awaiting_approval
+    })
+
+    tx.guard_rule("nobody adds to a full quota of emergencies", are_within_quota)
 
     requests_stay =
       after.all_edits(before, (was, release) => conduct.keeps_the_request(was, release))

@@ -128,6 +128,33 @@ test "an emergency can't be booked without approval" {
     == "an emergency is booked only once it's approved"
 }
 
+test "an emergency can't be added to a full quota, but those beyond it can be dealt with" {
+  count = each(9, 10, 12)
+  emergency = Release { ..release_on("db", :awaiting_approval), is_emergency: true }
+  var before = starting_state()
+  for number in 1..count { before.releases.put("patch {number}", emergency) }
+
+  rule = "nobody adds to a full quota of emergencies"
+  expect broken_from(before, "ann", state => state.releases.put("new", emergency))
+    == if count < 10 { "" } else { rule }
+  expect broken_from(before, "ann", state => {
+    for id in ["new", "newer"] { state.releases.put(id, emergency) }
+  }) == rule
+
+  his = Release { ..emergency, owner: Person { id: "bo", name: "bo" } }
+  expect broken_from(before, "bo", state => state.releases.put("new", his)) == ""
+  expect broken_from(
+    before,
+    "ann",
+    state => state.releases.put("new", release_on("blog", :booked(101))),
+  ) == ""
+  expect broken_from(
+    before,
+    "ida",
+    state => record(edit state, "patch", :booked(700), :approved, "ida"),
+  ) == ""
+}
+
 test "only an admin changes the facts, or acts on someone else's release" {
   expect broken_by("ann", state => add_freeze(edit state, 900))
     == "only an admin changes systems, freezes and hours"
