@@ -18,9 +18,6 @@ SPEC.md leaves these open. Each has the answer that the service gives today.
   change may move just one of them past an unrelated other, and one that's still blocked doesn't hold
   back one that has been freed. Routine releases of one system are blocked and freed together.
 - **May one person own two unrelated releases at the same time?** Yes.
-- **Should each person have a quota?** Nobody has one. One developer's requests, even emergencies that
-  await approval, can use up the open releases. Then even an admin's emergency is refused until some
-  are canceled, as they are if she removes that developer.
 - **Do suspects go by the dependencies at the time?** No, by today's. A release stops being a suspect
   when the dependency that related it is removed.
 
@@ -93,3 +90,6 @@ People and sizes
   or a reason has up to 200 characters.
 - The quotas are 1,000 systems, 100 dependencies each and 10,000 in all, 500 freezes ahead, 14 shifts
   and 100 absences a person, and 1,000 open releases, with room for 100 more emergencies.
+- Each person, admins too, may have 10 emergencies awaiting approval, and one more gets 409
+  `over_quota`. Approving or canceling one makes room. Someone who already has more keeps them. Nobody
+  has a quota of routine releases.

@@ -112,7 +112,8 @@ can the rollback of a failure that's reported late.
 **Checked on every change as well,** which isn't saved if it fails: that bookings which are yet to
 begin are apart, leave time for a rollback and respect failures, and the last two rules of the first
 list. The check of bookings shares the code for slots, hours and relations with the planner, and
-that code is proved against separate definitions. Order isn't checked as the server runs.
+that code is proved against separate definitions. Order isn't checked as the server runs. That nobody
+adds an eleventh emergency awaiting approval is checked in this way, and isn't proved.
 
 **Only tested:** that a route passes on what was asked for, accepts a valid request within the
 quotas, and replans when it has freed some time; what replies show, including their order,

@@ -7,7 +7,7 @@ import server/verbs { Verbs }
 import ./calendar
 import ./people
 import ./release { Minutes, Release, SomeMinutes }
-import ./state { database, Remark, SystemName }
+import ./state { database, max_awaiting_approval, Remark, SystemName }
 import ./times
 import ./views { ReleaseView }
 
@@ -40,6 +40,13 @@ fn request_release(caller: SignedIn<Text>, request: Request, new: NewRelease) ->
 
     if state.open_releases(now).size >= max_open_releases(new.emergency) {
       fail error.conflict("too many releases are open", code: "over_quota")
+    }
+
+    if new.emergency and state.count_awaiting_approval(tx.user_id, now) >= max_awaiting_approval {
+      fail error.conflict(
+        "each person can have at most {max_awaiting_approval} emergencies awaiting approval",
+        code: "over_quota",
+      )
     }
 
     id = tx.new_id()

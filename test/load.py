@@ -97,7 +97,14 @@ def fill(ida):
         last = call(ida, "POST", "/freezes", body=freeze, status=201)
 
     for n in range(RELEASES):
-        ask(add_developer(ida, f"developer{n}"), n)
+        developer = add_developer(ida, f"developer{n}")
+        ask(developer, n)
+
+    # One developer's script can't shut out the admin's emergency.
+    emergencies = [ask(developer, n, emergency=True) for n in range(10)]
+    assert ask(developer, 0, emergency=True, status=409)["error"] == "over_quota"
+    for emergency in emergencies + [ask(ida, 0, emergency=True)]:
+        call(ida, "POST", "/releases/*/cancel", emergency["id"])
 
     if FULL:
         for refusal in [
