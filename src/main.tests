@@ -943,6 +943,33 @@ test "emergencies that are asked for at the same moment don't get past the quota
   })
 }
 
+test "an admin can report a cleared release failed again, and its owner can't" with scenarios {
+  with_company((Company { ida, ann, bo }) => {
+    db = book(ann, "db", "01T10:00")
+    wait(65m)
+    _ = act(ann, db, "fail")
+    _ = act(ida, db, "clear")
+    reports = book_at(bo, "reports", "08T09:00")
+
+    wait(2h)
+    expect act(ann, db, "fail").status() == 403 and act(bo, db, "fail").status() == 403
+    failed = act(ida, db, "fail")
+    expect failed.status() == 200 and starts_in(failed, "moved") == [(reports, "waiting")]
+    expect bo.get("/releases/{reports}").text_at("blocked_by") == db
+    history = List.filled_by(failed.int_at("history.size"), at => {
+      "{failed.text_at("history.{at}.action")} by {failed.text_at("history.{at}.by")}"
+    })
+
+    expect history == ["failed by ann", "cleared by ida", "failed by ida"]
+    expect act(ida, db, "fail").status() == 409
+
+    // Its rollback time runs from this report.
+    expect failed.text_at("start") == march("01T10:00")
+    expect act(ida, ask_emergency(ann, "db"), "approve").text_at("start") == march("01T12:26")
+    expect starts_in(act(ida, db, "clear"), "moved").has((reports, "08T09:00"))
+  })
+}
+
 type Step = request | emergency | report | clear | freeze | lift | change_hours | change_dependency
 
 // Requests and reports come most often, so that the calendar fills up.
