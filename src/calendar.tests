@@ -33,7 +33,7 @@ data PlainCalendar {
   freezes: List<(Int, Int)> = [],
   line: List<Plain> = [],
   begun: List<Plain> = [],
-  over: List<Plain> = [],
+  over: List<Plain> = [],    // Each has ended or been cleared, and can still be reported failed.
   failed: List<Plain> = [],  // Their starts and lengths are those of their rollbacks.
 }
 
@@ -214,7 +214,9 @@ fn take_step(
       plain.failed.push(Plain { ..release, start: now, length: 2 })
     }
     :clear => if not plain.failed.is_empty() {
-      act(edit state, plain.failed.remove(rng.below(plain.failed.size)).id, :cleared, now)
+      release = plain.failed.remove(rng.below(plain.failed.size))
+      act(edit state, release.id, :cleared, now)
+      plain.over.insert(rng.below(plain.over.size + 1), release)
     }
     :freeze => {
       span = Span { start: soon, end: soon + 1 + rng.below(6) }

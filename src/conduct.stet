@@ -26,7 +26,8 @@ pub fn follows_its_stages(was: Release, stage: Stage, now: Minute) -> Bool {
     (:booked(start), :canceled(some(_))) => start <= now
     (:booked(start), :succeeded(_)) => start + was.rollout + was.observation <= now
     (:booked(start), :failed(slot)) => start <= now and now + was.rollback < slot.end
-    (:succeeded(_) | :canceled(some(_)), :failed(slot)) => now + was.rollback < slot.end
+    (:succeeded(_) | :cleared(_) | :canceled(some(_)), :failed(slot)) =>
+      now + was.rollback < slot.end
     (:failed(_), :cleared(_)) => true
     else => false
   }
@@ -63,7 +64,8 @@ pub fn developer_may(user_id: Str, was: Release, stage: Stage, now: Minute) -> B
   action = action_between(was.stage, stage) else return true
   was.owner.id == user_id and match action {
     :canceled => is_to_come(was.stage, now)
-    :succeeded | :failed => true
+    :succeeded => true
+    :failed => was.stage is not :cleared(_)
     :approved | :cleared => false
   }
 }

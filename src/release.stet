@@ -129,10 +129,11 @@ fn Release.stage_after(self, action: Action, now: Minute) -> Stage {
 
   claim if succeeds { (result is :succeeded(_)) == (action is :succeeded) }
 
-  // Whatever has begun could have broken something, so it can be reported failed, once.
+  // Whatever has begun could have broken something, so it can be reported failed unless it stands
+  // as a failure already.
   claim if action is :failed {
     has_run = if @stage is :booked(start) { start <= now } else { @slot() is not none }
-    succeeds == (has_run and @stage is not :failed(_) | :cleared(_))
+    succeeds == (has_run and @stage is not :failed(_))
   }
 
   // It then has time for all its rollback.

@@ -193,6 +193,21 @@ test "an owner can't cancel a release that has begun, or approve her own emergen
   }
 }
 
+test "only an admin undoes a clearing, and that takes a whole new rollback time" {
+  var before = starting_state()
+  before.releases.put("old", release_on("blog", :cleared(Span { start: 10, end: 30 })))
+  restage(edit before, "blog", :displaced(200))
+  (user_id, end, broken) = each(
+    ("ida", 121, ""),
+    ("ida", 120, "a release goes through its stages in order"),
+    ("ann", 121, "only its owner or an admin acts on a release"),
+  )
+
+  failed: Stage = :failed(Span { start: 10, end })
+  expect broken_from(before, user_id, state => record(edit state, "old", failed, :failed, user_id))
+    == broken
+}
+
 test "nobody changes a release's owner, system, times or urgency" {
   api = release_on("api", :booked(200))
   changed = each(
