@@ -4,8 +4,6 @@
 SPEC.md leaves these open. Each has the answer that the service gives today.
 - **Who are a failed release's neighbors?** Every system that it depends on or that depends on it,
   however indirectly. Routine releases of the failed system itself are blocked too.
-- **Can a failure that was cleared be reported again?** No, since its owner could then undo an admin's
-  decision. So one that's cleared by mistake no longer blocks anything, and a freeze has to stand in.
 - **What may an emergency ignore?** Freezes and staff hours, since SPEC.md binds only routine
   releases to them, so its approver has to know that its owner is on hand. It still waits for a
   related release that has begun, and for related emergencies that were approved before it.
@@ -32,8 +30,8 @@ SPEC.md leaves these open. Each has the answer that the service gives today.
 5. Displaced releases keep their relative order, and none is lost.
 6. An emergency displaces nothing until an admin approves it, and nothing moves a release that has
    begun.
-7. Only I or an admin can cancel or report on my release, and only an admin changes systems,
-   freezes, hours and people.
+7. Only I or an admin can cancel or report on my release. Only an admin clears a failure or undoes
+   that, or changes systems, freezes, hours and people.
 8. A release stays the request that its owner made, and its history has each action that was taken on
    it, under the name of whoever took it.
 9. My routine booking moves only if its time is taken or no longer allowed, or to stay behind a
@@ -76,8 +74,10 @@ Displacement
 Outcomes
 - Reporting success gives back the unused rollback time. A release that nobody reports on frees its
   neighbors when its slot ends.
-- A release can be reported failed, once, at any time after it has begun, even after it has succeeded
-  or been canceled.
+- A release can be reported failed at any time after it has begun, even after it has succeeded or been
+  canceled. While that failure is uncleared, another report gets 409.
+- An admin may report a cleared release failed again, and an owner who isn't one gets 403. It's a fresh
+  failure, with its rollback time from that moment, and the history keeps every report and clearing.
 - Clearing a failure frees its neighbors at once, even if its rollback time hasn't passed. Once a
   system has no failure of its own, a neighbor's failure blocks its emergencies again.
 - Only an admin can cancel a release that has begun. It stays among the suspects.

@@ -45,7 +45,7 @@ Bodies are JSON, and times are RFC 3339. Fields marked ? may be left out. Every 
 | `POST /releases/:id/approve` | admin | Books an emergency, and returns the new `order` |
 | `POST /releases/:id/cancel` | owner, admin | Also how an admin turns an emergency down |
 | `POST /releases/:id/succeed` | owner, admin | Once the observation is over |
-| `POST /releases/:id/fail` | owner, admin | Blocks the related systems |
+| `POST /releases/:id/fail` | owner, admin | Blocks the related systems. Once it has been cleared, only an admin can |
 | `POST /releases/:id/clear` | admin | Unblocks them |
 | `GET /calendar` | | The `order` of bookings, and the `waiting`, `awaiting_approval` and `failures` |
 | `GET /releases`, `/releases/:id` | | Newest first, with `?limit=`, and `?cursor=` from the last page's `next` |
@@ -86,9 +86,9 @@ that it `was` booked for, and with `at_risk`. Nobody is notified, so owners have
   a related booking of its owner's.
 - A request moves nobody else. No release is lost, none moves once it has begun, and what was asked
   for never changes.
-- Only an admin approves an emergency, which can't be booked until then, clears a failure, or changes
-  systems, freezes and hours. Only its owner or an admin cancels or reports on a release, and the
-  history has each action under the right name.
+- Only an admin approves an emergency, which can't be booked until then, clears a failure, reports a
+  cleared one again, or changes systems, freezes and hours. Only its owner or an admin cancels or
+  reports on a release, and the history has each action under the right name.
 
 **Proved of booking and replanning,** so that the rules above aren't met by booking nothing:
 - A routine request gets the earliest opening, or waits if a failure blocks it. `book` refuses it only
@@ -99,8 +99,9 @@ that it `was` booked for, and with `at_risk`. Nobody is notified, so owners have
 - Systems with no chain between them never count as related, and each minute of a shift counts as on
   duty. Each release whose start changes is among the moves that replanning returns.
 - Success can be reported just when a booked release's observation is over. Failure can be reported
-  at any time after it has begun, but only once. Times are rounded as NOTES.md says, once anything
-  finer than a microsecond has been dropped.
+  at any time after it has begun, unless it has an uncleared one, and each report leaves a whole
+  rollback time. Times are rounded as NOTES.md says, once anything finer than a microsecond has been
+  dropped.
 
 **Where the proofs stop.** They take the word of Stet's store, its accounts and its time zone data.
 They show that a new calendar keeps the rules about bookings and order, and that each change and the

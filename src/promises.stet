@@ -42,7 +42,6 @@ pub spec fn is_a_fix(state: State, release: Release) -> Bool {
 }
 
 pub spec fn has_failed(releases: Releases, system: Str) -> Bool {
-  opaque
   any id: Text {
     releases.row(id) is some(release) and release.stage is :failed(_) and release.system == system
   }

@@ -101,11 +101,12 @@ pub fn Release.is_under_way(self, now: Minute) -> Bool {
 pub fn Release.has_begun(self, now: Minute) -> Bool { @slot() is some(slot) and slot.start <= now }
 
 // Whether someone who isn't an admin may do this. Canceling a release that has begun cuts its
-// observation short, so that takes an admin.
+// observation short, so that takes an admin. So does undoing an admin's clearing.
 pub fn Release.owner_may(self, member_id: Str, action: Action, now: Minute) -> Bool {
   @owner.id == member_id and match action {
     :canceled => not @has_begun(now)
-    :succeeded | :failed => true
+    :succeeded => true
+    :failed => @stage is not :cleared(_)
     :approved | :cleared => false
   }
 }
@@ -149,11 +150,13 @@ fn Release.stage_after(self, action: Action, now: Minute) -> Stage {
       :succeeded(@slot_until(start, now))
     (:succeeded, _) => fail wrong_stage("a release succeeds once, after its observation")
 
-    // Trouble may only be traced to a release after it was stopped, or thought to have succeeded.
+    // Trouble may only be traced to a release after it was stopped, thought to have succeeded, or
+    // cleared.
     (:failed, :booked(start)) if start <= now => :failed(@slot_with_rollback(start, now))
-    (:failed, :succeeded(slot) | :canceled(some(slot))) =>
+    (:failed, :succeeded(slot) | :cleared(slot) | :canceled(some(slot))) =>
       :failed(@slot_with_rollback(slot.start, now))
-    (:failed, _) => fail wrong_stage("a release fails once, after it has begun")
+    (:failed, _) =>
+      fail wrong_stage("only a release that has begun, and has no uncleared failure, can fail")
     (:cleared, :failed(slot)) => :cleared(Span { start: slot.start, end: min(slot.end, now) })
     (:cleared, _) => fail wrong_stage("only a failed release can be cleared")
   }
