@@ -1,23 +1,7 @@
 # Notes
 
 ## Open questions
-SPEC.md leaves these open. Each has the answer that the service gives today.
-- **Who are a failed release's neighbors?** Every system that it depends on or that depends on it,
-  however indirectly. Routine releases of the failed system itself are blocked too.
-- **What may an emergency ignore?** Freezes and staff hours, since SPEC.md binds only routine
-  releases to them, so its approver has to know that its owner is on hand. It still waits for a
-  related release that has begun, and for related emergencies that were approved before it.
-- **May an admin approve her own emergency?** Yes, since a startup may have only one admin.
-- **What if new facts cut into a release that has begun?** It can't be moved. A freeze, a change of
-  hours or a failure is saved anyway, and the reply lists the release as `at_risk`. That includes an
-  emergency on a failed system, until each related rollback is over. A dependency that would relate two
-  releases that are both under way is refused until one ends.
-- **How long do displaced releases keep their order?** Among those that one change displaces. A later
-  change may move just one of them past an unrelated other, and one that's still blocked doesn't hold
-  back one that has been freed. Routine releases of one system are blocked and freed together.
-- **May one person own two unrelated releases at the same time?** Yes.
-- **Do suspects go by the dependencies at the time?** No, by today's. A release stops being a suspect
-  when the dependency that related it is removed.
+None.
 
 ## Rules that must always hold
 1. Two systems are never booked to change together if either depends on the other, however
@@ -45,6 +29,7 @@ Booking
   each minute that it touches, and `not_before` is rounded up.
 - Two systems that only share a dependency aren't related. Dependencies may form cycles.
 - A freeze covers every system.
+- One person may own two unrelated releases at the same time.
 - A routine request with no opening is refused, as it is from someone who has no hours. One that a
   failure blocks is accepted, and waits behind the releases that had bookings.
 - Shifts are on the person's own clocks, and those that touch count as one. A shift whose `until`
@@ -52,13 +37,20 @@ Booking
 - New hours replace the zone and the shifts. Leaving out `away` keeps the person's absences, and the
   reply shows them. A list that's sent replaces them, so `[]` erases them. A null gets 400.
 
+Emergencies
+- An emergency ignores freezes and staff hours, so its approver has to know that its owner is on hand.
+  It still waits for a related release that has begun, and for related emergencies that were approved
+  before it.
+- An admin may approve her own emergency.
+
 Displacement
 - An emergency, a freeze, a failure, new hours and a new dependency all displace in the same way.
 - A routine booking that moves takes along its owner's related routine releases that are behind it.
   Someone else's booking behind it is displaced only if the two would overlap. Otherwise it stays, even
   on the same system, and runs first.
 - Of the bookings that one change moves, none starts before one that was ahead of it, whoever owns
-  them and whether or not they're related.
+  them and whether or not they're related. A later change may move just one of them past another that
+  it doesn't take along.
 - Routine releases that end up at the same minute stay in the order that they had, whichever of them
   moved. A new request goes behind those that are at its minute already.
 - A routine booking never moves earlier, even if what displaced it goes away, since its owner wouldn't
@@ -69,18 +61,28 @@ Displacement
 - A waiting release stays behind its owner's related bookings that are ahead of it, and so goes back
   when they do. No other booking that moves in a later change takes it along.
 - Waiting releases keep their order, whoever owns them and whether or not they're related. So when one
-  goes back, even with its owner's booking, or gets a later time, those behind it go back too.
+  goes back, even with its owner's booking, or gets a later time, those behind it go back too. But one
+  that has been freed doesn't wait for one that's still blocked. Routine releases of one system are
+  blocked and freed together.
+- New facts may cut into a release that has begun. A freeze, a change of hours or a failure is saved
+  anyway, and the reply lists the release as `at_risk`. An emergency on a failed system is at risk
+  just while a related failure's rollback time overlaps what's left of it. A dependency that would
+  relate two releases that are both under way is refused until one ends.
 
 Outcomes
 - Reporting success gives back the unused rollback time. A release that nobody reports on frees its
   neighbors when its slot ends.
 - A release can be reported failed at any time after it has begun, even after it has succeeded or been
   canceled. While that failure is uncleared, another report gets 409.
+- A failed release's neighbors are all the systems that it depends on or that depend on it, however
+  indirectly. Routine releases of the failed system itself are blocked too.
 - An admin may report a cleared release failed again, and an owner who isn't one gets 403. It's a fresh
   failure, with its rollback time from that moment, and the history keeps every report and clearing.
 - Clearing a failure frees its neighbors at once, even if its rollback time hasn't passed. Once a
   system has no failure of its own, a neighbor's failure blocks its emergencies again.
 - Only an admin can cancel a release that has begun. It stays among the suspects.
+- Suspects go by today's dependencies, so a release stops being one when the dependency that related it
+  is removed.
 
 People and sizes
 - Nobody signs up. An admin can remove, or reset the password of, only a developer. But one who is
