@@ -121,4 +121,4 @@ quotas, and replans when it has freed some time; what replies show, including th
 `blocked_by`, `at_risk` and the suspects; accounts, and that only an admin manages people; and recovery
 from crashes. Random changes are compared with a plain model of the line, and random days of requests
 are judged by a referee. `test/load.py` loads the built server, and `slow/largest.sh` takes it to every
-quota at once, where the slowest request took half a second.
+quota at once, where the slowest request took 0.6 s.

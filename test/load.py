@@ -57,14 +57,14 @@ def system(number):
     return f"{number:04}".rjust(64, "s")
 
 
-def ask(token, number, emergency=False, status=201):
+def ask(token, number, emergency=False, status=201, days=0):
     release = {
         "system": system(number),
         "summary": "\N{SNOWMAN}" * 200,
         "rollout_minutes": 5,
         "observation_minutes": 10,
         "rollback_minutes": 5,
-        "not_before": later(),
+        "not_before": later(days=days),
         "emergency": emergency,
     }
     return call(token, "POST", "/releases", body=release, status=status)
@@ -77,7 +77,10 @@ def add_developer(ida, name):
         "shifts": [{"days": DAYS, "from": f"{h:02}:00", "until": f"{h:02}:50"} for h in range(14)],
         "away": [{"from": later(days=3 * n + 1), "until": later(days=3 * n + 1, hours=1)} for n in range(100)],
     }
-    call(ida, "PUT", "/people/*/hours", name, hours)
+    away = call(ida, "PUT", "/people/*/hours", name, hours)["away"]
+    if name == f"developer{RELEASES - 1}":
+        del hours["away"]
+        assert call(ida, "PUT", "/people/*/hours", name, hours)["away"] == away
     return log_in(name)
 
 
@@ -136,12 +139,29 @@ def displace_everything(ida):
     assert routine_ids(call(ida, "GET", "/calendar")["order"]) == before
 
 
+def fail_twice(ida):
+    """Has to wait up to a minute for a release to begin."""
+    before = routine_ids(call(ida, "GET", "/calendar")["order"])
+    broken = ask(ida, 0, emergency=True, days=-2)["id"]
+    call(ida, "POST", "/releases/*/approve", broken)
+    while call(ida, "GET", "/releases/*", broken)["status"] == "booked":
+        time.sleep(1)
+
+    for _ in range(2):
+        call(ida, "POST", "/releases/*/fail", broken)
+        assert [release["system"] for release in call(ida, "GET", "/calendar")["order"]] == [system(0)]
+        call(ida, "POST", "/releases/*/clear", broken)
+        assert routine_ids(call(ida, "GET", "/calendar")["order"]) == before
+
+
 def main():
     server = start_server()
     try:
         ida = log_in("ida")
         fill(ida)
         displace_everything(ida)
+        if FULL:
+            fail_twice(ida)
         for route in ["/systems", "/systems/*", "/systems/*/suspects", "/releases", "/freezes", "/people"]:
             call(ida, "GET", route, system(0))
 
