@@ -80,8 +80,8 @@ that it `was` booked for, and with `at_risk`. Nobody is notified, so owners have
 - The bookings that one change displaces keep their order, even if they land on the same minute. One
   that has to wait keeps only its place in line, so the others may run before it.
 - A routine booking never moves earlier. It moves later only if its time is taken or no longer
-  allowed, or to stay behind a related booking of its owner's that was ahead of it. One person's
-  related routine bookings stay in order.
+  allowed, or to stay behind a related booking of its owner's that was ahead of it. Two related
+  routine bookings of one person keep their order for as long as neither has to wait.
 - Waiting releases keep their order too. One goes back in line only to stay behind another, or behind
   a related booking of its owner's.
 - A request moves nobody else. No release is lost, none moves once it has begun, and what was asked
@@ -117,8 +117,10 @@ that code is proved against separate definitions. Order isn't checked as the ser
 adds an eleventh emergency awaiting approval is checked in this way, and isn't proved.
 
 **Only tested:** that a route passes on what was asked for, accepts a valid request within the
-quotas, and replans when it has freed some time; what replies show, including their order,
-`blocked_by`, `at_risk` and the suspects; accounts, and that only an admin manages people; and recovery
-from crashes. Random changes are compared with a plain model of the line, and random days of requests
+quotas, and replans when it has freed some time; that leaving out `away` keeps a person's absences;
+what replies show, including their order, `blocked_by`, `at_risk` and the suspects; accounts, and that
+only an admin manages people; and recovery from crashes.
+
+Random changes are compared with a plain model of the line, and random days of requests
 are judged by a referee. `test/load.py` loads the built server, and `slow/largest.sh` takes it to every
 quota at once, where the slowest request took 0.6 s.

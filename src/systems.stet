@@ -79,6 +79,7 @@ fn remove(admin: Staff<Text>, request: Request, name: Str) -> Response {
   })
 }
 
+// Removing a system relates nothing that wasn't related, so no booking has to move.
 fn forget(edit state: State, name: Str) {
   claim every now: Int {
     if promises.is_sound(old state, now) { promises.is_sound(state, now) }
