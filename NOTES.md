@@ -16,10 +16,12 @@ None.
    begun.
 7. Only I or an admin can cancel or report on my release. Only an admin clears a failure or undoes
    that, or changes systems, freezes, hours and people.
-8. A release stays the request that its owner made, and its history has each action that was taken on
-   it, under the name of whoever took it.
+8. A release stays the request that its owner made, apart from prerequisites that are dropped. Its
+   history has each action that was taken on it, under the name of whoever took it.
 9. My routine booking moves only if its time is taken or no longer allowed, or to stay behind a
-   related booking of my own.
+   prerequisite or a related booking of my own.
+10. My release is never booked to begin before each of its prerequisites has ended, nor at all while
+    one has no time, has failed or was canceled. Only I or an admin can drop one.
 
 ## Other rules
 Booking
@@ -43,11 +45,31 @@ Emergencies
   before it.
 - An admin may approve her own emergency.
 
+Prerequisites
+- A routine request may name up to 10 releases in `after`, whoever owns them and whether or not they're
+  related. An unknown or repeated id, an eleventh, a null, or any on an emergency gets 400. Failing
+  that, one that stands failed, cleared or canceled gets 409 `wrong_stage`.
+- A follower gets the earliest opening at or after the `end` of every prerequisite. Nobody has to report
+  on them, and their own prerequisites don't count.
+- Whatever moves a prerequisite displaces each follower that would now begin before it ends, and their
+  followers in turn. One that still fits stays.
+- A follower waits, and its time is freed, while a prerequisite is waiting, awaiting approval, failed,
+  cleared or canceled. `waiting_for` lists those, in the order of `after`. The write that frees it
+  books it, as it would any waiting release.
+- A request that has to wait for a prerequisite is accepted, as one that a failure blocks is. It's still
+  refused if it has no opening after those of its prerequisites that have times.
+- A waiting follower stays behind its prerequisites in line. Its place goes back to the end of one
+  that's booked, even an emergency, and doesn't come forward again if that moves up or is dropped.
+- A follower that's under way is `at_risk` while a prerequisite stands failed, cleared or canceled.
+- Dropping a prerequisite gets 403 unless it's by the follower's owner or an admin, then 404 if it isn't
+  in `after`, and then 409 if the follower has begun or been canceled. A booked follower stays, and a
+  waiting one is tried again from its place in line. Nothing adds a prerequisite later.
+
 Displacement
 - An emergency, a freeze, a failure, new hours and a new dependency all displace in the same way.
 - A routine booking that moves takes along its owner's related routine releases that are behind it.
-  Someone else's booking behind it is displaced only if the two would overlap. Otherwise it stays, even
-  on the same system, and runs first.
+  Someone else's booking behind it is displaced only if the two would overlap, or it's a follower.
+  Otherwise it stays, even on the same system, and runs first.
 - Of the bookings that one change moves, none starts before one that was ahead of it, whoever owns
   them and whether or not they're related. A later change may move just one of them past another that
   it doesn't take along.
@@ -56,14 +78,14 @@ Displacement
 - A routine booking never moves earlier, even if what displaced it goes away, since its owner wouldn't
   know. To get an earlier slot, cancel and ask again. An emergency does move up when it can.
 - A displaced release that's blocked or has no opening waits, and keeps its place in line. It's tried
-  again at each write whose reply has `moved`. It holds up no booking, and when it gets a time, it
-  displaces only the bookings behind it that overlap that time.
+  again at each write whose reply has `moved`. It holds up only its followers, and when it gets a
+  time, it displaces only the bookings behind it that overlap that time.
 - A waiting release stays behind its owner's related bookings that are ahead of it, and so goes back
-  when they do. No other booking that moves in a later change takes it along.
+  when they do. No other booking that moves in a later change takes it along, except a prerequisite.
 - Waiting releases keep their order, whoever owns them and whether or not they're related. So when one
-  goes back, even with its owner's booking, or gets a later time, those behind it go back too. But one
-  that has been freed doesn't wait for one that's still blocked. Routine releases of one system are
-  blocked and freed together.
+  goes back, even with its owner's booking or a prerequisite, or gets a later time, those behind it go
+  back too. But one that has been freed doesn't wait for one that's still blocked, or held by a
+  prerequisite. A failure blocks and frees the routine releases of one system together.
 - New facts may cut into a release that has begun. A freeze, a change of hours or a failure is saved
   anyway, and the reply lists the release as `at_risk`. An emergency on a failed system is at risk
   just while a related failure's rollback time overlaps what's left of it. A dependency that would
