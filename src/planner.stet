@@ -22,6 +22,12 @@ pub fn Standing.place(self) -> Minute? {
   }
 }
 
+// A release that has to be over before a job begins.
+pub type Prerequisite =
+  | in_line(at: Int)   // It's the job at this position, which has to be ahead of its follower.
+  | ends(end: Minute)  // It has begun, so it won't move.
+  | holds              // It awaits approval, or stands failed, cleared or canceled.
+
 // A release that hasn't begun. Its `length` is its rollout, observation and rollback together, and
 // `off_duty` is its owner's.
 pub data Job {
@@ -32,6 +38,7 @@ pub data Job {
   off_duty: Frozen<List<Span>>,
   standing: Standing,
   is_emergency: Bool = false,
+  after: List<Prerequisite> = [],
 }
 
 // The job's place in line, which it never moves ahead of. An emergency has none, since it always
@@ -143,6 +150,10 @@ pub fn plan(facts: Facts, holds: [Slot], line: [Job]) -> List<Standing> {
     }
   }
 
+  claim every at in 0..line.size {
+    heeds_prerequisites(line[..at], result[..at], line[at], result[at])
+  }
+
   // Nothing moves or waits for longer than it has to.
   claim every at in 0..line.size {
     is_prompt(facts, holds, line[..at], result[..at], line[at], result[at])
@@ -168,6 +179,10 @@ pub fn plan(facts: Facts, holds: [Slot], line: [Job]) -> List<Standing> {
     }
 
     invariant every done in 0..at {
+      heeds_prerequisites(line[..done], standings[..done], line[done], standings[done])
+    }
+
+    invariant every done in 0..at {
       if standings[done] is :booked(start) { has_slot(taken, line[done], start) }
     }
 
@@ -178,7 +193,8 @@ pub fn plan(facts: Facts, holds: [Slot], line: [Job]) -> List<Standing> {
     }
 
     last_displaced = place_of_displaced(facts, job, line[..at], standings)
-    standing = next_standing(facts, job, taken, last_own, last_displaced)
+    ready = readiness(job, line[..at], standings)
+    standing = next_standing(facts, job, taken, ready, last_own, last_displaced)
     if standing is :booked(start) {
       taken.push(Slot { system: job.system, span: Span { start, end: start + job.length } })
     }
@@ -230,6 +246,58 @@ pub spec fn get_along(
   never_together and displaced_in_order and own_in_order
 }
 
+// A job is booked only once each prerequisite has a time, and it's behind them even while it waits.
+pub spec fn heeds_prerequisites(
+  ahead: [Job],
+  standings: [Standing],
+  job: Job,
+  standing: Standing,
+) -> Bool {
+  opaque
+  (if standing is :booked(_) { not is_held(standings, job) })
+    and if standing.place() is some(place) { is_behind_prerequisites(ahead, standings, job, place) }
+}
+
+// Whether one of the job's prerequisites has no time.
+pub spec fn is_held(standings: [Standing], job: Job) -> Bool {
+  any prerequisite in job.after { not prerequisite.has_time(standings) }
+}
+
+pub spec fn Prerequisite.has_time(self, standings: [Standing]) -> Bool {
+  match self {
+    :in_line(at) => standings.get(at) is some(:booked(_))
+    :ends(_) => true
+    :holds => false
+  }
+}
+
+pub spec fn is_behind_prerequisites(
+  ahead: [Job],
+  standings: [Standing],
+  job: Job,
+  start: Minute,
+) -> Bool {
+  every prerequisite in job.after { prerequisite.is_passed_by(ahead, standings, start) }
+}
+
+// Whether `start` is no earlier than its end, or than its place if it's waiting.
+pub spec fn Prerequisite.is_passed_by(
+  self,
+  ahead: [Job],
+  standings: [Standing],
+  start: Minute,
+) -> Bool {
+  match self {
+    :in_line(at) => match (ahead.get(at), standings.get(at)) {
+      (some(other), some(:booked(begins))) => begins + other.length <= start
+      (some(_), some(:displaced(place))) => place <= start
+      else => true
+    }
+    :ends(end) => end <= start
+    :holds => true
+  }
+}
+
 // Whether the job gets the best that's left once those `ahead` of it in line have their
 // `standings`.
 pub spec fn is_prompt(
@@ -243,13 +311,15 @@ pub spec fn is_prompt(
   opaque
   stays_if_it_can = if not job.is_emergency and job.standing is :booked(start) {
     if is_open(facts, holds, ahead, standings, job, start)
-        and is_behind_own(facts, ahead, standings, job, start) {
+        and is_behind_own(facts, ahead, standings, job, start)
+        and is_behind_prerequisites(ahead, standings, job, start) {
       standing == job.standing
     }
   }
 
   gets_the_earliest = every start: Int {
     if is_behind_own(facts, ahead, standings, job, start)
+        and is_behind_prerequisites(ahead, standings, job, start)
         and is_behind_displaced(facts, ahead, standings, job, start) {
       (if is_open(facts, holds, ahead, standings, job, start) {
         standing is :booked(found) and found <= start
@@ -269,7 +339,7 @@ pub spec fn is_open(
   job: Job,
   start: Minute,
 ) -> Bool {
-  may_start(facts, job, holds, start) and every at, other in ahead {
+  may_start(facts, job, holds, start) and not is_held(standings, job) and every at, other in ahead {
     if standings.get(at) is some(:booked(booked))
         and facts.relations.relates(job.system, other.system) {
       start + job.length <= booked or booked + other.length <= start
@@ -305,17 +375,29 @@ pub spec fn is_behind_displaced(
   }
 }
 
-// Whether each job is routine, has a booking that's allowed, and follows the related ones ahead.
+// Whether each job is routine, has a booking that's allowed, and follows its prerequisites and the
+// related ones ahead.
 spec fn is_settled(facts: Facts, holds: [Slot], line: [Job]) -> Bool {
   every at, job in line {
     not job.is_emergency
       and job.standing is :booked(start)
       and may_start(facts, job, holds, start)
+      and (every prerequisite in job.after { prerequisite.is_settled_by(line[..at], start) })
       and every other in line[..at] {
         if other.standing is :booked(begins) and facts.relations.relates(job.system, other.system) {
           begins + other.length <= start
         }
       }
+  }
+}
+
+spec fn Prerequisite.is_settled_by(self, ahead: [Job], start: Minute) -> Bool {
+  match self {
+    :in_line(at) => ahead.get(at) is some(other)
+      and other.standing is :booked(begins)
+      and begins + other.length <= start
+    :ends(end) => end <= start
+    :holds => false
   }
 }
 
@@ -394,24 +476,56 @@ spec fn is_placed_by(facts: Facts, job: Job, other: Job, standing: Standing, las
   }
 }
 
-// A job keeps its booking if it can. Otherwise it goes behind both its owner's related bookings and
-// the displaced jobs that it follows.
+// What a job's prerequisites ask of it: to go no earlier than `from`, and perhaps to wait.
+data Readiness { from: Minute, is_held: Bool }
+
+fn readiness(job: Job, ahead: [Job], standings: [Standing]) -> Readiness {
+  require ahead.size == standings.size
+  claim result.is_held == is_held(standings, job)
+  claim every start: Minute {
+    is_behind_prerequisites(ahead, standings, job, start) == (result.from <= start)
+  }
+
+  var ready = Readiness { from: Int.min_value(), is_held: false }
+  for prerequisite in job.after {
+    match prerequisite {
+      :in_line(at) => match standings[at] {
+        :booked(start) => ready.from = max(ready.from, start + ahead[at].length)
+        :displaced(place) => ready = Readiness { from: max(ready.from, place), is_held: true }
+        :unplaced => ready.is_held = true
+      }
+      :ends(end) => ready.from = max(ready.from, end)
+      :holds => ready.is_held = true
+    }
+  }
+
+  ready
+}
+
+// A job keeps its booking if it can. Otherwise it goes behind its prerequisites, its owner's
+// related bookings and the displaced jobs that it follows.
 fn next_standing(
   facts: Facts,
   job: Job,
   taken: [Slot],
+  ready: Readiness,
   last_own: Minute,
   last_displaced: Minute,
 ) -> Standing {
   claim is_sound(facts, taken, job, result)
+  claim if ready.is_held { result is not :booked(_) }
+  claim if result.place() is some(place) { ready.from <= place }
   claim if job.place() is not none { result.place() is some(place) and last_own <= place }
   claim if job.is_displaced(result) { result.place() is some(place) and last_displaced <= place }
   claim if not job.is_emergency and job.standing is :booked(start) and last_own <= start {
-    if may_start(facts, job, taken, start) { result == job.standing }
+    if not ready.is_held and ready.from <= start and may_start(facts, job, taken, start) {
+      result == job.standing
+    }
   }
 
   claim if result is :displaced(waits_at) {
-    job.place() is some(place) and waits_at == max(place, max(last_own, last_displaced))
+    job.place() is some(place)
+      and waits_at == max(max(place, ready.from), max(last_own, last_displaced))
   }
 
   claim every start: Int {
@@ -419,22 +533,25 @@ fn next_standing(
       place <= start and last_own <= start and last_displaced <= start
     }
 
-    if is_in_turn and may_start(facts, job, taken, start) {
+    is_ready = not ready.is_held and ready.from <= start
+    if is_in_turn and is_ready and may_start(facts, job, taken, start) {
       result is :booked(found) and found <= start
     }
   }
 
   place = job.place() else {
-    start = first_opening(facts, job, taken, job.not_before) else return :unplaced
+    if ready.is_held { return :unplaced }
+    start = first_opening(facts, job, taken, ready.from) else return :unplaced
     return :booked(start)
   }
 
-  from = max(place, last_own)
+  from = max(place, max(last_own, ready.from))
+  new_place = max(from, last_displaced)
+  if ready.is_held { return :displaced(new_place) }
   if job.standing is :booked(_) and first_opening(facts, job, taken, from) == place {
     return job.standing
   }
 
-  new_place = max(from, last_displaced)
   start = first_opening(facts, job, taken, new_place) else return :displaced(new_place)
   :booked(start)
 }

@@ -106,3 +106,51 @@ test "an emergency waits only for what has begun, and routine work goes around i
     booked(db, 50, 5),
   ]) == [:booked(20), :booked(0), :booked(40), :booked(60)]
 }
+
+// Someone else's job on reports, which isn't related to api.
+fn follower(standing: Standing, after: List<Prerequisite>) -> Job {
+  Job { ..job_on(reports, 10), owner: "bo", standing, after }
+}
+
+test "a job that moves pushes its followers and theirs, as far as it has to" {
+  line = [
+    booked(api, 0, 10),
+    follower(:booked(10), [:in_line(0)]),
+    Job { ..follower(:booked(20), [:in_line(1)]), system: api, owner: "cy" },
+    follower(:booked(90), [:in_line(0), :ends(5)]),
+  ]
+
+  expect plan(facts_with(), [], line) == line.map(job => job.standing)
+  expect plan(facts_with([Span { start: 0, end: 5 }]), [], line)
+    == [:booked(5), :booked(15), :booked(25), :booked(90)]
+}
+
+test "a follower waits while a prerequisite has no time, and frees its own" {
+  absent = booked(api, 0, 10, off_duty: [Span { start: 0, end: 1_000 }])
+  expect plan(
+    facts_with(),
+    [],
+    [
+      absent,
+      follower(:booked(10), [:in_line(0)]),
+      follower(:booked(20), [:ends(0), :holds]),
+      follower(:unplaced, [:in_line(1)]),
+      follower(:unplaced, [:ends(15)]),
+    ],
+  ) == [:displaced(0), :displaced(10), :displaced(20), :unplaced, :booked(15)]
+}
+
+test "a waiting follower goes back with its prerequisite, and so do those that wait behind it" {
+  late = booked(api, 0, 10, off_duty: [Span { start: 0, end: 200 }])
+  (held, behind) =
+    (follower(:displaced(10), [:in_line(0), :holds]), follower(:displaced(20), [:holds]))
+  expect plan(facts_with(), [], [late, held, behind])
+    == [:booked(200), :displaced(210), :displaced(210)]
+}
+
+test "a waiting follower stays behind a prerequisite that goes back and has to wait" {
+  late = booked(api, 0, 10, off_duty: [Span { start: 0, end: 200 }])
+  stopped = Job { ..booked(api, 10, 10), after: [:holds] }
+  expect plan(facts_with(), [], [late, stopped, follower(:displaced(20), [:in_line(1)])])
+    == [:booked(200), :displaced(210), :displaced(210)]
+}
