@@ -13,7 +13,8 @@ import ./survey { Survey, horizon_days, off_duty }
 import ./system_map { SystemMap }
 
 // Books a routine release in the earliest opening between the others, which all stay as they are.
-// If a failure blocks it, it waits, but it's still refused if it would have no opening afterward.
+// If a failure blocks it or a prerequisite holds it, it waits, but it's still refused if it would
+// have no opening afterward.
 pub fn book(edit state: State, id: Str, take release: Release, now: Minute) {
   claim if succeeds {
     state.releases.row(id) is some(saved)
@@ -69,12 +70,14 @@ pub fn book(edit state: State, id: Str, take release: Release, now: Minute) {
     }
   }
 
-  start = planner.first_opening(survey.facts, job, taken, now) else fail error.conflict(
+  ends = release.after.map(other => state.prerequisite(other).frees_followers_at())
+  from = ends.filter_map(end => end).max() else now
+  start = planner.first_opening(survey.facts, job, taken, from) else fail error.conflict(
     "the next {horizon_days} days have no {job.length} free minutes in a row within your hours",
     code: "no_opening",
   )
 
-  stage: Stage = if blocked_by is none { :booked(start) } else { :unplaced }
+  stage: Stage = if blocked_by is none and not ends.has(none) { :booked(start) } else { :unplaced }
   state.releases.insert(id, Release { ..release, turn: state.take_turn(), stage, blocked_by })
   prove every system: Text {
     promises.has_failed(state.releases, system) == promises.has_failed((old state).releases, system)

@@ -970,6 +970,134 @@ test "an admin can report a cleared release failed again, and its owner can't" w
   })
 }
 
+// Here Ida works from 09:00 to 17:00 too. Releases are asked for from Monday the 8th.
+fn with_team(scene: fn(Company)) {
+  with_company(company => {
+    expect set_hours(company.ida, "ida", "09:00", "17:00").status() == 200
+    scene(company)
+  })
+}
+
+fn ask_after(
+  by: TestClient,
+  system: Str,
+  after: List<Text>,
+  not_before: Str = "08T09:00",
+  emergency: Bool = false,
+) -> Reply {
+  body = release_body(system, not_before, emergency).trim_suffix("}")
+  by.post("/releases", "{body},\"after\":{json.encode(after)}}")
+}
+
+// Asks for a follower, expects it to start at the given time or be "waiting", and returns its id.
+fn follow(
+  by: TestClient,
+  system: Str,
+  after: List<Text>,
+  start: Str,
+  not_before: Str = "08T09:00",
+) -> Text {
+  reply = ask_after(by, system, after, not_before)
+  expect reply.status() == 201 and ids_in(reply, "after") == after and start_in(reply) == start
+  reply.text_at("id")
+}
+
+fn ids_in(reply: Reply, list: Str) -> List<Text> { json.decode<List<Text>>(reply.json_at(list)) }
+
+fn start_in(reply: Reply) -> Text {
+  if reply.text_at("status") == "waiting" { "waiting" } else { reply.text_at("start")[8..16] }
+}
+
+test "a follower is booked after its prerequisite, whoever owns it" with scenarios {
+  with_team((Company { ida, ann, bo }) => {
+    db = book_at(ann, "db", "08T15:00")
+    blog = follow(bo, "blog", [db], "08T16:00")
+    _ = follow(ida, "web", [blog], "09T09:00")
+    reports = ask(bo, "reports", "08T09:00")
+    expect start_in(reports) == "08T09:00" and ids_in(reports, "after") == []
+  })
+}
+
+test "a request names up to 10 different releases that still stand" with scenarios {
+  with_team((Company { bo, .. }) => {
+    blogs = List.filled_by(11, _ => ask(bo, "blog", "08T09:00").text_at("id"))
+    expect ask_after(bo, "api", blogs).status() == 400
+    api = follow(bo, "api", copy blogs[..10], "09T11:00")
+    for (field, refused) in [
+      ("after[0]", ask_after(bo, "api", ["unknown"])),
+      ("after[1]", ask_after(bo, "api", [blogs[0], blogs[0]])),
+      ("after", ask_after(bo, "api", [blogs[0]], emergency: true)),
+      (
+        "after",
+        bo.post("/releases", release_body("api", "08T09:00").replace("}", `,"after":null}`)),
+      ),
+    ] {
+      expect refused.status() == 400 and refused.text_at("field") == field
+    }
+
+    _ = act(bo, blogs[10], "cancel")
+    refused = ask_after(bo, "api", [blogs[10]])
+    expect refused.status() == 409 and refused.text_at("error") == "wrong_stage"
+    expect ask_after(bo, "api", [blogs[10], "unknown"]).status() == 400
+    expect ask_after(bo, "api", [api], "08T09:00").status() == 201
+    expect ask_after(bo, "api", [], emergency: true).status() == 201
+    expect bo.get("/releases").int_at("releases.size") == 14
+  })
+}
+
+test "leave moves a release, its followers and theirs, and they don't come back" with scenarios {
+  with_team((Company { ida, ann, bo }) => {
+    db = book_at(ann, "db", "08T09:00")
+    api = follow(bo, "api", [db], "08T10:00")
+    blog = follow(ida, "blog", [api], "08T11:00")
+    _ = book_at(ida, "reports", "09T09:00")
+    expect starts_in(give_leave(ida, "ann", "08T00:00", "22T00:00"), "moved")
+      == [(db, "22T09:00"), (api, "22T10:00"), (blog, "22T11:00")]
+    expect starts_in(set_hours(ida, "ann", "09:00", "17:00", away: []), "moved") == []
+  })
+}
+
+test "a follower that still fits stays when its prerequisite is displaced" with scenarios {
+  with_team((Company { ida, ann, bo }) => {
+    db = book_at(ann, "db", "08T09:00")
+    his = follow(bo, "blog", [db], "08T10:00")
+    hers = follow(ida, "blog", [db], "08T14:00", not_before: "08T14:00")
+    fix = ask_emergency(ann, "api", "08T09:00")
+    approved = act(ida, fix, "approve")
+    moved: List<(Text, Text)> = [(fix, "08T09:00"), (db, "08T10:00"), (his, "08T11:00")]
+    expect starts_in(approved, "moved") == moved
+    expect starts_in(approved, "order") == moved + [(hers, "08T14:00")]
+  })
+}
+
+test "a follower of an emergency waits when it does, and doesn't move up with it" with scenarios {
+  with_team((Company { ida, ann, bo }) => {
+    broken = book_at(ann, "web", "01T10:00")
+    first = ask_emergency(ann, "api", "08T09:00")
+    second = ask_emergency(ann, "api", "08T09:00")
+    for fix in [first, second] { _ = act(ida, fix, "approve") }
+    blog = follow(bo, "blog", [second], "08T11:00")
+    expect starts_in(act(ida, first, "cancel"), "moved") == [(second, "08T09:00")]
+
+    wait(65m)
+    expect starts_in(act(ann, broken, "fail"), "moved") == [(second, "waiting"), (blog, "waiting")]
+    expect starts_in(act(ida, broken, "clear"), "moved")
+      == [(second, "08T09:00"), (blog, "08T11:00")]
+  })
+}
+
+test "a prerequisite only has to be over, and its success frees its rollback time" with scenarios {
+  with_team((Company { ann, bo, .. }) => {
+    db = book_at(ann, "db", "01T10:00")
+    wait(100m)
+    _ = follow(bo, "blog", [db], "01T11:00", not_before: "01T00:00")
+    expect starts_in(act(ann, db, "succeed"), "moved") == []
+    unreported = follow(bo, "web", [db], "01T10:41", not_before: "01T00:00")
+    wait(2h)
+    _ = follow(bo, "blog", [unreported], "01T12:41", not_before: "01T00:00")
+  })
+}
+
 type Step = request | emergency | report | clear | freeze | lift | change_hours | change_dependency
 
 // Requests and reports come most often, so that the calendar fills up.

@@ -36,7 +36,8 @@ pub data Release {
   stage: Stage = :unplaced,
   blocked_by: Text? = none,  // The id of a failed release that it's waiting for.
   history: List<Event> = [],
-}
+  after: List<Text> = [],  // The ids of its prerequisites.
+} where not is_emergency or after.is_empty()
 
 // A rollback is a change too, so a release books the time for one after its observation.
 pub fn Release.length(self) -> Int { @rollout + @observation + @rollback }
@@ -99,6 +100,20 @@ pub fn Release.is_under_way(self, now: Minute) -> Bool {
 }
 
 pub fn Release.has_begun(self, now: Minute) -> Bool { @slot() is some(slot) and slot.start <= now }
+
+// The minute from which its followers may begin. While it has none, they wait.
+pub fn Release.frees_followers_at(self) -> Minute? {
+  match @stage {
+    :booked(start) => start + @length()
+    :succeeded(slot) => slot.end
+    :awaiting_approval | :unplaced | :displaced(_) | :failed(_) | :cleared(_) | :canceled(_) => none
+  }
+}
+
+// Whether its work was rolled back or called off, so that its followers can't count on it.
+pub fn Release.has_fallen_through(self) -> Bool {
+  @stage is :failed(_) | :cleared(_) | :canceled(_)
+}
 
 // Whether someone who isn't an admin may do this. Canceling a release that has begun cuts its
 // observation short, so that takes an admin. So does undoing an admin's clearing.
@@ -172,6 +187,6 @@ fn Release.slot_with_rollback(self, start: Minute, now: Minute) -> Span {
   Span { start, end: now + 1 + @rollback }
 }
 
-fn wrong_stage(take reason: error.Sentence) -> error.Error {
+pub fn wrong_stage(take reason: error.Sentence) -> error.Error {
   error.conflict(reason, code: "wrong_stage")
 }

@@ -6,8 +6,8 @@ import server/http { Created, Reply, Request, Response, SignedIn }
 import server/verbs { Verbs }
 import ./calendar
 import ./people
-import ./release { Minutes, Release, SomeMinutes }
-import ./state { database, max_awaiting_approval, Remark, SystemName }
+import ./release { Minutes, Release, SomeMinutes, wrong_stage }
+import ./state { database, max_awaiting_approval, Remark, State, SystemName }
 import ./times
 import ./views { ReleaseView }
 
@@ -21,6 +21,8 @@ pub fn add_routes(edit router: http.Router<Text>) {
   router.read("GET /releases/:id", show)
 }
 
+type Prerequisites = List<Text> where it.size <= 10, "can have at most 10 releases"
+
 data NewRelease is Json {
   system: SystemName,
   summary: Remark,
@@ -29,6 +31,7 @@ data NewRelease is Json {
   rollback_minutes: SomeMinutes,
   not_before: Timestamp? = none,
   emergency: Bool = false,
+  after: Prerequisites = [],
 }
 
 fn request_release(caller: SignedIn<Text>, request: Request, new: NewRelease) -> Response {
@@ -38,6 +41,11 @@ fn request_release(caller: SignedIn<Text>, request: Request, new: NewRelease) ->
       fail error.with_field(error.bad_request("no such system is recorded"), "system")
     }
 
+    if new.emergency and not new.after.is_empty() {
+      fail error.with_field(error.bad_request("an emergency can't have prerequisites"), "after")
+    }
+
+    check_prerequisites(state, new.after)
     if state.open_releases(now).size >= max_open_releases(new.emergency) {
       fail error.conflict("too many releases are open", code: "over_quota")
     }
@@ -58,6 +66,7 @@ fn request_release(caller: SignedIn<Text>, request: Request, new: NewRelease) ->
       observation: new.observation_minutes,
       rollback: new.rollback_minutes,
       is_emergency: new.emergency,
+      after: new.after,
       not_before: if new.not_before is some(sent) {
         times.minute_from(sent, "not_before")
       } else {
@@ -73,6 +82,22 @@ fn request_release(caller: SignedIn<Text>, request: Request, new: NewRelease) ->
 
     Created(ReleaseView(id, state.release(id), now)).respond()
   })
+}
+
+fn check_prerequisites(state: State, after: [Text]) {
+  for at, id in after {
+    if not state.releases.has(id) {
+      fail error.with_field(error.bad_request("there is no such release"), "after[{at}]")
+    }
+
+    if after[..at].has(id) {
+      fail error.with_field(error.bad_request("is named twice"), "after[{at}]")
+    }
+  }
+
+  if after.any(id => state.prerequisite(id).has_fallen_through()) {
+    fail wrong_stage("a release that stands failed, cleared or canceled can't be followed")
+  }
 }
 
 fn show(_: SignedIn<Text>, id: Str) -> ReleaseView {

@@ -98,6 +98,10 @@ pub spec fn lists_open(releases: Releases, now: Minute, open: [(Text, Release)])
 
 pub fn State.release(self, id: Str) -> Release { error.found(@releases.get(id)) }
 
+pub fn State.prerequisite(self, id: Str) -> Release {
+  @releases.get(id) else panic("a prerequisite was there when it was named, and no release is lost")
+}
+
 // So that no one person can use up the room that's kept for emergencies.
 pub const max_awaiting_approval = 10
 

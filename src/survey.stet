@@ -1,7 +1,7 @@
 // Turns the stored rows into the planner's facts, jobs and slots, and claims that they say the
 // same.
 import ./line { InLine }
-import ./planner { Facts, Job, Slot, Standing }
+import ./planner { Facts, Job, Prerequisite, Slot, Standing }
 import ./promises
 import ./release { Release }
 import ./spans { Minute, Span, is_clear }
@@ -144,15 +144,26 @@ pub fn Survey.jobs(self, state: State, in_line: [InLine]) -> List<Job> {
   }
 
   var off_duty_of = Map<Text, Frozen<List<Span>>>(), jobs = List<Job>()
-  for entry in in_line {
+  var positions = Map<Text, Int>()
+  for at, entry in in_line {
     invariant every id, spans in off_duty_of { is_off_duty(state, id, @facts.horizon, spans) }
 
     owner = entry.release.owner.id
     spans = off_duty_of.get_or_insert_by(owner, () => off_duty(state, owner, @facts.horizon))
-    jobs.push(@job(entry.release, entry.standing, spans))
+    after = entry.release.after.map(id => @prerequisite(state, positions, id))
+    jobs.push(Job { ..@job(entry.release, entry.standing, spans), after })
+    positions[entry.id] = at
   }
 
   jobs
+}
+
+// `ahead` has the position of each release that's ahead of the follower in line.
+fn Survey.prerequisite(self, state: State, ahead: Map<Text, Int>, id: Str) -> Prerequisite {
+  if ahead.get(id) is some(at) { return :in_line(at) }
+  release = state.prerequisite(id)
+  if line.standing_of(release, @now) is not none { panic("a follower is behind its prerequisites") }
+  :ends(release.frees_followers_at() else return :holds)
 }
 
 // Someone who has no hours is never on duty.

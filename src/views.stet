@@ -47,6 +47,7 @@ pub data ReleaseView is Json {
   rollback_minutes: Int,
   start: Timestamp?,
   end: Timestamp?,
+  after: List<Text>,
   blocked_by: Text?,
   history: List<EventView>,
 }
@@ -65,6 +66,7 @@ pub fn ReleaseView.new(id: Str, release: Release, now: Minute) -> ReleaseView {
     rollback_minutes: release.rollback,
     start: slot.map(span => timestamp_of(span.start)),
     end: slot.map(span => timestamp_of(span.end)),
+    after: release.after,
     blocked_by: release.blocked_by,
     history: release.history.map(event => {
       EventView { action: event.action, by: event.by.name, at: timestamp_of(event.at) }
