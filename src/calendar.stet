@@ -176,7 +176,8 @@ pub spec fn is_only_moved(old_row: Release?, new_row: Release?, now: Minute) -> 
   }
 }
 
-// The ids of the releases that are under way, and that the facts would no longer let finish.
+// The ids of the releases that are under way, and that the facts would no longer let finish, or
+// that have lost a prerequisite.
 fn at_risk(survey: Survey, state: State) -> List<Text> {
   survey.open.filter_map(((id, release)) => {
     if not release.is_under_way(survey.now) { return none }
@@ -192,8 +193,10 @@ fn at_risk(survey: Survey, state: State) -> List<Text> {
         and survey.facts.relations.are_related(job.system, survey.systems.number(other.system))
     })
 
-    is_at_risk =
-      (is_cut_short and not job.is_emergency) or meets_a_rollback or survey.blocker(job) is not none
+    is_at_risk = (is_cut_short and not job.is_emergency)
+      or meets_a_rollback
+      or survey.blocker(job) is not none
+      or release.after.any(other => state.prerequisite(other).has_fallen_through())
     if is_at_risk { id } else { none }
   })
 }

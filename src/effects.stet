@@ -19,10 +19,10 @@ pub fn settle(edit state: State, now: Minute) -> Effects {
   calendar.Replanned { moves, at_risk } = calendar.replan(edit state, now)
   Effects {
     moved: moves.map(move => MoveView {
-      release: Flat(ReleaseView(move.id, state.release(move.id), now)),
+      release: Flat(ReleaseView(state, move.id, state.release(move.id), now)),
       was: move.was.map(start => timestamp_of(start)),
     }),
-    at_risk: at_risk.map(id => ReleaseView(id, state.release(id), now)),
+    at_risk: at_risk.map(id => ReleaseView(state, id, state.release(id), now)),
   }
 }
 

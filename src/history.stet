@@ -30,7 +30,8 @@ fn list(_: SignedIn<Text>, request: Request, query: PageQuery) -> ReleasesView {
   now = times.minute_of(Clock.now())
   database.read(request, state => {
     rows = state.releases.all().reversed()
-    page = rows.page(query.cursor, query.limit, (id, release) => ReleaseView(id, release, now))
+    page =
+      rows.page(query.cursor, query.limit, (id, release) => ReleaseView(state, id, release, now))
     ReleasesView { releases: page.items, next: page.next }
   })
 }
@@ -53,6 +54,6 @@ fn suspects(_: SignedIn<Text>, request: Request, name: Str, query: SuspectsQuery
       found.truncate(query.limit)
     }
 
-    SuspectsView { suspects: found.map(((id, release)) => ReleaseView(id, release, now)) }
+    SuspectsView { suspects: found.map(((id, release)) => ReleaseView(state, id, release, now)) }
   })
 }

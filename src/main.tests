@@ -1014,7 +1014,8 @@ test "a follower is booked after its prerequisite, whoever owns it" with scenari
     blog = follow(bo, "blog", [db], "08T16:00")
     _ = follow(ida, "web", [blog], "09T09:00")
     reports = ask(bo, "reports", "08T09:00")
-    expect start_in(reports) == "08T09:00" and ids_in(reports, "after") == []
+    expect start_in(reports) == "08T09:00"
+    expect ids_in(reports, "after") == [] and ids_in(reports, "waiting_for") == []
   })
 }
 
@@ -1095,6 +1096,67 @@ test "a prerequisite only has to be over, and its success frees its rollback tim
     unreported = follow(bo, "web", [db], "01T10:41", not_before: "01T00:00")
     wait(2h)
     _ = follow(bo, "blog", [unreported], "01T12:41", not_before: "01T00:00")
+  })
+}
+
+fn waiting_for(by: TestClient, id: Str) -> List<Text> {
+  ids_in(by.get("/releases/{id}"), "waiting_for")
+}
+
+test "followers wait for an emergency's approval, which books them" with scenarios {
+  with_team((Company { ida, ann, bo }) => {
+    fix = ask_emergency(ann, "db", "08T13:00")
+    blog = follow(bo, "blog", [fix], "waiting")
+    reports = follow(ida, "reports", [blog], "waiting")
+    expect waiting_for(bo, blog) == [fix] and waiting_for(bo, reports) == [blog]
+
+    approved = act(ida, fix, "approve")
+    expect starts_in(approved, "moved")
+      == [(fix, "08T13:00"), (blog, "08T14:00"), (reports, "08T15:00")]
+    expect ids_in(approved, "moved.1.waiting_for") == []
+  })
+}
+
+test "a follower that would wait is still refused if it would have no opening" with scenarios {
+  with_company((Company { ida, ann, bo }) => {
+    fix = ask_emergency(ann, "db")
+    expect ask_after(ida, "blog", [fix]).text_at("error") == "no_opening"  // She has no hours.
+
+    // This ends with the last of Bo's shifts that can be booked.
+    last = ann.post("/releases", release_body("db", "01T16:00").replace("2027-03-01", "2028-02-29"))
+    expect last.text_at("end") == "2028-02-29T17:00:00Z"
+    expect ask_after(bo, "blog", [last.text_at("id")]).text_at("error") == "no_opening"
+    expect ask_after(bo, "blog", [fix, last.text_at("id")]).text_at("error") == "no_opening"
+  })
+}
+
+test "only a waiting release lists what holds it, in the order of `after`" with scenarios {
+  with_team((Company { ida, ann, bo }) => {
+    (first, booked) = (ask_emergency(ann, "db"), book_at(ann, "db", "08T09:00"))
+    second = ask_emergency(ann, "api")
+    blog = follow(bo, "blog", [second, booked, first], "waiting")
+    _ = act(ida, first, "cancel")
+    expect ids_in(bo.get("/calendar"), "waiting.0.waiting_for") == [second, first]
+    expect ids_in(act(bo, blog, "cancel"), "waiting_for") == []
+  })
+}
+
+test "a follower that's under way is at risk once a prerequisite has fallen through"
+    with scenarios {
+  actions: List<Text> = each(["fail"], ["fail", "clear"], ["cancel"])
+  with_team((Company { ida, ann, bo }) => {
+    db = book_at(ann, "db", "01T10:00")
+    blog = follow(bo, "blog", [db], "01T11:00", not_before: "01T00:00")
+    wait(125m)
+    expect starts_in(set_hours(ida, "bo", "09:00", "17:00"), "at_risk") == []
+    for action in actions {
+      reply = act(ida, db, action)
+      expect starts_in(reply, "at_risk") == [(blog, "01T11:00")] and starts_in(reply, "moved") == []
+      expect ask_after(bo, "blog", [db]).text_at("error") == "wrong_stage"
+    }
+
+    wait(55m)
+    expect starts_in(set_hours(ida, "bo", "09:00", "17:00"), "at_risk") == []
   })
 }
 

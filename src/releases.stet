@@ -80,7 +80,7 @@ fn request_release(caller: SignedIn<Text>, request: Request, new: NewRelease) ->
       calendar.book(edit state, id, release, now)
     }
 
-    Created(ReleaseView(id, state.release(id), now)).respond()
+    Created(ReleaseView(state, id, state.release(id), now)).respond()
   })
 }
 
@@ -101,5 +101,6 @@ fn check_prerequisites(state: State, after: [Text]) {
 }
 
 fn show(_: SignedIn<Text>, id: Str) -> ReleaseView {
-  ReleaseView(id, database.state().release(id), times.minute_of(Clock.now()))
+  state = database.state()
+  ReleaseView(state, id, state.release(id), times.minute_of(Clock.now()))
 }

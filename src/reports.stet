@@ -30,7 +30,7 @@ fn approve(admin: Staff<Text>, request: Request, id: Str) -> Response {
     _ = state.releases.update(id, release => { release.turn = turn })
 
     settled = effects.settle(edit state, now)
-    release = Flat(ReleaseView(id, state.release(id), now))
+    release = Flat(ReleaseView(state, id, state.release(id), now))
     settled.respond(200, Approval { release, order: CalendarView(state, now).order })
   })
 }
@@ -54,7 +54,7 @@ fn clear(admin: Staff<Text>, request: Request, id: Str) -> Response {
 fn act(edit state: State, tx: Tx, id: Str, action: Action) -> Response {
   now = times.minute_of(tx.now)
   apply(edit state, tx, id, action)
-  effects.settle(edit state, now).respond(200, ReleaseView(id, state.release(id), now))
+  effects.settle(edit state, now).respond(200, ReleaseView(state, id, state.release(id), now))
 }
 
 fn apply(edit state: State, tx: Tx, id: Str, action: Action) {

@@ -33,6 +33,11 @@ fn status(release: Release, now: Minute) -> Status {
   }
 }
 
+fn waiting_for(state: State, release: Release) -> List<Text> {
+  if release.stage is not :unplaced | :displaced(_) { return [] }
+  release.after.filter(id => state.prerequisite(id).frees_followers_at() is none)
+}
+
 data EventView is Json { action: Action, by: Text, at: Timestamp }
 
 pub data ReleaseView is Json {
@@ -48,11 +53,12 @@ pub data ReleaseView is Json {
   start: Timestamp?,
   end: Timestamp?,
   after: List<Text>,
+  waiting_for: List<Text>,
   blocked_by: Text?,
   history: List<EventView>,
 }
 
-pub fn ReleaseView.new(id: Str, release: Release, now: Minute) -> ReleaseView {
+pub fn ReleaseView.new(state: State, id: Str, release: Release, now: Minute) -> ReleaseView {
   slot = release.slot()
   ReleaseView {
     id,
@@ -67,6 +73,7 @@ pub fn ReleaseView.new(id: Str, release: Release, now: Minute) -> ReleaseView {
     start: slot.map(span => timestamp_of(span.start)),
     end: slot.map(span => timestamp_of(span.end)),
     after: release.after,
+    waiting_for: waiting_for(state, release),
     blocked_by: release.blocked_by,
     history: release.history.map(event => {
       EventView { action: event.action, by: event.by.name, at: timestamp_of(event.at) }
@@ -87,7 +94,7 @@ pub fn CalendarView.new(state: State, now: Minute) -> CalendarView {
   open = state.open_releases(now)
     .sorted_by(((_, release)) => (release.slot()?.start else 0, release.priority()))
   for (id, release) in open {
-    view = ReleaseView(id, release, now)
+    view = ReleaseView(state, id, release, now)
     match release.stage {
       :booked(_) => calendar.order.push(view)
       :unplaced | :displaced(_) => calendar.waiting.push(view)
