@@ -13,10 +13,13 @@ pub fn is_own_request(release: Release, user_id: Str, now: Minute) -> Bool {
   }
 }
 
-// Whether it's still the same owner's release of the same thing, with the same times.
-pub fn keeps_the_request(was: Release, release: Release) -> Bool {
-  Release { turn, stage, blocked_by, history, .. } = release
-  release == Release { ..was, turn, stage, blocked_by, history }
+// Whether it's still the same owner's release of the same thing, with the same times. Until it
+// begins, it may lose a prerequisite.
+pub fn keeps_the_request(was: Release, release: Release, now: Minute) -> Bool {
+  Release { turn, stage, blocked_by, history, after, .. } = release
+  release.is_emergency == was.is_emergency
+    and release == Release { ..was, turn, stage, blocked_by, history, after }
+    and (after == was.after or (is_to_come(was.stage, now) and after.all(id => was.after.has(id))))
 }
 
 pub fn follows_its_stages(was: Release, stage: Stage, now: Minute) -> Bool {
@@ -59,12 +62,14 @@ fn action_between(was: Stage, stage: Stage) -> Action? {
   }
 }
 
-// Whether someone who isn't an admin may take the release to this stage.
-pub fn developer_may(user_id: Str, was: Release, stage: Stage, now: Minute) -> Bool {
-  action = action_between(was.stage, stage) else return true
+// Whether someone who isn't an admin may give the release this stage and these prerequisites.
+pub fn developer_may(user_id: Str, was: Release, release: Release, now: Minute) -> Bool {
+  action = action_between(was.stage, release.stage)
+    else return release.after == was.after or was.owner.id == user_id
+
   was.owner.id == user_id and match action {
     :canceled => is_to_come(was.stage, now)
-    :succeeded => true
+    :succeeded | :dropped(_) => true
     :failed => was.stage is not :cleared(_)
     :approved | :cleared => false
   }
@@ -72,10 +77,17 @@ pub fn developer_may(user_id: Str, was: Release, stage: Stage, now: Minute) -> B
 
 // Whether the history has gained just what was done, in the name of the person who did it.
 pub fn is_recorded(was: Release, release: Release, user_id: Str, now: Minute) -> Bool {
-  action = action_between(was.stage, release.stage) else return release.history == was.history
+  action = action_between(was.stage, release.stage)
+  if action is none and release.after == was.after { return release.history == was.history }
   event = release.history.last() else return false
+  is_what_was_done = if event.action is :dropped(id) {
+    action is none and release.after == was.after.filter(other => other != id)
+  } else {
+    action == event.action and release.after == was.after
+  }
+
   release.history[..release.history.size - 1] == was.history
-    and event.action == action
+    and is_what_was_done
     and event.by.id == user_id
     and event.at == now
 }

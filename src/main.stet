@@ -38,7 +38,7 @@ fn main() {
   http_config = http.Config {
     max_body: 65_536,
     staff_role: people.admin_role,
-    logged_params: ["id", "name"],
+    logged_params: ["id", "name", "other"],
   }
 
   // Check the settings first, since opening the data may upgrade it, and that can't be undone.

@@ -1160,6 +1160,124 @@ test "a follower that's under way is at risk once a prerequisite has fallen thro
   })
 }
 
+fn drop(by: TestClient, id: Str, other: Str) -> Reply { by.delete("/releases/{id}/after/{other}") }
+
+// Ann and Bo work at all hours, and Ann's db release has run.
+fn with_finished_release(scene: fn(Company, Text)) {
+  with_team(company => {
+    for name in ["ann", "bo"] { _ = set_daily_hours(company.ida, name, 0, 0) }
+    db = book_at(company.ann, "db", "01T10:00")
+    wait(2h)
+    scene(company, db)
+  })
+}
+
+test "a follower of a failed release waits, even once that's cleared, until it drops it"
+    with scenarios {
+  with_finished_release((Company { ida, ann, bo }, db) => {
+    blog = follow(bo, "blog", [db], "08T09:00")
+    expect starts_in(act(ann, db, "fail"), "moved") == [(blog, "waiting")]
+    expect waiting_for(bo, blog) == [db] and not bo.get("/releases/{blog}").contains("blocked_by")
+    expect starts_in(act(ida, db, "clear"), "moved") == [] and waiting_for(bo, blog) == [db]
+
+    expect drop(ann, blog, db).status() == 403
+    dropped = drop(bo, blog, db)
+    expect dropped.status() == 200 and start_in(dropped) == "08T09:00"
+    expect ids_in(dropped, "after") == [] and starts_in(dropped, "at_risk") == []
+    expect starts_in(dropped, "moved") == [(blog, "08T09:00")]
+    event = json.object().put("action", "dropped").put("by", "bo").put("at", march("01T11:00"))
+    expect dropped.json_at("history") == "[{event.put("release", db).finish()}]"
+    expect drop(bo, blog, db).status() == 404
+  })
+}
+
+test "a follower that has begun stays, and doesn't pass on its prerequisite's failure"
+    with scenarios {
+  with_finished_release((Company { ida, ann, bo }, db) => {
+    blog = follow(bo, "blog", [db], "01T11:01", not_before: "01T00:00")
+    wait(5m)
+    (web, reports) =
+      (follow(ida, "web", [blog], "08T09:00"), follow(ida, "reports", [db], "08T09:00"))
+    failed = act(ann, db, "fail")
+    expect starts_in(failed, "at_risk") == [(blog, "01T11:01")]
+    expect starts_in(failed, "moved") == [(web, "waiting"), (reports, "waiting")]
+    expect failed.text_at("moved.0.blocked_by") == db and waiting_for(ida, web) == []
+    expect failed.text_at("moved.1.blocked_by") == db and waiting_for(ida, reports) == [db]
+    expect drop(bo, blog, db).status() == 409
+      and drop(ida, blog, db).text_at("error") == "wrong_stage"
+  })
+}
+
+test "a follower of a canceled release keeps its place in line, even through a restart"
+    with scenarios {
+  with_team((Company { ida, ann, bo }) => {
+    (db, blog) = (book_at(ann, "db", "08T09:00"), book_at(ida, "blog", "08T13:00"))
+    api = follow(bo, "api", [db, blog], "08T14:00")
+    expect starts_in(ida.delete("/people/ann"), "moved") == [(api, "waiting")]
+    expect waiting_for(bo, api) == [db]
+    web = book_at(ida, "web", "08T14:00")
+
+    saved = ida.get("/releases").body
+    kill()
+    start([])
+    expect ida.get("/releases").body == saved
+
+    dropped = drop(ida, api, db)
+    expect ids_in(dropped, "after") == [blog] and dropped.text_at("history.0.by") == "ida"
+    expect starts_in(dropped, "moved") == [(api, "08T14:00"), (web, "08T15:00")]
+  })
+}
+
+test "a booked follower stays when it drops a prerequisite, and no longer moves with it"
+    with scenarios {
+  with_team((Company { ida, ann, bo }) => {
+    db = book_at(ann, "db", "08T15:00")
+    blog = follow(bo, "blog", [db], "08T16:00")
+    dropped = drop(bo, blog, db)
+    expect start_in(dropped) == "08T16:00" and starts_in(dropped, "moved") == []
+    expect starts_in(give_leave(ida, "ann", "08T00:00", "22T00:00"), "moved") == [(db, "22T09:00")]
+  })
+}
+
+test "a drop is refused for who asks, then for what it names, and then for the stage"
+    with scenarios {
+  with_team((Company { ida, ann, bo }) => {
+    db = book_at(ann, "db", "08T09:00")
+    blog = follow(bo, "blog", [db], "08T10:00")
+    _ = act(bo, blog, "cancel")
+    expect drop(ann, blog, "unknown").status() == 403 and drop(ann, blog, db).status() == 403
+    expect drop(bo, blog, blog).status() == 404 and drop(ida, "unknown", db).status() == 404
+    expect drop(bo, blog, db).text_at("error") == "wrong_stage"
+    expect ids_in(bo.get("/releases/{blog}"), "after") == [db]
+  })
+}
+
+test "prerequisites that are dropped at the same moment are each dropped once" with scenarios {
+  with_team((Company { ida, ann, bo }) => {
+    (first, second) = (ask_emergency(ann, "db"), ask_emergency(ann, "api"))
+    blog = follow(bo, "blog", [first, second], "waiting")
+    drops = [(bo, first), (ida, first), (bo, second)]
+    statuses =
+      simulate(only: [], () => tasks.map_index(3, i => drop(drops[i].0, blog, drops[i].1).status()))
+    expect statuses.sorted() == [200, 200, 404]
+    shown = bo.get("/releases/{blog}")
+    expect start_in(shown) == "08T09:00" and shown.int_at("history.size") == 2
+  })
+}
+
+test "a follower that's asked for as its prerequisite is canceled isn't booked" with scenarios {
+  with_team((Company { ann, bo, .. }) => {
+    db = book_at(ann, "db", "08T09:00")
+    statuses = simulate(only: [], () => tasks.map_index(2, i => {
+      if i == 0 { act(ann, db, "cancel").status() } else { ask_after(bo, "blog", [db]).status() }
+    }))
+
+    calendar = bo.get("/calendar")
+    expect starts_in(calendar, "order") == []
+    expect statuses == if calendar.int_at("waiting.size") == 1 { [200, 201] } else { [200, 409] }
+  })
+}
+
 type Step = request | emergency | report | clear | freeze | lift | change_hours | change_dependency
 
 // Requests and reports come most often, so that the calendar fills up.
@@ -1315,7 +1433,9 @@ fn set_up_colleagues(name: Str) -> Customer {
   _ = ask(developer, neighbor, "01T00:00")
   _ = act(developer, ask(developer, system, "02T00:00").text_at("id"), "cancel")
   _ = act(ida, ask_emergency(developer, system), "approve")
-  _ = ask_emergency(developer, neighbor)
+  (patch, booked) = (ask_emergency(developer, neighbor), ask(developer, system).text_at("id"))
+  follower = ask_after(developer, neighbor, [patch, booked]).text_at("id")
+  _ = drop(developer, follower, booked)
   _ = ida.delete("/people/{name}2")
 
   Customer {

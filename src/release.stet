@@ -20,7 +20,7 @@ pub type Stage =
   | cleared(slot: Span)
   | canceled(slot: Span?)  // It has a slot if it had begun.
 
-pub type Action = approved | canceled | succeeded | failed | cleared
+pub type Action = approved | canceled | succeeded | failed | cleared | dropped(prerequisite: Text)
 pub data Event { action: Action, by: Person, at: Minute }
 
 pub data Release {
@@ -120,15 +120,18 @@ pub fn Release.has_fallen_through(self) -> Bool {
 pub fn Release.owner_may(self, member_id: Str, action: Action, now: Minute) -> Bool {
   @owner.id == member_id and match action {
     :canceled => not @has_begun(now)
-    :succeeded => true
+    :succeeded | :dropped(_) => true
     :failed => @stage is not :cleared(_)
     :approved | :cleared => false
   }
 }
 
-// Fails with 409 if the release isn't at a stage that allows the action.
-pub fn Release.apply(edit self, action: Action, take by: Person, now: Minute) {
+// Fails with 404 if it has no such prerequisite to drop, and with 409 if it isn't at a stage that
+// allows the action.
+pub fn Release.apply(edit self, take action: Action, take by: Person, now: Minute) {
+  if action is :dropped(id) { _ = error.found(@after.find(id)) }
   @stage = @stage_after(action, now)
+  if action is :dropped(id) { @after.retain(other => other != id) }
   @blocked_by = none
   @history.push(Event { action, by, at: now })
 }
@@ -155,6 +158,10 @@ fn Release.stage_after(self, action: Action, now: Minute) -> Stage {
   // It then has time for all its rollback.
   claim if succeeds and action is :failed { result is :failed(slot) and now + @rollback < slot.end }
 
+  claim if action is :dropped(_) {
+    succeeds == @is_in_line(now) and if succeeds { result == @stage }
+  }
+
   match (action, @stage) {
     (:approved, :awaiting_approval) => :unplaced
     (:approved, _) => fail wrong_stage("only an emergency that awaits approval can be approved")
@@ -174,6 +181,10 @@ fn Release.stage_after(self, action: Action, now: Minute) -> Stage {
       fail wrong_stage("only a release that has begun, and has no uncleared failure, can fail")
     (:cleared, :failed(slot)) => :cleared(Span { start: slot.start, end: min(slot.end, now) })
     (:cleared, _) => fail wrong_stage("only a failed release can be cleared")
+    (:dropped(_), :booked(start)) if now < start => @stage
+    (:dropped(_), :unplaced | :displaced(_)) => @stage
+    (:dropped(_), _) =>
+      fail wrong_stage("only a release that's yet to begin can drop a prerequisite")
   }
 }
 

@@ -18,6 +18,7 @@ pub fn add_routes(edit router: http.Router<Text>) {
   router.write("POST /releases/:id/succeed", succeed)
   router.write("POST /releases/:id/fail", report_failure)
   router.write("POST /releases/:id/clear", clear)
+  router.write("DELETE /releases/:id/after/:other", drop_prerequisite)
 }
 
 data Approval is Json { release: Flat<ReleaseView>, order: List<ReleaseView> }
@@ -49,6 +50,10 @@ fn report_failure(caller: SignedIn<Text>, request: Request, id: Str) -> Response
 
 fn clear(admin: Staff<Text>, request: Request, id: Str) -> Response {
   database.write(request, admin, (state, tx) => act(edit state, tx, id, :cleared))
+}
+
+fn drop_prerequisite(caller: SignedIn<Text>, request: Request, id: Str, other: Str) -> Response {
+  database.write(request, caller, (state, tx) => act(edit state, tx, id, :dropped(other)))
 }
 
 fn act(edit state: State, tx: Tx, id: Str, action: Action) -> Response {

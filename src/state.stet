@@ -180,7 +180,7 @@ pub State is saved_state.Stored {
     proved require kept_by_admins
 
     by_owners = after.all_edits(before, (was, release) => {
-      conduct.developer_may(tx.user_id, was, release.stage, now)
+      conduct.developer_may(tx.user_id, was, release, now)
     })
 
     kept_by_owners =
@@ -224,8 +224,9 @@ pub State is saved_state.Stored {
     tx.guard_rule("nobody adds to a full quota of emergencies", are_within_quota)
 
     requests_stay =
-      after.all_edits(before, (was, release) => conduct.keeps_the_request(was, release))
-    kept_requests_stay = tx.keeps_rule("what was asked for never changes", requests_stay)
+      after.all_edits(before, (was, release) => conduct.keeps_the_request(was, release, now))
+    kept_requests_stay =
+      tx.keeps_rule("a request changes only by dropping a prerequisite", requests_stay)
     proved require kept_requests_stay
 
     stages_follow =

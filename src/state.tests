@@ -220,7 +220,56 @@ test "nobody changes a release's owner, system, times or urgency" {
   )
 
   expect broken_by("ida", state => state.releases.put("api", changed))
-    == "what was asked for never changes"
+    == "a request changes only by dropping a prerequisite"
+}
+
+// Ann's blog release follows the one that's under way, and that follows two that are over.
+fn state_with_followers() -> State {
+  var state = starting_state()
+  for id in ["old", "older"] {
+    state.releases.put(id, release_on("blog", :succeeded(Span { start: 0, end: 60 })))
+  }
+
+  set_after(edit state, "begun", ["old"])
+  set_after(edit state, "blog", ["begun", "old", "older"])
+  state
+}
+
+fn set_after(edit state: State, id: Str, after: List<Text>) {
+  state.releases.put(id, Release { ..state.release(id) catch _ { panic("it's missing") }, after })
+}
+
+test "only its owner or an admin drops one prerequisite of a release that's yet to begin" {
+  (unrecorded, changed) = (
+    "the history has each action, and who took it",
+    "a request changes only by dropping a prerequisite",
+  )
+  (user_id, id, after, named, broken): (Str, Str, List<Text>, Text?, Str) = each(
+    ("ann", "blog", ["begun", "older"], "old", ""),
+    ("ida", "blog", ["begun", "older"], "old", ""),
+    ("bo", "blog", ["begun", "older"], "old", "only its owner or an admin acts on a release"),
+    ("bo", "blog", ["begun", "older"], none, "only its owner or an admin acts on a release"),
+    ("ann", "blog", ["begun", "older"], none, unrecorded),
+    ("ann", "blog", ["begun", "older"], "older", unrecorded),
+    ("ann", "blog", ["older", "begun"], "old", unrecorded),
+    ("ann", "blog", ["begun"], "old", unrecorded),
+    ("ann", "blog", ["begun", "old", "older"], "api", unrecorded),
+    ("ida", "begun", [], "old", changed),
+    ("ida", "api", ["old"], none, changed),
+  )
+
+  expect broken_from(state_with_followers(), user_id, state => {
+    set_after(edit state, id, after)
+    if named is some(other) {
+      record(
+        edit state,
+        id,
+        :booked(if id == "begun" { 90 } else { 200 }),
+        :dropped(other),
+        user_id,
+      )
+    }
+  }) == broken
 }
 
 test "a new release can't be someone else's, or begin in the past" {

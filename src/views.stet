@@ -1,7 +1,7 @@
 // How releases are shown to callers.
 import json { Json }
 import time { Timestamp }
-import ./release { Action, Release }
+import ./release { Action, Event, Release }
 import ./spans { Minute }
 import ./state { State }
 import ./times { timestamp_of }
@@ -38,7 +38,26 @@ fn waiting_for(state: State, release: Release) -> List<Text> {
   release.after.filter(id => state.prerequisite(id).frees_followers_at() is none)
 }
 
-data EventView is Json { action: Action, by: Text, at: Timestamp }
+// `release` is the prerequisite that was dropped.
+data EventView is Json { action: Text, by: Text, at: Timestamp, release: Text? }
+
+fn EventView.new(event: Event) -> EventView {
+  EventView {
+    action: name_of(event.action),
+    by: event.by.name,
+    at: timestamp_of(event.at),
+    release: if event.action is :dropped(id) { id } else { none },
+  }
+}
+
+table name_of(action: Action) -> Str {
+  :approved   => "approved"
+  :canceled   => "canceled"
+  :succeeded  => "succeeded"
+  :failed     => "failed"
+  :cleared    => "cleared"
+  :dropped(_) => "dropped"
+}
 
 pub data ReleaseView is Json {
   id: Text,
@@ -75,9 +94,7 @@ pub fn ReleaseView.new(state: State, id: Str, release: Release, now: Minute) -> 
     after: release.after,
     waiting_for: waiting_for(state, release),
     blocked_by: release.blocked_by,
-    history: release.history.map(event => {
-      EventView { action: event.action, by: event.by.name, at: timestamp_of(event.at) }
-    }),
+    history: release.history.map(event => EventView(event)),
   }
 }
 
