@@ -48,6 +48,18 @@ pub fn check_bookings(before: State, after: State, now: Minute) -> Findings {
   findings
 }
 
+// Whether each booking that hasn't begun is after the end of all its prerequisites.
+pub fn are_after_prerequisites(before: State, after: State, now: Minute) -> Bool {
+  if after.releases.all_changes(before.releases, (_, _, _) => false) { return true }
+  after.open_releases(now).all(((_, release)) => {
+    :booked(start) = release.stage else return true
+    start <= now or release.after.all(id => {
+      other = after.releases.get(id) else return false
+      other.stage is :booked(_) | :succeeded(_) and other.slot() is some(slot) and slot.end <= start
+    })
+  })
+}
+
 fn leaves_time(state: State, freezes: [Span], release: Release, slot: Span) -> Bool {
   hours = state.hours.get(release.owner.id) else return false
   not freezes.any(freeze => freeze.overlaps(slot))

@@ -248,6 +248,10 @@ pub State is saved_state.Stored {
     tx.guard_rule("related systems never change together", findings.are_apart)
     tx.guard_rule("a routine release leaves time for a rollback", findings.leave_time)
     tx.guard_rule("a failure blocks its neighbors", findings.respect_failures)
+    tx.guard_rule(
+      "a follower is booked only after its prerequisites",
+      audit.are_after_prerequisites(before, after, now),
+    )
 
     // These never run, but every route has to prove them. `stet prove` counts them as steps, so
     // each has a comment, which keeps `--prune` from removing it.

@@ -239,6 +239,25 @@ fn set_after(edit state: State, id: Str, after: List<Text>) {
   state.releases.put(id, Release { ..state.release(id) catch _ { panic("it's missing") }, after })
 }
 
+test "a follower can't be saved before its prerequisite ends, or booked while that has no time" {
+  rule = "a follower is booked only after its prerequisites"
+  var before = starting_state()
+  restage(edit before, "blog", :booked(300))
+  set_after(edit before, "blog", ["begun", "api"])
+  expect broken_from(before, "ann", state => restage(edit state, "blog", :booked(260))) == ""
+  expect broken_from(before, "ann", state => restage(edit state, "blog", :booked(259))) == rule
+  expect broken_from(before, "ann", state => restage(edit state, "api", :booked(241))) == rule
+  expect broken_from(before, "ann", state => restage(edit state, "api", :displaced(200))) == rule
+  expect broken_from(before, "ida", state => {
+    record(edit state, "begun", :canceled(Span { start: 90, end: now }), :canceled, "ida")
+  }) == rule
+
+  for id in ["patch", "unknown"] {
+    follower = Release { ..release_on("blog", :booked(400)), after: [id] }
+    expect broken_from(before, "ann", state => state.releases.put("new", follower)) == rule
+  }
+}
+
 test "only its owner or an admin drops one prerequisite of a release that's yet to begin" {
   (unrecorded, changed) = (
     "the history has each action, and who took it",
