@@ -24,6 +24,7 @@ data Plain {
   is_emergency: Bool,
   start: Int? = none,
   place: Int? = none,  // A routine release has one once it has been booked.
+  after: List<Text> = [],
 }
 
 data PlainCalendar {
@@ -35,6 +36,8 @@ data PlainCalendar {
   begun: List<Plain> = [],
   over: List<Plain> = [],    // Each has ended or been cleared, and can still be reported failed.
   failed: List<Plain> = [],  // Their starts and lengths are those of their rollbacks.
+  awaiting_approval: List<Plain> = [],
+  fallen_through: Set<Text> = Set(),  // the releases that have failed or been canceled
 }
 
 fn Plain.overlaps(self, from: Int, until: Int) -> Bool {
@@ -61,10 +64,21 @@ fn PlainCalendar.is_blocked(self, release: Plain) -> Bool {
   @failed.any(failed => @are_related(release, failed))
 }
 
+// The prerequisites that hold a release, where `others` is the line.
+fn PlainCalendar.holders(self, release: Plain, others: [Plain]) -> List<Text> {
+  release.after.filter(id => {
+    @fallen_through.has(id)
+      or (@awaiting_approval + others).any(other => other.id == id and other.start is none)
+  })
+}
+
 fn PlainCalendar.opening(self, release: Plain, from: Int, others: [Plain]) -> Int? {
   if @is_blocked(release) or not (release.is_emergency or @has_hours[release.owner]) { return none }
+  if not @holders(release, others).is_empty() { return none }
+  prerequisites = (@begun + others).filter(other => release.after.has(other.id))
   related = (@begun + @failed + others).filter(other => @are_related(release, other))
   for start in max(from, max(release.not_before, @now + 1))..@now + search_minutes {
+    if prerequisites.any(other => other.overlaps(start, @now + search_minutes)) { continue }
     end = start + release.length
     is_frozen = not release.is_emergency and @freezes.any(((a, b)) => a < end and start < b)
     if not is_frozen and not related.any(other => other.overlaps(start, end)) { return start }
@@ -83,6 +97,7 @@ fn PlainCalendar.replan(edit self) -> List<(Text, Int?)> {
   var done = List<Plain>(), moves = List<(Text, Int?)>()
   var displaced = List<(Plain, Int)>()  // each as it was, with its new place
   for was in @line {
+    expect not @line[done.size..].any(behind => was.after.has(behind.id))
     var release = was
     if was.place is some(place) {
       ends = done.filter_map(ahead => {
@@ -94,7 +109,12 @@ fn PlainCalendar.replan(edit self) -> List<(Text, Int?)> {
         }
       })
 
-      from = max(place, ends.max() else place)
+      // Even while it waits, it stays behind its prerequisites.
+      behind = (@begun + done).filter(ahead => was.after.has(ahead.id)).filter_map(ahead => {
+        if ahead.start is some(start) { start + ahead.length } else { ahead.place }
+      })
+
+      from = max(place, (ends + behind).max() else place)
       if was.start is none or @opening(was, from, done) != was.start {
         followed = displaced.filter(((ahead, _)) => match (was.start, ahead.start) {
           (some(_), some(_)) | (none, none) => true
@@ -148,7 +168,7 @@ fn act(edit state: State, id: Str, action: Action, now: Minute) {
   _ = state.releases.update(id, release => release.apply(action, release.owner, now))
 }
 
-fn request(edit state: State, edit plain: PlainCalendar, take new: Plain) {
+fn request(edit state: State, edit plain: PlainCalendar, take new: Plain, is_approved: Bool) {
   release = Release {
     system: system_names[new.system],
     summary: "a release",
@@ -158,9 +178,13 @@ fn request(edit state: State, edit plain: PlainCalendar, take new: Plain) {
     rollback: 1,
     not_before: new.not_before,
     is_emergency: new.is_emergency,
+    after: new.after,
   }
 
-  if new.is_emergency {
+  if new.is_emergency and not is_approved {
+    state.releases.insert(new.id, Release { ..release, stage: :awaiting_approval })
+    plain.awaiting_approval.push(new)
+  } else if new.is_emergency {
     state.releases.insert(new.id, Release { ..release, turn: state.take_turn() })
     plain.line.push(new)
   } else if plain.has_hours[new.owner] {
@@ -185,8 +209,23 @@ type Step =
   | change_hours
   | change_dependency
   | wait
+  | follow
+  | drop
+  | propose_emergency
+  | approve
 
-const steps: List<Step> = Step.all + [:request, :request, :request, :request, :clear, :wait]
+const follower_steps: List<Step> = [
+  :follow,
+  :follow,
+  :follow,
+  :drop,
+  :drop,
+  :propose_emergency,
+  :approve,
+]
+
+const plain_steps: List<Step> = Step.all.filter(step => not follower_steps.has(step))
+  + [:request, :request, :request, :request, :clear, :wait]
 
 fn take_step(
   edit state: State,
@@ -198,19 +237,40 @@ fn take_step(
   (now, system, owner) = (plain.now, rng.below(system_names.size), rng.below(owners.size))
   (soon, length) = (now + rng.below(6), 2 + rng.below(2))
   match step {
-    :request | :emergency => request(edit state, edit plain, Plain {
-      id,
-      system,
-      owner,
-      length,
-      not_before: soon,
-      is_emergency: step is :emergency,
-    })
+    :request | :follow | :emergency | :propose_emergency => {
+      ids = (plain.line + plain.begun + plain.over + plain.awaiting_approval)
+        .map(release => release.id)
+        .filter(other => not plain.fallen_through.has(other))
+      after = ids.filter(_ => step is :follow and rng.below(ids.size) < 2)
+      is_emergency = step is :emergency | :propose_emergency
+      new = Plain { id, system, owner, length, not_before: soon, is_emergency, after }
+      request(edit state, edit plain, new, is_approved: step is :emergency)
+    }
+    :approve => if plain.awaiting_approval.pop() is some(release) {
+      act(edit state, release.id, :approved, now)
+      turn = state.take_turn()
+      _ = state.releases.update(release.id, saved => { saved.turn = turn })
+      plain.line.push(release)
+      plain.sort_line()
+    }
+    :drop => if plain.line.find_last_where(each => not each.after.is_empty() and rng.below(2) == 0)
+        is some(at) {
+      edit release = plain.line[at]
+      act(
+        edit state,
+        release.id,
+        :dropped(release.after.remove(rng.below(release.after.size))),
+        now,
+      )
+    }
     :cancel => if not plain.line.is_empty() {
-      act(edit state, plain.line.remove(rng.below(plain.line.size)).id, :canceled, now)
+      release = plain.line.remove(rng.below(plain.line.size))
+      act(edit state, release.id, :canceled, now)
+      plain.fallen_through.add(release.id)
     }
     :report_failure => if (plain.begun.pop() else plain.over.pop()) is some(release) {
       act(edit state, release.id, :failed, now)
+      plain.fallen_through.add(release.id)
       plain.failed.push(Plain { ..release, start: now, length: 2 })
     }
     :clear => if not plain.failed.is_empty() {
@@ -237,6 +297,7 @@ fn take_step(
 }
 
 test "the calendar agrees with a plain list, through waits and ties" {
+  steps = each(plain_steps, plain_steps + follower_steps)
   var state = State(), plain = PlainCalendar {}, rng = random.new(each(0..200))
   for system, depends_on in plain.depends_on { set_system(edit state, system, depends_on) }
   for owner in 0..owners.size { set_hours(edit state, owner, true) }
@@ -245,7 +306,7 @@ test "the calendar agrees with a plain list, through waits and ties" {
     // Ids go down, so that the store's order is no help.
     step = steps[rng.below(steps.size)]
     take_step(edit state, edit plain, edit rng, step, "{999 - count}")
-    if step is not :request | :wait {
+    if step is not :request | :follow | :propose_emergency | :wait {
       expect replan(edit state, plain.now).moves.map(move => (move.id, move.was)) == plain.replan()
     }
 
@@ -254,7 +315,8 @@ test "the calendar agrees with a plain list, through waits and ties" {
     to_come = shown.order.filter(each => not plain.begun.any(begun => begun.id == each.id))
     expect to_come.map(each => (each.id, each.start.map(start => start.seconds() / 60)))
       == booked.map(each => (each.id, each.start))
-    expect shown.waiting.map(each => each.id)
-      == plain.line.filter(each => each.start is none).map(each => each.id)
+    waiting = plain.line.filter(each => each.start is none)
+    expect shown.waiting.map(each => (each.id, each.waiting_for))
+      == waiting.map(each => (each.id, plain.holders(each, plain.line)))
   }
 }

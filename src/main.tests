@@ -1278,10 +1278,23 @@ test "a follower that's asked for as its prerequisite is canceled isn't booked" 
   })
 }
 
-type Step = request | emergency | report | clear | freeze | lift | change_hours | change_dependency
+type Step =
+  | request
+  | emergency
+  | report
+  | clear
+  | freeze
+  | lift
+  | change_hours
+  | change_dependency
+  | follow
+  | drop
 
 // Requests and reports come most often, so that the calendar fills up.
-const steps: List<Step> = Step.all + [:request, :request, :request, :request, :emergency, :report]
+const plain_steps: List<Step> = Step.all.filter(step => step is not :follow | :drop)
+  + [:request, :request, :request, :request, :emergency, :report]
+
+const steps_with_followers: List<Step> = plain_steps + [:follow, :follow, :follow, :follow, :drop]
 
 fn read_calendar(by: TestClient) -> Calendar { json.decode<Calendar>(by.get("/calendar").body) }
 
@@ -1290,6 +1303,7 @@ fn take_step(
   company: Company,
   edit referee: Referee,
   edit rng: random.Rng,
+  steps: [Step],
   before: Calendar,
   now: Moment,
 ) -> Text {
@@ -1300,8 +1314,10 @@ fn take_step(
   soon = now + 1m * rng.below(240)
   step = steps[rng.below(steps.size)]
   match step {
-    :request | :emergency => {
+    :request | :emergency | :follow => {
       (observation, emergency) = (rng.below(100), step is :emergency)
+      listed = (before.order + before.waiting).map(each => each.id)
+      after = listed.filter(_ => step is :follow and rng.below(listed.size) < 2)
       body = json.object()
         .put("system", system)
         .put("summary", "a release")
@@ -1310,6 +1326,7 @@ fn take_step(
         .put("rollback_minutes", 15)
         .put("not_before", soon)
         .put("emergency", emergency)
+        .put("after", after.first_items(10))
 
       var reply = client.post("/releases", body.finish())
       if emergency { reply = act(ida, reply.text_at("id"), "approve") }
@@ -1320,9 +1337,14 @@ fn take_step(
     }
     :report => if not before.order.is_empty() {
       id = before.order[rng.below(min(before.order.size, 3))].id
-      if act(ida, id, ["fail", "fail", "succeed", "cancel"][rng.below(4)]).status() == 200 {
+      action = ["fail", "fail", "succeed", "cancel"][rng.below(4)]
+      if act(ida, id, action).status() == 200 {
+        if action != "succeed" { referee.fallen_through.add(id) }
         return id
       }
+    }
+    :drop => if before.waiting.first_where(each => not each.waiting_for.is_empty()) is some(held) {
+      expect drop(ida, held.id, held.after[rng.below(held.after.size)]).status() == 200
     }
     :clear => if before.failures.first() is some(failed) {
       expect act(ida, failed.id, "clear").status() == 200
@@ -1362,6 +1384,7 @@ fn set_daily_hours(by: TestClient, name: Str, from: Int, until: Int) -> Reply {
 
 test "a busy day or two passes the referee" with scenarios {
   set_time_limit(5m)
+  steps = each(plain_steps, steps_with_followers)
   var rng = random.new(each(0..8))
   with_company(company => {
     var referee = Referee {
@@ -1379,7 +1402,7 @@ test "a busy day or two passes the referee" with scenarios {
     for _ in 0..100 {
       wait(1m * rng.below(40))
       (now, before) = (Clock.now().round_down(1m), read_calendar(company.ida))
-      closed = take_step(company, edit referee, edit rng, before, now)
+      closed = take_step(company, edit referee, edit rng, steps, before, now)
       referee.judge(before, read_calendar(company.ida), closed, now)
     }
   })
