@@ -1,6 +1,7 @@
 #!/usr/bin/env python3
 """Loads the built server, displaces every release, and then kills and restarts it.
 
+It does that twice, and the second time each routine release follows the ten before it.
 With --full it reaches every quota, which takes minutes. Otherwise it uses a tenth of each.
 """
 import datetime
@@ -19,8 +20,8 @@ TOMORROW = datetime.datetime.now(datetime.timezone.utc) + datetime.timedelta(day
 slowest = {}
 
 
-def start_server():
-    settings = {**os.environ, "ADMIN_NAME": "ida", "ADMIN_PASSWORD": PASSWORD}
+def start_server(data):
+    settings = {**os.environ, "DATA": data, "ADMIN_NAME": "ida", "ADMIN_PASSWORD": PASSWORD}
     with open("server.log", "a") as log:
         server = subprocess.Popen(
             [os.environ["PROGRAM"]], env=settings, stdout=subprocess.PIPE, stderr=log
@@ -57,7 +58,7 @@ def system(number):
     return f"{number:04}".rjust(64, "s")
 
 
-def ask(token, number, emergency=False, status=201, days=0):
+def ask(token, number, emergency=False, status=201, days=0, after=()):
     release = {
         "system": system(number),
         "summary": "\N{SNOWMAN}" * 200,
@@ -66,6 +67,7 @@ def ask(token, number, emergency=False, status=201, days=0):
         "rollback_minutes": 5,
         "not_before": later(days=days),
         "emergency": emergency,
+        "after": after,
     }
     return call(token, "POST", "/releases", body=release, status=status)
 
@@ -89,7 +91,7 @@ def record_system(ida, number, dependencies, status=200):
     return call(ida, "PUT", "/systems/*", system(number), {"depends_on": depends_on}, status)
 
 
-def fill(ida):
+def fill(ida, has_followers):
     # Each system depends on the ten before it, in a ring, so that every two are related.
     for dependencies in [0, 10]:
         for number in range(SYSTEMS):
@@ -99,9 +101,10 @@ def fill(ida):
         freeze = {"from": later(hours=16 * n + 8), "until": later(hours=16 * n + 9), "reason": "sale"}
         last = call(ida, "POST", "/freezes", body=freeze, status=201)
 
+    ids = []
     for n in range(RELEASES):
         developer = add_developer(ida, f"developer{n}")
-        ask(developer, n)
+        ids.append(ask(developer, n, after=ids[-10:] if has_followers else [])["id"])
 
     # One developer's script can't shut out the admin's emergency.
     emergencies = [ask(developer, n, emergency=True) for n in range(10)]
@@ -154,28 +157,48 @@ def fail_twice(ida):
         assert routine_ids(call(ida, "GET", "/calendar")["order"]) == before
 
 
-def main():
-    server = start_server()
+def hold_everything(ida):
+    first, *rest = routine_ids(call(ida, "GET", "/calendar")["order"])
+    assert len(call(ida, "POST", "/releases/*/cancel", first)["moved"]) == len(rest)
+    waiting = call(ida, "GET", "/calendar")["waiting"]
+    assert [release["id"] for release in waiting] == rest
+    assert all(release["waiting_for"] == release["after"] for release in waiting)
+
+    # The last drop frees them all.
+    for follower in reversed(rest[:10]):
+        dropped = call(ida, "DELETE", "/releases/*", f"{follower}/after/{first}")
+    assert len(dropped["moved"]) == len(rest)
+    assert routine_ids(call(ida, "GET", "/calendar")["order"]) == rest
+
+
+def run(has_followers):
+    data = "with-followers" if has_followers else "without-followers"
+    slowest.clear()
+    server = start_server(data)
     try:
         ida = log_in("ida")
-        fill(ida)
+        fill(ida, has_followers)
         displace_everything(ida)
         if FULL:
             fail_twice(ida)
+        if has_followers:
+            hold_everything(ida)
         for route in ["/systems", "/systems/*", "/systems/*/suspects", "/releases", "/freezes", "/people"]:
             call(ida, "GET", route, system(0))
 
         calendar = call(ida, "GET", "/calendar")
         server.kill()
         server.wait()
-        server = start_server()
+        server = start_server(data)
         assert call(ida, "GET", "/calendar") == calendar, "the calendar didn't survive a kill"
         server.terminate()
         assert server.wait(10) == 0, "the server didn't stop cleanly"
     finally:
         server.kill()
+        print(data)
         for label, seconds in slowest.items():
             print(f"{seconds:6.3f} s  {label}")
 
 
-main()
+run(has_followers=False)
+run(has_followers=True)
