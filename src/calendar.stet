@@ -5,7 +5,7 @@ import error
 import ./line { InLine }
 import ./order { are_turns_unique }
 import ./planner { Job, Slot, Standing }
-import ./promises { fits, is_blocked, is_free }
+import ./promises { fits, is_after_prerequisites, is_blocked, is_free, is_held }
 import ./release { Release, Stage }
 import ./spans { Minute, Span }
 import ./state { State }
@@ -24,7 +24,7 @@ pub fn book(edit state: State, id: Str, take release: Release, now: Minute) {
         stage: saved.stage,
         blocked_by: saved.blocked_by,
       })
-      and if is_blocked(old state, release) {
+      and if is_blocked(old state, release) or is_held((old state).releases, release) {
         saved.stage is :unplaced
       } else {
         saved.stage is :booked(start)
@@ -47,6 +47,9 @@ pub fn book(edit state: State, id: Str, take release: Release, now: Minute) {
   }
 
   claim if succeeds and promises.is_sound(old state, now) { promises.is_sound(state, now) }
+  claim if succeeds and are_turns_unique(old state) and order.followers_are_behind(old state, now) {
+    order.followers_are_behind(state, now)
+  }
 
   var survey = Survey(state, now)
   job = survey.job(release, :unplaced, off_duty(state, release.owner.id, survey.facts.horizon))
@@ -66,12 +69,19 @@ pub fn book(edit state: State, id: Str, take release: Release, now: Minute) {
   prove every start: Int {
     if has_no_row {
       planner.may_start(survey.facts, job, taken, start)
-        == is_opening(state, id, release, start, now)
+        == (fits(state, release, start, now) and is_free(state, id, release, start))
     }
   }
 
   ends = release.after.map(other => state.prerequisite(other).frees_followers_at())
   from = ends.filter_map(end => end).max() else now
+  prove ends.has(none) == is_held(state.releases, release)
+  prove every start: Int {
+    if now < start {
+      (from <= start) == is_after_prerequisites(state.releases, release, start)
+    }
+  }
+
   start = planner.first_opening(survey.facts, job, taken, from) else fail error.conflict(
     "the next {horizon_days} days have no {job.length} free minutes in a row within your hours",
     code: "no_opening",
@@ -85,7 +95,9 @@ pub fn book(edit state: State, id: Str, take release: Release, now: Minute) {
 }
 
 spec fn is_opening(state: State, id: Str, release: Release, start: Minute, now: Minute) -> Bool {
-  fits(state, release, start, now) and is_free(state, id, release, start)
+  fits(state, release, start, now)
+    and is_free(state, id, release, start)
+    and is_after_prerequisites(state.releases, release, start)
 }
 
 // A release whose booking has changed, and the start that it had.
@@ -126,7 +138,9 @@ pub fn replan(edit state: State, now: Minute) -> Replanned {
   claim promises.are_well_booked(state, now)
   claim if promises.have_no_clash(old state, now) { promises.have_no_clash(state, now) }
   claim if are_turns_unique(old state) {
-    are_turns_unique(state) and order.is_kept(old state, state, now)
+    are_turns_unique(state)
+      and order.is_kept(old state, state, now)
+      and order.followers_are_behind(state, now)
   }
 
   claim if are_turns_unique(old state) {
@@ -148,6 +162,9 @@ pub fn replan(edit state: State, now: Minute) -> Replanned {
   proof is_well_booked(run)
   proof is_prompt(run)
   prove if are_turns_unique(before) { order.is_kept(before, state, now) } by { keeps_order(run) }
+  prove if are_turns_unique(before) { order.followers_are_behind(state, now) } by {
+    keeps_followers_behind(run)
+  }
 
   moves = in_line.filter_map(entry => {
     was = entry.release.slot()

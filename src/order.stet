@@ -1,6 +1,6 @@
 // What the calendar promises about the order of the line, said of the stored rows before and after
 // a change. Like promises.stet, it never runs, and calls none of the code that it judges.
-import ./promises { collides, fits, is_blocked }
+import ./promises { collides, ends_after, fits, is_after_prerequisites, is_blocked, is_held }
 import ./release { Release }
 import ./spans { Minute }
 import ./state { State }
@@ -71,6 +71,24 @@ pub spec fn newcomers_go_last(before: State, after: State) -> Bool {
   }
 }
 
+// Each release in line is behind those of its prerequisites that are in line too.
+pub spec fn followers_are_behind(state: State, now: Minute) -> Bool {
+  opaque
+  every id: Text {
+    if state.releases.row(id) is some(release) and release.is_in_line(now) {
+      every other_id in release.after {
+        state.releases.row(other_id) is some(other)
+          and if other.is_in_line(now) { is_ahead(other, release) }
+      }
+    }
+  }
+}
+
+pub proof fn time_keeps_followers_behind(state: State, now: Minute, later: Minute) {
+  require followers_are_behind(state, now), now <= later
+  claim followers_are_behind(state, later)
+}
+
 // Rule 5 of NOTES.md, for the releases that are in line both before and after a change.
 pub spec fn is_kept(before: State, after: State, now: Minute) -> Bool {
   every mine: Text {
@@ -134,7 +152,9 @@ pub spec fn is_open_to(
   start: Minute,
   now: Minute,
 ) -> Bool {
-  fits(after, was, start, now) and not is_blocked(after, was) and every other_id: Text {
+  is_allowed =
+    fits(after, was, start, now) and not is_blocked(after, was) and is_ready(after, id, start)
+  is_allowed and every other_id: Text {
     if other_id != id
         and before.releases.row(other_id) is some(other_was)
         and after.releases.row(other_id) is some(other)
@@ -145,8 +165,24 @@ pub spec fn is_open_to(
   }
 }
 
-// Only its owner's related bookings hold up a release. One that was waiting held up nobody, so
-// going before it isn't overtaking it.
+// Whether all the prerequisites that the release still has are over by `start`.
+pub spec fn is_ready(after: State, id: Str, start: Minute) -> Bool {
+  after.releases.row(id) is some(release)
+    and not is_held(after.releases, release)
+    and is_after_prerequisites(after.releases, release, start)
+}
+
+// Whether `start` is no earlier than each prerequisite's end, or than its place if it's waiting.
+pub spec fn is_behind_prerequisites(after: State, release: Release, start: Minute) -> Bool {
+  every id in release.after {
+    if after.releases.row(id) is some(other) {
+      not ends_after(other, start) and if other.stage is :displaced(place) { place <= start }
+    }
+  }
+}
+
+// Apart from its prerequisites, only its owner's related bookings hold up a release. One that was
+// waiting held up nobody, so going before it isn't overtaking it.
 pub spec fn would_overtake(
   after: State,
   was: Release,
@@ -215,7 +251,8 @@ pub spec fn places_stay(before: State, after: State, now: Minute) -> Bool {
         and release.stage is :displaced(place) {
       every start: Int {
         if is_in_turn(before, after, id, was, start, now)
-            and overtakes_nobody(before, after, id, was, start, now) {
+            and overtakes_nobody(before, after, id, was, start, now)
+            and is_behind_prerequisites(after, release, start) {
           place <= start
         }
       }
@@ -224,7 +261,7 @@ pub spec fn places_stay(before: State, after: State, now: Minute) -> Bool {
 }
 
 // My routine booking moves only if its time is taken or no longer allowed, or to stay behind a
-// related booking of my own.
+// prerequisite or a related booking of my own.
 pub spec fn bookings_stay(before: State, after: State, now: Minute) -> Bool {
   every id: Text {
     if before.releases.row(id) is some(was)

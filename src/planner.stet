@@ -194,7 +194,17 @@ pub fn plan(facts: Facts, holds: [Slot], line: [Job]) -> List<Standing> {
 
     last_displaced = place_of_displaced(facts, job, line[..at], standings)
     ready = readiness(job, line[..at], standings)
+    prove if is_settled(facts, holds, line) and job.standing is :booked(start) {
+      (every prerequisite in job.after { prerequisite.is_settled_by(line[..at], start) })
+        and not is_held(standings, job)
+        and is_behind_prerequisites(line[..at], standings, job, start)
+        and not ready.is_held
+        and ready.from <= start
+    }
+
     standing = next_standing(facts, job, taken, ready, last_own, last_displaced)
+    prove is_prompt(facts, holds, line[..at], standings, job, standing)
+    prove heeds_prerequisites(line[..at], standings, job, standing)
     if standing is :booked(start) {
       taken.push(Slot { system: job.system, span: Span { start, end: start + job.length } })
     }
@@ -255,6 +265,7 @@ pub spec fn heeds_prerequisites(
 ) -> Bool {
   opaque
   (if standing is :booked(_) { not is_held(standings, job) })
+    and (if standing is :displaced(_) { job.place() is not none })
     and if standing.place() is some(place) { is_behind_prerequisites(ahead, standings, job, place) }
 }
 

@@ -66,7 +66,28 @@ pub spec fn is_free(state: State, id: Str, release: Release, start: Minute) -> B
   }
 }
 
-// Rules 1, 2 and 4 of NOTES.md, for each booking that's yet to begin.
+// Whether its followers can count on it. It hasn't failed or been canceled, and isn't waiting for a
+// time or for approval.
+pub spec fn has_time(release: Release) -> Bool { release.stage is :booked(_) | :succeeded(_) }
+
+pub spec fn ends_after(release: Release, minute: Minute) -> Bool {
+  (release.stage is :booked(start) and minute < release.end_from(start))
+    or (release.stage is :succeeded(slot) and minute < slot.end)
+}
+
+// Whether one of its prerequisites has no time.
+pub spec fn is_held(releases: Releases, release: Release) -> Bool {
+  any id in release.after { not (releases.row(id) is some(other) and has_time(other)) }
+}
+
+// Whether each of its prerequisites that has a time is over by `start`.
+pub spec fn is_after_prerequisites(releases: Releases, release: Release, start: Minute) -> Bool {
+  every id in release.after {
+    if releases.row(id) is some(other) { not ends_after(other, start) }
+  }
+}
+
+// Rules 1, 2, 4 and 10 of NOTES.md, for each booking that's yet to begin.
 pub spec fn are_well_booked(state: State, now: Minute) -> Bool {
   opaque
   every id: Text {
@@ -74,6 +95,8 @@ pub spec fn are_well_booked(state: State, now: Minute) -> Bool {
       fits(state, release, start, now)
         and not is_blocked(state, release)
         and is_free(state, id, release, start)
+        and not is_held(state.releases, release)
+        and is_after_prerequisites(state.releases, release, start)
     }
   }
 }
@@ -106,4 +129,25 @@ pub spec fn is_sound(state: State, now: Minute) -> Bool {
 pub proof fn time_keeps_it_sound(state: State, now: Minute, later: Minute) {
   require is_sound(state, now), now <= later
   claim is_sound(state, later)
+}
+
+// The harm that prerequisites are for. When my release's time comes, whatever it needs has had its
+// whole rollout and observation, and isn't known to have failed or been called off.
+pub proof fn nothing_runs_before_what_it_needs(
+  state: State,
+  now: Minute,
+  mine: Text,
+  needed: Text,
+) {
+  require is_sound(state, now)
+  claim if state.releases.row(mine) is some(release)
+      and release.stage is :booked(begins)
+      and begins == now + 1
+      and release.after.has(needed) {
+    state.releases.row(needed) is some(other) and match other.stage {
+      :booked(start) => start + other.rollout + other.observation <= now
+      :succeeded(_) => true
+      else => false
+    }
+  }
 }

@@ -1,6 +1,7 @@
 // One release, and the stages that it goes through. A booked release is taken to begin at its
 // booked time, so nobody has to start it.
 import error
+import ./promises
 import ./spans { Minute, Span }
 import ./state { Remark, SystemName }
 
@@ -103,6 +104,11 @@ pub fn Release.has_begun(self, now: Minute) -> Bool { @slot() is some(slot) and 
 
 // The minute from which its followers may begin. While it has none, they wait.
 pub fn Release.frees_followers_at(self) -> Minute? {
+  claim (result is not none) == promises.has_time(self)
+  claim every minute: Minute {
+    promises.ends_after(self, minute) == (result is some(end) and minute < end)
+  }
+
   match @stage {
     :booked(start) => start + @length()
     :succeeded(slot) => slot.end

@@ -139,6 +139,7 @@ inline fn State.all_edits(self, before: State, rule: fn(Release, Release) -> Boo
 
 pub proof fn a_new_calendar_is_sound(now: Minute) {
   claim promises.is_sound(State {}, now) and order.are_turns_unique(State {})
+  claim order.followers_are_behind(State {}, now)
 }
 
 pub const database = saved_state.Database<State>.new()
@@ -267,6 +268,11 @@ pub State is saved_state.Stored {
 
       // Displaced releases keep their order.
       proved require if order.are_turns_unique(before) { order.is_kept(before, after, now) }
+
+      // A follower stays behind its prerequisites in line, even while it waits.
+      proved require if order.are_turns_unique(before) and order.followers_are_behind(before, now) {
+        order.followers_are_behind(after, now)
+      }
 
       // Nobody can put off someone's release for no reason.
       proved require order.bookings_stay(before, after, now)

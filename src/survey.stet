@@ -143,10 +143,15 @@ pub fn Survey.jobs(self, state: State, in_line: [InLine]) -> List<Job> {
     @is_job_of(state, result[at], entry.release) and result[at].standing == entry.standing
   }
 
+  claim every at in 0..in_line.size { @has_prerequisites(state, in_line, at, result[at].after) }
+
   var off_duty_of = Map<Text, Frozen<List<Span>>>(), jobs = List<Job>()
   var positions = Map<Text, Int>()
   for at, entry in in_line {
     invariant every id, spans in off_duty_of { is_off_duty(state, id, @facts.horizon, spans) }
+    invariant every id, position in positions { 0 <= position < at and in_line[position].id == id }
+    invariant jobs.size == at
+    invariant every done in 0..at { @has_prerequisites(state, in_line, done, jobs[done].after) }
 
     owner = entry.release.owner.id
     spans = off_duty_of.get_or_insert_by(owner, () => off_duty(state, owner, @facts.horizon))
@@ -158,8 +163,45 @@ pub fn Survey.jobs(self, state: State, in_line: [InLine]) -> List<Job> {
   jobs
 }
 
+// Whether `after` describes the prerequisites of the release that's at `at` in line.
+pub spec fn Survey.has_prerequisites(
+  self,
+  state: State,
+  in_line: [InLine],
+  at: Int,
+  after: [Prerequisite],
+) -> Bool {
+  opaque
+  0 <= at < in_line.size
+    and after.size == in_line[at].release.after.size
+    and every index, id in in_line[at].release.after {
+      match after[index] {
+        :in_line(position) => 0 <= position < at and in_line[position].id == id
+        else => @is_out_of_line(state, id, after[index])
+      }
+    }
+}
+
+// Whether the release with this id isn't in line, and is as `prerequisite` says.
+pub spec fn Survey.is_out_of_line(self, state: State, id: Str, prerequisite: Prerequisite) -> Bool {
+  state.releases.row(id) is some(release)
+    and not release.is_in_line(@now)
+    and match (prerequisite, release.stage) {
+      (:ends(end), :booked(start)) => end == release.end_from(start)
+      (:ends(end), :succeeded(slot)) => end == slot.end
+      (:holds, _) => not promises.has_time(release)
+      else => false
+    }
+}
+
 // `ahead` has the position of each release that's ahead of the follower in line.
 fn Survey.prerequisite(self, state: State, ahead: Map<Text, Int>, id: Str) -> Prerequisite {
+  claim if result is :in_line(at) {
+    ahead.get(id) == at
+  } else {
+    @is_out_of_line(state, id, result)
+  }
+
   if ahead.get(id) is some(at) { return :in_line(at) }
   release = state.prerequisite(id)
   if line.standing_of(release, @now) is not none { panic("a follower is behind its prerequisites") }

@@ -17,6 +17,9 @@ spec fn Replanning.is_read(self) -> Bool {
     and @survey.has_slots(false, @holds)
     and line.is_line_of(@before.releases, @survey.now, @in_line)
     and @jobs.size == @in_line.size
+    and (every at in 0..@in_line.size {
+      @survey.has_prerequisites(@before, @in_line, at, @jobs[at].after)
+    })
     and every at, entry in @in_line {
       @survey.is_job_of(@before, @jobs[at], entry.release) and @jobs[at].standing == entry.standing
     }
@@ -26,6 +29,9 @@ spec fn Replanning.is_planned(self) -> Bool {
   @standings.size == @jobs.size
     and (every at in 0..@jobs.size {
       planner.is_sound(@survey.facts, @holds, @jobs[at], @standings[at])
+    })
+    and (every at in 0..@jobs.size {
+      planner.heeds_prerequisites(@jobs[..at], @standings[..at], @jobs[at], @standings[at])
     })
     and every later in 0..@jobs.size {
       every earlier in 0..later {
@@ -67,6 +73,123 @@ proof fn is_well_booked(run: Replanning) {
     }
   } by {
     booking_is_good(run, at)
+  }
+
+  prove every at in 0..run.in_line.size {
+    if run.after.releases.row(run.in_line[at].id) is some(release)
+        and release.stage is :booked(start) {
+      not is_held(run.after.releases, release)
+        and is_after_prerequisites(run.after.releases, release, start)
+    }
+  } by {
+    booking_is_ready(run, at)
+  }
+}
+
+proof fn booking_is_ready(run: Replanning, at: Int) {
+  require run.is_read(), run.is_planned(), run.is_saved(), 0 <= at < run.in_line.size
+  claim if run.after.releases.row(run.in_line[at].id) is some(release)
+      and release.stage is :booked(start) {
+    not is_held(run.after.releases, release)
+      and is_after_prerequisites(run.after.releases, release, start)
+  }
+
+  if run.after.releases.row(run.in_line[at].id) is some(release)
+      and release.stage is :booked(start) {
+    prove run.standings[at] == :booked(start)
+    prerequisites_agree(run, at, release, start)
+  }
+}
+
+// What the planner is told of a job's prerequisites is true of their rows, once those are saved.
+proof fn prerequisites_agree(run: Replanning, at: Int, release: Release, start: Minute) {
+  require run.is_read(), run.is_saved(), 0 <= at < run.in_line.size
+  require release.after == run.in_line[at].release.after
+  claim planner.is_held(run.standings[..at], run.jobs[at]) == is_held(run.after.releases, release)
+  claim planner.is_behind_prerequisites(run.jobs[..at], run.standings[..at], run.jobs[at], start)
+    == order.is_behind_prerequisites(run.after, release, start)
+
+  prove run.survey.has_prerequisites(run.before, run.in_line, at, run.jobs[at].after)
+  prove run.jobs[at].after.size == release.after.size
+  prove every index in 0..release.after.size { run.agrees_on(at, index, start) } by {
+    prerequisite_agrees(run, at, index, start)
+  }
+}
+
+spec fn Replanning.agrees_on(self, at: Int, index: Int, start: Minute) -> Bool {
+  0 <= at < min(@jobs.size, @standings.size)
+    and @jobs[at].after.get(index) is some(prerequisite)
+    and @in_line.get(at) is some(entry)
+    and entry.release.after.get(index) is some(id)
+    and @after.releases.row(id) is some(other)
+    and prerequisite.has_time(@standings[..at]) == promises.has_time(other)
+    and prerequisite.is_passed_by(@jobs[..at], @standings[..at], start)
+      == (not promises.ends_after(other, start)
+        and if other.stage is :displaced(place) { place <= start })
+}
+
+proof fn prerequisite_agrees(run: Replanning, at: Int, index: Int, start: Minute) {
+  require run.is_read(), run.is_saved(), 0 <= at < run.in_line.size
+  require 0 <= index < run.in_line[at].release.after.size
+  claim run.agrees_on(at, index, start)
+
+  prove run.survey.has_prerequisites(run.before, run.in_line, at, run.jobs[at].after)
+  prove run.jobs[at].after.size == run.in_line[at].release.after.size
+
+  id = run.in_line[at].release.after[index]
+  if run.jobs[at].after[index] is :in_line(position) {
+    prove 0 <= position < at and run.in_line[position].id == id
+    prove line.is_saved(run.in_line[position], run.standings[position], run.after.releases.row(id))
+    prove run.jobs[position].length == run.in_line[position].release.end_from(0)
+  } else {
+    prove run.survey.is_out_of_line(run.before, id, run.jobs[at].after[index])
+    prove identical(run.after.releases.row(id), run.before.releases.row(id))
+  }
+}
+
+proof fn keeps_followers_behind(run: Replanning) {
+  require run.is_read(), run.is_planned(), run.is_saved(), are_turns_unique(run.before)
+  require line.is_in_order(run.in_line), line.keeps_ties(run.after, run.in_line, run.in_line.size)
+  claim order.followers_are_behind(run.after, run.survey.now)
+
+  prove every at, entry in run.in_line {
+    every index in 0..entry.release.after.size {
+      run.after.releases.row(entry.id) is some(release)
+        and run.after.releases.row(entry.release.after[index]) is some(other)
+        and if other.is_in_line(run.survey.now) { order.is_ahead(other, release) }
+    }
+  } by {
+    follower_is_behind(run, at, index)
+  }
+}
+
+proof fn follower_is_behind(run: Replanning, at: Int, index: Int) {
+  require run.is_read(), run.is_planned(), run.is_saved(), are_turns_unique(run.before)
+  require line.is_in_order(run.in_line), line.keeps_ties(run.after, run.in_line, run.in_line.size)
+  require 0 <= at < run.in_line.size, 0 <= index < run.in_line[at].release.after.size
+  claim run.after.releases.row(run.in_line[at].id) is some(release)
+    and run.after.releases.row(run.in_line[at].release.after[index]) is some(other)
+    and if other.is_in_line(run.survey.now) { order.is_ahead(other, release) }
+
+  (entry, job) = (run.in_line[at], run.jobs[at])
+  id = entry.release.after[index]
+  prove run.survey.has_prerequisites(run.before, run.in_line, at, job.after)
+  prove job.after.size == entry.release.after.size
+  prove not entry.release.is_emergency
+  if job.after[index] is :in_line(position) {
+    prove 0 <= position < at and run.in_line[position].id == id
+    prove order.is_ahead(run.in_line[position].release, entry.release)
+    prove planner.heeds_prerequisites(run.jobs[..at], run.standings[..at], job, run.standings[at])
+    prove if run.standings[at].place() is some(place) {
+      job.after[index].is_passed_by(run.jobs[..at], run.standings[..at], place)
+    }
+
+    prove if run.standings[at] is :booked(_) { run.standings[position] is :booked(_) }
+    prove planner.is_sound(run.survey.facts, run.holds, run.jobs[position], run.standings[position])
+    prove planner.is_sound(run.survey.facts, run.holds, job, run.standings[at])
+  } else {
+    prove run.survey.is_out_of_line(run.before, id, job.after[index])
+    prove identical(run.after.releases.row(id), run.before.releases.row(id))
   }
 }
 
@@ -201,6 +324,12 @@ proof fn one_is_prompt(run: Replanning, at: Int, start: Minute) {
         )
     }
 
+    if run.after.releases.row(entry.id) is some(release) {
+      prove order.is_behind_prerequisites(run.after, release, start)
+      prerequisites_agree(run, at, release, start)
+    }
+
+    prove planner.is_behind_prerequisites(ahead, standings, job, start)
     prove planner.is_open(facts, run.holds, ahead, standings, job, start)
     prove if job.place() is some(place) and place <= start {
       planner.is_behind_own(facts, ahead, standings, job, start)
@@ -216,7 +345,8 @@ spec fn Replanning.keeps_place_for(self, entry: InLine, start: Minute) -> Bool {
   if @after.releases.row(entry.id) is some(release)
       and release.stage is :displaced(place)
       and order.is_in_turn(@before, @after, entry.id, entry.release, start, @survey.now)
-      and order.overtakes_nobody(@before, @after, entry.id, entry.release, start, @survey.now) {
+      and order.overtakes_nobody(@before, @after, entry.id, entry.release, start, @survey.now)
+      and order.is_behind_prerequisites(@after, release, start) {
     place <= start
   }
 }
@@ -232,5 +362,8 @@ proof fn one_keeps_its_place(run: Replanning, at: Int, start: Minute) {
       and order.overtakes_nobody(run.before, run.after, entry.id, entry.release, start, now) {
     prove planner.is_behind_own(facts, ahead, standings, job, start)
     prove planner.is_behind_displaced(facts, ahead, standings, job, start)
+    if run.after.releases.row(entry.id) is some(release) {
+      prerequisites_agree(run, at, release, start)
+    }
   }
 }
