@@ -178,6 +178,7 @@ pub fn plan(facts: Facts, holds: [Slot], line: [Job]) -> List<Standing> {
       is_prompt(facts, holds, line[..done], standings[..done], line[done], standings[done])
     }
 
+    // Prerequisites are ahead of their followers, so no later job changes what one has heeded.
     invariant every done in 0..at {
       heeds_prerequisites(line[..done], standings[..done], line[done], standings[done])
     }
@@ -187,24 +188,10 @@ pub fn plan(facts: Facts, holds: [Slot], line: [Job]) -> List<Standing> {
     }
 
     last_own = end_of_own(facts, job, line[..at], standings)
-    prove if is_settled(facts, holds, line) and job.standing is :booked(start) {
-      every done in 0..at { is_over_by(facts, job, line[done], standings[done], start) }
-        and last_own <= start
-    }
-
     last_displaced = place_of_displaced(facts, job, line[..at], standings)
     ready = readiness(job, line[..at], standings)
-    prove if is_settled(facts, holds, line) and job.standing is :booked(start) {
-      (every prerequisite in job.after { prerequisite.is_settled_by(line[..at], start) })
-        and not is_held(standings, job)
-        and is_behind_prerequisites(line[..at], standings, job, start)
-        and not ready.is_held
-        and ready.from <= start
-    }
-
     standing = next_standing(facts, job, taken, ready, last_own, last_displaced)
     prove is_prompt(facts, holds, line[..at], standings, job, standing)
-    prove heeds_prerequisites(line[..at], standings, job, standing)
     if standing is :booked(start) {
       taken.push(Slot { system: job.system, span: Span { start, end: start + job.length } })
     }

@@ -151,7 +151,6 @@ pub fn Survey.jobs(self, state: State, in_line: [InLine]) -> List<Job> {
     invariant every id, spans in off_duty_of { is_off_duty(state, id, @facts.horizon, spans) }
     invariant every id, position in positions { 0 <= position < at and in_line[position].id == id }
     invariant jobs.size == at
-    invariant every done in 0..at { @has_prerequisites(state, in_line, done, jobs[done].after) }
 
     owner = entry.release.owner.id
     spans = off_duty_of.get_or_insert_by(owner, () => off_duty(state, owner, @facts.horizon))

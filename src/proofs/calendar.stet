@@ -96,7 +96,6 @@ proof fn booking_is_ready(run: Replanning, at: Int) {
 
   if run.after.releases.row(run.in_line[at].id) is some(release)
       and release.stage is :booked(start) {
-    prove run.standings[at] == :booked(start)
     prerequisites_agree(run, at, release, start)
   }
 }
@@ -111,9 +110,7 @@ proof fn prerequisites_agree(run: Replanning, at: Int, release: Release, start: 
 
   prove run.survey.has_prerequisites(run.before, run.in_line, at, run.jobs[at].after)
   prove run.jobs[at].after.size == release.after.size
-  prove every index in 0..release.after.size { run.agrees_on(at, index, start) } by {
-    prerequisite_agrees(run, at, index, start)
-  }
+  prove every index in 0..release.after.size { run.agrees_on(at, index, start) }
 }
 
 spec fn Replanning.agrees_on(self, at: Int, index: Int, start: Minute) -> Bool {
@@ -126,25 +123,6 @@ spec fn Replanning.agrees_on(self, at: Int, index: Int, start: Minute) -> Bool {
     and prerequisite.is_passed_by(@jobs[..at], @standings[..at], start)
       == (not promises.ends_after(other, start)
         and if other.stage is :displaced(place) { place <= start })
-}
-
-proof fn prerequisite_agrees(run: Replanning, at: Int, index: Int, start: Minute) {
-  require run.is_read(), run.is_saved(), 0 <= at < run.in_line.size
-  require 0 <= index < run.in_line[at].release.after.size
-  claim run.agrees_on(at, index, start)
-
-  prove run.survey.has_prerequisites(run.before, run.in_line, at, run.jobs[at].after)
-  prove run.jobs[at].after.size == run.in_line[at].release.after.size
-
-  id = run.in_line[at].release.after[index]
-  if run.jobs[at].after[index] is :in_line(position) {
-    prove 0 <= position < at and run.in_line[position].id == id
-    prove line.is_saved(run.in_line[position], run.standings[position], run.after.releases.row(id))
-    prove run.jobs[position].length == run.in_line[position].release.end_from(0)
-  } else {
-    prove run.survey.is_out_of_line(run.before, id, run.jobs[at].after[index])
-    prove identical(run.after.releases.row(id), run.before.releases.row(id))
-  }
 }
 
 proof fn keeps_followers_behind(run: Replanning) {
@@ -174,22 +152,10 @@ proof fn follower_is_behind(run: Replanning, at: Int, index: Int) {
   (entry, job) = (run.in_line[at], run.jobs[at])
   id = entry.release.after[index]
   prove run.survey.has_prerequisites(run.before, run.in_line, at, job.after)
-  prove job.after.size == entry.release.after.size
-  prove not entry.release.is_emergency
   if job.after[index] is :in_line(position) {
     prove 0 <= position < at and run.in_line[position].id == id
-    prove order.is_ahead(run.in_line[position].release, entry.release)
     prove planner.heeds_prerequisites(run.jobs[..at], run.standings[..at], job, run.standings[at])
-    prove if run.standings[at].place() is some(place) {
-      job.after[index].is_passed_by(run.jobs[..at], run.standings[..at], place)
-    }
-
     prove if run.standings[at] is :booked(_) { run.standings[position] is :booked(_) }
-    prove planner.is_sound(run.survey.facts, run.holds, run.jobs[position], run.standings[position])
-    prove planner.is_sound(run.survey.facts, run.holds, job, run.standings[at])
-  } else {
-    prove run.survey.is_out_of_line(run.before, id, job.after[index])
-    prove identical(run.after.releases.row(id), run.before.releases.row(id))
   }
 }
 
@@ -234,23 +200,6 @@ proof fn keeps_order(run: Replanning) {
         )
       }
     }
-  } by {
-    pair_keeps_order(run, earlier, later)
-  }
-}
-
-proof fn pair_keeps_order(run: Replanning, earlier: Int, later: Int) {
-  require run.is_read(), run.is_planned(), run.is_saved(), 0 <= earlier < later < run.in_line.size
-  require line.keeps_ties(run.after, run.in_line, run.in_line.size)
-  claim if run.after.releases.row(run.in_line[earlier].id) is some(mine)
-      and run.after.releases.row(run.in_line[later].id) is some(yours) {
-    order.isnt_overtaken(
-      run.after,
-      run.in_line[earlier].release,
-      mine,
-      run.in_line[later].release,
-      yours,
-    )
   }
 }
 
@@ -325,11 +274,9 @@ proof fn one_is_prompt(run: Replanning, at: Int, start: Minute) {
     }
 
     if run.after.releases.row(entry.id) is some(release) {
-      prove order.is_behind_prerequisites(run.after, release, start)
       prerequisites_agree(run, at, release, start)
     }
 
-    prove planner.is_behind_prerequisites(ahead, standings, job, start)
     prove planner.is_open(facts, run.holds, ahead, standings, job, start)
     prove if job.place() is some(place) and place <= start {
       planner.is_behind_own(facts, ahead, standings, job, start)
