@@ -41,7 +41,8 @@ Bodies are JSON, and times are RFC 3339. Fields marked ? may be left out. Every 
 
 | Route | Who | Body, or what it does |
 |-|-|-|
-| `POST /releases` | anyone | `system`, `summary`, `rollout_minutes`, `observation_minutes`, `rollback_minutes`, `not_before`?, `emergency`? |
+| `POST /releases` | anyone | `system`, `summary`, `rollout_minutes`, `observation_minutes`, `rollback_minutes`, `not_before`?, `emergency`?, `after`? (the ids of up to 10 prerequisites) |
+| `DELETE /releases/:id/after/:other` | owner, admin | Drops one prerequisite, until the release begins |
 | `POST /releases/:id/approve` | admin | Books an emergency, and returns the new `order` |
 | `POST /releases/:id/cancel` | owner, admin | Also how an admin turns an emergency down |
 | `POST /releases/:id/succeed` | owner, admin | Once the observation is over |
@@ -69,6 +70,11 @@ A release's `status` is `awaiting_approval`, `waiting` (with `blocked_by` if a f
 `canceled`. A write that can move bookings replies with `moved`, where each release has the start
 that it `was` booked for, and with `at_risk`. Nobody is notified, so owners have to look.
 
+A routine release begins only after the releases in its `after` have ended, whoever owns them, and it
+moves when it has to for that. While any is waiting, awaiting approval, failed, cleared or canceled, it
+waits, and lists those in `waiting_for`. Its `history` shows a prerequisite that was `dropped` as that
+action's `release`.
+
 ## How sure it is
 **Proved of the saved data, for every route,** including any that's added later:
 - No two releases are booked for the same minute, now or later, if they're on one system or a chain
@@ -77,25 +83,28 @@ that it `was` booked for, and with `at_risk`. Nobody is notified, so owners have
   outside their absences and every freeze.
 - No booking that's yet to begin is related to an uncleared failure, except an emergency on a system
   that has one of its own. That stays clear of each related failure's rollback time.
+- A booking that's yet to begin starts no sooner than the end of each of its prerequisites, and none of
+  those is waiting, awaiting approval, failed, cleared or canceled. A follower that waits stays behind
+  its prerequisites in line.
 - The bookings that one change displaces keep their order, even if they land on the same minute. One
   that has to wait keeps only its place in line, so the others may run before it.
 - A routine booking never moves earlier. It moves later only if its time is taken or no longer
-  allowed, or to stay behind a related booking of its owner's that was ahead of it. Two related
-  routine bookings of one person keep their order for as long as neither has to wait.
-- Waiting releases keep their order too. One goes back in line only to stay behind another, or behind
-  a related booking of its owner's.
+  allowed, or to stay behind a prerequisite, or a related booking of its owner's that was ahead of it.
+  Two related routine bookings of one person keep their order for as long as neither has to wait.
+- Waiting releases keep their order too. One goes back in line only to stay behind another, a
+  prerequisite or a related booking of its owner's.
 - A request moves nobody else. No release is lost, none moves once it has begun, and what was asked
-  for never changes.
+  for never changes, except that prerequisites can be dropped, one at a time, until it begins.
 - Only an admin approves an emergency, which can't be booked until then, clears a failure, reports a
   cleared one again, or changes systems, freezes and hours. Only its owner or an admin cancels or
-  reports on a release, and the history has each action under the right name.
+  reports on a release or drops a prerequisite, and the history has each action under the right name.
 
 **Proved of booking and replanning,** so that the rules above aren't met by booking nothing:
-- A routine request gets the earliest opening, or waits if a failure blocks it. `book` refuses it only
-  if the next 366 days have no opening.
+- A routine request gets the earliest opening after its prerequisites, or waits if a failure blocks it
+  or a prerequisite has no time. `book` refuses it only if the next 366 days have no such opening.
 - Each replanning gives an emergency the earliest time that's left by what has begun, by failures and
   by earlier emergencies. No failure blocks one on a failed system. A displaced release gets the
-  earliest time that keeps it in order.
+  earliest time that keeps it in order, as soon as no failure or prerequisite holds it.
 - Systems with no chain between them never count as related, and each minute of a shift counts as on
   duty. Each release whose start changes is among the moves that replanning returns.
 - Success can be reported just when a booked release's observation is over. Failure can be reported
@@ -111,16 +120,19 @@ requests or replies. New facts can still cut into a release that has begun, as N
 can the rollback of a failure that's reported late.
 
 **Checked on every change as well,** which isn't saved if it fails: that bookings which are yet to
-begin are apart, leave time for a rollback and respect failures, and the last two rules of the first
-list. The check of bookings shares the code for slots, hours and relations with the planner, and
-that code is proved against separate definitions. Order isn't checked as the server runs. That nobody
-adds an eleventh emergency awaiting approval is checked in this way, and isn't proved.
+begin are apart, leave time for a rollback, respect failures and come after their prerequisites, and
+the last two rules of the first list. The check of bookings shares the code for slots, hours and
+relations with the planner, and that code is proved against separate definitions. Order isn't checked
+as the server runs. That nobody adds an eleventh emergency awaiting approval is checked in this way,
+and isn't proved.
 
 **Only tested:** that a route passes on what was asked for, accepts a valid request within the
-quotas, and replans when it has freed some time; that leaving out `away` keeps a person's absences;
-what replies show, including their order, `blocked_by`, `at_risk` and the suspects; accounts, and that
-only an admin manages people; and recovery from crashes.
+quotas, refuses a bad `after`, and replans when it has freed some time or a follower; that leaving out
+`away` keeps a person's absences; what replies show, including their order, `blocked_by`,
+`waiting_for`, `at_risk` and the suspects; accounts, and that only an admin manages people; and recovery
+from crashes.
 
 Random changes are compared with a plain model of the line, and random days of requests
 are judged by a referee. `test/load.py` loads the built server, and `slow/largest.sh` takes it to every
-quota at once, where the slowest request took 0.6 s.
+quota at once, without prerequisites and with 10 on each release. Either way, the slowest request took
+0.6 s.
