@@ -16,12 +16,14 @@ None.
    begun.
 7. Only I or an admin can cancel or report on my release. Only an admin clears a failure or undoes
    that, or changes systems, freezes, hours and people.
-8. A release stays the request that its owner made, apart from prerequisites that are dropped. Its
+8. A release stays the request that was made, apart from dropped prerequisites and handovers. Its
    history has each action that was taken on it, under the name of whoever took it.
 9. My routine booking moves only if its time is taken or no longer allowed, or to stay behind a
    prerequisite or a related booking of my own.
 10. My release is never booked to begin before each of its prerequisites has ended, nor at all while
     one has no time, has failed or was canceled. Only I or an admin can drop one.
+11. Only I or an admin can hand my release over, and its history says who did, and to whom. A handover
+    changes who owns a release, and nothing else that was asked for.
 
 ## Other rules
 Booking
@@ -65,8 +67,21 @@ Prerequisites
   in `after`, and then 409 if the follower has begun or been canceled. A booked follower stays, and a
   waiting one is tried again from its place in line. Nothing adds a prerequisite later.
 
+Handovers
+- A handover gets 404 for an unknown release, then 403 unless it's by the owner or an admin, whatever
+  its body is. A bad body, or a name that's unknown or the owner's, then gets 400. Last, an emergency,
+  or a release that has begun or been canceled, gets 409 `wrong_stage`. A name's case doesn't matter.
+- The new owner needn't accept, and may be an admin. Whoever asked for the release keeps no rights to it.
+- From the handover on, the new owner's hours are the ones that count. A booking that fits them stays,
+  and one that doesn't is displaced from its place in line, which can move other people's. If it has no
+  opening, as with someone who has no hours, the handover is still made, and it and its followers wait.
+- A waiting release is tried again from its place in line, in the new owner's hours.
+- It takes along, and stays behind, the new owner's related releases, even in the move that the handover
+  causes. It's no longer tied to the old owner's, except by `after`.
+
 Displacement
-- An emergency, a freeze, a failure, new hours and a new dependency all displace in the same way.
+- An emergency, a freeze, a failure, new hours, a new dependency and a handover all displace in the same
+  way.
 - A routine booking that moves takes along its owner's related routine releases that are behind it.
   Someone else's booking behind it is displaced only if the two would overlap, or it's a follower.
   Otherwise it stays, even on the same system, and runs first.
