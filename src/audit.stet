@@ -17,9 +17,10 @@ pub fn check_bookings(before: State, after: State, now: Minute) -> Findings {
   has_new_facts = not has_same_failures or not after.has_facts_of(before)
   open = after.open_releases(now)
   to_check = open.filter(((id, release)) => {
-    release.stage is :booked(start)
-      and start > now
-      and (has_new_facts or before.releases.get(id)?.stage != release.stage)
+    :booked(start) = release.stage else return false
+    if start <= now { return false }
+    was = before.releases.get(id) else return true
+    has_new_facts or was.stage != release.stage or was.owner != release.owner
   })
 
   var findings = Findings {}

@@ -13,13 +13,14 @@ pub fn is_own_request(release: Release, user_id: Str, now: Minute) -> Bool {
   }
 }
 
-// Whether it's still the same owner's release of the same thing, with the same times. Until it
-// begins, it may lose a prerequisite.
+// Whether it's still a release of the same thing, with the same times. Until it begins, it may lose
+// a prerequisite, and a routine one may get a new owner.
 pub fn keeps_the_request(was: Release, release: Release, now: Minute) -> Bool {
-  Release { turn, stage, blocked_by, history, after, .. } = release
+  Release { owner, turn, stage, blocked_by, history, after, .. } = release
   release.is_emergency == was.is_emergency
-    and release == Release { ..was, turn, stage, blocked_by, history, after }
+    and release == Release { ..was, owner, turn, stage, blocked_by, history, after }
     and (after == was.after or (is_to_come(was.stage, now) and after.all(id => was.after.has(id))))
+    and (owner == was.owner or (is_to_come(was.stage, now) and not was.is_emergency))
 }
 
 pub fn follows_its_stages(was: Release, stage: Stage, now: Minute) -> Bool {
@@ -62,14 +63,18 @@ fn action_between(was: Stage, stage: Stage) -> Action? {
   }
 }
 
-// Whether someone who isn't an admin may give the release this stage and these prerequisites.
+fn is_amended(was: Release, release: Release) -> Bool {
+  release.after != was.after or release.owner != was.owner
+}
+
+// Whether someone who isn't an admin may give the release this stage, owner and prerequisites.
 pub fn developer_may(user_id: Str, was: Release, release: Release, now: Minute) -> Bool {
   action = action_between(was.stage, release.stage)
-    else return release.after == was.after or was.owner.id == user_id
+    else return not is_amended(was, release) or was.owner.id == user_id
 
   was.owner.id == user_id and match action {
     :canceled => is_to_come(was.stage, now)
-    :succeeded | :dropped(_) => true
+    :succeeded | :dropped(_) | :handed_over(_) => true
     :failed => was.stage is not :cleared(_)
     :approved | :cleared => false
   }
@@ -78,12 +83,18 @@ pub fn developer_may(user_id: Str, was: Release, release: Release, now: Minute) 
 // Whether the history has gained just what was done, in the name of the person who did it.
 pub fn is_recorded(was: Release, release: Release, user_id: Str, now: Minute) -> Bool {
   action = action_between(was.stage, release.stage)
-  if action is none and release.after == was.after { return release.history == was.history }
+  if action is none and not is_amended(was, release) { return release.history == was.history }
   event = release.history.last() else return false
-  is_what_was_done = if event.action is :dropped(id) {
-    action is none and release.after == was.after.filter(other => other != id)
-  } else {
-    action == event.action and release.after == was.after
+  is_what_was_done = match event.action {
+    :dropped(id) => action is none
+      and release.owner == was.owner
+      and release.after == was.after.filter(other => other != id)
+    :handed_over(to) => action is none
+      and release.owner == to
+      and to.id != was.owner.id
+      and release.after == was.after
+    :approved | :canceled | :succeeded | :failed | :cleared =>
+      action == event.action and not is_amended(was, release)
   }
 
   release.history[..release.history.size - 1] == was.history

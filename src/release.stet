@@ -21,7 +21,15 @@ pub type Stage =
   | cleared(slot: Span)
   | canceled(slot: Span?)  // It has a slot if it had begun.
 
-pub type Action = approved | canceled | succeeded | failed | cleared | dropped(prerequisite: Text)
+pub type Action =
+  | approved
+  | canceled
+  | succeeded
+  | failed
+  | cleared
+  | dropped(prerequisite: Text)
+  | handed_over(to: Person)
+
 pub data Event { action: Action, by: Person, at: Minute }
 
 pub data Release {
@@ -126,7 +134,7 @@ pub fn Release.has_fallen_through(self) -> Bool {
 pub fn Release.owner_may(self, member_id: Str, action: Action, now: Minute) -> Bool {
   @owner.id == member_id and match action {
     :canceled => not @has_begun(now)
-    :succeeded | :dropped(_) => true
+    :succeeded | :dropped(_) | :handed_over(_) => true
     :failed => @stage is not :cleared(_)
     :approved | :cleared => false
   }
@@ -138,6 +146,7 @@ pub fn Release.apply(edit self, take action: Action, take by: Person, now: Minut
   if action is :dropped(id) { _ = error.found(@after.find(id)) }
   @stage = @stage_after(action, now)
   if action is :dropped(id) { @after.retain(other => other != id) }
+  if action is :handed_over(to) { @owner = to }
   @blocked_by = none
   @history.push(Event { action, by, at: now })
 }
@@ -168,6 +177,10 @@ fn Release.stage_after(self, action: Action, now: Minute) -> Stage {
     succeeds == @is_in_line(now) and if succeeds { result == @stage }
   }
 
+  claim if action is :handed_over(_) {
+    succeeds == (not @is_emergency and @is_in_line(now)) and if succeeds { result == @stage }
+  }
+
   match (action, @stage) {
     (:approved, :awaiting_approval) => :unplaced
     (:approved, _) => fail wrong_stage("only an emergency that awaits approval can be approved")
@@ -191,6 +204,10 @@ fn Release.stage_after(self, action: Action, now: Minute) -> Stage {
     (:dropped(_), :unplaced | :displaced(_)) => @stage
     (:dropped(_), _) =>
       fail wrong_stage("only a release that's yet to begin can drop a prerequisite")
+    (:handed_over(_), :booked(start)) if not @is_emergency and now < start => @stage
+    (:handed_over(_), :unplaced | :displaced(_)) if not @is_emergency => @stage
+    (:handed_over(_), _) =>
+      fail wrong_stage("only a routine release that's yet to begin can be handed over")
   }
 }
 

@@ -227,7 +227,7 @@ pub State is saved_state.Stored {
     requests_stay =
       after.all_edits(before, (was, release) => conduct.keeps_the_request(was, release, now))
     kept_requests_stay =
-      tx.keeps_rule("a request changes only by dropping a prerequisite", requests_stay)
+      tx.keeps_rule("a request changes only by a drop or a handover", requests_stay)
     proved require kept_requests_stay
 
     stages_follow =

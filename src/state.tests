@@ -208,19 +208,21 @@ test "only an admin undoes a clearing, and that takes a whole new rollback time"
     == broken
 }
 
-test "nobody changes a release's owner, system, times or urgency" {
-  api = release_on("api", :booked(200))
+test "nobody changes a release's system, summary, times or urgency, even in a handover" {
+  var handed = state_with_colleague()
+  if each(false, true) { hand_over(edit handed, "api", "bo", by: "ida") }
+  api = handed.release("api")
   changed = each(
-    Release { ..api, owner: Person { id: "ida", name: "ida" } },
     Release { ..api, system: "db" },
+    Release { ..api, summary: "another release" },
     Release { ..api, observation: 0 },
     Release { ..api, rollback: 1 },
     Release { ..api, not_before: 1 },
     Release { ..api, is_emergency: true, stage: :unplaced },
   )
 
-  expect broken_by("ida", state => state.releases.put("api", changed))
-    == "a request changes only by dropping a prerequisite"
+  expect broken_from(state_with_colleague(), "ida", state => state.releases.put("api", changed))
+    == "a request changes only by a drop or a handover"
 }
 
 // Ann's blog release follows the one that's under way, and that follows two that are over.
@@ -261,7 +263,7 @@ test "a follower can't be saved before its prerequisite ends, or booked while th
 test "only its owner or an admin drops one prerequisite of a release that's yet to begin" {
   (unrecorded, changed) = (
     "the history has each action, and who took it",
-    "a request changes only by dropping a prerequisite",
+    "a request changes only by a drop or a handover",
   )
   (user_id, id, after, named, broken): (Str, Str, List<Text>, Text?, Str) = each(
     ("ann", "blog", ["begun", "older"], "old", ""),
@@ -289,6 +291,74 @@ test "only its owner or an admin drops one prerequisite of a release that's yet 
       )
     }
   }) == broken
+}
+
+fn person(name: Str) -> Person { Person { id: name, name } }
+
+// Bo works from minute 200, which just covers Ann's bookings.
+fn state_with_colleague(from: Str = "03:20") -> State {
+  var state = state_with_followers()
+  shift = Shift { days: [:thu], from, until: "10:00" }
+  state.hours.put("bo", Hours { zone: "UTC", shifts: [shift], away: [] })
+  state
+}
+
+fn set_owner(edit state: State, id: Str, name: Str) {
+  _ = state.releases.update(id, release => { release.owner = person(name) })
+}
+
+fn hand_over(edit state: State, id: Str, to: Str, by: Str) {
+  _ = state.releases.update(id, release => {
+    release.owner = person(to)
+    release.history.push(Event { action: :handed_over(person(to)), by: person(by), at: now })
+  })
+}
+
+test "only its owner or an admin hands over a routine release that's yet to begin" {
+  changed = "a request changes only by a drop or a handover"
+  (user_id, id, broken): (Str, Str, Str) = each(
+    ("ann", "api", ""),
+    ("ida", "api", ""),
+    ("bo", "api", "only its owner or an admin acts on a release"),
+    ("ida", "begun", changed),
+    ("ida", "old", changed),
+    ("ida", "patch", changed),
+  )
+
+  expect broken_from(state_with_colleague(), user_id, state => {
+    hand_over(edit state, id, "bo", by: user_id)
+  }) == broken
+}
+
+test "a release can't change hands unless its history says just who did that, and to whom" {
+  (before, rule) = (state_with_colleague(), "the history has each action, and who took it")
+  expect broken_from(before, "bo", state => set_owner(edit state, "api", "bo"))
+    == "only its owner or an admin acts on a release"
+  expect broken_from(before, "ida", state => set_owner(edit state, "api", "bo")) == rule
+  expect broken_from(before, "ida", state => hand_over(edit state, "api", "bo", by: "ann")) == rule
+  expect broken_from(before, "ida", state => hand_over(edit state, "api", "ann", by: "ida")) == rule
+
+  // Nor can it share an entry with another action.
+  to_bo = Action.handed_over(person("bo"))
+  (stage, after, action): (Stage, List<Text>, Action) = each(
+    (:booked(200), ["begun", "old", "older"], :handed_over(person("cy"))),
+    (:booked(200), ["begun", "older"], to_bo),
+    (:booked(200), ["begun", "older"], :dropped("old")),
+    (:canceled(none), ["begun", "old", "older"], to_bo),
+    (:canceled(none), ["begun", "old", "older"], :canceled),
+  )
+
+  expect broken_from(before, "ida", state => {
+    set_owner(edit state, "blog", "bo")
+    set_after(edit state, "blog", after)
+    record(edit state, "blog", stage, action, "ida")
+  }) == rule
+}
+
+test "a booking can't be handed over and left outside its new owner's hours" {
+  (before, to) = (state_with_colleague(from: "03:21"), each("bo", "cy"))
+  expect broken_from(before, "ann", state => hand_over(edit state, "api", to, by: "ann"))
+    == "a routine release leaves time for a rollback"
 }
 
 test "a new release can't be someone else's, or begin in the past" {

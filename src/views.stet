@@ -38,8 +38,8 @@ fn waiting_for(state: State, release: Release) -> List<Text> {
   release.after.filter(id => state.prerequisite(id).frees_followers_at() is none)
 }
 
-// `release` is the prerequisite that was dropped.
-data EventView is Json { action: Text, by: Text, at: Timestamp, release: Text? }
+// `release` is the prerequisite that was dropped, and `to` is who a handover made the owner.
+data EventView is Json { action: Text, by: Text, at: Timestamp, release: Text?, to: Text? }
 
 fn EventView.new(event: Event) -> EventView {
   EventView {
@@ -47,16 +47,18 @@ fn EventView.new(event: Event) -> EventView {
     by: event.by.name,
     at: timestamp_of(event.at),
     release: if event.action is :dropped(id) { id } else { none },
+    to: if event.action is :handed_over(person) { person.name } else { none },
   }
 }
 
 table name_of(action: Action) -> Str {
-  :approved   => "approved"
-  :canceled   => "canceled"
-  :succeeded  => "succeeded"
-  :failed     => "failed"
-  :cleared    => "cleared"
-  :dropped(_) => "dropped"
+  :approved       => "approved"
+  :canceled       => "canceled"
+  :succeeded      => "succeeded"
+  :failed         => "failed"
+  :cleared        => "cleared"
+  :dropped(_)     => "dropped"
+  :handed_over(_) => "handed_over"
 }
 
 pub data ReleaseView is Json {
