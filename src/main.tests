@@ -1278,6 +1278,154 @@ test "a follower that's asked for as its prerequisite is canceled isn't booked" 
   })
 }
 
+fn hand_over(by: TestClient, id: Str, to: Str) -> Reply {
+  by.post("/releases/{id}/handover", json.object().put("to", to).finish())
+}
+
+// A release's owner and start, such as "bo 08T09:00".
+fn owner_and_start(reply: Reply) -> Text { "{reply.text_at("owner")} {start_in(reply)}" }
+
+// Each entry of a release's history, such as "canceled by ann" or "handed_over by ann to bo".
+fn history_of(by: TestClient, id: Str) -> List<Text> {
+  json.parse(by.get("/releases/{id}").body).at("history").items().map(event => {
+    to = if event.at("to").opt_text() is some(name) { " to {name}" } else { "" }
+    "{event.at("action").text()} by {event.at("by").text()}{to}"
+  })
+}
+
+test "a handover keeps a release's slot and followers, and frees it from its old owner's hours"
+    with scenarios {
+  with_team((Company { ida, ann, .. }) => {
+    db = book_at(ann, "db", "08T09:00")
+    api = follow(ida, "api", [db], "08T10:00")
+    (hers, follower) = (ann.get("/releases/{db}").body, ida.get("/releases/{api}").body)
+    handed = hand_over(ann, db, "bo")
+    expect handed.status() == 200 and handed.text_at("id") == db
+    expect owner_and_start(handed) == "bo 08T09:00"
+    expect starts_in(handed, "moved") == [] and starts_in(handed, "at_risk") == []
+
+    event = `{"action":"handed_over","by":"ann","at":"2027-03-01T09:00:00Z","to":"bo"}`
+    expect ann.get("/releases/{db}").body == hers
+      .replace(`"owner":"ann"`, `"owner":"bo"`)
+      .replace(`"history":[]`, "\"history\":[{event}]")
+    expect ida.get("/releases/{api}").body == follower
+    expect starts_in(give_leave(ida, "ann", "08T00:00", "22T00:00"), "moved") == []
+  })
+}
+
+test "only a release's present owner or an admin hands it over" with scenarios {
+  with_team((Company { ida, ann, bo }) => {
+    db = book_at(ann, "db", "08T09:00")
+    expect hand_over(bo, db, "bo").status() == 403
+    expect hand_over(ida, db, "bo").status() == 200
+    expect act(ann, db, "cancel").status() == 403 and hand_over(ann, db, "ann").status() == 403
+    expect owner_and_start(hand_over(bo, db, "ann")) == "ann 08T09:00"
+    expect history_of(ann, db) == ["handed_over by ida to bo", "handed_over by bo to ann"]
+  })
+}
+
+test "a release that was handed over is canceled when its new owner leaves, and not its old one"
+    with scenarios {
+  with_team((Company { ida, ann, .. }) => {
+    (db, blog) = (book_at(ann, "db", "08T09:00"), book_at(ann, "blog", "08T09:00"))
+    _ = hand_over(ann, db, "bo")
+    _ = ida.delete("/people/ann")
+    expect status_of(ida, blog) == "canceled"
+    expect owner_and_start(ida.get("/releases/{db}")) == "bo 08T09:00"
+
+    saved = ida.get("/releases").body
+    kill()
+    start([])
+    expect ida.get("/releases").body == saved
+
+    _ = ida.delete("/people/bo")
+    expect status_of(ida, db) == "canceled"
+    expect history_of(ida, db) == ["handed_over by ann to bo", "canceled by ida"]
+  })
+}
+
+test "a follower that's handed over goes on waiting for its prerequisite" with scenarios {
+  with_team((Company { ida, ann, .. }) => {
+    fix = ask_emergency(ida, "db", "08T13:00")
+    blog = follow(ann, "blog", [fix], "waiting")
+    handed = hand_over(ann, blog, "bo")
+    expect owner_and_start(handed) == "bo waiting" and ids_in(handed, "waiting_for") == [fix]
+    _ = act(ida, fix, "approve")
+    expect owner_and_start(ida.get("/releases/{blog}")) == "bo 08T14:00"
+  })
+}
+
+test "a release that leave has moved doesn't come back when it's handed over" with scenarios {
+  with_team((Company { ida, ann, .. }) => {
+    db = book_at(ann, "db", "08T09:00")
+    expect starts_in(give_leave(ida, "ann", "08T00:00", "22T00:00"), "moved") == [(db, "22T09:00")]
+    expect owner_and_start(hand_over(ida, db, "bo")) == "bo 22T09:00"
+  })
+}
+
+test "a handover is refused for who asks, then for who it names, and then for the stage"
+    with scenarios {
+  with_team((Company { ida, ann, bo }) => {
+    db = book_at(ann, "db", "08T09:00")
+    bad_bodies = [
+      `{"to":"nobody"}`,
+      `{"to":"ann"}`,
+      `{"to":"Ann"}`,
+      `{"to":""}`,
+      `{"to":null}`,
+      `{}`,
+      "to",
+    ]
+    for is_canceled in [false, true] {
+      if is_canceled { _ = act(ann, db, "cancel") }
+      for body in bad_bodies {
+        expect ann.post("/releases/{db}/handover", body).status() == 400
+        expect ida.post("/releases/{db}/handover", body).status() == 400
+        expect bo.post("/releases/{db}/handover", body).status() == 403
+        expect ann.post("/releases/unknown/handover", body).status() == 404
+      }
+    }
+
+    expect hand_over(ann, "unknown", "bo").status() == 404
+    fix = ask_emergency(ann, "api", "08T09:00")
+    for id in [db, fix] {
+      expect is_wrong_stage(hand_over(ann, id, "bo")) and hand_over(bo, id, "bo").status() == 403
+      expect ann.get("/releases/{id}").text_at("owner") == "ann"
+    }
+
+    expect history_of(ann, db) == ["canceled by ann"] and history_of(ann, fix) == []
+    _ = act(ida, fix, "approve")
+    expect is_wrong_stage(hand_over(ida, fix, "bo"))
+  })
+}
+
+fn is_wrong_stage(reply: Reply) -> Bool {
+  reply.status() == 409 and reply.text_at("error") == "wrong_stage"
+}
+
+test "a release can be handed over until it begins, and its new owner reports on it"
+    with scenarios {
+  with_team((Company { ida, ann, bo }) => {
+    for name in ["ann", "bo"] { _ = set_daily_hours(ida, name, 0, 0) }
+    (db, blog) = (book_at(ann, "db", "01T09:01"), book_at(ann, "blog", "01T09:01"))
+    expect owner_and_start(hand_over(ann, db, "bo")) == "bo 01T09:01"
+    wait(1m)
+    expect is_wrong_stage(hand_over(ann, blog, "bo"))
+    expect act(ann, db, "fail").status() == 403 and act(bo, db, "fail").status() == 200
+    expect is_wrong_stage(hand_over(bo, db, "ann"))
+  })
+}
+
+test "the new owner, and not the old one, drops a prerequisite or cancels" with scenarios {
+  with_team((Company { ida, ann, bo }) => {
+    db = book_at(ida, "db", "08T09:00")
+    blog = follow(ann, "blog", [db], "08T10:00")
+    expect hand_over(ann, blog, "Bo").text_at("owner") == "bo"
+    expect drop(ann, blog, db).status() == 403 and drop(bo, blog, db).status() == 200
+    expect act(bo, blog, "cancel").status() == 200
+  })
+}
+
 type Step =
   | request
   | emergency
@@ -1459,6 +1607,7 @@ fn set_up_colleagues(name: Str) -> Customer {
   (patch, booked) = (ask_emergency(developer, neighbor), ask(developer, system).text_at("id"))
   follower = ask_after(developer, neighbor, [patch, booked]).text_at("id")
   _ = drop(developer, follower, booked)
+  _ = hand_over(leaver, ask(leaver, neighbor, "03T00:00").text_at("id"), name)
   _ = ida.delete("/people/{name}2")
 
   Customer {

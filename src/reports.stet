@@ -7,7 +7,7 @@ import server/saved_state { Tx }
 import server/verbs { Verbs }
 import ./effects
 import ./people
-import ./release { Action }
+import ./release { Action, Person }
 import ./state { database, State }
 import ./times
 import ./views { CalendarView, ReleaseView }
@@ -19,6 +19,7 @@ pub fn add_routes(edit router: http.Router<Text>) {
   router.write("POST /releases/:id/fail", report_failure)
   router.write("POST /releases/:id/clear", clear)
   router.write("DELETE /releases/:id/after/:other", drop_prerequisite)
+  router.write("POST /releases/:id/handover", hand_over)
 }
 
 data Approval is Json { release: Flat<ReleaseView>, order: List<ReleaseView> }
@@ -56,6 +57,28 @@ fn drop_prerequisite(caller: SignedIn<Text>, request: Request, id: Str, other: S
   database.write(request, caller, (state, tx) => act(edit state, tx, id, :dropped(other)))
 }
 
+data Handover is Json { to: Text }
+
+// The body is read late, so that someone who may not send it gets 403 whatever it says.
+fn hand_over(
+  caller: SignedIn<Text>,
+  request: Request,
+  id: Str,
+  sent: http.Later<Handover>,
+) -> Response {
+  database.write(request, caller, (state, tx) => {
+    owner_id = state.release(id).owner.id
+    if not people.is_admin(tx) and tx.user_id != owner_id { fail not_allowed() }
+    to = tx.members.any_by_name(sent.read().to)
+      else fail error.with_field(error.bad_request("there is no such person"), "to")
+    if to.id == owner_id {
+      fail error.with_field(error.bad_request("already owns it"), "to")
+    }
+
+    act(edit state, tx, id, :handed_over(Person { id: to.id, name: to.name }))
+  })
+}
+
 fn act(edit state: State, tx: Tx, id: Str, action: Action) -> Response {
   now = times.minute_of(tx.now)
   apply(edit state, tx, id, action)
@@ -66,9 +89,13 @@ fn apply(edit state: State, tx: Tx, id: Str, action: Action) {
   now = times.minute_of(tx.now)
   var release = state.release(id)
   if not people.is_admin(tx) and not release.owner_may(tx.user_id, action, now) {
-    fail error.forbidden("only an admin can do that to this release", code: "not_allowed")
+    fail not_allowed()
   }
 
   release.apply(action, people.author(tx), now)
   state.releases.put(id, release)
+}
+
+fn not_allowed() -> error.Error {
+  error.forbidden("only an admin can do that to this release", code: "not_allowed")
 }
