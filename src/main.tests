@@ -1426,6 +1426,92 @@ test "the new owner, and not the old one, drops a prerequisite or cancels" with 
   })
 }
 
+test "a booking that doesn't fit its new owner's hours moves later, with its followers"
+    with scenarios {
+  with_team((Company { ida, ann, .. }) => {
+    db = book_at(ann, "db", "08T15:00")
+    blog = follow(ida, "blog", [db], "08T16:00")
+    _ = set_hours(ida, "bo", "09:00", "15:59")  // He'd leave a minute before a rollback ends.
+    handed = hand_over(ann, db, "bo")
+    expect starts_in(handed, "moved") == [(db, "09T09:00"), (blog, "09T10:00")]
+    expect owner_and_start(handed) == "bo 09T09:00"
+    expect handed.text_at("moved.0.was") == march("08T15:00")
+    expect owner_and_start(hand_over(ida, db, "ann")) == "ann 09T09:00"
+  })
+}
+
+test "a booking that a handover moves takes along its new owner's bookings, and not its old one's"
+    with scenarios {
+  with_team((Company { ida, ann, bo }) => {
+    _ = give_leave(ida, "bo", "09T00:00", "11T00:00")
+    _ = set_hours(ida, "ann", "08:00", "18:00")
+    db = book_at(ann, "db", "08T08:00", minutes: 120)
+    _ = freeze(ida, march("08T10:30"), march("08T16:00"))
+    (his, hers) = (book_at(bo, "api", "08T16:00"), book_at(ann, "api", "09T09:00"))
+    overlapped = book_at(ida, "reports", "11T10:00")
+    moved: List<(Text, Text)> = [(db, "11T09:00"), (his, "11T11:00"), (overlapped, "11T11:00")]
+    expect starts_in(hand_over(ann, db, "bo"), "moved") == moved
+    expect starts_in(ann.get("/calendar"), "order") == [(hers, "09T09:00")] + moved
+  })
+}
+
+test "a release that's handed to someone with no hours waits, and keeps its place in line"
+    with scenarios {
+  with_company((Company { ida, ann, bo }) => {
+    db = book_at(ann, "db", "08T09:00")
+    blog = follow(bo, "blog", [db], "08T10:00")
+    handed = hand_over(ann, db, "ida")
+    expect starts_in(handed, "moved") == [(db, "waiting"), (blog, "waiting")]
+
+    api = book_at(ann, "api", "08T09:00")
+    expect starts_in(hand_over(ida, db, "bo"), "moved")
+      == [(db, "08T09:00"), (api, "08T10:00"), (blog, "08T10:00")]
+  })
+}
+
+test "a release that a failure blocks is still blocked, and still first, after a handover"
+    with scenarios {
+  was_booked = each(true, false)
+  with_finished_release((Company { ida, ann, .. }, db) => {
+    if not was_booked { _ = act(ann, db, "fail") }
+    first = ask(ann, "api", "08T09:00").text_at("id")
+    second = ask(ann, "api", "08T09:00").text_at("id")
+    if was_booked { _ = act(ann, db, "fail") }
+
+    handed = hand_over(ann, first, "bo")
+    expect owner_and_start(handed) == "bo waiting" and handed.text_at("blocked_by") == db
+    expect starts_in(act(ida, db, "clear"), "moved") == [(first, "08T09:00"), (second, "08T10:00")]
+  })
+}
+
+test "a release that's handed to two people at the same moment goes to one" with scenarios {
+  with_team((Company { ann, .. }) => {
+    (db, names) = (book_at(ann, "db", "08T09:00"), ["bo", "ida"])
+    statuses =
+      simulate(only: [], () => tasks.map_index(2, i => hand_over(ann, db, names[i]).status()))
+    expect statuses.sorted() == [200, 403]
+    owner = if statuses[0] == 200 { "bo" } else { "ida" }
+    expect ann.get("/releases/{db}").text_at("owner") == owner
+    expect history_of(ann, db) == ["handed_over by ann to {owner}"]
+  })
+}
+
+test "a release that's handed to someone as he's removed isn't left without an owner"
+    with scenarios {
+  with_team((Company { ida, ann, .. }) => {
+    db = book_at(ann, "db", "08T09:00")
+    statuses = simulate(only: [], () => tasks.map_index(2, i => {
+      if i == 0 { ida.delete("/people/bo").status() } else { hand_over(ann, db, "bo").status() }
+    }))
+
+    if status_of(ann, db) == "canceled" {
+      expect statuses == [200, 200]
+    } else {
+      expect statuses == [200, 400] and owner_and_start(ann.get("/releases/{db}")) == "ann 08T09:00"
+    }
+  })
+}
+
 type Step =
   | request
   | emergency
@@ -1574,6 +1660,18 @@ test "whatever fails, a retried request is booked once" with scenarios {
     _ = simulate(() => ask(with_key, "api"))
     id = book(with_key, "api", "01T10:00")
     expect starts_in(ann.get("/calendar"), "order") == [(id, "01T10:00")]
+  })
+}
+
+test "whatever fails, a retried handover is made once, together with its move" with scenarios {
+  with_company((Company { ida, ann, .. }) => {
+    _ = set_hours(ida, "bo", "13:00", "17:00")
+    (api, with_key) = (book(ann, "api", "01T10:00"), ann.with_header("idempotency-key", "once"))
+    first_try = simulate(() => hand_over(with_key, api, "bo"))
+    shown = owner_and_start(ann.get("/releases/{api}"))
+    expect shown == "bo 01T13:00" or (shown == "ann 01T10:00" and first_try.end is not :status(200))
+    expect owner_and_start(hand_over(with_key, api, "bo")) == "bo 01T13:00"
+    expect history_of(ann, api) == ["handed_over by ann to bo"]
   })
 }
 
