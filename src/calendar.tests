@@ -213,6 +213,7 @@ type Step =
   | drop
   | propose_emergency
   | approve
+  | hand_over
 
 const follower_steps: List<Step> = [
   :follow,
@@ -224,8 +225,9 @@ const follower_steps: List<Step> = [
   :approve,
 ]
 
-const plain_steps: List<Step> = Step.all.filter(step => not follower_steps.has(step))
-  + [:request, :request, :request, :request, :clear, :wait]
+const plain_steps: List<Step> = Step.all.filter(
+  step => not follower_steps.has(step) and step is not :hand_over
+) + [:request, :request, :request, :request, :clear, :wait]
 
 fn take_step(
   edit state: State,
@@ -263,6 +265,13 @@ fn take_step(
         now,
       )
     }
+    :hand_over => if plain.line.find_last_where(each => {
+      not each.is_emergency and each.owner != owner and rng.below(3) == 0
+    }) is some(at) {
+      plain.line[at].owner = owner
+      to = Person { id: owners[owner], name: owners[owner] }
+      act(edit state, plain.line[at].id, :handed_over(to), now)
+    }
     :cancel => if not plain.line.is_empty() {
       release = plain.line.remove(rng.below(plain.line.size))
       act(edit state, release.id, :canceled, now)
@@ -297,7 +306,9 @@ fn take_step(
 }
 
 test "the calendar agrees with a plain list, through waits and ties" {
-  steps = each(plain_steps, plain_steps + follower_steps)
+  handover_steps: List<Step> = [:hand_over, :hand_over, :hand_over, :hand_over, :change_hours]
+  steps =
+    each(plain_steps, plain_steps + follower_steps, plain_steps + follower_steps + handover_steps)
   var state = State(), plain = PlainCalendar {}, rng = random.new(each(0..200))
   for system, depends_on in plain.depends_on { set_system(edit state, system, depends_on) }
   for owner in 0..owners.size { set_hours(edit state, owner, true) }
@@ -313,10 +324,10 @@ test "the calendar agrees with a plain list, through waits and ties" {
     shown = json.decode<Calendar>(json.encode(CalendarView(state, plain.now)))
     booked = plain.line.filter(each => each.start is not none).sorted_by(each => each.start else 0)
     to_come = shown.order.filter(each => not plain.begun.any(begun => begun.id == each.id))
-    expect to_come.map(each => (each.id, each.start.map(start => start.seconds() / 60)))
-      == booked.map(each => (each.id, each.start))
+    expect to_come.map(each => (each.id, each.owner, each.start.map(start => start.seconds() / 60)))
+      == booked.map(each => (each.id, owners[each.owner], each.start))
     waiting = plain.line.filter(each => each.start is none)
-    expect shown.waiting.map(each => (each.id, each.waiting_for))
-      == waiting.map(each => (each.id, plain.holders(each, plain.line)))
+    expect shown.waiting.map(each => (each.id, each.owner, each.waiting_for))
+      == waiting.map(each => (each.id, owners[each.owner], plain.holders(each, plain.line)))
   }
 }

@@ -1523,12 +1523,14 @@ type Step =
   | change_dependency
   | follow
   | drop
+  | hand_over
 
 // Requests and reports come most often, so that the calendar fills up.
-const plain_steps: List<Step> = Step.all.filter(step => step is not :follow | :drop)
+const plain_steps: List<Step> = Step.all.filter(step => step is not :follow | :drop | :hand_over)
   + [:request, :request, :request, :request, :emergency, :report]
 
 const steps_with_followers: List<Step> = plain_steps + [:follow, :follow, :follow, :follow, :drop]
+const steps_with_handovers: List<Step> = steps_with_followers + List.filled(5, Step.hand_over)
 
 fn read_calendar(by: TestClient) -> Calendar { json.decode<Calendar>(by.get("/calendar").body) }
 
@@ -1580,6 +1582,19 @@ fn take_step(
     :drop => if before.waiting.first_where(each => not each.waiting_for.is_empty()) is some(held) {
       expect drop(ida, held.id, held.after[rng.below(held.after.size)]).status() == 200
     }
+    :hand_over => {
+      listed = before.order + before.waiting
+      release = listed.get(rng.below(listed.size + 1)) else return ""
+      to = if release.owner == "ann" { "bo" } else { "ann" }
+      reply = hand_over(client, release.id, to)
+      if release.owner != owner {
+        expect reply.status() == 403
+      } else if release.emergency or (release.start is some(start) and start <= now) {
+        expect is_wrong_stage(reply)
+      } else {
+        expect reply.status() == 200 and reply.text_at("owner") == to
+      }
+    }
     :clear => if before.failures.first() is some(failed) {
       expect act(ida, failed.id, "clear").status() == 200
     }
@@ -1618,7 +1633,7 @@ fn set_daily_hours(by: TestClient, name: Str, from: Int, until: Int) -> Reply {
 
 test "a busy day or two passes the referee" with scenarios {
   set_time_limit(5m)
-  steps = each(plain_steps, steps_with_followers)
+  steps = each(plain_steps, steps_with_followers, steps_with_handovers)
   var rng = random.new(each(0..8))
   with_company(company => {
     var referee = Referee {

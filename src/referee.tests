@@ -116,12 +116,13 @@ fn Referee.judge_bookings(self, calendar: Calendar, now: Moment) {
 
       // Routine releases of one system stay in order, even through a failure. But one that keeps
       // its time may be left ahead of someone else's, and any may pass one that a prerequisite
-      // held.
+      // held. That one still goes ahead of a release that was given the very minute it had.
       if earlier.system == release.system and not earlier.emergency and not release.emergency {
         if (@last_starts.get(earlier.id), @last_starts.get(release.id)) is (some(a), some(b)) {
           expect a < b
             or (earlier.owner != release.owner and slot(earlier).0 == a)
             or @once_held.has(release.id)
+            or (a == b and @once_held.has(earlier.id))
         }
       }
     }
