@@ -157,6 +157,16 @@ def fail_twice(ida):
         assert routine_ids(call(ida, "GET", "/calendar")["order"]) == before
 
 
+def hand_over_and_back(ida, has_followers):
+    """Ida has no hours, so the first release waits while it's hers, as do all that follow it."""
+    before = routine_ids(call(ida, "GET", "/calendar")["order"])
+    for to in ["ida", "developer0"]:
+        handed = call(ida, "POST", "/releases/*/handover", before[0], {"to": to})
+        assert handed["owner"] == to
+        assert [release["id"] for release in handed["moved"]] == (before if has_followers else before[:1])
+    assert routine_ids(call(ida, "GET", "/calendar")["order"]) == before
+
+
 def hold_everything(ida):
     first, *rest = routine_ids(call(ida, "GET", "/calendar")["order"])
     assert len(call(ida, "POST", "/releases/*/cancel", first)["moved"]) == len(rest)
@@ -181,6 +191,7 @@ def run(has_followers):
         displace_everything(ida)
         if FULL:
             fail_twice(ida)
+        hand_over_and_back(ida, has_followers)
         if has_followers:
             hold_everything(ida)
         for route in ["/systems", "/systems/*", "/systems/*/suspects", "/releases", "/freezes", "/people"]:
