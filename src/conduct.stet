@@ -102,3 +102,32 @@ pub fn is_recorded(was: Release, release: Release, user_id: Str, now: Minute) ->
     and event.by.id == user_id
     and event.at == now
 }
+
+// The harms that a handover could do, which the rules above have to rule out between them. Nobody
+// but an admin takes my release or gives it away, it never changes hands without a trace, and its
+// new owner gets just what I asked for.
+pub proof fn a_release_changes_hands_openly(
+  was: Release,
+  release: Release,
+  user_id: Str,
+  is_admin: Bool,
+  now: Minute,
+) {
+  require is_admin or developer_may(user_id, was, release, now)
+  require keeps_the_request(was, release, now), is_recorded(was, release, user_id, now)
+  require release.owner != was.owner
+  claim is_admin or user_id == was.owner.id
+  claim release.history.size == was.history.size + 1
+    and release.history.last() is some(event)
+    and event.by.id == user_id
+    and event.action == :handed_over(release.owner)
+
+  claim release.system == was.system
+    and release.summary == was.summary
+    and (release.rollout, release.observation, release.rollback)
+      == (was.rollout, was.observation, was.rollback)
+    and release.not_before == was.not_before
+    and release.after == was.after
+
+  claim not release.is_emergency and not was.has_begun(now)
+}

@@ -29,7 +29,8 @@ pub spec fn is_displaced(was: Release, release: Release) -> Bool {
   place_of(was) is not none and not (was.stage is :booked(_) and release.stage == was.stage)
 }
 
-// Whether the two are one person's releases of related systems.
+// Whether the two are one person's releases of related systems. It's asked of the rows that a
+// change leaves, so a release that's handed over goes with its new owner's.
 pub spec fn go_together(state: State, a: Release, b: Release) -> Bool {
   a.owner.id == b.owner.id and are_related(state.systems, a.system, b.system)
 }
@@ -37,11 +38,17 @@ pub spec fn go_together(state: State, a: Release, b: Release) -> Bool {
 // Whether a release that's displaced has to stay behind one that was ahead of it, and is displaced
 // too. A booking never waits for a release that had none. A release that was waiting has nothing to
 // do with an unrelated booking, or with someone else's.
-pub spec fn has_to_follow(after: State, was: Release, other_was: Release) -> Bool {
+pub spec fn has_to_follow(
+  after: State,
+  was: Release,
+  release: Release,
+  other_was: Release,
+  other: Release,
+) -> Bool {
   if was.stage is :booked(_) {
     other_was.stage is :booked(_)
   } else {
-    other_was.stage is :displaced(_) or go_together(after, was, other_was)
+    other_was.stage is :displaced(_) or go_together(after, release, other)
   }
 }
 
@@ -123,7 +130,7 @@ pub spec fn isnt_overtaken(
   yours: Release,
 ) -> Bool {
   are_displaced = is_displaced(mine_was, mine) and is_displaced(yours_was, yours)
-  if_both_displaced = if are_displaced and has_to_follow(after, yours_was, mine_was) {
+  if_both_displaced = if are_displaced and has_to_follow(after, yours_was, yours, mine_was, mine) {
     is_ahead(mine, yours)
   }
 
@@ -143,7 +150,8 @@ pub spec fn isnt_overtaken(
 }
 
 // Whether a change left `start` open to the release with this id, which was as `was` before it.
-// Releases that were behind it in line have to give way, so they don't count.
+// Releases that were behind it in line have to give way, so they don't count. It goes by the owner
+// and the prerequisites that the change left it with.
 pub spec fn is_open_to(
   before: State,
   after: State,
@@ -152,24 +160,25 @@ pub spec fn is_open_to(
   start: Minute,
   now: Minute,
 ) -> Bool {
-  is_allowed =
-    fits(after, was, start, now) and not is_blocked(after, was) and is_ready(after, id, start)
+  release = after.releases.row(id) else return false
+  is_allowed = fits(after, release, start, now)
+    and not is_blocked(after, was)
+    and is_ready(after, release, start)
   is_allowed and every other_id: Text {
     if other_id != id
         and before.releases.row(other_id) is some(other_was)
         and after.releases.row(other_id) is some(other)
         and not (other_was.is_in_line(now) and is_ahead(was, other_was)) {
       not collides(after, was, start, other)
-        and not (other_was.is_in_line(now) and would_overtake(after, was, start, other_was, other))
+        and not (other_was.is_in_line(now)
+          and would_overtake(after, was, release, start, other_was, other))
     }
   }
 }
 
 // Whether all the prerequisites that the release still has are over by `start`.
-pub spec fn is_ready(after: State, id: Str, start: Minute) -> Bool {
-  after.releases.row(id) is some(release)
-    and not is_held(after.releases, release)
-    and is_after_prerequisites(after.releases, release, start)
+pub spec fn is_ready(after: State, release: Release, start: Minute) -> Bool {
+  not is_held(after.releases, release) and is_after_prerequisites(after.releases, release, start)
 }
 
 // Whether `start` is no earlier than each prerequisite's end, or than its place if it's waiting.
@@ -186,6 +195,7 @@ pub spec fn is_behind_prerequisites(after: State, release: Release, start: Minut
 pub spec fn would_overtake(
   after: State,
   was: Release,
+  release: Release,
   start: Minute,
   other_was: Release,
   other: Release,
@@ -193,7 +203,7 @@ pub spec fn would_overtake(
   place_of(was) is not none
     and place_of(other_was) is not none
     and other_was.stage is :booked(_)
-    and go_together(after, was, other)
+    and go_together(after, release, other)
     and other.stage is :booked(begins)
     and start < other.end_from(begins)
 }
@@ -207,6 +217,7 @@ pub spec fn is_in_turn(
   start: Minute,
   now: Minute,
 ) -> Bool {
+  release = after.releases.row(id) else return false
   place = place_of(was) else return true
   place <= start and every other_id: Text {
     if other_id != id
@@ -215,7 +226,7 @@ pub spec fn is_in_turn(
         and other_was.is_in_line(now)
         and not is_ahead(was, other_was)
         and is_displaced(other_was, other)
-        and has_to_follow(after, was, other_was)
+        and has_to_follow(after, was, release, other_was, other)
         and place_of(other) is some(ahead) {
       ahead <= start
     }
@@ -230,13 +241,13 @@ pub spec fn overtakes_nobody(
   start: Minute,
   now: Minute,
 ) -> Bool {
-  every other_id: Text {
+  after.releases.row(id) is some(release) and every other_id: Text {
     if other_id != id
         and before.releases.row(other_id) is some(other_was)
         and after.releases.row(other_id) is some(other)
         and other_was.is_in_line(now)
         and not is_ahead(was, other_was) {
-      not would_overtake(after, was, start, other_was, other)
+      not would_overtake(after, was, release, start, other_was, other)
     }
   }
 }

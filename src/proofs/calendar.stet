@@ -262,11 +262,13 @@ proof fn one_is_prompt(run: Replanning, at: Int, start: Minute) {
       == promises.has_failed(run.after.releases, entry.release.system)
     prove not is_blocked(run.before, entry.release)
     prove every earlier in 0..at {
-      run.after.releases.row(run.in_line[earlier].id) is some(other)
+      run.after.releases.row(entry.id) is some(release)
+        and run.after.releases.row(run.in_line[earlier].id) is some(other)
         and not promises.collides(run.after, entry.release, start, other)
         and not order.would_overtake(
           run.after,
           entry.release,
+          release,
           start,
           run.in_line[earlier].release,
           other,
