@@ -174,6 +174,7 @@ pub fn plan(facts: Facts, holds: [Slot], line: [Job]) -> List<Standing> {
       holds.has(slot) or any done in 0..at { is_slot_of(slot, line[done], standings[done]) }
     }
 
+    // A job's standing depends only on those ahead of it, so it's still the best that it could get.
     invariant every done in 0..at {
       is_prompt(facts, holds, line[..done], standings[..done], line[done], standings[done])
     }
