@@ -71,7 +71,8 @@ Handovers
 - A handover gets 404 for an unknown release, then 403 unless it's by the owner or an admin, whatever
   its body is. A bad body, or a name that's unknown or the owner's, then gets 400. Last, an emergency,
   or a release that has begun or been canceled, gets 409 `wrong_stage`. A name's case doesn't matter.
-- The new owner needn't accept, and may be an admin. Whoever asked for the release keeps no rights to it.
+- The new owner needn't accept. Whoever asked for the release keeps no rights to it, unless she's an
+  admin. A release can be handed on any number of times.
 - From the handover on, the new owner's hours are the ones that count. A booking that fits them stays,
   and one that doesn't is displaced from its place in line, which can move other people's. If it has no
   opening, as with someone who has no hours, the handover is still made, and it and its followers wait.

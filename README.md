@@ -43,6 +43,7 @@ Bodies are JSON, and times are RFC 3339. Fields marked ? may be left out. Every 
 |-|-|-|
 | `POST /releases` | anyone | `system`, `summary`, `rollout_minutes`, `observation_minutes`, `rollback_minutes`, `not_before`?, `emergency`?, `after`? (the ids of up to 10 prerequisites) |
 | `DELETE /releases/:id/after/:other` | owner, admin | Drops one prerequisite, until the release begins |
+| `POST /releases/:id/handover` | owner, admin | `to` (the new owner's name). For a routine release, until it begins |
 | `POST /releases/:id/approve` | admin | Books an emergency, and returns the new `order` |
 | `POST /releases/:id/cancel` | owner, admin | Also how an admin turns an emergency down |
 | `POST /releases/:id/succeed` | owner, admin | Once the observation is over |
@@ -75,6 +76,11 @@ moves when it has to for that. While any is waiting, awaiting approval, failed, 
 waits, and lists those in `waiting_for`. Its `history` shows a prerequisite that was `dropped` as that
 action's `release`.
 
+A handover gives a release a new `owner`, and its `history` shows that as `handed_over`, with `by` and
+`to`. It keeps its slot if that fits the new owner's hours. Otherwise it moves later, or waits, so look at
+the reply's `moved`. **Hand a release over before your leave is recorded.** The leave would move it, and
+a handover never moves it back.
+
 ## How sure it is
 **Proved of the saved data, for every route,** including any that's added later:
 - No two releases are booked for the same minute, now or later, if they're on one system or a chain
@@ -90,11 +96,14 @@ action's `release`.
   that has to wait keeps only its place in line, so the others may run before it.
 - A routine booking never moves earlier. It moves later only if its time is taken or no longer
   allowed, or to stay behind a prerequisite, or a related booking of its owner's that was ahead of it.
-  Two related routine bookings of one person keep their order for as long as neither has to wait.
+  Two related routine bookings keep their order for as long as one person owns both and neither has to
+  wait. In a handover, the owner that counts is the new one.
 - Waiting releases keep their order too. One goes back in line only to stay behind another, a
   prerequisite or a related booking of its owner's.
 - A request moves nobody else. No release is lost, none moves once it has begun, and what was asked
   for never changes, except that prerequisites can be dropped, one at a time, until it begins.
+- A release changes hands only if it's routine and yet to begin, and its owner or an admin does it. Its
+  history then says who did, and to whom, and nothing else that was asked for changes.
 - Only an admin approves an emergency, which can't be booked until then, clears a failure, reports a
   cleared one again, or changes systems, freezes and hours. Only its owner or an admin cancels or
   reports on a release or drops a prerequisite, and the history has each action under the right name.
@@ -109,7 +118,8 @@ action's `release`.
   duty. Each release whose start changes is among the moves that replanning returns.
 - Success can be reported just when a booked release's observation is over. Failure can be reported
   at any time after it has begun, unless it has an uncleared one, and each report leaves a whole
-  rollback time. Times are rounded as NOTES.md says, once anything finer than a microsecond has been
+  rollback time. `wrong_stage` never stops the handover of a routine release that's waiting, or booked
+  and yet to begin. Times are rounded as NOTES.md says, once anything finer than a microsecond has been
   dropped.
 
 **Where the proofs stop.** They take the word of Stet's store, its accounts and its time zone data.
@@ -121,15 +131,16 @@ can the rollback of a failure that's reported late.
 
 **Checked on every change as well,** which isn't saved if it fails: that bookings which are yet to
 begin are apart, leave time for a rollback, respect failures and come after their prerequisites, and
-the last two rules of the first list. The check of bookings shares the code for slots, hours and
+the last three rules of the first list. The check of bookings shares the code for slots, hours and
 relations with the planner, and that code is proved against separate definitions. Order isn't checked
 as the server runs. That nobody adds an eleventh emergency awaiting approval is checked in this way,
 and isn't proved.
 
 **Only tested:** that a route passes on what was asked for, accepts a valid request within the
-quotas, refuses a bad `after`, and replans when it has freed some time or a follower; that leaving out
-`away` keeps a person's absences; what replies show, including their order, `blocked_by`,
-`waiting_for`, `at_risk` and the suspects; accounts, and that only an admin manages people; and recovery
+quotas, refuses a bad `after`, and replans when it has freed some time or a follower; that a handover
+goes to the person who was named, and which refusal it gets; that leaving out `away` keeps a person's
+absences; what replies show, including their order, `blocked_by`, `waiting_for`, `at_risk` and the
+suspects; accounts, that only an admin manages people, and whose releases a removal cancels; and recovery
 from crashes.
 
 Random changes are compared with a plain model of the line, and random days of requests
