@@ -84,7 +84,8 @@ a handover never moves it back.
 ## How sure it is
 **Proved of the saved data, for every route,** including any that's added later:
 - No two releases are booked for the same minute, now or later, if they're on one system or a chain
-  of dependencies of any length joins theirs. Rollout, observation and rollback all count.
+  of dependencies of any length joins theirs. Rollout, observation and rollback all count, until a
+  release is canceled, cleared or reported a success.
 - A routine booking that's yet to begin lies wholly in its owner's shifts, on their own clocks, and
   outside their absences and every freeze.
 - No booking that's yet to begin is related to an uncleared failure, except an emergency on a system
@@ -98,29 +99,32 @@ a handover never moves it back.
   allowed, or to stay behind a prerequisite, or a related booking of its owner's that was ahead of it.
   Two related routine bookings keep their order for as long as one person owns both and neither has to
   wait. In a handover, the owner that counts is the new one.
-- Waiting releases keep their order too. One goes back in line only to stay behind another, a
-  prerequisite or a related booking of its owner's.
+- Releases that have lost their bookings keep their order in line while they wait. One goes further
+  back only to stay behind another of them, a prerequisite or a related booking of its owner's. A request
+  that has never had a booking waits behind them all, but takes the first gap that fits it, so it may
+  run before them or before an earlier request.
 - A request moves nobody else. No release is lost, none moves once it has begun, and what was asked
   for never changes, except that prerequisites can be dropped, one at a time, until it begins.
 - A release changes hands only if it's routine and yet to begin, and its owner or an admin does it. Its
   history then says who did, and to whom, and nothing else that was asked for changes.
 - Only an admin approves an emergency, which can't be booked until then, clears a failure, reports a
   cleared one again, or changes systems, freezes and hours. Only its owner or an admin cancels or
-  reports on a release or drops a prerequisite, and the history has each action under the right name.
+  reports on a release or drops a prerequisite, and the history has each action and who took it.
 
 **Proved of booking and replanning,** so that the rules above aren't met by booking nothing:
 - A routine request gets the earliest opening after its prerequisites, or waits if a failure blocks it
-  or a prerequisite has no time. `book` refuses it only if the next 366 days have no such opening.
+  or a prerequisite has no time. It gets `no_opening` only if the next 366 days have no such opening.
 - Each replanning gives an emergency the earliest time that's left by what has begun, by failures and
-  by earlier emergencies. No failure blocks one on a failed system. A displaced release gets the
-  earliest time that keeps it in order, as soon as no failure or prerequisite holds it.
+  by earlier emergencies. No failure blocks one on a failed system.
+- Each replanning gives a displaced release the earliest time that keeps it in order, unless a failure
+  or a prerequisite holds it. That can be months away, if one that's ahead of it has gone that far, even
+  someone else's on an unrelated system.
 - Systems with no chain between them never count as related, and each minute of a shift counts as on
   duty. Each release whose start changes is among the moves that replanning returns.
 - Success can be reported just when a booked release's observation is over. Failure can be reported
   at any time after it has begun, unless it has an uncleared one, and each report leaves a whole
-  rollback time. `wrong_stage` never stops the handover of a routine release that's waiting, or booked
-  and yet to begin. Times are rounded as NOTES.md says, once anything finer than a microsecond has been
-  dropped.
+  rollback time. A routine release can be handed over until it begins or is canceled.
+- Times are rounded as NOTES.md says, once anything finer than a microsecond has been dropped.
 
 **Where the proofs stop.** They take the word of Stet's store, its accounts and its time zone data.
 They show that a new calendar keeps the rules about bookings and order, and that each change and the
@@ -136,12 +140,16 @@ relations with the planner, and that code is proved against separate definitions
 as the server runs. That nobody adds an eleventh emergency awaiting approval is checked in this way,
 and isn't proved.
 
-**Only tested:** that a route passes on what was asked for, accepts a valid request within the
-quotas, refuses a bad `after`, and replans when it has freed some time or a follower; that a handover
-goes to the person who was named, and which refusal it gets; that leaving out `away` keeps a person's
-absences; what replies show, including their order, `blocked_by`, `waiting_for`, `at_risk` and the
-suspects; accounts, that only an admin manages people, and whose releases a removal cancels; and recovery
-from crashes.
+**Only tested:**
+- That a route passes on what was asked for, accepts a valid request, lets an owner or an admin act,
+  refuses a bad `after`, and replans when it has freed some time or a follower.
+- The remaining quotas. The room that's kept for emergencies can be used up, as REVIEWS.md shows.
+- That a handover goes to the person who was named, and which refusal it gets.
+- That leaving out `away` keeps a person's absences.
+- What replies show, including their order, `blocked_by`, `waiting_for`, `at_risk`, the suspects, and the
+  names in `owner`, `by` and `to`. The proofs know people by their accounts, and not by their names.
+- Accounts, that only an admin manages people, and whose releases a removal cancels.
+- Recovery from crashes.
 
 Random changes are compared with a plain model of the line, and random days of requests
 are judged by a referee. `test/load.py` loads the built server, and `slow/largest.sh` takes it to every
