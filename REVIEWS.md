@@ -56,3 +56,61 @@ Each of these was seen, and looks deliberate. The worst are first.
    in mid-rollout, that reply listed his release, and the calendar gave no warning.
 8. **Should suspects go by the dependencies at the time?** Once api no longer depended on db, db's
    failed release was no longer a suspect for api.
+
+## 2027-01-07, a second review, at 295e462
+The code hasn't changed, so all that's above still stands. I read it, and tried what that review didn't:
+- Data saved by three older builds (22eb116, f2dda1f and f31abc0). It read the same, and its releases
+  could be followed and handed over. Each older build then refused the newer data, and left it alone.
+- 1,473 bookings in all 598 time zones, around each change of the clocks. All matched a separate
+  calculation from the same zone data.
+- Data files cut short, damaged, removed or replaced while in use, and a second server on the same
+  folder, also through a link. After a kill, a journal that's cut short opens with what's left, as the
+  store treats a torn write, and only the log says so.
+- Every size quota at once, with random dependencies, freezes and absences. The slowest write that I
+  timed took 0.4 s. Forty callers at a time were all served within 9 s, even with `STET_MEMORY=256M`.
+- Writes at the turn of a minute, restarts with used and removed admins' names, the case of names in
+  other alphabets, misspelled fields, and README.md's example.
+- On the simulated clock: late failures, a clock that's set back, and 400 days with no write.
+
+The names and systems are as above, and web depends on api. The numbers go on from that review's.
+
+### Bugs
+**2. A release that's shown as `rolling_out` can still be displaced.** It takes a write that's in
+progress as the release's minute begins, so it's rare. But a deploy script that polls for that status
+would then run together with the emergency.
+- Input: Ann works at all hours, and has api booked for 20:21. Ida has asked for an emergency on db.
+  Ann reads `GET /releases/:id` in a loop, and Ida sends her approval 1.5 ms before 20:21.
+- Right answer: either Ann never sees `rolling_out`, or her release stays and the emergency waits until
+  21:21. Rule 6 of NOTES.md says that nothing moves a release that has begun.
+- What it did: Ann read `rolling_out` from 20:21, and then `booked` for 21:21. The emergency got 20:21,
+  and `at_risk` was empty. That happened in all three tries. The wrong status lasts as long as the
+  write: about 1 ms on an empty calendar, 12 ms with 900 releases, and 0.26 s near the quotas.
+
+**3. Every ordinary restart warns that the admin doesn't work.** It's only a line in the log.
+- Input: start it with `ADMIN_NAME=ida`, as README.md does. Stop it, and start it again in the same way.
+- Right answer: no warning, as at 22eb116, since Ida still logs in and acts as an admin.
+- What it did: it logged "WARNING: no working admin has the admin's name. A member has it or once had
+  it, so it isn't added again. To add an admin, give a new name". Whoever takes that advice adds an
+  admin who can remove Ida.
+
+### For the owner to decide
+Each of these was seen, and looks deliberate. The worst are first.
+
+9. **Should a rollback count as the latest change among the suspects?** Ann's db ran on Monday, and ten
+   web releases followed. On Thursday at 11:00 she reported it failed, which began its rollback. At
+   11:05 api's suspects were the ten web releases, with no sign that there were more. db, the only
+   system that was changing, came eleventh, and so needed a higher `limit`.
+10. **Should removing someone say what it canceled?** Bo had an approved emergency on db, which had
+    failed, and another emergency in mid-rollout. Removing him canceled the fix, and left the other
+    running with no owner. The reply was `{"moved": [], "at_risk": []}`.
+11. **Should a late failure warn that its rollback is in a freeze, or outside its owner's hours?** db was
+    reported failed at 23:00, during a freeze. Its rollback ran until 23:21, and `at_risk` was empty.
+12. **Should the calendar's time be able to go back?** Five minutes into db's rollout, the clock was set
+    back by ten. Ann could then cancel it, and api was booked for the same slot. Once the clock was right
+    again, db wasn't among the suspects, and a report of its failure got 409.
+13. **Should a waiting release be tried again as time passes?** Ann's api waited out more than a year's
+    leave. With no writes, it was still waiting a month after her return. Bo's new request for db got
+    the next minute, and lost it to hers as soon as Ida recorded an unrelated system.
+14. **Should a name be given out twice?** Ann was removed, and another ann was added. The first one's
+    release still showed `owner` ann, and the second got 403 for reporting on it. Nothing in a release
+    tells the two apart.
