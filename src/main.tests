@@ -5,7 +5,9 @@ import random
 import tasks
 import server/access_test { Customer }
 import server/request_search
-import server/scenarios { Reply, TestClient, anonymous, as_user, kill, start, wait }
+import server/scenarios {
+  Reply, TestClient, anonymous, as_user, kill, move_clock, set_disk_fault, start, wait,
+}
 import ./hours { Shift, Weekday }
 import ./referee { Calendar, Listed, Referee }
 import ./times { Period }
@@ -1509,6 +1511,106 @@ test "a release that's handed to someone as he's removed isn't left without an o
     } else {
       expect statuses == [200, 400] and owner_and_start(ann.get("/releases/{db}")) == "ann 08T09:00"
     }
+  })
+}
+
+// Here Ann and Bo work at all hours, so a release can be booked for the next minute, 09:01.
+fn with_night_owls(scene: fn(Company)) {
+  with_company(company => {
+    for name in ["ann", "bo"] {
+      expect set_daily_hours(company.ida, name, 0, 0).status() == 200
+    }
+
+    scene(company)
+  })
+}
+
+fn until_next_minute() -> Duration { Clock.now().round_down(1m) + 1m - Clock.now() }
+
+// The routes that can show a release of api as begun.
+fn reads_of(id: Str) -> List<Text> {
+  ["/releases/{id}", "/calendar", "/releases", "/systems/api/suspects"]
+}
+
+// The id and the start of each release that a read shows as begun. Every suspect has begun.
+fn shown_begun(by: TestClient, path: Str) -> List<(Text, Text)> {
+  reply = by.get(path)
+  list = match path {
+    "/systems/api/suspects" => return starts_in(reply, "suspects")
+    "/calendar" => "order"
+    "/releases" => "releases"
+    else => return if reply.text_at("status") == "rolling_out" {
+      [(reply.text_at("id"), start_in(reply))]
+    } else {
+      []
+    }
+  }
+
+  List
+    .filled_by(reply.int_at("{list}.size"), at => at)
+    .filter(at => reply.text_at("{list}.{at}.status") == "rolling_out")
+    .map(at => (reply.text_at("{list}.{at}.id"), copy reply.text_at("{list}.{at}.start")[8..16]))
+}
+
+// Makes a write a second before the next minute, on a disk that takes `delay` to save it, and keeps
+// reading meanwhile. Returns its reply, and whatever the reads showed as begun.
+fn write_as_minute_turns(
+  reader: TestClient,
+  paths: [Text],
+  delay: Duration,
+  write: fn() -> Reply,
+) -> (Reply, List<(Text, Text)>) {
+  move_clock(until_next_minute() - 1s)
+  set_disk_fault(:slow(delay))
+  (reply, seen) = tasks.all(
+    () => write(),
+    () => tasks.map_index(paths.size, at => {
+      var begun = List<(Text, Text)>()
+      for _ in 0..8 {
+        _ = tasks.sleep(400ms)
+        begun.append(shown_begun(reader, paths[at]))
+      }
+
+      begun
+    }),
+  )
+
+  set_disk_fault(:ok)
+  (reply, seen.flat_map(begun => begun))
+}
+
+test "a release that an approval is displacing as its minute comes isn't shown as begun"
+    with scenarios {
+  read = each(0..4)
+  with_night_owls((Company { ida, ann, .. }) => {
+    (api, fix) = (book_at(ann, "api", "01T09:01"), ask_emergency(ida, "db", "01T09:00"))
+    (approved, seen) =
+      write_as_minute_turns(ann, [reads_of(api)[read]], 2s, () => act(ida, fix, "approve"))
+    expect starts_in(approved, "order") == [(fix, "01T09:01"), (api, "01T10:01")]
+    expect not seen.has((api, "01T09:01"))
+  })
+}
+
+test "a release that's being canceled as its minute comes isn't shown as begun" with scenarios {
+  with_night_owls((Company { ann, .. }) => {
+    api = book_at(ann, "api", "01T09:01")
+    (canceled, seen) = write_as_minute_turns(ann, reads_of(api), 2s, () => act(ann, api, "cancel"))
+    expect canceled.status() == 200 and seen == []
+  })
+}
+
+test "with no write in progress, a release shows as begun at once, and then stays" with scenarios {
+  read = each(0..4)
+  with_night_owls((Company { ida, ann, .. }) => {
+    (api, fix) = (book_at(ann, "api", "01T09:01"), ask_emergency(ida, "db", "01T09:00"))
+    wait(until_next_minute() - 50ms)
+    expect shown_begun(ann, reads_of(api)[read]) == []
+    wait(until_next_minute() + 1ms)
+    expect shown_begun(ann, reads_of(api)[read]) == [(api, "01T09:01")]
+    expect until_next_minute() > 59900ms
+
+    expect act(ann, api, "cancel").status() == 403
+    expect starts_in(act(ida, fix, "approve"), "order") == [(api, "01T09:01"), (fix, "01T10:01")]
   })
 }
 
