@@ -8,3 +8,5 @@ limits src/main.stet
   may edit ($DATA or data) including $MORE_DATA
   // A change that called this would be left out of the proofs in State.rules.
   nobody may use saved_state.Tx.skip_proof
+  // A read that went by the clock could show a release as begun while a write is still moving it.
+  only src/present, src/freezes, deps/server may use Clock.now

@@ -6,7 +6,7 @@ import tasks
 import server/access_test { Customer }
 import server/request_search
 import server/scenarios {
-  Reply, TestClient, anonymous, as_user, kill, move_clock, set_disk_fault, start, wait,
+  Reply, TestClient, anonymous, as_user, kill, move_clock, power_loss, set_disk_fault, start, wait,
 }
 import ./hours { Shift, Weekday }
 import ./referee { Calendar, Listed, Referee }
@@ -1611,6 +1611,107 @@ test "with no write in progress, a release shows as begun at once, and then stay
 
     expect act(ann, api, "cancel").status() == 403
     expect starts_in(act(ida, fix, "approve"), "order") == [(api, "01T09:01"), (fix, "01T10:01")]
+  })
+}
+
+// Each kind of write that can move, cancel or hand on a booking.
+type Upset = approval | cancellation | freeze | hours | dependency | failure | handover | removal
+
+// Ann's api is booked for 10:01, which is the next minute. Her db release has just ended, Bo's on
+// blog is under way, and Ida has asked for an emergency on db.
+data Stakes { api: Text, db: Text, fix: Text }
+
+fn with_stakes(scene: fn(Company, Stakes)) {
+  with_night_owls(company => {
+    Company { ida, ann, bo } = company
+    (db, api) = (book_at(ann, "db", "01T09:01", minutes: 30), book_at(ann, "api", "01T10:01"))
+    _ = book_at(bo, "blog", "01T09:30")
+    move_clock(1h)
+    scene(company, Stakes { api, db, fix: ask_emergency(ida, "db", "01T09:00") })
+  })
+}
+
+fn Stakes.upset(self, company: Company, how: Upset) -> Reply {
+  Company { ida, ann, .. } = company
+  match how {
+    :approval => act(ida, @fix, "approve")
+    :cancellation => act(ann, @api, "cancel")
+    :freeze => freeze(ida, march("01T10:00"), march("01T11:00"))
+    :hours => set_daily_hours(ida, "ann", 12, 18)
+    :dependency => record_system(ida, "blog", ["api"])
+    :failure => act(ann, @db, "fail")
+    :handover => hand_over(ann, @api, "ida")
+    :removal => ida.delete("/people/ann")
+  }
+}
+
+// Rule 6, from a reader's side.
+fn expect_unmoved(by: TestClient, seen: [(Text, Text)]) {
+  for (id, start) in Set.of(seen) {
+    release = by.get("/releases/{id}")
+    expect release.contains("\"start\":\"{march(start)}\"")
+  }
+}
+
+test "whatever is being saved, and for however long, what's been shown as begun stays"
+    with scenarios {
+  (how, delay) = (each(Upset.all), each(2s, 10s))
+  with_stakes((company, stakes) => {
+    (reply, seen) = write_as_minute_turns(
+      company.bo,
+      reads_of(stakes.api),
+      delay,
+      () => stakes.upset(company, how),
+    )
+    expect reply.status() is 200 | 201
+    expect not company.bo.get("/releases/{stakes.api}").contains(march("01T10:01"))
+    expect_unmoved(company.bo, seen)
+  })
+}
+
+test "in any order of a write and reads, what's been shown as begun stays" with scenarios {
+  lead = 1ms * each(1, 3, 5)
+  with_stakes((company, stakes) => {
+    move_clock(until_next_minute() - lead)
+    (approved, seen) = simulate(
+      only: [],
+      () => tasks.all(
+        () => stakes.upset(company, :approval),
+        () => reads_of(stakes.api).flat_map(path => shown_begun(company.bo, path)),
+      ),
+    )
+
+    (api, fix) = (stakes.api, stakes.fix)
+    order = starts_in(approved, "order")[1..]
+    expect order == [(fix, "01T10:01"), (api, "01T11:01")]
+      or order == [(api, "01T10:01"), (fix, "01T11:01")]
+    expect_unmoved(company.bo, seen)
+  })
+}
+
+// The store can't say whether such a write was saved, and a restart may find that it was.
+test "reads go on while the disk is failing, and what they show as begun stays" with scenarios {
+  loses_power = each(false, true)
+  with_stakes((company, stakes) => {
+    set_disk_fault(:error)
+    expect stakes.upset(company, :approval).text_at("error") == "unsure"
+    move_clock(1m)
+    seen = reads_of(stakes.api).flat_map(path => shown_begun(company.bo, path))
+    if loses_power { power_loss() } else { kill() }
+    set_disk_fault(:ok)
+    start([])
+    expect_unmoved(company.bo, seen)
+  })
+}
+
+test "a release shows as begun on a full disk, and on one that has recovered" with scenarios {
+  is_full = each(true, false)
+  with_stakes((company, stakes) => {
+    set_disk_fault(if is_full { :full } else { :error })
+    expect stakes.upset(company, :cancellation).status() == if is_full { 507 } else { 503 }
+    wait(1m)
+    if not is_full { set_disk_fault(:ok) }
+    expect status_of(company.bo, stakes.api) == "rolling_out"
   })
 }
 
