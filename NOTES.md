@@ -13,7 +13,7 @@ None.
    emergency on a system that has itself failed, and that waits for every related rollback.
 5. Displaced releases keep their relative order, and none is lost.
 6. An emergency displaces nothing until an admin approves it, and nothing moves a release that has
-   begun.
+   begun. Once any reply has shown one as begun, even as a suspect, every write treats it as begun.
 7. Only I or an admin can cancel or report on my release. Only an admin clears a failure or undoes
    that, or changes systems, freezes, hours and people.
 8. A release stays the request that was made, apart from dropped prerequisites and handovers. Its
@@ -29,6 +29,10 @@ None.
 Booking
 - A release books its rollout, observation and rollback as one slot. It's taken to begin at its booked
   time, and nobody starts it.
+- As a minute begins, a read of releases waits up to 2 seconds for the writes that are in progress. If
+  they take longer, or the disk can't say what became of one, reads stay at the earlier minute until
+  that's settled. So a release may read as `booked` after its start.
+- The calendar's time is the machine's clock, even if that's set back past a release's start.
 - Slots are whole minutes, from the next minute up to 366 days ahead. A freeze or an absence covers
   each minute that it touches, and `not_before` is rounded up.
 - Two systems that only share a dependency aren't related. Dependencies may form cycles.

@@ -144,6 +144,8 @@ and isn't proved.
 - That a route passes on what was asked for, accepts a valid request, lets an owner or an admin act,
   refuses a bad `after`, and replans when it has freed some time or a follower.
 - The remaining quotas. The room that's kept for emergencies can be used up, as REVIEWS.md shows.
+- That a read shows a release as begun only once no write can move it. The build fails if a route
+  that shows releases reads the clock itself.
 - That a handover goes to the person who was named, and which refusal it gets.
 - That leaving out `away` keeps a person's absences.
 - What replies show, including their order, `blocked_by`, `waiting_for`, `at_risk`, the suspects, and the

@@ -4,8 +4,8 @@ import json { Json }
 import time { Timestamp }
 import server/http { Request, SignedIn }
 import server/verbs { Verbs }
+import ./present
 import ./release { Release }
-import ./state { database }
 import ./system_map { SystemMap }
 import ./times
 import ./views { CalendarView, ReleaseView }
@@ -17,8 +17,7 @@ pub fn add_routes(edit router: http.Router<Text>) {
 }
 
 fn show_calendar(_: SignedIn<Text>, request: Request) -> CalendarView {
-  now = times.minute_of(Clock.now())
-  database.read(request, state => CalendarView(state, now))
+  present.read(request, (state, now) => CalendarView(state, now))
 }
 
 type PageSize = Int where 1 <= it <= 200
@@ -27,8 +26,7 @@ data ReleasesView is Json { releases: List<ReleaseView>, next: Text? }
 
 // Every release, beginning with the last that was asked for.
 fn list(_: SignedIn<Text>, request: Request, query: PageQuery) -> ReleasesView {
-  now = times.minute_of(Clock.now())
-  database.read(request, state => {
+  present.read(request, (state, now) => {
     rows = state.releases.all().reversed()
     page =
       rows.page(query.cursor, query.limit, (id, release) => ReleaseView(state, id, release, now))
@@ -42,9 +40,8 @@ data SuspectsView is Json { suspects: List<ReleaseView> }
 // The releases that could have broken a system at some time: those on it or on a related system
 // that had begun by then, with the latest first.
 fn suspects(_: SignedIn<Text>, request: Request, name: Str, query: SuspectsQuery) -> SuspectsView {
-  now = times.minute_of(Clock.now())
-  broke_at = if query.at is some(at) { min(times.minute_of(at.moment()), now) } else { now }
-  database.read(request, state => {
+  present.read(request, (state, now) => {
+    broke_at = if query.at is some(at) { min(times.minute_of(at.moment()), now) } else { now }
     _ = error.found(state.systems.get(name))
     var found = List<(Text, Release)>()
     for system in SystemMap(state).related_to(name) {

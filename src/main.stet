@@ -12,6 +12,7 @@ import server/saved_state
 import ./freezes
 import ./history
 import ./people
+import ./present
 import ./releases
 import ./reports
 import ./state { database }
@@ -25,6 +26,7 @@ fn add_routes(edit router: http.Router<Text>) {
   reports.add_routes(edit router)
   history.add_routes(edit router)
   router.health("/healthz", () => true)
+  router.background(present.keep_up)
 }
 
 fn sign_in(request: http.SignInRequest) -> auth.SignIn<Text> {
@@ -43,7 +45,7 @@ fn main() {
 
   // Check the settings first, since opening the data may upgrade it, and that can't be undone.
   http_config.validate(host)
-  with saved_state.Store = database.open() {
+  with saved_state.Store = database.open(), present.Settled = present.Mark() {
     role = people.role_above(database.members())
     members.add_admin_from_env("ADMIN_NAME", "ADMIN_PASSWORD", database, role)
     cores.each(config.core_count(port), _ => {

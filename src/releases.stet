@@ -6,6 +6,7 @@ import server/http { Created, Reply, Request, Response, SignedIn }
 import server/verbs { Verbs }
 import ./calendar
 import ./people
+import ./present
 import ./release { Minutes, Release, SomeMinutes, wrong_stage }
 import ./state { database, max_awaiting_approval, Remark, State, SystemName }
 import ./times
@@ -100,7 +101,6 @@ fn check_prerequisites(state: State, after: [Text]) {
   }
 }
 
-fn show(_: SignedIn<Text>, id: Str) -> ReleaseView {
-  state = database.state()
-  ReleaseView(state, id, state.release(id), times.minute_of(Clock.now()))
+fn show(_: SignedIn<Text>, request: Request, id: Str) -> ReleaseView {
+  present.read(request, (state, now) => ReleaseView(state, id, state.release(id), now))
 }
