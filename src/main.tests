@@ -1715,6 +1715,59 @@ test "a release shows as begun on a full disk, and on one that has recovered" wi
   })
 }
 
+// A release with a minute of rollout and a minute for a rollback.
+fn short_body(system: Str, not_before: Str, emergency: Bool = false) -> Text {
+  json.object()
+    .put("system", system)
+    .put("summary", "a short release")
+    .put("rollout_minutes", 1)
+    .put("observation_minutes", 0)
+    .put("rollback_minutes", 1)
+    .put("not_before", march(not_before))
+    .put("emergency", emergency)
+    .finish()
+}
+
+fn book_short(by: TestClient, system: Str, start: Str) -> Text {
+  reply = by.post("/releases", short_body(system, start))
+  expect reply.status() == 201 and reply.text_at("start") == march(start)
+  reply.text_at("id")
+}
+
+// The ids of api's suspects, and whether there are more.
+fn suspects_of_api(by: TestClient, query: Str = "") -> (List<Text>, Bool) {
+  reply = by.get("/systems/api/suspects?{query}")
+  (starts_in(reply, "suspects").map(((id, _)) => id), json.decode<Bool>(reply.json_at("more")))
+}
+
+test "a rollback is a suspect's latest change, even once its failure is cleared" with scenarios {
+  with_night_owls((Company { ida, ann, bo }) => {
+    db = book_short(ann, "db", "01T09:01")
+    webs = List.filled_by(10, number => {
+      expect record_system(ida, "web{number}", ["api"]).status() == 200
+      book_short(bo, "web{number}", "01T09:03")
+    })
+
+    wait(5m)
+    expect act(ann, db, "fail").status() == 200
+    expect ann.get("/systems/api/suspects").text_at("suspects.0.id") == db
+    expect suspects_of_api(ann) == ([db] + webs[..9], true)
+    expect suspects_of_api(ann, "limit=11") == ([db] + webs, false)
+    expect suspects_of_api(ann, "at={march("01T09:04")}") == (webs, true)
+    expect suspects_of_api(ann, "at={march("01T09:04")}&limit=11") == (webs + [db], false)
+
+    expect act(ida, db, "clear").status() == 200
+    api = book_short(bo, "api", "01T09:06")
+    wait(1m)
+    expect suspects_of_api(ann, "limit=20") == ([api, db] + webs, false)
+    expect act(ida, db, "fail").status() == 200
+    if each(false, true) { start([]) }
+    expect suspects_of_api(ann, "limit=20") == ([db, api] + webs, false)
+    expect ann.get("/systems/api/suspects").text_at("suspects.0.start") == march("01T09:01")
+    expect suspects_of_api(ann, "at={march("01T09:05")}") == ([db] + webs[..9], true)
+  })
+}
+
 type Step =
   | request
   | emergency
