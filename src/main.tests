@@ -1768,6 +1768,72 @@ test "a rollback is a suspect's latest change, even once its failure is cleared"
   })
 }
 
+// A rollout or a rollback. Of two, the later one has the greater `when`.
+data Change { id: Text, system: Text, when: (Moment, Bool) }
+
+// Runs short releases for a while, and fails, clears and cancels them at random, often several
+// times in a minute. Returns every change that has begun.
+fn run_eventful_morning(company: Company, edit rng: random.Rng, systems: [Text]) -> List<Change> {
+  Company { ida, ann, .. } = company
+  var asked = List<(Text, Text)>(), changes = List<Change>()
+  for _ in 0..25 {
+    system = systems[rng.below(systems.size)]
+    id = ann.post("/releases", short_body(system, "01T09:00", rng.below(3) == 0)).text_at("id")
+    asked.push((id, system))
+    _ = act(ida, id, "approve")
+    wait(1m * rng.below(3))
+    for _ in 0..rng.below(4) {
+      (other, its_system) = asked[rng.below(asked.size)]
+      action = ["fail", "fail", "clear", "succeed", "cancel"][rng.below(5)]
+      if act(ida, other, action).status() == 200 and action == "fail" {
+        changes.push(Change {
+          id: other,
+          system: its_system,
+          when: (Clock.now().round_down(1m), true),
+        })
+
+        if rng.below(5) > 0 { _ = act(ida, other, "clear") }
+      }
+    }
+  }
+
+  for (id, system) in asked {
+    start = json.decode<Listed>(ann.get("/releases/{id}").body).start else continue
+    if start <= Clock.now() { changes.push(Change { id, system, when: (start, false) }) }
+  }
+
+  changes
+}
+
+test "no related rollout or rollback is left out of the suspects in favor of an earlier change"
+    with scenarios {
+  set_time_limit(5m)
+  var rng = random.new(each(0..8))
+  with_night_owls(company => {
+    began = Clock.now().round_down(1m)
+    changes = run_eventful_morning(company, edit rng, ["db", "api", "web", "reports", "blog"])
+    expect changes.any(change => change.when.1)
+    for minutes in 0..(Clock.now() - began).seconds() / 60 + 3 {
+      at = began + 1m * minutes
+      var latest = Map<Text, (Moment, Bool)>()
+      for change in changes.sorted_by(change => change.when) {
+        if change.system is "db" | "api" | "web" and change.when.0 <= at {
+          latest[change.id] = change.when
+        }
+      }
+
+      expected = latest.values().sorted().reversed()
+      for limit in [1 + rng.below(4), max(expected.size, 1), 1 + rng.below(expected.size + 2)] {
+        listed = company.bo.get("/systems/api/suspects?at={at + 59s}&limit={limit}")
+        ids = starts_in(listed, "suspects").map(((id, _)) => id)
+        expect Set.of(ids).size == ids.size
+        expect ids.map(id => latest[id]) == expected.first_items(limit)
+        expect listed.json_at("more") == "{expected.size > limit}"
+      }
+    }
+  })
+}
+
 type Step =
   | request
   | emergency
