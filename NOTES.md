@@ -24,6 +24,7 @@ None.
     one has no time, has failed or was canceled. Only I or an admin can drop one.
 11. Only I or an admin can hand my release over, and its history says who did, and to whom. A handover
     changes who owns a release, and nothing else that was asked for.
+12. No related rollout or rollback is left out of the suspects in favor of an earlier change.
 
 ## Other rules
 Booking
@@ -123,6 +124,9 @@ Outcomes
 - Clearing a failure frees its neighbors at once, even if its rollback time hasn't passed. Once a
   system has no failure of its own, a neighbor's failure blocks its emergencies again.
 - Only an admin can cancel a release that has begun. It stays among the suspects.
+- Suspects are ordered by their latest change as of `at`: the start, or the latest report of failure by
+  then, even if it has since been cleared. At the same minute a rollback comes first, and other ties go
+  by the system's name and then newest request first. Each is listed once, and its `start` stays.
 - Suspects go by today's dependencies, so a release stops being one when the dependency that related it
   is removed.
 

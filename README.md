@@ -51,7 +51,7 @@ Bodies are JSON, and times are RFC 3339. Fields marked ? may be left out. Every 
 | `POST /releases/:id/clear` | admin | Unblocks them |
 | `GET /calendar` | | The `order` of bookings, and the `waiting`, `awaiting_approval` and `failures` |
 | `GET /releases`, `/releases/:id` | | Newest first, with `?limit=`, and `?cursor=` from the last page's `next` |
-| `GET /systems/:name/suspects` | | Related releases that had begun by `?at=` (or now), latest first, up to `?limit=` |
+| `GET /systems/:name/suspects` | | Related releases that had begun by `?at=` (or now), latest rollout or rollback first, up to `?limit=`. `more` says whether that left any out |
 | `PUT /systems/:name` | admin | `depends_on` |
 | `DELETE /systems/:name` | admin | Only if no release or dependency names it |
 | `GET /systems`, `/systems/:name` | | The second also lists what's `related` |

@@ -5,7 +5,9 @@ import time { Timestamp }
 import server/http { Request, SignedIn }
 import server/verbs { Verbs }
 import ./present
-import ./release { Release }
+import ./release { Change }
+import ./spans { Minute }
+import ./state { State }
 import ./system_map { SystemMap }
 import ./times
 import ./views { CalendarView, ReleaseView }
@@ -35,22 +37,41 @@ fn list(_: SignedIn<Text>, request: Request, query: PageQuery) -> ReleasesView {
 }
 
 data SuspectsQuery is http.Query { at: Timestamp? = none, limit: PageSize = 10 }
-data SuspectsView is Json { suspects: List<ReleaseView> }
+data SuspectsView is Json { suspects: List<ReleaseView>, more: Bool }
 
 // The releases that could have broken a system at some time: those on it or on a related system
-// that had begun by then, with the latest first.
+// that had begun by then, beginning with the one whose rollout or rollback was the latest.
 fn suspects(_: SignedIn<Text>, request: Request, name: Str, query: SuspectsQuery) -> SuspectsView {
   present.read(request, (state, now) => {
-    broke_at = if query.at is some(at) { min(times.minute_of(at.moment()), now) } else { now }
     _ = error.found(state.systems.get(name))
-    var found = List<(Text, Release)>()
+    broke_at = if query.at is some(at) { min(times.minute_of(at.moment()), now) } else { now }
+    wanted = query.limit + 1  // The last only shows that there are more.
+    var found = List<(Text, Change)>()
     for system in SystemMap(state).related_to(name) {
-      on_system = state.releases.all_by(it => it.start).under(system)
-      found.append(on_system.through((system, broke_at)).reversed().limit(query.limit).to_list())
-      found.sort_by(((_, release)) => -(release.slot() else panic("it has a start")).start)
-      found.truncate(query.limit)
+      found.append(latest_changes(state, system, broke_at, wanted))
+      found.sort_with((a, b) => a.1 > b.1)
+      found.truncate(wanted)
     }
 
-    SuspectsView { suspects: found.map(((id, release)) => ReleaseView(state, id, release, now)) }
+    listed = found.first_items(query.limit)
+    SuspectsView {
+      suspects: listed.map(((id, _)) => ReleaseView(state, id, state.release(id), now)),
+      more: found.size > query.limit,
+    }
   })
+}
+
+// The last `count` releases to have changed a system by the minute `at`, each with its last change.
+fn latest_changes(state: State, system: Str, at: Minute, count: Int) -> List<(Text, Change)> {
+  last = Change { at, is_rollback: true }
+  on_system = state.releases.all_by(it => it.change).under(system)
+  var latest = Map<Text, Change>()
+  for row in on_system.through((system, last)).reversed() {
+    if latest.size == count { break }
+    if latest.has(row.key()) { continue }
+    latest[row.key()] = row.value().changes().filter(change => change <= last).max()
+      else panic("it was found by one of its changes")
+  }
+
+  latest.map((id, change) => (id, change))
 }

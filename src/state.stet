@@ -8,7 +8,7 @@ import ./hours { Hours }
 import ./order
 import ./people
 import ./promises
-import ./release { Release }
+import ./release { Change, Release }
 import ./spans { Minute, Span }
 import ./times
 
@@ -35,14 +35,14 @@ pub FreezeIndexes is store.Indexes<Text, Freeze> {
 pub data ReleaseIndexes {
   system: store.Index<Text>,
   open_until: store.Index<Minute>,
-  start: store.Index<(Text, Minute)>,
+  change: store.Index<(Text, Change)>,
 }
 
 pub ReleaseIndexes is store.Indexes<Text, Release> {
   fn add_keys(edit self, _id: Text, release: Release) {
     @system.add(release.system)
     @open_until.add(release.open_until())
-    if release.slot() is some(slot) { @start.add((release.system, slot.start)) }
+    for change in release.changes() { @change.add((release.system, change)) }
   }
 }
 
