@@ -1834,6 +1834,36 @@ test "no related rollout or rollback is left out of the suspects in favor of an 
   })
 }
 
+fn listed_ids(reply: Reply, list: Str) -> List<Text> {
+  List.filled_by(reply.int_at("{list}.size"), at => reply.text_at("{list}.{at}.id"))
+}
+
+test "a removal lists what it cancels, and leaves an emergency that's under way at risk"
+    with scenarios {
+  with_night_owls((Company { ida, ann, bo }) => {
+    (broken, running) = (book_at(ann, "db", "01T09:01"), ask_emergency(bo, "blog", "01T09:00"))
+    _ = act(ida, running, "approve")
+    wait(2m)
+    _ = act(ann, broken, "fail")
+    routine = book_at(bo, "blog", "08T09:00")
+    (fix, unapproved) = (ask_emergency(bo, "db", "01T09:00"), ask_emergency(bo, "web", "01T09:00"))
+    expect act(ida, fix, "approve").text_at("status") == "booked"
+    follower = follow(ann, "blog", [routine], "08T10:00")
+
+    removed = ida.delete("/people/bo")
+    expect listed_ids(removed, "at_risk") == [running]
+    expect listed_ids(removed, "canceled") == [routine, fix, unapproved]
+    for at in 0..3 { expect removed.text_at("canceled.{at}.status") == "canceled" }
+    expect listed_ids(removed, "moved") == [follower]
+
+    expect add_person(ida, "bo").status() == 201
+    start([])
+    expect listed_ids(record_system(ida, "mail"), "at_risk") == [running]
+    expect ida.delete("/people/bo").json_at("canceled") == "[]"
+    expect listed_ids(act(ida, running, "cancel"), "at_risk") == []
+  })
+}
+
 type Step =
   | request
   | emergency
