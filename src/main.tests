@@ -1864,6 +1864,48 @@ test "a removal lists what it cancels, and leaves an emergency that's under way 
   })
 }
 
+// Every release as it's shown, by its id.
+fn all_releases(by: TestClient) -> Map<Text, Text> {
+  page = by.get("/releases?limit=200")
+  Map.of_pairs(List.filled_by(page.int_at("releases.size"), at => {
+    (page.text_at("releases.{at}.id"), page.json_at("releases.{at}"))
+  }))
+}
+
+// Ida has no hours, but she's still here, so that doesn't put her emergencies at risk.
+test "a removal's reply has every release that it changed or left with no owner, and no other"
+    with scenarios {
+  var rng = random.new(each(0..16))
+  with_night_owls((Company { ida, ann, bo }) => {
+    var asked = List<Text>()
+    for _ in 0..16 {
+      (who, system) = (rng.below(4), ["web", "reports", "blog"][rng.below(3)])
+      body = release_body(system, "01T09:00", emergency: who == 0 or rng.below(2) == 0, minutes: 30)
+      asked.push([ida, ann, bo, bo][who].post("/releases", body).text_at("id"))
+      if rng.below(4) > 0 { _ = act(ida, asked[asked.size - 1], "approve") }
+      action = ["fail", "clear", "succeed", "cancel"][rng.below(4)]
+      _ = act(ida, asked[rng.below(asked.size)], action)
+      move_clock(1m * rng.below(10))
+    }
+
+    (before, now) = (all_releases(ida), Clock.now())
+    at_risk = listed_ids(record_system(ida, "mail"), "at_risk")
+      + read_calendar(ida).order
+        .filter(each => each.owner == "bo" and each.start is some(start) and start <= now)
+        .map(each => each.id)
+
+    removed = ida.delete("/people/bo")
+    expect Set.of(listed_ids(removed, "at_risk")) == Set.of(at_risk)
+    (after, moved) = (all_releases(ida), listed_ids(removed, "moved"))
+    changed = asked.filter(id => after[id] != before[id] and not moved.has(id))
+    expect removed.json_at("canceled") == "[{changed.map(id => after[id]).join(",")}]"
+
+    _ = add_person(ida, "bo")
+    _ = set_daily_hours(ida, "bo", 0, 0)
+    expect Set.of(listed_ids(record_system(ida, "mail"), "at_risk")) == Set.of(at_risk)
+  })
+}
+
 type Step =
   | request
   | emergency
