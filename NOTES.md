@@ -133,6 +133,9 @@ Outcomes
 People and sizes
 - Nobody signs up. An admin can remove, or reset the password of, only a developer. But one who is
   added through the settings can do so to any admin, except one who is added that way after her.
+- A removal cancels the person's releases that haven't begun, even an approved emergency. Its reply lists
+  them in `canceled`, as they now stand, with the oldest request first. Any of theirs that's under way,
+  routine or not, is `at_risk` in that reply and later ones, even if the name is given to someone new.
 - A system's name is up to 64 lower-case letters, digits, hyphens and underscores.
 - Rollout and rollback take 1 minute to a week each, and observation 0 minutes to a week. A summary
   or a reason has up to 200 characters.

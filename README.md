@@ -61,7 +61,7 @@ Bodies are JSON, and times are RFC 3339. Fields marked ? may be left out. Every 
 | `PUT /people/:name/hours` | admin | `zone`, `shifts` (each has `days`, `from`, `until`), `away`? (each has `from`, `until`; kept if left out) |
 | `POST /people` | admin | `name`, `password`, `admin`? |
 | `PUT /people/:name/password` | admin | `password` |
-| `DELETE /people/:name` | admin | Cancels their releases that haven't begun |
+| `DELETE /people/:name` | admin | Cancels their releases that haven't begun, and lists those in `canceled` |
 | `GET /people`, `/people/:name/hours` | | |
 | `POST /login`, `/logout` | | The first takes `name` and `password`, and returns a `token` |
 | `POST /password` | anyone | `old_password`, `new_password` |
@@ -150,7 +150,7 @@ and isn't proved.
 - That leaving out `away` keeps a person's absences.
 - What replies show, including their order, `blocked_by`, `waiting_for`, `at_risk`, the suspects, and the
   names in `owner`, `by` and `to`. The proofs know people by their accounts, and not by their names.
-- Accounts, that only an admin manages people, and whose releases a removal cancels.
+- Accounts, that only an admin manages people, and which releases a removal cancels and lists.
 - Recovery from crashes.
 
 Random changes are compared with a plain model of the line, and random days of requests

@@ -2,6 +2,7 @@
 part proofs/calendar
 
 import error
+import server/members { Members }
 import ./line { InLine }
 import ./order { are_turns_unique }
 import ./planner { Job, Slot, Standing }
@@ -107,7 +108,7 @@ pub data Move { id: Text, was: Minute? }
 pub data Replanned { moves: List<Move>, at_risk: List<Text> }
 
 // Gives each release that hasn't begun the booking that the facts now allow.
-pub fn replan(edit state: State, now: Minute) -> Replanned {
+pub fn replan(edit state: State, everyone: Members, now: Minute) -> Replanned {
   claim every id: Text {
     is_only_moved((old state).releases.row(id), state.releases.row(id), now)
   }
@@ -172,7 +173,7 @@ pub fn replan(edit state: State, now: Minute) -> Replanned {
     if saved.slot() == was { none } else { Move { id: entry.id, was: was?.start } }
   })
 
-  Replanned { moves, at_risk: at_risk(survey, state) }
+  Replanned { moves, at_risk: at_risk(survey, state, everyone) }
 }
 
 spec fn start_of(release: Release) -> Minute? {
@@ -194,8 +195,8 @@ pub spec fn is_only_moved(old_row: Release?, new_row: Release?, now: Minute) -> 
 }
 
 // The ids of the releases that are under way, and that the facts would no longer let finish, or
-// that have lost a prerequisite.
-fn at_risk(survey: Survey, state: State) -> List<Text> {
+// that have lost a prerequisite or their owner.
+fn at_risk(survey: Survey, state: State, everyone: Members) -> List<Text> {
   survey.open.filter_map(((id, release)) => {
     if not release.is_under_way(survey.now) { return none }
     rest = Span { start: survey.now, end: release.open_until() }
@@ -214,6 +215,7 @@ fn at_risk(survey: Survey, state: State) -> List<Text> {
       or meets_a_rollback
       or survey.blocker(job) is not none
       or release.after.any(other => state.prerequisite(other).has_fallen_through())
+      or everyone.get(release.owner.id) is none
     if is_at_risk { id } else { none }
   })
 }

@@ -3,6 +3,7 @@ import format { Flat }
 import json { Json }
 import time { Timestamp }
 import server/http { Response }
+import server/members { Members }
 import ./calendar
 import ./spans { Minute }
 import ./state { State }
@@ -15,8 +16,8 @@ data MoveView is Json { release: Flat<ReleaseView>, was: Timestamp? }
 pub data Effects is Json { moved: List<MoveView>, at_risk: List<ReleaseView> }
 
 // Every change to what a booking depends on has to end with this.
-pub fn settle(edit state: State, now: Minute) -> Effects {
-  calendar.Replanned { moves, at_risk } = calendar.replan(edit state, now)
+pub fn settle(edit state: State, everyone: Members, now: Minute) -> Effects {
+  calendar.Replanned { moves, at_risk } = calendar.replan(edit state, everyone, now)
   Effects {
     moved: moves.map(move => MoveView {
       release: Flat(ReleaseView(state, move.id, state.release(move.id), now)),

@@ -49,7 +49,7 @@ fn add(admin: Staff<Text>, request: Request, new: NewFreeze) -> Response {
 
     (id, freeze) = (tx.new_id(), Freeze { span, reason: new.reason })
     state.freezes.insert(id, freeze)
-    effects.settle(edit state, now).respond(201, view(id, freeze))
+    effects.settle(edit state, tx.members, now).respond(201, view(id, freeze))
   })
 }
 
@@ -57,6 +57,6 @@ fn lift(admin: Staff<Text>, request: Request, id: Str) -> Response {
   database.write(request, admin, (state, tx) => {
     _ = error.found(state.freezes.get(id))
     state.freezes.remove(id)
-    http.json_of(200, effects.settle(edit state, times.minute_of(tx.now)))
+    http.json_of(200, effects.settle(edit state, tx.members, times.minute_of(tx.now)))
   })
 }

@@ -14,6 +14,7 @@ import ./release { Event, Person, Release }
 import ./spans { Minute }
 import ./state { database, State }
 import ./times { Period }
+import ./views { ReleaseView }
 
 pub const admin_role = 1
 
@@ -122,6 +123,8 @@ fn reset_password(
   })
 }
 
+data Removal is Json { canceled: List<ReleaseView> }
+
 // Their releases that haven't begun are canceled.
 fn remove(admin: Staff<Text>, request: Request, name: Str) -> Response {
   database.write(request, admin, (state, tx) => {
@@ -129,17 +132,21 @@ fn remove(admin: Staff<Text>, request: Request, name: Str) -> Response {
     member = named(tx.members, name)
     members.remove_account(edit tx, member.id, members.as_staff(admin), database)
     state.hours.remove(member.id)
-    cancel_upcoming(edit state, member.id, author(tx), now)
-    http.json_of(200, effects.settle(edit state, now))
+    ids = cancel_upcoming(edit state, member.id, author(tx), now)
+    settled = effects.settle(edit state, tx.members, now)
+    canceled = ids.map(id => ReleaseView(state, id, state.release(id), now))
+    settled.respond(200, Removal { canceled })
   })
 }
 
-fn cancel_upcoming(edit state: State, owner_id: Str, by: Person, now: Minute) {
+// Returns the ids of what it canceled, with the oldest request first.
+fn cancel_upcoming(edit state: State, owner_id: Str, by: Person, now: Minute) -> List<Text> {
   claim every id: Text {
     is_kept_or_canceled((old state).releases.row(id), state.releases.row(id), by, now)
   }
 
   open = state.open_releases(now)
+  var canceled = List<Text>()
   for at, (id, release) in open {
     invariant every other: Text {
       is_kept_or_canceled((old state).releases.row(other), state.releases.row(other), by, now)
@@ -151,8 +158,11 @@ fn cancel_upcoming(edit state: State, owner_id: Str, by: Person, now: Minute) {
 
     if release.owner.id == owner_id and not release.has_begun(now) {
       _ = state.releases.update(id, each => each.apply(:canceled, by, now))
+      canceled.push(id)
     }
   }
+
+  canceled.sorted()  // Later ids sort after earlier ones.
 }
 
 spec fn is_kept_or_canceled(old_row: Release?, new_row: Release?, by: Person, now: Minute) -> Bool {
@@ -198,7 +208,7 @@ fn set_hours(admin: Staff<Text>, request: Request, name: Str, sent: HoursBody) -
     away = sent_away else state.hours.get(id)?.away else []
     hours = Hours { zone: sent.zone, shifts: sent.shifts, away }
     state.hours.put(id, hours)
-    effects.settle(edit state, times.minute_of(tx.now)).respond(200, HoursBody(hours))
+    effects.settle(edit state, tx.members, times.minute_of(tx.now)).respond(200, HoursBody(hours))
   })
 }
 

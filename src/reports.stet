@@ -31,7 +31,7 @@ fn approve(admin: Staff<Text>, request: Request, id: Str) -> Response {
     turn = state.take_turn()
     _ = state.releases.update(id, release => { release.turn = turn })
 
-    settled = effects.settle(edit state, now)
+    settled = effects.settle(edit state, tx.members, now)
     release = Flat(ReleaseView(state, id, state.release(id), now))
     settled.respond(200, Approval { release, order: CalendarView(state, now).order })
   })
@@ -82,7 +82,8 @@ fn hand_over(
 fn act(edit state: State, tx: Tx, id: Str, action: Action) -> Response {
   now = times.minute_of(tx.now)
   apply(edit state, tx, id, action)
-  effects.settle(edit state, now).respond(200, ReleaseView(state, id, state.release(id), now))
+  effects.settle(edit state, tx.members, now)
+    .respond(200, ReleaseView(state, id, state.release(id), now))
 }
 
 fn apply(edit state: State, tx: Tx, id: Str, action: Action) {

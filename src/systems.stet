@@ -61,7 +61,7 @@ fn record(admin: Staff<Text>, request: Request, name: Str, new: NewSystem) -> Re
       )
     }
 
-    effects.settle(edit state, now).respond(200, SystemView { name, depends_on })
+    effects.settle(edit state, tx.members, now).respond(200, SystemView { name, depends_on })
   })
 }
 
