@@ -1906,6 +1906,31 @@ test "a removal's reply has every release that it changed or left with no owner,
   })
 }
 
+test "late failures don't use up the room for emergencies" with scenarios {
+  set_time_limit(10m)
+  with_night_owls((Company { ida, ann, bo }) => {
+    succeeded = List.filled_by(100, number => {
+      expect record_system(ida, "s{number}").status() == 200
+      book_short(ann, "s{number}", "01T09:01")
+    })
+
+    wait(2m)
+    for id in succeeded { expect act(ann, id, "succeed").status() == 200 }
+    for _ in 0..1_000 {
+      expect ann.post("/releases", short_body("blog", "08T00:00")).status() == 201
+    }
+
+    for id in succeeded { expect act(ann, id, "fail").status() == 200 }
+
+    for number in 0..100 {
+      fix = ask_emergency(ida, if number == 0 { "s0" } else { "db" }, "08T00:00")
+      expect act(ida, fix, "approve").status() == 200
+    }
+
+    expect is_over_quota(try_emergency(ida)) and is_over_quota(ask(bo, "db"))
+  })
+}
+
 type Step =
   | request
   | emergency
