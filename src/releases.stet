@@ -12,9 +12,20 @@ import ./state { database, max_awaiting_approval, Remark, State, SystemName }
 import ./times
 import ./views { ReleaseView }
 
-// Routine work can't use up the room that an emergency needs.
-fn max_open_releases(is_emergency: Bool) -> Int {
-  if is_emergency { 1_100 } else { 1_000 }
+const max_open_releases = 1_000
+const room_for_emergencies = 100
+
+// Whether a request may be added to the releases that are open.
+fn has_room(open: [(Text, Release)], is_emergency: Bool) -> Bool {
+  spec routine = open.count(((_, each)) => not each.is_emergency and each.stage is not :failed(_))
+  spec emergencies = open.count(((_, each)) => each.is_emergency and each.stage is not :failed(_))
+
+  // Routine work is never let past 1,000, and up to there, neither it nor any number of failures
+  // takes the room of 100 emergencies.
+  claim if result and not is_emergency { routine < 1_000 }
+  claim if is_emergency and routine <= 1_000 and emergencies < 100 { result }
+
+  open.size < max_open_releases + if is_emergency { room_for_emergencies } else { 0 }
 }
 
 pub fn add_routes(edit router: http.Router<Text>) {
@@ -47,7 +58,7 @@ fn request_release(caller: SignedIn<Text>, request: Request, new: NewRelease) ->
     }
 
     check_prerequisites(state, new.after)
-    if state.open_releases(now).size >= max_open_releases(new.emergency) {
+    if not has_room(state.open_releases(now), new.emergency) {
       fail error.conflict("too many releases are open", code: "over_quota")
     }
 
