@@ -25,6 +25,7 @@ None.
 11. Only I or an admin can hand my release over, and its history says who did, and to whom. A handover
     changes who owns a release, and nothing else that was asked for.
 12. No related rollout or rollback is left out of the suspects in favor of an earlier change.
+13. Neither routine work nor failures can use up the room for 100 emergencies.
 
 ## Other rules
 Booking
@@ -141,6 +142,9 @@ People and sizes
   or a reason has up to 200 characters.
 - The quotas are 1,000 systems, 100 dependencies each and 10,000 in all, 500 freezes ahead, 14 shifts
   and 100 absences a person, and 1,000 open releases, with room for 100 more emergencies.
+- Uncleared failures count as open against a routine request, and not against an emergency, which is
+  refused for the calendar's size only when 1,100 other releases are open. No quota refuses a report of
+  failure.
 - Each person, admins too, may have 10 emergencies awaiting approval, and one more gets 409
   `over_quota`. Approving or canceling one makes room. Someone who already has more keeps them. Nobody
   has a quota of routine releases.

@@ -124,6 +124,8 @@ a handover never moves it back.
 - Success can be reported just when a booked release's observation is over. Failure can be reported
   at any time after it has begun, unless it has an uncleared one, and each report leaves a whole
   rollback time. A routine release can be handed over until it begins or is canceled.
+- The quota of open releases lets in no routine request past 1,000. With up to that many, and any number
+  of failures, it lets in an emergency while fewer than 100 others are open.
 - Times are rounded as NOTES.md says, once anything finer than a microsecond has been dropped.
 
 **Where the proofs stop.** They take the word of Stet's store, its accounts and its time zone data.
@@ -143,7 +145,7 @@ and isn't proved.
 **Only tested:**
 - That a route passes on what was asked for, accepts a valid request, lets an owner or an admin act,
   refuses a bad `after`, and replans when it has freed some time or a follower.
-- The remaining quotas. The room that's kept for emergencies can be used up, as REVIEWS.md shows.
+- The remaining quotas, and that a request is put to the quota of open releases.
 - That a read shows a release as begun only once no write can move it. The build fails if a route
   that shows releases reads the clock itself.
 - That a handover goes to the person who was named, and which refusal it gets.

@@ -17,15 +17,31 @@ const room_for_emergencies = 100
 
 // Whether a request may be added to the releases that are open.
 fn has_room(open: [(Text, Release)], is_emergency: Bool) -> Bool {
-  spec routine = open.count(((_, each)) => not each.is_emergency and each.stage is not :failed(_))
-  spec emergencies = open.count(((_, each)) => each.is_emergency and each.stage is not :failed(_))
+  spec routine = count_unfailed(open, is_emergency: false)
+  spec emergencies = count_unfailed(open, is_emergency: true)
 
   // Routine work is never let past 1,000, and up to there, neither it nor any number of failures
   // takes the room of 100 emergencies.
   claim if result and not is_emergency { routine < 1_000 }
   claim if is_emergency and routine <= 1_000 and emergencies < 100 { result }
 
-  open.size < max_open_releases + if is_emergency { room_for_emergencies } else { 0 }
+  if not is_emergency { return open.size < max_open_releases }
+
+  // No quota refuses a report of failure, so there can be any number of those.
+  unfailed = open.count(((_, release)) => release.stage is not :failed(_))
+  proof unfailed_add_up(open)
+  unfailed < max_open_releases + room_for_emergencies
+}
+
+spec fn count_unfailed(open: [(Text, Release)], is_emergency: Bool) -> Int {
+  open.count(((_, each)) => each.is_emergency == is_emergency and each.stage is not :failed(_))
+}
+
+proof fn unfailed_add_up(open: [(Text, Release)]) {
+  claim open.count(((_, release)) => release.stage is not :failed(_))
+    == count_unfailed(open, false) + count_unfailed(open, true)
+
+  if not open.is_empty() { unfailed_add_up(open[..open.size - 1]) }
 }
 
 pub fn add_routes(edit router: http.Router<Text>) {
