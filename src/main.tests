@@ -6,7 +6,8 @@ import tasks
 import server/access_test { Customer }
 import server/request_search
 import server/scenarios {
-  Reply, TestClient, anonymous, as_user, kill, move_clock, power_loss, set_disk_fault, start, wait,
+  Reply, TestClient, anonymous, as_user, checkpoint, kill, move_clock, power_loss, set_disk_fault,
+  start, wait,
 }
 import ./hours { Shift, Weekday }
 import ./referee { Calendar, Listed, Referee }
@@ -127,6 +128,31 @@ test "after any handovers, the admin in the settings can shut out everyone else,
       expect other.get("/people").status() == 401
       expect admin.delete("/people/{name}").status() == 200
     }
+  })
+}
+
+// Restarts the server with a password that nobody has had, and returns whether it warned.
+fn warns_about_admin(name: Str) -> Bool {
+  since = checkpoint()
+  start(["ADMIN_NAME={name}", "ADMIN_PASSWORD=from the settings"])
+  since.was_logged("no working admin")
+}
+
+fn try_log_in(name: Str, password: Str) -> Reply {
+  anonymous().post("/login", json.object().put("name", name).put("password", password).finish())
+}
+
+test "a restart warns about the admin's name only if it's a developer's or a leaver's"
+    with scenarios {
+  with_company((Company { ida, ann, .. }) => {
+    expect not warns_about_admin("ida") and not warns_about_admin("ida")
+    expect warns_about_admin("ann") and record_system(ann, "mail").status() == 403
+    expect not warns_about_admin("joy")
+    joy = as_user("joy").with_login(try_log_in("joy", "from the settings"))
+
+    expect not warns_about_admin("ida") and ida.delete("/people/joy").status() == 403
+    expect joy.delete("/people/ida").status() == 200
+    expect warns_about_admin("ida") and not joy.get("/people").contains(`"ida"`)
   })
 }
 
