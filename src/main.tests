@@ -156,6 +156,53 @@ test "a restart warns about the admin's name only if it's a developer's or a lea
   })
 }
 
+// Everyone's name and rank, as a login with their own password shows them.
+fn ranks(by: TestClient) -> List<(Text, Int)> {
+  everyone = by.get("/people")
+  List.filled_by(everyone.int_at("people.size"), at => {
+    name = everyone.text_at("people.{at}.name")
+    (name, try_log_in(name, "{name} password").int_at("role"))
+  })
+}
+
+type Joined = never_joined | as_developer | as_deputy | by_settings
+type Since = stayed | removed | back_as_developer | back_as_deputy
+
+test "whoever has or had the admin's name, a restart warns unless she's an admin, and changes nobody"
+    with scenarios {
+  set_time_limit(5m)
+  (joined, since) = (each(Joined.all), each(Since.all))
+  (spelling, was_named) = each(("zoë", false), ("zoë", true), (" ZOË ", false))
+  if joined is :never_joined and (since is not :stayed or was_named) { return }
+  with_server(() => {
+    match joined {
+      :never_joined => {}
+      :as_developer | :as_deputy =>
+        expect add_person(log_in("ida"), "zoë", admin: joined is :as_deputy).status() == 201
+      :by_settings => _ = restart_with_admin("zoë")
+    }
+
+    if was_named { _ = warns_about_admin("zoë") }
+    kim = restart_with_admin("kim")
+    if since is not :stayed { expect kim.delete("/people/zo%C3%AB").status() == 200 }
+    if since is :back_as_developer | :back_as_deputy {
+      expect add_person(kim, "zoë", admin: since is :back_as_deputy).status() == 201
+    }
+
+    before = ranks(kim)
+    if joined is :never_joined {
+      expect not warns_about_admin(spelling) and not warns_about_admin(spelling)
+      added = try_log_in("zoë", "from the settings")
+      expect before.all(((_, rank)) => rank < added.int_at("role"))
+      return
+    }
+
+    is_admin = before.any(((name, rank)) => name == "zoë" and rank > 0)
+    for _ in 0..2 { expect warns_about_admin(spelling) == not is_admin }
+    expect ranks(kim) == before
+  })
+}
+
 // web depends on api, which depends on db. So does reports, and blog stands alone.
 fn record_systems(ida: TestClient) {
   expect record_system(ida, "db").status() == 200
