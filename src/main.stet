@@ -46,8 +46,7 @@ fn main() {
   // Check the settings first, since opening the data may upgrade it, and that can't be undone.
   http_config.validate(host)
   with saved_state.Store = database.open(), present.Settled = present.Mark() {
-    role = people.role_above(database.members())
-    members.add_admin_from_env("ADMIN_NAME", "ADMIN_PASSWORD", database, role)
+    people.add_admin_from_settings()
     cores.each(config.core_count(port), _ => {
       http.serve(
         host,

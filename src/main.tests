@@ -172,7 +172,7 @@ test "whoever has or had the admin's name, a restart warns unless she's an admin
     with scenarios {
   set_time_limit(5m)
   (joined, since) = (each(Joined.all), each(Since.all))
-  (spelling, was_named) = each(("zoë", false), ("zoë", true), (" ZOË ", false))
+  (spelling, was_named) = each(("zoë", false), ("zoë", true), ("ZOE\u{308}", false))
   if joined is :never_joined and (since is not :stayed or was_named) { return }
   with_server(() => {
     match joined {

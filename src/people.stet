@@ -2,6 +2,7 @@
 // who has an account can read the whole calendar and book any system.
 import error
 import json { Json }
+import settings
 import tzdata
 import server/account
 import server/http { Anyone, Created, NoLimit, Reply, Request, Response, SignedIn, Staff }
@@ -18,9 +19,23 @@ import ./views { ReleaseView }
 
 pub const admin_role = 1
 
+// Adds the admin whom the settings name, unless the name has been used.
+pub fn add_admin_from_settings() {
+  name = settings.text("ADMIN_NAME") else ""
+  everyone = database.members()
+
+  // The library warns if the name's owner has less than the role that's asked for.
+  role = match everyone.any_by_name(name) {
+    some(member) => max(member.role, admin_role)
+    none => role_above(everyone)
+  }
+
+  members.add_admin_from_env("ADMIN_NAME", "ADMIN_PASSWORD", database, role)
+}
+
 // An admin who is added through the settings outranks everyone before her, so that she can remove
 // them, even if they were added that way too.
-pub fn role_above(everyone: members.Members) -> Int {
+fn role_above(everyone: members.Members) -> Int {
   highest = everyone.list().items.map(member => member.role).max() else admin_role
   highest + 1
 }
