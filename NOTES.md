@@ -134,6 +134,9 @@ Outcomes
 People and sizes
 - Nobody signs up. An admin can remove, or reset the password of, only a developer. But one who is
   added through the settings can do so to any admin, except one who is added that way after her.
+- A start with an `ADMIN_NAME` that's a developer's or a removed person's logs a warning, and one with a
+  current admin's doesn't. None of those adds anyone, or changes a rank or a password. Someone who was
+  removed before 2027-01-07's build is remembered only if her name was ever in `ADMIN_NAME`.
 - A removal cancels the person's releases that haven't begun, even an approved emergency. Its reply lists
   them in `canceled`, as they now stand, with the oldest request first. Any of theirs that's under way,
   routine or not, is `at_risk` in that reply and later ones, even if the name is given to someone new.

@@ -152,7 +152,7 @@ and isn't proved.
 - That leaving out `away` keeps a person's absences.
 - What replies show, including their order, `blocked_by`, `waiting_for`, `at_risk`, the suspects, and the
   names in `owner`, `by` and `to`. The proofs know people by their accounts, and not by their names.
-- Accounts, that only an admin manages people, and which releases a removal cancels and lists.
+- Accounts, what `ADMIN_NAME` does, that only an admin manages people, and which releases a removal cancels and lists.
 - Recovery from crashes.
 
 Random changes are compared with a plain model of the line, and random days of requests

@@ -4,6 +4,7 @@ import error
 import json { Json }
 import settings
 import tzdata
+import unicode
 import server/account
 import server/http { Anyone, Created, NoLimit, Reply, Request, Response, SignedIn, Staff }
 import server/members { Member }
@@ -23,15 +24,22 @@ pub const admin_role = 1
 pub fn add_admin_from_settings() {
   name = settings.text("ADMIN_NAME") else ""
   everyone = database.members()
-
-  // The library warns if the name's owner has less than the role that's asked for.
   role = match everyone.any_by_name(name) {
+    // The library warns if she has less than the role that's asked for.
     some(member) => max(member.role, admin_role)
+
+    // It remembers a leaver's name only if that was once in the settings.
+    none if database.state().removed_names.has(name_key(name)) => return Log.line(
+      "WARNING: no working admin has the admin's name. Someone who was removed had it, so it isn't added again. To add an admin, give a new name"
+    )
     none => role_above(everyone)
   }
 
   members.add_admin_from_env("ADMIN_NAME", "ADMIN_PASSWORD", database, role)
 }
+
+// Two spellings have the same key if an account takes them for one name.
+fn name_key(name: Str) -> Text { unicode.fold_simple(unicode.nfc(name)) }
 
 // An admin who is added through the settings outranks everyone before her, so that she can remove
 // them, even if they were added that way too.
@@ -147,6 +155,7 @@ fn remove(admin: Staff<Text>, request: Request, name: Str) -> Response {
     member = named(tx.members, name)
     members.remove_account(edit tx, member.id, members.as_staff(admin), database)
     state.hours.remove(member.id)
+    state.removed_names.put(name_key(member.name), ())
     ids = cancel_upcoming(edit state, member.id, author(tx), now)
     settled = effects.settle(edit state, tx.members, now)
     canceled = ids.map(id => ReleaseView(state, id, state.release(id), now))

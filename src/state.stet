@@ -54,6 +54,7 @@ pub type State {
   pub hours: store.Table<Text, Hours> = store.Table(),  // by member id
   pub releases: store.Table<Text, Release, store.InMemory, ReleaseIndexes> = store.Table(),
   pub readonly last_turn: Int = 0,
+  pub removed_names: store.Table<Text, ()> = store.Table(),  // as `people.name_key` gives them
 }
 
 pub State is store.Tables
@@ -149,7 +150,7 @@ pub State is saved_state.Stored {
 
   fn rules(before: State, after: State, edit tx: Tx) {
     // A new table won't compile until it's listed here.
-    State { systems, freezes: _, hours: _, releases, last_turn: _ } = after
+    State { systems, freezes: _, hours: _, releases, last_turn: _, removed_names: _ } = after
 
     dependencies_exist = systems.all_new_values(
       before.systems,
