@@ -104,10 +104,14 @@ Displacement
   time, it displaces only the bookings behind it that overlap that time.
 - A waiting release stays behind its owner's related bookings that are ahead of it, and so goes back
   when they do. No other booking that moves in a later change takes it along, except a prerequisite.
-- Waiting releases keep their order, whoever owns them and whether or not they're related. So when one
-  goes back, even with its owner's booking or a prerequisite, or gets a later time, those behind it go
-  back too. But one that has been freed doesn't wait for one that's still blocked, or held by a
-  prerequisite. A failure blocks and frees the routine releases of one system together.
+- Waiting releases that once had bookings keep their order, whoever owns them and whether or not they're
+  related. So when one goes back, even with its owner's booking or a prerequisite, or gets a later time,
+  those behind it go back too. A failure blocks and frees the routine releases of one system together.
+- So a waiting release goes back when a held follower that's ahead of it does, and no reply shows that.
+  Once it's freed it stays back, and is booked from that later place. It doesn't wait any longer for one
+  that's still blocked, or held by a prerequisite.
+- A request that has never had a booking takes the first gap that fits it once it's freed. It may run
+  before releases that had bookings, and before an earlier request.
 - New facts may cut into a release that has begun. A freeze, a change of hours or a failure is saved
   anyway, and the reply lists the release as `at_risk`. An emergency on a failed system is at risk
   just while a related failure's rollback time overlaps what's left of it. A dependency that would

@@ -1587,6 +1587,35 @@ test "a release that's handed to someone as he's removed isn't left without an o
   })
 }
 
+test "a request that never had a booking takes the first gap that fits, even before an earlier one"
+    with scenarios {
+  with_finished_release((Company { ida, ann, bo }, broken) => {
+    api = book_at(bo, "api", "08T10:00")
+    _ = act(ann, broken, "fail")
+    long = ann.post("/releases", release_body("db", "08T09:00", minutes: 120)).text_at("id")
+    short = ask(ann, "db", "08T09:00").text_at("id")
+    _ = act(ida, broken, "clear")
+    expect starts_in(ann.get("/calendar"), "order")
+      == [(short, "08T09:00"), (api, "08T10:00"), (long, "08T11:00")]
+  })
+}
+
+test "a waiting release goes back unseen with a held follower that's ahead of it, and stays back"
+    with scenarios {
+  with_finished_release((Company { ida, ann, bo }, broken) => {
+    (first, second) = (book_at(ann, "blog", "08T09:00"), book_at(ann, "blog", "08T10:00"))
+    follower = follow(ann, "blog", [first, second], "08T11:00")
+    db = book_at(bo, "db", "09T09:00")
+    _ = act(ann, broken, "fail")
+    _ = act(ann, second, "cancel")
+
+    _ = give_leave(ida, "ida", "08T00:00", "22T00:00")
+    expect starts_in(hand_over(ann, first, "ida"), "moved") == [(first, "22T09:00")]
+    expect starts_in(act(ida, broken, "clear"), "moved") == [(db, "22T10:00")]
+    expect waiting_for(ann, follower) == [second]
+  })
+}
+
 // Here Ann and Bo work at all hours, so a release can be booked for the next minute, 09:01.
 fn with_night_owls(scene: fn(Company)) {
   with_company(company => {
