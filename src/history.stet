@@ -5,7 +5,7 @@ import time { Timestamp }
 import server/http { Request, SignedIn }
 import server/verbs { Verbs }
 import ./present
-import ./release { Change }
+import ./release { Release }
 import ./spans { Minute }
 import ./state { State }
 import ./system_map { SystemMap }
@@ -48,7 +48,7 @@ fn suspects(_: SignedIn<Text>, request: Request, name: Str, query: SuspectsQuery
     wanted = query.limit + 1  // The last only shows that there are more.
     var found = List<(Text, Change)>()
     for system in SystemMap(state).related_to(name) {
-      found.append(latest_changes(state, system, broke_at, wanted))
+      found.append(recent_changes(state, system, broke_at, wanted))
       found.sort_with((a, b) => a.1 > b.1)
       found.truncate(wanted)
     }
@@ -61,17 +61,33 @@ fn suspects(_: SignedIn<Text>, request: Request, name: Str, query: SuspectsQuery
   })
 }
 
-// The last `count` releases to have changed a system by the minute `at`, each with its last change.
-fn latest_changes(state: State, system: Str, at: Minute, count: Int) -> List<(Text, Change)> {
-  last = Change { at, is_rollback: true }
-  on_system = state.releases.all_by(it => it.change).under(system)
-  var latest = Map<Text, Change>()
-  for row in on_system.through((system, last)).reversed() {
-    if latest.size == count { break }
-    if latest.has(row.key()) { continue }
-    latest[row.key()] = row.value().changes().filter(change => change <= last).max()
-      else panic("it was found by one of its changes")
-  }
+// When a rollout or a rollback began. At the same minute, a rollback is the later change.
+data Change { at: Minute, is_rollback: Bool }
+Change is Ordered
 
-  latest.map((id, change) => (id, change))
+fn latest_change(release: Release, by: Minute) -> Change? {
+  rollout = Change { at: (try release.slot()).start, is_rollback: false }
+  rollbacks = release.failures().map(at => Change { at, is_rollback: true })
+  (rollbacks + [rollout]).filter(change => change.at <= by).max()
+}
+
+// Releases of one system, with the newest request first, and each one's latest change by a minute.
+// They include the last `count` to have changed by then.
+fn recent_changes(state: State, system: Str, by: Minute, count: Int) -> List<(Text, Change)> {
+  started = state.releases.all_by(it => it.start).under(system).through((system, by))
+  failed = state.releases.all_by(it => it.last_failure).under(system).through((system, by))
+
+  // One that has failed since may have failed before as well.
+  failed_since = state.releases.all_by(it => it.last_failure).under(system).after((system, by))
+
+  var ids = started.reversed().limit(count).keys()
+    + failed.reversed().limit(count).keys()
+    + failed_since.keys()
+  ids.sort()
+  ids.dedup()
+  ids.reversed().filter_map(id => {
+    change =
+      state.releases.read(id, release => latest_change(release, by)) else panic("it's in an index")
+    (id, try change)
+  })
 }

@@ -110,16 +110,9 @@ pub fn Release.is_under_way(self, now: Minute) -> Bool {
 
 pub fn Release.has_begun(self, now: Minute) -> Bool { @slot() is some(slot) and slot.start <= now }
 
-// When a rollout or a rollback began. At the same minute, a rollback is the later change.
-pub data Change { at: Minute, is_rollback: Bool }
-pub Change is Ordered
-
-// Its start, if it has one, and each report of its failure, even one that has been cleared.
-pub fn Release.changes(self) -> List<Change> {
-  slot = @slot() else return []
-  failures = @history.filter(event => event.action is :failed)
-  [Change { at: slot.start, is_rollback: false }]
-    + failures.map(event => Change { at: event.at, is_rollback: true })
+// When each report of its failure began a rollback, even if the failure has been cleared.
+pub fn Release.failures(self) -> List<Minute> {
+  @history.filter_map(event => if event.action is :failed { event.at } else { none })
 }
 
 // The minute from which its followers may begin. While it has none, they wait.

@@ -8,7 +8,7 @@ import ./hours { Hours }
 import ./order
 import ./people
 import ./promises
-import ./release { Change, Release }
+import ./release { Release }
 import ./spans { Minute, Span }
 import ./times
 
@@ -35,14 +35,18 @@ pub FreezeIndexes is store.Indexes<Text, Freeze> {
 pub data ReleaseIndexes {
   system: store.Index<Text>,
   open_until: store.Index<Minute>,
-  change: store.Index<(Text, Change)>,
+  start: store.Index<(Text, Minute)>,
+  last_failure: store.Index<(Text, Minute)>,
 }
 
 pub ReleaseIndexes is store.Indexes<Text, Release> {
   fn add_keys(edit self, _id: Text, release: Release) {
     @system.add(release.system)
     @open_until.add(release.open_until())
-    for change in release.changes() { @change.add((release.system, change)) }
+    if release.slot() is some(slot) { @start.add((release.system, slot.start)) }
+
+    // With a loop here, to add each failure, proofs would know nothing of any of these indexes.
+    if release.failures().max() is some(at) { @last_failure.add((release.system, at)) }
   }
 }
 
