@@ -1910,10 +1910,11 @@ fn run_eventful_morning(company: Company, edit rng: random.Rng, systems: [Text])
 test "no related rollout or rollback is left out of the suspects in favor of an earlier change"
     with scenarios {
   set_time_limit(5m)
+  systems: List<Text> = each(["db", "api", "web", "reports", "blog"], ["db"])
   var rng = random.new(each(0..8))
   with_night_owls(company => {
     began = Clock.now().round_down(1m)
-    changes = run_eventful_morning(company, edit rng, ["db", "api", "web", "reports", "blog"])
+    changes = run_eventful_morning(company, edit rng, systems)
     expect changes.any(change => change.when.1)
     for minutes in 0..(Clock.now() - began).seconds() / 60 + 3 {
       at = began + 1m * minutes
