@@ -1,7 +1,9 @@
 # Notes
 
 ## Open questions
-None.
+- Should rule 6 hold even if the machine's clock is set back past a release's start? The owner kept the
+  answer that the calendar's time goes back too (question 12 in REVIEWS.md). So in that one case, a
+  release that was shown as begun can still be moved.
 
 ## Rules that must always hold
 1. Two systems are never booked to change together if either depends on the other, however
@@ -34,7 +36,6 @@ Booking
 - As a minute begins, a read of releases waits up to 2 seconds for the writes that are in progress. If
   they take longer, or the disk can't say what became of one, reads stay at the earlier minute until
   that's settled. So a release may read as `booked` after its start.
-- The calendar's time is the machine's clock, even if that's set back past a release's start.
 - Slots are whole minutes, from the next minute up to 366 days ahead. A freeze or an absence covers
   each minute that it touches, and `not_before` is rounded up.
 - Two systems that only share a dependency aren't related. Dependencies may form cycles.

@@ -124,8 +124,8 @@ a handover never moves it back.
 - Success can be reported just when a booked release's observation is over. Failure can be reported
   at any time after it has begun, unless it has an uncleared one, and each report leaves a whole
   rollback time. A routine release can be handed over until it begins or is canceled.
-- The quota of open releases lets in no routine request past 1,000. With up to that many, and any number
-  of failures, it lets in an emergency while fewer than 100 others are open.
+- Leaving failures aside, the quota of open releases never lets in a routine one past 1,000. With up to
+  that many, it lets in an emergency while fewer than 100 are open, however many releases have failed.
 - Times are rounded as NOTES.md says, once anything finer than a microsecond has been dropped.
 
 **Where the proofs stop.** They take the word of Stet's store, its accounts and its time zone data.
@@ -146,13 +146,14 @@ and isn't proved.
 - That a route passes on what was asked for, accepts a valid request, lets an owner or an admin act,
   refuses a bad `after`, and replans when it has freed some time or a follower.
 - The remaining quotas, and that a request is put to the quota of open releases.
-- That a read shows a release as begun only once no write can move it. The build fails if a route
-  that shows releases reads the clock itself.
+- That a read shows a release as begun only once no write can move it. package.stet keeps the modules
+  that show releases from reading the clock themselves.
 - That a handover goes to the person who was named, and which refusal it gets.
 - That leaving out `away` keeps a person's absences.
 - What replies show, including their order, `blocked_by`, `waiting_for`, `at_risk`, the suspects, and the
   names in `owner`, `by` and `to`. The proofs know people by their accounts, and not by their names.
-- Accounts, what `ADMIN_NAME` does, that only an admin manages people, and which releases a removal cancels and lists.
+- Accounts, what `ADMIN_NAME` does, that only an admin manages people, and which releases a removal
+  cancels and lists.
 - Recovery from crashes.
 
 Random changes are compared with a plain model of the line, and random days of requests

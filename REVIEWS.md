@@ -1,4 +1,6 @@
 # Reviews
+The three bugs below have been mended, and the owner has answered all fourteen questions. 9 and 10
+changed the program, and the rest kept their answers. NOTES.md has the rules as they are today.
 
 ## 2027-01-07, at d42bc45
 I read all of the code and its claims, and tried the built server over HTTP:
