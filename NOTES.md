@@ -1,10 +1,5 @@
 # Notes
 
-## Open questions
-- Should rule 6 hold even if the machine's clock is set back past a release's start? The owner kept the
-  answer that the calendar's time goes back too (question 12 in REVIEWS.md). So in that one case, a
-  release that was shown as begun can still be moved.
-
 ## Rules that must always hold
 1. Two systems are never booked to change together if either depends on the other, however
    indirectly. Nor are two releases of one system. Observation and rollback time count.
@@ -15,7 +10,8 @@
    emergency on a system that has itself failed, and that waits for every related rollback.
 5. Displaced releases keep their relative order, and none is lost.
 6. An emergency displaces nothing until an admin approves it, and nothing moves a release that has
-   begun. Once any reply has shown one as begun, even as a suspect, every write treats it as begun.
+   begun. Once any reply has shown one as begun, even as a suspect, every write treats it as begun. This
+   assumes that the clock isn't set back past a release's start.
 7. Only I or an admin can cancel or report on my release. Only an admin clears a failure or undoes
    that, or changes systems, freezes, hours and people.
 8. A release stays the request that was made, apart from dropped prerequisites and handovers. Its
@@ -141,7 +137,8 @@ People and sizes
   added through the settings can do so to any admin, except one who is added that way after her.
 - A start with an `ADMIN_NAME` that's a developer's or a removed person's logs a warning, and one with a
   current admin's doesn't. None of those adds anyone, or changes a rank or a password. Someone who was
-  removed before 2027-01-07's build is remembered only if her name was ever in `ADMIN_NAME`.
+  removed by a build that didn't yet save removed names is remembered only if her name was ever in
+  `ADMIN_NAME`.
 - A removal cancels the person's releases that haven't begun, even an approved emergency. Its reply lists
   them in `canceled`, as they now stand, with the oldest request first. Any of theirs that's under way,
   routine or not, is `at_risk` in that reply and later ones, even if the name is given to someone new.
