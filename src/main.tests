@@ -229,6 +229,11 @@ test "a system shows what it's related to, even through a cycle" with scenarios 
 // A time in March 2027, such as "01T09:30".
 fn march(day_and_time: Str) -> Text { "2027-03-{day_and_time}:00Z" }
 
+// The helpers take a time either as `march` does, or written out in full.
+fn in_full(time: Str) -> Text {
+  if time.contains("-") { time } else { march(time) }
+}
+
 fn freeze(by: TestClient, from: Str, until: Str) -> Reply {
   by.post(
     "/freezes",
@@ -313,27 +318,66 @@ fn with_company(scene: fn(Company)) {
   })
 }
 
-// A release with 10 minutes of rollout and 20 for a rollback. The rest is its observation.
-fn release_body(system: Str, not_before: Str, emergency: Bool = false, minutes: Int = 60) -> Text {
-  json.object()
-    .put("system", system)
-    .put("summary", "a release of {system}")
-    .put("rollout_minutes", 10)
-    .put("observation_minutes", minutes - 30)
-    .put("rollback_minutes", 20)
-    .put("not_before", march(not_before))
-    .put("emergency", emergency)
-    .finish()
+// A release's minutes, which come to an hour unless a test says otherwise.
+data Length { rollout: Int = 10, observation: Int = 30, rollback: Int = 20 }
+
+const short = Length { rollout: 1, observation: 0, rollback: 1 }
+
+fn lasting(minutes: Int) -> Length { Length { observation: minutes - 30 } }
+
+// Asks for a release. A field that's none is left out of the body.
+fn ask(
+  by: TestClient,
+  system: Str,
+  not_before: Str? = "01T10:00",
+  length: Length = Length {},
+  after: List<Text>? = none,
+  emergency: Bool = false,
+  summary: Str? = "a release",
+) -> Reply {
+  body = ReleaseBody {
+    system,
+    summary,
+    rollout_minutes: length.rollout,
+    observation_minutes: length.observation,
+    rollback_minutes: length.rollback,
+    not_before: not_before.map(time => in_full(time)),
+    emergency,
+    after,
+  }
+
+  by.post("/releases", json.encode(body))
 }
 
-fn ask(by: TestClient, system: Str, not_before: Str = "01T10:00") -> Reply {
-  by.post("/releases", release_body(system, not_before))
+data ReleaseBody is json.Json {
+  system: Text,
+  summary: Text?,
+  rollout_minutes: Int,
+  observation_minutes: Int,
+  rollback_minutes: Int,
+  not_before: Text?,
+  emergency: Bool,
+  after: List<Text>?,
 }
 
-// Asks for a release, expects it to start at the given time, and returns its id.
-fn book(by: TestClient, system: Str, start: Str, not_before: Str = "01T10:00") -> Text {
-  reply = ask(by, system, not_before)
-  expect reply.status() == 201 and reply.text_at("start") == march(start)
+// Asks for a routine release, and returns its id. It has to get just the time that was asked for,
+// unless `gets` names another, or is "waiting".
+fn book(
+  by: TestClient,
+  system: Str,
+  not_before: Str,
+  length: Length = Length {},
+  after: List<Text>? = none,
+  gets: Str? = none,
+) -> Text {
+  reply = ask(by, system, not_before, length, after)
+  expect reply.status() == 201 and ids_in(reply, "after") == (after else [])
+  if gets == "waiting" {
+    expect reply.text_at("status") == "waiting"
+  } else {
+    expect reply.text_at("start") == in_full(gets else not_before)
+  }
+
   reply.text_at("id")
 }
 
@@ -342,12 +386,12 @@ fn status_of(by: TestClient, id: Str) -> Text { by.get("/releases/{id}").text_at
 test "related systems take turns, and others don't have to" with scenarios {
   with_company((Company { ann, bo, .. }) => {
     _ = book(ann, "web", "01T10:00")
-    _ = book(bo, "db", "01T11:00")
+    _ = book(bo, "db", "01T10:00", gets: "01T11:00")
     _ = book(bo, "reports", "01T10:00")
     _ = book(ann, "blog", "01T10:00")
-    _ = book(ann, "blog", "01T11:00")
-    _ = book(ann, "api", "01T14:00", not_before: "01T14:00")
-    _ = book(bo, "api", "01T12:00")
+    _ = book(ann, "blog", "01T10:00", gets: "01T11:00")
+    _ = book(ann, "api", "01T14:00")
+    _ = book(bo, "api", "01T10:00", gets: "01T12:00")
   })
 }
 
@@ -364,11 +408,11 @@ test "a system can be removed only while nothing names it" with scenarios {
 
 test "a rollback has to fit before the owner leaves or a freeze begins" with scenarios {
   with_company((Company { ida, ann, .. }) => {
-    _ = book(ann, "api", "01T16:00", not_before: "01T16:00")
-    _ = book(ann, "blog", "02T09:00", not_before: "01T16:01")
+    _ = book(ann, "api", "01T16:00")
+    _ = book(ann, "blog", "01T16:01", gets: "02T09:00")
     _ = freeze(ida, march("03T12:00"), march("05T16:30"))
-    _ = book(ann, "api", "03T11:00", not_before: "03T11:00")
-    _ = book(ann, "blog", "08T09:00", not_before: "03T11:01")
+    _ = book(ann, "api", "03T11:00")
+    _ = book(ann, "blog", "03T11:01", gets: "08T09:00")
   })
 }
 
@@ -376,10 +420,9 @@ test "a request that can't be met is refused" with scenarios {
   with_company((Company { ida, ann, .. }) => {
     expect ask(ida, "api").text_at("error") == "no_opening"  // She has no hours.
     expect ask(ann, "mail").text_at("field") == "system"
-    body = release_body("api", "01T10:00")
-    expect ann.post("/releases", body.replace(":30", ":451")).text_at("error") == "no_opening"
-    expect ann.post("/releases", body.replace("2027", "9999")).text_at("error") == "no_opening"
-    expect ann.post("/releases", body.replace(":20", ":0")).text_at("field") == "rollback_minutes"
+    expect ask(ann, "api", length: lasting(8 * 60 + 1)).text_at("error") == "no_opening"
+    expect ask(ann, "api", "9999-03-01T10:00:00Z").text_at("error") == "no_opening"
+    expect ask(ann, "api", length: Length { rollback: 0 }).text_at("field") == "rollback_minutes"
     expect ann.get("/releases/none").status() == 404
   })
 }
@@ -387,7 +430,7 @@ test "a request that can't be met is refused" with scenarios {
 test "a release begins no sooner than the next minute, and its status follows the clock"
     with scenarios {
   with_company((Company { ann, .. }) => {
-    id = book(ann, "api", "01T09:01", not_before: "01T00:00")
+    id = book(ann, "api", "01T00:00", gets: "01T09:01")
     for (pause, status) in [
       (0m, "booked"),
       (1m, "rolling_out"),
@@ -421,8 +464,8 @@ fn starts_in(reply: Reply, list: Str) -> List<(Text, Text)> {
 test "a freeze displaces releases in order, and lifting it moves none of them earlier"
     with scenarios {
   with_company((Company { ida, ann, bo }) => {
-    (api, db) = (book(ann, "api", "01T10:00"), book(bo, "db", "01T11:00"))
-    _ = book(bo, "web", "01T14:00", not_before: "01T14:00")
+    (api, db) = (book(ann, "api", "01T10:00"), book(bo, "db", "01T10:00", gets: "01T11:00"))
+    _ = book(bo, "web", "01T14:00")
     frozen = freeze(ida, march("01T10:59"), march("01T11:30"))
     expect starts_in(frozen, "moved") == [(api, "01T11:30"), (db, "01T12:30")]
     expect frozen.text_at("moved.0.was") == march("01T10:00")
@@ -432,7 +475,7 @@ test "a freeze displaces releases in order, and lifting it moves none of them ea
 
 test "releases that are displaced to the same minute stay in order" with scenarios {
   with_company((Company { ida, ann, bo }) => {
-    second = book(bo, "blog", "01T10:30", not_before: "01T10:30")
+    second = book(bo, "blog", "01T10:30")
     first = book(ann, "api", "01T10:00")
     expect starts_in(freeze(ida, march("01T10:00"), march("01T12:00")), "moved")
       == [(first, "01T12:00"), (second, "01T12:00")]
@@ -445,7 +488,7 @@ test "releases that are displaced to the same minute stay in order" with scenari
 
 test "releases wait out an endless freeze, and then get their times back" with scenarios {
   with_company((Company { ida, ann, bo }) => {
-    (api, db) = (book(ann, "api", "01T10:00"), book(bo, "db", "01T11:00"))
+    (api, db) = (book(ann, "api", "01T10:00"), book(bo, "db", "01T10:00", gets: "01T11:00"))
     frozen = freeze(ida, march("01T09:30"), "9999-01-01T00:00:00Z")
     expect starts_in(frozen, "moved") == [(api, "waiting"), (db, "waiting")]
     expect starts_in(ida.delete("/freezes/{frozen.text_at("id")}"), "moved")
@@ -468,7 +511,7 @@ test "a new dependency separates releases, unless both are under way" with scena
     blog = book(bo, "blog", "01T10:00")
     expect starts_in(record_system(ida, "blog", ["web"]), "moved") == [(blog, "01T11:00")]
 
-    _ = book(ann, "reports", "01T11:00")
+    _ = book(ann, "reports", "01T10:00", gets: "01T11:00")
     wait(2h)
     expect record_system(ida, "reports", ["blog"]).text_at("error") == "under_way"
     wait(1h)
@@ -493,7 +536,7 @@ fn act(by: TestClient, id: Str, action: Str) -> Reply { by.post("/releases/{id}/
 
 test "an owner cancels a release until it begins, and then only an admin can" with scenarios {
   with_company((Company { ida, ann, bo }) => {
-    (first, second) = (book(ann, "api", "01T10:00"), book(ann, "api", "01T11:00"))
+    (first, second) = (book(ann, "api", "01T10:00"), book(ann, "api", "01T10:00", gets: "01T11:00"))
     expect act(bo, first, "cancel").status() == 403
     expect starts_in(act(ann, first, "cancel"), "moved") == []
     expect act(ann, first, "cancel").text_at("error") == "wrong_stage"
@@ -504,7 +547,7 @@ test "an owner cancels a release until it begins, and then only an admin can" wi
     canceled = act(ida, second, "cancel")
     expect canceled.text_at("end") == march("01T11:05")
       and canceled.text_at("history.0.by") == "ida"
-    _ = book(bo, "db", "01T11:06")
+    _ = book(bo, "db", "01T10:00", gets: "01T11:06")
   })
 }
 
@@ -517,13 +560,13 @@ test "success is reported after the observation, and gives back the rollback tim
     expect act(bo, id, "succeed").status() == 403
     expect act(ann, id, "succeed").text_at("status") == "succeeded"
     expect act(ann, id, "succeed").text_at("error") == "wrong_stage"
-    _ = book(bo, "db", "01T10:41")
+    _ = book(bo, "db", "01T10:00", gets: "01T10:41")
   })
 }
 
 test "when someone leaves, their releases that haven't begun are canceled" with scenarios {
   with_company((Company { ida, ann, .. }) => {
-    (begun, later) = (book(ann, "api", "01T10:00"), book(ann, "api", "01T11:00"))
+    (begun, later) = (book(ann, "api", "01T10:00"), book(ann, "api", "01T10:00", gets: "01T11:00"))
     wait(1h)
     expect starts_in(ida.delete("/people/ann"), "at_risk") == [(begun, "01T10:00")]
     expect status_of(ida, later) == "canceled"
@@ -539,8 +582,9 @@ test "a failure blocks its neighbors until an admin clears it, and they resume i
     with scenarios {
   with_company((Company { ida, ann, bo }) => {
     broken = book(ann, "web", "01T10:00")
-    (db, web) = (book(bo, "db", "01T11:00"), book(bo, "web", "01T12:00"))
-    _ = book(bo, "reports", "01T12:00", not_before: "01T12:00")
+    (db, web) =
+      (book(bo, "db", "01T10:00", gets: "01T11:00"), book(bo, "web", "01T10:00", gets: "01T12:00"))
+    _ = book(bo, "reports", "01T12:00")
     expect act(ann, broken, "fail").text_at("error") == "wrong_stage"
 
     wait(65m)
@@ -551,7 +595,7 @@ test "a failure blocks its neighbors until an admin clears it, and they resume i
     late = ask(ann, "api")
     expect late.text_at("status") == "waiting" and late.text_at("blocked_by") == broken
     expect ask(ida, "api").text_at("error") == "no_opening"
-    _ = book(ann, "reports", "01T10:06")
+    _ = book(ann, "reports", "01T10:00", gets: "01T10:06")
 
     wait(24h)
     expect status_of(bo, db) == "waiting"
@@ -567,7 +611,7 @@ test "a failure blocks its neighbors until an admin clears it, and they resume i
 test "a release stays blocked until every failure around it is cleared" with scenarios {
   with_company((Company { ida, ann, bo }) => {
     (api, reports) = (book(ann, "api", "01T10:00"), book(bo, "reports", "01T10:00"))
-    db = book(bo, "db", "01T11:00")
+    db = book(bo, "db", "01T10:00", gets: "01T11:00")
     wait(65m)
     _ = act(ann, api, "fail")
     _ = act(bo, reports, "fail")
@@ -580,7 +624,8 @@ test "a release stays blocked until every failure around it is cleared" with sce
 test "a release can be found to have failed after its success was reported" with scenarios {
   with_company((Company { ann, bo, .. }) => {
     api = book(ann, "api", "01T10:00")
-    (begun, next) = (book(bo, "db", "01T11:00"), book(bo, "db", "01T12:00"))
+    (begun, next) =
+      (book(bo, "db", "01T10:00", gets: "01T11:00"), book(bo, "db", "01T10:00", gets: "01T12:00"))
     wait(2h)
     _ = act(ann, api, "succeed")
     failed = act(ann, api, "fail")
@@ -591,8 +636,8 @@ test "a release can be found to have failed after its success was reported" with
 
 test "a release that an admin stopped partway can be found to have failed" with scenarios {
   with_company((Company { ida, ann, bo }) => {
-    (api, db) = (book(ann, "api", "01T10:00"), book(bo, "db", "01T11:00"))
-    never_began = book(ann, "api", "01T12:00")
+    (api, db) = (book(ann, "api", "01T10:00"), book(bo, "db", "01T10:00", gets: "01T11:00"))
+    never_began = book(ann, "api", "01T10:00", gets: "01T12:00")
     _ = act(ann, never_began, "cancel")
     wait(65m)
     _ = act(ida, api, "cancel")
@@ -609,9 +654,12 @@ test "a release that an admin stopped partway can be found to have failed" with 
 
 test "the calendar shows what's booked in order, what waits and what failed" with scenarios {
   with_company((Company { ann, bo, .. }) => {
-    later = book(bo, "blog", "01T14:00", not_before: "01T14:00")
-    (blog, api, db) =
-      (book(bo, "blog", "01T10:00"), book(ann, "api", "01T10:00"), book(ann, "db", "01T11:00"))
+    later = book(bo, "blog", "01T14:00")
+    (blog, api, db) = (
+      book(bo, "blog", "01T10:00"),
+      book(ann, "api", "01T10:00"),
+      book(ann, "db", "01T10:00", gets: "01T11:00"),
+    )
     wait(65m)
     _ = act(ann, api, "fail")
     calendar = bo.get("/calendar")
@@ -628,10 +676,10 @@ test "the calendar shows what's booked in order, what waits and what failed" wit
 
 test "the suspects are the related releases that had begun, with the latest first" with scenarios {
   with_company((Company { ann, bo, .. }) => {
-    (db, web) = (book(ann, "db", "01T10:00"), book(bo, "web", "01T11:00"))
-    _ = book(ann, "reports", "01T11:00")
-    _ = act(ann, book(ann, "api", "01T12:00"), "cancel")
-    _ = book(ann, "api", "01T15:00", not_before: "01T15:00")
+    (db, web) = (book(ann, "db", "01T10:00"), book(bo, "web", "01T10:00", gets: "01T11:00"))
+    _ = book(ann, "reports", "01T10:00", gets: "01T11:00")
+    _ = act(ann, book(ann, "api", "01T10:00", gets: "01T12:00"), "cancel")
+    _ = book(ann, "api", "01T15:00")
     wait(4h)
 
     both: List<(Text, Text)> = [(web, "01T11:00"), (db, "01T10:00")]
@@ -646,7 +694,7 @@ test "the suspects are the related releases that had begun, with the latest firs
 }
 
 fn ask_emergency(by: TestClient, system: Str, not_before: Str = "01T10:00") -> Text {
-  reply = by.post("/releases", release_body(system, not_before, emergency: true))
+  reply = ask(by, system, not_before, emergency: true)
   expect reply.status() == 201 and reply.text_at("status") == "awaiting_approval"
   reply.text_at("id")
 }
@@ -654,9 +702,12 @@ fn ask_emergency(by: TestClient, system: Str, not_before: Str = "01T10:00") -> T
 test "an emergency displaces routine work once it's approved, and returns the new order"
     with scenarios {
   with_company((Company { ida, ann, bo }) => {
-    (web, api, blog) =
-      (book(ann, "web", "01T10:00"), book(bo, "api", "01T11:00"), book(bo, "blog", "01T10:00"))
-    last = book(ann, "web", "01T12:00")
+    (web, api, blog) = (
+      book(ann, "web", "01T10:00"),
+      book(bo, "api", "01T10:00", gets: "01T11:00"),
+      book(bo, "blog", "01T10:00"),
+    )
+    last = book(ann, "web", "01T10:00", gets: "01T12:00")
     fix = ask_emergency(bo, "db")
     _ = freeze(ida, march("09T00:00"), march("10T00:00"))
     expect ann.get("/releases/{web}").text_at("start") == march("01T10:00")
@@ -680,8 +731,7 @@ test "an emergency displaces routine work once it's approved, and returns the ne
 test "displaced work still fits its owner's day, and isn't overtaken" with scenarios {
   with_company((Company { ida, ann, bo }) => {
     _ = set_hours(ida, "ann", "09:00", "11:00")
-    (api, reports) =
-      (book(ann, "api", "01T10:00"), book(bo, "reports", "01T10:30", not_before: "01T10:30"))
+    (api, reports) = (book(ann, "api", "01T10:00"), book(bo, "reports", "01T10:30"))
     fix = ask_emergency(bo, "db")
     expect starts_in(act(ida, fix, "approve"), "order")
       == [(fix, "01T10:00"), (api, "02T09:00"), (reports, "02T09:00")]
@@ -754,7 +804,7 @@ test "a release that's displaced to the start of one behind it stays ahead of th
     with scenarios {
   with_company((Company { ida, ann, bo }) => {
     first = book(ann, "api", "01T10:00")
-    second = book(bo, "blog", "01T12:00", not_before: "01T12:00")
+    second = book(bo, "blog", "01T12:00")
     _ = freeze(ida, march("01T10:00"), march("01T12:00"))
     expect starts_in(record_system(ida, "blog", ["api"]), "moved") == [(second, "01T13:00")]
     expect starts_in(ann.get("/calendar"), "order") == [(first, "01T12:00"), (second, "01T13:00")]
@@ -771,8 +821,8 @@ test "a release that waited out a year's leave doesn't take this month's booking
     api = book(ann, "api", "01T10:00")
     leave = set_hours(ida, "ann", "09:00", "17:00", away_until("2028-03-03T00:00:00Z"))
     expect starts_in(leave, "moved") == [(api, "waiting")]
-    db = book(bo, "db", "08T10:00", not_before: "08T10:00")
-    blog = book(bo, "blog", "08T10:00", not_before: "08T10:00")
+    db = book(bo, "db", "08T10:00")
+    blog = book(bo, "blog", "08T10:00")
 
     // Her return is now within 366 days, so the next write books her release.
     wait(72h)
@@ -786,8 +836,8 @@ test "a release that waited out a year's leave doesn't take this month's booking
 test "a blocked release isn't put off by an unrelated booking that moves" with scenarios {
   with_company((Company { ida, ann, bo }) => {
     broken = book(bo, "blog", "01T10:00")
-    api = book(ann, "api", "01T12:00", not_before: "01T12:00")
-    blog = book(bo, "blog", "01T13:00", not_before: "01T13:00")
+    api = book(ann, "api", "01T12:00")
+    blog = book(bo, "blog", "01T13:00")
     wait(65m)
     _ = act(bo, broken, "fail")
     leave = set_hours(ida, "ann", "09:00", "17:00", away_until(march("29T00:00")))
@@ -798,23 +848,15 @@ test "a blocked release isn't put off by an unrelated booking that moves" with s
 
 test "a waiting release doesn't put off a booking that's displaced behind it" with scenarios {
   with_company((Company { ida, ann, bo }) => {
-    api = book(ann, "api", "01T11:00", not_before: "01T11:00")
-    blog = book(bo, "blog", "01T11:30", not_before: "01T11:30")
+    api = book(ann, "api", "01T11:00")
+    blog = book(bo, "blog", "01T11:30")
     expect starts_in(set_hours(ida, "ann", "09:00", "09:30"), "moved") == [(api, "waiting")]
 
     // This runs until 16:30, over the place where Ann's waits.
-    all_day = release_body("db", "01T10:00").replace(":30", ":360")
-    expect bo.post("/releases", all_day).text_at("end") == march("01T16:30")
+    expect ask(bo, "db", "01T10:00", lasting(390)).text_at("end") == march("01T16:30")
     expect starts_in(act(ida, ask_emergency(bo, "blog", "01T11:00"), "approve"), "moved")[1..]
       == [(blog, "01T12:00")]
   })
-}
-
-// Books a release for just the time that's asked for, and returns its id.
-fn book_at(by: TestClient, system: Str, start: Str, minutes: Int = 60) -> Text {
-  reply = by.post("/releases", release_body(system, start, minutes: minutes))
-  expect reply.status() == 201 and reply.text_at("start") == march(start)
-  reply.text_at("id")
 }
 
 fn leave_in_march(from: Str, until: Str) -> List<Period> {
@@ -829,10 +871,10 @@ fn give_leave(ida: TestClient, name: Str, from: Str, until: Str) -> Reply {
 test "one person's leave moves only the bookings of others that hers would overlap" with scenarios {
   system = each("web", "api")
   with_company((Company { ida, ann, bo }) => {
-    hers = book_at(ann, "api", "08T09:00")
+    hers = book(ann, "api", "08T09:00")
     starts: List<Text> = ["08T11:00", "09T11:00", "10T11:00", "11T11:00", "12T11:00"]
-    his = starts.map(start => (book_at(bo, system, start), start))
-    last = book_at(bo, system, "22T09:30")
+    his = starts.map(start => (book(bo, system, start), start))
+    last = book(bo, system, "22T09:30")
 
     moved: List<(Text, Text)> = [(hers, "22T09:00"), (last, "22T10:00")]
     expect starts_in(give_leave(ida, "ann", "08T00:00", "22T00:00"), "moved") == moved
@@ -844,8 +886,8 @@ test "a booking that moves takes along its owner's related bookings, and nobody 
     with scenarios {
   is_hers = each(true, false)
   with_company((Company { ida, ann, bo }) => {
-    db = book_at(ann, "db", "08T13:00", minutes: 180)
-    api = book_at(if is_hers { ann } else { bo }, "api", "08T16:00")
+    db = book(ann, "db", "08T13:00", lasting(180))
+    api = book(if is_hers { ann } else { bo }, "api", "08T16:00")
     _ = freeze(ida, march("08T13:00"), march("08T15:00"))
     order = starts_in(ann.get("/calendar"), "order")
     if is_hers {
@@ -861,9 +903,9 @@ test "a release that an emergency pushes into leave is followed only by what was
   minutes = each(60, 120)
   with_company((Company { ida, ann, bo }) => {
     _ = give_leave(ida, "ann", "15T00:00", "29T00:00")
-    hers = book_at(ann, "api", "12T15:00", minutes: 90)
-    his = book_at(bo, "web", "12T16:30", minutes: 30)
-    fix = ida.post("/releases", release_body("db", "12T15:00", true, minutes)).text_at("id")
+    hers = book(ann, "api", "12T15:00", lasting(90))
+    his = book(bo, "web", "12T16:30", lasting(30))
+    fix = ask(ida, "db", "12T15:00", lasting(minutes), emergency: true).text_at("id")
     order = starts_in(act(ida, fix, "approve"), "order")
     if minutes == 60 {
       expect order == [(fix, "12T15:00"), (his, "12T16:30"), (hers, "29T09:00")]
@@ -877,9 +919,9 @@ test "a waiting release goes back with its owner's related booking, and with nob
     with scenarios {
   is_hers = each(true, false)
   with_company((Company { ida, ann, bo }) => {
-    broken = book_at(bo, "reports", "01T10:00")
-    api = book_at(ann, "api", "08T13:00", minutes: 180)
-    db = book_at(if is_hers { ann } else { bo }, "db", "08T16:00")
+    broken = book(bo, "reports", "01T10:00")
+    api = book(ann, "api", "08T13:00", lasting(180))
+    db = book(if is_hers { ann } else { bo }, "db", "08T16:00")
     wait(65m)
     expect starts_in(act(bo, broken, "fail"), "moved") == [(db, "waiting")]
     expect starts_in(freeze(ida, march("08T13:00"), march("08T15:00")), "moved")
@@ -897,12 +939,12 @@ test "new hours keep a person's absences, unless a list of them is sent" with sc
     ]
     hours = json.object().put("zone", "UTC").put("shifts", shifts).finish()
     expect ida.put("/people/ann/hours", hours).json_at("away") == leave
-    api = book(ann, "api", "22T10:00", not_before: "08T09:00")
+    api = book(ann, "api", "08T09:00", gets: "22T10:00")
 
     erased = set_hours(ida, "ann", "10:00", "18:00", away: [])
     expect erased.json_at("away") == "[]" and starts_in(erased, "moved") == []
     expect ann.get("/releases/{api}").text_at("start") == march("22T10:00")
-    _ = book(ann, "blog", "08T10:00", not_before: "08T09:00")
+    _ = book(ann, "blog", "08T09:00", gets: "08T10:00")
   })
 }
 
@@ -945,7 +987,7 @@ test "a field that's left out of a PUT, or is null, never loses what was saved" 
 test "related systems that have both failed each get their fix, after both rollbacks"
     with scenarios {
   with_company((Company { ida, ann, bo }) => {
-    (db, api) = (book(ann, "db", "01T10:00"), book(ann, "api", "01T11:00"))
+    (db, api) = (book(ann, "db", "01T10:00"), book(ann, "api", "01T10:00", gets: "01T11:00"))
     wait(3h)
     _ = act(ann, db, "fail")
     wait(5m)
@@ -967,7 +1009,7 @@ test "related systems that have both failed each get their fix, after both rollb
 test "a fix that's under way is at risk just while a related failure is rolled back"
     with scenarios {
   with_company((Company { ida, ann, .. }) => {
-    (db, api) = (book(ann, "db", "01T10:00"), book(ann, "api", "01T11:00"))
+    (db, api) = (book(ann, "db", "01T10:00"), book(ann, "api", "01T10:00", gets: "01T11:00"))
     blog = book(ann, "blog", "01T10:00")
     wait(3h)
     _ = act(ann, db, "fail")
@@ -987,9 +1029,7 @@ test "a fix that's under way is at risk just while a related failure is rolled b
   })
 }
 
-fn try_emergency(by: TestClient) -> Reply {
-  by.post("/releases", release_body("db", "08T10:00", emergency: true))
-}
+fn try_emergency(by: TestClient) -> Reply { ask(by, "db", "08T10:00", emergency: true) }
 
 fn is_over_quota(reply: Reply) -> Bool {
   reply.status() == 409 and reply.text_at("error") == "over_quota"
@@ -1024,7 +1064,7 @@ test "an admin can report a cleared release failed again, and its owner can't" w
     wait(65m)
     _ = act(ann, db, "fail")
     _ = act(ida, db, "clear")
-    reports = book_at(bo, "reports", "08T09:00")
+    reports = book(bo, "reports", "08T09:00")
 
     wait(2h)
     expect act(ann, db, "fail").status() == 403 and act(bo, db, "fail").status() == 403
@@ -1053,30 +1093,6 @@ fn with_team(scene: fn(Company)) {
   })
 }
 
-fn ask_after(
-  by: TestClient,
-  system: Str,
-  after: List<Text>,
-  not_before: Str = "08T09:00",
-  emergency: Bool = false,
-) -> Reply {
-  body = release_body(system, not_before, emergency).trim_suffix("}")
-  by.post("/releases", "{body},\"after\":{json.encode(after)}}")
-}
-
-// Asks for a follower, expects it to start at the given time or be "waiting", and returns its id.
-fn follow(
-  by: TestClient,
-  system: Str,
-  after: List<Text>,
-  start: Str,
-  not_before: Str = "08T09:00",
-) -> Text {
-  reply = ask_after(by, system, after, not_before)
-  expect reply.status() == 201 and ids_in(reply, "after") == after and start_in(reply) == start
-  reply.text_at("id")
-}
-
 fn ids_in(reply: Reply, list: Str) -> List<Text> { json.decode<List<Text>>(reply.json_at(list)) }
 
 fn start_in(reply: Reply) -> Text {
@@ -1085,9 +1101,9 @@ fn start_in(reply: Reply) -> Text {
 
 test "a follower is booked after its prerequisite, whoever owns it" with scenarios {
   with_team((Company { ida, ann, bo }) => {
-    db = book_at(ann, "db", "08T15:00")
-    blog = follow(bo, "blog", [db], "08T16:00")
-    _ = follow(ida, "web", [blog], "09T09:00")
+    db = book(ann, "db", "08T15:00")
+    blog = book(bo, "blog", "08T09:00", after: [db], gets: "08T16:00")
+    _ = book(ida, "web", "08T09:00", after: [blog], gets: "09T09:00")
     reports = ask(bo, "reports", "08T09:00")
     expect start_in(reports) == "08T09:00"
     expect ids_in(reports, "after") == [] and ids_in(reports, "waiting_for") == []
@@ -1097,36 +1113,34 @@ test "a follower is booked after its prerequisite, whoever owns it" with scenari
 test "a request names up to 10 different releases that still stand" with scenarios {
   with_team((Company { bo, .. }) => {
     blogs = List.filled_by(11, _ => ask(bo, "blog", "08T09:00").text_at("id"))
-    expect ask_after(bo, "api", blogs).status() == 400
-    api = follow(bo, "api", copy blogs[..10], "09T11:00")
+    expect ask(bo, "api", "08T09:00", after: blogs).status() == 400
+    api = book(bo, "api", "08T09:00", after: copy blogs[..10], gets: "09T11:00")
+    with_null = `{"system":"api","summary":"a release","rollout_minutes":10,"observation_minutes":30,"rollback_minutes":20,"after":null}`
     for (field, refused) in [
-      ("after[0]", ask_after(bo, "api", ["unknown"])),
-      ("after[1]", ask_after(bo, "api", [blogs[0], blogs[0]])),
-      ("after", ask_after(bo, "api", [blogs[0]], emergency: true)),
-      (
-        "after",
-        bo.post("/releases", release_body("api", "08T09:00").replace("}", `,"after":null}`)),
-      ),
+      ("after[0]", ask(bo, "api", "08T09:00", after: ["unknown"])),
+      ("after[1]", ask(bo, "api", "08T09:00", after: [blogs[0], blogs[0]])),
+      ("after", ask(bo, "api", "08T09:00", after: [blogs[0]], emergency: true)),
+      ("after", bo.post("/releases", with_null)),
     ] {
       expect refused.status() == 400 and refused.text_at("field") == field
     }
 
     _ = act(bo, blogs[10], "cancel")
-    refused = ask_after(bo, "api", [blogs[10]])
+    refused = ask(bo, "api", "08T09:00", after: [blogs[10]])
     expect refused.status() == 409 and refused.text_at("error") == "wrong_stage"
-    expect ask_after(bo, "api", [blogs[10], "unknown"]).status() == 400
-    expect ask_after(bo, "api", [api], "08T09:00").status() == 201
-    expect ask_after(bo, "api", [], emergency: true).status() == 201
+    expect ask(bo, "api", "08T09:00", after: [blogs[10], "unknown"]).status() == 400
+    expect ask(bo, "api", "08T09:00", after: [api]).status() == 201
+    expect ask(bo, "api", "08T09:00", after: [], emergency: true).status() == 201
     expect bo.get("/releases").int_at("releases.size") == 14
   })
 }
 
 test "leave moves a release, its followers and theirs, and they don't come back" with scenarios {
   with_team((Company { ida, ann, bo }) => {
-    db = book_at(ann, "db", "08T09:00")
-    api = follow(bo, "api", [db], "08T10:00")
-    blog = follow(ida, "blog", [api], "08T11:00")
-    _ = book_at(ida, "reports", "09T09:00")
+    db = book(ann, "db", "08T09:00")
+    api = book(bo, "api", "08T09:00", after: [db], gets: "08T10:00")
+    blog = book(ida, "blog", "08T09:00", after: [api], gets: "08T11:00")
+    _ = book(ida, "reports", "09T09:00")
     expect starts_in(give_leave(ida, "ann", "08T00:00", "22T00:00"), "moved")
       == [(db, "22T09:00"), (api, "22T10:00"), (blog, "22T11:00")]
     expect starts_in(set_hours(ida, "ann", "09:00", "17:00", away: []), "moved") == []
@@ -1135,9 +1149,9 @@ test "leave moves a release, its followers and theirs, and they don't come back"
 
 test "a follower that still fits stays when its prerequisite is displaced" with scenarios {
   with_team((Company { ida, ann, bo }) => {
-    db = book_at(ann, "db", "08T09:00")
-    his = follow(bo, "blog", [db], "08T10:00")
-    hers = follow(ida, "blog", [db], "08T14:00", not_before: "08T14:00")
+    db = book(ann, "db", "08T09:00")
+    his = book(bo, "blog", "08T09:00", after: [db], gets: "08T10:00")
+    hers = book(ida, "blog", "08T14:00", after: [db])
     fix = ask_emergency(ann, "api", "08T09:00")
     approved = act(ida, fix, "approve")
     moved: List<(Text, Text)> = [(fix, "08T09:00"), (db, "08T10:00"), (his, "08T11:00")]
@@ -1148,11 +1162,11 @@ test "a follower that still fits stays when its prerequisite is displaced" with 
 
 test "a follower of an emergency waits when it does, and doesn't move up with it" with scenarios {
   with_team((Company { ida, ann, bo }) => {
-    broken = book_at(ann, "web", "01T10:00")
+    broken = book(ann, "web", "01T10:00")
     first = ask_emergency(ann, "api", "08T09:00")
     second = ask_emergency(ann, "api", "08T09:00")
     for fix in [first, second] { _ = act(ida, fix, "approve") }
-    blog = follow(bo, "blog", [second], "08T11:00")
+    blog = book(bo, "blog", "08T09:00", after: [second], gets: "08T11:00")
     expect starts_in(act(ida, first, "cancel"), "moved") == [(second, "08T09:00")]
 
     wait(65m)
@@ -1164,13 +1178,13 @@ test "a follower of an emergency waits when it does, and doesn't move up with it
 
 test "a prerequisite only has to be over, and its success frees its rollback time" with scenarios {
   with_team((Company { ann, bo, .. }) => {
-    db = book_at(ann, "db", "01T10:00")
+    db = book(ann, "db", "01T10:00")
     wait(100m)
-    _ = follow(bo, "blog", [db], "01T11:00", not_before: "01T00:00")
+    _ = book(bo, "blog", "01T00:00", after: [db], gets: "01T11:00")
     expect starts_in(act(ann, db, "succeed"), "moved") == []
-    unreported = follow(bo, "web", [db], "01T10:41", not_before: "01T00:00")
+    unreported = book(bo, "web", "01T00:00", after: [db], gets: "01T10:41")
     wait(2h)
-    _ = follow(bo, "blog", [unreported], "01T12:41", not_before: "01T00:00")
+    _ = book(bo, "blog", "01T00:00", after: [unreported], gets: "01T12:41")
   })
 }
 
@@ -1181,8 +1195,8 @@ fn waiting_for(by: TestClient, id: Str) -> List<Text> {
 test "followers wait for an emergency's approval, which books them" with scenarios {
   with_team((Company { ida, ann, bo }) => {
     fix = ask_emergency(ann, "db", "08T13:00")
-    blog = follow(bo, "blog", [fix], "waiting")
-    reports = follow(ida, "reports", [blog], "waiting")
+    blog = book(bo, "blog", "08T09:00", after: [fix], gets: "waiting")
+    reports = book(ida, "reports", "08T09:00", after: [blog], gets: "waiting")
     expect waiting_for(bo, blog) == [fix] and waiting_for(bo, reports) == [blog]
 
     approved = act(ida, fix, "approve")
@@ -1195,21 +1209,24 @@ test "followers wait for an emergency's approval, which books them" with scenari
 test "a follower that would wait is still refused if it would have no opening" with scenarios {
   with_company((Company { ida, ann, bo }) => {
     fix = ask_emergency(ann, "db")
-    expect ask_after(ida, "blog", [fix]).text_at("error") == "no_opening"  // She has no hours.
+
+    // She has no hours.
+    expect ask(ida, "blog", "08T09:00", after: [fix]).text_at("error") == "no_opening"
 
     // This ends with the last of Bo's shifts that can be booked.
-    last = ann.post("/releases", release_body("db", "01T16:00").replace("2027-03-01", "2028-02-29"))
+    last = ask(ann, "db", "2028-02-29T16:00:00Z")
     expect last.text_at("end") == "2028-02-29T17:00:00Z"
-    expect ask_after(bo, "blog", [last.text_at("id")]).text_at("error") == "no_opening"
-    expect ask_after(bo, "blog", [fix, last.text_at("id")]).text_at("error") == "no_opening"
+    expect ask(bo, "blog", "08T09:00", after: [last.text_at("id")]).text_at("error") == "no_opening"
+    expect ask(bo, "blog", "08T09:00", after: [fix, last.text_at("id")]).text_at("error")
+      == "no_opening"
   })
 }
 
 test "only a waiting release lists what holds it, in the order of `after`" with scenarios {
   with_team((Company { ida, ann, bo }) => {
-    (first, booked) = (ask_emergency(ann, "db"), book_at(ann, "db", "08T09:00"))
+    (first, booked) = (ask_emergency(ann, "db"), book(ann, "db", "08T09:00"))
     second = ask_emergency(ann, "api")
-    blog = follow(bo, "blog", [second, booked, first], "waiting")
+    blog = book(bo, "blog", "08T09:00", after: [second, booked, first], gets: "waiting")
     _ = act(ida, first, "cancel")
     expect ids_in(bo.get("/calendar"), "waiting.0.waiting_for") == [second, first]
     expect ids_in(act(bo, blog, "cancel"), "waiting_for") == []
@@ -1220,14 +1237,14 @@ test "a follower that's under way is at risk once a prerequisite has fallen thro
     with scenarios {
   actions: List<Text> = each(["fail"], ["fail", "clear"], ["cancel"])
   with_team((Company { ida, ann, bo }) => {
-    db = book_at(ann, "db", "01T10:00")
-    blog = follow(bo, "blog", [db], "01T11:00", not_before: "01T00:00")
+    db = book(ann, "db", "01T10:00")
+    blog = book(bo, "blog", "01T00:00", after: [db], gets: "01T11:00")
     wait(125m)
     expect starts_in(set_hours(ida, "bo", "09:00", "17:00"), "at_risk") == []
     for action in actions {
       reply = act(ida, db, action)
       expect starts_in(reply, "at_risk") == [(blog, "01T11:00")] and starts_in(reply, "moved") == []
-      expect ask_after(bo, "blog", [db]).text_at("error") == "wrong_stage"
+      expect ask(bo, "blog", "08T09:00", after: [db]).text_at("error") == "wrong_stage"
     }
 
     wait(55m)
@@ -1241,7 +1258,7 @@ fn drop(by: TestClient, id: Str, other: Str) -> Reply { by.delete("/releases/{id
 fn with_finished_release(scene: fn(Company, Text)) {
   with_team(company => {
     for name in ["ann", "bo"] { _ = set_daily_hours(company.ida, name, 0, 0) }
-    db = book_at(company.ann, "db", "01T10:00")
+    db = book(company.ann, "db", "01T10:00")
     wait(2h)
     scene(company, db)
   })
@@ -1250,7 +1267,7 @@ fn with_finished_release(scene: fn(Company, Text)) {
 test "a follower of a failed release waits, even once that's cleared, until it drops it"
     with scenarios {
   with_finished_release((Company { ida, ann, bo }, db) => {
-    blog = follow(bo, "blog", [db], "08T09:00")
+    blog = book(bo, "blog", "08T09:00", after: [db])
     expect starts_in(act(ann, db, "fail"), "moved") == [(blog, "waiting")]
     expect waiting_for(bo, blog) == [db] and not bo.get("/releases/{blog}").contains("blocked_by")
     expect starts_in(act(ida, db, "clear"), "moved") == [] and waiting_for(bo, blog) == [db]
@@ -1269,10 +1286,10 @@ test "a follower of a failed release waits, even once that's cleared, until it d
 test "a follower that has begun stays, and doesn't pass on its prerequisite's failure"
     with scenarios {
   with_finished_release((Company { ida, ann, bo }, db) => {
-    blog = follow(bo, "blog", [db], "01T11:01", not_before: "01T00:00")
+    blog = book(bo, "blog", "01T00:00", after: [db], gets: "01T11:01")
     wait(5m)
     (web, reports) =
-      (follow(ida, "web", [blog], "08T09:00"), follow(ida, "reports", [db], "08T09:00"))
+      (book(ida, "web", "08T09:00", after: [blog]), book(ida, "reports", "08T09:00", after: [db]))
     failed = act(ann, db, "fail")
     expect starts_in(failed, "at_risk") == [(blog, "01T11:01")]
     expect starts_in(failed, "moved") == [(web, "waiting"), (reports, "waiting")]
@@ -1286,11 +1303,11 @@ test "a follower that has begun stays, and doesn't pass on its prerequisite's fa
 test "a follower of a canceled release keeps its place in line, even through a restart"
     with scenarios {
   with_team((Company { ida, ann, bo }) => {
-    (db, blog) = (book_at(ann, "db", "08T09:00"), book_at(ida, "blog", "08T13:00"))
-    api = follow(bo, "api", [db, blog], "08T14:00")
+    (db, blog) = (book(ann, "db", "08T09:00"), book(ida, "blog", "08T13:00"))
+    api = book(bo, "api", "08T09:00", after: [db, blog], gets: "08T14:00")
     expect starts_in(ida.delete("/people/ann"), "moved") == [(api, "waiting")]
     expect waiting_for(bo, api) == [db]
-    web = book_at(ida, "web", "08T14:00")
+    web = book(ida, "web", "08T14:00")
 
     saved = ida.get("/releases").body
     kill()
@@ -1306,8 +1323,8 @@ test "a follower of a canceled release keeps its place in line, even through a r
 test "a booked follower stays when it drops a prerequisite, and no longer moves with it"
     with scenarios {
   with_team((Company { ida, ann, bo }) => {
-    db = book_at(ann, "db", "08T15:00")
-    blog = follow(bo, "blog", [db], "08T16:00")
+    db = book(ann, "db", "08T15:00")
+    blog = book(bo, "blog", "08T09:00", after: [db], gets: "08T16:00")
     dropped = drop(bo, blog, db)
     expect start_in(dropped) == "08T16:00" and starts_in(dropped, "moved") == []
     expect starts_in(give_leave(ida, "ann", "08T00:00", "22T00:00"), "moved") == [(db, "22T09:00")]
@@ -1317,8 +1334,8 @@ test "a booked follower stays when it drops a prerequisite, and no longer moves 
 test "a drop is refused for who asks, then for what it names, and then for the stage"
     with scenarios {
   with_team((Company { ida, ann, bo }) => {
-    db = book_at(ann, "db", "08T09:00")
-    blog = follow(bo, "blog", [db], "08T10:00")
+    db = book(ann, "db", "08T09:00")
+    blog = book(bo, "blog", "08T09:00", after: [db], gets: "08T10:00")
     _ = act(bo, blog, "cancel")
     expect drop(ann, blog, "unknown").status() == 403 and drop(ann, blog, db).status() == 403
     expect drop(bo, blog, blog).status() == 404 and drop(ida, "unknown", db).status() == 404
@@ -1330,7 +1347,7 @@ test "a drop is refused for who asks, then for what it names, and then for the s
 test "prerequisites that are dropped at the same moment are each dropped once" with scenarios {
   with_team((Company { ida, ann, bo }) => {
     (first, second) = (ask_emergency(ann, "db"), ask_emergency(ann, "api"))
-    blog = follow(bo, "blog", [first, second], "waiting")
+    blog = book(bo, "blog", "08T09:00", after: [first, second], gets: "waiting")
     drops = [(bo, first), (ida, first), (bo, second)]
     statuses =
       simulate(only: [], () => tasks.map_index(3, i => drop(drops[i].0, blog, drops[i].1).status()))
@@ -1342,9 +1359,13 @@ test "prerequisites that are dropped at the same moment are each dropped once" w
 
 test "a follower that's asked for as its prerequisite is canceled isn't booked" with scenarios {
   with_team((Company { ann, bo, .. }) => {
-    db = book_at(ann, "db", "08T09:00")
+    db = book(ann, "db", "08T09:00")
     statuses = simulate(only: [], () => tasks.map_index(2, i => {
-      if i == 0 { act(ann, db, "cancel").status() } else { ask_after(bo, "blog", [db]).status() }
+      if i == 0 {
+        act(ann, db, "cancel").status()
+      } else {
+        ask(bo, "blog", "08T09:00", after: [db]).status()
+      }
     }))
 
     calendar = bo.get("/calendar")
@@ -1371,8 +1392,8 @@ fn history_of(by: TestClient, id: Str) -> List<Text> {
 test "a handover keeps a release's slot and followers, and frees it from its old owner's hours"
     with scenarios {
   with_team((Company { ida, ann, .. }) => {
-    db = book_at(ann, "db", "08T09:00")
-    api = follow(ida, "api", [db], "08T10:00")
+    db = book(ann, "db", "08T09:00")
+    api = book(ida, "api", "08T09:00", after: [db], gets: "08T10:00")
     (hers, follower) = (ann.get("/releases/{db}").body, ida.get("/releases/{api}").body)
     handed = hand_over(ann, db, "bo")
     expect handed.status() == 200 and handed.text_at("id") == db
@@ -1390,7 +1411,7 @@ test "a handover keeps a release's slot and followers, and frees it from its old
 
 test "only a release's present owner or an admin hands it over" with scenarios {
   with_team((Company { ida, ann, bo }) => {
-    db = book_at(ann, "db", "08T09:00")
+    db = book(ann, "db", "08T09:00")
     expect hand_over(bo, db, "bo").status() == 403
     expect hand_over(ida, db, "bo").status() == 200
     expect act(ann, db, "cancel").status() == 403 and hand_over(ann, db, "ann").status() == 403
@@ -1402,7 +1423,7 @@ test "only a release's present owner or an admin hands it over" with scenarios {
 test "a release that was handed over is canceled when its new owner leaves, and not its old one"
     with scenarios {
   with_team((Company { ida, ann, .. }) => {
-    (db, blog) = (book_at(ann, "db", "08T09:00"), book_at(ann, "blog", "08T09:00"))
+    (db, blog) = (book(ann, "db", "08T09:00"), book(ann, "blog", "08T09:00"))
     _ = hand_over(ann, db, "bo")
     _ = ida.delete("/people/ann")
     expect status_of(ida, blog) == "canceled"
@@ -1422,7 +1443,7 @@ test "a release that was handed over is canceled when its new owner leaves, and 
 test "a follower that's handed over goes on waiting for its prerequisite" with scenarios {
   with_team((Company { ida, ann, .. }) => {
     fix = ask_emergency(ida, "db", "08T13:00")
-    blog = follow(ann, "blog", [fix], "waiting")
+    blog = book(ann, "blog", "08T09:00", after: [fix], gets: "waiting")
     handed = hand_over(ann, blog, "bo")
     expect owner_and_start(handed) == "bo waiting" and ids_in(handed, "waiting_for") == [fix]
     _ = act(ida, fix, "approve")
@@ -1432,7 +1453,7 @@ test "a follower that's handed over goes on waiting for its prerequisite" with s
 
 test "a release that leave has moved doesn't come back when it's handed over" with scenarios {
   with_team((Company { ida, ann, .. }) => {
-    db = book_at(ann, "db", "08T09:00")
+    db = book(ann, "db", "08T09:00")
     expect starts_in(give_leave(ida, "ann", "08T00:00", "22T00:00"), "moved") == [(db, "22T09:00")]
     expect owner_and_start(hand_over(ida, db, "bo")) == "bo 22T09:00"
   })
@@ -1441,7 +1462,7 @@ test "a release that leave has moved doesn't come back when it's handed over" wi
 test "a handover is refused for who asks, then for who it names, and then for the stage"
     with scenarios {
   with_team((Company { ida, ann, bo }) => {
-    db = book_at(ann, "db", "08T09:00")
+    db = book(ann, "db", "08T09:00")
     bad_bodies = [
       `{"to":"nobody"}`,
       `{"to":"ann"}`,
@@ -1482,7 +1503,7 @@ test "a release can be handed over until it begins, and its new owner reports on
     with scenarios {
   with_team((Company { ida, ann, bo }) => {
     for name in ["ann", "bo"] { _ = set_daily_hours(ida, name, 0, 0) }
-    (db, blog) = (book_at(ann, "db", "01T09:01"), book_at(ann, "blog", "01T09:01"))
+    (db, blog) = (book(ann, "db", "01T09:01"), book(ann, "blog", "01T09:01"))
     expect owner_and_start(hand_over(ann, db, "bo")) == "bo 01T09:01"
     wait(1m)
     expect is_wrong_stage(hand_over(ann, blog, "bo"))
@@ -1493,8 +1514,8 @@ test "a release can be handed over until it begins, and its new owner reports on
 
 test "the new owner, and not the old one, drops a prerequisite or cancels" with scenarios {
   with_team((Company { ida, ann, bo }) => {
-    db = book_at(ida, "db", "08T09:00")
-    blog = follow(ann, "blog", [db], "08T10:00")
+    db = book(ida, "db", "08T09:00")
+    blog = book(ann, "blog", "08T09:00", after: [db], gets: "08T10:00")
     expect hand_over(ann, blog, "Bo").text_at("owner") == "bo"
     expect drop(ann, blog, db).status() == 403 and drop(bo, blog, db).status() == 200
     expect act(bo, blog, "cancel").status() == 200
@@ -1504,8 +1525,8 @@ test "the new owner, and not the old one, drops a prerequisite or cancels" with 
 test "a booking that doesn't fit its new owner's hours moves later, with its followers"
     with scenarios {
   with_team((Company { ida, ann, .. }) => {
-    db = book_at(ann, "db", "08T15:00")
-    blog = follow(ida, "blog", [db], "08T16:00")
+    db = book(ann, "db", "08T15:00")
+    blog = book(ida, "blog", "08T09:00", after: [db], gets: "08T16:00")
     _ = set_hours(ida, "bo", "09:00", "15:59")  // He'd leave a minute before a rollback ends.
     handed = hand_over(ann, db, "bo")
     expect starts_in(handed, "moved") == [(db, "09T09:00"), (blog, "09T10:00")]
@@ -1520,10 +1541,10 @@ test "a booking that a handover moves takes along its new owner's bookings, and 
   with_team((Company { ida, ann, bo }) => {
     _ = give_leave(ida, "bo", "09T00:00", "11T00:00")
     _ = set_hours(ida, "ann", "08:00", "18:00")
-    db = book_at(ann, "db", "08T08:00", minutes: 120)
+    db = book(ann, "db", "08T08:00", lasting(120))
     _ = freeze(ida, march("08T10:30"), march("08T16:00"))
-    (his, hers) = (book_at(bo, "api", "08T16:00"), book_at(ann, "api", "09T09:00"))
-    overlapped = book_at(ida, "reports", "11T10:00")
+    (his, hers) = (book(bo, "api", "08T16:00"), book(ann, "api", "09T09:00"))
+    overlapped = book(ida, "reports", "11T10:00")
     moved: List<(Text, Text)> = [(db, "11T09:00"), (his, "11T11:00"), (overlapped, "11T11:00")]
     expect starts_in(hand_over(ann, db, "bo"), "moved") == moved
     expect starts_in(ann.get("/calendar"), "order") == [(hers, "09T09:00")] + moved
@@ -1533,12 +1554,12 @@ test "a booking that a handover moves takes along its new owner's bookings, and 
 test "a release that's handed to someone with no hours waits, and keeps its place in line"
     with scenarios {
   with_company((Company { ida, ann, bo }) => {
-    db = book_at(ann, "db", "08T09:00")
-    blog = follow(bo, "blog", [db], "08T10:00")
+    db = book(ann, "db", "08T09:00")
+    blog = book(bo, "blog", "08T09:00", after: [db], gets: "08T10:00")
     handed = hand_over(ann, db, "ida")
     expect starts_in(handed, "moved") == [(db, "waiting"), (blog, "waiting")]
 
-    api = book_at(ann, "api", "08T09:00")
+    api = book(ann, "api", "08T09:00")
     expect starts_in(hand_over(ida, db, "bo"), "moved")
       == [(db, "08T09:00"), (api, "08T10:00"), (blog, "08T10:00")]
   })
@@ -1561,7 +1582,7 @@ test "a release that a failure blocks is still blocked, and still first, after a
 
 test "a release that's handed to two people at the same moment goes to one" with scenarios {
   with_team((Company { ann, .. }) => {
-    (db, names) = (book_at(ann, "db", "08T09:00"), ["bo", "ida"])
+    (db, names) = (book(ann, "db", "08T09:00"), ["bo", "ida"])
     statuses =
       simulate(only: [], () => tasks.map_index(2, i => hand_over(ann, db, names[i]).status()))
     expect statuses.sorted() == [200, 403]
@@ -1574,7 +1595,7 @@ test "a release that's handed to two people at the same moment goes to one" with
 test "a release that's handed to someone as he's removed isn't left without an owner"
     with scenarios {
   with_team((Company { ida, ann, .. }) => {
-    db = book_at(ann, "db", "08T09:00")
+    db = book(ann, "db", "08T09:00")
     statuses = simulate(only: [], () => tasks.map_index(2, i => {
       if i == 0 { ida.delete("/people/bo").status() } else { hand_over(ann, db, "bo").status() }
     }))
@@ -1590,22 +1611,22 @@ test "a release that's handed to someone as he's removed isn't left without an o
 test "a request that never had a booking takes the first gap that fits, even before an earlier one"
     with scenarios {
   with_finished_release((Company { ida, ann, bo }, broken) => {
-    api = book_at(bo, "api", "08T10:00")
+    api = book(bo, "api", "08T10:00")
     _ = act(ann, broken, "fail")
-    long = ann.post("/releases", release_body("db", "08T09:00", minutes: 120)).text_at("id")
-    short = ask(ann, "db", "08T09:00").text_at("id")
+    longer = ask(ann, "db", "08T09:00", lasting(120)).text_at("id")
+    shorter = ask(ann, "db", "08T09:00").text_at("id")
     _ = act(ida, broken, "clear")
     expect starts_in(ann.get("/calendar"), "order")
-      == [(short, "08T09:00"), (api, "08T10:00"), (long, "08T11:00")]
+      == [(shorter, "08T09:00"), (api, "08T10:00"), (longer, "08T11:00")]
   })
 }
 
 test "a waiting release goes back unseen with a held follower that's ahead of it, and stays back"
     with scenarios {
   with_finished_release((Company { ida, ann, bo }, broken) => {
-    (first, second) = (book_at(ann, "blog", "08T09:00"), book_at(ann, "blog", "08T10:00"))
-    follower = follow(ann, "blog", [first, second], "08T11:00")
-    db = book_at(bo, "db", "09T09:00")
+    (first, second) = (book(ann, "blog", "08T09:00"), book(ann, "blog", "08T10:00"))
+    follower = book(ann, "blog", "08T09:00", after: [first, second], gets: "08T11:00")
+    db = book(bo, "db", "09T09:00")
     _ = act(ann, broken, "fail")
     _ = act(ann, second, "cancel")
 
@@ -1685,7 +1706,7 @@ test "a release that an approval is displacing as its minute comes isn't shown a
     with scenarios {
   read = each(0..4)
   with_night_owls((Company { ida, ann, .. }) => {
-    (api, fix) = (book_at(ann, "api", "01T09:01"), ask_emergency(ida, "db", "01T09:00"))
+    (api, fix) = (book(ann, "api", "01T09:01"), ask_emergency(ida, "db", "01T09:00"))
     (approved, seen) =
       write_as_minute_turns(ann, [reads_of(api)[read]], 2s, () => act(ida, fix, "approve"))
     expect starts_in(approved, "order") == [(fix, "01T09:01"), (api, "01T10:01")]
@@ -1695,7 +1716,7 @@ test "a release that an approval is displacing as its minute comes isn't shown a
 
 test "a release that's being canceled as its minute comes isn't shown as begun" with scenarios {
   with_night_owls((Company { ann, .. }) => {
-    api = book_at(ann, "api", "01T09:01")
+    api = book(ann, "api", "01T09:01")
     (canceled, seen) = write_as_minute_turns(ann, reads_of(api), 2s, () => act(ann, api, "cancel"))
     expect canceled.status() == 200 and seen == []
   })
@@ -1704,7 +1725,7 @@ test "a release that's being canceled as its minute comes isn't shown as begun" 
 test "with no write in progress, a release shows as begun at once, and then stays" with scenarios {
   read = each(0..4)
   with_night_owls((Company { ida, ann, .. }) => {
-    (api, fix) = (book_at(ann, "api", "01T09:01"), ask_emergency(ida, "db", "01T09:00"))
+    (api, fix) = (book(ann, "api", "01T09:01"), ask_emergency(ida, "db", "01T09:00"))
     wait(until_next_minute() - 50ms)
     expect shown_begun(ann, reads_of(api)[read]) == []
     wait(until_next_minute() + 1ms)
@@ -1726,8 +1747,8 @@ data Stakes { api: Text, db: Text, fix: Text }
 fn with_stakes(scene: fn(Company, Stakes)) {
   with_night_owls(company => {
     Company { ida, ann, bo } = company
-    (db, api) = (book_at(ann, "db", "01T09:01", minutes: 30), book_at(ann, "api", "01T10:01"))
-    _ = book_at(bo, "blog", "01T09:30")
+    (db, api) = (book(ann, "db", "01T09:01", lasting(30)), book(ann, "api", "01T10:01"))
+    _ = book(bo, "blog", "01T09:30")
     move_clock(1h)
     scene(company, Stakes { api, db, fix: ask_emergency(ida, "db", "01T09:00") })
   })
@@ -1817,25 +1838,6 @@ test "a release shows as begun on a full disk, and on one that has recovered" wi
   })
 }
 
-// A release with a minute of rollout and a minute for a rollback.
-fn short_body(system: Str, not_before: Str, emergency: Bool = false) -> Text {
-  json.object()
-    .put("system", system)
-    .put("summary", "a short release")
-    .put("rollout_minutes", 1)
-    .put("observation_minutes", 0)
-    .put("rollback_minutes", 1)
-    .put("not_before", march(not_before))
-    .put("emergency", emergency)
-    .finish()
-}
-
-fn book_short(by: TestClient, system: Str, start: Str) -> Text {
-  reply = by.post("/releases", short_body(system, start))
-  expect reply.status() == 201 and reply.text_at("start") == march(start)
-  reply.text_at("id")
-}
-
 // The ids of api's suspects, and whether there are more.
 fn suspects_of_api(by: TestClient, query: Str = "") -> (List<Text>, Bool) {
   reply = by.get("/systems/api/suspects?{query}")
@@ -1844,10 +1846,10 @@ fn suspects_of_api(by: TestClient, query: Str = "") -> (List<Text>, Bool) {
 
 test "a rollback is a suspect's latest change, even once its failure is cleared" with scenarios {
   with_night_owls((Company { ida, ann, bo }) => {
-    db = book_short(ann, "db", "01T09:01")
+    db = book(ann, "db", "01T09:01", short)
     webs = List.filled_by(10, number => {
       expect record_system(ida, "web{number}", ["api"]).status() == 200
-      book_short(bo, "web{number}", "01T09:03")
+      book(bo, "web{number}", "01T09:03", short)
     })
 
     wait(5m)
@@ -1859,7 +1861,7 @@ test "a rollback is a suspect's latest change, even once its failure is cleared"
     expect suspects_of_api(ann, "at={march("01T09:04")}&limit=11") == (webs + [db], false)
 
     expect act(ida, db, "clear").status() == 200
-    api = book_short(bo, "api", "01T09:06")
+    api = book(bo, "api", "01T09:06", short)
     wait(1m)
     expect suspects_of_api(ann, "limit=20") == ([api, db] + webs, false)
     expect act(ida, db, "fail").status() == 200
@@ -1880,7 +1882,7 @@ fn run_eventful_morning(company: Company, edit rng: random.Rng, systems: [Text])
   var asked = List<(Text, Text)>(), changes = List<Change>()
   for _ in 0..25 {
     system = systems[rng.below(systems.size)]
-    id = ann.post("/releases", short_body(system, "01T09:00", rng.below(3) == 0)).text_at("id")
+    id = ask(ann, system, "01T09:00", short, emergency: rng.below(3) == 0).text_at("id")
     asked.push((id, system))
     _ = act(ida, id, "approve")
     wait(1m * rng.below(3))
@@ -1944,14 +1946,14 @@ fn listed_ids(reply: Reply, list: Str) -> List<Text> {
 test "a removal lists what it cancels, and leaves an emergency that's under way at risk"
     with scenarios {
   with_night_owls((Company { ida, ann, bo }) => {
-    (broken, running) = (book_at(ann, "db", "01T09:01"), ask_emergency(bo, "blog", "01T09:00"))
+    (broken, running) = (book(ann, "db", "01T09:01"), ask_emergency(bo, "blog", "01T09:00"))
     _ = act(ida, running, "approve")
     wait(2m)
     _ = act(ann, broken, "fail")
-    routine = book_at(bo, "blog", "08T09:00")
+    routine = book(bo, "blog", "08T09:00")
     (fix, unapproved) = (ask_emergency(bo, "db", "01T09:00"), ask_emergency(bo, "web", "01T09:00"))
     expect act(ida, fix, "approve").text_at("status") == "booked"
-    follower = follow(ann, "blog", [routine], "08T10:00")
+    follower = book(ann, "blog", "08T09:00", after: [routine], gets: "08T10:00")
 
     removed = ida.delete("/people/bo")
     expect listed_ids(removed, "at_risk") == [running]
@@ -1983,8 +1985,8 @@ test "a removal's reply has every release that it changed or left with no owner,
     var asked = List<Text>()
     for _ in 0..16 {
       (who, system) = (rng.below(4), ["web", "reports", "blog"][rng.below(3)])
-      body = release_body(system, "01T09:00", emergency: who == 0 or rng.below(2) == 0, minutes: 30)
-      asked.push([ida, ann, bo, bo][who].post("/releases", body).text_at("id"))
+      (asker, emergency) = ([ida, ann, bo, bo][who], who == 0 or rng.below(2) == 0)
+      asked.push(ask(asker, system, "01T09:00", lasting(30), emergency: emergency).text_at("id"))
       if rng.below(4) > 0 { _ = act(ida, asked[asked.size - 1], "approve") }
       action = ["fail", "clear", "succeed", "cancel"][rng.below(4)]
       _ = act(ida, asked[rng.below(asked.size)], action)
@@ -2014,14 +2016,12 @@ test "late failures don't use up the room for emergencies" with scenarios {
   with_night_owls((Company { ida, ann, bo }) => {
     succeeded = List.filled_by(100, number => {
       expect record_system(ida, "s{number}").status() == 200
-      book_short(ann, "s{number}", "01T09:01")
+      book(ann, "s{number}", "01T09:01", short)
     })
 
     wait(2m)
     for id in succeeded { expect act(ann, id, "succeed").status() == 200 }
-    for _ in 0..1_000 {
-      expect ann.post("/releases", short_body("blog", "08T00:00")).status() == 201
-    }
+    for _ in 0..1_000 { expect ask(ann, "blog", "08T00:00", short).status() == 201 }
 
     for id in succeeded { expect act(ann, id, "fail").status() == 200 }
 
@@ -2076,17 +2076,8 @@ fn take_step(
       (observation, emergency) = (rng.below(100), step is :emergency)
       listed = (before.order + before.waiting).map(each => each.id)
       after = listed.filter(_ => step is :follow and rng.below(listed.size) < 2)
-      body = json.object()
-        .put("system", system)
-        .put("summary", "a release")
-        .put("rollout_minutes", 5)
-        .put("observation_minutes", observation)
-        .put("rollback_minutes", 15)
-        .put("not_before", soon)
-        .put("emergency", emergency)
-        .put("after", after.first_items(10))
-
-      var reply = client.post("/releases", body.finish())
+      length = Length { rollout: 5, observation, rollback: 15 }
+      var reply = ask(client, system, "{soon}", length, copy after.first_items(10), emergency)
       if emergency { reply = act(ida, reply.text_at("id"), "approve") }
       release = json.decode<Listed>(reply.body)
       expect release.start == referee.earliest(release, 1m * (observation + 20), soon, before, now)
@@ -2240,7 +2231,7 @@ fn set_up_colleagues(name: Str) -> Customer {
   _ = act(developer, ask(developer, system, "02T00:00").text_at("id"), "cancel")
   _ = act(ida, ask_emergency(developer, system), "approve")
   (patch, booked) = (ask_emergency(developer, neighbor), ask(developer, system).text_at("id"))
-  follower = ask_after(developer, neighbor, [patch, booked]).text_at("id")
+  follower = ask(developer, neighbor, "08T09:00", after: [patch, booked]).text_at("id")
   _ = drop(developer, follower, booked)
   _ = hand_over(leaver, ask(leaver, neighbor, "03T00:00").text_at("id"), name)
   _ = ida.delete("/people/{name}2")
