@@ -235,16 +235,14 @@ fn in_full(time: Str) -> Text {
 }
 
 fn freeze(by: TestClient, from: Str, until: Str) -> Reply {
-  by.post(
-    "/freezes",
-    json.object().put("from", from).put("until", until).put("reason", "launch").finish(),
-  )
+  period = json.object().put("from", in_full(from)).put("until", in_full(until))
+  by.post("/freezes", period.put("reason", "launch").finish())
 }
 
 test "a freeze covers whole minutes, and is listed until it ends or is lifted" with scenarios {
   with_server(() => {
     ida = log_in("ida")
-    later = freeze(ida, march("05T00:00"), march("08T00:00")).text_at("id")
+    later = freeze(ida, "05T00:00", "08T00:00").text_at("id")
     expect freeze(ida, "2027-03-01T11:00:30+01:00", "2027-03-01T11:00:01Z").status() == 201
     listed = ida.get("/freezes")
     expect listed.text_at("freezes.0.from") == march("01T10:00")
@@ -262,9 +260,9 @@ test "a freeze has to end after it begins, in the future and in a year that can 
     with scenarios {
   with_server(() => {
     ida = log_in("ida")
-    expect freeze(ida, march("05T00:00"), march("05T00:00")).status() == 400
-    expect freeze(ida, march("01T07:00"), march("01T08:00")).status() == 400
-    expect freeze(ida, march("05T00:00"), "9999-12-31T23:59:59Z").status() == 400
+    expect freeze(ida, "05T00:00", "05T00:00").status() == 400
+    expect freeze(ida, "01T07:00", "01T08:00").status() == 400
+    expect freeze(ida, "05T00:00", "9999-12-31T23:59:59Z").status() == 400
     expect freeze(ida, "0000-01-01T00:00:00Z", "9999-12-31T23:59:00Z").status() == 201
   })
 }
@@ -410,7 +408,7 @@ test "a rollback has to fit before the owner leaves or a freeze begins" with sce
   with_company((Company { ida, ann, .. }) => {
     _ = book(ann, "api", "01T16:00")
     _ = book(ann, "blog", "01T16:01", gets: "02T09:00")
-    _ = freeze(ida, march("03T12:00"), march("05T16:30"))
+    _ = freeze(ida, "03T12:00", "05T16:30")
     _ = book(ann, "api", "03T11:00")
     _ = book(ann, "blog", "03T11:01", gets: "08T09:00")
   })
@@ -466,7 +464,7 @@ test "a freeze displaces releases in order, and lifting it moves none of them ea
   with_company((Company { ida, ann, bo }) => {
     (api, db) = (book(ann, "api", "01T10:00"), book(bo, "db", "01T10:00", gets: "01T11:00"))
     _ = book(bo, "web", "01T14:00")
-    frozen = freeze(ida, march("01T10:59"), march("01T11:30"))
+    frozen = freeze(ida, "01T10:59", "01T11:30")
     expect starts_in(frozen, "moved") == [(api, "01T11:30"), (db, "01T12:30")]
     expect frozen.text_at("moved.0.was") == march("01T10:00")
     expect starts_in(ida.delete("/freezes/{frozen.text_at("id")}"), "moved") == []
@@ -477,11 +475,11 @@ test "releases that are displaced to the same minute stay in order" with scenari
   with_company((Company { ida, ann, bo }) => {
     second = book(bo, "blog", "01T10:30")
     first = book(ann, "api", "01T10:00")
-    expect starts_in(freeze(ida, march("01T10:00"), march("01T12:00")), "moved")
+    expect starts_in(freeze(ida, "01T10:00", "01T12:00"), "moved")
       == [(first, "01T12:00"), (second, "01T12:00")]
 
     _ = set_hours(ida, "ann", "12:00", "13:00")
-    expect starts_in(freeze(ida, march("01T12:00"), march("01T13:00")), "moved")
+    expect starts_in(freeze(ida, "01T12:00", "01T13:00"), "moved")
       == [(first, "02T12:00"), (second, "02T12:00")]
   })
 }
@@ -489,7 +487,7 @@ test "releases that are displaced to the same minute stay in order" with scenari
 test "releases wait out an endless freeze, and then get their times back" with scenarios {
   with_company((Company { ida, ann, bo }) => {
     (api, db) = (book(ann, "api", "01T10:00"), book(bo, "db", "01T10:00", gets: "01T11:00"))
-    frozen = freeze(ida, march("01T09:30"), "9999-01-01T00:00:00Z")
+    frozen = freeze(ida, "01T09:30", "9999-01-01T00:00:00Z")
     expect starts_in(frozen, "moved") == [(api, "waiting"), (db, "waiting")]
     expect starts_in(ida.delete("/freezes/{frozen.text_at("id")}"), "moved")
       == [(api, "01T10:00"), (db, "01T11:00")]
@@ -499,9 +497,7 @@ test "releases wait out an endless freeze, and then get their times back" with s
 test "a release moves when its owner will be away" with scenarios {
   with_company((Company { ida, ann, .. }) => {
     api = book(ann, "api", "01T10:00")
-    away = json.decode<Period>(`{"from":"2027-03-01T10:50:00Z","until":"2027-03-03T00:00:00Z"}`)
-    expect starts_in(set_hours(ida, "ann", "09:00", "17:00", [away]), "moved")
-      == [(api, "03T09:00")]
+    expect starts_in(give_leave(ida, "ann", "01T10:50", "03T00:00"), "moved") == [(api, "03T09:00")]
   })
 }
 
@@ -524,10 +520,10 @@ test "a release that has begun stays, and is reported if a freeze or new hours c
   with_company((Company { ida, ann, .. }) => {
     api = book(ann, "api", "01T10:00")
     wait(1h)
-    expect starts_in(freeze(ida, march("01T11:00"), march("01T12:00")), "at_risk") == []
+    expect starts_in(freeze(ida, "01T11:00", "01T12:00"), "at_risk") == []
     expect starts_in(set_hours(ida, "ann", "09:00", "10:59"), "at_risk") == [(api, "01T10:00")]
     expect starts_in(set_hours(ida, "ann", "09:00", "11:00"), "at_risk") == []
-    frozen = freeze(ida, march("01T10:59"), march("01T12:00"))
+    frozen = freeze(ida, "01T10:59", "01T12:00")
     expect starts_in(frozen, "at_risk") == [(api, "01T10:00")] and starts_in(frozen, "moved") == []
   })
 }
@@ -709,7 +705,7 @@ test "an emergency displaces routine work once it's approved, and returns the ne
     )
     last = book(ann, "web", "01T10:00", gets: "01T12:00")
     fix = ask_emergency(bo, "db")
-    _ = freeze(ida, march("09T00:00"), march("10T00:00"))
+    _ = freeze(ida, "09T00:00", "10T00:00")
     expect ann.get("/releases/{web}").text_at("start") == march("01T10:00")
     expect ann.get("/calendar").text_at("awaiting_approval.0.id") == fix
     expect act(bo, fix, "approve").status() == 403
@@ -741,7 +737,7 @@ test "displaced work still fits its owner's day, and isn't overtaken" with scena
 test "an emergency goes in a freeze and at night, and behind those approved before it"
     with scenarios {
   with_company((Company { ida, ann, .. }) => {
-    _ = freeze(ida, march("01T09:00"), march("09T00:00"))
+    _ = freeze(ida, "01T09:00", "09T00:00")
     (second, first) = (ask_emergency(ann, "api", "01T23:00"), ask_emergency(ida, "db", "01T23:00"))
     _ = act(ida, first, "approve")
     expect starts_in(act(ida, second, "approve"), "order")
@@ -805,21 +801,17 @@ test "a release that's displaced to the start of one behind it stays ahead of th
   with_company((Company { ida, ann, bo }) => {
     first = book(ann, "api", "01T10:00")
     second = book(bo, "blog", "01T12:00")
-    _ = freeze(ida, march("01T10:00"), march("01T12:00"))
+    _ = freeze(ida, "01T10:00", "01T12:00")
     expect starts_in(record_system(ida, "blog", ["api"]), "moved") == [(second, "01T13:00")]
     expect starts_in(ann.get("/calendar"), "order") == [(first, "01T12:00"), (second, "01T13:00")]
   })
-}
-
-fn away_until(until: Str) -> List<Period> {
-  [json.decode<Period>(json.object().put("from", march("01T00:00")).put("until", until).finish())]
 }
 
 test "a release that waited out a year's leave doesn't take this month's bookings with it"
     with scenarios {
   with_company((Company { ida, ann, bo }) => {
     api = book(ann, "api", "01T10:00")
-    leave = set_hours(ida, "ann", "09:00", "17:00", away_until("2028-03-03T00:00:00Z"))
+    leave = give_leave(ida, "ann", "01T00:00", "2028-03-03T00:00:00Z")
     expect starts_in(leave, "moved") == [(api, "waiting")]
     db = book(bo, "db", "08T10:00")
     blog = book(bo, "blog", "08T10:00")
@@ -840,7 +832,7 @@ test "a blocked release isn't put off by an unrelated booking that moves" with s
     blog = book(bo, "blog", "01T13:00")
     wait(65m)
     _ = act(bo, broken, "fail")
-    leave = set_hours(ida, "ann", "09:00", "17:00", away_until(march("29T00:00")))
+    leave = give_leave(ida, "ann", "01T00:00", "29T00:00")
     expect starts_in(leave, "moved") == [(api, "29T09:00")]
     expect starts_in(act(ida, broken, "clear"), "moved") == [(blog, "01T13:00")]
   })
@@ -859,13 +851,10 @@ test "a waiting release doesn't put off a booking that's displaced behind it" wi
   })
 }
 
-fn leave_in_march(from: Str, until: Str) -> List<Period> {
-  period = json.object().put("from", march(from)).put("until", march(until))
-  [json.decode<Period>(period.finish())]
-}
-
-fn give_leave(ida: TestClient, name: Str, from: Str, until: Str) -> Reply {
-  set_hours(ida, name, "09:00", "17:00", leave_in_march(from, until))
+// Makes this the only absence of someone who works from 09:00 to 17:00.
+fn give_leave(by: TestClient, name: Str, from: Str, until: Str) -> Reply {
+  period = json.object().put("from", in_full(from)).put("until", in_full(until))
+  set_hours(by, name, "09:00", "17:00", [json.decode<Period>(period.finish())])
 }
 
 test "one person's leave moves only the bookings of others that hers would overlap" with scenarios {
@@ -888,7 +877,7 @@ test "a booking that moves takes along its owner's related bookings, and nobody 
   with_company((Company { ida, ann, bo }) => {
     db = book(ann, "db", "08T13:00", lasting(180))
     api = book(if is_hers { ann } else { bo }, "api", "08T16:00")
-    _ = freeze(ida, march("08T13:00"), march("08T15:00"))
+    _ = freeze(ida, "08T13:00", "08T15:00")
     order = starts_in(ann.get("/calendar"), "order")
     if is_hers {
       expect order == [(db, "09T09:00"), (api, "09T12:00")]
@@ -924,8 +913,7 @@ test "a waiting release goes back with its owner's related booking, and with nob
     db = book(if is_hers { ann } else { bo }, "db", "08T16:00")
     wait(65m)
     expect starts_in(act(bo, broken, "fail"), "moved") == [(db, "waiting")]
-    expect starts_in(freeze(ida, march("08T13:00"), march("08T15:00")), "moved")
-      == [(api, "09T09:00")]
+    expect starts_in(freeze(ida, "08T13:00", "08T15:00"), "moved") == [(api, "09T09:00")]
     expect starts_in(act(ida, broken, "clear"), "moved")
       == [(db, if is_hers { "09T12:00" } else { "08T16:00" })]
   })
@@ -1254,10 +1242,11 @@ test "a follower that's under way is at risk once a prerequisite has fallen thro
 
 fn drop(by: TestClient, id: Str, other: Str) -> Reply { by.delete("/releases/{id}/after/{other}") }
 
-// Ann and Bo work at all hours, and Ann's db release has run.
+// Ann and Bo work at all hours, and Ida from 09:00 to 17:00. It's 11:00, and the scene gets the id
+// of Ann's db release, which has just ended.
 fn with_finished_release(scene: fn(Company, Text)) {
-  with_team(company => {
-    for name in ["ann", "bo"] { _ = set_daily_hours(company.ida, name, 0, 0) }
+  with_night_owls(company => {
+    expect set_hours(company.ida, "ida", "09:00", "17:00").status() == 200
     db = book(company.ann, "db", "01T10:00")
     wait(2h)
     scene(company, db)
@@ -1501,8 +1490,7 @@ fn is_wrong_stage(reply: Reply) -> Bool {
 
 test "a release can be handed over until it begins, and its new owner reports on it"
     with scenarios {
-  with_team((Company { ida, ann, bo }) => {
-    for name in ["ann", "bo"] { _ = set_daily_hours(ida, name, 0, 0) }
+  with_night_owls((Company { ann, bo, .. }) => {
     (db, blog) = (book(ann, "db", "01T09:01"), book(ann, "blog", "01T09:01"))
     expect owner_and_start(hand_over(ann, db, "bo")) == "bo 01T09:01"
     wait(1m)
@@ -1542,7 +1530,7 @@ test "a booking that a handover moves takes along its new owner's bookings, and 
     _ = give_leave(ida, "bo", "09T00:00", "11T00:00")
     _ = set_hours(ida, "ann", "08:00", "18:00")
     db = book(ann, "db", "08T08:00", lasting(120))
-    _ = freeze(ida, march("08T10:30"), march("08T16:00"))
+    _ = freeze(ida, "08T10:30", "08T16:00")
     (his, hers) = (book(bo, "api", "08T16:00"), book(ann, "api", "09T09:00"))
     overlapped = book(ida, "reports", "11T10:00")
     moved: List<(Text, Text)> = [(db, "11T09:00"), (his, "11T11:00"), (overlapped, "11T11:00")]
@@ -1759,7 +1747,7 @@ fn Stakes.upset(self, company: Company, how: Upset) -> Reply {
   match how {
     :approval => act(ida, @fix, "approve")
     :cancellation => act(ann, @api, "cancel")
-    :freeze => freeze(ida, march("01T10:00"), march("01T11:00"))
+    :freeze => freeze(ida, "01T10:00", "01T11:00")
     :hours => set_daily_hours(ida, "ann", 12, 18)
     :dependency => record_system(ida, "blog", ["api"])
     :failure => act(ann, @db, "fail")
@@ -2223,7 +2211,7 @@ fn set_up_colleagues(name: Str) -> Customer {
   _ = ida.delete("/systems/{name}-typo")
   _ = record_system(ida, system)
   _ = record_system(ida, neighbor, [system])
-  _ = freeze(ida, march("20T00:00"), march("21T00:00"))
+  _ = freeze(ida, "20T00:00", "21T00:00")
   broken = ask(developer, system, "01T00:00").text_at("id")
   wait(41m)
   for action in ["succeed", "fail", "clear"] { _ = act(ida, broken, action) }
