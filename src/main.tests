@@ -369,7 +369,7 @@ fn book(
   gets: Str? = none,
 ) -> Text {
   reply = ask(by, system, not_before, length, after)
-  expect reply.status() == 201 and ids_in(reply, "after") == (after else [])
+  expect reply.status() == 201 and texts_at(reply, "after") == (after else [])
   if gets == "waiting" {
     expect reply.text_at("status") == "waiting"
   } else {
@@ -450,13 +450,36 @@ test "developers who ask at the same moment get different slots" with scenarios 
   })
 }
 
-// The id and the start of each release in one of a reply's lists. It's "waiting" if it has none.
+// A release, as a reply shows it.
+data Seen is json.Json { id: Text, status: Text, start: Text? }
+
+// Its start, such as "01T09:30", or else "waiting".
+fn Seen.when(self) -> Text {
+  if @status == "waiting" { return "waiting" }
+  time = @start else panic("it isn't waiting, and has no start")
+  time[8..16]
+}
+
+// The release that a reply is about.
+fn release_in(reply: Reply) -> Seen { json.decode<Seen>(reply.body) }
+
+// The releases in one of a reply's lists, such as "moved".
+fn releases_in(reply: Reply, list: Str) -> List<Seen> {
+  json.decode<List<Seen>>(reply.json_at(list))
+}
+
+fn release_ids_in(reply: Reply, list: Str) -> List<Text> {
+  releases_in(reply, list).map(release => release.id)
+}
+
+// The id and the `when` of each release in a list.
 fn starts_in(reply: Reply, list: Str) -> List<(Text, Text)> {
-  List.filled_by(reply.int_at("{list}.size"), at => {
-    is_waiting = reply.text_at("{list}.{at}.status") == "waiting"
-    start: Text = if is_waiting { "waiting" } else { reply.text_at("{list}.{at}.start")[8..16] }
-    (reply.text_at("{list}.{at}.id"), start)
-  })
+  releases_in(reply, list).map(release => (release.id, release.when()))
+}
+
+// A field that's a list of plain strings, such as "after".
+fn texts_at(reply: Reply, field: Str) -> List<Text> {
+  json.decode<List<Text>>(reply.json_at(field))
 }
 
 test "a freeze displaces releases in order, and lifting it moves none of them earlier"
@@ -664,7 +687,7 @@ test "the calendar shows what's booked in order, what waits and what failed" wit
     expect starts_in(calendar, "failures") == [(api, "01T10:00")]
 
     page = bo.get("/releases?limit=3")
-    expect starts_in(page, "releases").map(((id, _)) => id) == [db, api, blog]
+    expect release_ids_in(page, "releases") == [db, api, blog]
     expect starts_in(bo.get("/releases?cursor={page.text_at("next")}"), "releases")
       == [(later, "01T14:00")]
   })
@@ -1059,11 +1082,7 @@ test "an admin can report a cleared release failed again, and its owner can't" w
     failed = act(ida, db, "fail")
     expect failed.status() == 200 and starts_in(failed, "moved") == [(reports, "waiting")]
     expect bo.get("/releases/{reports}").text_at("blocked_by") == db
-    history = List.filled_by(failed.int_at("history.size"), at => {
-      "{failed.text_at("history.{at}.action")} by {failed.text_at("history.{at}.by")}"
-    })
-
-    expect history == ["failed by ann", "cleared by ida", "failed by ida"]
+    expect history_in(failed) == ["failed by ann", "cleared by ida", "failed by ida"]
     expect act(ida, db, "fail").status() == 409
 
     // Its rollback time runs from this report.
@@ -1081,20 +1100,14 @@ fn with_team(scene: fn(Company)) {
   })
 }
 
-fn ids_in(reply: Reply, list: Str) -> List<Text> { json.decode<List<Text>>(reply.json_at(list)) }
-
-fn start_in(reply: Reply) -> Text {
-  if reply.text_at("status") == "waiting" { "waiting" } else { reply.text_at("start")[8..16] }
-}
-
 test "a follower is booked after its prerequisite, whoever owns it" with scenarios {
   with_team((Company { ida, ann, bo }) => {
     db = book(ann, "db", "08T15:00")
     blog = book(bo, "blog", "08T09:00", after: [db], gets: "08T16:00")
     _ = book(ida, "web", "08T09:00", after: [blog], gets: "09T09:00")
     reports = ask(bo, "reports", "08T09:00")
-    expect start_in(reports) == "08T09:00"
-    expect ids_in(reports, "after") == [] and ids_in(reports, "waiting_for") == []
+    expect release_in(reports).when() == "08T09:00"
+    expect texts_at(reports, "after") == [] and texts_at(reports, "waiting_for") == []
   })
 }
 
@@ -1177,7 +1190,7 @@ test "a prerequisite only has to be over, and its success frees its rollback tim
 }
 
 fn waiting_for(by: TestClient, id: Str) -> List<Text> {
-  ids_in(by.get("/releases/{id}"), "waiting_for")
+  texts_at(by.get("/releases/{id}"), "waiting_for")
 }
 
 test "followers wait for an emergency's approval, which books them" with scenarios {
@@ -1190,7 +1203,7 @@ test "followers wait for an emergency's approval, which books them" with scenari
     approved = act(ida, fix, "approve")
     expect starts_in(approved, "moved")
       == [(fix, "08T13:00"), (blog, "08T14:00"), (reports, "08T15:00")]
-    expect ids_in(approved, "moved.1.waiting_for") == []
+    expect texts_at(approved, "moved.1.waiting_for") == []
   })
 }
 
@@ -1216,8 +1229,8 @@ test "only a waiting release lists what holds it, in the order of `after`" with 
     second = ask_emergency(ann, "api")
     blog = book(bo, "blog", "08T09:00", after: [second, booked, first], gets: "waiting")
     _ = act(ida, first, "cancel")
-    expect ids_in(bo.get("/calendar"), "waiting.0.waiting_for") == [second, first]
-    expect ids_in(act(bo, blog, "cancel"), "waiting_for") == []
+    expect texts_at(bo.get("/calendar"), "waiting.0.waiting_for") == [second, first]
+    expect texts_at(act(bo, blog, "cancel"), "waiting_for") == []
   })
 }
 
@@ -1263,8 +1276,8 @@ test "a follower of a failed release waits, even once that's cleared, until it d
 
     expect drop(ann, blog, db).status() == 403
     dropped = drop(bo, blog, db)
-    expect dropped.status() == 200 and start_in(dropped) == "08T09:00"
-    expect ids_in(dropped, "after") == [] and starts_in(dropped, "at_risk") == []
+    expect dropped.status() == 200 and release_in(dropped).when() == "08T09:00"
+    expect texts_at(dropped, "after") == [] and starts_in(dropped, "at_risk") == []
     expect starts_in(dropped, "moved") == [(blog, "08T09:00")]
     event = json.object().put("action", "dropped").put("by", "bo").put("at", march("01T11:00"))
     expect dropped.json_at("history") == "[{event.put("release", db).finish()}]"
@@ -1304,7 +1317,7 @@ test "a follower of a canceled release keeps its place in line, even through a r
     expect ida.get("/releases").body == saved
 
     dropped = drop(ida, api, db)
-    expect ids_in(dropped, "after") == [blog] and dropped.text_at("history.0.by") == "ida"
+    expect texts_at(dropped, "after") == [blog] and dropped.text_at("history.0.by") == "ida"
     expect starts_in(dropped, "moved") == [(api, "08T14:00"), (web, "08T15:00")]
   })
 }
@@ -1315,7 +1328,7 @@ test "a booked follower stays when it drops a prerequisite, and no longer moves 
     db = book(ann, "db", "08T15:00")
     blog = book(bo, "blog", "08T09:00", after: [db], gets: "08T16:00")
     dropped = drop(bo, blog, db)
-    expect start_in(dropped) == "08T16:00" and starts_in(dropped, "moved") == []
+    expect release_in(dropped).when() == "08T16:00" and starts_in(dropped, "moved") == []
     expect starts_in(give_leave(ida, "ann", "08T00:00", "22T00:00"), "moved") == [(db, "22T09:00")]
   })
 }
@@ -1329,7 +1342,7 @@ test "a drop is refused for who asks, then for what it names, and then for the s
     expect drop(ann, blog, "unknown").status() == 403 and drop(ann, blog, db).status() == 403
     expect drop(bo, blog, blog).status() == 404 and drop(ida, "unknown", db).status() == 404
     expect drop(bo, blog, db).text_at("error") == "wrong_stage"
-    expect ids_in(bo.get("/releases/{blog}"), "after") == [db]
+    expect texts_at(bo.get("/releases/{blog}"), "after") == [db]
   })
 }
 
@@ -1342,7 +1355,7 @@ test "prerequisites that are dropped at the same moment are each dropped once" w
       simulate(only: [], () => tasks.map_index(3, i => drop(drops[i].0, blog, drops[i].1).status()))
     expect statuses.sorted() == [200, 200, 404]
     shown = bo.get("/releases/{blog}")
-    expect start_in(shown) == "08T09:00" and shown.int_at("history.size") == 2
+    expect release_in(shown).when() == "08T09:00" and shown.int_at("history.size") == 2
   })
 }
 
@@ -1368,11 +1381,11 @@ fn hand_over(by: TestClient, id: Str, to: Str) -> Reply {
 }
 
 // A release's owner and start, such as "bo 08T09:00".
-fn owner_and_start(reply: Reply) -> Text { "{reply.text_at("owner")} {start_in(reply)}" }
+fn owner_and_start(reply: Reply) -> Text { "{reply.text_at("owner")} {release_in(reply).when()}" }
 
 // Each entry of a release's history, such as "canceled by ann" or "handed_over by ann to bo".
-fn history_of(by: TestClient, id: Str) -> List<Text> {
-  json.parse(by.get("/releases/{id}").body).at("history").items().map(event => {
+fn history_in(reply: Reply) -> List<Text> {
+  json.parse(reply.body).at("history").items().map(event => {
     to = if event.at("to").opt_text() is some(name) { " to {name}" } else { "" }
     "{event.at("action").text()} by {event.at("by").text()}{to}"
   })
@@ -1405,7 +1418,8 @@ test "only a release's present owner or an admin hands it over" with scenarios {
     expect hand_over(ida, db, "bo").status() == 200
     expect act(ann, db, "cancel").status() == 403 and hand_over(ann, db, "ann").status() == 403
     expect owner_and_start(hand_over(bo, db, "ann")) == "ann 08T09:00"
-    expect history_of(ann, db) == ["handed_over by ida to bo", "handed_over by bo to ann"]
+    expect history_in(ann.get("/releases/{db}"))
+      == ["handed_over by ida to bo", "handed_over by bo to ann"]
   })
 }
 
@@ -1425,7 +1439,7 @@ test "a release that was handed over is canceled when its new owner leaves, and 
 
     _ = ida.delete("/people/bo")
     expect status_of(ida, db) == "canceled"
-    expect history_of(ida, db) == ["handed_over by ann to bo", "canceled by ida"]
+    expect history_in(ida.get("/releases/{db}")) == ["handed_over by ann to bo", "canceled by ida"]
   })
 }
 
@@ -1434,7 +1448,7 @@ test "a follower that's handed over goes on waiting for its prerequisite" with s
     fix = ask_emergency(ida, "db", "08T13:00")
     blog = book(ann, "blog", "08T09:00", after: [fix], gets: "waiting")
     handed = hand_over(ann, blog, "bo")
-    expect owner_and_start(handed) == "bo waiting" and ids_in(handed, "waiting_for") == [fix]
+    expect owner_and_start(handed) == "bo waiting" and texts_at(handed, "waiting_for") == [fix]
     _ = act(ida, fix, "approve")
     expect owner_and_start(ida.get("/releases/{blog}")) == "bo 08T14:00"
   })
@@ -1478,7 +1492,8 @@ test "a handover is refused for who asks, then for who it names, and then for th
       expect ann.get("/releases/{id}").text_at("owner") == "ann"
     }
 
-    expect history_of(ann, db) == ["canceled by ann"] and history_of(ann, fix) == []
+    expect history_in(ann.get("/releases/{db}")) == ["canceled by ann"]
+      and history_in(ann.get("/releases/{fix}")) == []
     _ = act(ida, fix, "approve")
     expect is_wrong_stage(hand_over(ida, fix, "bo"))
   })
@@ -1576,7 +1591,7 @@ test "a release that's handed to two people at the same moment goes to one" with
     expect statuses.sorted() == [200, 403]
     owner = if statuses[0] == 200 { "bo" } else { "ida" }
     expect ann.get("/releases/{db}").text_at("owner") == owner
-    expect history_of(ann, db) == ["handed_over by ann to {owner}"]
+    expect history_in(ann.get("/releases/{db}")) == ["handed_over by ann to {owner}"]
   })
 }
 
@@ -1646,21 +1661,14 @@ fn reads_of(id: Str) -> List<Text> {
 // The id and the start of each release that a read shows as begun. Every suspect has begun.
 fn shown_begun(by: TestClient, path: Str) -> List<(Text, Text)> {
   reply = by.get(path)
-  list = match path {
+  shown = match path {
     "/systems/api/suspects" => return starts_in(reply, "suspects")
-    "/calendar" => "order"
-    "/releases" => "releases"
-    else => return if reply.text_at("status") == "rolling_out" {
-      [(reply.text_at("id"), start_in(reply))]
-    } else {
-      []
-    }
+    "/calendar" => releases_in(reply, "order")
+    "/releases" => releases_in(reply, "releases")
+    else => [release_in(reply)]
   }
 
-  List
-    .filled_by(reply.int_at("{list}.size"), at => at)
-    .filter(at => reply.text_at("{list}.{at}.status") == "rolling_out")
-    .map(at => (reply.text_at("{list}.{at}.id"), copy reply.text_at("{list}.{at}.start")[8..16]))
+  shown.filter(each => each.status == "rolling_out").map(each => (each.id, each.when()))
 }
 
 // Makes a write a second before the next minute, on a disk that takes `delay` to save it, and keeps
@@ -1829,7 +1837,7 @@ test "a release shows as begun on a full disk, and on one that has recovered" wi
 // The ids of api's suspects, and whether there are more.
 fn suspects_of_api(by: TestClient, query: Str = "") -> (List<Text>, Bool) {
   reply = by.get("/systems/api/suspects?{query}")
-  (starts_in(reply, "suspects").map(((id, _)) => id), json.decode<Bool>(reply.json_at("more")))
+  (release_ids_in(reply, "suspects"), json.decode<Bool>(reply.json_at("more")))
 }
 
 test "a rollback is a suspect's latest change, even once its failure is cleared" with scenarios {
@@ -1918,17 +1926,13 @@ test "no related rollout or rollback is left out of the suspects in favor of an 
       expected = latest.values().sorted().reversed()
       for limit in [1 + rng.below(4), max(expected.size, 1), 1 + rng.below(expected.size + 2)] {
         listed = company.bo.get("/systems/api/suspects?at={at + 59s}&limit={limit}")
-        ids = starts_in(listed, "suspects").map(((id, _)) => id)
+        ids = release_ids_in(listed, "suspects")
         expect Set.of(ids).size == ids.size
         expect ids.map(id => latest[id]) == expected.first_items(limit)
         expect listed.json_at("more") == "{expected.size > limit}"
       }
     }
   })
-}
-
-fn listed_ids(reply: Reply, list: Str) -> List<Text> {
-  List.filled_by(reply.int_at("{list}.size"), at => reply.text_at("{list}.{at}.id"))
 }
 
 test "a removal lists what it cancels, and leaves an emergency that's under way at risk"
@@ -1944,16 +1948,16 @@ test "a removal lists what it cancels, and leaves an emergency that's under way 
     follower = book(ann, "blog", "08T09:00", after: [routine], gets: "08T10:00")
 
     removed = ida.delete("/people/bo")
-    expect listed_ids(removed, "at_risk") == [running]
-    expect listed_ids(removed, "canceled") == [routine, fix, unapproved]
+    expect release_ids_in(removed, "at_risk") == [running]
+    expect release_ids_in(removed, "canceled") == [routine, fix, unapproved]
     for at in 0..3 { expect removed.text_at("canceled.{at}.status") == "canceled" }
-    expect listed_ids(removed, "moved") == [follower]
+    expect release_ids_in(removed, "moved") == [follower]
 
     expect add_person(ida, "bo").status() == 201
     start([])
-    expect listed_ids(record_system(ida, "mail"), "at_risk") == [running]
+    expect release_ids_in(record_system(ida, "mail"), "at_risk") == [running]
     expect ida.delete("/people/bo").json_at("canceled") == "[]"
-    expect listed_ids(act(ida, running, "cancel"), "at_risk") == []
+    expect release_ids_in(act(ida, running, "cancel"), "at_risk") == []
   })
 }
 
@@ -1982,20 +1986,20 @@ test "a removal's reply has every release that it changed or left with no owner,
     }
 
     (before, now) = (all_releases(ida), Clock.now())
-    at_risk = listed_ids(record_system(ida, "mail"), "at_risk")
+    at_risk = release_ids_in(record_system(ida, "mail"), "at_risk")
       + read_calendar(ida).order
         .filter(each => each.owner == "bo" and each.start is some(start) and start <= now)
         .map(each => each.id)
 
     removed = ida.delete("/people/bo")
-    expect Set.of(listed_ids(removed, "at_risk")) == Set.of(at_risk)
-    (after, moved) = (all_releases(ida), listed_ids(removed, "moved"))
+    expect Set.of(release_ids_in(removed, "at_risk")) == Set.of(at_risk)
+    (after, moved) = (all_releases(ida), release_ids_in(removed, "moved"))
     changed = asked.filter(id => after[id] != before[id] and not moved.has(id))
     expect removed.json_at("canceled") == "[{changed.map(id => after[id]).join(",")}]"
 
     _ = add_person(ida, "bo")
     _ = set_daily_hours(ida, "bo", 0, 0)
-    expect Set.of(listed_ids(record_system(ida, "mail"), "at_risk")) == Set.of(at_risk)
+    expect Set.of(release_ids_in(record_system(ida, "mail"), "at_risk")) == Set.of(at_risk)
   })
 }
 
@@ -2187,7 +2191,7 @@ test "whatever fails, a retried handover is made once, together with its move" w
     shown = owner_and_start(ann.get("/releases/{api}"))
     expect shown == "bo 01T13:00" or (shown == "ann 01T10:00" and first_try.end is not :status(200))
     expect owner_and_start(hand_over(with_key, api, "bo")) == "bo 01T13:00"
-    expect history_of(ann, api) == ["handed_over by ann to bo"]
+    expect history_in(ann.get("/releases/{api}")) == ["handed_over by ann to bo"]
   })
 }
 
