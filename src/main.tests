@@ -9,26 +9,18 @@ import server/scenarios {
   Reply, TestClient, anonymous, as_user, checkpoint, kill, move_clock, power_loss, set_disk_fault,
   start, wait,
 }
-import ./hours { Shift, Weekday }
+import ./hours { Shift }
 import ./referee { Calendar, Listed, Referee }
-import ./times { Period }
+import ./scenes/helpers {
+  Company, Length, act, add_person, ask, ask_emergency, book, drop, freeze, give_leave, hand_over,
+  history_in, is_over_quota, is_wrong_stage, lasting, log_in, march, owner_and_start, read_calendar,
+  record_system, record_systems, release_ids_in, release_in, releases_in, set_daily_hours,
+  set_hours, short, starts_in, status_of, texts_at, waiting_for, with_company,
+  with_finished_release, with_night_owls, with_team,
+}
 
-fn with_server(scene: fn()) {
+pub fn with_server(scene: fn()) {
   scenarios.run(main, settings: ["ADMIN_NAME=ida", "ADMIN_PASSWORD=ida password"], scene)
-}
-
-fn log_in(name: Str) -> TestClient {
-  as_user(name)
-    .with_login(anonymous().post("/login", "name={name}&password={name}+password", :form))
-}
-
-fn add_person(by: TestClient, name: Str, admin: Bool = false) -> Reply {
-  person = json.object().put("name", name).put("password", "{name} password").put("admin", admin)
-  by.post("/people", person.finish())
-}
-
-fn record_system(by: TestClient, name: Str, depends_on: List<Text> = []) -> Reply {
-  by.put("/systems/{name}", json.object().put("depends_on", depends_on).finish())
 }
 
 test "a system depends on recorded systems, which survive a crash" with scenarios {
@@ -203,15 +195,6 @@ test "whoever has or had the admin's name, a restart warns unless she's an admin
   })
 }
 
-// web depends on api, which depends on db. So does reports, and blog stands alone.
-fn record_systems(ida: TestClient) {
-  expect record_system(ida, "db").status() == 200
-  expect record_system(ida, "api", ["db"]).status() == 200
-  expect record_system(ida, "web", ["api"]).status() == 200
-  expect record_system(ida, "reports", ["db"]).status() == 200
-  expect record_system(ida, "blog").status() == 200
-}
-
 test "a system shows what it's related to, even through a cycle" with scenarios {
   with_server(() => {
     ida = log_in("ida")
@@ -224,19 +207,6 @@ test "a system shows what it's related to, even through a cycle" with scenarios 
     expect record_system(ida, "db", ["web"]).status() == 200
     expect ida.get("/systems/web").json_at("related") == `["api","db","reports"]`
   })
-}
-
-// A time in March 2027, such as "01T09:30".
-fn march(day_and_time: Str) -> Text { "2027-03-{day_and_time}:00Z" }
-
-// The helpers take a time either as `march` does, or written out in full.
-fn in_full(time: Str) -> Text {
-  if time.contains("-") { time } else { march(time) }
-}
-
-fn freeze(by: TestClient, from: Str, until: Str) -> Reply {
-  period = json.object().put("from", in_full(from)).put("until", in_full(until))
-  by.post("/freezes", period.put("reason", "launch").finish())
 }
 
 test "a freeze covers whole minutes, and is listed until it ends or is lifted" with scenarios {
@@ -267,15 +237,6 @@ test "a freeze has to end after it begins, in the future and in a year that can 
   })
 }
 
-// Gives someone the same hours from Monday to Friday, in UTC.
-fn set_hours(by: TestClient, name: Str, from: Str, until: Str, away: List<Period> = []) -> Reply {
-  shifts: List<Shift> = [Shift { days: [:mon, :tue, :wed, :thu, :fri], from, until }]
-  by.put(
-    "/people/{name}/hours",
-    json.object().put("zone", "UTC").put("shifts", shifts).put("away", away).finish(),
-  )
-}
-
 test "an admin records a person's hours" with scenarios {
   with_server(() => {
     ida = log_in("ida")
@@ -299,87 +260,6 @@ test "an admin records a person's hours" with scenarios {
     }
   })
 }
-
-// Ida is the admin. Ann and Bo are developers who work from 09:00 to 17:00.
-data Company { ida: TestClient, ann: TestClient, bo: TestClient }
-
-fn with_company(scene: fn(Company)) {
-  with_server(() => {
-    ida = log_in("ida")
-    record_systems(ida)
-    for name in ["ann", "bo"] {
-      expect add_person(ida, name).status() == 201
-      expect set_hours(ida, name, "09:00", "17:00").status() == 200
-    }
-
-    scene(Company { ida, ann: log_in("ann"), bo: log_in("bo") })
-  })
-}
-
-// A release's minutes, which come to an hour unless a test says otherwise.
-data Length { rollout: Int = 10, observation: Int = 30, rollback: Int = 20 }
-
-const short = Length { rollout: 1, observation: 0, rollback: 1 }
-
-fn lasting(minutes: Int) -> Length { Length { observation: minutes - 30 } }
-
-// Asks for a release. A field that's none is left out of the body.
-fn ask(
-  by: TestClient,
-  system: Str,
-  not_before: Str? = "01T10:00",
-  length: Length = Length {},
-  after: List<Text>? = none,
-  emergency: Bool = false,
-  summary: Str? = "a release",
-) -> Reply {
-  body = ReleaseBody {
-    system,
-    summary,
-    rollout_minutes: length.rollout,
-    observation_minutes: length.observation,
-    rollback_minutes: length.rollback,
-    not_before: not_before.map(time => in_full(time)),
-    emergency,
-    after,
-  }
-
-  by.post("/releases", json.encode(body))
-}
-
-data ReleaseBody is json.Json {
-  system: Text,
-  summary: Text?,
-  rollout_minutes: Int,
-  observation_minutes: Int,
-  rollback_minutes: Int,
-  not_before: Text?,
-  emergency: Bool,
-  after: List<Text>?,
-}
-
-// Asks for a routine release, and returns its id. It has to get just the time that was asked for,
-// unless `gets` names another, or is "waiting".
-fn book(
-  by: TestClient,
-  system: Str,
-  not_before: Str,
-  length: Length = Length {},
-  after: List<Text>? = none,
-  gets: Str? = none,
-) -> Text {
-  reply = ask(by, system, not_before, length, after)
-  expect reply.status() == 201 and texts_at(reply, "after") == (after else [])
-  if gets == "waiting" {
-    expect reply.text_at("status") == "waiting"
-  } else {
-    expect reply.text_at("start") == in_full(gets else not_before)
-  }
-
-  reply.text_at("id")
-}
-
-fn status_of(by: TestClient, id: Str) -> Text { by.get("/releases/{id}").text_at("status") }
 
 test "related systems take turns, and others don't have to" with scenarios {
   with_company((Company { ann, bo, .. }) => {
@@ -450,38 +330,6 @@ test "developers who ask at the same moment get different slots" with scenarios 
   })
 }
 
-// A release, as a reply shows it.
-data Seen is json.Json { id: Text, status: Text, start: Text? }
-
-// Its start, such as "01T09:30", or else "waiting".
-fn Seen.when(self) -> Text {
-  if @status == "waiting" { return "waiting" }
-  time = @start else panic("it isn't waiting, and has no start")
-  time[8..16]
-}
-
-// The release that a reply is about.
-fn release_in(reply: Reply) -> Seen { json.decode<Seen>(reply.body) }
-
-// The releases in one of a reply's lists, such as "moved".
-fn releases_in(reply: Reply, list: Str) -> List<Seen> {
-  json.decode<List<Seen>>(reply.json_at(list))
-}
-
-fn release_ids_in(reply: Reply, list: Str) -> List<Text> {
-  releases_in(reply, list).map(release => release.id)
-}
-
-// The id and the `when` of each release in a list.
-fn starts_in(reply: Reply, list: Str) -> List<(Text, Text)> {
-  releases_in(reply, list).map(release => (release.id, release.when()))
-}
-
-// A field that's a list of plain strings, such as "after".
-fn texts_at(reply: Reply, field: Str) -> List<Text> {
-  json.decode<List<Text>>(reply.json_at(field))
-}
-
 test "a freeze displaces releases in order, and lifting it moves none of them earlier"
     with scenarios {
   with_company((Company { ida, ann, bo }) => {
@@ -550,8 +398,6 @@ test "a release that has begun stays, and is reported if a freeze or new hours c
     expect starts_in(frozen, "at_risk") == [(api, "01T10:00")] and starts_in(frozen, "moved") == []
   })
 }
-
-fn act(by: TestClient, id: Str, action: Str) -> Reply { by.post("/releases/{id}/{action}", "") }
 
 test "an owner cancels a release until it begins, and then only an admin can" with scenarios {
   with_company((Company { ida, ann, bo }) => {
@@ -712,12 +558,6 @@ test "the suspects are the related releases that had begun, with the latest firs
   })
 }
 
-fn ask_emergency(by: TestClient, system: Str, not_before: Str = "01T10:00") -> Text {
-  reply = ask(by, system, not_before, emergency: true)
-  expect reply.status() == 201 and reply.text_at("status") == "awaiting_approval"
-  reply.text_at("id")
-}
-
 test "an emergency displaces routine work once it's approved, and returns the new order"
     with scenarios {
   with_company((Company { ida, ann, bo }) => {
@@ -872,12 +712,6 @@ test "a waiting release doesn't put off a booking that's displaced behind it" wi
     expect starts_in(act(ida, ask_emergency(bo, "blog", "01T11:00"), "approve"), "moved")[1..]
       == [(blog, "01T12:00")]
   })
-}
-
-// Makes this the only absence of someone who works from 09:00 to 17:00.
-fn give_leave(by: TestClient, name: Str, from: Str, until: Str) -> Reply {
-  period = json.object().put("from", in_full(from)).put("until", in_full(until))
-  set_hours(by, name, "09:00", "17:00", [json.decode<Period>(period.finish())])
 }
 
 test "one person's leave moves only the bookings of others that hers would overlap" with scenarios {
@@ -1042,10 +876,6 @@ test "a fix that's under way is at risk just while a related failure is rolled b
 
 fn try_emergency(by: TestClient) -> Reply { ask(by, "db", "08T10:00", emergency: true) }
 
-fn is_over_quota(reply: Reply) -> Bool {
-  reply.status() == 409 and reply.text_at("error") == "over_quota"
-}
-
 test "each person may have 10 emergencies awaiting approval" with scenarios {
   (is_admin, makes_room) = (each(false, true), each("approve", "cancel"))
   with_company((Company { ida, bo, .. }) => {
@@ -1089,14 +919,6 @@ test "an admin can report a cleared release failed again, and its owner can't" w
     expect failed.text_at("start") == march("01T10:00")
     expect act(ida, ask_emergency(ann, "db"), "approve").text_at("start") == march("01T12:26")
     expect starts_in(act(ida, db, "clear"), "moved").has((reports, "08T09:00"))
-  })
-}
-
-// Here Ida works from 09:00 to 17:00 too. Releases are asked for from Monday the 8th.
-fn with_team(scene: fn(Company)) {
-  with_company(company => {
-    expect set_hours(company.ida, "ida", "09:00", "17:00").status() == 200
-    scene(company)
   })
 }
 
@@ -1189,10 +1011,6 @@ test "a prerequisite only has to be over, and its success frees its rollback tim
   })
 }
 
-fn waiting_for(by: TestClient, id: Str) -> List<Text> {
-  texts_at(by.get("/releases/{id}"), "waiting_for")
-}
-
 test "followers wait for an emergency's approval, which books them" with scenarios {
   with_team((Company { ida, ann, bo }) => {
     fix = ask_emergency(ann, "db", "08T13:00")
@@ -1250,19 +1068,6 @@ test "a follower that's under way is at risk once a prerequisite has fallen thro
 
     wait(55m)
     expect starts_in(set_hours(ida, "bo", "09:00", "17:00"), "at_risk") == []
-  })
-}
-
-fn drop(by: TestClient, id: Str, other: Str) -> Reply { by.delete("/releases/{id}/after/{other}") }
-
-// Ann and Bo work at all hours, and Ida from 09:00 to 17:00. It's 11:00, and the scene gets the id
-// of Ann's db release, which has just ended.
-fn with_finished_release(scene: fn(Company, Text)) {
-  with_night_owls(company => {
-    expect set_hours(company.ida, "ida", "09:00", "17:00").status() == 200
-    db = book(company.ann, "db", "01T10:00")
-    wait(2h)
-    scene(company, db)
   })
 }
 
@@ -1376,21 +1181,6 @@ test "a follower that's asked for as its prerequisite is canceled isn't booked" 
   })
 }
 
-fn hand_over(by: TestClient, id: Str, to: Str) -> Reply {
-  by.post("/releases/{id}/handover", json.object().put("to", to).finish())
-}
-
-// A release's owner and start, such as "bo 08T09:00".
-fn owner_and_start(reply: Reply) -> Text { "{reply.text_at("owner")} {release_in(reply).when()}" }
-
-// Each entry of a release's history, such as "canceled by ann" or "handed_over by ann to bo".
-fn history_in(reply: Reply) -> List<Text> {
-  json.parse(reply.body).at("history").items().map(event => {
-    to = if event.at("to").opt_text() is some(name) { " to {name}" } else { "" }
-    "{event.at("action").text()} by {event.at("by").text()}{to}"
-  })
-}
-
 test "a handover keeps a release's slot and followers, and frees it from its old owner's hours"
     with scenarios {
   with_team((Company { ida, ann, .. }) => {
@@ -1497,10 +1287,6 @@ test "a handover is refused for who asks, then for who it names, and then for th
     _ = act(ida, fix, "approve")
     expect is_wrong_stage(hand_over(ida, fix, "bo"))
   })
-}
-
-fn is_wrong_stage(reply: Reply) -> Bool {
-  reply.status() == 409 and reply.text_at("error") == "wrong_stage"
 }
 
 test "a release can be handed over until it begins, and its new owner reports on it"
@@ -1637,17 +1423,6 @@ test "a waiting release goes back unseen with a held follower that's ahead of it
     expect starts_in(hand_over(ann, first, "ida"), "moved") == [(first, "22T09:00")]
     expect starts_in(act(ida, broken, "clear"), "moved") == [(db, "22T10:00")]
     expect waiting_for(ann, follower) == [second]
-  })
-}
-
-// Here Ann and Bo work at all hours, so a release can be booked for the next minute, 09:01.
-fn with_night_owls(scene: fn(Company)) {
-  with_company(company => {
-    for name in ["ann", "bo"] {
-      expect set_daily_hours(company.ida, name, 0, 0).status() == 200
-    }
-
-    scene(company)
   })
 }
 
@@ -2046,8 +1821,6 @@ const plain_steps: List<Step> = Step.all.filter(step => step is not :follow | :d
 const steps_with_followers: List<Step> = plain_steps + [:follow, :follow, :follow, :follow, :drop]
 const steps_with_handovers: List<Step> = steps_with_followers + List.filled(5, Step.hand_over)
 
-fn read_calendar(by: TestClient) -> Calendar { json.decode<Calendar>(by.get("/calendar").body) }
-
 // Returns the id of the release that the step ended, if it ended one.
 fn take_step(
   company: Company,
@@ -2127,13 +1900,6 @@ fn take_step(
   }
 
   ""
-}
-
-fn set_daily_hours(by: TestClient, name: Str, from: Int, until: Int) -> Reply {
-  shifts: List<Shift> = [
-    Shift { days: Weekday.all, from: "{from.zero_pad(2)}:00", until: "{until.zero_pad(2)}:00" },
-  ]
-  by.put("/people/{name}/hours", json.object().put("zone", "UTC").put("shifts", shifts).finish())
 }
 
 test "a busy day or two passes the referee" with scenarios {
