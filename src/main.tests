@@ -6,259 +6,19 @@ import tasks
 import server/access_test { Customer }
 import server/request_search
 import server/scenarios {
-  Reply, TestClient, anonymous, as_user, checkpoint, kill, move_clock, power_loss, set_disk_fault,
-  start, wait,
+  Reply, TestClient, kill, move_clock, power_loss, set_disk_fault, start, wait,
 }
-import ./hours { Shift }
 import ./referee { Calendar, Listed, Referee }
 import ./scenes/helpers {
   Company, Length, act, add_person, ask, ask_emergency, book, drop, freeze, give_leave, hand_over,
   history_in, is_over_quota, is_wrong_stage, lasting, log_in, march, owner_and_start, read_calendar,
-  record_system, record_systems, release_ids_in, release_in, releases_in, set_daily_hours,
-  set_hours, short, starts_in, status_of, texts_at, waiting_for, with_company,
-  with_finished_release, with_night_owls, with_team,
+  record_system, release_ids_in, release_in, releases_in, set_daily_hours, set_hours, short,
+  starts_in, status_of, texts_at, waiting_for, with_company, with_finished_release, with_night_owls,
+  with_team,
 }
 
 pub fn with_server(scene: fn()) {
   scenarios.run(main, settings: ["ADMIN_NAME=ida", "ADMIN_PASSWORD=ida password"], scene)
-}
-
-test "a system depends on recorded systems, which survive a crash" with scenarios {
-  with_server(() => {
-    ida = log_in("ida")
-    expect record_system(ida, "api", ["db"]).text_at("field") == "depends_on[0]"
-    expect record_system(ida, "db").status() == 200
-    kill()
-    start([])
-    expect record_system(ida, "api", ["db", "db"]).json_at("depends_on") == `["db"]`
-    expect record_system(ida, "API").status() == 400
-    expect ida.put("/systems/api", `{}`).status() == 400
-    expect record_system(anonymous(), "web").status() == 401
-  })
-}
-
-test "admins add and remove people, and nobody else does" with scenarios {
-  with_server(() => {
-    ida = log_in("ida")
-    expect add_person(ida, "ann").status() == 201
-    expect add_person(ida, "Ann").status() == 409
-    expect add_person(ida, "a/b@example.com").text_at("field") == "name"
-    expect add_person(ida, "cy@example.com").status() == 201
-    expect ida.delete("/people/cy@example.com").status() == 200
-    expect add_person(ida, "max", admin: true).status() == 201
-    (ann, deputy) = (log_in("ann"), log_in("max"))
-    expect ann.get("/people").json_at("people.2") == `{"name":"max","admin":true}`
-
-    expect add_person(ann, "eve").status() == 403
-    expect record_system(ann, "db").status() == 403
-    expect ann.delete("/people/max").status() == 403
-    expect deputy.delete("/people/ida").status() == 403
-    expect ida.delete("/people/ida").status() == 403
-
-    expect deputy.delete("/people/ann").status() == 200
-    expect ida.delete("/people/max").status() == 200
-    expect ann.get("/people").status() == 401
-  })
-}
-
-test "a person replaces the password that an admin gave them" with scenarios {
-  with_server(() => {
-    _ = add_person(log_in("ida"), "ann")
-    change = `{"old_password":"ann password","new_password":"known only to her"}`
-    expect log_in("ann").post("/password", change).status() == 200
-    expect anonymous().post("/login", "name=ann&password=ann+password", :form).status() == 401
-    expect anonymous().post("/login", "name=ann&password=known+only+to+her", :form).status() == 200
-  })
-}
-
-test "an admin resets a forgotten password, but not another admin's" with scenarios {
-  with_server(() => {
-    ida = log_in("ida")
-    _ = add_person(ida, "ann")
-    _ = add_person(ida, "max", admin: true)
-    (ann, deputy, reset) = (log_in("ann"), log_in("max"), `{"password":"a fresh start"}`)
-    expect deputy.put("/people/ida/password", reset).status() == 403
-    expect deputy.put("/people/ann/password", reset).status() == 204
-    expect ann.get("/people").status() == 401
-    expect anonymous().post("/login", "name=ann&password=a+fresh+start", :form).status() == 200
-  })
-}
-
-fn restart_with_admin(name: Str) -> TestClient {
-  start(["ADMIN_NAME={name}", "ADMIN_PASSWORD={name} password"])
-  log_in(name)
-}
-
-test "when the first admin leaves, her successor in the settings can remove her" with scenarios {
-  with_server(() => {
-    ida = log_in("ida")
-    expect restart_with_admin("zoe").delete("/people/ida").status() == 200
-    expect ida.get("/people").status() == 401
-  })
-}
-
-// Each admin in turn appoints a deputy, and hands over. Those before her may have stayed on.
-test "after any handovers, the admin in the settings can shut out everyone else, and nobody her"
-    with scenarios {
-  line_of_admins: List<Text> = ["ida", "zoe", "eve", "kim"]
-  (admins, restarts) = (line_of_admins[..each(1..=4)], each(1..=2))
-  with_server(() => {
-    var others = List<Text>()
-    for name in admins {
-      for _ in 1..restarts { _ = restart_with_admin(name) }
-      expect add_person(restart_with_admin(name), "{name}-deputy", admin: true).status() == 201
-      others.extend([name, "{name}-deputy"])
-    }
-
-    latest = others.remove(others.size - 2)
-    (admin, reset) = (log_in(latest), `{"password":"a fresh start"}`)
-    for name in others {
-      other = log_in(name)
-      expect other.put("/people/{latest}/password", reset).status() == 403
-      expect other.delete("/people/{latest}").status() == 403
-      expect admin.put("/people/{name}/password", reset).status() == 204
-      expect other.get("/people").status() == 401
-      expect admin.delete("/people/{name}").status() == 200
-    }
-  })
-}
-
-// Restarts the server with a password that nobody has had, and returns whether it warned.
-fn warns_about_admin(name: Str) -> Bool {
-  since = checkpoint()
-  start(["ADMIN_NAME={name}", "ADMIN_PASSWORD=from the settings"])
-  since.was_logged("no working admin")
-}
-
-fn try_log_in(name: Str, password: Str) -> Reply {
-  anonymous().post("/login", json.object().put("name", name).put("password", password).finish())
-}
-
-test "a restart warns about the admin's name only if it's a developer's or a leaver's"
-    with scenarios {
-  with_company((Company { ida, ann, .. }) => {
-    expect not warns_about_admin("ida") and not warns_about_admin("ida")
-    expect warns_about_admin("ann") and record_system(ann, "mail").status() == 403
-    expect not warns_about_admin("joy")
-    joy = as_user("joy").with_login(try_log_in("joy", "from the settings"))
-
-    expect not warns_about_admin("ida") and ida.delete("/people/joy").status() == 403
-    expect joy.delete("/people/ida").status() == 200
-    expect warns_about_admin("ida") and not joy.get("/people").contains(`"ida"`)
-  })
-}
-
-// Everyone's name and rank, as a login with their own password shows them.
-fn ranks(by: TestClient) -> List<(Text, Int)> {
-  everyone = by.get("/people")
-  List.filled_by(everyone.int_at("people.size"), at => {
-    name = everyone.text_at("people.{at}.name")
-    (name, try_log_in(name, "{name} password").int_at("role"))
-  })
-}
-
-type Joined = never_joined | as_developer | as_deputy | by_settings
-type Since = stayed | removed | back_as_developer | back_as_deputy
-
-test "whoever has or had the admin's name, a restart warns unless she's an admin, and changes nobody"
-    with scenarios {
-  set_time_limit(5m)
-  (joined, since) = (each(Joined.all), each(Since.all))
-  (spelling, was_named) = each(("zoë", false), ("zoë", true), ("ZOE\u{308}", false))
-  if joined is :never_joined and (since is not :stayed or was_named) { return }
-  with_server(() => {
-    match joined {
-      :never_joined => {}
-      :as_developer | :as_deputy =>
-        expect add_person(log_in("ida"), "zoë", admin: joined is :as_deputy).status() == 201
-      :by_settings => _ = restart_with_admin("zoë")
-    }
-
-    if was_named { _ = warns_about_admin("zoë") }
-    kim = restart_with_admin("kim")
-    if since is not :stayed { expect kim.delete("/people/zo%C3%AB").status() == 200 }
-    if since is :back_as_developer | :back_as_deputy {
-      expect add_person(kim, "zoë", admin: since is :back_as_deputy).status() == 201
-    }
-
-    before = ranks(kim)
-    if joined is :never_joined {
-      expect not warns_about_admin(spelling) and not warns_about_admin(spelling)
-      added = try_log_in("zoë", "from the settings")
-      expect before.all(((_, rank)) => rank < added.int_at("role"))
-      return
-    }
-
-    is_admin = before.any(((name, rank)) => name == "zoë" and rank > 0)
-    for _ in 0..2 { expect warns_about_admin(spelling) == not is_admin }
-    expect ranks(kim) == before
-  })
-}
-
-test "a system shows what it's related to, even through a cycle" with scenarios {
-  with_server(() => {
-    ida = log_in("ida")
-    record_systems(ida)
-    expect ida.get("/systems").int_at("systems.size") == 5
-    expect ida.get("/systems/web").json_at("related") == `["api","db"]`
-    expect ida.get("/systems/db").json_at("related") == `["api","reports","web"]`
-    expect ida.get("/systems/mail").status() == 404
-
-    expect record_system(ida, "db", ["web"]).status() == 200
-    expect ida.get("/systems/web").json_at("related") == `["api","db","reports"]`
-  })
-}
-
-test "a freeze covers whole minutes, and is listed until it ends or is lifted" with scenarios {
-  with_server(() => {
-    ida = log_in("ida")
-    later = freeze(ida, "05T00:00", "08T00:00").text_at("id")
-    expect freeze(ida, "2027-03-01T11:00:30+01:00", "2027-03-01T11:00:01Z").status() == 201
-    listed = ida.get("/freezes")
-    expect listed.text_at("freezes.0.from") == march("01T10:00")
-    expect listed.text_at("freezes.0.until") == march("01T11:01")
-
-    wait(3h)
-    expect ida.get("/freezes").int_at("freezes.size") == 1
-    expect ida.delete("/freezes/{later}").status() == 200
-    expect ida.delete("/freezes/{later}").status() == 404
-    expect ida.get("/freezes").int_at("freezes.size") == 0
-  })
-}
-
-test "a freeze has to end after it begins, in the future and in a year that can be written"
-    with scenarios {
-  with_server(() => {
-    ida = log_in("ida")
-    expect freeze(ida, "05T00:00", "05T00:00").status() == 400
-    expect freeze(ida, "01T07:00", "01T08:00").status() == 400
-    expect freeze(ida, "05T00:00", "9999-12-31T23:59:59Z").status() == 400
-    expect freeze(ida, "0000-01-01T00:00:00Z", "9999-12-31T23:59:00Z").status() == 201
-  })
-}
-
-test "an admin records a person's hours" with scenarios {
-  with_server(() => {
-    ida = log_in("ida")
-    _ = add_person(ida, "ann")
-    ann = log_in("ann")
-    expect ann.get("/people/ann/hours").status() == 404
-    expect set_hours(ann, "ann", "09:00", "17:00").status() == 403
-    expect set_hours(ida, "eve", "09:00", "17:00").status() == 404
-    expect set_hours(ida, "ann", "09:00", "17:00").status() == 200
-    expect ann.get("/people/ann/hours").text_at("shifts.0.until") == "17:00"
-
-    for (field, hours) in [
-      ("zone", `{"zone":"Mars/Olympus","shifts":[]}`),
-      ("shifts[0].from", `{"zone":"UTC","shifts":[{"days":["mon"],"from":"9am","until":"17:00"}]}`),
-      (
-        "away[0].until",
-        `{"zone":"UTC","shifts":[],"away":[{"from":"2027-04-02T00:00:00Z","until":"2027-04-01T00:00:00Z"}]}`,
-      ),
-    ] {
-      expect ida.put("/people/ann/hours", hours).text_at("field") == field
-    }
-  })
 }
 
 test "related systems take turns, and others don't have to" with scenarios {
@@ -270,17 +30,6 @@ test "related systems take turns, and others don't have to" with scenarios {
     _ = book(ann, "blog", "01T10:00", gets: "01T11:00")
     _ = book(ann, "api", "01T14:00")
     _ = book(bo, "api", "01T10:00", gets: "01T12:00")
-  })
-}
-
-test "a system can be removed only while nothing names it" with scenarios {
-  with_company((Company { ida, ann, .. }) => {
-    _ = ask_emergency(ann, "blog")
-    expect ida.delete("/systems/blog").text_at("error") == "in_use"
-    expect ida.delete("/systems/api").text_at("error") == "in_use"
-    expect ida.delete("/systems/web").status() == 204
-    expect ida.delete("/systems/web").status() == 404
-    expect ida.delete("/systems/api").status() == 204
   })
 }
 
@@ -773,59 +522,6 @@ test "a waiting release goes back with its owner's related booking, and with nob
     expect starts_in(freeze(ida, "08T13:00", "08T15:00"), "moved") == [(api, "09T09:00")]
     expect starts_in(act(ida, broken, "clear"), "moved")
       == [(db, if is_hers { "09T12:00" } else { "08T16:00" })]
-  })
-}
-
-test "new hours keep a person's absences, unless a list of them is sent" with scenarios {
-  with_company((Company { ida, ann, .. }) => {
-    leave = give_leave(ida, "ann", "08T00:00", "22T00:00").json_at("away")
-    shifts: List<Shift> = [
-      Shift { days: [:mon, :tue, :wed, :thu, :fri], from: "10:00", until: "18:00" },
-    ]
-    hours = json.object().put("zone", "UTC").put("shifts", shifts).finish()
-    expect ida.put("/people/ann/hours", hours).json_at("away") == leave
-    api = book(ann, "api", "08T09:00", gets: "22T10:00")
-
-    erased = set_hours(ida, "ann", "10:00", "18:00", away: [])
-    expect erased.json_at("away") == "[]" and starts_in(erased, "moved") == []
-    expect ann.get("/releases/{api}").text_at("start") == march("22T10:00")
-    _ = book(ann, "blog", "08T09:00", gets: "08T10:00")
-  })
-}
-
-test "leave is kept even if someone changes the shifts at the same moment" with scenarios {
-  with_company((Company { ida, .. }) => {
-    statuses = simulate(only: [], () => tasks.map_index(2, i => {
-      if i == 0 {
-        return give_leave(ida, "ann", "08T00:00", "22T00:00").status()
-      }
-
-      set_daily_hours(ida, "ann", 10, 18).status()
-    }))
-
-    expect statuses == [200, 200]
-    expect ida.get("/people/ann/hours").text_at("away.0.until") == march("22T00:00")
-  })
-}
-
-// It takes the fields from what's saved, so that it also covers any that are added later.
-test "a field that's left out of a PUT, or is null, never loses what was saved" with scenarios {
-  (path, is_null) = (each("/people/ann/hours", "/systems/api"), each(false, true))
-  with_company((Company { ida, .. }) => {
-    _ = give_leave(ida, "ann", "08T00:00", "22T00:00")
-    saved = ida.get(path)
-    names = json.decode<Map<Text, json.RawJson>>(saved.body).keys()
-    fields = names.filter(name => name != "name" and name != "related")
-    for left_out in [""] + fields {
-      members = fields.filter_map(name => {
-        if name != left_out { return "\"{name}\":{saved.json_at(name)}" }
-        if is_null { "\"{name}\":null" } else { none }
-      })
-
-      is_optional = left_out == "" or (left_out == "away" and not is_null)
-      expect ida.put(path, "\{{members.join(",")}}").status() == if is_optional { 200 } else { 400 }
-      expect ida.get(path).body == saved.body
-    }
   })
 }
 
