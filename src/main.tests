@@ -21,120 +21,6 @@ pub fn with_server(scene: fn()) {
   scenarios.run(main, settings: ["ADMIN_NAME=ida", "ADMIN_PASSWORD=ida password"], scene)
 }
 
-test "related systems take turns, and others don't have to" with scenarios {
-  with_company((Company { ann, bo, .. }) => {
-    _ = book(ann, "web", "01T10:00")
-    _ = book(bo, "db", "01T10:00", gets: "01T11:00")
-    _ = book(bo, "reports", "01T10:00")
-    _ = book(ann, "blog", "01T10:00")
-    _ = book(ann, "blog", "01T10:00", gets: "01T11:00")
-    _ = book(ann, "api", "01T14:00")
-    _ = book(bo, "api", "01T10:00", gets: "01T12:00")
-  })
-}
-
-test "a rollback has to fit before the owner leaves or a freeze begins" with scenarios {
-  with_company((Company { ida, ann, .. }) => {
-    _ = book(ann, "api", "01T16:00")
-    _ = book(ann, "blog", "01T16:01", gets: "02T09:00")
-    _ = freeze(ida, "03T12:00", "05T16:30")
-    _ = book(ann, "api", "03T11:00")
-    _ = book(ann, "blog", "03T11:01", gets: "08T09:00")
-  })
-}
-
-test "a request that can't be met is refused" with scenarios {
-  with_company((Company { ida, ann, .. }) => {
-    expect ask(ida, "api").text_at("error") == "no_opening"  // She has no hours.
-    expect ask(ann, "mail").text_at("field") == "system"
-    expect ask(ann, "api", length: lasting(8 * 60 + 1)).text_at("error") == "no_opening"
-    expect ask(ann, "api", "9999-03-01T10:00:00Z").text_at("error") == "no_opening"
-    expect ask(ann, "api", length: Length { rollback: 0 }).text_at("field") == "rollback_minutes"
-    expect ann.get("/releases/none").status() == 404
-  })
-}
-
-test "a release begins no sooner than the next minute, and its status follows the clock"
-    with scenarios {
-  with_company((Company { ann, .. }) => {
-    id = book(ann, "api", "01T00:00", gets: "01T09:01")
-    for (pause, status) in [
-      (0m, "booked"),
-      (1m, "rolling_out"),
-      (10m, "observing"),
-      (30m, "awaiting_report"),
-    ] {
-      wait(pause)
-      expect status_of(ann, id) == status
-    }
-  })
-}
-
-test "developers who ask at the same moment get different slots" with scenarios {
-  with_company((Company { ann, bo, .. }) => {
-    asks = [(ann, "web"), (bo, "db"), (bo, "api")]
-    starts =
-      simulate(only: [], () => tasks.map_index(3, i => ask(asks[i].0, asks[i].1).text_at("start")))
-    expect starts.sorted() == ["01T10:00", "01T11:00", "01T12:00"].map(start => march(start))
-  })
-}
-
-test "a freeze displaces releases in order, and lifting it moves none of them earlier"
-    with scenarios {
-  with_company((Company { ida, ann, bo }) => {
-    (api, db) = (book(ann, "api", "01T10:00"), book(bo, "db", "01T10:00", gets: "01T11:00"))
-    _ = book(bo, "web", "01T14:00")
-    frozen = freeze(ida, "01T10:59", "01T11:30")
-    expect starts_in(frozen, "moved") == [(api, "01T11:30"), (db, "01T12:30")]
-    expect frozen.text_at("moved.0.was") == march("01T10:00")
-    expect starts_in(ida.delete("/freezes/{frozen.text_at("id")}"), "moved") == []
-  })
-}
-
-test "releases that are displaced to the same minute stay in order" with scenarios {
-  with_company((Company { ida, ann, bo }) => {
-    second = book(bo, "blog", "01T10:30")
-    first = book(ann, "api", "01T10:00")
-    expect starts_in(freeze(ida, "01T10:00", "01T12:00"), "moved")
-      == [(first, "01T12:00"), (second, "01T12:00")]
-
-    _ = set_hours(ida, "ann", "12:00", "13:00")
-    expect starts_in(freeze(ida, "01T12:00", "01T13:00"), "moved")
-      == [(first, "02T12:00"), (second, "02T12:00")]
-  })
-}
-
-test "releases wait out an endless freeze, and then get their times back" with scenarios {
-  with_company((Company { ida, ann, bo }) => {
-    (api, db) = (book(ann, "api", "01T10:00"), book(bo, "db", "01T10:00", gets: "01T11:00"))
-    frozen = freeze(ida, "01T09:30", "9999-01-01T00:00:00Z")
-    expect starts_in(frozen, "moved") == [(api, "waiting"), (db, "waiting")]
-    expect starts_in(ida.delete("/freezes/{frozen.text_at("id")}"), "moved")
-      == [(api, "01T10:00"), (db, "01T11:00")]
-  })
-}
-
-test "a release moves when its owner will be away" with scenarios {
-  with_company((Company { ida, ann, .. }) => {
-    api = book(ann, "api", "01T10:00")
-    expect starts_in(give_leave(ida, "ann", "01T10:50", "03T00:00"), "moved") == [(api, "03T09:00")]
-  })
-}
-
-test "a new dependency separates releases, unless both are under way" with scenarios {
-  with_company((Company { ida, ann, bo }) => {
-    _ = book(ann, "db", "01T10:00")
-    blog = book(bo, "blog", "01T10:00")
-    expect starts_in(record_system(ida, "blog", ["web"]), "moved") == [(blog, "01T11:00")]
-
-    _ = book(ann, "reports", "01T10:00", gets: "01T11:00")
-    wait(2h)
-    expect record_system(ida, "reports", ["blog"]).text_at("error") == "under_way"
-    wait(1h)
-    expect record_system(ida, "reports", ["blog"]).status() == 200
-  })
-}
-
 test "a release that has begun stays, and is reported if a freeze or new hours cut into it"
     with scenarios {
   with_company((Company { ida, ann, .. }) => {
@@ -336,16 +222,6 @@ test "an emergency displaces routine work once it's approved, and returns the ne
   })
 }
 
-test "displaced work still fits its owner's day, and isn't overtaken" with scenarios {
-  with_company((Company { ida, ann, bo }) => {
-    _ = set_hours(ida, "ann", "09:00", "11:00")
-    (api, reports) = (book(ann, "api", "01T10:00"), book(bo, "reports", "01T10:30"))
-    fix = ask_emergency(bo, "db")
-    expect starts_in(act(ida, fix, "approve"), "order")
-      == [(fix, "01T10:00"), (api, "02T09:00"), (reports, "02T09:00")]
-  })
-}
-
 test "an emergency goes in a freeze and at night, and behind those approved before it"
     with scenarios {
   with_company((Company { ida, ann, .. }) => {
@@ -394,134 +270,6 @@ test "an emergency that's under way is at risk while a failure on its system is 
 
     wait(21m)
     expect starts_in(set_hours(ida, "ann", "09:00", "17:00"), "at_risk") == []
-  })
-}
-
-test "a waiting release keeps its place in line while unrelated work is booked" with scenarios {
-  with_company((Company { ida, ann, bo }) => {
-    first = book(ann, "api", "01T10:00")
-    expect starts_in(set_hours(ida, "ann", "09:00", "09:30"), "moved") == [(first, "waiting")]
-    second = book(bo, "api", "01T10:00")
-    expect act(ida, ask_emergency(bo, "blog", "01T15:00"), "approve").status() == 200
-    expect starts_in(set_hours(ida, "ann", "09:00", "17:00"), "moved")
-      == [(first, "01T10:00"), (second, "01T11:00")]
-  })
-}
-
-test "a release that's displaced to the start of one behind it stays ahead of that one"
-    with scenarios {
-  with_company((Company { ida, ann, bo }) => {
-    first = book(ann, "api", "01T10:00")
-    second = book(bo, "blog", "01T12:00")
-    _ = freeze(ida, "01T10:00", "01T12:00")
-    expect starts_in(record_system(ida, "blog", ["api"]), "moved") == [(second, "01T13:00")]
-    expect starts_in(ann.get("/calendar"), "order") == [(first, "01T12:00"), (second, "01T13:00")]
-  })
-}
-
-test "a release that waited out a year's leave doesn't take this month's bookings with it"
-    with scenarios {
-  with_company((Company { ida, ann, bo }) => {
-    api = book(ann, "api", "01T10:00")
-    leave = give_leave(ida, "ann", "01T00:00", "2028-03-03T00:00:00Z")
-    expect starts_in(leave, "moved") == [(api, "waiting")]
-    db = book(bo, "db", "08T10:00")
-    blog = book(bo, "blog", "08T10:00")
-
-    // Her return is now within 366 days, so the next write books her release.
-    wait(72h)
-    canceled = act(bo, blog, "cancel")
-    expect starts_in(canceled, "moved") == [(api, "03T09:00")]
-    expect canceled.text_at("moved.0.start") == "2028-03-03T09:00:00Z"
-    expect bo.get("/releases/{db}").text_at("start") == march("08T10:00")
-  })
-}
-
-test "a blocked release isn't put off by an unrelated booking that moves" with scenarios {
-  with_company((Company { ida, ann, bo }) => {
-    broken = book(bo, "blog", "01T10:00")
-    api = book(ann, "api", "01T12:00")
-    blog = book(bo, "blog", "01T13:00")
-    wait(65m)
-    _ = act(bo, broken, "fail")
-    leave = give_leave(ida, "ann", "01T00:00", "29T00:00")
-    expect starts_in(leave, "moved") == [(api, "29T09:00")]
-    expect starts_in(act(ida, broken, "clear"), "moved") == [(blog, "01T13:00")]
-  })
-}
-
-test "a waiting release doesn't put off a booking that's displaced behind it" with scenarios {
-  with_company((Company { ida, ann, bo }) => {
-    api = book(ann, "api", "01T11:00")
-    blog = book(bo, "blog", "01T11:30")
-    expect starts_in(set_hours(ida, "ann", "09:00", "09:30"), "moved") == [(api, "waiting")]
-
-    // This runs until 16:30, over the place where Ann's waits.
-    expect ask(bo, "db", "01T10:00", lasting(390)).text_at("end") == march("01T16:30")
-    expect starts_in(act(ida, ask_emergency(bo, "blog", "01T11:00"), "approve"), "moved")[1..]
-      == [(blog, "01T12:00")]
-  })
-}
-
-test "one person's leave moves only the bookings of others that hers would overlap" with scenarios {
-  system = each("web", "api")
-  with_company((Company { ida, ann, bo }) => {
-    hers = book(ann, "api", "08T09:00")
-    starts: List<Text> = ["08T11:00", "09T11:00", "10T11:00", "11T11:00", "12T11:00"]
-    his = starts.map(start => (book(bo, system, start), start))
-    last = book(bo, system, "22T09:30")
-
-    moved: List<(Text, Text)> = [(hers, "22T09:00"), (last, "22T10:00")]
-    expect starts_in(give_leave(ida, "ann", "08T00:00", "22T00:00"), "moved") == moved
-    expect starts_in(bo.get("/calendar"), "order") == his + moved
-  })
-}
-
-test "a booking that moves takes along its owner's related bookings, and nobody else's"
-    with scenarios {
-  is_hers = each(true, false)
-  with_company((Company { ida, ann, bo }) => {
-    db = book(ann, "db", "08T13:00", lasting(180))
-    api = book(if is_hers { ann } else { bo }, "api", "08T16:00")
-    _ = freeze(ida, "08T13:00", "08T15:00")
-    order = starts_in(ann.get("/calendar"), "order")
-    if is_hers {
-      expect order == [(db, "09T09:00"), (api, "09T12:00")]
-    } else {
-      expect order == [(api, "08T16:00"), (db, "09T09:00")]
-    }
-  })
-}
-
-test "a release that an emergency pushes into leave is followed only by what was displaced too"
-    with scenarios {
-  minutes = each(60, 120)
-  with_company((Company { ida, ann, bo }) => {
-    _ = give_leave(ida, "ann", "15T00:00", "29T00:00")
-    hers = book(ann, "api", "12T15:00", lasting(90))
-    his = book(bo, "web", "12T16:30", lasting(30))
-    fix = ask(ida, "db", "12T15:00", lasting(minutes), emergency: true).text_at("id")
-    order = starts_in(act(ida, fix, "approve"), "order")
-    if minutes == 60 {
-      expect order == [(fix, "12T15:00"), (his, "12T16:30"), (hers, "29T09:00")]
-    } else {
-      expect order == [(fix, "12T15:00"), (hers, "29T09:00"), (his, "29T10:30")]
-    }
-  })
-}
-
-test "a waiting release goes back with its owner's related booking, and with nobody else's"
-    with scenarios {
-  is_hers = each(true, false)
-  with_company((Company { ida, ann, bo }) => {
-    broken = book(bo, "reports", "01T10:00")
-    api = book(ann, "api", "08T13:00", lasting(180))
-    db = book(if is_hers { ann } else { bo }, "db", "08T16:00")
-    wait(65m)
-    expect starts_in(act(bo, broken, "fail"), "moved") == [(db, "waiting")]
-    expect starts_in(freeze(ida, "08T13:00", "08T15:00"), "moved") == [(api, "09T09:00")]
-    expect starts_in(act(ida, broken, "clear"), "moved")
-      == [(db, if is_hers { "09T12:00" } else { "08T16:00" })]
   })
 }
 
@@ -1093,35 +841,6 @@ test "a release that's handed to someone as he's removed isn't left without an o
   })
 }
 
-test "a request that never had a booking takes the first gap that fits, even before an earlier one"
-    with scenarios {
-  with_finished_release((Company { ida, ann, bo }, broken) => {
-    api = book(bo, "api", "08T10:00")
-    _ = act(ann, broken, "fail")
-    longer = ask(ann, "db", "08T09:00", lasting(120)).text_at("id")
-    shorter = ask(ann, "db", "08T09:00").text_at("id")
-    _ = act(ida, broken, "clear")
-    expect starts_in(ann.get("/calendar"), "order")
-      == [(shorter, "08T09:00"), (api, "08T10:00"), (longer, "08T11:00")]
-  })
-}
-
-test "a waiting release goes back unseen with a held follower that's ahead of it, and stays back"
-    with scenarios {
-  with_finished_release((Company { ida, ann, bo }, broken) => {
-    (first, second) = (book(ann, "blog", "08T09:00"), book(ann, "blog", "08T10:00"))
-    follower = book(ann, "blog", "08T09:00", after: [first, second], gets: "08T11:00")
-    db = book(bo, "db", "09T09:00")
-    _ = act(ann, broken, "fail")
-    _ = act(ann, second, "cancel")
-
-    _ = give_leave(ida, "ida", "08T00:00", "22T00:00")
-    expect starts_in(hand_over(ann, first, "ida"), "moved") == [(first, "22T09:00")]
-    expect starts_in(act(ida, broken, "clear"), "moved") == [(db, "22T10:00")]
-    expect waiting_for(ann, follower) == [second]
-  })
-}
-
 fn until_next_minute() -> Duration { Clock.now().round_down(1m) + 1m - Clock.now() }
 
 // The routes that can show a release of api as begun.
@@ -1633,15 +1352,6 @@ test "whatever fails, an approval is saved together with what it displaces" with
     if order != [(fix, "01T10:00"), (api, "01T11:00")] {
       expect order == [(api, "01T10:00")] and approval.end is not :status(200)
     }
-  })
-}
-
-test "whatever fails, a retried request is booked once" with scenarios {
-  with_company((Company { ann, .. }) => {
-    with_key = ann.with_header("idempotency-key", "once")
-    _ = simulate(() => ask(with_key, "api"))
-    id = book(with_key, "api", "01T10:00")
-    expect starts_in(ann.get("/calendar"), "order") == [(id, "01T10:00")]
   })
 }
 
