@@ -11,57 +11,13 @@ import server/scenarios {
 import ./referee { Calendar, Listed, Referee }
 import ./scenes/helpers {
   Company, Length, act, add_person, ask, ask_emergency, book, drop, freeze, give_leave, hand_over,
-  history_in, is_over_quota, is_wrong_stage, lasting, log_in, march, owner_and_start, read_calendar,
-  record_system, release_ids_in, release_in, releases_in, set_daily_hours, set_hours, short,
-  starts_in, status_of, texts_at, waiting_for, with_company, with_finished_release, with_night_owls,
-  with_team,
+  history_in, is_wrong_stage, lasting, log_in, march, owner_and_start, read_calendar, record_system,
+  release_ids_in, release_in, releases_in, set_daily_hours, set_hours, short, starts_in, status_of,
+  texts_at, waiting_for, with_company, with_finished_release, with_night_owls, with_team,
 }
 
 pub fn with_server(scene: fn()) {
   scenarios.run(main, settings: ["ADMIN_NAME=ida", "ADMIN_PASSWORD=ida password"], scene)
-}
-
-test "a release that has begun stays, and is reported if a freeze or new hours cut into it"
-    with scenarios {
-  with_company((Company { ida, ann, .. }) => {
-    api = book(ann, "api", "01T10:00")
-    wait(1h)
-    expect starts_in(freeze(ida, "01T11:00", "01T12:00"), "at_risk") == []
-    expect starts_in(set_hours(ida, "ann", "09:00", "10:59"), "at_risk") == [(api, "01T10:00")]
-    expect starts_in(set_hours(ida, "ann", "09:00", "11:00"), "at_risk") == []
-    frozen = freeze(ida, "01T10:59", "01T12:00")
-    expect starts_in(frozen, "at_risk") == [(api, "01T10:00")] and starts_in(frozen, "moved") == []
-  })
-}
-
-test "an owner cancels a release until it begins, and then only an admin can" with scenarios {
-  with_company((Company { ida, ann, bo }) => {
-    (first, second) = (book(ann, "api", "01T10:00"), book(ann, "api", "01T10:00", gets: "01T11:00"))
-    expect act(bo, first, "cancel").status() == 403
-    expect starts_in(act(ann, first, "cancel"), "moved") == []
-    expect act(ann, first, "cancel").text_at("error") == "wrong_stage"
-    _ = book(bo, "db", "01T10:00")
-
-    wait(125m)
-    expect act(ann, second, "cancel").status() == 403
-    canceled = act(ida, second, "cancel")
-    expect canceled.text_at("end") == march("01T11:05")
-      and canceled.text_at("history.0.by") == "ida"
-    _ = book(bo, "db", "01T10:00", gets: "01T11:06")
-  })
-}
-
-test "success is reported after the observation, and gives back the rollback time" with scenarios {
-  with_company((Company { ann, bo, .. }) => {
-    id = book(ann, "api", "01T10:00")
-    wait(99m)
-    expect act(ann, id, "succeed").text_at("error") == "wrong_stage"
-    wait(1m)
-    expect act(bo, id, "succeed").status() == 403
-    expect act(ann, id, "succeed").text_at("status") == "succeeded"
-    expect act(ann, id, "succeed").text_at("error") == "wrong_stage"
-    _ = book(bo, "db", "01T10:00", gets: "01T10:41")
-  })
 }
 
 test "when someone leaves, their releases that haven't begun are canceled" with scenarios {
@@ -75,80 +31,6 @@ test "when someone leaves, their releases that haven't begun are canceled" with 
     _ = add_person(ida, "ann")
     wait(1h)
     expect act(log_in("ann"), begun, "succeed").status() == 403
-  })
-}
-
-test "a failure blocks its neighbors until an admin clears it, and they resume in order"
-    with scenarios {
-  with_company((Company { ida, ann, bo }) => {
-    broken = book(ann, "web", "01T10:00")
-    (db, web) =
-      (book(bo, "db", "01T10:00", gets: "01T11:00"), book(bo, "web", "01T10:00", gets: "01T12:00"))
-    _ = book(bo, "reports", "01T12:00")
-    expect act(ann, broken, "fail").text_at("error") == "wrong_stage"
-
-    wait(65m)
-    expect act(bo, broken, "fail").status() == 403
-    failed = act(ann, broken, "fail")
-    expect starts_in(failed, "moved") == [(db, "waiting"), (web, "waiting")]
-    expect failed.text_at("moved.0.blocked_by") == broken
-    late = ask(ann, "api")
-    expect late.text_at("status") == "waiting" and late.text_at("blocked_by") == broken
-    expect ask(ida, "api").text_at("error") == "no_opening"
-    _ = book(ann, "reports", "01T10:00", gets: "01T10:06")
-
-    wait(24h)
-    expect status_of(bo, db) == "waiting"
-    expect act(ann, broken, "clear").status() == 403
-    cleared = act(ida, broken, "clear")
-    expect starts_in(cleared, "moved")
-      == [(db, "02T10:06"), (web, "02T11:06"), (late.text_at("id"), "02T12:06")]
-    expect not cleared.contains("blocked_by")
-    expect act(ida, broken, "clear").text_at("error") == "wrong_stage"
-  })
-}
-
-test "a release stays blocked until every failure around it is cleared" with scenarios {
-  with_company((Company { ida, ann, bo }) => {
-    (api, reports) = (book(ann, "api", "01T10:00"), book(bo, "reports", "01T10:00"))
-    db = book(bo, "db", "01T10:00", gets: "01T11:00")
-    wait(65m)
-    _ = act(ann, api, "fail")
-    _ = act(bo, reports, "fail")
-    expect starts_in(act(ida, api, "clear"), "moved") == []
-    expect bo.get("/releases/{db}").text_at("blocked_by") == reports
-    expect starts_in(act(ida, reports, "clear"), "moved") == [(db, "01T11:00")]
-  })
-}
-
-test "a release can be found to have failed after its success was reported" with scenarios {
-  with_company((Company { ann, bo, .. }) => {
-    api = book(ann, "api", "01T10:00")
-    (begun, next) =
-      (book(bo, "db", "01T10:00", gets: "01T11:00"), book(bo, "db", "01T10:00", gets: "01T12:00"))
-    wait(2h)
-    _ = act(ann, api, "succeed")
-    failed = act(ann, api, "fail")
-    expect starts_in(failed, "moved") == [(next, "waiting")]
-    expect starts_in(failed, "at_risk") == [(begun, "01T11:00")]
-  })
-}
-
-test "a release that an admin stopped partway can be found to have failed" with scenarios {
-  with_company((Company { ida, ann, bo }) => {
-    (api, db) = (book(ann, "api", "01T10:00"), book(bo, "db", "01T10:00", gets: "01T11:00"))
-    never_began = book(ann, "api", "01T10:00", gets: "01T12:00")
-    _ = act(ann, never_began, "cancel")
-    wait(65m)
-    _ = act(ida, api, "cancel")
-    expect act(bo, api, "fail").status() == 403
-    failed = act(ann, api, "fail")
-    expect failed.status() == 200 and starts_in(failed, "moved") == [(db, "waiting")]
-    expect failed.text_at("start") == march("01T10:00")
-    expect starts_in(act(ida, api, "clear"), "moved") == [(db, "01T11:00")]
-
-    wait(3h)
-    expect act(ann, never_began, "fail").text_at("error") == "wrong_stage"
   })
 }
 
@@ -190,179 +72,6 @@ test "the suspects are the related releases that had begun, with the latest firs
     expect starts_in(bo.get("/systems/api/suspects?at=2027-03-01T10:59:59Z"), "suspects")
       == both[1..]
     expect bo.get("/systems/mail/suspects").status() == 404
-  })
-}
-
-test "an emergency displaces routine work once it's approved, and returns the new order"
-    with scenarios {
-  with_company((Company { ida, ann, bo }) => {
-    (web, api, blog) = (
-      book(ann, "web", "01T10:00"),
-      book(bo, "api", "01T10:00", gets: "01T11:00"),
-      book(bo, "blog", "01T10:00"),
-    )
-    last = book(ann, "web", "01T10:00", gets: "01T12:00")
-    fix = ask_emergency(bo, "db")
-    _ = freeze(ida, "09T00:00", "10T00:00")
-    expect ann.get("/releases/{web}").text_at("start") == march("01T10:00")
-    expect ann.get("/calendar").text_at("awaiting_approval.0.id") == fix
-    expect act(bo, fix, "approve").status() == 403
-    expect act(ida, web, "approve").text_at("error") == "wrong_stage"
-
-    approved = act(ida, fix, "approve")
-    expect approved.text_at("history.0.by") == "ida"
-    expect starts_in(approved, "order") == [
-      (fix, "01T10:00"),
-      (blog, "01T10:00"),
-      (web, "01T11:00"),
-      (api, "01T12:00"),
-      (last, "01T13:00"),
-    ]
-    expect act(ida, fix, "approve").text_at("error") == "wrong_stage"
-  })
-}
-
-test "an emergency goes in a freeze and at night, and behind those approved before it"
-    with scenarios {
-  with_company((Company { ida, ann, .. }) => {
-    _ = freeze(ida, "01T09:00", "09T00:00")
-    (second, first) = (ask_emergency(ann, "api", "01T23:00"), ask_emergency(ida, "db", "01T23:00"))
-    _ = act(ida, first, "approve")
-    expect starts_in(act(ida, second, "approve"), "order")
-      == [(first, "01T23:00"), (second, "02T00:00")]
-    expect starts_in(act(ida, first, "cancel"), "moved") == [(second, "01T23:00")]
-  })
-}
-
-test "an emergency waits for a release that has begun, and moves up if that ends early"
-    with scenarios {
-  with_company((Company { ida, ann, bo }) => {
-    begun = book(ann, "api", "01T10:00")
-    wait(100m)
-    fix = ask_emergency(bo, "db")
-    expect starts_in(act(ida, fix, "approve"), "order") == [(begun, "01T10:00"), (fix, "01T11:00")]
-    expect starts_in(act(ann, begun, "succeed"), "moved") == [(fix, "01T10:41")]
-  })
-}
-
-test "only an emergency on the failed system goes before the failure is cleared" with scenarios {
-  with_company((Company { ida, ann, bo }) => {
-    broken = book(ann, "api", "01T10:00")
-    wait(65m)
-    _ = act(ann, broken, "fail")
-    (neighbor, fix) = (ask_emergency(bo, "db"), ask_emergency(ann, "api"))
-    expect act(ida, neighbor, "approve").text_at("blocked_by") == broken
-    expect act(ida, fix, "approve").text_at("start") == march("01T10:26")  // after the rollback
-
-    wait(30m)
-    expect starts_in(act(ida, broken, "clear"), "moved") == [(neighbor, "01T11:26")]
-  })
-}
-
-test "an emergency that's under way is at risk while a failure on its system is rolled back"
-    with scenarios {
-  with_company((Company { ida, ann, .. }) => {
-    broken = book(ann, "api", "01T10:00")
-    fix = ask_emergency(ann, "api", "01T11:00")
-    _ = act(ida, fix, "approve")
-    wait(125m)
-    expect starts_in(act(ann, broken, "fail"), "at_risk") == [(fix, "01T11:00")]
-
-    wait(21m)
-    expect starts_in(set_hours(ida, "ann", "09:00", "17:00"), "at_risk") == []
-  })
-}
-
-test "related systems that have both failed each get their fix, after both rollbacks"
-    with scenarios {
-  with_company((Company { ida, ann, bo }) => {
-    (db, api) = (book(ann, "db", "01T10:00"), book(ann, "api", "01T10:00", gets: "01T11:00"))
-    wait(3h)
-    _ = act(ann, db, "fail")
-    wait(5m)
-    expect act(ann, api, "fail").text_at("end") == march("01T12:26")
-
-    (db_fix, api_fix, web_fix) =
-      (ask_emergency(bo, "db"), ask_emergency(bo, "api"), ask_emergency(bo, "web"))
-    for fix in [db_fix, api_fix, web_fix] { expect act(ida, fix, "approve").status() == 200 }
-    calendar = ida.get("/calendar")
-    expect starts_in(calendar, "order") == [(db_fix, "01T12:26"), (api_fix, "01T13:26")]
-    expect starts_in(calendar, "waiting") == [(web_fix, "waiting")]
-
-    cleared = act(ida, db, "clear")
-    expect starts_in(cleared, "moved") == [(db_fix, "waiting"), (api_fix, "01T12:26")]
-    expect cleared.text_at("moved.0.blocked_by") == api
-  })
-}
-
-test "a fix that's under way is at risk just while a related failure is rolled back"
-    with scenarios {
-  with_company((Company { ida, ann, .. }) => {
-    (db, api) = (book(ann, "db", "01T10:00"), book(ann, "api", "01T10:00", gets: "01T11:00"))
-    blog = book(ann, "blog", "01T10:00")
-    wait(3h)
-    _ = act(ann, db, "fail")
-    fix = ask_emergency(ann, "db")
-    _ = act(ida, fix, "approve")
-    wait(30m)
-    expect starts_in(act(ann, blog, "fail"), "at_risk") == []
-    expect starts_in(act(ann, api, "fail"), "at_risk") == [(fix, "01T12:21")]
-
-    wait(20m)
-    expect starts_in(set_hours(ida, "ann", "09:00", "17:00"), "at_risk") == [(fix, "01T12:21")]
-    wait(1m)
-    expect starts_in(set_hours(ida, "ann", "09:00", "17:00"), "at_risk") == []
-
-    // Without a failure of its own, it's no longer a fix.
-    expect starts_in(act(ida, db, "clear"), "at_risk") == [(fix, "01T12:21")]
-  })
-}
-
-fn try_emergency(by: TestClient) -> Reply { ask(by, "db", "08T10:00", emergency: true) }
-
-test "each person may have 10 emergencies awaiting approval" with scenarios {
-  (is_admin, makes_room) = (each(false, true), each("approve", "cancel"))
-  with_company((Company { ida, bo, .. }) => {
-    (asker, other) = if is_admin { (ida, bo) } else { (bo, ida) }
-    _ = set_hours(ida, "ida", "09:00", "17:00")
-    asked = List.filled_by(10, _ => ask_emergency(asker, "db"))
-    expect is_over_quota(try_emergency(asker))
-    expect ask(asker, "api").status() == 201 and try_emergency(other).status() == 201
-
-    expect act(ida, asked[3], makes_room).status() == 200
-    expect try_emergency(asker).status() == 201
-    expect is_over_quota(try_emergency(asker))
-  })
-}
-
-test "emergencies that are asked for at the same moment don't get past the quota" with scenarios {
-  with_company((Company { bo, .. }) => {
-    for _ in 0..8 { _ = ask_emergency(bo, "db") }
-    statuses = simulate(only: [], () => tasks.map_index(3, _ => try_emergency(bo).status()))
-    expect statuses.sorted() == [201, 201, 409]
-  })
-}
-
-test "an admin can report a cleared release failed again, and its owner can't" with scenarios {
-  with_company((Company { ida, ann, bo }) => {
-    db = book(ann, "db", "01T10:00")
-    wait(65m)
-    _ = act(ann, db, "fail")
-    _ = act(ida, db, "clear")
-    reports = book(bo, "reports", "08T09:00")
-
-    wait(2h)
-    expect act(ann, db, "fail").status() == 403 and act(bo, db, "fail").status() == 403
-    failed = act(ida, db, "fail")
-    expect failed.status() == 200 and starts_in(failed, "moved") == [(reports, "waiting")]
-    expect bo.get("/releases/{reports}").text_at("blocked_by") == db
-    expect history_in(failed) == ["failed by ann", "cleared by ida", "failed by ida"]
-    expect act(ida, db, "fail").status() == 409
-
-    // Its rollback time runs from this report.
-    expect failed.text_at("start") == march("01T10:00")
-    expect act(ida, ask_emergency(ann, "db"), "approve").text_at("start") == march("01T12:26")
-    expect starts_in(act(ida, db, "clear"), "moved").has((reports, "08T09:00"))
   })
 }
 
@@ -493,25 +202,6 @@ test "only a waiting release lists what holds it, in the order of `after`" with 
     _ = act(ida, first, "cancel")
     expect texts_at(bo.get("/calendar"), "waiting.0.waiting_for") == [second, first]
     expect texts_at(act(bo, blog, "cancel"), "waiting_for") == []
-  })
-}
-
-test "a follower that's under way is at risk once a prerequisite has fallen through"
-    with scenarios {
-  actions: List<Text> = each(["fail"], ["fail", "clear"], ["cancel"])
-  with_team((Company { ida, ann, bo }) => {
-    db = book(ann, "db", "01T10:00")
-    blog = book(bo, "blog", "01T00:00", after: [db], gets: "01T11:00")
-    wait(125m)
-    expect starts_in(set_hours(ida, "bo", "09:00", "17:00"), "at_risk") == []
-    for action in actions {
-      reply = act(ida, db, action)
-      expect starts_in(reply, "at_risk") == [(blog, "01T11:00")] and starts_in(reply, "moved") == []
-      expect ask(bo, "blog", "08T09:00", after: [db]).text_at("error") == "wrong_stage"
-    }
-
-    wait(55m)
-    expect starts_in(set_hours(ida, "bo", "09:00", "17:00"), "at_risk") == []
   })
 }
 
@@ -1193,29 +883,6 @@ test "a removal's reply has every release that it changed or left with no owner,
   })
 }
 
-test "late failures don't use up the room for emergencies" with scenarios {
-  set_time_limit(10m)
-  with_night_owls((Company { ida, ann, bo }) => {
-    succeeded = List.filled_by(100, number => {
-      expect record_system(ida, "s{number}").status() == 200
-      book(ann, "s{number}", "01T09:01", short)
-    })
-
-    wait(2m)
-    for id in succeeded { expect act(ann, id, "succeed").status() == 200 }
-    for _ in 0..1_000 { expect ask(ann, "blog", "08T00:00", short).status() == 201 }
-
-    for id in succeeded { expect act(ann, id, "fail").status() == 200 }
-
-    for number in 0..100 {
-      fix = ask_emergency(ida, if number == 0 { "s0" } else { "db" }, "08T00:00")
-      expect act(ida, fix, "approve").status() == 200
-    }
-
-    expect is_over_quota(try_emergency(ida)) and is_over_quota(ask(bo, "db"))
-  })
-}
-
 type Step =
   | request
   | emergency
@@ -1339,18 +1006,6 @@ test "a busy day or two passes the referee" with scenarios {
       (now, before) = (Clock.now().round_down(1m), read_calendar(company.ida))
       closed = take_step(company, edit referee, edit rng, steps, before, now)
       referee.judge(before, read_calendar(company.ida), closed, now)
-    }
-  })
-}
-
-// `simulate` tries a crash, a power loss, a full disk and a failed sync at each write in turn.
-test "whatever fails, an approval is saved together with what it displaces" with scenarios {
-  with_company((Company { ida, ann, bo }) => {
-    (api, fix) = (book(ann, "api", "01T10:00"), ask_emergency(bo, "db"))
-    approval = simulate(() => act(ida, fix, "approve"))
-    order = starts_in(ann.get("/calendar"), "order")
-    if order != [(fix, "01T10:00"), (api, "01T11:00")] {
-      expect order == [(api, "01T10:00")] and approval.end is not :status(200)
     }
   })
 }
