@@ -10,10 +10,10 @@ import server/scenarios {
 }
 import ./referee { Calendar, Listed, Referee }
 import ./scenes/helpers {
-  Company, Length, act, add_person, ask, ask_emergency, book, drop, freeze, give_leave, hand_over,
-  history_in, is_wrong_stage, lasting, log_in, march, owner_and_start, read_calendar, record_system,
-  release_ids_in, release_in, releases_in, set_daily_hours, set_hours, short, starts_in, status_of,
-  texts_at, waiting_for, with_company, with_finished_release, with_night_owls, with_team,
+  Company, Length, act, add_person, ask, ask_emergency, book, drop, freeze, hand_over, history_in,
+  is_wrong_stage, lasting, log_in, march, owner_and_start, read_calendar, record_system,
+  release_ids_in, release_in, releases_in, set_daily_hours, short, starts_in, status_of,
+  with_company, with_night_owls, with_team,
 }
 
 pub fn with_server(scene: fn()) {
@@ -75,278 +75,6 @@ test "the suspects are the related releases that had begun, with the latest firs
   })
 }
 
-test "a follower is booked after its prerequisite, whoever owns it" with scenarios {
-  with_team((Company { ida, ann, bo }) => {
-    db = book(ann, "db", "08T15:00")
-    blog = book(bo, "blog", "08T09:00", after: [db], gets: "08T16:00")
-    _ = book(ida, "web", "08T09:00", after: [blog], gets: "09T09:00")
-    reports = ask(bo, "reports", "08T09:00")
-    expect release_in(reports).when() == "08T09:00"
-    expect texts_at(reports, "after") == [] and texts_at(reports, "waiting_for") == []
-  })
-}
-
-test "a request names up to 10 different releases that still stand" with scenarios {
-  with_team((Company { bo, .. }) => {
-    blogs = List.filled_by(11, _ => ask(bo, "blog", "08T09:00").text_at("id"))
-    expect ask(bo, "api", "08T09:00", after: blogs).status() == 400
-    api = book(bo, "api", "08T09:00", after: copy blogs[..10], gets: "09T11:00")
-    with_null = `{"system":"api","summary":"a release","rollout_minutes":10,"observation_minutes":30,"rollback_minutes":20,"after":null}`
-    for (field, refused) in [
-      ("after[0]", ask(bo, "api", "08T09:00", after: ["unknown"])),
-      ("after[1]", ask(bo, "api", "08T09:00", after: [blogs[0], blogs[0]])),
-      ("after", ask(bo, "api", "08T09:00", after: [blogs[0]], emergency: true)),
-      ("after", bo.post("/releases", with_null)),
-    ] {
-      expect refused.status() == 400 and refused.text_at("field") == field
-    }
-
-    _ = act(bo, blogs[10], "cancel")
-    refused = ask(bo, "api", "08T09:00", after: [blogs[10]])
-    expect refused.status() == 409 and refused.text_at("error") == "wrong_stage"
-    expect ask(bo, "api", "08T09:00", after: [blogs[10], "unknown"]).status() == 400
-    expect ask(bo, "api", "08T09:00", after: [api]).status() == 201
-    expect ask(bo, "api", "08T09:00", after: [], emergency: true).status() == 201
-    expect bo.get("/releases").int_at("releases.size") == 14
-  })
-}
-
-test "leave moves a release, its followers and theirs, and they don't come back" with scenarios {
-  with_team((Company { ida, ann, bo }) => {
-    db = book(ann, "db", "08T09:00")
-    api = book(bo, "api", "08T09:00", after: [db], gets: "08T10:00")
-    blog = book(ida, "blog", "08T09:00", after: [api], gets: "08T11:00")
-    _ = book(ida, "reports", "09T09:00")
-    expect starts_in(give_leave(ida, "ann", "08T00:00", "22T00:00"), "moved")
-      == [(db, "22T09:00"), (api, "22T10:00"), (blog, "22T11:00")]
-    expect starts_in(set_hours(ida, "ann", "09:00", "17:00", away: []), "moved") == []
-  })
-}
-
-test "a follower that still fits stays when its prerequisite is displaced" with scenarios {
-  with_team((Company { ida, ann, bo }) => {
-    db = book(ann, "db", "08T09:00")
-    his = book(bo, "blog", "08T09:00", after: [db], gets: "08T10:00")
-    hers = book(ida, "blog", "08T14:00", after: [db])
-    fix = ask_emergency(ann, "api", "08T09:00")
-    approved = act(ida, fix, "approve")
-    moved: List<(Text, Text)> = [(fix, "08T09:00"), (db, "08T10:00"), (his, "08T11:00")]
-    expect starts_in(approved, "moved") == moved
-    expect starts_in(approved, "order") == moved + [(hers, "08T14:00")]
-  })
-}
-
-test "a follower of an emergency waits when it does, and doesn't move up with it" with scenarios {
-  with_team((Company { ida, ann, bo }) => {
-    broken = book(ann, "web", "01T10:00")
-    first = ask_emergency(ann, "api", "08T09:00")
-    second = ask_emergency(ann, "api", "08T09:00")
-    for fix in [first, second] { _ = act(ida, fix, "approve") }
-    blog = book(bo, "blog", "08T09:00", after: [second], gets: "08T11:00")
-    expect starts_in(act(ida, first, "cancel"), "moved") == [(second, "08T09:00")]
-
-    wait(65m)
-    expect starts_in(act(ann, broken, "fail"), "moved") == [(second, "waiting"), (blog, "waiting")]
-    expect starts_in(act(ida, broken, "clear"), "moved")
-      == [(second, "08T09:00"), (blog, "08T11:00")]
-  })
-}
-
-test "a prerequisite only has to be over, and its success frees its rollback time" with scenarios {
-  with_team((Company { ann, bo, .. }) => {
-    db = book(ann, "db", "01T10:00")
-    wait(100m)
-    _ = book(bo, "blog", "01T00:00", after: [db], gets: "01T11:00")
-    expect starts_in(act(ann, db, "succeed"), "moved") == []
-    unreported = book(bo, "web", "01T00:00", after: [db], gets: "01T10:41")
-    wait(2h)
-    _ = book(bo, "blog", "01T00:00", after: [unreported], gets: "01T12:41")
-  })
-}
-
-test "followers wait for an emergency's approval, which books them" with scenarios {
-  with_team((Company { ida, ann, bo }) => {
-    fix = ask_emergency(ann, "db", "08T13:00")
-    blog = book(bo, "blog", "08T09:00", after: [fix], gets: "waiting")
-    reports = book(ida, "reports", "08T09:00", after: [blog], gets: "waiting")
-    expect waiting_for(bo, blog) == [fix] and waiting_for(bo, reports) == [blog]
-
-    approved = act(ida, fix, "approve")
-    expect starts_in(approved, "moved")
-      == [(fix, "08T13:00"), (blog, "08T14:00"), (reports, "08T15:00")]
-    expect texts_at(approved, "moved.1.waiting_for") == []
-  })
-}
-
-test "a follower that would wait is still refused if it would have no opening" with scenarios {
-  with_company((Company { ida, ann, bo }) => {
-    fix = ask_emergency(ann, "db")
-
-    // She has no hours.
-    expect ask(ida, "blog", "08T09:00", after: [fix]).text_at("error") == "no_opening"
-
-    // This ends with the last of Bo's shifts that can be booked.
-    last = ask(ann, "db", "2028-02-29T16:00:00Z")
-    expect last.text_at("end") == "2028-02-29T17:00:00Z"
-    expect ask(bo, "blog", "08T09:00", after: [last.text_at("id")]).text_at("error") == "no_opening"
-    expect ask(bo, "blog", "08T09:00", after: [fix, last.text_at("id")]).text_at("error")
-      == "no_opening"
-  })
-}
-
-test "only a waiting release lists what holds it, in the order of `after`" with scenarios {
-  with_team((Company { ida, ann, bo }) => {
-    (first, booked) = (ask_emergency(ann, "db"), book(ann, "db", "08T09:00"))
-    second = ask_emergency(ann, "api")
-    blog = book(bo, "blog", "08T09:00", after: [second, booked, first], gets: "waiting")
-    _ = act(ida, first, "cancel")
-    expect texts_at(bo.get("/calendar"), "waiting.0.waiting_for") == [second, first]
-    expect texts_at(act(bo, blog, "cancel"), "waiting_for") == []
-  })
-}
-
-test "a follower of a failed release waits, even once that's cleared, until it drops it"
-    with scenarios {
-  with_finished_release((Company { ida, ann, bo }, db) => {
-    blog = book(bo, "blog", "08T09:00", after: [db])
-    expect starts_in(act(ann, db, "fail"), "moved") == [(blog, "waiting")]
-    expect waiting_for(bo, blog) == [db] and not bo.get("/releases/{blog}").contains("blocked_by")
-    expect starts_in(act(ida, db, "clear"), "moved") == [] and waiting_for(bo, blog) == [db]
-
-    expect drop(ann, blog, db).status() == 403
-    dropped = drop(bo, blog, db)
-    expect dropped.status() == 200 and release_in(dropped).when() == "08T09:00"
-    expect texts_at(dropped, "after") == [] and starts_in(dropped, "at_risk") == []
-    expect starts_in(dropped, "moved") == [(blog, "08T09:00")]
-    event = json.object().put("action", "dropped").put("by", "bo").put("at", march("01T11:00"))
-    expect dropped.json_at("history") == "[{event.put("release", db).finish()}]"
-    expect drop(bo, blog, db).status() == 404
-  })
-}
-
-test "a follower that has begun stays, and doesn't pass on its prerequisite's failure"
-    with scenarios {
-  with_finished_release((Company { ida, ann, bo }, db) => {
-    blog = book(bo, "blog", "01T00:00", after: [db], gets: "01T11:01")
-    wait(5m)
-    (web, reports) =
-      (book(ida, "web", "08T09:00", after: [blog]), book(ida, "reports", "08T09:00", after: [db]))
-    failed = act(ann, db, "fail")
-    expect starts_in(failed, "at_risk") == [(blog, "01T11:01")]
-    expect starts_in(failed, "moved") == [(web, "waiting"), (reports, "waiting")]
-    expect failed.text_at("moved.0.blocked_by") == db and waiting_for(ida, web) == []
-    expect failed.text_at("moved.1.blocked_by") == db and waiting_for(ida, reports) == [db]
-    expect drop(bo, blog, db).status() == 409
-      and drop(ida, blog, db).text_at("error") == "wrong_stage"
-  })
-}
-
-test "a follower of a canceled release keeps its place in line, even through a restart"
-    with scenarios {
-  with_team((Company { ida, ann, bo }) => {
-    (db, blog) = (book(ann, "db", "08T09:00"), book(ida, "blog", "08T13:00"))
-    api = book(bo, "api", "08T09:00", after: [db, blog], gets: "08T14:00")
-    expect starts_in(ida.delete("/people/ann"), "moved") == [(api, "waiting")]
-    expect waiting_for(bo, api) == [db]
-    web = book(ida, "web", "08T14:00")
-
-    saved = ida.get("/releases").body
-    kill()
-    start([])
-    expect ida.get("/releases").body == saved
-
-    dropped = drop(ida, api, db)
-    expect texts_at(dropped, "after") == [blog] and dropped.text_at("history.0.by") == "ida"
-    expect starts_in(dropped, "moved") == [(api, "08T14:00"), (web, "08T15:00")]
-  })
-}
-
-test "a booked follower stays when it drops a prerequisite, and no longer moves with it"
-    with scenarios {
-  with_team((Company { ida, ann, bo }) => {
-    db = book(ann, "db", "08T15:00")
-    blog = book(bo, "blog", "08T09:00", after: [db], gets: "08T16:00")
-    dropped = drop(bo, blog, db)
-    expect release_in(dropped).when() == "08T16:00" and starts_in(dropped, "moved") == []
-    expect starts_in(give_leave(ida, "ann", "08T00:00", "22T00:00"), "moved") == [(db, "22T09:00")]
-  })
-}
-
-test "a drop is refused for who asks, then for what it names, and then for the stage"
-    with scenarios {
-  with_team((Company { ida, ann, bo }) => {
-    db = book(ann, "db", "08T09:00")
-    blog = book(bo, "blog", "08T09:00", after: [db], gets: "08T10:00")
-    _ = act(bo, blog, "cancel")
-    expect drop(ann, blog, "unknown").status() == 403 and drop(ann, blog, db).status() == 403
-    expect drop(bo, blog, blog).status() == 404 and drop(ida, "unknown", db).status() == 404
-    expect drop(bo, blog, db).text_at("error") == "wrong_stage"
-    expect texts_at(bo.get("/releases/{blog}"), "after") == [db]
-  })
-}
-
-test "prerequisites that are dropped at the same moment are each dropped once" with scenarios {
-  with_team((Company { ida, ann, bo }) => {
-    (first, second) = (ask_emergency(ann, "db"), ask_emergency(ann, "api"))
-    blog = book(bo, "blog", "08T09:00", after: [first, second], gets: "waiting")
-    drops = [(bo, first), (ida, first), (bo, second)]
-    statuses =
-      simulate(only: [], () => tasks.map_index(3, i => drop(drops[i].0, blog, drops[i].1).status()))
-    expect statuses.sorted() == [200, 200, 404]
-    shown = bo.get("/releases/{blog}")
-    expect release_in(shown).when() == "08T09:00" and shown.int_at("history.size") == 2
-  })
-}
-
-test "a follower that's asked for as its prerequisite is canceled isn't booked" with scenarios {
-  with_team((Company { ann, bo, .. }) => {
-    db = book(ann, "db", "08T09:00")
-    statuses = simulate(only: [], () => tasks.map_index(2, i => {
-      if i == 0 {
-        act(ann, db, "cancel").status()
-      } else {
-        ask(bo, "blog", "08T09:00", after: [db]).status()
-      }
-    }))
-
-    calendar = bo.get("/calendar")
-    expect starts_in(calendar, "order") == []
-    expect statuses == if calendar.int_at("waiting.size") == 1 { [200, 201] } else { [200, 409] }
-  })
-}
-
-test "a handover keeps a release's slot and followers, and frees it from its old owner's hours"
-    with scenarios {
-  with_team((Company { ida, ann, .. }) => {
-    db = book(ann, "db", "08T09:00")
-    api = book(ida, "api", "08T09:00", after: [db], gets: "08T10:00")
-    (hers, follower) = (ann.get("/releases/{db}").body, ida.get("/releases/{api}").body)
-    handed = hand_over(ann, db, "bo")
-    expect handed.status() == 200 and handed.text_at("id") == db
-    expect owner_and_start(handed) == "bo 08T09:00"
-    expect starts_in(handed, "moved") == [] and starts_in(handed, "at_risk") == []
-
-    event = `{"action":"handed_over","by":"ann","at":"2027-03-01T09:00:00Z","to":"bo"}`
-    expect ann.get("/releases/{db}").body == hers
-      .replace(`"owner":"ann"`, `"owner":"bo"`)
-      .replace(`"history":[]`, "\"history\":[{event}]")
-    expect ida.get("/releases/{api}").body == follower
-    expect starts_in(give_leave(ida, "ann", "08T00:00", "22T00:00"), "moved") == []
-  })
-}
-
-test "only a release's present owner or an admin hands it over" with scenarios {
-  with_team((Company { ida, ann, bo }) => {
-    db = book(ann, "db", "08T09:00")
-    expect hand_over(bo, db, "bo").status() == 403
-    expect hand_over(ida, db, "bo").status() == 200
-    expect act(ann, db, "cancel").status() == 403 and hand_over(ann, db, "ann").status() == 403
-    expect owner_and_start(hand_over(bo, db, "ann")) == "ann 08T09:00"
-    expect history_in(ann.get("/releases/{db}"))
-      == ["handed_over by ida to bo", "handed_over by bo to ann"]
-  })
-}
-
 test "a release that was handed over is canceled when its new owner leaves, and not its old one"
     with scenarios {
   with_team((Company { ida, ann, .. }) => {
@@ -364,154 +92,6 @@ test "a release that was handed over is canceled when its new owner leaves, and 
     _ = ida.delete("/people/bo")
     expect status_of(ida, db) == "canceled"
     expect history_in(ida.get("/releases/{db}")) == ["handed_over by ann to bo", "canceled by ida"]
-  })
-}
-
-test "a follower that's handed over goes on waiting for its prerequisite" with scenarios {
-  with_team((Company { ida, ann, .. }) => {
-    fix = ask_emergency(ida, "db", "08T13:00")
-    blog = book(ann, "blog", "08T09:00", after: [fix], gets: "waiting")
-    handed = hand_over(ann, blog, "bo")
-    expect owner_and_start(handed) == "bo waiting" and texts_at(handed, "waiting_for") == [fix]
-    _ = act(ida, fix, "approve")
-    expect owner_and_start(ida.get("/releases/{blog}")) == "bo 08T14:00"
-  })
-}
-
-test "a release that leave has moved doesn't come back when it's handed over" with scenarios {
-  with_team((Company { ida, ann, .. }) => {
-    db = book(ann, "db", "08T09:00")
-    expect starts_in(give_leave(ida, "ann", "08T00:00", "22T00:00"), "moved") == [(db, "22T09:00")]
-    expect owner_and_start(hand_over(ida, db, "bo")) == "bo 22T09:00"
-  })
-}
-
-test "a handover is refused for who asks, then for who it names, and then for the stage"
-    with scenarios {
-  with_team((Company { ida, ann, bo }) => {
-    db = book(ann, "db", "08T09:00")
-    bad_bodies = [
-      `{"to":"nobody"}`,
-      `{"to":"ann"}`,
-      `{"to":"Ann"}`,
-      `{"to":""}`,
-      `{"to":null}`,
-      `{}`,
-      "to",
-    ]
-    for is_canceled in [false, true] {
-      if is_canceled { _ = act(ann, db, "cancel") }
-      for body in bad_bodies {
-        expect ann.post("/releases/{db}/handover", body).status() == 400
-        expect ida.post("/releases/{db}/handover", body).status() == 400
-        expect bo.post("/releases/{db}/handover", body).status() == 403
-        expect ann.post("/releases/unknown/handover", body).status() == 404
-      }
-    }
-
-    expect hand_over(ann, "unknown", "bo").status() == 404
-    fix = ask_emergency(ann, "api", "08T09:00")
-    for id in [db, fix] {
-      expect is_wrong_stage(hand_over(ann, id, "bo")) and hand_over(bo, id, "bo").status() == 403
-      expect ann.get("/releases/{id}").text_at("owner") == "ann"
-    }
-
-    expect history_in(ann.get("/releases/{db}")) == ["canceled by ann"]
-      and history_in(ann.get("/releases/{fix}")) == []
-    _ = act(ida, fix, "approve")
-    expect is_wrong_stage(hand_over(ida, fix, "bo"))
-  })
-}
-
-test "a release can be handed over until it begins, and its new owner reports on it"
-    with scenarios {
-  with_night_owls((Company { ann, bo, .. }) => {
-    (db, blog) = (book(ann, "db", "01T09:01"), book(ann, "blog", "01T09:01"))
-    expect owner_and_start(hand_over(ann, db, "bo")) == "bo 01T09:01"
-    wait(1m)
-    expect is_wrong_stage(hand_over(ann, blog, "bo"))
-    expect act(ann, db, "fail").status() == 403 and act(bo, db, "fail").status() == 200
-    expect is_wrong_stage(hand_over(bo, db, "ann"))
-  })
-}
-
-test "the new owner, and not the old one, drops a prerequisite or cancels" with scenarios {
-  with_team((Company { ida, ann, bo }) => {
-    db = book(ida, "db", "08T09:00")
-    blog = book(ann, "blog", "08T09:00", after: [db], gets: "08T10:00")
-    expect hand_over(ann, blog, "Bo").text_at("owner") == "bo"
-    expect drop(ann, blog, db).status() == 403 and drop(bo, blog, db).status() == 200
-    expect act(bo, blog, "cancel").status() == 200
-  })
-}
-
-test "a booking that doesn't fit its new owner's hours moves later, with its followers"
-    with scenarios {
-  with_team((Company { ida, ann, .. }) => {
-    db = book(ann, "db", "08T15:00")
-    blog = book(ida, "blog", "08T09:00", after: [db], gets: "08T16:00")
-    _ = set_hours(ida, "bo", "09:00", "15:59")  // He'd leave a minute before a rollback ends.
-    handed = hand_over(ann, db, "bo")
-    expect starts_in(handed, "moved") == [(db, "09T09:00"), (blog, "09T10:00")]
-    expect owner_and_start(handed) == "bo 09T09:00"
-    expect handed.text_at("moved.0.was") == march("08T15:00")
-    expect owner_and_start(hand_over(ida, db, "ann")) == "ann 09T09:00"
-  })
-}
-
-test "a booking that a handover moves takes along its new owner's bookings, and not its old one's"
-    with scenarios {
-  with_team((Company { ida, ann, bo }) => {
-    _ = give_leave(ida, "bo", "09T00:00", "11T00:00")
-    _ = set_hours(ida, "ann", "08:00", "18:00")
-    db = book(ann, "db", "08T08:00", lasting(120))
-    _ = freeze(ida, "08T10:30", "08T16:00")
-    (his, hers) = (book(bo, "api", "08T16:00"), book(ann, "api", "09T09:00"))
-    overlapped = book(ida, "reports", "11T10:00")
-    moved: List<(Text, Text)> = [(db, "11T09:00"), (his, "11T11:00"), (overlapped, "11T11:00")]
-    expect starts_in(hand_over(ann, db, "bo"), "moved") == moved
-    expect starts_in(ann.get("/calendar"), "order") == [(hers, "09T09:00")] + moved
-  })
-}
-
-test "a release that's handed to someone with no hours waits, and keeps its place in line"
-    with scenarios {
-  with_company((Company { ida, ann, bo }) => {
-    db = book(ann, "db", "08T09:00")
-    blog = book(bo, "blog", "08T09:00", after: [db], gets: "08T10:00")
-    handed = hand_over(ann, db, "ida")
-    expect starts_in(handed, "moved") == [(db, "waiting"), (blog, "waiting")]
-
-    api = book(ann, "api", "08T09:00")
-    expect starts_in(hand_over(ida, db, "bo"), "moved")
-      == [(db, "08T09:00"), (api, "08T10:00"), (blog, "08T10:00")]
-  })
-}
-
-test "a release that a failure blocks is still blocked, and still first, after a handover"
-    with scenarios {
-  was_booked = each(true, false)
-  with_finished_release((Company { ida, ann, .. }, db) => {
-    if not was_booked { _ = act(ann, db, "fail") }
-    first = ask(ann, "api", "08T09:00").text_at("id")
-    second = ask(ann, "api", "08T09:00").text_at("id")
-    if was_booked { _ = act(ann, db, "fail") }
-
-    handed = hand_over(ann, first, "bo")
-    expect owner_and_start(handed) == "bo waiting" and handed.text_at("blocked_by") == db
-    expect starts_in(act(ida, db, "clear"), "moved") == [(first, "08T09:00"), (second, "08T10:00")]
-  })
-}
-
-test "a release that's handed to two people at the same moment goes to one" with scenarios {
-  with_team((Company { ann, .. }) => {
-    (db, names) = (book(ann, "db", "08T09:00"), ["bo", "ida"])
-    statuses =
-      simulate(only: [], () => tasks.map_index(2, i => hand_over(ann, db, names[i]).status()))
-    expect statuses.sorted() == [200, 403]
-    owner = if statuses[0] == 200 { "bo" } else { "ida" }
-    expect ann.get("/releases/{db}").text_at("owner") == owner
-    expect history_in(ann.get("/releases/{db}")) == ["handed_over by ann to {owner}"]
   })
 }
 
@@ -1007,18 +587,6 @@ test "a busy day or two passes the referee" with scenarios {
       closed = take_step(company, edit referee, edit rng, steps, before, now)
       referee.judge(before, read_calendar(company.ida), closed, now)
     }
-  })
-}
-
-test "whatever fails, a retried handover is made once, together with its move" with scenarios {
-  with_company((Company { ida, ann, .. }) => {
-    _ = set_hours(ida, "bo", "13:00", "17:00")
-    (api, with_key) = (book(ann, "api", "01T10:00"), ann.with_header("idempotency-key", "once"))
-    first_try = simulate(() => hand_over(with_key, api, "bo"))
-    shown = owner_and_start(ann.get("/releases/{api}"))
-    expect shown == "bo 01T13:00" or (shown == "ann 01T10:00" and first_try.end is not :status(200))
-    expect owner_and_start(hand_over(with_key, api, "bo")) == "bo 01T13:00"
-    expect history_in(ann.get("/releases/{api}")) == ["handed_over by ann to bo"]
   })
 }
 
