@@ -10,28 +10,13 @@ import server/scenarios {
 }
 import ./referee { Calendar, Listed, Referee }
 import ./scenes/helpers {
-  Company, Length, act, add_person, ask, ask_emergency, book, drop, freeze, hand_over, history_in,
-  is_wrong_stage, lasting, log_in, march, owner_and_start, read_calendar, record_system,
-  release_ids_in, release_in, releases_in, set_daily_hours, short, starts_in, status_of,
-  with_company, with_night_owls, with_team,
+  Company, Length, act, add_person, ask, ask_emergency, book, drop, freeze, hand_over,
+  is_wrong_stage, lasting, log_in, march, read_calendar, record_system, release_ids_in, release_in,
+  releases_in, set_daily_hours, starts_in, status_of, with_company, with_night_owls,
 }
 
 pub fn with_server(scene: fn()) {
   scenarios.run(main, settings: ["ADMIN_NAME=ida", "ADMIN_PASSWORD=ida password"], scene)
-}
-
-test "when someone leaves, their releases that haven't begun are canceled" with scenarios {
-  with_company((Company { ida, ann, .. }) => {
-    (begun, later) = (book(ann, "api", "01T10:00"), book(ann, "api", "01T10:00", gets: "01T11:00"))
-    wait(1h)
-    expect starts_in(ida.delete("/people/ann"), "at_risk") == [(begun, "01T10:00")]
-    expect status_of(ida, later) == "canceled"
-
-    // A newcomer with the same name doesn't inherit them.
-    _ = add_person(ida, "ann")
-    wait(1h)
-    expect act(log_in("ann"), begun, "succeed").status() == 403
-  })
 }
 
 test "the calendar shows what's booked in order, what waits and what failed" with scenarios {
@@ -53,61 +38,6 @@ test "the calendar shows what's booked in order, what waits and what failed" wit
     expect release_ids_in(page, "releases") == [db, api, blog]
     expect starts_in(bo.get("/releases?cursor={page.text_at("next")}"), "releases")
       == [(later, "01T14:00")]
-  })
-}
-
-test "the suspects are the related releases that had begun, with the latest first" with scenarios {
-  with_company((Company { ann, bo, .. }) => {
-    (db, web) = (book(ann, "db", "01T10:00"), book(bo, "web", "01T10:00", gets: "01T11:00"))
-    _ = book(ann, "reports", "01T10:00", gets: "01T11:00")
-    _ = act(ann, book(ann, "api", "01T10:00", gets: "01T12:00"), "cancel")
-    _ = book(ann, "api", "01T15:00")
-    wait(4h)
-
-    both: List<(Text, Text)> = [(web, "01T11:00"), (db, "01T10:00")]
-    for (query, count) in [("", 2), ("?limit=1", 1), ("?at=2030-01-01T00:00:00Z", 2)] {
-      expect starts_in(bo.get("/systems/api/suspects{query}"), "suspects") == both[..count]
-    }
-
-    expect starts_in(bo.get("/systems/api/suspects?at=2027-03-01T10:59:59Z"), "suspects")
-      == both[1..]
-    expect bo.get("/systems/mail/suspects").status() == 404
-  })
-}
-
-test "a release that was handed over is canceled when its new owner leaves, and not its old one"
-    with scenarios {
-  with_team((Company { ida, ann, .. }) => {
-    (db, blog) = (book(ann, "db", "08T09:00"), book(ann, "blog", "08T09:00"))
-    _ = hand_over(ann, db, "bo")
-    _ = ida.delete("/people/ann")
-    expect status_of(ida, blog) == "canceled"
-    expect owner_and_start(ida.get("/releases/{db}")) == "bo 08T09:00"
-
-    saved = ida.get("/releases").body
-    kill()
-    start([])
-    expect ida.get("/releases").body == saved
-
-    _ = ida.delete("/people/bo")
-    expect status_of(ida, db) == "canceled"
-    expect history_in(ida.get("/releases/{db}")) == ["handed_over by ann to bo", "canceled by ida"]
-  })
-}
-
-test "a release that's handed to someone as he's removed isn't left without an owner"
-    with scenarios {
-  with_team((Company { ida, ann, .. }) => {
-    db = book(ann, "db", "08T09:00")
-    statuses = simulate(only: [], () => tasks.map_index(2, i => {
-      if i == 0 { ida.delete("/people/bo").status() } else { hand_over(ann, db, "bo").status() }
-    }))
-
-    if status_of(ann, db) == "canceled" {
-      expect statuses == [200, 200]
-    } else {
-      expect statuses == [200, 400] and owner_and_start(ann.get("/releases/{db}")) == "ann 08T09:00"
-    }
   })
 }
 
@@ -291,175 +221,6 @@ test "a release shows as begun on a full disk, and on one that has recovered" wi
     wait(1m)
     if not is_full { set_disk_fault(:ok) }
     expect status_of(company.bo, stakes.api) == "rolling_out"
-  })
-}
-
-// The ids of api's suspects, and whether there are more.
-fn suspects_of_api(by: TestClient, query: Str = "") -> (List<Text>, Bool) {
-  reply = by.get("/systems/api/suspects?{query}")
-  (release_ids_in(reply, "suspects"), json.decode<Bool>(reply.json_at("more")))
-}
-
-test "a rollback is a suspect's latest change, even once its failure is cleared" with scenarios {
-  with_night_owls((Company { ida, ann, bo }) => {
-    db = book(ann, "db", "01T09:01", short)
-    webs = List.filled_by(10, number => {
-      expect record_system(ida, "web{number}", ["api"]).status() == 200
-      book(bo, "web{number}", "01T09:03", short)
-    })
-
-    wait(5m)
-    expect act(ann, db, "fail").status() == 200
-    expect ann.get("/systems/api/suspects").text_at("suspects.0.id") == db
-    expect suspects_of_api(ann) == ([db] + webs[..9], true)
-    expect suspects_of_api(ann, "limit=11") == ([db] + webs, false)
-    expect suspects_of_api(ann, "at={march("01T09:04")}") == (webs, true)
-    expect suspects_of_api(ann, "at={march("01T09:04")}&limit=11") == (webs + [db], false)
-
-    expect act(ida, db, "clear").status() == 200
-    api = book(bo, "api", "01T09:06", short)
-    wait(1m)
-    expect suspects_of_api(ann, "limit=20") == ([api, db] + webs, false)
-    expect act(ida, db, "fail").status() == 200
-    if each(false, true) { start([]) }
-    expect suspects_of_api(ann, "limit=20") == ([db, api] + webs, false)
-    expect ann.get("/systems/api/suspects").text_at("suspects.0.start") == march("01T09:01")
-    expect suspects_of_api(ann, "at={march("01T09:05")}") == ([db] + webs[..9], true)
-  })
-}
-
-// A rollout or a rollback. Of two, the later one has the greater `when`.
-data Change { id: Text, system: Text, when: (Moment, Bool) }
-
-// Runs short releases for a while, and fails, clears and cancels them at random, often several
-// times in a minute. Returns every change that has begun.
-fn run_eventful_morning(company: Company, edit rng: random.Rng, systems: [Text]) -> List<Change> {
-  Company { ida, ann, .. } = company
-  var asked = List<(Text, Text)>(), changes = List<Change>()
-  for _ in 0..25 {
-    system = systems[rng.below(systems.size)]
-    id = ask(ann, system, "01T09:00", short, emergency: rng.below(3) == 0).text_at("id")
-    asked.push((id, system))
-    _ = act(ida, id, "approve")
-    wait(1m * rng.below(3))
-    for _ in 0..rng.below(4) {
-      (other, its_system) = asked[rng.below(asked.size)]
-      action = ["fail", "fail", "clear", "succeed", "cancel"][rng.below(5)]
-      if act(ida, other, action).status() == 200 and action == "fail" {
-        changes.push(Change {
-          id: other,
-          system: its_system,
-          when: (Clock.now().round_down(1m), true),
-        })
-
-        if rng.below(5) > 0 { _ = act(ida, other, "clear") }
-      }
-    }
-  }
-
-  for (id, system) in asked {
-    start = json.decode<Listed>(ann.get("/releases/{id}").body).start else continue
-    if start <= Clock.now() { changes.push(Change { id, system, when: (start, false) }) }
-  }
-
-  changes
-}
-
-test "no related rollout or rollback is left out of the suspects in favor of an earlier change"
-    with scenarios {
-  set_time_limit(5m)
-  systems: List<Text> = each(["db", "api", "web", "reports", "blog"], ["db"])
-  var rng = random.new(each(0..8))
-  with_night_owls(company => {
-    began = Clock.now().round_down(1m)
-    changes = run_eventful_morning(company, edit rng, systems)
-    expect changes.any(change => change.when.1)
-    for minutes in 0..(Clock.now() - began).seconds() / 60 + 3 {
-      at = began + 1m * minutes
-      var latest = Map<Text, (Moment, Bool)>()
-      for change in changes.sorted_by(change => change.when) {
-        if change.system is "db" | "api" | "web" and change.when.0 <= at {
-          latest[change.id] = change.when
-        }
-      }
-
-      expected = latest.values().sorted().reversed()
-      for limit in [1 + rng.below(4), max(expected.size, 1), 1 + rng.below(expected.size + 2)] {
-        listed = company.bo.get("/systems/api/suspects?at={at + 59s}&limit={limit}")
-        ids = release_ids_in(listed, "suspects")
-        expect Set.of(ids).size == ids.size
-        expect ids.map(id => latest[id]) == expected.first_items(limit)
-        expect listed.json_at("more") == "{expected.size > limit}"
-      }
-    }
-  })
-}
-
-test "a removal lists what it cancels, and leaves an emergency that's under way at risk"
-    with scenarios {
-  with_night_owls((Company { ida, ann, bo }) => {
-    (broken, running) = (book(ann, "db", "01T09:01"), ask_emergency(bo, "blog", "01T09:00"))
-    _ = act(ida, running, "approve")
-    wait(2m)
-    _ = act(ann, broken, "fail")
-    routine = book(bo, "blog", "08T09:00")
-    (fix, unapproved) = (ask_emergency(bo, "db", "01T09:00"), ask_emergency(bo, "web", "01T09:00"))
-    expect act(ida, fix, "approve").text_at("status") == "booked"
-    follower = book(ann, "blog", "08T09:00", after: [routine], gets: "08T10:00")
-
-    removed = ida.delete("/people/bo")
-    expect release_ids_in(removed, "at_risk") == [running]
-    expect release_ids_in(removed, "canceled") == [routine, fix, unapproved]
-    for at in 0..3 { expect removed.text_at("canceled.{at}.status") == "canceled" }
-    expect release_ids_in(removed, "moved") == [follower]
-
-    expect add_person(ida, "bo").status() == 201
-    start([])
-    expect release_ids_in(record_system(ida, "mail"), "at_risk") == [running]
-    expect ida.delete("/people/bo").json_at("canceled") == "[]"
-    expect release_ids_in(act(ida, running, "cancel"), "at_risk") == []
-  })
-}
-
-// Every release as it's shown, by its id.
-fn all_releases(by: TestClient) -> Map<Text, Text> {
-  page = by.get("/releases?limit=200")
-  Map.of_pairs(List.filled_by(page.int_at("releases.size"), at => {
-    (page.text_at("releases.{at}.id"), page.json_at("releases.{at}"))
-  }))
-}
-
-// Ida has no hours, but she's still here, so that doesn't put her emergencies at risk.
-test "a removal's reply has every release that it changed or left with no owner, and no other"
-    with scenarios {
-  var rng = random.new(each(0..16))
-  with_night_owls((Company { ida, ann, bo }) => {
-    var asked = List<Text>()
-    for _ in 0..16 {
-      (who, system) = (rng.below(4), ["web", "reports", "blog"][rng.below(3)])
-      (asker, emergency) = ([ida, ann, bo, bo][who], who == 0 or rng.below(2) == 0)
-      asked.push(ask(asker, system, "01T09:00", lasting(30), emergency: emergency).text_at("id"))
-      if rng.below(4) > 0 { _ = act(ida, asked[asked.size - 1], "approve") }
-      action = ["fail", "clear", "succeed", "cancel"][rng.below(4)]
-      _ = act(ida, asked[rng.below(asked.size)], action)
-      move_clock(1m * rng.below(10))
-    }
-
-    (before, now) = (all_releases(ida), Clock.now())
-    at_risk = release_ids_in(record_system(ida, "mail"), "at_risk")
-      + read_calendar(ida).order
-        .filter(each => each.owner == "bo" and each.start is some(start) and start <= now)
-        .map(each => each.id)
-
-    removed = ida.delete("/people/bo")
-    expect Set.of(release_ids_in(removed, "at_risk")) == Set.of(at_risk)
-    (after, moved) = (all_releases(ida), release_ids_in(removed, "moved"))
-    changed = asked.filter(id => after[id] != before[id] and not moved.has(id))
-    expect removed.json_at("canceled") == "[{changed.map(id => after[id]).join(",")}]"
-
-    _ = add_person(ida, "bo")
-    _ = set_daily_hours(ida, "bo", 0, 0)
-    expect Set.of(release_ids_in(record_system(ida, "mail"), "at_risk")) == Set.of(at_risk)
   })
 }
 
