@@ -1,7 +1,7 @@
 // Adding people, logging in and passwords.
-import server/scenarios { anonymous }
+import server/scenarios { anonymous, kill, start }
 import ../main { with_server }
-import ./helpers { add_person, log_in, record_system }
+import ./helpers { Company, add_person, log_in, record_system, with_company }
 
 with scenarios
 
@@ -26,6 +26,18 @@ test "admins add and remove people, and nobody else does" {
     expect deputy.delete("/people/ann").status() == 200
     expect ida.delete("/people/max").status() == 200
     expect ann.get("/people").status() == 401
+  })
+}
+
+test "logging out ends just that login, even through a restart" {
+  with_company((Company { ann, .. }) => {
+    second_login = log_in("ann")
+    expect ann.post("/logout", "").status() == 204
+    expect ann.get("/calendar").status() == 401 and second_login.get("/calendar").status() == 200
+
+    kill()
+    start([])
+    expect ann.get("/calendar").status() == 401 and second_login.get("/calendar").status() == 200
   })
 }
 

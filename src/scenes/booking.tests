@@ -2,7 +2,8 @@
 import tasks
 import server/scenarios { wait }
 import ./helpers {
-  Company, Length, ask, book, freeze, lasting, march, starts_in, status_of, with_company,
+  Company, Length, ask, book, freeze, give_leave, lasting, march, starts_in, status_of,
+  with_company,
 }
 
 with scenarios
@@ -37,6 +38,37 @@ test "a request that can't be met is refused" {
     expect ask(ann, "api", "9999-03-01T10:00:00Z").text_at("error") == "no_opening"
     expect ask(ann, "api", length: Length { rollback: 0 }).text_at("field") == "rollback_minutes"
     expect ann.get("/releases/none").status() == 404
+  })
+}
+
+test "a request's minutes and summary may be as long as their limits, and no longer" {
+  with_company((Company { ann, .. }) => {
+    for (field, longest, too_long) in [
+      ("rollout_minutes", Length { rollout: 10_080 }, Length { rollout: 10_081 }),
+      ("observation_minutes", Length { observation: 10_080 }, Length { observation: 10_081 }),
+      ("rollback_minutes", Length { rollback: 10_080 }, Length { rollback: 10_081 }),
+    ] {
+      expect ask(ann, "db", length: longest, emergency: true).status() == 201
+      refused = ask(ann, "db", length: too_long, emergency: true)
+      expect refused.status() == 400 and refused.text_at("field") == field
+    }
+
+    expect ask(ann, "db", emergency: true, summary: "é".repeat(200)).status() == 201
+    for refused in [
+      ask(ann, "db", emergency: true, summary: "é".repeat(201)),
+      ask(ann, "db", emergency: true, summary: ""),
+      ask(ann, "db", emergency: true, summary: none),
+    ] {
+      expect refused.status() == 400 and refused.text_at("field") == "summary"
+    }
+  })
+}
+
+test "`not_before` is rounded up, and an absence covers each minute that it touches" {
+  with_company((Company { ida, ann, bo }) => {
+    _ = book(ann, "blog", "2027-03-08T09:00:01Z", gets: "08T09:01")
+    expect give_leave(ida, "bo", "2027-03-08T09:59:30Z", "2027-03-08T10:00:30Z").status() == 200
+    _ = book(bo, "db", "08T09:00", gets: "08T10:01")
   })
 }
 

@@ -1,7 +1,8 @@
 // Reporting and clearing failures, and what they block.
 import server/scenarios { wait }
 import ./helpers {
-  Company, act, ask, ask_emergency, book, history_in, march, starts_in, status_of, with_company,
+  Company, act, ask, ask_emergency, book, history_in, march, release_in, starts_in, status_of,
+  with_company, with_night_owls,
 }
 
 with scenarios
@@ -45,6 +46,20 @@ test "a release stays blocked until every failure around it is cleared" {
     expect starts_in(act(ida, api, "clear"), "moved") == []
     expect bo.get("/releases/{db}").text_at("blocked_by") == reports
     expect starts_in(act(ida, reports, "clear"), "moved") == [(db, "01T11:00")]
+  })
+}
+
+test "clearing a failure gives back what's left of its rollback time" {
+  with_night_owls((Company { ida, ann, bo }) => {
+    db = book(ann, "db", "01T09:01")
+    wait(2m)
+    expect act(ann, db, "fail").text_at("end") == march("01T09:23")
+    api = release_in(ask(bo, "api", not_before: none))
+    expect api.status == "waiting"
+
+    cleared = act(ida, db, "clear")
+    expect cleared.text_at("end") == march("01T09:02")
+    expect starts_in(cleared, "moved") == [(api.id, "01T09:03")]
   })
 }
 

@@ -33,6 +33,22 @@ test "emergencies that are asked for at the same moment don't get past the quota
   })
 }
 
+test "a failure counts against the quota of routine releases until it's cleared" {
+  set_time_limit(10m)
+  with_night_owls((Company { ida, ann, bo }) => {
+    db = book(ann, "db", "01T09:01", short)
+    wait(2m)
+    expect act(ann, db, "succeed").status() == 200
+    for _ in 0..999 { expect ask(ann, "blog", "08T00:00", short).status() == 201 }
+    expect act(ann, db, "fail").status() == 200
+    expect is_over_quota(ask(bo, "blog"))
+
+    expect act(ida, db, "clear").status() == 200
+    expect ask(bo, "blog").status() == 201
+    expect is_over_quota(ask(bo, "blog"))
+  })
+}
+
 test "late failures don't use up the room for emergencies" {
   set_time_limit(10m)
   with_night_owls((Company { ida, ann, bo }) => {

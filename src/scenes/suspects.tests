@@ -63,6 +63,37 @@ test "a rollback is a suspect's latest change, even once its failure is cleared"
   })
 }
 
+test "suspects that changed in the same minute go by system, and then newest request first" {
+  with_night_owls((Company { ann, .. }) => {
+    api = book(ann, "api", "01T09:01", short)
+    first_db = book(ann, "db", "01T09:01", short, gets: "01T09:03")
+    second_db = book(ann, "db", "01T09:01", short, gets: "01T09:05")
+    wait(5m)
+    path = "/systems/web/suspects"
+    expect release_ids_in(ann.get(path), "suspects") == [second_db, first_db, api]
+
+    for id in [second_db, api, first_db] { expect act(ann, id, "fail").status() == 200 }
+    expect release_ids_in(ann.get(path), "suspects") == [api, second_db, first_db]
+  })
+}
+
+test "a failure is a suspect, and blocks, just while a dependency relates it" {
+  with_night_owls((Company { ida, ann, bo }) => {
+    (db, api) = (book(ann, "db", "01T09:01"), book(bo, "api", "08T09:00"))
+    wait(1m)
+    failed = act(ann, db, "fail")
+    expect starts_in(failed, "moved") == [(api, "waiting")]
+    expect failed.text_at("moved.0.blocked_by") == db and suspects_of_api(bo) == ([db], false)
+
+    expect starts_in(record_system(ida, "api", []), "moved") == [(api, "08T09:00")]
+    expect suspects_of_api(bo) == ([], false)
+
+    related = record_system(ida, "api", ["db"])
+    expect starts_in(related, "moved") == [(api, "waiting")]
+    expect related.text_at("moved.0.blocked_by") == db and suspects_of_api(bo) == ([db], false)
+  })
+}
+
 // A rollout or a rollback. Of two, the later one has the greater `when`.
 data Change { id: Text, system: Text, when: (Moment, Bool) }
 

@@ -19,6 +19,14 @@ test "a system depends on recorded systems, which survive a crash" {
   })
 }
 
+test "a system's name has up to 64 letters" {
+  with_server(() => {
+    ida = log_in("ida")
+    expect record_system(ida, "a".repeat(64)).status() == 200
+    expect record_system(ida, "a".repeat(65)).status() == 400
+  })
+}
+
 test "a system shows what it's related to, even through a cycle" {
   with_server(() => {
     ida = log_in("ida")
