@@ -5,6 +5,7 @@ import time { Timestamp }
 import server/http { Request, Response, SignedIn, Staff }
 import server/verbs { Verbs }
 import ./effects
+import ./refusals { bad_field, over_quota }
 import ./state { database, Freeze, Remark }
 import ./times { Period }
 
@@ -39,12 +40,10 @@ fn add(admin: Staff<Text>, request: Request, new: NewFreeze) -> Response {
   span = Period { from: new.from, until: new.until }.span("until")
   database.write(request, admin, (state, tx) => {
     now = times.minute_of(tx.now)
-    if span.end <= now {
-      fail error.with_field(error.bad_request("has passed"), "until")
-    }
+    if span.end <= now { fail bad_field("until", "has passed") }
 
     if state.freezes_after(now).size >= max_freezes {
-      fail error.conflict("at most {max_freezes} freezes can lie ahead", code: "over_quota")
+      fail over_quota("at most {max_freezes} freezes can lie ahead")
     }
 
     (id, freeze) = (tx.new_id(), Freeze { span, reason: new.reason })

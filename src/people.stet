@@ -12,6 +12,7 @@ import server/saved_state { Tx }
 import server/verbs { Verbs }
 import ./effects
 import ./hours { Hours, Shift }
+import ./refusals { bad_field }
 import ./release { Event, Person, Release }
 import ./spans { Minute }
 import ./state { database, State }
@@ -220,7 +221,7 @@ fn show_hours(_: SignedIn<Text>, name: Str) -> HoursBody {
 
 fn set_hours(admin: Staff<Text>, request: Request, name: Str, sent: HoursBody) -> Response {
   if tzdata.load(sent.zone) is none {
-    fail error.with_field(error.bad_request("must be a time zone, such as Europe/Berlin"), "zone")
+    fail bad_field("zone", "must be a time zone, such as Europe/Berlin")
   }
 
   sent_away = sent.away.map(periods => {

@@ -2,6 +2,7 @@
 // booked time, so nobody has to start it.
 import error
 import ./promises
+import ./refusals { wrong_stage }
 import ./spans { Minute, Span }
 import ./state { Remark, SystemName }
 
@@ -224,8 +225,4 @@ fn Release.slot_until(self, start: Minute, now: Minute) -> Span {
 // The rollback begins now, so it may end before or after the time that was booked for it.
 fn Release.slot_with_rollback(self, start: Minute, now: Minute) -> Span {
   Span { start, end: now + 1 + @rollback }
-}
-
-pub fn wrong_stage(take reason: error.Sentence) -> error.Error {
-  error.conflict(reason, code: "wrong_stage")
 }

@@ -1,5 +1,4 @@
 // The routes by which developers ask for releases.
-import error
 import json { Json }
 import time { Timestamp }
 import server/http { Created, Reply, Request, Response, SignedIn }
@@ -7,7 +6,8 @@ import server/verbs { Verbs }
 import ./calendar
 import ./people
 import ./present
-import ./release { Minutes, Release, SomeMinutes, wrong_stage }
+import ./refusals { bad_field, over_quota, wrong_stage }
+import ./release { Minutes, Release, SomeMinutes }
 import ./state { database, max_awaiting_approval, Remark, State, SystemName }
 import ./times
 import ./views { ReleaseView }
@@ -65,23 +65,20 @@ data NewRelease is Json {
 fn request_release(caller: SignedIn<Text>, request: Request, new: NewRelease) -> Response {
   database.write(request, caller, (state, tx) => {
     now = times.minute_of(tx.now)
-    if not state.systems.has(new.system) {
-      fail error.with_field(error.bad_request("no such system is recorded"), "system")
-    }
+    if not state.systems.has(new.system) { fail bad_field("system", "no such system is recorded") }
 
     if new.emergency and not new.after.is_empty() {
-      fail error.with_field(error.bad_request("an emergency can't have prerequisites"), "after")
+      fail bad_field("after", "an emergency can't have prerequisites")
     }
 
     check_prerequisites(state, new.after)
     if not has_room(state.open_releases(now), new.emergency) {
-      fail error.conflict("too many releases are open", code: "over_quota")
+      fail over_quota("too many releases are open")
     }
 
     if new.emergency and state.count_awaiting_approval(tx.user_id, now) >= max_awaiting_approval {
-      fail error.conflict(
-        "each person can have at most {max_awaiting_approval} emergencies awaiting approval",
-        code: "over_quota",
+      fail over_quota(
+        "each person can have at most {max_awaiting_approval} emergencies awaiting approval"
       )
     }
 
@@ -114,13 +111,9 @@ fn request_release(caller: SignedIn<Text>, request: Request, new: NewRelease) ->
 
 fn check_prerequisites(state: State, after: [Text]) {
   for at, id in after {
-    if not state.releases.has(id) {
-      fail error.with_field(error.bad_request("there is no such release"), "after[{at}]")
-    }
+    if not state.releases.has(id) { fail bad_field("after[{at}]", "there is no such release") }
 
-    if after[..at].has(id) {
-      fail error.with_field(error.bad_request("is named twice"), "after[{at}]")
-    }
+    if after[..at].has(id) { fail bad_field("after[{at}]", "is named twice") }
   }
 
   if after.any(id => state.prerequisite(id).has_fallen_through()) {

@@ -7,6 +7,7 @@ import server/saved_state { Tx }
 import server/verbs { Verbs }
 import ./effects
 import ./people
+import ./refusals { bad_field }
 import ./release { Action, Person }
 import ./state { database, State }
 import ./times
@@ -69,11 +70,8 @@ fn hand_over(
   database.write(request, caller, (state, tx) => {
     owner_id = state.release(id).owner.id
     if not people.is_admin(tx) and tx.user_id != owner_id { fail not_allowed() }
-    to = tx.members.any_by_name(sent.read().to)
-      else fail error.with_field(error.bad_request("there is no such person"), "to")
-    if to.id == owner_id {
-      fail error.with_field(error.bad_request("already owns it"), "to")
-    }
+    to = tx.members.any_by_name(sent.read().to) else fail bad_field("to", "there is no such person")
+    if to.id == owner_id { fail bad_field("to", "already owns it") }
 
     act(edit state, tx, id, :handed_over(Person { id: to.id, name: to.name }))
   })

@@ -6,6 +6,7 @@ import server/verbs { Verbs }
 import ./calendar
 import ./effects
 import ./promises
+import ./refusals { bad_field, over_quota }
 import ./state { database, State, System, SystemName }
 import ./system_map { SystemMap, are_related }
 import ./times
@@ -36,21 +37,18 @@ fn record(admin: Staff<Text>, request: Request, name: Str, new: NewSystem) -> Re
 
   database.write(request, admin, (state, tx) => {
     if new.depends_on.find_where(other => not state.systems.has(other)) is some(at) {
-      fail error.with_field(error.bad_request("no such system is recorded"), "depends_on[{at}]")
+      fail bad_field("depends_on[{at}]", "no such system is recorded")
     }
 
     var depends_on = new.depends_on.sorted()
     depends_on.dedup()
     state.systems.put(name, System { depends_on })
     if state.systems.size() > max_systems {
-      fail error.conflict("there can be at most {max_systems} systems", code: "over_quota")
+      fail over_quota("there can be at most {max_systems} systems")
     }
 
     if state.systems.all().values().sum(system => system.depends_on.size) > max_dependencies {
-      fail error.conflict(
-        "there can be at most {max_dependencies} dependencies",
-        code: "over_quota",
-      )
+      fail over_quota("there can be at most {max_dependencies} dependencies")
     }
 
     now = times.minute_of(tx.now)

@@ -1,8 +1,8 @@
 // Converts between the calendar's minutes and the times that the API reads and writes. A time with
 // seconds is rounded in whichever direction books less.
-import error
 import json { Json }
 import time { Timestamp }
+import ./refusals { bad_field }
 import ./spans { Minute, Span }
 
 const last_minute = time.max_millis / 60_000
@@ -27,9 +27,7 @@ pub fn minute_from(sent: Timestamp, field: Str) -> Minute {
   }
 
   minute = minute_of(sent.moment().round_up(1m))
-  if minute > last_minute {
-    fail error.with_field(error.bad_request("can't be after 9999-12-31T23:59:00Z"), field)
-  }
+  if minute > last_minute { fail bad_field(field, "can't be after 9999-12-31T23:59:00Z") }
 
   minute
 }
@@ -47,9 +45,7 @@ pub fn Period.span(self, field: Str) -> Span {
       and micros_at(result.end - 1) < @until.moment().micros() <= micros_at(result.end)
   }
 
-  if @until <= @from {
-    fail error.with_field(error.bad_request("must be after from"), field)
-  }
+  if @until <= @from { fail bad_field(field, "must be after from") }
 
   Span { start: minute_of(@from.moment()), end: minute_from(@until, field) }
 }
