@@ -10,21 +10,23 @@ import server/http
 import server/members
 import server/saved_state
 import ./freezes
-import ./history
 import ./people
 import ./present
-import ./releases
+import ./reads
 import ./reports
+import ./requests
 import ./state { database }
+import ./suspects
 import ./systems
 
 fn add_routes(edit router: http.Router<Text>) {
   people.add_routes(edit router)
   systems.add_routes(edit router)
   freezes.add_routes(edit router)
-  releases.add_routes(edit router)
+  requests.add_routes(edit router)
   reports.add_routes(edit router)
-  history.add_routes(edit router)
+  reads.add_routes(edit router)
+  suspects.add_routes(edit router)
   router.health("/healthz", () => true)
   router.background(present.keep_up)
 }

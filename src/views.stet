@@ -6,6 +6,9 @@ import ./spans { Minute }
 import ./state { State }
 import ./times { timestamp_of }
 
+// How many releases a caller may ask for at once.
+pub type PageSize = Int where 1 <= it <= 200
+
 type Status =
   | awaiting_approval
   | waiting

@@ -1,11 +1,10 @@
-// The routes by which developers ask for releases.
+// The route by which developers ask for releases.
 import json { Json }
 import time { Timestamp }
 import server/http { Created, Reply, Request, Response, SignedIn }
 import server/verbs { Verbs }
 import ./calendar
 import ./people
-import ./present
 import ./refusals { bad_field, over_quota, wrong_stage }
 import ./release { Minutes, Release, SomeMinutes }
 import ./state { database, max_awaiting_approval, Remark, State, SystemName }
@@ -46,7 +45,6 @@ proof fn unfailed_add_up(open: [(Text, Release)]) {
 
 pub fn add_routes(edit router: http.Router<Text>) {
   router.write("POST /releases", request_release)
-  router.read("GET /releases/:id", show)
 }
 
 type Prerequisites = List<Text> where it.size <= 10, "can have at most 10 releases"
@@ -119,8 +117,4 @@ fn check_prerequisites(state: State, after: [Text]) {
   if after.any(id => state.prerequisite(id).has_fallen_through()) {
     fail wrong_stage("a release that stands failed, cleared or canceled can't be followed")
   }
-}
-
-fn show(_: SignedIn<Text>, request: Request, id: Str) -> ReleaseView {
-  present.read(request, (state, now) => ReleaseView(state, id, state.release(id), now))
 }

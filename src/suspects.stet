@@ -1,4 +1,4 @@
-// The routes that show the calendar, and what has been on it.
+// The route that says which releases could have broken a system.
 import error
 import json { Json }
 import time { Timestamp }
@@ -10,30 +10,10 @@ import ./spans { Minute }
 import ./state { State }
 import ./system_map { SystemMap }
 import ./times
-import ./views { CalendarView, ReleaseView }
+import ./views { PageSize, ReleaseView }
 
 pub fn add_routes(edit router: http.Router<Text>) {
-  router.read("GET /calendar", show_calendar)
-  router.read("GET /releases", list)
   router.read("GET /systems/:name/suspects", suspects)
-}
-
-fn show_calendar(_: SignedIn<Text>, request: Request) -> CalendarView {
-  present.read(request, (state, now) => CalendarView(state, now))
-}
-
-type PageSize = Int where 1 <= it <= 200
-data PageQuery is http.Query { cursor: Text = "", limit: PageSize = 50 }
-data ReleasesView is Json { releases: List<ReleaseView>, next: Text? }
-
-// Every release, beginning with the last that was asked for.
-fn list(_: SignedIn<Text>, request: Request, query: PageQuery) -> ReleasesView {
-  present.read(request, (state, now) => {
-    rows = state.releases.all().reversed()
-    page =
-      rows.page(query.cursor, query.limit, (id, release) => ReleaseView(state, id, release, now))
-    ReleasesView { releases: page.items, next: page.next }
-  })
 }
 
 data SuspectsQuery is http.Query { at: Timestamp? = none, limit: PageSize = 10 }
@@ -46,6 +26,10 @@ fn suspects(_: SignedIn<Text>, request: Request, name: Str, query: SuspectsQuery
     _ = error.found(state.systems.get(name))
     broke_at = if query.at is some(at) { min(times.minute_of(at.moment()), now) } else { now }
     wanted = query.limit + 1  // The last only shows that there are more.
+
+    // The sort is stable, so changes that tie stay in the order in which they're gathered. That's
+    // by the system's name, from `related_to`, and then newest request first, from
+    // `recent_changes`.
     var found = List<(Text, Change)>()
     for system in SystemMap(state).related_to(name) {
       found.append(recent_changes(state, system, broke_at, wanted))
