@@ -9,18 +9,24 @@ import server/config
 import server/http
 import server/members
 import server/saved_state
+import ./accounts
 import ./freezes
 import ./people
 import ./present
 import ./reads
+import ./removals
 import ./reports
 import ./requests
+import ./settings_admin
+import ./staff_hours
 import ./state { database }
 import ./suspects
 import ./systems
 
 fn add_routes(edit router: http.Router<Text>) {
-  people.add_routes(edit router)
+  accounts.add_routes(edit router)
+  removals.add_routes(edit router)
+  staff_hours.add_routes(edit router)
   systems.add_routes(edit router)
   freezes.add_routes(edit router)
   requests.add_routes(edit router)
@@ -48,7 +54,7 @@ fn main() {
   // Check the settings first, since opening the data may upgrade it, and that can't be undone.
   http_config.validate(host)
   with saved_state.Store = database.open(), present.Settled = present.Mark() {
-    people.add_admin_from_settings()
+    settings_admin.add_if_new()
     cores.each(config.core_count(port), _ => {
       http.serve(
         host,
