@@ -10,12 +10,12 @@ import server/http
 import server/members
 import server/saved_state
 import ./accounts
+import ./actions
 import ./freezes
 import ./people
 import ./present
 import ./reads
 import ./removals
-import ./reports
 import ./requests
 import ./settings_admin
 import ./staff_hours
@@ -30,7 +30,7 @@ fn add_routes(edit router: http.Router<Text>) {
   systems.add_routes(edit router)
   freezes.add_routes(edit router)
   requests.add_routes(edit router)
-  reports.add_routes(edit router)
+  actions.add_routes(edit router)
   reads.add_routes(edit router)
   suspects.add_routes(edit router)
   router.health("/healthz", () => true)

@@ -135,14 +135,14 @@ pub fn Release.has_fallen_through(self) -> Bool {
   @stage is :failed(_) | :cleared(_) | :canceled(_)
 }
 
-// Whether someone who isn't an admin may do this. Canceling a release that has begun cuts its
+// Whether only an admin may do this, and not its owner. Canceling a release that has begun cuts its
 // observation short, so that takes an admin. So does undoing an admin's clearing.
-pub fn Release.owner_may(self, member_id: Str, action: Action, now: Minute) -> Bool {
-  @owner.id == member_id and match action {
-    :canceled => not @has_begun(now)
-    :succeeded | :dropped(_) | :handed_over(_) => true
-    :failed => @stage is not :cleared(_)
-    :approved | :cleared => false
+pub fn Release.needs_admin(self, action: Action, now: Minute) -> Bool {
+  match action {
+    :canceled => @has_begun(now)
+    :succeeded | :dropped(_) | :handed_over(_) => false
+    :failed => @stage is :cleared(_)
+    :approved | :cleared => true
   }
 }
 

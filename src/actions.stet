@@ -1,4 +1,4 @@
-// The routes by which a release's owner, or an admin, says what becomes of it.
+// The routes by which a release's owner, or an admin, takes an action on it.
 import error
 import format { Flat }
 import json { Json }
@@ -8,7 +8,7 @@ import server/verbs { Verbs }
 import ./effects
 import ./people
 import ./refusals { bad_field }
-import ./release { Action, Person }
+import ./release { Action, Person, Release }
 import ./state { database, State }
 import ./times
 import ./views { CalendarView, ReleaseView }
@@ -29,6 +29,9 @@ fn approve(admin: Staff<Text>, request: Request, id: Str) -> Response {
   database.write(request, admin, (state, tx) => {
     now = times.minute_of(tx.now)
     apply(edit state, tx, id, :approved)
+
+    // An emergency joins the line only now. The newest turn puts it behind those that were approved
+    // before it, whenever they were asked for.
     turn = state.take_turn()
     _ = state.releases.update(id, release => { release.turn = turn })
 
@@ -68,10 +71,9 @@ fn hand_over(
   sent: http.Later<Handover>,
 ) -> Response {
   database.write(request, caller, (state, tx) => {
-    owner_id = state.release(id).owner.id
-    if not people.is_admin(tx) and tx.user_id != owner_id { fail not_allowed() }
+    release = release_to_act_on(state, tx, id)
     to = tx.members.any_by_name(sent.read().to) else fail bad_field("to", "there is no such person")
-    if to.id == owner_id { fail bad_field("to", "already owns it") }
+    if to.id == release.owner.id { fail bad_field("to", "already owns it") }
 
     act(edit state, tx, id, :handed_over(Person { id: to.id, name: to.name }))
   })
@@ -86,13 +88,17 @@ fn act(edit state: State, tx: Tx, id: Str, action: Action) -> Response {
 
 fn apply(edit state: State, tx: Tx, id: Str, action: Action) {
   now = times.minute_of(tx.now)
-  var release = state.release(id)
-  if not people.is_admin(tx) and not release.owner_may(tx.user_id, action, now) {
-    fail not_allowed()
-  }
-
+  var release = release_to_act_on(state, tx, id)
+  if release.needs_admin(action, now) and not people.is_admin(tx) { fail not_allowed() }
   release.apply(action, people.author(tx), now)
   state.releases.put(id, release)
+}
+
+// Fails with 404 if there's no such release, and with 403 unless the caller owns it or is an admin.
+fn release_to_act_on(state: State, tx: Tx, id: Str) -> Release {
+  release = state.release(id)
+  if release.owner.id != tx.user_id and not people.is_admin(tx) { fail not_allowed() }
+  release
 }
 
 fn not_allowed() -> error.Error {
