@@ -10,7 +10,7 @@ import ./release { Minutes, Person, Release, SomeMinutes }
 import ./state { database, max_awaiting_approval, Remark, State, SystemName }
 import ./times
 import ./views { ReleaseView }
-import ./spans
+import ./spans { Minute }
 
 const max_open_releases = 1_000
 const room_for_emergencies = 100
@@ -51,7 +51,7 @@ fn request_release(caller: SignedIn<Text>, request: Request, new: NewRelease) ->
   })
 }
 
-fn NewRelease.to_release(self, take owner: Person, now: spans.Minute) -> Release {
+fn NewRelease.to_release(self, take owner: Person, now: Minute) -> Release {
   Release {
     system: @system,
     summary: @summary,
@@ -80,7 +80,7 @@ fn check_prerequisites(state: State, new: NewRelease) {
   }
 }
 
-fn check_quotas(state: State, new: NewRelease, owner_id: Str, now: spans.Minute) {
+fn check_quotas(state: State, new: NewRelease, owner_id: Str, now: Minute) {
   if not has_room(state.open_releases(now), new.emergency) {
     fail over_quota("too many releases are open")
   }
