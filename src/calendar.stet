@@ -2,13 +2,12 @@
 part proofs/calendar
 
 import error
-import server/members { Members }
 import ./line { InLine }
 import ./order { are_turns_unique }
 import ./planner { Job, Slot, Standing }
 import ./promises { fits, is_after_prerequisites, is_blocked, is_free, is_held }
 import ./release { Release, Stage }
-import ./spans { Minute, Span }
+import ./spans { Minute }
 import ./state { State }
 import ./survey { Survey, horizon_days, off_duty }
 import ./system_map { SystemMap }
@@ -54,7 +53,7 @@ pub fn book(edit state: State, id: Str, take release: Release, now: Minute) {
 
   var survey = Survey(state, now)
   job = survey.job(release, :unplaced, off_duty(state, release.owner.id, survey.facts.horizon))
-  blocked_by = survey.blocker(job)
+  blocked_by = survey.blocker(job.system, job.is_emergency)
   taken = survey.slots(with_line: true)
   proof survey.rules_agree(state, job, release)
   spec has_no_row = state.releases.row(id) is none
@@ -104,11 +103,12 @@ spec fn is_opening(state: State, id: Str, release: Release, start: Minute, now: 
 // A release whose booking has changed, and the start that it had.
 pub data Move { id: Text, was: Minute? }
 
-// The moves are in the order of the line.
-pub data Replanned { moves: List<Move>, at_risk: List<Text> }
+// The moves are in the order of the line. The survey is from before them, and saves the caller from
+// working out the relations again, which is slow.
+pub data Replanned { moves: List<Move>, survey: Survey }
 
 // Gives each release that hasn't begun the booking that the facts now allow.
-pub fn replan(edit state: State, everyone: Members, now: Minute) -> Replanned {
+pub fn replan(edit state: State, now: Minute) -> Replanned {
   claim every id: Text {
     is_only_moved((old state).releases.row(id), state.releases.row(id), now)
   }
@@ -157,8 +157,9 @@ pub fn replan(edit state: State, everyone: Members, now: Minute) -> Replanned {
   jobs = survey.jobs(state, in_line)
   holds = survey.slots(with_line: false)
   standings = planner.plan(survey.facts, holds, jobs)
+  blockers = jobs.map(job => survey.blocker(job.system, job.is_emergency))
   spec before = state
-  line.save(edit state, in_line, standings, jobs.map(job => survey.blocker(job)), now)
+  line.save(edit state, in_line, standings, blockers, now)
   spec run = Replanning { before, after: state, survey, in_line, jobs, holds, standings }
   proof is_well_booked(run)
   proof is_prompt(run)
@@ -173,7 +174,7 @@ pub fn replan(edit state: State, everyone: Members, now: Minute) -> Replanned {
     if saved.slot() == was { none } else { Move { id: entry.id, was: was?.start } }
   })
 
-  Replanned { moves, at_risk: at_risk(survey, state, everyone) }
+  Replanned { moves, survey }
 }
 
 spec fn start_of(release: Release) -> Minute? {
@@ -192,32 +193,6 @@ pub spec fn is_only_moved(old_row: Release?, new_row: Release?, now: Minute) -> 
   } else {
     identical(new_row, old_row)
   }
-}
-
-// The ids of the releases that are under way, and that the facts would no longer let finish, or
-// that have lost a prerequisite or their owner.
-fn at_risk(survey: Survey, state: State, everyone: Members) -> List<Text> {
-  survey.open.filter_map(((id, release)) => {
-    if not release.is_under_way(survey.now) { return none }
-    rest = Span { start: survey.now, end: release.open_until() }
-    job = survey.job(release, :unplaced, off_duty(state, release.owner.id, rest))
-    is_cut_short = survey.facts.freezes.any(freeze => freeze.overlaps(rest))
-      or job.off_duty.any(off => off.overlaps(rest))
-
-    // No failure blocks an emergency on a failed system, but a related rollback is still a change.
-    meets_a_rollback = survey.open.any(((_, other)) => {
-      other.stage is :failed(slot)
-        and slot.overlaps(rest)
-        and survey.facts.relations.are_related(job.system, survey.systems.number(other.system))
-    })
-
-    is_at_risk = (is_cut_short and not job.is_emergency)
-      or meets_a_rollback
-      or survey.blocker(job) is not none
-      or release.after.any(other => state.prerequisite(other).has_fallen_through())
-      or everyone.get(release.owner.id) is none
-    if is_at_risk { id } else { none }
-  })
 }
 
 // If related releases are under way together, returns when the first of them ends.

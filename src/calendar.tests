@@ -3,10 +3,10 @@
 // releases often tie, wait and come back.
 import json
 import random
-import server/saved_state
 import ./hours { Hours, Shift, Weekday }
 import ./referee { Calendar }
 import ./release { Action, Person }
+import ./spans { Span }
 import ./state { Freeze, System, SystemName }
 import ./views { CalendarView }
 
@@ -314,14 +314,12 @@ test "the calendar agrees with a plain list, through waits and ties" {
   for system, depends_on in plain.depends_on { set_system(edit state, system, depends_on) }
   for owner in 0..owners.size { set_hours(edit state, owner, true) }
 
-  // Only `at_risk` asks who is still here.
-  nobody = saved_state.fake_tx("", Moment.epoch()).members
   for count in 0..80 {
     // Ids go down, so that the store's order is no help.
     step = steps[rng.below(steps.size)]
     take_step(edit state, edit plain, edit rng, step, "{999 - count}")
     if step is not :request | :follow | :propose_emergency | :wait {
-      moves = replan(edit state, nobody, plain.now).moves
+      moves = replan(edit state, plain.now).moves
       expect moves.map(move => (move.id, move.was)) == plain.replan()
     }
 

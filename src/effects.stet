@@ -5,6 +5,7 @@ import time { Timestamp }
 import server/http { Response }
 import server/members { Members }
 import ./calendar
+import ./risks
 import ./spans { Minute }
 import ./state { State }
 import ./times { timestamp_of }
@@ -17,7 +18,8 @@ pub data Effects is Json { moved: List<MoveView>, at_risk: List<ReleaseView> }
 
 // Every change to what a booking depends on has to end with this.
 pub fn settle(edit state: State, everyone: Members, now: Minute) -> Effects {
-  calendar.Replanned { moves, at_risk } = calendar.replan(edit state, everyone, now)
+  calendar.Replanned { moves, survey } = calendar.replan(edit state, now)
+  at_risk = risks.at_risk(survey, state, everyone)
   Effects {
     moved: moves.map(move => MoveView {
       release: Flat(ReleaseView(state, move.id, state.release(move.id), now)),

@@ -74,7 +74,9 @@ pub data Slot { system: Int, span: Span }
 
 // Whether the job may begin at `start`, given the slots that others have taken.
 pub spec fn may_start(facts: Facts, job: Job, taken: [Slot], start: Minute) -> Bool {
-  fits(facts, job, start) and not is_blocked(facts, job) and is_apart(facts, job, taken, start)
+  fits(facts, job, start)
+    and not is_blocked(facts, job.system, job.is_emergency)
+    and is_apart(facts, job, taken, start)
 }
 
 pub spec fn fits(facts: Facts, job: Job, start: Minute) -> Bool {
@@ -87,9 +89,9 @@ pub spec fn fits(facts: Facts, job: Job, start: Minute) -> Bool {
 }
 
 // An emergency on a failed system may be its fix, so no failure blocks it.
-pub spec fn is_blocked(facts: Facts, job: Job) -> Bool {
-  not (job.is_emergency and facts.failed_systems.has(job.system))
-    and any failed in facts.failed_systems { facts.relations.relates(job.system, failed) }
+pub spec fn is_blocked(facts: Facts, system: Int, is_emergency: Bool) -> Bool {
+  not (is_emergency and facts.failed_systems.has(system))
+    and any failed in facts.failed_systems { facts.relations.relates(system, failed) }
 }
 
 pub spec fn is_apart(facts: Facts, job: Job, taken: [Slot], start: Minute) -> Bool {
@@ -100,12 +102,12 @@ pub spec fn is_apart(facts: Facts, job: Job, taken: [Slot], start: Minute) -> Bo
   }
 }
 
-// Returns the position in `failed_systems` of the first failure that blocks the job.
-pub fn blocking_failure(facts: Facts, job: Job) -> Int? {
-  claim (result is not none) == is_blocked(facts, job)
+// Returns the position in `failed_systems` of the first failure that blocks a release on `system`.
+pub fn blocking_failure(facts: Facts, system: Int, is_emergency: Bool) -> Int? {
+  claim (result is not none) == is_blocked(facts, system, is_emergency)
 
-  if job.is_emergency and facts.failed_systems.has(job.system) { return none }
-  facts.failed_systems.find_where(failed => facts.relations.are_related(job.system, failed))
+  if is_emergency and facts.failed_systems.has(system) { return none }
+  facts.failed_systems.find_where(failed => facts.relations.are_related(system, failed))
 }
 
 // Returns the earliest time, from `from` on, at which the job may begin.
@@ -117,7 +119,7 @@ pub fn first_opening(facts: Facts, job: Job, taken: [Slot], from: Minute) -> Min
     }
   }
 
-  if blocking_failure(facts, job) is not none { return none }
+  if blocking_failure(facts, job.system, job.is_emergency) is not none { return none }
   related = taken.filter(slot => facts.relations.are_related(job.system, slot.system))
   var busy = related.map(slot => slot.span)
   if not job.is_emergency {

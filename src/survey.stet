@@ -74,10 +74,11 @@ pub fn Survey.new(state: State, now: Minute) -> Survey {
   Survey { now, systems, facts, failures: failed.map(((id, _)) => id), open }
 }
 
-pub fn Survey.blocker(self, job: Job) -> Text? {
-  claim (result is not none) == planner.is_blocked(@facts, job)
+// The id of a failed release that blocks one on `system`.
+pub fn Survey.blocker(self, system: Int, is_emergency: Bool) -> Text? {
+  claim (result is not none) == planner.is_blocked(@facts, system, is_emergency)
 
-  @failures[try planner.blocking_failure(@facts, job)]
+  @failures[try planner.blocking_failure(@facts, system, is_emergency)]
 }
 
 // The slots that open releases have taken. Without `with_line`, it's just those that have begun.
@@ -227,7 +228,8 @@ spec fn is_off_duty(state: State, member_id: Str, within: Span, spans: [Span]) -
 // The planner's rules for a job say just what the promises say of its release.
 pub proof fn Survey.rules_agree(self, state: State, job: Job, release: Release) {
   require @describes(state), @is_job_of(state, job, release)
-  claim planner.is_blocked(@facts, job) == promises.is_blocked(state, release)
+  claim planner.is_blocked(@facts, job.system, job.is_emergency)
+    == promises.is_blocked(state, release)
   claim every start: Int {
     planner.fits(@facts, job, start) == promises.fits(state, release, start, @now)
   }
