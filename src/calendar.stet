@@ -51,7 +51,7 @@ pub fn book(edit state: State, id: Str, take release: Release, now: Minute) {
     order.followers_are_behind(state, now)
   }
 
-  var survey = Survey(state, now)
+  survey = Survey(state, now)
   job = survey.job(release, :unplaced, off_duty(state, release.owner.id, survey.facts.horizon))
   blocked_by = survey.blocker(job.system, job.is_emergency)
   taken = survey.slots(with_line: true)
@@ -65,10 +65,9 @@ pub fn book(edit state: State, id: Str, take release: Release, now: Minute) {
     survey.slots_agree(state, true, taken, job, release, start)
   }
 
-  survey.facts.failed_systems.clear()
   prove every start: Int {
     if has_no_row {
-      planner.may_start(survey.facts, job, taken, start)
+      planner.is_gap(survey.facts, job, taken, start)
         == (fits(state, release, start, now) and is_free(state, id, release, start))
     }
   }
@@ -82,7 +81,8 @@ pub fn book(edit state: State, id: Str, take release: Release, now: Minute) {
     }
   }
 
-  start = planner.first_opening(survey.facts, job, taken, from) else fail error.conflict(
+  // A gap takes no account of a failure's block, which makes a request wait and doesn't refuse it.
+  start = planner.first_gap(survey.facts, job, taken, from) else fail error.conflict(
     "the next {horizon_days} days have no {job.length} free minutes in a row within your hours",
     code: "no_opening",
   )

@@ -74,9 +74,11 @@ pub data Slot { system: Int, span: Span }
 
 // Whether the job may begin at `start`, given the slots that others have taken.
 pub spec fn may_start(facts: Facts, job: Job, taken: [Slot], start: Minute) -> Bool {
-  fits(facts, job, start)
-    and not is_blocked(facts, job.system, job.is_emergency)
-    and is_apart(facts, job, taken, start)
+  is_gap(facts, job, taken, start) and not is_blocked(facts, job.system, job.is_emergency)
+}
+
+pub spec fn is_gap(facts: Facts, job: Job, taken: [Slot], start: Minute) -> Bool {
+  fits(facts, job, start) and is_apart(facts, job, taken, start)
 }
 
 pub spec fn fits(facts: Facts, job: Job, start: Minute) -> Bool {
@@ -111,7 +113,7 @@ pub fn blocking_failure(facts: Facts, system: Int, is_emergency: Bool) -> Int? {
 }
 
 // Returns the earliest time, from `from` on, at which the job may begin.
-pub fn first_opening(facts: Facts, job: Job, taken: [Slot], from: Minute) -> Minute? {
+fn first_opening(facts: Facts, job: Job, taken: [Slot], from: Minute) -> Minute? {
   claim if result is some(start) { from <= start and may_start(facts, job, taken, start) }
   claim every start: Int {
     if from <= start and may_start(facts, job, taken, start) {
@@ -120,6 +122,18 @@ pub fn first_opening(facts: Facts, job: Job, taken: [Slot], from: Minute) -> Min
   }
 
   if blocking_failure(facts, job.system, job.is_emergency) is not none { return none }
+  first_gap(facts, job, taken, from)
+}
+
+// Returns the earliest time, from `from` on, at which the job could begin if no failure blocked it.
+pub fn first_gap(facts: Facts, job: Job, taken: [Slot], from: Minute) -> Minute? {
+  claim if result is some(start) { from <= start and is_gap(facts, job, taken, start) }
+  claim every start: Int {
+    if from <= start and is_gap(facts, job, taken, start) {
+      result is some(found) and found <= start
+    }
+  }
+
   related = taken.filter(slot => facts.relations.are_related(job.system, slot.system))
   var busy = related.map(slot => slot.span)
   if not job.is_emergency {
