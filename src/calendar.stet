@@ -13,7 +13,7 @@ import ./survey { Survey, horizon_days, off_duty }
 import ./system_map { SystemMap }
 
 // Books a routine release in the earliest opening between the others, which all stay as they are.
-// If a failure blocks it or a prerequisite holds it, it waits, but it's still refused if it would
+// If a failure blocks it or a prerequisite begun it, it waits, but it's still refused if it would
 // have no opening afterward.
 pub fn book(edit state: State, id: Str, take release: Release, now: Minute) {
   claim if succeeds {
@@ -155,12 +155,12 @@ pub fn replan(edit state: State, now: Minute) -> Replanned {
   survey = Survey(state, now)
   in_line = line.line_up(state, now)
   jobs = survey.jobs(state, in_line)
-  holds = survey.slots(with_line: false)
-  standings = planner.plan(survey.facts, holds, jobs)
+  begun = survey.slots(with_line: false)
+  standings = planner.plan(survey.facts, begun, jobs)
   blockers = jobs.map(job => survey.blocker(job.system, job.is_emergency))
   spec before = state
   line.save(edit state, in_line, standings, blockers, now)
-  spec run = Replanning { before, after: state, survey, in_line, jobs, holds, standings }
+  spec run = Replanning { before, after: state, survey, in_line, jobs, begun, standings }
   proof is_well_booked(run)
   proof is_prompt(run)
   prove if are_turns_unique(before) { order.is_kept(before, state, now) } by { keeps_order(run) }

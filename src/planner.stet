@@ -26,7 +26,7 @@ pub fn Standing.place(self) -> Minute? {
 pub type Prerequisite =
   | in_line(at: Int)   // It's the job at this position, which has to be ahead of its follower.
   | ends(end: Minute)  // It has begun, so it won't move.
-  | holds              // It awaits approval, or stands failed, cleared or canceled.
+  | no_time            // It awaits approval, or stands failed, cleared or canceled.
 
 // A release that hasn't begun. Its `length` is its rollout, observation and rollback together, and
 // `off_duty` is its owner's.
@@ -48,8 +48,8 @@ pub fn Job.place(self) -> Minute? {
 }
 
 // Whether the job has a routine booking, which its owner's related jobs behind it may not overtake.
-// One that was waiting held up nobody, so it doesn't push them if it comes back later than they go.
-pub fn Job.holds_up_others(self) -> Bool { not @is_emergency and @standing is :booked(_) }
+// One that was waiting has none, so it doesn't push them if it comes back later than they go.
+pub fn Job.has_routine_booking(self) -> Bool { not @is_emergency and @standing is :booked(_) }
 
 // Whether the two are one owner's jobs on related systems. A booking takes only those along.
 pub spec fn Job.goes_with(self, facts: Facts, other: Job) -> Bool {
@@ -145,11 +145,11 @@ pub fn first_gap(facts: Facts, job: Job, taken: [Slot], from: Minute) -> Minute?
   spans.earliest_opening(Span { start, end: facts.horizon.end }, job.length, busy)
 }
 
-// Returns the new standing of each job in `line`, where earlier jobs have priority. `holds` is the
+// Returns the new standing of each job in `line`, where earlier jobs have priority. `begun` is the
 // time that's taken by releases which have begun.
-pub fn plan(facts: Facts, holds: [Slot], line: [Job]) -> List<Standing> {
+pub fn plan(facts: Facts, begun: [Slot], line: [Job]) -> List<Standing> {
   claim result.size == line.size
-  claim every at in 0..line.size { is_sound(facts, holds, line[at], result[at]) }
+  claim every at in 0..line.size { is_sound(facts, begun, line[at], result[at]) }
   claim every later in 0..line.size {
     every earlier in 0..later {
       get_along(facts, line[earlier], result[earlier], line[later], result[later])
@@ -172,27 +172,27 @@ pub fn plan(facts: Facts, holds: [Slot], line: [Job]) -> List<Standing> {
 
   // Nothing moves or waits for longer than it has to.
   claim every at in 0..line.size {
-    is_prompt(facts, holds, line[..at], result[..at], line[at], result[at])
+    is_prompt(facts, begun, line[..at], result[..at], line[at], result[at])
   }
 
   // So if nothing is wrong with the bookings, planning again doesn't disturb mine.
-  claim if is_settled(facts, holds, line) {
+  claim if is_settled(facts, begun, line) {
     every at in 0..line.size { result[at] == line[at].standing }
   }
 
-  var standings = List<Standing>(), taken = copy holds
+  var standings = List<Standing>(), taken = copy begun
   for at, job in line {
-    invariant if is_settled(facts, holds, line) {
+    invariant if is_settled(facts, begun, line) {
       every done in 0..at { standings[done] == line[done].standing }
     }
 
     invariant every slot in taken {
-      holds.has(slot) or any done in 0..at { is_slot_of(slot, line[done], standings[done]) }
+      begun.has(slot) or any done in 0..at { is_slot_of(slot, line[done], standings[done]) }
     }
 
     // A job's standing depends only on those ahead of it, so it's still the best that it could get.
     invariant every done in 0..at {
-      is_prompt(facts, holds, line[..done], standings[..done], line[done], standings[done])
+      is_prompt(facts, begun, line[..done], standings[..done], line[done], standings[done])
     }
 
     // Prerequisites are ahead of their followers, so no later job changes what one has heeded.
@@ -208,7 +208,7 @@ pub fn plan(facts: Facts, holds: [Slot], line: [Job]) -> List<Standing> {
     last_displaced = place_of_displaced(facts, job, line[..at], standings)
     ready = readiness(job, line[..at], standings)
     standing = next_standing(facts, job, taken, ready, last_own, last_displaced)
-    prove is_prompt(facts, holds, line[..at], standings, job, standing)
+    prove is_prompt(facts, begun, line[..at], standings, job, standing)
     if standing is :booked(start) {
       taken.push(Slot { system: job.system, span: Span { start, end: start + job.length } })
     }
@@ -225,14 +225,14 @@ spec fn new_start(job: Job, standing: Standing) -> Minute? {
   if job.is_emergency or start == was { none } else { start }
 }
 
-// A booking is allowed and clear of the holds, and a job never loses its place or moves ahead of
-// it.
-pub spec fn is_sound(facts: Facts, holds: [Slot], job: Job, standing: Standing) -> Bool {
-  (if standing is :booked(start) { may_start(facts, job, holds, start) })
+// A booking is allowed and clear of what has begun, and a job never loses its place or moves ahead
+// of it.
+pub spec fn is_sound(facts: Facts, begun: [Slot], job: Job, standing: Standing) -> Bool {
+  (if standing is :booked(start) { may_start(facts, job, begun, start) })
     and (if job.place() is some(was) { standing.place() is some(place) and was <= place })
 }
 
-// What holds between two jobs, of which the first is ahead in line.
+// What begun between two jobs, of which the first is ahead in line.
 pub spec fn get_along(
   facts: Facts,
   first: Job,
@@ -242,7 +242,7 @@ pub spec fn get_along(
 ) -> Bool {
   are_related = facts.relations.relates(second.system, first.system)
   is_held_up =
-    first.holds_up_others() and second.place() is not none and second.goes_with(facts, first)
+    first.has_routine_booking() and second.place() is not none and second.goes_with(facts, first)
 
   never_together = if are_related and first_stands is :booked(a) and second_stands is :booked(b) {
     a + first.length <= b or b + second.length <= a
@@ -282,7 +282,7 @@ pub spec fn Prerequisite.has_time(self, standings: [Standing]) -> Bool {
   match self {
     :in_line(at) => standings.get(at) is some(:booked(_))
     :ends(_) => true
-    :holds => false
+    :no_time => false
   }
 }
 
@@ -309,7 +309,7 @@ pub spec fn Prerequisite.is_passed_by(
       else => true
     }
     :ends(end) => end <= start
-    :holds => true
+    :no_time => true
   }
 }
 
@@ -317,7 +317,7 @@ pub spec fn Prerequisite.is_passed_by(
 // `standings`.
 pub spec fn is_prompt(
   facts: Facts,
-  holds: [Slot],
+  begun: [Slot],
   ahead: [Job],
   standings: [Standing],
   job: Job,
@@ -325,7 +325,7 @@ pub spec fn is_prompt(
 ) -> Bool {
   opaque
   stays_if_it_can = if not job.is_emergency and job.standing is :booked(start) {
-    if is_open(facts, holds, ahead, standings, job, start)
+    if is_open(facts, begun, ahead, standings, job, start)
         and is_behind_own(facts, ahead, standings, job, start)
         and is_behind_prerequisites(ahead, standings, job, start) {
       standing == job.standing
@@ -336,7 +336,7 @@ pub spec fn is_prompt(
     if is_behind_own(facts, ahead, standings, job, start)
         and is_behind_prerequisites(ahead, standings, job, start)
         and is_behind_displaced(facts, ahead, standings, job, start) {
-      (if is_open(facts, holds, ahead, standings, job, start) {
+      (if is_open(facts, begun, ahead, standings, job, start) {
         standing is :booked(found) and found <= start
       }) and (if standing is :displaced(place) { job.place() is not none and place <= start })
     }
@@ -345,16 +345,16 @@ pub spec fn is_prompt(
   stays_if_it_can and gets_the_earliest
 }
 
-// Whether the job may begin at `start`, between the holds and the bookings of those ahead of it.
+// Whether the job may begin at `start`, between what has begun and the bookings ahead of it.
 pub spec fn is_open(
   facts: Facts,
-  holds: [Slot],
+  begun: [Slot],
   ahead: [Job],
   standings: [Standing],
   job: Job,
   start: Minute,
 ) -> Bool {
-  may_start(facts, job, holds, start) and not is_held(standings, job) and every at, other in ahead {
+  may_start(facts, job, begun, start) and not is_held(standings, job) and every at, other in ahead {
     if standings.get(at) is some(:booked(booked))
         and facts.relations.relates(job.system, other.system) {
       start + job.length <= booked or booked + other.length <= start
@@ -392,11 +392,11 @@ pub spec fn is_behind_displaced(
 
 // Whether each job is routine, has a booking that's allowed, and follows its prerequisites and the
 // related ones ahead.
-spec fn is_settled(facts: Facts, holds: [Slot], line: [Job]) -> Bool {
+spec fn is_settled(facts: Facts, begun: [Slot], line: [Job]) -> Bool {
   every at, job in line {
     not job.is_emergency
       and job.standing is :booked(start)
-      and may_start(facts, job, holds, start)
+      and may_start(facts, job, begun, start)
       and (every prerequisite in job.after { prerequisite.is_settled_by(line[..at], start) })
       and every other in line[..at] {
         if other.standing is :booked(begins) and facts.relations.relates(job.system, other.system) {
@@ -412,7 +412,7 @@ spec fn Prerequisite.is_settled_by(self, ahead: [Job], start: Minute) -> Bool {
       and other.standing is :booked(begins)
       and begins + other.length <= start
     :ends(end) => end <= start
-    :holds => false
+    :no_time => false
   }
 }
 
@@ -428,7 +428,7 @@ spec fn has_slot(taken: [Slot], job: Job, start: Minute) -> Bool {
 }
 
 // When the last of its owner's related jobs ends, of those ahead in line that had a routine booking
-// and still have one. One that's waiting holds up nobody, since it might wait for good.
+// and still have one. One that's waiting delays nobody, since it might wait for good.
 fn end_of_own(facts: Facts, job: Job, ahead: [Job], standings: [Standing]) -> Minute {
   require ahead.size == standings.size
   claim every at in 0..ahead.size { is_over_by(facts, job, ahead[at], standings[at], result) }
@@ -441,7 +441,7 @@ fn end_of_own(facts: Facts, job: Job, ahead: [Job], standings: [Standing]) -> Mi
   var end = Int.min_value()
   for at, other in ahead {
     :booked(start) = standings[at] else continue
-    if other.holds_up_others()
+    if other.has_routine_booking()
         and other.owner == job.owner
         and facts.relations.are_related(job.system, other.system) {
       end = max(end, start + other.length)
@@ -452,7 +452,7 @@ fn end_of_own(facts: Facts, job: Job, ahead: [Job], standings: [Standing]) -> Mi
 }
 
 spec fn is_over_by(facts: Facts, job: Job, other: Job, standing: Standing, end: Minute) -> Bool {
-  if standing is :booked(start) and other.holds_up_others() and job.goes_with(facts, other) {
+  if standing is :booked(start) and other.has_routine_booking() and job.goes_with(facts, other) {
     start + other.length <= end
   }
 }
@@ -471,7 +471,8 @@ fn place_of_displaced(facts: Facts, job: Job, ahead: [Job], standings: [Standing
   for at, other in ahead {
     place = standings[at].place() else continue
     if not other.is_displaced(standings[at]) { continue }
-    (was_waiting, other_was_waiting) = (job.standing is not :booked(_), not other.holds_up_others())
+    (was_waiting, other_was_waiting) =
+      (job.standing is not :booked(_), not other.has_routine_booking())
     if was_waiting == other_was_waiting
         or (was_waiting
           and other.owner == job.owner
@@ -510,7 +511,7 @@ fn readiness(job: Job, ahead: [Job], standings: [Standing]) -> Readiness {
         :unplaced => ready.is_held = true
       }
       :ends(end) => ready.from = max(ready.from, end)
-      :holds => ready.is_held = true
+      :no_time => ready.is_held = true
     }
   }
 

@@ -81,8 +81,8 @@ test "a job with no opening keeps its place, and holds up nobody" {
 }
 
 test "a job with no place in line fills the first gap" {
-  holds = [Slot { system: db, span: Span { start: -5, end: 10 } }]
-  expect plan(facts_with(), holds, [booked(api, 25, 10), job_on(api, 20), job_on(api, 15)])
+  begun = [Slot { system: db, span: Span { start: -5, end: 10 } }]
+  expect plan(facts_with(), begun, [booked(api, 25, 10), job_on(api, 20), job_on(api, 15)])
     == [:booked(25), :booked(35), :booked(10)]
 }
 
@@ -97,9 +97,9 @@ test "a failure takes the bookings of related jobs only" {
 
 test "an emergency waits only for what has begun, and routine work goes around it" {
   facts = facts_with([Span { start: 30, end: 40 }])
-  holds = [Slot { system: api, span: Span { start: -5, end: 20 } }]
+  begun = [Slot { system: api, span: Span { start: -5, end: 20 } }]
   emergency = Job { ..booked(db, 500, 15, off_duty: [facts.horizon]), is_emergency: true }
-  expect plan(facts, holds, [
+  expect plan(facts, begun, [
     emergency,
     booked(reports, 0, 10),
     booked(reports, 10, 20),
@@ -133,7 +133,7 @@ test "a follower waits while a prerequisite has no time, and frees its own" {
     [
       absent,
       follower(:booked(10), [:in_line(0)]),
-      follower(:booked(20), [:ends(0), :holds]),
+      follower(:booked(20), [:ends(0), :no_time]),
       follower(:unplaced, [:in_line(1)]),
       follower(:unplaced, [:ends(15)]),
     ],
@@ -143,14 +143,14 @@ test "a follower waits while a prerequisite has no time, and frees its own" {
 test "a waiting follower goes back with its prerequisite, and so do those that wait behind it" {
   late = booked(api, 0, 10, off_duty: [Span { start: 0, end: 200 }])
   (held, behind) =
-    (follower(:displaced(10), [:in_line(0), :holds]), follower(:displaced(20), [:holds]))
+    (follower(:displaced(10), [:in_line(0), :no_time]), follower(:displaced(20), [:no_time]))
   expect plan(facts_with(), [], [late, held, behind])
     == [:booked(200), :displaced(210), :displaced(210)]
 }
 
 test "a waiting follower stays behind a prerequisite that goes back and has to wait" {
   late = booked(api, 0, 10, off_duty: [Span { start: 0, end: 200 }])
-  stopped = Job { ..booked(api, 10, 10), after: [:holds] }
+  stopped = Job { ..booked(api, 10, 10), after: [:no_time] }
   expect plan(facts_with(), [], [late, stopped, follower(:displaced(20), [:in_line(1)])])
     == [:booked(200), :displaced(210), :displaced(210)]
 }

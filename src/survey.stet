@@ -189,7 +189,7 @@ pub spec fn Survey.is_out_of_line(self, state: State, id: Str, prerequisite: Pre
     and match (prerequisite, release.stage) {
       (:ends(end), :booked(start)) => end == release.end_from(start)
       (:ends(end), :succeeded(slot)) => end == slot.end
-      (:holds, _) => not promises.has_time(release)
+      (:no_time, _) => not promises.has_time(release)
       else => false
     }
 }
@@ -205,7 +205,7 @@ fn Survey.prerequisite(self, state: State, ahead: Map<Text, Int>, id: Str) -> Pr
   if ahead.get(id) is some(at) { return :in_line(at) }
   release = state.prerequisite(id)
   if line.standing_of(release, @now) is not none { panic("a follower is behind its prerequisites") }
-  :ends(release.frees_followers_at() else return :holds)
+  :ends(release.frees_followers_at() else return :no_time)
 }
 
 // Someone who has no hours is never on duty.

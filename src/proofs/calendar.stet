@@ -8,13 +8,13 @@ spec data Replanning {
   survey: Survey,
   in_line: List<InLine>,
   jobs: List<Job>,
-  holds: List<Slot>,
+  begun: List<Slot>,
   standings: List<Standing>,
 }
 
 spec fn Replanning.is_read(self) -> Bool {
   @survey.describes(@before)
-    and @survey.has_slots(false, @holds)
+    and @survey.has_slots(false, @begun)
     and line.is_line_of(@before.releases, @survey.now, @in_line)
     and @jobs.size == @in_line.size
     and (every at in 0..@in_line.size {
@@ -28,7 +28,7 @@ spec fn Replanning.is_read(self) -> Bool {
 spec fn Replanning.is_planned(self) -> Bool {
   @standings.size == @jobs.size
     and (every at in 0..@jobs.size {
-      planner.is_sound(@survey.facts, @holds, @jobs[at], @standings[at])
+      planner.is_sound(@survey.facts, @begun, @jobs[at], @standings[at])
     })
     and (every at in 0..@jobs.size {
       planner.heeds_prerequisites(@jobs[..at], @standings[..at], @jobs[at], @standings[at])
@@ -172,7 +172,7 @@ proof fn booking_is_good(run: Replanning, at: Int) {
   if run.after.releases.row(entry.id) is some(release) and release.stage is :booked(start) {
     prove run.standings[at] == :booked(start)
     run.survey.rules_agree(run.before, job, entry.release)
-    run.survey.slots_agree(run.before, false, run.holds, job, entry.release, start)
+    run.survey.slots_agree(run.before, false, run.begun, job, entry.release, start)
     prove not is_blocked(run.after, release)
     prove every other_at in 0..run.in_line.size {
       if other_at != at and run.after.releases.row(run.in_line[other_at].id) is some(other) {
@@ -208,7 +208,7 @@ spec fn Replanning.is_planned_promptly(self, at: Int) -> Bool {
     and @standings.size == @jobs.size
     and planner.is_prompt(
       @survey.facts,
-      @holds,
+      @begun,
       @jobs[..at],
       @standings[..at],
       @jobs[at],
@@ -256,7 +256,7 @@ proof fn one_is_prompt(run: Replanning, at: Int, start: Minute) {
   (ahead, standings) = (run.jobs[..at], run.standings[..at])
   if order.is_open_to(run.before, run.after, entry.id, entry.release, start, now) {
     run.survey.rules_agree(run.before, job, entry.release)
-    run.survey.slots_agree(run.before, false, run.holds, job, entry.release, start)
+    run.survey.slots_agree(run.before, false, run.begun, job, entry.release, start)
     prove fits(run.before, entry.release, start, now)
     prove promises.has_failed(run.before.releases, entry.release.system)
       == promises.has_failed(run.after.releases, entry.release.system)
@@ -279,7 +279,7 @@ proof fn one_is_prompt(run: Replanning, at: Int, start: Minute) {
       prerequisites_agree(run, at, release, start)
     }
 
-    prove planner.is_open(facts, run.holds, ahead, standings, job, start)
+    prove planner.is_open(facts, run.begun, ahead, standings, job, start)
     prove if job.place() is some(place) and place <= start {
       planner.is_behind_own(facts, ahead, standings, job, start)
     }
