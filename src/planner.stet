@@ -441,14 +441,17 @@ fn end_of_own(facts: Facts, job: Job, ahead: [Job], standings: [Standing]) -> Mi
   var end = Int.min_value()
   for at, other in ahead {
     :booked(start) = standings[at] else continue
-    if other.has_routine_booking()
-        and other.owner == job.owner
-        and facts.relations.are_related(job.system, other.system) {
+    if other.has_routine_booking() and is_own_and_related(facts, job, other) {
       end = max(end, start + other.length)
     }
   }
 
   end
+}
+
+// `Job.goes_with` says the same for the claims, and is kept apart so that they'd notice a slip.
+fn is_own_and_related(facts: Facts, job: Job, other: Job) -> Bool {
+  other.owner == job.owner and facts.relations.are_related(job.system, other.system)
 }
 
 spec fn is_over_by(facts: Facts, job: Job, other: Job, standing: Standing, end: Minute) -> Bool {
@@ -470,19 +473,26 @@ fn place_of_displaced(facts: Facts, job: Job, ahead: [Job], standings: [Standing
   var last = Int.min_value()
   for at, other in ahead {
     place = standings[at].place() else continue
-    if not other.is_displaced(standings[at]) { continue }
-    (was_waiting, other_was_waiting) =
-      (job.standing is not :booked(_), not other.has_routine_booking())
-    if was_waiting == other_was_waiting
-        or (was_waiting
-          and other.owner == job.owner
-          and facts.relations.are_related(job.system, other.system)) {
+    if other.is_displaced(standings[at]) and stays_behind(facts, job, other) {
       last = max(last, place)
     }
   }
 
   last
 }
+
+// Whether a job that has to move stays behind `other`, which is ahead of it and is displaced too.
+// The claims judge this by `Job.follows`.
+fn stays_behind(facts: Facts, job: Job, other: Job) -> Bool {
+  match (job.was_waiting(), other.was_waiting()) {
+    (false, false) => true  // Bookings keep their order.
+    (true, true) => true    // So do waiting jobs.
+    (false, true) => false  // A booking never waits for a job that had none.
+    (true, false) => is_own_and_related(facts, job, other)
+  }
+}
+
+fn Job.was_waiting(self) -> Bool { @standing is not :booked(_) }
 
 spec fn is_placed_by(facts: Facts, job: Job, other: Job, standing: Standing, last: Minute) -> Bool {
   if standing.place() is some(place)
