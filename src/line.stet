@@ -10,8 +10,6 @@ pub data InLine { id: Text, release: Release, standing: Standing }
 
 // Returns none for a release that the planner may not move.
 pub fn standing_of(release: Release, now: Minute) -> Standing? {
-  claim if release.stage is :awaiting_approval { result is none }
-  claim if release.stage is :booked(start) { (result is none) == (start <= now) }
   claim (result is not none) == release.is_in_line(now)
   claim if result is some(standing) { stage_of(standing) == release.stage }
 

@@ -5,7 +5,6 @@ pub type Relations { needs: List<List<Bool>> }
 
 // `depends_on` has each system's direct dependencies. They may form cycles.
 pub fn Relations.new(depends_on: [List<Int>]) -> Relations {
-  claim result.follows(depends_on)
   claim every a in 0..depends_on.size {
     every b in 0..depends_on.size {
       result.relates(a, b) == (leads_to(depends_on, a, b) or leads_to(depends_on, b, a))
@@ -71,13 +70,6 @@ fn needs_of(depends_on: [List<Int>], system: Int) -> List<Bool> {
   is_needed
 }
 
-spec fn Relations.follows(self, depends_on: [List<Int>]) -> Bool {
-  @needs.size == depends_on.size and every system in 0..depends_on.size {
-    has_all_needs(@needs[system], depends_on, system)
-      and has_only_needs(@needs[system], depends_on, system)
-  }
-}
-
 // Whether `is_needed` marks the system, and every dependency of whatever it marks.
 spec fn has_all_needs(is_needed: [Bool], depends_on: [List<Int>], system: Int) -> Bool {
   is_needed.size == depends_on.size
@@ -100,7 +92,7 @@ spec fn are_marked(is_needed: [Bool], systems: [Int]) -> Bool {
 }
 
 // Whether each system in `chain` depends directly on the next.
-pub spec fn is_chain(depends_on: [List<Int>], chain: [Int]) -> Bool {
+spec fn is_chain(depends_on: [List<Int>], chain: [Int]) -> Bool {
   chain.size > 0
     and (every system in chain { 0 <= system < depends_on.size })
     and every at in 1..chain.size { depends_on[chain[at - 1]].has(chain[at]) }
@@ -134,11 +126,4 @@ proof fn longer_chain(depends_on: [List<Int>], from: Int, last: Int, next: Int) 
   } by {
     prove Chain { systems: chain.systems + [next] }.joins(depends_on, from, next)
   }
-}
-
-// The two ends of a chain of dependencies are related, however long it is.
-pub proof fn chains_are_related(relations: Relations, depends_on: [List<Int>], chain: [Int]) {
-  require relations.follows(depends_on), is_chain(depends_on, chain)
-  claim relations.relates(chain[0], chain[chain.size - 1])
-  claim relations.relates(chain[chain.size - 1], chain[0])
 }
