@@ -100,6 +100,16 @@ spec fn is_opening(state: State, id: Str, release: Release, start: Minute, now: 
     and is_after_prerequisites(state.releases, release, start)
 }
 
+// Saves an emergency, which has no effect on the bookings until it's approved.
+pub fn propose(edit state: State, id: Str, take release: Release) {
+  // The route's proof needs this, and doesn't find it by itself.
+  claim every now: Int {
+    if succeeds and promises.is_sound(old state, now) { promises.is_sound(state, now) }
+  }
+
+  state.releases.insert(id, Release { ..release, stage: :awaiting_approval })
+}
+
 // A release whose booking has changed, and the start that it had.
 pub data Move { id: Text, was: Minute? }
 

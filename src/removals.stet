@@ -31,6 +31,7 @@ fn remove(admin: Staff<Text>, request: Request, name: Str) -> Response {
 
 // Returns the ids of what it canceled, with the oldest request first.
 fn cancel_upcoming(edit state: State, owner_id: Str, by: Person, now: Minute) -> List<Text> {
+  // This tells the proofs of State.rules what the loop does to each row.
   claim every id: Text {
     is_kept_or_canceled((old state).releases.row(id), state.releases.row(id), by, now)
   }

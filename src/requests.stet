@@ -42,7 +42,7 @@ fn request_release(caller: SignedIn<Text>, request: Request, new: NewRelease) ->
     id = tx.new_id()
     release = new.to_release(people.author(tx), now)
     if release.is_emergency {
-      state.releases.insert(id, Release { ..release, stage: :awaiting_approval })
+      calendar.propose(edit state, id, release)
     } else {
       calendar.book(edit state, id, release, now)
     }
