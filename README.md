@@ -1,37 +1,104 @@
 # Production Change Calendar
 
-An HTTP service that books software releases so that related systems never change together, and a
-routine release's owner is there for a rollback. When something breaks, it says which releases could
-have done it. NOTES.md has its rules, and the choices that SPEC.md left open.
+This is an HTTP service for a team that wants to know which release broke something. An admin records
+which systems depend on which, when people work, and any freezes. Developers ask for releases, and the
+service books each one a quiet time, in which nothing that it could be confused with is changing.
 
-## Run it
+## How it works
+Two systems are **related** if either depends on the other, however indirectly, and a system is
+related to itself. Two that only share a dependency aren't. Related systems are never booked to change
+together.
+
+A release books its rollout, its observation and a full rollback as one **slot**. It's taken to begin
+at its booked time, so nobody starts it. A **routine** release gets the earliest slot that's within its
+owner's hours and outside every freeze. It may name other releases as **prerequisites**. It's then
+their **follower**, and begins only after they've ended.
+
+An **emergency** is booked once an admin approves it, and **displaces** the routine releases in its way
+to later times. A release that's reported failed blocks the related systems until an admin clears it.
+
+The releases that are booked or waiting for a time are **in line** until they begin, and one that's
+ahead gets the first choice of times when something changes. Approved emergencies come first. Routine
+releases follow in the order of their starts, and one that loses its slot and has to wait keeps a place
+among them. Requests that have never had a slot come last.
+
+When a system breaks, its **suspects** are the related releases that have begun, latest change first.
+
+## Try it
+You need `stet`, curl 7.82 or later, and two terminals. In the first, build the server, start it with
+an empty calendar, and leave it running:
 
     stet build
-    ADMIN_NAME=ida ADMIN_PASSWORD='a long password' tmp/main
+    DATA=$(mktemp -d) ADMIN_NAME=ida ADMIN_PASSWORD='a long password' tmp/main
 
-It listens on 127.0.0.1:8080 and saves its data in data/. `HOST`, `PORT` and `DATA` change those. The
-first admin logs in, records systems and hours, and asks for two related releases:
+Run the rest in the second. The example works at any hour. The replies below are cut down to the parts
+that matter, and their times are those of a run at 22:00 UTC.
 
-    log_in='{"name": "ida", "password": "a long password"}'
-    token=$(curl -s 127.0.0.1:8080/login --json "$log_in" | sed 's/.*"token":"\([^"]*\)".*/\1/')
-    api() { curl -s -w '\n' -X "$1" "127.0.0.1:8080$2" -H "Authorization: Bearer $token" ${3:+--json "$3"}; }
+Log in as Ida, the admin. Record three systems, of which shop depends on db, and give her a shift that
+lasts all day, every day:
 
-    api PUT /systems/db '{"depends_on": []}'
-    api PUT /systems/shop '{"depends_on": ["db"]}'
-    api PUT /people/ida/hours '{"zone": "Europe/Berlin", "shifts":
-      [{"days": ["mon", "tue", "wed", "thu", "fri"], "from": "09:00", "until": "17:00"}]}'
+```sh
+log_in='{"name": "ida", "password": "a long password"}'
+token=$(curl -s 127.0.0.1:8080/login --json "$log_in" | sed 's/.*"token":"\([^"]*\)".*/\1/')
+api() { curl -s -w '\n' -X "$1" "127.0.0.1:8080$2" -H "Authorization: Bearer $token" ${3:+--json} ${3:+"$3"}; }
+id_of() { echo "$1" | cut -d '"' -f 4; }
 
-    times='"rollout_minutes": 10, "observation_minutes": 30, "rollback_minutes": 20'
-    api POST /releases '{"system": "shop", "summary": "New checkout", '"$times"'}'
-    api POST /releases '{"system": "db", "summary": "Add an index", '"$times"'}'
+api PUT /systems/db '{"depends_on": []}'
+api PUT /systems/shop '{"depends_on": ["db"]}'
+api PUT /systems/blog '{"depends_on": []}'
+api PUT /people/ida/hours '{"zone": "UTC", "shifts":
+  [{"days": ["mon", "tue", "wed", "thu", "fri", "sat", "sun"], "from": "00:00", "until": "00:00"}]}'
+```
 
-Then an emergency, which displaces them if they're in its way:
+**Book three releases.** The first is an announcement on the blog, and shop's has to follow it:
 
-    fix=$(api POST /releases '{"system": "db", "summary": "Patch", "emergency": true, '"$times"'}')
-    api POST "/releases/$(echo "$fix" | cut -d '"' -f 4)/approve"
-    api GET /calendar
+```sh
+half_hour='"rollout_minutes": 5, "observation_minutes": 20, "rollback_minutes": 5'
+hour='"rollout_minutes": 10, "observation_minutes": 30, "rollback_minutes": 20'
 
-If the first admin leaves or loses her password, restart with an `ADMIN_NAME` that hasn't been used.
+news=$(api POST /releases '{"system": "blog", "summary": "Announce the checkout", '"$half_hour"'}')
+echo "$news"
+api POST /releases '{"system": "shop", "summary": "New checkout", "after": ["'"$(id_of "$news")"'"], '"$hour"'}'
+api POST /releases '{"system": "db", "summary": "Add an index", '"$hour"'}'
+```
+
+The announcement gets the next minute, and the checkout begins when it ends. The index goes last,
+since db is related to shop and there isn't a free hour before the checkout.
+
+    {"summary": "Announce the checkout", "status": "booked", "start": "…T22:01:00Z", "end": "…T22:31:00Z"}
+    {"summary": "New checkout",          "status": "booked", "start": "…T22:31:00Z", "end": "…T23:31:00Z"}
+    {"summary": "Add an index",          "status": "booked", "start": "…T23:31:00Z", "end": "…T00:31:00Z"}
+
+**Displace them.** In the half hour before the checkout begins, ask for an emergency on db, and approve it:
+
+```sh
+patch=$(api POST /releases '{"system": "db", "summary": "Patch", "emergency": true, '"$hour"'}')
+api POST "/releases/$(id_of "$patch")/approve"
+```
+
+The patch takes the next minute, and the two related releases move back in the order that they had.
+The blog isn't related to db, so its release stays. The reply also has the whole new `order`.
+
+    {"summary": "Patch", "status": "booked", "moved": [
+      {"summary": "Patch",        "start": "…T22:01:00Z"},
+      {"summary": "New checkout", "start": "…T23:01:00Z", "was": "…T22:31:00Z"},
+      {"summary": "Add an index", "start": "…T00:01:00Z", "was": "…T23:31:00Z"}]}
+
+**Ask what broke.** Wait for the patch to begin, and suppose that the shop then stops working:
+
+```sh
+sleep 60
+api GET /systems/shop/suspects
+```
+
+The announcement has begun too, but only the patch is related to the shop:
+
+    {"suspects": [{"system": "db", "summary": "Patch", "status": "rolling_out"}], "more": false}
+
+## Settings
+The server listens on 127.0.0.1:8080 and saves its data in data/, unless `HOST`, `PORT` or `DATA` says
+otherwise. `ADMIN_NAME` and `ADMIN_PASSWORD` add the first admin. Nobody signs up, so admins add
+everyone else. If she leaves or loses her password, restart with an `ADMIN_NAME` that hasn't been used.
 The new admin can remove her, or reset her password.
 
 ## The API
@@ -66,97 +133,53 @@ Bodies are JSON, and times are RFC 3339. Fields marked ? may be left out. Every 
 | `POST /login`, `/logout` | | The first takes `name` and `password`, and returns a `token` |
 | `POST /password` | anyone | `old_password`, `new_password` |
 
-A release's `status` is `awaiting_approval`, `waiting` (with `blocked_by` if a failure is why),
-`booked`, `rolling_out`, `observing` or `awaiting_report`, and then `succeeded`, `failed`, `cleared` or
-`canceled`. A write that can move bookings replies with `moved`, where each release has the start
-that it `was` booked for, and with `at_risk`. Nobody is notified, so owners have to look.
+A release's `status` is `awaiting_approval`, `waiting`, `booked`, `rolling_out`, `observing` or
+`awaiting_report`, and then `succeeded`, `failed`, `cleared` or `canceled`. One that's waiting names a
+failure that blocks it in `blocked_by`, and the prerequisites that hold it in `waiting_for`. Its
+`history` lists each `action`, with `by` and `at`. A `dropped` action also has the prerequisite, as
+`release`, and a `handed_over` has the new `owner`, as `to`.
 
-A routine release begins only after the releases in its `after` have ended, whoever owns them, and it
-moves when it has to for that. While any is waiting, awaiting approval, failed, cleared or canceled, it
-waits, and lists those in `waiting_for`. Its `history` shows a prerequisite that was `dropped` as that
-action's `release`.
+A write that can move bookings replies with `moved`, where each release has the start that it `was`
+booked for. It also lists as `at_risk` the releases that are under way and that new facts, such as a
+freeze, have cut into. Nobody is notified, so owners have to look.
 
-A handover gives a release a new `owner`, and its `history` shows that as `handed_over`, with `by` and
-`to`. It keeps its slot if that fits the new owner's hours. Otherwise it moves later, or waits, so look at
-the reply's `moved`. **Hand a release over before your leave is recorded.** The leave would move it, and
-a handover never moves it back.
+**Hand a release over before your leave is recorded.** The leave would move it, and a handover never
+moves it back.
 
 ## How sure it is
-**Proved of the saved data, for every route,** including any that's added later:
-- No two releases are booked for the same minute, now or later, if they're on one system or a chain
-  of dependencies of any length joins theirs. Rollout, observation and rollback all count, until a
-  release is canceled, cleared or reported a success.
-- A routine booking that's yet to begin lies wholly in its owner's shifts, on their own clocks, and
-  outside their absences and every freeze.
+`stet prove` checks the proofs, and `stet test --scripts` runs the tests.
+
+**These are proved** of the saved data, whichever route changes it:
+- Related releases are never booked for the same minute, now or later.
+- A routine booking that's yet to begin lies within its owner's hours and outside every freeze, and
+  comes after its prerequisites, each of which is booked or has succeeded.
 - No booking that's yet to begin is related to an uncleared failure, except an emergency on a system
-  that has one of its own. That stays clear of each related failure's rollback time.
-- A booking that's yet to begin starts no sooner than the end of each of its prerequisites, and none of
-  those is waiting, awaiting approval, failed, cleared or canceled. A follower that waits stays behind
-  its prerequisites in line.
-- The bookings that one change displaces keep their order, even if they land on the same minute. One
-  that has to wait keeps only its place in line, so the others may run before it.
-- A routine booking never moves earlier. It moves later only if its time is taken or no longer
-  allowed, or to stay behind a prerequisite, or a related booking of its owner's that was ahead of it.
-  Two related routine bookings keep their order for as long as one person owns both and neither has to
-  wait. In a handover, the owner that counts is the new one.
-- Releases that have lost their bookings keep their order in line while they wait. One goes further
-  back only to stay behind another of them, a prerequisite or a related booking of its owner's. A request
-  that has never had a booking waits behind them all, but takes the first gap that fits it, so it may
-  run before them or before an earlier request.
-- A request moves nobody else. No release is lost, none moves once it has begun, and what was asked
-  for never changes, except that prerequisites can be dropped, one at a time, until it begins.
-- A release changes hands only if it's routine and yet to begin, and its owner or an admin does it. Its
-  history then says who did, and to whom, and nothing else that was asked for changes.
-- Only an admin approves an emergency, which can't be booked until then, clears a failure, reports a
-  cleared one again, or changes systems, freezes and hours. Only its owner or an admin cancels or
-  reports on a release or drops a prerequisite, and the history has each action and who took it.
+  that has itself failed.
+- The bookings that one change moves keep their order, though one that has to wait keeps only its place
+  in line.
+- A routine booking never moves earlier. It moves later only if its time is taken or no longer allowed,
+  or to stay behind a prerequisite or a related booking of its owner's.
+- A request moves nobody else, no release is lost, and none moves once it has begun.
+- Only its owner or an admin cancels, reports on or hands over a release, or drops a prerequisite, and
+  its history records whose account did. Only an admin approves an emergency, clears a failure, or
+  changes systems, freezes and hours.
 
-**Proved of booking and replanning,** so that the rules above aren't met by booking nothing:
-- A routine request gets the earliest opening after its prerequisites, or waits if a failure blocks it
-  or a prerequisite has no time. It gets `no_opening` only if the next 366 days have no such opening.
-- Each replanning gives an emergency the earliest time that's left by what has begun, by failures and
-  by earlier emergencies. No failure blocks one on a failed system.
-- Each replanning gives a displaced release the earliest time that keeps it in order, unless a failure
-  or a prerequisite holds it. That can be months away, if one that's ahead of it has gone that far, even
-  someone else's on an unrelated system.
-- Systems with no chain between them never count as related, and each minute of a shift counts as on
-  duty. Each release whose start changes is among the moves that replanning returns.
-- Success can be reported just when a booked release's observation is over. Failure can be reported
-  at any time after it has begun, unless it has an uncleared one, and each report leaves a whole
-  rollback time. A routine release can be handed over until it begins or is canceled.
-- Leaving failures aside, the quota of open releases never lets in a routine one past 1,000. With up to
-  that many, it lets in an emergency while fewer than 100 are open, however many releases have failed.
-- Times are rounded as NOTES.md says, once anything finer than a microsecond has been dropped.
+It's also proved that the booking code gives a routine request the earliest opening unless it has to
+wait, and refuses it only if there's none in the next 366 days. Replanning gives emergencies and
+displaced releases the earliest times that the rules and their order allow.
 
-**Where the proofs stop.** They take the word of Stet's store, its accounts and its time zone data.
-They show that a new calendar keeps the rules about bookings and order, and that each change and the
-passing of time keep them too. So they don't cover rows that were already wrong, or a clock that's set
-back past a release's start, which lets it be moved or canceled as if it hadn't begun. They don't see
-requests or replies. New facts can still cut into a release that has begun, as NOTES.md says, and so
-can the rollback of a failure that's reported late.
+The proofs trust Stet's store, accounts and time zone data. They don't cover data that was already
+wrong, or **a clock that's set back** past a release's start, which lets it be moved or canceled as if
+it hadn't begun. New facts can still cut into a release that has begun, and so can the rollback of a
+failure that's reported late. As a second defense, the server checks each change's bookings, though not
+their order, before it saves them.
 
-**Checked on every change as well,** which isn't saved if it fails: that bookings which are yet to
-begin are apart, leave time for a rollback, respect failures and come after their prerequisites, and
-the last three rules of the first list. The check of bookings shares the code for slots, hours and
-relations with the planner, and that code is proved against separate definitions. Order isn't checked
-as the server runs. That nobody adds an eleventh emergency awaiting approval is checked in this way,
-and isn't proved.
+**These are only tested:**
+- Reading requests, choosing refusals and writing replies, among them the suspects and `at_risk`.
+- Replanning after each write that frees some time or a follower.
+- Showing a release as begun only once no write can move it.
+- Accounts, `ADMIN_NAME`, removing people, enforcing the quotas and recovering from crashes.
 
-**Only tested:**
-- That a route passes on what was asked for, accepts a valid request, lets an owner or an admin act,
-  refuses a bad `after`, and replans when it has freed some time or a follower.
-- The remaining quotas, and that a request is put to the quota of open releases.
-- That a read shows a release as begun only once no write can move it. package.stet keeps the modules
-  that show releases from reading the clock themselves.
-- That a handover goes to the person who was named, and which refusal it gets.
-- That leaving out `away` keeps a person's absences.
-- What replies show, including their order, `blocked_by`, `waiting_for`, `at_risk`, the suspects, and the
-  names in `owner`, `by` and `to`. The proofs know people by their accounts, and not by their names.
-- Accounts, what `ADMIN_NAME` does, that only an admin manages people, and which releases a removal
-  cancels and lists.
-- Recovery from crashes.
-
-Random changes are compared with a plain model of the line, and random days of requests
-are judged by a referee. `test/load.py` loads the built server, and `slow/largest.sh` takes it to every
-quota at once, without prerequisites and with 10 on each release. Either way, the slowest request took
-0.6 s.
+The tests also compare random changes with a plain model, and have a referee judge random days of
+requests. `test/load.py` loads the built server, and `slow/largest.sh` takes it to every quota at once,
+where the slowest request took under a second.
